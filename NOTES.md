@@ -1,0 +1,22 @@
+# Notes
+
+## Open questions about the spec
+- **May a removed panel join again?** The spec only speaks of removal, so it may not. A floor that
+  comes back learns that it was removed, and takes no further part.
+- **What if a panel's observers failed along with it?** It could never reach the high threshold,
+  and would block every proposal. Counting reports that nobody made would break rule 1, so the next
+  panels on the ring stand in for suspected observers, and probe it themselves.
+- **What if a flaky panel stays between the thresholds?** Rule 2 would let it block every removal
+  for good. So once it has held one up for a while, its other observers second the reports, and it
+  goes with the group. While it holds nothing up, it stays.
+- **Is a tally that equals a threshold between the two?** One that equals the low threshold is. One
+  that equals the high threshold is enough for removal.
+
+## Rules that must always hold
+1. A panel is proposed for removal only when enough distinct observers, all in the current
+   membership, report it under the current membership number.
+2. No proposal is made while any panel's tally is between the thresholds.
+3. Each membership number identifies exactly one list, on every panel.
+4. Only a removal that some member proposed is ever decided.
+5. Panels that fail together leave together, in one change, if most of the building still works.
+6. A panel whose own links work isn't removed because of other panels' trouble.
