@@ -1,0 +1,75 @@
+// A numbered list of panels, and who observes whom in it.
+import random
+
+pub type PanelId = Size
+
+// The panels that one change removes, in ring order.
+pub type Cut = List<PanelId>
+
+// The members stand in a shuffled ring, so that a panel's observers are spread over the building.
+pub type Membership { pub readonly number: Size, pub readonly ring: List<PanelId> }
+  // Nobody is listed twice.
+  claim every j in 0..@ring.size {
+    every i in 0..j { @ring[i] != @ring[j] }
+  }
+
+// The list that every panel is installed with.
+pub fn Membership.first(panel_count: Size, edit rng: random.Rng) -> Membership {
+  var ring = List.filled_by(panel_count, id => PanelId(id))
+  rng.shuffle(edit ring)
+  Membership { number: 1, ring }
+}
+
+// The next membership, once `cut` has been decided.
+pub fn Membership.without(self, cut: Cut) -> Membership {
+  claim result.number == @number + 1
+  claim result.ring == @ring.filter(panel => not cut.has(panel))
+
+  Membership { number: @number + 1, ring: @ring.filter(panel => not cut.has(panel)) }
+}
+
+// The observers of the member at `position`: the next `count` panels on the ring that aren't
+// suspects. So each suspect has a stand-in, and a panel can be reported even if it failed together
+// with its usual observers.
+pub fn Membership.observers(
+  self,
+  position: Size,
+  count: Size,
+  suspects: Set<PanelId>,
+) -> List<PanelId> {
+  require position < @ring.size
+  claim result.size <= count and result.all_distinct(observer => observer)
+  claim every observer in result {
+    @ring.has(observer) and observer != @ring[position] and not suspects.has(observer)
+  }
+
+  var observers = List<PanelId>()
+  for step in 1..@ring.size {
+    if observers.size == count { break }
+    ahead = position + step
+    panel = @ring[if ahead < @ring.size { ahead } else { ahead - @ring.size }]
+    if not suspects.has(panel) { observers.push(panel) }
+  }
+
+  observers
+}
+
+// The panels that the member at `position` observes, provided that it isn't a suspect itself.
+pub fn Membership.subjects(
+  self,
+  position: Size,
+  count: Size,
+  suspects: Set<PanelId>,
+) -> List<PanelId> {
+  require position < @ring.size
+
+  var subjects = List<PanelId>(), closer_observers = 0
+  for step in 1..@ring.size {
+    if closer_observers == count { break }
+    panel = @ring[(position - step).floor_mod(@ring.size)]
+    subjects.push(panel)
+    if not suspects.has(panel) { closer_observers += 1 }
+  }
+
+  subjects
+}
