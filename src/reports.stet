@@ -1,0 +1,95 @@
+// The failure reports that one panel has gathered under one membership.
+import ./membership { Membership, PanelId }
+
+// All the panels that one observer can't reach. A later version replaces an earlier one, so leaving
+// a panel out withdraws the report on it.
+pub data Report { membership_number: Size, version: Size, subjects: List<PanelId> }
+
+pub type Board {
+  pub readonly membership: Membership,
+  // Each observer's newest report.
+  pub readonly latest: Map<PanelId, Report>,
+  // The same, by subject.
+  pub readonly accusers: Map<PanelId, Set<PanelId>>,
+}
+  // Only the reports of current members are kept, and only those made under this membership.
+  claim every observer, report in @latest {
+    @membership.ring.has(observer) and report.membership_number == @membership.number
+  }
+  claim every observer: PanelId {
+    every subject: PanelId {
+      lists(@accusers, subject, observer) == names(@latest, observer, subject)
+    }
+  }
+
+spec fn lists(accusers: Map<PanelId, Set<PanelId>>, subject: PanelId, observer: PanelId) -> Bool {
+  accusers.get(subject) is some(observers) and observers.has(observer)
+}
+
+spec fn names(latest: Map<PanelId, Report>, observer: PanelId, subject: PanelId) -> Bool {
+  latest.get(observer) is some(report) and report.subjects.has(subject)
+}
+
+pub fn Board.new(take membership: Membership) -> Board {
+  claim result.latest.is_empty() and result.membership == old membership
+
+  Board { membership, latest: Map(), accusers: Map() }
+}
+
+// Keeps a report, unless it's out of date or comes from a stranger.
+pub fn Board.record(edit self, observer: PanelId, report: Report) {
+  claim @membership == old @membership
+  claim every other: PanelId {
+    @latest.get(other) == (old @latest).get(other)
+      or (other == observer and @latest.get(other) == report)
+  }
+
+  if report.membership_number != @membership.number { return }
+  if @latest.get(observer) is some(earlier) and earlier.version >= report.version { return }
+  if not @membership.ring.has(observer) { return }
+
+  if @latest.put(observer, report) is some(earlier) {
+    unlist(edit @accusers, observer, earlier.subjects)
+  }
+
+  list(edit @accusers, observer, report.subjects)
+}
+
+fn list(edit accusers: Map<PanelId, Set<PanelId>>, observer: PanelId, subjects: [PanelId]) {
+  claim every s: PanelId {
+    every o: PanelId {
+      lists(accusers, s, o) == (lists(old accusers, s, o) or (o == observer and subjects.has(s)))
+    }
+  }
+
+  for subject in subjects { accusers.get_or_insert(subject, Set()).add(observer) }
+}
+
+fn unlist(edit accusers: Map<PanelId, Set<PanelId>>, observer: PanelId, subjects: [PanelId]) {
+  claim every s: PanelId {
+    every o: PanelId {
+      lists(accusers, s, o)
+        == (lists(old accusers, s, o) and not (o == observer and subjects.has(s)))
+    }
+  }
+
+  for subject in subjects {
+    if edit accusers.get(subject) is some(observers) { _ = observers.swap_remove(observer) }
+  }
+}
+
+pub fn Board.has_reported(self, observer: PanelId, subject: PanelId) -> Bool {
+  claim result == (@latest.get(observer) is some(report) and report.subjects.has(subject))
+
+  @accusers.get(subject) is some(observers) and observers.has(observer)
+}
+
+// The panels that at least `count` members report.
+pub fn Board.reported_by(self, count: Size) -> Set<PanelId> {
+  var subjects = Set<PanelId>()
+  for subject, observers in @accusers {
+    if observers.size >= count { subjects.add(subject) }
+  }
+
+  subjects
+}

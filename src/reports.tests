@@ -1,0 +1,41 @@
+import random
+
+fn board_of_five() -> Board {
+  var rng = random.new(1)
+  Board(Membership.first(5, edit rng))
+}
+
+fn report(version: Size, take subjects: List<PanelId>) -> Report {
+  Report { membership_number: 1, version, subjects }
+}
+
+test "an observer counts once, however often it reports" {
+  var board = board_of_five()
+  board.record(1, report(1, [0, 0]))
+  board.record(1, report(1, [0, 0]))
+  board.record(1, report(2, [0]))
+  expect board.reported_by(1).keys() == [0] and board.reported_by(2).is_empty()
+
+  board.record(2, report(1, [0, 3]))
+  expect board.reported_by(2).keys() == [0]
+}
+
+test "a newer report withdraws an older one, in whichever order they arrive" {
+  var board = board_of_five()
+  versions = [report(1, [0, 3]), report(2, [3, 4])]
+  first = each(0, 1)
+  board.record(1, versions[first])
+  board.record(1, versions[1 - first])
+  expect not board.has_reported(1, 0) and board.has_reported(1, 3) and board.has_reported(1, 4)
+}
+
+test "reports from another membership, or from a removed panel, are ignored" {
+  var board = Board(board_of_five().membership.without([4]))
+  board.record(1, Report { membership_number: 1, version: 1, subjects: [0] })
+  board.record(2, Report { membership_number: 3, version: 1, subjects: [0] })
+  board.record(4, Report { membership_number: 2, version: 1, subjects: [0] })
+  expect board.reported_by(1).is_empty()
+
+  board.record(1, Report { membership_number: 2, version: 1, subjects: [0] })
+  expect board.has_reported(1, 0)
+}
