@@ -86,6 +86,10 @@ pub fn Board.has_reported(self, observer: PanelId, subject: PanelId) -> Bool {
 
 // The panels that at least `count` members report.
 pub fn Board.reported_by(self, count: Size) -> Set<PanelId> {
+  claim every subject: PanelId {
+    result.has(subject) == (@accusers.get(subject) is some(observers) and observers.size >= count)
+  }
+
   var subjects = Set<PanelId>()
   for subject, observers in @accusers {
     if observers.size >= count { subjects.add(subject) }
