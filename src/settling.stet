@@ -1,0 +1,49 @@
+// Watches the tallies from tick to tick, and says when a group of failed panels may be proposed.
+import ./membership { Cut, PanelId }
+import ./tally { Tallies }
+
+// A group has to stay the same for this long, so that one which is still forming isn't split, and
+// one which is recovering isn't removed.
+const settle_ticks = 2
+
+// An unsettled panel may hold up a removal for this long in all, before its reports are seconded.
+const patience_ticks = 8
+
+pub type Settling {
+  member_count: Size,
+  group: Cut = [],
+  unchanged_ticks: Size = 0,
+  held_up_ticks: Map<PanelId, Int> = Map(),
+}
+
+pub fn Settling.new(member_count: Size) -> Settling { Settling { member_count } }
+
+// Call this once a tick. Returns the removal to propose, if there is one.
+pub fn Settling.review(edit self, tallies: Tallies) -> Cut? {
+  claim if result is some(cut) {
+    cut == tallies.failed and not cut.is_empty() and tallies.unsettled.is_empty()
+  }
+
+  @unchanged_ticks = if tallies.failed == @group { @unchanged_ticks + 1 } else { 0 }
+  @group = tallies.failed
+  if not @has_removal(tallies) { return none }
+
+  for panel in tallies.unsettled { @held_up_ticks.increment(panel) }
+
+  if tallies.unsettled.is_empty() and @unchanged_ticks >= settle_ticks { @group } else { none }
+}
+
+// The unsettled panels that have held up a removal for too long. Their observers should all report
+// them, which settles them above the high threshold.
+pub fn Settling.stragglers(self, tallies: Tallies) -> List<PanelId> {
+  if not @has_removal(tallies) { return [] }
+
+  tallies.unsettled.filter(panel => (@held_up_ticks.get(panel) else 0) >= patience_ticks)
+}
+
+// A panel that has lost half of the building or more is itself on the wrong side of the fault. If
+// it proposed, its removal could be decided once the fault was mended.
+fn Settling.has_removal(self, tallies: Tallies) -> Bool {
+  not tallies.failed.is_empty()
+    and 2 * (tallies.failed.size + tallies.unsettled.size) < @member_count
+}

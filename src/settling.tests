@@ -1,0 +1,58 @@
+import random
+import ./membership { Membership }
+import ./reports { Board, Report }
+import ./tally { Thresholds }
+
+// The tallies of twenty panels, where all the others report the `failed`, and just two observers
+// report the `unsettled`.
+fn tallies(failed: List<PanelId>, unsettled: List<PanelId> = []) -> Tallies {
+  var rng = random.new(1)
+  var board = Board(Membership.first(20, edit rng))
+  healthy = board.membership.ring.filter(panel => not (failed + unsettled).has(panel))
+  for at, observer in healthy {
+    subjects = if at < 2 { failed + unsettled } else { failed }
+    board.record(observer, Report { membership_number: 1, version: 1, subjects })
+  }
+
+  Tallies.of(board, Thresholds { observers: 19, low: 2, high: 3 })
+}
+
+fn Settling.review_for(edit self, ticks: Size, seen: Tallies) -> List<List<PanelId>> {
+  var proposals = List<List<PanelId>>()
+  for _ in 0..ticks { proposals.push(@review(seen)?.sorted() else []) }
+  proposals
+}
+
+test "a group is proposed once it has stopped changing" {
+  var settling = Settling(20)
+  expect settling.review_for(3, tallies([])) == [[], [], []]
+  expect settling.review_for(2, tallies([4])) == [[], []]
+  expect settling.review_for(3, tallies([4, 7])) == [[], [], [4, 7]]
+}
+
+test "nothing is proposed while a panel is between the thresholds" {
+  var settling = Settling(20)
+  expect settling.review_for(100, tallies([4], [7])).all(cut => cut.is_empty())
+  expect settling.review_for(1, tallies([4])) == [[4]]
+}
+
+test "half of the members are never proposed" {
+  var settling = Settling(20)
+  nine: List<PanelId> = [0, 1, 2, 3, 4, 5, 6, 7, 8]
+  expect settling.review_for(3, tallies(nine + [9])) == [[], [], []]
+  expect settling.review_for(3, tallies(nine)) == [[], [], nine]
+}
+
+test "a panel becomes a straggler only by holding up a removal" {
+  var settling = Settling(20)
+  alone = tallies([], [7])
+  _ = settling.review_for(100, alone)
+  expect settling.stragglers(alone) == []
+
+  blocking = tallies([4], [7])
+  _ = settling.review_for(7, blocking)
+  expect settling.stragglers(blocking) == []
+  _ = settling.review_for(1, tallies([4]))  // A moment below the low threshold doesn't excuse it.
+  _ = settling.review_for(1, blocking)
+  expect settling.stragglers(blocking) == [7]
+}
