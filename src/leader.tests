@@ -1,0 +1,42 @@
+const members: List<PanelId> = [10, 11, 12, 13, 14]
+
+// The cut that a leader moves, when three members promise with these last votes.
+fn motion_after(last_votes: [Vote?]) -> Cut? {
+  var leader = Leader(12, members)
+  leader.start(5)
+  for at, last_vote in last_votes {
+    expect leader.motion is none
+    _ = leader.add_promise(members[at], Promise { ballot: 7, last_vote }, [99])
+  }
+
+  leader.motion?.cut
+}
+
+fn vote(ballot: Ballot, panel: PanelId) -> Vote? { Vote { ballot, cut: [panel] } }
+
+test "a leader moves its own proposal only if nobody has voted" {
+  expect motion_after([none, none, none]) == [99]
+  expect motion_after([none, vote(0, 1), none]) == [1]
+}
+
+test "the commonest fast vote is carried on" {
+  expect motion_after([vote(0, 1), vote(0, 2), vote(0, 2)]) == [2]
+  expect motion_after([vote(0, 2), vote(0, 2), vote(0, 1)]) == [2]
+}
+
+test "a later ballot outweighs any number of earlier votes" {
+  expect motion_after([vote(0, 1), vote(3, 2), vote(0, 1)]) == [2]
+  expect motion_after([vote(3, 1), vote(3, 1), vote(4, 2)]) == [2]
+}
+
+test "repeated, stale and strangers' promises don't make a majority" {
+  var leader = Leader(12, members)
+  leader.start(0)
+  leader.start(0)
+  promises: List<(PanelId, Ballot)> = [(10, 7), (10, 7), (11, 2), (50, 7), (13, 7)]
+  for (from, ballot) in promises {
+    expect leader.add_promise(from, Promise { ballot, last_vote: none }, [99]) is none
+  }
+
+  expect leader.add_promise(14, Promise { ballot: 7, last_vote: none }, [99]) == vote(7, 99)
+}
