@@ -1,0 +1,109 @@
+import random
+
+type Letter { from: PanelId, to: PanelId, message: Message }
+
+// Members that vote over a network which the test controls.
+type Hall { elections: List<Election>, in_flight: List<Letter> = [], proposals: List<Cut> = [] }
+
+fn Hall.new(size: Size) -> Hall {
+  members = List.filled_by(size, id => PanelId(id))
+  Hall { elections: members.map(id => Election(id, members)) }
+}
+
+fn Hall.broadcast(edit self, from: PanelId, message: Message) {
+  for to in 0..@elections.size { @in_flight.push(Letter { from, to, message }) }
+}
+
+fn Hall.propose(edit self, id: PanelId, take cut: Cut) {
+  if @elections[id].propose(cut) is some(message) { @broadcast(id, message) }
+  @proposals.push(cut)
+}
+
+fn Hall.tick(edit self, id: PanelId) {
+  for message in @elections[id].tick() { @broadcast(id, message) }
+}
+
+fn Hall.deliver(edit self, take letter: Letter) {
+  answer = @elections[letter.to].receive(letter.from, letter.message) else return
+  if is_reply(answer) {
+    @in_flight.push(Letter { from: letter.to, to: letter.from, message: answer })
+  } else {
+    @broadcast(letter.to, answer)
+  }
+}
+
+// Each tick, delivers all the letters that `passes` lets through.
+fn Hall.run(edit self, ticks: Size, passes: fn(Letter) -> Bool) {
+  for _ in 0..ticks {
+    for id in 0..@elections.size { @tick(id) }
+    while @in_flight.pop() is some(letter) {
+      if passes(letter) { @deliver(letter) }
+    }
+  }
+}
+
+fn Hall.decisions(self) -> List<Vote> { @elections.filter_map(each => each.decision?.vote) }
+
+test "three quarters decide in the fast ballot" {
+  var hall = Hall(8)
+  for id in 0..5 { hall.propose(id, [7]) }
+  hall.run(1, _ => true)
+  expect hall.decisions() == []
+
+  hall.propose(5, [7])
+  hall.run(1, _ => true)
+  expect hall.decisions() == List.filled(8, Vote { ballot: fast_ballot, cut: [7] })
+}
+
+test "a bare majority decides in a recovery ballot" {
+  var hall = Hall(7)
+  for id in 3..7 { hall.propose(id, [0, 1, 2]) }
+  hall.run(5, letter => letter.from >= 3 and letter.to >= 3)
+  expect hall.decisions() == List.filled(4, Vote { ballot: 3, cut: [0, 1, 2] })
+}
+
+test "two halves decide nothing until they meet" {
+  var hall = Hall(6)
+  for id in 0..6 {
+    hall.propose(id, if id < 3 { [5] } else { [0] })
+  }
+
+  hall.run(100, letter => (letter.from < 3) == (letter.to < 3))
+  expect hall.decisions() == []
+
+  hall.run(30, _ => true)
+  expect hall.decisions().size == 6 and Set.of(hall.decisions().map(vote => vote.cut)).size == 1
+}
+
+test "a leader that can't hear doesn't hold the others up for good" {
+  var hall = Hall(5)
+  for id in 0..3 { hall.propose(id, [4]) }
+  hall.run(30, letter => letter.to != 0 or letter.from == 0)
+  expect hall.decisions().map(vote => vote.cut) == [[4], [4], [4], [4]]
+}
+
+test "whatever the network does, all decide the same cut, and one that was proposed" (seed: u32) {
+  var rng = random.new(seed)
+  size = rng.between(2, 6)
+  var hall = Hall(size)
+  hall.propose(0, [0])
+  for _ in 0..400 {
+    id = rng.below(size)
+    match rng.below(20) {
+      0 => hall.propose(id, [rng.below(3)])
+      1..=2 => for _ in 0..rng.below(8) {
+        _ = hall.elections[id].tick()  // Its clock runs fast, and what it sent is lost.
+      }
+      3 => hall.tick(id)
+      else => if not hall.in_flight.is_empty() {
+        letter = hall.in_flight.swap_remove(rng.below(hall.in_flight.size))
+        if rng.chance(0.1) { hall.in_flight.push(letter) }
+        if rng.chance(0.8) { hall.deliver(letter) }
+      }
+    }
+  }
+
+  hall.run(200, _ => true)
+  cuts = hall.decisions().map(vote => vote.cut)
+  expect cuts.size == size and cuts.all(cut => cut == cuts[0]) and hall.proposals.has(cuts[0])
+}
