@@ -1,6 +1,6 @@
 // One panel's part in the vote on how one membership changes.
 import ./ballots { Ballot, Promise, Vote, fast_ballot, is_quorum, leader_of }
-import ./leader { Leader }
+import ./leader { Leader, Promises }
 import ./membership { Cut, PanelId }
 import ./voter { Voter }
 
@@ -29,15 +29,93 @@ pub type Election {
   // Ticks since it proposed or saw a new ballot begin, and how many ballots it has led.
   idle_ticks: Size = 0,
   attempts: Size = 0,
+  pub readonly heard: ProofOnly<List<(PanelId, Message)>> = proof_only([]),
+}
+  // It votes only for its own proposal, or as a ballot's leader asks.
+  claim every vote in @voter.votes { is_asked_for(vote, @proposal, @heard, @leader.members) }
+  // It makes up no votes, promises or proposals.
+  claim every vote, supporters in @supporters {
+    every member in supporters { @heard.has((member, :vote(vote))) }
+  }
+  claim has_heard_all(@heard, @leader.promises)
+  claim every motion in @leader.motions {
+    has_heard_all(@heard, motion.promises)
+      and (motion.strongest is not none or @proposal == motion.vote.cut)
+  }
+  // It decides only on a quorum of votes, or on another panel's decision.
+  claim if @decision is some(decision) {
+    if decision.hops == 0 {
+      has_quorum(
+        decision.vote,
+        @leader.members.count(member => @heard.has((member, :vote(decision.vote)))),
+        @leader.members.size,
+      )
+    } else {
+      any letter in @heard {
+        letter.1 is :decided(told) and told.vote == decision.vote and told.hops < decision.hops
+      }
+    }
+  }
+
+pub spec fn is_asked_for(
+  vote: Vote,
+  proposal: Cut?,
+  heard: [(PanelId, Message)],
+  members: [PanelId],
+) -> Bool {
+  if vote.ballot == fast_ballot {
+    proposal == vote.cut
+  } else {
+    leader_of(vote.ballot, members) is some(id) and heard.has((id, :motion(vote)))
+  }
+}
+
+pub spec fn has_heard_all(heard: [(PanelId, Message)], promises: Promises) -> Bool {
+  every member, promise in promises { heard.has((member, :promise(promise))) }
+}
+
+pub spec fn has_quorum(vote: Vote, count: Int, member_count: Int) -> Bool {
+  if vote.ballot == fast_ballot {
+    count > 0 and 4 * count >= 3 * member_count
+  } else {
+    2 * count > member_count
+  }
+}
+
+// True of every message that it has ever sent.
+pub spec fn Election.has_said(self, message: Message) -> Bool {
+  match message {
+    :vote(vote) => @voter.votes.has(vote)
+    :prepare(_) => true
+    :promise(promise) => @voter.promises.has(promise)
+    :motion(vote) => any motion in @leader.motions { motion.vote == vote }
+    :decided(decision) => @decision == decision
+  }
+}
+
+// It's the same panel's election as `earlier`, and has taken nothing back.
+pub spec fn Election.follows(self, earlier: Election) -> Bool {
+  @leader.id == earlier.leader.id
+    and @leader.members == earlier.leader.members
+    and (earlier.proposal is none or @proposal == earlier.proposal)
+    and every message: Message {
+      if earlier.has_said(message) { @has_said(message) }
+    }
 }
 
 pub fn Election.new(id: PanelId, members: [PanelId]) -> Election {
+  claim result.leader.id == id and result.leader.members == members
+  claim result.heard.is_empty() and result.proposal is none and result.decision is none
+
   Election { voter: Voter(), leader: Leader(id, members) }
 }
 
 // A member proposes once. Returns its vote in the fast ballot, unless it's too late for that.
 pub fn Election.propose(edit self, cut: Cut) -> Message? {
   require @leader.members.has(@leader.id)
+  claim @follows(old self) and @heard == old @heard and @decision == old @decision
+  claim @proposal == old @proposal or @proposal == cut
+  claim if result is some(sent) { @has_said(sent) }
 
   if @proposal is not none or @decision is not none { return none }
   @proposal = cut
@@ -47,10 +125,15 @@ pub fn Election.propose(edit self, cut: Cut) -> Message? {
 
 // Messages may be lost, repeated or late. Returns the message to send in turn, if there is one.
 pub fn Election.receive(edit self, from: PanelId, message: Message) -> Message? {
+  claim @follows(old self) and @proposal == old @proposal
+  claim every letter in @heard { (old @heard).has(letter) or letter == (from, message) }
+  claim if result is some(sent) { @has_said(sent) }
+
   if @decision is some(decision) {
     return if message is :decided(_) { none } else { :decided(decision) }
   }
 
+  @heard = proof_only(@heard + [(from, message)])
   match message {
     :vote(vote) => @count(from, vote)
     :prepare(ballot) => return @promise(ballot)
@@ -69,6 +152,10 @@ pub fn Election.receive(edit self, from: PanelId, message: Message) -> Message? 
 
 // Returns what to send to all the members at this tick. It repeats itself until there's a decision.
 pub fn Election.tick(edit self) -> List<Message> {
+  claim @follows(old self) and @heard == old @heard
+  claim @proposal == old @proposal and @decision == old @decision
+  claim every sent in result { @has_said(sent) }
+
   var messages = List<Message>()
   if @decision is not none { return messages }
 
@@ -105,6 +192,8 @@ fn Election.patience(self, proposal: Cut) -> Int {
 }
 
 fn Election.cast(edit self, vote: Vote) -> Message? {
+  proved require @decision is none and is_asked_for(vote, @proposal, @heard, @leader.members)
+
   if vote.ballot > @voter.ballot { @idle_ticks = 0 }
   if @voter.cast(vote) { :vote(vote) } else { none }
 }
@@ -115,6 +204,8 @@ fn Election.promise(edit self, ballot: Ballot) -> Message? {
 }
 
 fn Election.count(edit self, from: PanelId, vote: Vote) {
+  proved require @decision is none and @heard.has((from, :vote(vote)))
+
   edit supporters = @supporters.get_or_insert(vote, Set())
   supporters.add(from)
   members = @leader.members
