@@ -1,0 +1,49 @@
+// An observer's view of its subjects, from one probe of each at every tick.
+import ./membership { PanelId }
+
+// A subject is down after this many probes in a row go unanswered, and up again after this many in
+// a row are answered. So a link that drops the odd packet is left alone, and a bad one stays down.
+const streak_to_change = 5
+
+type Link {
+  is_down: Bool = false,
+  is_answered: Bool = false,
+  // How many probes in a row have contradicted `is_down`.
+  streak: Size = 0,
+}
+
+pub type Watch { links: Map<PanelId, Link> }
+
+pub fn Watch.new() -> Watch { Watch { links: Map() } }
+
+// Scores the last round of probes, and begins one for `subjects`. It forgets any other panel.
+pub fn Watch.begin_round(edit self, subjects: [PanelId]) {
+  var links = Map<PanelId, Link>()
+  for subject in subjects {
+    links[subject] = if @links.get(subject) is some(link) { link.scored() } else { Link {} }
+  }
+
+  @links = links
+}
+
+pub fn Watch.note_answer(edit self, subject: PanelId) {
+  if edit @links.get(subject) is some(link) { link.is_answered = true }
+}
+
+// Takes other observers' word that a subject is down, until it has answered a full streak.
+pub fn Watch.second(edit self, subject: PanelId) {
+  if edit @links.get(subject) is some(link) {
+    link.is_down = true
+    link.streak = 0
+  }
+}
+
+pub fn Watch.down(self) -> List<PanelId> {
+  @links.filter_map((subject, link) => if link.is_down { subject } else { none })
+}
+
+fn Link.scored(self) -> Link {
+  streak = if @is_answered == @is_down { @streak + 1 } else { 0 }
+  if streak < streak_to_change { return Link { is_down: @is_down, streak } }
+  Link { is_down: not @is_down }
+}
