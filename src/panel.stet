@@ -1,0 +1,141 @@
+// The rules that each panel follows. A panel has no clock and no network of its own: its host ticks
+// it once a second, hands it the packets that arrive, and sends what it returns.
+import ./election { Election, Message, is_reply }
+import ./membership { Membership, PanelId }
+import ./reports { Board, Report }
+import ./settling { Settling }
+import ./tally { Tallies, Thresholds }
+import ./watch { Watch }
+
+pub const tick_period = 1s
+
+// Packets get lost, so a new report is sent at each of its first few ticks, and now and then after.
+const report_burst_ticks = 3
+const report_repeat_ticks = 5
+
+pub type Body = probe | answer | report(Report) | voting(Message)
+
+// `number` is the membership that the packet is about.
+pub data Packet { from: PanelId, number: Size, body: Body }
+
+pub type Audience = panel(PanelId) | all_members
+pub data Outgoing { to: Audience, packet: Packet }
+
+pub type Panel {
+  pub readonly id: PanelId,
+  pub readonly thresholds: Thresholds,
+  // It holds the current membership.
+  pub readonly board: Board,
+  // One for each membership so far. The decided ones answer panels that have fallen behind.
+  pub readonly elections: List<Election>,
+  watch: Watch,
+  settling: Settling,
+  own_report: Report? = none,
+  report_age: Size = 0,
+}
+
+pub fn Panel.new(id: PanelId, first: Membership, thresholds: Thresholds) -> Panel {
+  require first.number == 1
+
+  Panel {
+    id,
+    thresholds,
+    board: Board(first),
+    elections: [Election(id, first.ring)],
+    watch: Watch(),
+    settling: Settling(first.ring.size),
+  }
+}
+
+pub fn Panel.number(self) -> Size { @board.membership.number }
+
+pub fn Panel.tick(edit self) -> List<Outgoing> {
+  var out = List<Outgoing>()
+  position = @board.membership.ring.find(@id) else return out  // It has been removed.
+  tallies = Tallies.of(@board, @thresholds)
+
+  // A suspect stands in for nobody. Its false reports would make more suspects, and so on.
+  skipped = if tallies.suspects.has(@id) { Set<PanelId>() } else { tallies.suspects }
+  subjects = @board.membership.subjects(position, @thresholds.observers, skipped)
+  @watch.begin_round(subjects)
+  for subject in subjects { out.push(@outgoing(:panel(subject), :probe)) }
+
+  proposal = @settling.review(tallies)
+  for straggler in @settling.stragglers(tallies) { @watch.second(straggler) }
+  if @due_report() is some(report) { out.push(@outgoing(:all_members, :report(report))) }
+
+  var messages = @elections[@number() - 1].tick()
+  if proposal is some(cut) and @elections[@number() - 1].propose(cut) is some(vote) {
+    messages.push(vote)
+  }
+
+  for message in messages { out.push(@outgoing(:all_members, :voting(message))) }
+  out
+}
+
+// Returns the packet to send in turn, if there is one.
+pub fn Panel.receive(edit self, packet: Packet) -> Outgoing? {
+  if packet.body is :answer { @watch.note_answer(packet.from) }
+  if packet.number < @number() { return @catch_up(packet) }
+
+  match packet.body {
+    // If the sender is ahead, the number on the answer tells it to bring this panel up to date.
+    :probe => return @outgoing(:panel(packet.from), :answer)
+    :answer => {}
+    :report(report) => @board.record(packet.from, report)
+    :voting(message) => if packet.number == @number() { return @take_part(packet.from, message) }
+  }
+
+  none
+}
+
+fn Panel.outgoing(self, to: Audience, take body: Body) -> Outgoing {
+  Outgoing { to, packet: Packet { from: @id, number: @number(), body } }
+}
+
+// Brings its own report up to date, and returns it if it should be sent at this tick.
+fn Panel.due_report(edit self) -> Report? {
+  subjects = @watch.down()
+  is_news = if @own_report is some(last) {
+    last.subjects != subjects
+  } else {
+    not subjects.is_empty()
+  }
+
+  if is_news {
+    version = (@own_report?.version else 0) + 1
+    @own_report = Report { membership_number: @number(), version, subjects }
+  }
+
+  @report_age = if is_news { 0 } else { @report_age + 1 }
+  if @report_age < report_burst_ticks or @report_age % report_repeat_ticks == 0 {
+    @own_report
+  } else {
+    none
+  }
+}
+
+// Tells a panel that's behind how the membership that it's still in was changed.
+fn Panel.catch_up(self, packet: Packet) -> Outgoing? {
+  if packet.body is :voting(:decided(_)) { return none }
+  election = try @elections.get(packet.number - 1)
+  decision = election.decision else panic("a panel only moves on after a decision")
+  news = Packet { from: @id, number: packet.number, body: :voting(:decided(decision)) }
+  Outgoing { to: :panel(packet.from), packet: news }
+}
+
+fn Panel.take_part(edit self, from: PanelId, message: Message) -> Outgoing? {
+  current = @number() - 1
+  answer = @elections[current].receive(from, message)
+  if @elections[current].decision is some(decision) {
+    next = @board.membership.without(decision.vote.cut)
+    @elections.push(Election(@id, next.ring))
+    @settling = Settling(next.ring.size)
+    @own_report = none
+    @board = Board(next)
+    return none
+  }
+
+  sent = try answer
+  @outgoing(if is_reply(sent) { :panel(from) } else { :all_members }, :voting(sent))
+}

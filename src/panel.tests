@@ -1,0 +1,83 @@
+import random
+
+// Twelve panels on a network with no delay.
+type Bench { panels: List<Panel> }
+
+fn Bench.new() -> Bench {
+  var rng = random.new(1)
+  first = Membership.first(12, edit rng)
+  thresholds = Thresholds { observers: 4, low: 2, high: 4 }
+  Bench { panels: List.filled_by(12, id => Panel(id, first, thresholds)) }
+}
+
+// Ticks every panel, and delivers each packet for which `passes(from, to)` is true.
+fn Bench.run(edit self, ticks: Size, passes: fn(PanelId, PanelId) -> Bool) {
+  for _ in 0..ticks {
+    var queue = List<Outgoing>()
+    for edit panel in @panels { queue.append(panel.tick()) }
+    while queue.pop() is some(outgoing) {
+      from = outgoing.packet.from
+      audience: List<PanelId> = match outgoing.to {
+        :panel(id) => [id]
+        :all_members => @panels[from].board.membership.ring
+      }
+
+      for to in audience {
+        if to != from and not passes(from, to) { continue }
+        if @panels[to].receive(outgoing.packet) is some(answer) { queue.push(answer) }
+      }
+    }
+  }
+}
+
+fn Bench.ring(self) -> List<PanelId> { @panels[0].board.membership.ring }
+
+// Every panel, but for those that are `gone`, has membership `number`, which lists just them.
+fn Bench.has_removed(self, gone: [PanelId], number: Size) -> Bool {
+  rest = @panels.map(panel => panel.id).filter(id => not gone.has(id))
+  rest.all(
+    id => @panels[id].number() == number and @panels[id].board.membership.ring.sorted() == rest
+  )
+}
+
+test "a quiet building only probes" {
+  var bench = Bench()
+  bench.run(30, (_, _) => true)
+  expect bench.has_removed([], 1)
+  expect bench.panels[0].tick().map(sent => sent.packet.body) == List.filled(4, Body.probe)
+}
+
+test "a panel that fails with all of its observers leaves in the same change" {
+  var bench = Bench()
+  gone = copy bench.ring()[3..8]
+  bench.run(40, (from, to) => not gone.has(from) and not gone.has(to))
+  expect bench.has_removed(gone, 2)
+}
+
+test "a deaf panel is removed, and the subjects that it reports are not" {
+  var bench = Bench()
+  bench.run(40, (_, to) => to != 5)
+  expect bench.has_removed([5], 2)
+}
+
+test "a half-reachable panel stays, until it holds up a removal" {
+  var bench = Bench()
+  ring = bench.ring()
+  (shaky, blind, dead) = (ring[1], ring[2..4], ring[7])
+  bench.run(60, (from, to) => not (from == shaky and blind.has(to)))
+  expect bench.has_removed([], 1)
+
+  bench.run(40, (from, to) => not (from == shaky and blind.has(to)) and from != dead)
+  expect bench.has_removed([shaky, dead], 2)
+}
+
+test "a panel that comes back catches up, learns that it was removed, and falls silent" {
+  var bench = Bench()
+  bench.run(20, (from, to) => from != 5 and to != 5)
+  bench.run(20, (from, to) => from != 5 and to != 5 and from != 6)
+  expect bench.has_removed([5, 6], 3) and bench.panels[5].number() == 1
+
+  bench.run(20, (_, _) => true)
+  expect bench.has_removed([5, 6], 3)
+  expect not bench.panels[5].board.membership.ring.has(5) and bench.panels[5].tick() == []
+}
