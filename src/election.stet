@@ -112,7 +112,7 @@ pub fn Election.new(id: PanelId, members: [PanelId]) -> Election {
 
 // A member proposes once. Returns its vote in the fast ballot, unless it's too late for that.
 pub fn Election.propose(edit self, cut: Cut) -> Message? {
-  require @leader.members.has(@leader.id)
+  proved require @leader.members.has(@leader.id)
   claim @follows(old self) and @heard == old @heard and @decision == old @decision
   claim @proposal == old @proposal or @proposal == cut
   claim if result is some(sent) { @has_said(sent) }

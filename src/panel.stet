@@ -1,10 +1,10 @@
 // The rules that each panel follows. A panel has no clock and no network of its own: its host ticks
 // it once a second, hands it the packets that arrive, and sends what it returns.
 import ./election { Election, Message, is_reply }
-import ./membership { Membership, PanelId }
+import ./membership { Cut, Membership, PanelId }
 import ./reports { Board, Report }
 import ./settling { Settling }
-import ./tally { Tallies, Thresholds }
+import ./tally { Tallies, Thresholds, reporter_count, tally }
 import ./watch { Watch }
 
 pub const tick_period = 1s
@@ -33,9 +33,51 @@ pub type Panel {
   own_report: Report? = none,
   report_age: Size = 0,
 }
+  // The last election is about the current membership, and is still open.
+  claim @elections.size == @board.membership.number and @elections.size >= 1
+  claim @elections[@elections.size - 1].leader.members == @board.membership.ring
+  claim @elections[@elections.size - 1].decision is none
+  claim every election in @elections { election.leader.id == @id }
+  // Each list is the one before it, without the panels that were voted out.
+  claim every at in 1..@elections.size { leads_to(@elections[at - 1], @elections[at]) }
+
+pub spec fn leads_to(earlier: Election, later: Election) -> Bool {
+  earlier.decision is some(decision)
+    and later.leader.members
+      == earlier.leader.members.filter(panel => not decision.vote.cut.has(panel))
+}
+
+// What it proposed for the change to the membership at this index, if it has.
+pub spec fn Panel.proposal(self, index: Int) -> Cut? { @elections.get(index)?.proposal }
+
+// True of every vote, promise, motion and decision that it has ever sent.
+pub spec fn Panel.has_sent(self, packet: Packet) -> Bool {
+  packet.from == @id
+    and if packet.body is :voting(message) {
+      1 <= packet.number <= @elections.size and @elections[packet.number - 1].has_said(message)
+    }
+}
+
+// It's the same panel as `earlier`, and has taken nothing back.
+pub spec fn Panel.follows(self, earlier: Panel) -> Bool {
+  @id == earlier.id
+    and @elections.size >= earlier.elections.size
+    and every at, election in earlier.elections { @elections[at].follows(election) }
+}
+
+pub spec fn Panel.has_heard(self, index: Int, letter: (PanelId, Message)) -> Bool {
+  0 <= index < @elections.size and @elections[index].heard.has(letter)
+}
+
+pub spec fn carries(packet: Packet, index: Int, letter: (PanelId, Message)) -> Bool {
+  packet.number == index + 1 and packet.from == letter.0 and packet.body == :voting(letter.1)
+}
 
 pub fn Panel.new(id: PanelId, first: Membership, thresholds: Thresholds) -> Panel {
   require first.number == 1
+  claim result.id == id and result.elections.size == 1
+  claim result.elections[0].leader.members == first.ring
+  claim result.elections[0].heard.is_empty() and result.elections[0].proposal is none
 
   Panel {
     id,
@@ -50,13 +92,35 @@ pub fn Panel.new(id: PanelId, first: Membership, thresholds: Thresholds) -> Pane
 pub fn Panel.number(self) -> Size { @board.membership.number }
 
 pub fn Panel.tick(edit self) -> List<Outgoing> {
+  // It proposes just the members whose tallies reach the high threshold, and only while no tally is
+  // between the two.
+  claim if @proposal(@number() - 1) is some(cut) and (old self).proposal(@number() - 1) is none {
+    every position, panel in @board.membership.ring {
+      count = tally(@board, @thresholds, @board.reported_by(@thresholds.low), position)
+      if cut.has(panel) { count >= @thresholds.high } else { count < @thresholds.low }
+    }
+  }
+
+  // However tallies are kept, nobody is proposed unless that many other members report it.
+  claim if @proposal(@number() - 1) is some(cut) and (old self).proposal(@number() - 1) is none {
+    not cut.is_empty() and every panel in cut {
+      @board.membership.ring.has(panel) and reporter_count(@board, panel) >= @thresholds.high
+    }
+  }
+
+  claim identical(@board, old @board) and @thresholds == old @thresholds and @follows(old self)
+  claim every at, election in @elections {
+    election.heard == (old @elections)[at].heard
+      and (at == @number() - 1 or election.proposal == (old @elections)[at].proposal)
+  }
+
+  claim every sent in result { @has_sent(sent.packet) }
+
   var out = List<Outgoing>()
   position = @board.membership.ring.find(@id) else return out  // It has been removed.
   tallies = Tallies.of(@board, @thresholds)
 
-  // A suspect stands in for nobody. Its false reports would make more suspects, and so on.
-  skipped = if tallies.suspects.has(@id) { Set<PanelId>() } else { tallies.suspects }
-  subjects = @board.membership.subjects(position, @thresholds.observers, skipped)
+  subjects = @subjects(position, tallies.suspects)
   @watch.begin_round(subjects)
   for subject in subjects { out.push(@outgoing(:panel(subject), :probe)) }
 
@@ -75,6 +139,16 @@ pub fn Panel.tick(edit self) -> List<Outgoing> {
 
 // Returns the packet to send in turn, if there is one.
 pub fn Panel.receive(edit self, packet: Packet) -> Outgoing? {
+  claim @thresholds == old @thresholds and @follows(old self)
+  claim every index: Int { @proposal(index) == (old self).proposal(index) }
+  claim every at, election in @elections {
+    every letter in election.heard {
+      (old self).has_heard(at, letter) or carries(packet, at, letter)
+    }
+  }
+
+  claim if result is some(sent) { @has_sent(sent.packet) }
+
   if packet.body is :answer { @watch.note_answer(packet.from) }
   if packet.number < @number() { return @catch_up(packet) }
 
@@ -87,6 +161,15 @@ pub fn Panel.receive(edit self, packet: Packet) -> Outgoing? {
   }
 
   none
+}
+
+// A suspect stands in for nobody. Its false reports would make more suspects, and so on.
+fn Panel.subjects(self, position: Size, suspects: Set<PanelId>) -> List<PanelId> {
+  if suspects.has(@id) {
+    return @board.membership.subjects(position, @thresholds.observers, Set())
+  }
+
+  @board.membership.subjects(position, @thresholds.observers, suspects)
 }
 
 fn Panel.outgoing(self, to: Audience, take body: Body) -> Outgoing {

@@ -52,6 +52,7 @@ pub spec fn reporter_count(board: Board, subject: PanelId) -> Int {
 }
 
 pub fn Tallies.of(board: Board, thresholds: Thresholds) -> Tallies {
+  claim identical(result.suspects, board.reported_by(thresholds.low))
   claim every panel in result.failed {
     board.membership.ring.has(panel) and reporter_count(board, panel) >= thresholds.high
   }
