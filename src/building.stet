@@ -1,0 +1,147 @@
+// All the panels of a building. This is where the rule about every panel at once is proved.
+import ./agreement { decisions_agree, is_honest }
+import ./election { Election }
+import ./membership { Membership, PanelId }
+import ./panel { Outgoing, Packet, Panel, carries }
+import ./tally { Thresholds }
+
+// Its methods may be called in any order, so the proof covers packets that are lost, late or
+// repeated, clocks that run at any speed, and panels that stop.
+pub type Building {
+  pub readonly first: Membership,
+  pub readonly panels: List<Panel>,
+  pub readonly sent: ProofOnly<List<Packet>> = proof_only([]),
+  pub readonly delivered: ProofOnly<List<Packet>> = proof_only([]),
+}
+  claim every id, panel in @panels {
+    panel.id == id and panel.elections[0].leader.members == @first.ring
+  }
+  claim every packet in @sent {
+    packet.from < @panels.size and @panels[packet.from].has_sent(packet)
+  }
+  claim every panel in @panels { has_heard_only(panel, @delivered) }
+
+spec fn has_heard_only(panel: Panel, delivered: [Packet]) -> Bool {
+  every at, election in panel.elections {
+    every letter in election.heard {
+      any packet in delivered { carries(packet, at, letter) }
+    }
+  }
+}
+
+// The one thing that's asked of the network: it makes up no packets.
+pub spec fn Building.has_no_forgery(self) -> Bool {
+  every packet in @delivered { @sent.has(packet) }
+}
+
+pub fn Building.new(take first: Membership, thresholds: Thresholds) -> Building {
+  require first.number == 1
+  claim result.delivered.is_empty()
+
+  panels = List.filled_by(first.ring.size, id => Panel(id, first, thresholds))
+  Building { first, panels }
+}
+
+pub fn Building.tick(edit self, id: PanelId) -> List<Outgoing> {
+  claim @sent == old @sent + result.map(outgoing => outgoing.packet)
+  claim @delivered == old @delivered
+
+  out = @panels[id].tick()
+  @sent = proof_only(@sent + out.map(outgoing => outgoing.packet))
+  out
+}
+
+pub fn Building.deliver(edit self, to: PanelId, packet: Packet) -> Outgoing? {
+  claim @sent == if result is some(answer) { old @sent + [answer.packet] } else { old @sent }
+  claim @delivered == old @delivered + [packet]
+
+  out = @panels[to].receive(packet)
+  @delivered = proof_only(@delivered + [packet])
+  @sent = proof_only(if out is some(answer) { @sent + [answer.packet] } else { @sent })
+  out
+}
+
+// Each membership number identifies exactly one list: on any two panels, now or in their pasts.
+pub proof fn one_list_for_each_number(building: Building, a: PanelId, b: PanelId) {
+  require building.has_no_forgery(), a < building.panels.size, b < building.panels.size
+
+  spec one = building.panels[a]
+  spec other = building.panels[b]
+  claim every at in 0..min(one.elections.size, other.elections.size) {
+    one.elections[at].leader.members == other.elections[at].leader.members
+  } by {
+    lists_agree(building, a, b, at)
+  }
+
+  claim if one.board.membership.number == other.board.membership.number {
+    one.board.membership.ring == other.board.membership.ring
+  }
+}
+
+// Whatever a panel has decided to remove, some panel proposed under the same membership number.
+pub proof fn only_proposals_are_decided(building: Building, id: PanelId, at: Size) {
+  require building.has_no_forgery(),
+    id < building.panels.size,
+    at < building.panels[id].elections.size
+  claim if building.panels[id].elections[at].decision is some(decision) {
+    any panel in building.panels { panel.proposal(at) == decision.vote.cut }
+  }
+
+  election = building.panels[id].elections[at]
+  decision = election.decision else return
+  prove every other, panel in building.panels {
+    if at < panel.elections.size {
+      panel.elections[at].leader.members == election.leader.members
+    }
+  } by {
+    lists_agree(building, other, id, at)
+  }
+
+  stage_is_honest(building, at, election.leader.members)
+  decisions_agree(
+    stage(building, at),
+    election.leader.members,
+    id,
+    id,
+    decision.vote,
+    decision.vote,
+  )
+}
+
+// Every panel's election for the membership at this index.
+spec fn stage(building: Building, at: Int) -> [Election?] {
+  building.panels.map(panel => panel.elections.get(at))
+}
+
+proof fn stage_is_honest(building: Building, at: Int, members: [PanelId]) {
+  require building.has_no_forgery(), at >= 0
+  require every panel in building.panels {
+    if at < panel.elections.size { panel.elections[at].leader.members == members }
+  }
+
+  claim is_honest(stage(building, at), members)
+}
+
+proof fn lists_agree(building: Building, a: PanelId, b: PanelId, at: Int) {
+  require building.has_no_forgery(), a < building.panels.size, b < building.panels.size
+  require 0 <= at < building.panels[a].elections.size, at < building.panels[b].elections.size
+  claim building.panels[a].elections[at].leader.members
+    == building.panels[b].elections[at].leader.members
+  decreases at
+
+  if at == 0 { return }
+  one = building.panels[a].elections[at - 1]
+  other = building.panels[b].elections[at - 1]
+  prove every id, panel in building.panels {
+    if at - 1 < panel.elections.size {
+      panel.elections[at - 1].leader.members == one.leader.members
+    }
+  } by {
+    lists_agree(building, id, a, at - 1)
+  }
+
+  stage_is_honest(building, at - 1, one.leader.members)
+  first = one.decision else return
+  second = other.decision else return
+  decisions_agree(stage(building, at - 1), one.leader.members, a, b, first.vote, second.vote)
+}
