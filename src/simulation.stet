@@ -1,0 +1,105 @@
+// Runs a building's panels on the simulated network, and notes each change of membership.
+import random
+import ./ballots { Ballot }
+import ./building { Building }
+import ./faults { Fault, Percent }
+import ./membership { Cut, Membership, PanelId }
+import ./network { Network }
+import ./panel { Outgoing, tick_period }
+import ./tally { Thresholds }
+
+pub data Scenario {
+  panel_count: Size,
+  thresholds: Thresholds,
+  faults: List<Fault> = [],
+  loss: Percent = 0,
+  seed: Int = 1,
+}
+
+// A change, as of when the first panel made it.
+pub data Change {
+  at: Duration,
+  membership: Membership,
+  removed: Cut,
+  ballot: Ballot,
+  // How many panels had proposed just this removal by then.
+  proposers: Size,
+}
+
+pub type Simulation {
+  pub readonly building: Building,
+  pub readonly changes: List<Change> = [],
+  pub readonly now: Duration = 0s,
+  network: Network,
+  // Each panel's next tick, soonest first. Their clocks aren't in step.
+  ticks: Deque<(Duration, PanelId)>,
+}
+
+pub fn Simulation.new(scenario: Scenario) -> Simulation {
+  var rng = random.new(scenario.seed)
+  first = Membership.first(scenario.panel_count, edit rng)
+  var ticks = Deque<(Duration, PanelId)>()
+  phases = first.ring.map(id => (1us * rng.below(tick_period.micros()), id))
+  for phase in phases.sorted() { ticks.push_back(phase) }
+
+  Simulation {
+    building: Building(first, scenario.thresholds),
+    network: Network(scenario.faults, scenario.loss, rng),
+    ticks,
+  }
+}
+
+// The newest membership that any panel has.
+pub fn Simulation.latest(self) -> read Membership {
+  if @changes.last() is some(change) { change.membership } else { @building.first }
+}
+
+pub fn Simulation.run_until(edit self, end: Duration) {
+  require end >= @now
+
+  while @ticks.first() is some((due, id)) and due <= end {
+    @deliver_until(due)
+    for outgoing in take @building.tick(id) { @send(outgoing) }
+    _ = @ticks.pop_front()
+    @ticks.push_back((due + tick_period, id))
+  }
+
+  @deliver_until(end)
+}
+
+fn Simulation.deliver_until(edit self, end: Duration) {
+  while @network.next_by(end) is some(delivery) {
+    @now = delivery.at
+    number = @building.panels[delivery.to].number()
+    if @building.deliver(delivery.to, delivery.packet.value) is some(answer) { @send(answer) }
+    if @building.panels[delivery.to].number() != number { @note_change(delivery.to) }
+  }
+
+  @now = end
+}
+
+fn Simulation.send(edit self, take outgoing: Outgoing) {
+  packet = Frozen.of(outgoing.packet)
+  match outgoing.to {
+    :panel(to) => @network.send(@now, to, packet)
+    :all_members => for to in @building.panels[packet.from].board.membership.ring {
+      @network.send(@now, to, packet)
+    }
+  }
+}
+
+fn Simulation.note_change(edit self, id: PanelId) {
+  panel = @building.panels[id]
+  membership = panel.board.membership
+  index = membership.number - 2
+  if @changes.get(index) is some(known) {
+    // That's proved, given that this module delivers only what was sent, which isn't.
+    if known.membership != membership { panic("one membership number has two lists") }
+    return
+  }
+
+  decision = panel.elections[index].decision else panic("a panel only moves on after a decision")
+  removed = decision.vote.cut
+  proposers = @building.panels.count(each => each.elections.get(index)?.proposal == removed)
+  @changes.push(Change { at: @now, membership, removed, ballot: decision.vote.ballot, proposers })
+}

@@ -1,0 +1,68 @@
+import ./ballots { fast_ballot }
+import ./faults { parse_flaky, parse_outage }
+import ./layout { Layout }
+
+const tower = Layout { floors: 10, per_floor: 6 }
+const usual = Thresholds { observers: 10, low: 3, high: 9 }
+
+// Runs the tower for two minutes. A fault with a loss is a flaky one.
+fn run(troubles: [Str], seed: Int, loss: Percent = 0) -> Simulation {
+  faults = troubles.map(
+    text => parse_outage(text, tower) else parse_flaky(text, tower) else panic("bad fault")
+  )
+  var simulation = Simulation(Scenario { panel_count: 60, thresholds: usual, faults, loss, seed })
+  simulation.run_until(2m)
+  simulation
+}
+
+fn Simulation.removals(self) -> List<Text> {
+  @changes.map(change => tower.describe(change.removed))
+}
+
+fn Simulation.is_in_step(self) -> Bool {
+  @latest().ring.all(id => @building.panels[id].board.membership == @latest())
+}
+
+test "a floor leaves in one fast vote, within twenty seconds" {
+  simulation = run(["4@10s"], each(0..10))
+  expect simulation.removals() == ["floor 4"] and simulation.is_in_step()
+  expect simulation.changes[0].ballot == fast_ballot and simulation.changes[0].at < 30s
+}
+
+test "four floors in ten leave in one recovery vote" {
+  simulation = run(["4-7@10s"], each(0..10))
+  expect simulation.removals() == ["floors 4-7"] and simulation.is_in_step()
+  expect simulation.changes[0].ballot != fast_ballot
+}
+
+test "outages that overlap are one change, and a later one is another" {
+  simulation = run(["2@10s", "9@12s", "5@60s"], each(0..10), loss: 3)
+  expect simulation.removals() == ["floor 2, floor 9", "floor 5"] and simulation.is_in_step()
+}
+
+test "a very flaky floor leaves in one change, without the panels that it reports" {
+  simulation = run(["4@10s:70%"], each(0..10))
+  expect simulation.removals() == ["floor 4"] and simulation.is_in_step()
+}
+
+test "a blip, or a slightly lossy link, removes nobody" {
+  expect run([each("4@10s..14s", "4@0s:10%")], each(0..10), loss: 2).removals() == []
+}
+
+test "a building that's split in half waits, and is whole again once it's mended" {
+  simulation = run(["1-5@10s..60s", "9@90s"], each(0..10))
+  expect simulation.removals() == ["floor 9"] and simulation.is_in_step()
+}
+
+test "a floor that's partly flaky doesn't block a dead one, or take sound panels with it" {
+  simulation = run(["2@0s:{each(20, 30, 40)}%", "7@30s"], each(0..5))
+  ring = simulation.latest().ring
+  expect ring.count(id => id / 6 + 1 == 7) == 0
+  expect ring.count(id => id / 6 + 1 != 2) == 48
+}
+
+test "a floor that comes back learns that it was removed" {
+  simulation = run(["4@10s..60s"], each(0..5))
+  expect simulation.removals() == ["floor 4"]
+  expect simulation.building.panels.all(panel => panel.number() == 2)
+}
