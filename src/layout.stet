@@ -14,7 +14,8 @@ pub fn Place.panels(self) -> List<PanelId> {
   List.filled_by(@last - @first + 1, offset => PanelId(@first + offset))
 }
 
-pub fn Layout.panel_count(self) -> Size { @floors * @per_floor }
+// Returns none if the count overflows.
+pub fn Layout.panel_count(self) -> Size? { Size.of(try @floors.checked_mul(@per_floor)) }
 
 // Reads a floor, a panel or a range of either, as in `7`, `7.03` or `7-9`.
 pub fn Layout.parse_place(self, text: Str) -> Place? {

@@ -1,0 +1,53 @@
+// These tests run the real main on a simulated machine.
+import server/scenarios { CommandResult, run_command }
+
+const small = "--floors 10 --per-floor 4"
+
+fn with_tool(scene: fn()) { scenarios.run(main, autostart: false, scene) }
+
+test "it prints each fault and each change, in order" with scenarios {
+  expected = [
+    "   0.0s  membership 1: 40 panels",
+    "  10.0s  outage on floors 2-3 begins",
+    "  24.1s  membership 2: 32 panels, removed 8 (floors 2-3), proposed by 30, fast vote",
+    "  30.0s  80% loss on panel 7.02 begins",
+    "  40.0s  outage on floors 2-3 ends",
+    "  41.6s  membership 3: 31 panels, removed 1 (panel 7.02), proposed by 24, fast vote",
+    " 100.0s  end: 2 changes removed 9 panels, and 31 of 31 members have membership 3",
+  ]
+  with_tool(() => {
+    result = run_command("{small} --outage 2-3@10s..40s --flaky 7.02@30s:80%")
+    expect result == CommandResult { stdout: expected.join("\n") + "\n" }
+  })
+}
+
+test "it says who is still cut off when time runs out" with scenarios {
+  expected = [
+    "   0.0s  membership 1: 40 panels",
+    "  10.0s  outage on floor 2 begins",
+    "  12.0s  end: 0 changes removed 0 panels, and 40 of 40 members have membership 1",
+    "  12.0s  cut off, but still listed: floor 2",
+  ]
+  with_tool(() => {
+    result = run_command("{small} --outage 2@10s..40s --outage 5@20s --duration 12s")
+    expect result == CommandResult { stdout: expected.join("\n") + "\n" }
+  })
+}
+
+test "a command line that makes no sense is refused" with scenarios {
+  (arguments, complaint) = each(
+    ("--outage 26@1s", "--outage \"26@1s\" isn't a place in the building"),
+    ("--flaky 3@1s", "--flaky \"3@1s\" isn't a place in the building"),
+    ("--low 10", "--low can't be above --high"),
+    ("--high 11", "nor --high above --observers"),
+    ("--low 0", "--low"),
+    ("--loss 101", "--loss"),
+    ("--floors 1 --per-floor 10", "more panels than --observers"),
+    ("--floors 9000000000 --per-floor 9000000000", "too many panels"),
+    ("--duration 0s", "--duration"),
+  )
+  with_tool(() => {
+    result = run_command(arguments)
+    expect result.exit_code == 2 and result.stdout == "" and result.stderr.contains(complaint)
+  })
+}

@@ -1,0 +1,72 @@
+// The lines that the command prints.
+import ./ballots { fast_ballot }
+import ./faults { Fault }
+import ./layout { Layout }
+import ./simulation { Change, Scenario, Simulation }
+
+// Runs the scenario until `end`, and passes `print` each line as it happens.
+pub fn narrate(scenario: Scenario, layout: Layout, end: Duration, print: fn(Str)) {
+  var simulation = Simulation(scenario)
+  print(line(0s, "membership 1: {scenario.panel_count.with_noun("panel", "panels")}"))
+  for (at, notice) in fault_notices(scenario.faults, layout) {
+    if at > end { break }
+    advance(edit simulation, layout, at, print)
+    print(line(at, notice))
+  }
+
+  advance(edit simulation, layout, end, print)
+  for text in summary(simulation, scenario.faults, layout) { print(line(end, text)) }
+}
+
+fn advance(edit simulation: Simulation, layout: Layout, end: Duration, print: fn(Str)) {
+  while simulation.now < end {
+    printed = simulation.changes.size
+    simulation.run_until(min(simulation.now + 1s, end))
+    for change in simulation.changes[printed..] { print(line(change.at, describe(change, layout))) }
+  }
+}
+
+fn line(at: Duration, text: Str) -> Text {
+  "{at.float_seconds().to_fixed(1).pad_start(6)}s  {text}"
+}
+
+fn fault_notices(faults: [Fault], layout: Layout) -> List<(Duration, Text)> {
+  var notices = List<(Duration, Text)>()
+  for fault in faults {
+    trouble = match fault.trouble {
+      :outage => "outage"
+      :flaky(percent) => "{percent}% loss"
+    }
+
+    subject = "{trouble} on {layout.describe(fault.place.panels())}"
+    notices.push((fault.start, "{subject} begins"))
+    if fault.end is some(end) { notices.push((end, "{subject} ends")) }
+  }
+
+  notices.sorted_by(notice => notice.0)
+}
+
+fn describe(change: Change, layout: Layout) -> Text {
+  left = change.membership.ring.size.with_noun("panel", "panels")
+  vote = if change.ballot == fast_ballot { "fast" } else { "recovery" }
+  "membership {change.membership.number}: {left}, removed {change.removed.size} "
+    + "({layout.describe(change.removed)}), proposed by {change.proposers}, {vote} vote"
+}
+
+fn summary(simulation: Simulation, faults: [Fault], layout: Layout) -> List<Text> {
+  latest = simulation.latest()
+  removed = simulation.building.panels.size - latest.ring.size
+  holders = latest.ring.count(id => simulation.building.panels[id].number() == latest.number)
+  var lines: List<Text> = [
+    "end: {simulation.changes.size.with_noun("change", "changes")} removed {removed.with_noun("panel", "panels")}, "
+      + "and {holders} of {latest.ring.size} members have membership {latest.number}",
+  ]
+
+  outages = faults.filter(fault => fault.trouble is :outage and fault.is_active(simulation.now))
+  stranded = latest.ring.filter(id => outages.any(outage => outage.place.has(id)))
+  if not stranded.is_empty() {
+    lines.push("cut off, but still listed: {layout.describe(stranded)}")
+  }
+
+  lines
+}
