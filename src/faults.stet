@@ -6,22 +6,21 @@ import ./membership { PanelId }
 pub type Percent = Int where 0 <= it <= 100
 
 pub type Trouble =
-  | outage  // The place is cut off from the rest. Its panels keep running, and hear each other.
+  | outage          // The place's switch is dead, so its panels hear nobody. They keep running.
+  | split           // The place is cut off from the rest, but its panels still hear each other.
   | flaky(Percent)  // Each of its panels' links loses this share of packets, in both directions.
 
 pub data Fault { trouble: Trouble, place: Place, start: Duration, end: Duration? }
 
-// Reads `PLACE@START` or `PLACE@START..END`, as in `7-9@10s..1m`.
-pub fn parse_outage(text: Str, layout: Layout) -> Fault? { parse(text, :outage, layout) }
-
-// Reads the same with a loss after it, as in `3@5s:40%`.
+// Reads a fault with a loss after it, as in `3@5s:40%`.
 pub fn parse_flaky(text: Str, layout: Layout) -> Fault? {
   (rest, loss) = text.cut(':')
   percent = try (try (try loss).strip_suffix("%")).parse_digits(10)
-  parse(rest, :flaky(try Percent.of(percent)), layout)
+  parse_fault(rest, :flaky(try Percent.of(percent)), layout)
 }
 
-fn parse(text: Str, trouble: Trouble, layout: Layout) -> Fault? {
+// Reads `PLACE@START` or `PLACE@START..END`, as in `7-9@10s..1m`.
+pub fn parse_fault(text: Str, trouble: Trouble, layout: Layout) -> Fault? {
   (place_text, times) = text.cut('@')
   place = try layout.parse_place(place_text)
   (start_text, end_text) = (try times).cut_text("..")
@@ -44,7 +43,8 @@ pub fn Fault.is_active(self, now: Duration) -> Bool {
 // The share of packets between two different panels that this fault loses while it's active.
 pub fn Fault.loss(self, from: PanelId, to: PanelId) -> Percent {
   match @trouble {
-    :outage => if @place.has(from) != @place.has(to) { 100 } else { 0 }
+    :outage => if @place.has(from) or @place.has(to) { 100 } else { 0 }
+    :split => if @place.has(from) != @place.has(to) { 100 } else { 0 }
     :flaky(percent) => if @place.has(from) or @place.has(to) { percent } else { 0 }
   }
 }

@@ -1,5 +1,5 @@
 import cli
-import ./faults { Fault, Percent, parse_flaky, parse_outage }
+import ./faults { Fault, Percent, Trouble, parse_fault, parse_flaky }
 import ./layout { Count, Layout }
 import ./simulation { Scenario }
 import ./tally { Thresholds }
@@ -12,7 +12,8 @@ const default_aftermath = 1m
 // of membership. A PLACE is a floor (7), a panel (7.03) or a range (7-9). A TIME is when the fault
 // starts (10s), or when it starts and ends (10s..1m).
 data Options {
-  outages: List<Text>,    // cut a place off from the rest, as in 7-9@10s
+  outages: List<Text>,    // fail a place's switch, as in 7-9@10s
+  splits: List<Text>,     // cut a place off from the rest, but not from itself
   flaky: List<Text>,      // make a place's links lose packets, as in 3@5s..1m:60%
   loss: Percent = 0,      // the percentage of packets that every link loses
   floors: Count = 25,     // how many floors there are
@@ -25,10 +26,17 @@ data Options {
 } where low <= high <= observers, "--low can't be above --high, nor --high above --observers"
 
 Options is cli.Cli {
-  outages as "--outage PLACE@TIME", flaky as "--flaky PLACE@TIME:LOSS%"
+  outages as "--outage PLACE@TIME",
+  splits as "--split PLACE@TIME",
+  flaky as "--flaky PLACE@TIME:LOSS%"
 }
 
 fn invalid(message: LogLine) -> cli.Error { cli.invalid("panels", message) }
+
+fn read_fault(option: Literal, text: Str, trouble: Trouble, layout: Layout) -> Fault {
+  parse_fault(text, trouble, layout)
+    else fail invalid("{option} {text} isn't a place in the building and a time, as in 7-9@10s..1m")
+}
 
 fn Options.scenario(self, layout: Layout) -> Scenario {
   panel_count = layout.panel_count() else fail invalid("that's too many panels to count")
@@ -37,14 +45,8 @@ fn Options.scenario(self, layout: Layout) -> Scenario {
   }
 
   var faults = List<Fault>()
-  for text in @outages {
-    faults.push(
-      parse_outage(text, layout) else fail invalid(
-        "--outage {text} isn't a place in the building and a time, as in 7-9@10s..1m"
-      )
-    )
-  }
-
+  for text in @outages { faults.push(read_fault("--outage", text, :outage, layout)) }
+  for text in @splits { faults.push(read_fault("--split", text, :split, layout)) }
   for text in @flaky {
     faults.push(
       parse_flaky(text, layout) else fail invalid(

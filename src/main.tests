@@ -9,10 +9,10 @@ test "it prints each fault and each change, in order" with scenarios {
   expected = [
     "   0.0s  membership 1: 40 panels",
     "  10.0s  outage on floors 2-3 begins",
-    "  24.1s  membership 2: 32 panels, removed 8 (floors 2-3), proposed by 30, fast vote",
+    "  24.2s  membership 2: 32 panels, removed 8 (floors 2-3), proposed by 30, fast vote",
     "  30.0s  80% loss on panel 7.02 begins",
+    "  38.6s  membership 3: 31 panels, removed 1 (panel 7.02), proposed by 24, fast vote",
     "  40.0s  outage on floors 2-3 ends",
-    "  41.6s  membership 3: 31 panels, removed 1 (panel 7.02), proposed by 24, fast vote",
     " 100.0s  end: 2 changes removed 9 panels, and 31 of 31 members have membership 3",
   ]
   with_tool(() => {
@@ -37,6 +37,7 @@ test "it says who is still cut off when time runs out" with scenarios {
 test "a command line that makes no sense is refused" with scenarios {
   (arguments, complaint) = each(
     ("--outage 26@1s", "--outage \"26@1s\" isn't a place in the building"),
+    ("--split 3", "--split 3 isn't a place in the building"),
     ("--flaky 3@1s", "--flaky \"3@1s\" isn't a place in the building"),
     ("--low 10", "--low can't be above --high"),
     ("--high 11", "nor --high above --observers"),

@@ -1,15 +1,22 @@
 import ./ballots { fast_ballot }
-import ./faults { parse_flaky, parse_outage }
+import ./faults { parse_fault, parse_flaky }
 import ./layout { Layout }
 
 const tower = Layout { floors: 10, per_floor: 6 }
 const usual = Thresholds { observers: 10, low: 3, high: 9 }
 
-// Runs the tower for two minutes. A fault with a loss is a flaky one.
+// A fault is an outage, unless it has a loss or begins with "split".
+fn fault(text: Str) -> Fault {
+  if text.strip_prefix("split ") is some(rest) {
+    return parse_fault(rest, :split, tower) else panic("bad split")
+  }
+
+  parse_fault(text, :outage, tower) else parse_flaky(text, tower) else panic("bad fault")
+}
+
+// Runs the tower for two minutes.
 fn run(troubles: [Str], seed: Int, loss: Percent = 0) -> Simulation {
-  faults = troubles.map(
-    text => parse_outage(text, tower) else parse_flaky(text, tower) else panic("bad fault")
-  )
+  faults = troubles.map(text => fault(text))
   var simulation = Simulation(Scenario { panel_count: 60, thresholds: usual, faults, loss, seed })
   simulation.run_until(2m)
   simulation
@@ -30,7 +37,7 @@ test "a floor leaves in one fast vote, within twenty seconds" {
 }
 
 test "four floors in ten leave in one recovery vote" {
-  simulation = run(["4-7@10s"], each(0..10))
+  simulation = run([each("4-7@10s", "split 4-7@10s")], each(0..10))
   expect simulation.removals() == ["floors 4-7"] and simulation.is_in_step()
   expect simulation.changes[0].ballot != fast_ballot
 }
@@ -49,9 +56,15 @@ test "a blip, or a slightly lossy link, removes nobody" {
   expect run([each("4@10s..14s", "4@0s:10%")], each(0..10), loss: 2).removals() == []
 }
 
-test "a building that's split in half waits, and is whole again once it's mended" {
-  simulation = run(["1-5@10s..60s", "9@90s"], each(0..10))
+test "a building that has lost half waits, and is whole again once it's mended" {
+  simulation = run([each("split 1-5@10s..60s", "1-5@10s..60s"), "9@90s"], each(0..10))
   expect simulation.removals() == ["floor 9"] and simulation.is_in_step()
+}
+
+test "the smaller side of a split removes nobody" {
+  simulation = run(["split 1-6@10s"], each(0..5))
+  expect simulation.removals() == ["floors 7-10"]
+  expect simulation.building.panels[36..].all(panel => panel.number() == 1)
 }
 
 test "a floor that's partly flaky doesn't block a dead one, or take sound panels with it" {

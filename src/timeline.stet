@@ -35,6 +35,7 @@ fn fault_notices(faults: [Fault], layout: Layout) -> List<(Duration, Text)> {
   for fault in faults {
     trouble = match fault.trouble {
       :outage => "outage"
+      :split => "split"
       :flaky(percent) => "{percent}% loss"
     }
 
