@@ -7,8 +7,9 @@
   and would block every proposal. Counting reports that nobody made would break rule 1, so the next
   panels on the ring stand in for suspected observers, and probe it themselves.
 - **What if a flaky panel stays between the thresholds?** Rule 2 would let it block every removal
-  for good. So once it has held one up for a while, its other observers second the reports, and it
-  goes with the group. While it holds nothing up, it stays.
+  for good. So once it has held one up for 5 s, an observer seconds the reports at its first missed
+  probe, and after 30 s it does so regardless. The panel then goes with the group. While it holds
+  nothing up, it stays.
 - **Is a tally that equals a threshold between the two?** One that equals the low threshold is. One
   that equals the high threshold is enough for removal.
 

@@ -9,9 +9,9 @@ test "it prints each fault and each change, in order" with scenarios {
   expected = [
     "   0.0s  membership 1: 40 panels",
     "  10.0s  outage on floors 2-3 begins",
-    "  24.2s  membership 2: 32 panels, removed 8 (floors 2-3), proposed by 30, fast vote",
+    "  23.8s  membership 2: 32 panels, removed 8 (floors 2-3), proposed by 30, fast vote",
     "  30.0s  80% loss on panel 7.02 begins",
-    "  38.6s  membership 3: 31 panels, removed 1 (panel 7.02), proposed by 24, fast vote",
+    "  38.9s  membership 3: 31 panels, removed 1 (panel 7.02), proposed by 24, fast vote",
     "  40.0s  outage on floors 2-3 ends",
     " 100.0s  end: 2 changes removed 9 panels, and 31 of 31 members have membership 3",
   ]

@@ -125,7 +125,8 @@ pub fn Panel.tick(edit self) -> List<Outgoing> {
   for subject in subjects { out.push(@outgoing(:panel(subject), :probe)) }
 
   proposal = @settling.review(tallies)
-  for straggler in @settling.stragglers(tallies) { @watch.second(straggler) }
+  stragglers = @settling.stragglers(tallies, panel => @watch.has_doubt(panel))
+  for straggler in stragglers { @watch.second(straggler) }
   if @due_report() is some(report) { out.push(@outgoing(:all_members, :report(report))) }
 
   var messages = @elections[@number() - 1].tick()

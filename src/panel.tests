@@ -67,7 +67,7 @@ test "a half-reachable panel stays, until it holds up a removal" {
   bench.run(60, (from, to) => not (from == shaky and blind.has(to)))
   expect bench.has_removed([], 1)
 
-  bench.run(40, (from, to) => not (from == shaky and blind.has(to)) and from != dead)
+  bench.run(50, (from, to) => not (from == shaky and blind.has(to)) and from != dead)
   expect bench.has_removed([shaky, dead], 2)
 }
 

@@ -6,8 +6,10 @@ import ./tally { Tallies }
 // one which is recovering isn't removed.
 const settle_ticks = 2
 
-// An unsettled panel may hold up a removal for this long in all, before its reports are seconded.
-const patience_ticks = 8
+// How long in all an unsettled panel may hold up a removal, before an observer seconds the reports
+// on it. One that has no doubt of its own waits far longer, since the panel may just be recovering.
+const doubting_patience_ticks = 5
+const patience_ticks = 30
 
 pub type Settling {
   member_count: Size,
@@ -33,12 +35,19 @@ pub fn Settling.review(edit self, tallies: Tallies) -> Cut? {
   if tallies.unsettled.is_empty() and @unchanged_ticks >= settle_ticks { @group } else { none }
 }
 
-// The unsettled panels that have held up a removal for too long. Their observers should all report
-// them, which settles them above the high threshold.
-pub fn Settling.stragglers(self, tallies: Tallies) -> List<PanelId> {
+// The unsettled panels that have held up a removal for too long. Once their observers all report
+// them, they settle above the high threshold.
+pub fn Settling.stragglers(
+  self,
+  tallies: Tallies,
+  has_doubt: fn(PanelId) -> Bool,
+) -> List<PanelId> {
   if not @has_removal(tallies) { return [] }
 
-  tallies.unsettled.filter(panel => (@held_up_ticks.get(panel) else 0) >= patience_ticks)
+  tallies.unsettled.filter(panel => {
+    patience = if has_doubt(panel) { doubting_patience_ticks } else { patience_ticks }
+    (@held_up_ticks.get(panel) else 0) >= patience
+  })
 }
 
 // A panel that has lost half of the building or more is itself on the wrong side of the fault. If

@@ -47,12 +47,17 @@ test "a panel becomes a straggler only by holding up a removal" {
   var settling = Settling(20)
   alone = tallies([], [7])
   _ = settling.review_for(100, alone)
-  expect settling.stragglers(alone) == []
+  expect settling.stragglers(alone, _ => true) == []
 
   blocking = tallies([4], [7])
-  _ = settling.review_for(7, blocking)
-  expect settling.stragglers(blocking) == []
+  _ = settling.review_for(4, blocking)
+  expect settling.stragglers(blocking, _ => true) == []
   _ = settling.review_for(1, tallies([4]))  // A moment below the low threshold doesn't excuse it.
   _ = settling.review_for(1, blocking)
-  expect settling.stragglers(blocking) == [7]
+  expect settling.stragglers(blocking, _ => true) == [7]
+
+  _ = settling.review_for(24, blocking)
+  expect settling.stragglers(blocking, _ => false) == []
+  _ = settling.review_for(1, blocking)
+  expect settling.stragglers(blocking, _ => false) == [7]
 }

@@ -79,3 +79,16 @@ test "a floor that comes back learns that it was removed" {
   expect simulation.removals() == ["floor 4"]
   expect simulation.building.panels.all(panel => panel.number() == 2)
 }
+
+// Seconded reports once kept each other alive, and removed panels long after they had recovered.
+test "nobody is removed long after a fault is mended" {
+  simulation = run([each("split 1-3@5s..14s", "split 1-4@5s..20s", "4-6@5s..14s")], each(0..50))
+  expect simulation.changes.all(change => change.at < 32s)
+}
+
+// Seconded reports once lapsed so soon that the flaky panels never all settled at once.
+test "mildly flaky floors don't hold up a dead one for good" {
+  simulation = run(["1-3@0s:25%", "7@20s"], each(0..10))
+  first = simulation.changes.first() else panic("nothing was removed")
+  expect first.removed.count(id => id / 6 + 1 == 7) == 6
+}

@@ -5,8 +5,13 @@ import ./membership { PanelId }
 // a row are answered. So a link that drops the odd packet is left alone, and a bad one stays down.
 const streak_to_change = 5
 
+// A seconded report takes this many answers to withdraw, so that a link which is only somewhat
+// flaky stays down until the whole group has settled.
+const streak_to_clear_seconded = 15
+
 type Link {
   is_down: Bool = false,
+  is_seconded: Bool = false,
   is_answered: Bool = false,
   // How many probes in a row have contradicted `is_down`.
   streak: Size = 0,
@@ -30,11 +35,15 @@ pub fn Watch.note_answer(edit self, subject: PanelId) {
   if edit @links.get(subject) is some(link) { link.is_answered = true }
 }
 
-// Takes other observers' word that a subject is down, until it has answered a full streak.
+// True if the subject counts as up, but didn't answer the last probe.
+pub fn Watch.has_doubt(self, subject: PanelId) -> Bool {
+  @links.get(subject) is some(link) and not link.is_down and link.streak > 0
+}
+
+// Takes other observers' word that a subject is down.
 pub fn Watch.second(edit self, subject: PanelId) {
-  if edit @links.get(subject) is some(link) {
-    link.is_down = true
-    link.streak = 0
+  if edit @links.get(subject) is some(link) and not link.is_down {
+    link = Link { is_down: true, is_seconded: true }
   }
 }
 
@@ -44,6 +53,7 @@ pub fn Watch.down(self) -> List<PanelId> {
 
 fn Link.scored(self) -> Link {
   streak = if @is_answered == @is_down { @streak + 1 } else { 0 }
-  if streak < streak_to_change { return Link { is_down: @is_down, streak } }
+  needed = if @is_seconded { streak_to_clear_seconded } else { streak_to_change }
+  if streak < needed { return Link { ..self, is_answered: false, streak } }
   Link { is_down: not @is_down }
 }

@@ -22,8 +22,20 @@ test "five misses in a row make a report, and five answers withdraw it" {
   expect not is_down_after("-----+++++")
 }
 
-test "a seconded report is withdrawn like any other" {
-  expect is_down_after("+++!++++") and not is_down_after("+++!+++++")
+test "a seconded report takes fifteen answers to withdraw, unless it was its own already" {
+  expect is_down_after("+++!" + "+".repeat(14)) and not is_down_after("+++!" + "+".repeat(15))
+  expect not is_down_after("-----!+++++")
+}
+
+test "one missed probe raises a doubt, and one answer ends it" {
+  var watch = Watch()
+  watch.begin_round([7])
+  expect not watch.has_doubt(7)
+  watch.begin_round([7])
+  expect watch.has_doubt(7)
+  watch.note_answer(7)
+  watch.begin_round([7])
+  expect not watch.has_doubt(7)
 }
 
 test "only its present subjects are reported" {
