@@ -92,3 +92,34 @@ test "mildly flaky floors don't hold up a dead one for good" {
   first = simulation.changes.first() else panic("nothing was removed")
   expect first.removed.count(id => id / 6 + 1 == 7) == 6
 }
+
+test "in any mix of faults on up to four floors, the dead leave and the sound stay" {
+  seed = each(0..100)
+  var rng = random.new(seed)
+  var troubles = List<Text>(), troubled = List<Int>(), dead = List<Int>()
+  for floor in rng.sample(List.filled_by(10, at => at + 1), rng.between(1, 4)) {
+    start = rng.below(30)
+    end = if rng.chance(0.4) { "..{start + rng.between(1, 30)}s" } else { "" }
+    where_and_when = "{floor}@{start}s{end}"
+    is_flaky = rng.chance(0.5)
+    troubles.push(
+      if is_flaky {
+        "{where_and_when}:{rng.between(5, 90)}%"
+      } else if rng.chance(0.5) {
+        "split {where_and_when}"
+      } else {
+        where_and_when
+      }
+    )
+
+    troubled.push(floor)
+    if not is_flaky and end == "" { dead.push(floor) }
+  }
+
+  simulation = run(troubles.map(text => text[..]), seed)
+  for id in 0..60 {
+    floor = id / 6 + 1
+    if dead.has(floor) { expect not simulation.latest().ring.has(id) }
+    if not troubled.has(floor) { expect simulation.latest().ring.has(id) }
+  }
+}

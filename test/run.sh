@@ -1,0 +1,27 @@
+#!/bin/sh
+# Runs the built program, $PROGRAM, on buildings of full size.
+set -eu
+
+expect_line() {
+  grep -qF -- "$1" out || { echo "expected '$1', but got:"; cat out; exit 1; }
+}
+
+# The usual building. The same seed gives the same run.
+"$PROGRAM" --outage 7-9@10s --flaky 3@40s:60% --loss 2 > out
+expect_line 'membership 2: 264 panels, removed 36 (floors 7-9)'
+expect_line 'membership 3: 252 panels, removed 12 (floor 3)'
+expect_line 'end: 2 changes removed 48 panels, and 252 of 252 members have membership 3'
+"$PROGRAM" --outage 7-9@10s --flaky 3@40s:60% --loss 2 | diff out -
+
+# The largest group that it can lose at once.
+"$PROGRAM" --outage 1-13.05@10s > out
+expect_line 'end: 1 change removed 149 panels, and 151 of 151 members have membership 2'
+
+# A thousand panels.
+"$PROGRAM" --floors 50 --per-floor 20 --outage 21-25@10s --loss 1 > out
+expect_line 'end: 1 change removed 100 panels, and 900 of 900 members have membership 2'
+
+code=0
+"$PROGRAM" --outage 26@10s 2> out || code=$?
+[ "$code" = 2 ] || { echo "expected exit code 2, but got $code"; exit 1; }
+expect_line "isn't a place in the building"
