@@ -50,8 +50,8 @@ fn fault_notices(faults: [Fault], layout: Layout) -> List<(Duration, Text)> {
 fn describe(change: Change, layout: Layout) -> Text {
   left = change.membership.ring.size.with_noun("panel", "panels")
   vote = if change.ballot == fast_ballot { "fast" } else { "recovery" }
-  "membership {change.membership.number}: {left}, removed {change.removed.size} "
-    + "({layout.describe(change.removed)}), proposed by {change.proposers}, {vote} vote"
+  "membership {change.membership.number}: {left}, removed {change.removed.size.with_commas()} "
+    + "({layout.describe(change.removed)}), proposed by {change.proposers.with_commas()}, {vote} vote"
 }
 
 fn summary(simulation: Simulation, faults: [Fault], layout: Layout) -> List<Text> {
@@ -60,7 +60,7 @@ fn summary(simulation: Simulation, faults: [Fault], layout: Layout) -> List<Text
   holders = latest.ring.count(id => simulation.building.panels[id].number() == latest.number)
   var lines: List<Text> = [
     "end: {simulation.changes.size.with_noun("change", "changes")} removed {removed.with_noun("panel", "panels")}, "
-      + "and {holders} of {latest.ring.size} members have membership {latest.number}",
+      + "and {holders.with_commas()} of {latest.ring.size.with_commas()} members have membership {latest.number}",
   ]
 
   outages = faults.filter(fault => fault.trouble is :outage and fault.is_active(simulation.now))
