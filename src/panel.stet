@@ -75,7 +75,7 @@ pub spec fn carries(packet: Packet, index: Int, letter: (PanelId, Message)) -> B
 
 pub fn Panel.new(id: PanelId, first: Membership, thresholds: Thresholds) -> Panel {
   require first.number == 1
-  claim result.id == id and result.elections.size == 1
+  claim result.id == id and result.thresholds == thresholds and result.elections.size == 1
   claim result.elections[0].leader.members == first.ring
   claim result.elections[0].heard.is_empty() and result.elections[0].proposal is none
 
