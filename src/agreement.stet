@@ -114,6 +114,7 @@ proof fn winners_agree(elections: [Election?], members: [PanelId], earlier: Vote
   require has_won(elections, members, earlier), has_won(elections, members, later)
   claim earlier.cut == later.cut
 
+  // In one ballot, two quorums share a member, who voted only once.
   counts_overlap(
     members,
     member => said(elections, member, :vote(earlier)),

@@ -49,18 +49,20 @@ fn fault_notices(faults: [Fault], layout: Layout) -> List<(Duration, Text)> {
 
 fn describe(change: Change, layout: Layout) -> Text {
   left = change.membership.ring.size.with_noun("panel", "panels")
+  removed = "{change.removed.size.with_commas()} ({layout.describe(change.removed)})"
   vote = if change.ballot == fast_ballot { "fast" } else { "recovery" }
-  "membership {change.membership.number}: {left}, removed {change.removed.size.with_commas()} "
-    + "({layout.describe(change.removed)}), proposed by {change.proposers.with_commas()}, {vote} vote"
+  "membership {change.membership.number}: {left}, removed {removed}, "
+    + "proposed by {change.proposers.with_commas()}, {vote} vote"
 }
 
 fn summary(simulation: Simulation, faults: [Fault], layout: Layout) -> List<Text> {
   latest = simulation.latest()
-  removed = simulation.building.panels.size - latest.ring.size
+  changes = simulation.changes.size.with_noun("change", "changes")
+  removed = (simulation.building.panels.size - latest.ring.size).with_noun("panel", "panels")
   holders = latest.ring.count(id => simulation.building.panels[id].number() == latest.number)
+  share = "{holders.with_commas()} of {latest.ring.size.with_commas()} members"
   var lines: List<Text> = [
-    "end: {simulation.changes.size.with_noun("change", "changes")} removed {removed.with_noun("panel", "panels")}, "
-      + "and {holders.with_commas()} of {latest.ring.size.with_commas()} members have membership {latest.number}",
+    "end: {changes} removed {removed}, and {share} have membership {latest.number}",
   ]
 
   outages = faults.filter(fault => fault.trouble is :outage and fault.is_active(simulation.now))
