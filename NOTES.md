@@ -19,5 +19,19 @@
 2. No proposal is made while any panel's tally is between the thresholds.
 3. Each membership number identifies exactly one list, on every panel.
 4. Only a removal that some member proposed is ever decided.
-5. Panels that fail together leave together, in one change, if most of the building still works.
-6. A panel whose own links work isn't removed because of other panels' trouble.
+5. Panels that fail together leave together, in one change, if most of the building still works
+   and at least `--high` panels are left to report them.
+6. A panel whose own links work isn't removed because of other panels' trouble. The one exception
+   is a panel that `--low` unsuspected observers report while it holds up a removal for 30 s.
+
+## Other rules
+- A panel never proposes to remove half of the members or more. A building that has lost that many
+  keeps its list, and is whole again once the fault is mended.
+- An observer withdraws a report after 5 answered probes in a row, or 15 if it had only seconded it.
+- A proposal can't be taken back, so a floor that returns during the vote is still removed.
+- By rule 2, flaky panels delay a removal until they settle. Several mildly flaky floors can delay
+  one for a minute or two. If every link loses about 20%, some tally is nearly always between the
+  thresholds, and nothing is removed unless `--low` is raised.
+- A run lasts until a minute after the last time that a fault names, unless `--duration` is given.
+- The command exits with 0 even if cut-off panels are still listed at the end, and names those in an
+  outage. It exits with 2 for a bad option, or a building with no more panels than `--observers`.
