@@ -85,7 +85,7 @@ pub fn Panel.new(id: PanelId, first: Membership, thresholds: Thresholds) -> Pane
     board: Board(first),
     elections: [Election(id, first.ring)],
     watch: Watch(),
-    settling: Settling(first.ring.size),
+    settling: Settling(first.ring.size, thresholds),
   }
 }
 
@@ -214,7 +214,7 @@ fn Panel.take_part(edit self, from: PanelId, message: Message) -> Outgoing? {
   if @elections[current].decision is some(decision) {
     next = @board.membership.without(decision.vote.cut)
     @elections.push(Election(@id, next.ring))
-    @settling = Settling(next.ring.size)
+    @settling = Settling(next.ring.size, @thresholds)
     @own_report = none
     @board = Board(next)
     return none

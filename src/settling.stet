@@ -1,10 +1,15 @@
 // Watches the tallies from tick to tick, and says when a group of failed panels may be proposed.
 import ./membership { Cut, PanelId }
-import ./tally { Tallies }
+import ./tally { Tallies, Thresholds }
 
 // A group has to stay the same for this long, so that one which is still forming isn't split, and
 // one which is recovering isn't removed.
 const settle_ticks = 2
+
+// With little or no room between the thresholds, no unsettled tally may show that stand-ins are
+// still finding more of a group. So it has to outlast their reports, which take up to seven ticks,
+// and then as many again, in case the fault was mended and the reports are being withdrawn.
+const narrow_settle_ticks = 14
 
 // How long in all an unsettled panel may hold up a removal, before an observer seconds the reports
 // on it. One that has no doubt of its own waits far longer, since the panel may just be recovering.
@@ -13,12 +18,19 @@ const patience_ticks = 30
 
 pub type Settling {
   member_count: Size,
+  needed_ticks: Size,
   group: Cut = [],
   unchanged_ticks: Size = 0,
   held_up_ticks: Map<PanelId, Int> = Map(),
 }
 
-pub fn Settling.new(member_count: Size) -> Settling { Settling { member_count } }
+pub fn Settling.new(member_count: Size, thresholds: Thresholds) -> Settling {
+  is_narrow = thresholds.high - thresholds.low <= 1
+  Settling {
+    member_count,
+    needed_ticks: if is_narrow { narrow_settle_ticks } else { settle_ticks },
+  }
+}
 
 // Call this once a tick. Returns the removal to propose, if there is one.
 pub fn Settling.review(edit self, tallies: Tallies) -> Cut? {
@@ -32,7 +44,7 @@ pub fn Settling.review(edit self, tallies: Tallies) -> Cut? {
 
   for panel in tallies.unsettled { @held_up_ticks.increment(panel) }
 
-  if tallies.unsettled.is_empty() and @unchanged_ticks >= settle_ticks { @group } else { none }
+  if tallies.unsettled.is_empty() and @unchanged_ticks >= @needed_ticks { @group } else { none }
 }
 
 // The unsettled panels that have held up a removal for too long. Once their observers all report

@@ -1,7 +1,8 @@
 import random
 import ./membership { Membership }
 import ./reports { Board, Report }
-import ./tally { Thresholds }
+
+const limits = Thresholds { observers: 19, low: 2, high: 4 }
 
 // The tallies of twenty panels, where all the others report the `failed`, and just two observers
 // report the `unsettled`.
@@ -14,7 +15,7 @@ fn tallies(failed: List<PanelId>, unsettled: List<PanelId> = []) -> Tallies {
     board.record(observer, Report { membership_number: 1, version: 1, subjects })
   }
 
-  Tallies.of(board, Thresholds { observers: 19, low: 2, high: 3 })
+  Tallies.of(board, limits)
 }
 
 fn Settling.review_for(edit self, ticks: Size, seen: Tallies) -> List<List<PanelId>> {
@@ -24,27 +25,34 @@ fn Settling.review_for(edit self, ticks: Size, seen: Tallies) -> List<List<Panel
 }
 
 test "a group is proposed once it has stopped changing" {
-  var settling = Settling(20)
+  var settling = Settling(20, limits)
   expect settling.review_for(3, tallies([])) == [[], [], []]
   expect settling.review_for(2, tallies([4])) == [[], []]
   expect settling.review_for(3, tallies([4, 7])) == [[], [], [4, 7]]
 }
 
+test "with close thresholds, a group has to stay the same for fourteen ticks" {
+  var settling = Settling(20, Thresholds { ..limits, low: each(3, 4) })
+  expect settling.review_for(14, tallies([4])).all(cut => cut.is_empty())
+  expect settling.review_for(14, tallies([4, 7])).all(cut => cut.is_empty())
+  expect settling.review_for(1, tallies([4, 7])) == [[4, 7]]
+}
+
 test "nothing is proposed while a panel is between the thresholds" {
-  var settling = Settling(20)
+  var settling = Settling(20, limits)
   expect settling.review_for(100, tallies([4], [7])).all(cut => cut.is_empty())
   expect settling.review_for(1, tallies([4])) == [[4]]
 }
 
 test "half of the members are never proposed" {
-  var settling = Settling(20)
+  var settling = Settling(20, limits)
   nine: List<PanelId> = [0, 1, 2, 3, 4, 5, 6, 7, 8]
   expect settling.review_for(3, tallies(nine + [9])) == [[], [], []]
   expect settling.review_for(3, tallies(nine)) == [[], [], nine]
 }
 
 test "a panel becomes a straggler only by holding up a removal" {
-  var settling = Settling(20)
+  var settling = Settling(20, limits)
   alone = tallies([], [7])
   _ = settling.review_for(100, alone)
   expect settling.stragglers(alone, _ => true) == []

@@ -1,6 +1,6 @@
 import ./ballots { fast_ballot }
-import ./faults { parse_fault, parse_flaky }
-import ./layout { Layout }
+import ./faults { Trouble, parse_fault, parse_flaky }
+import ./layout { Layout, Place }
 
 const tower = Layout { floors: 10, per_floor: 6 }
 const usual = Thresholds { observers: 10, low: 3, high: 9 }
@@ -122,4 +122,27 @@ test "in any mix of faults on up to four floors, the dead leave and the sound st
     if dead.has(floor) { expect not simulation.latest().ring.has(id) }
     if not troubled.has(floor) { expect simulation.latest().ring.has(id) }
   }
+}
+
+// Fails the first `dead` panels together, and expects one change that removes just them.
+fn expect_one_change(building: Scenario, trouble: Trouble, dead: Size) {
+  place = Place { first: 0, last: dead - 1 }
+  failure = Fault { trouble, place, start: 3s, end: none }
+  var simulation = Simulation(Scenario { ..building, faults: [failure] })
+  while simulation.changes.is_empty() and simulation.now < 4m {
+    simulation.run_until(simulation.now + 1s)
+  }
+
+  simulation.run_until(simulation.now + 30s)
+  expect simulation.changes.map(change => change.removed.sorted()) == [place.panels()]
+  expect simulation.is_in_step()
+}
+
+// Such a group once left in pieces, as the stand-ins found them.
+test "a group leaves in one change even with no room between the thresholds" {
+  (thresholds, dead) = each(
+    (Thresholds { observers: 10, low: 9, high: 9 }, 60),
+    (Thresholds { observers: 3, low: 2, high: 2 }, 96),
+  )
+  expect_one_change(Scenario { panel_count: 300, thresholds }, :outage, dead)
 }

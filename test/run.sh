@@ -17,6 +17,12 @@ expect_line 'end: 2 changes removed 48 panels, and 252 of 252 members have membe
 "$PROGRAM" --outage 1-13.05@10s > out
 expect_line 'end: 1 change removed 149 panels, and 151 of 151 members have membership 2'
 
+# Equal thresholds. Each of these once took five changes.
+"$PROGRAM" --outage 7-11@10s --low 9 > out
+expect_line 'end: 1 change removed 60 panels, and 240 of 240 members have membership 2'
+"$PROGRAM" --outage 1-8@10s --observers 3 --low 2 --high 2 > out
+expect_line 'end: 1 change removed 96 panels, and 204 of 204 members have membership 2'
+
 # A thousand panels.
 "$PROGRAM" --floors 50 --per-floor 20 --outage 21-25@10s --loss 1 > out
 expect_line 'end: 1 change removed 100 panels, and 900 of 900 members have membership 2'
