@@ -4,6 +4,7 @@ import ./election { Election, Message, is_reply }
 import ./membership { Cut, Membership, PanelId }
 import ./reports { Board, Report }
 import ./settling { Settling }
+import ./suspects { find_suspects }
 import ./tally { Tallies, Thresholds, reporter_count, tally }
 import ./watch { Watch }
 
@@ -96,7 +97,7 @@ pub fn Panel.tick(edit self) -> List<Outgoing> {
   // between the two.
   claim if @proposal(@number() - 1) is some(cut) and (old self).proposal(@number() - 1) is none {
     every position, panel in @board.membership.ring {
-      count = tally(@board, @thresholds, @board.reported_by(@thresholds.low), position)
+      count = tally(@board, @thresholds, find_suspects(@board, @thresholds), position)
       if cut.has(panel) { count >= @thresholds.high } else { count < @thresholds.low }
     }
   }

@@ -146,3 +146,48 @@ test "a group leaves in one change even with no room between the thresholds" {
   )
   expect_one_change(Scenario { panel_count: 300, thresholds }, :outage, dead)
 }
+
+// No dead panel here has `low` working observers, so none was suspected, and the group never left.
+test "a large group leaves even if the low threshold is nearly all of the observers" {
+  (panel_count, thresholds, seed) = each(
+    (65, Thresholds { observers: 14, low: 13, high: 14 }, 97),
+    (16, Thresholds { observers: 9, low: 8, high: 8 }, 205),
+    (60, Thresholds { observers: 20, low: 18, high: 20 }, 1),
+  )
+  expect_one_change(Scenario { panel_count, thresholds, seed }, :outage, (panel_count - 1) / 2)
+}
+
+// The most panels that can fail, if most of the building and `high` reporters are to be left.
+fn largest_group(building: Scenario) -> Size {
+  min((building.panel_count - 1) / 2, building.panel_count - building.thresholds.high)
+}
+
+test "a group leaves in one change, in every setting of up to ten panels" {
+  panel_count = each(3..=10)
+  trouble = each(Trouble.outage, :split)
+  for observers in 1..panel_count {
+    for high in 1..=observers {
+      for low in 1..=high {
+        building = Scenario { panel_count, thresholds: Thresholds { observers, low, high } }
+        for dead in 1..=largest_group(building) { expect_one_change(building, trouble, dead) }
+      }
+    }
+  }
+}
+
+// Up to 60 panels, with any thresholds that the command accepts. Most have few observers.
+fn draw_building(edit rng: random.Rng) -> Scenario {
+  panel_count = rng.between(3, 60)
+  observers = rng.between(1, rng.between(1, panel_count - 1))
+  high = rng.between(1, observers)
+  thresholds = Thresholds { observers, low: rng.between(1, high), high }
+  Scenario { panel_count, thresholds, seed: rng.below(1_000_000) }
+}
+
+test "a group leaves in one change, whatever the thresholds" {
+  var rng = random.new(each(0..300))
+  building = draw_building(edit rng)
+  most = largest_group(building)
+  dead = if rng.chance(0.5) { most } else { rng.between(1, most) }
+  expect_one_change(building, if rng.chance(0.5) { :outage } else { :split }, dead)
+}

@@ -1,13 +1,13 @@
 // Counts the reports on each panel, and sorts the panels by the two thresholds.
 import ./membership { Cut, PanelId }
 import ./reports { Board }
+import ./suspects { find_suspects }
 
 pub data Thresholds { observers: Size, low: Size, high: Size } where 1 <= low <= high <= observers
 
 // A panel that's in neither list is below the low threshold.
 pub type Tallies {
-  // The panels that `low` members report. Their own reports aren't trusted, since a panel with a
-  // bad link reports all of its subjects, so others stand in for them as observers.
+  // The panels whose own reports aren't counted.
   pub readonly suspects: Set<PanelId>,
   // At or above the high threshold.
   pub readonly failed: Cut,
@@ -52,7 +52,7 @@ pub spec fn reporter_count(board: Board, subject: PanelId) -> Int {
 }
 
 pub fn Tallies.of(board: Board, thresholds: Thresholds) -> Tallies {
-  claim identical(result.suspects, board.reported_by(thresholds.low))
+  claim identical(result.suspects, find_suspects(board, thresholds))
   claim every panel in result.failed {
     board.membership.ring.has(panel) and reporter_count(board, panel) >= thresholds.high
   }
@@ -63,7 +63,7 @@ pub fn Tallies.of(board: Board, thresholds: Thresholds) -> Tallies {
       and result.unsettled.has(panel) == (thresholds.low <= count < thresholds.high)
   }
 
-  suspects = board.reported_by(thresholds.low)
+  suspects = find_suspects(board, thresholds)
   var failed = Cut(), unsettled = List<PanelId>()
   for position, panel in board.membership.ring {
     invariant every id in failed { board.membership.ring[..position].has(id) }
