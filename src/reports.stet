@@ -84,6 +84,11 @@ pub fn Board.has_reported(self, observer: PanelId, subject: PanelId) -> Bool {
   @accusers.get(subject) is some(observers) and observers.has(observer)
 }
 
+// How many members report `subject`, whether or not they observe it.
+pub fn Board.accuser_count(self, subject: PanelId) -> Size {
+  if @accusers.get(subject) is some(observers) { observers.size } else { 0 }
+}
+
 // The panels that at least `count` members report.
 pub fn Board.reported_by(self, count: Size) -> Set<PanelId> {
   claim every subject: PanelId {

@@ -93,6 +93,13 @@ test "mildly flaky floors don't hold up a dead one for good" {
   expect first.removed.count(id => id / 6 + 1 == 7) == 6
 }
 
+// Their reports once made suspects of nearly all the sound panels, which left too few observers.
+test "four very flaky floors leave, and don't hold up a dead panel for good" {
+  simulation = run(["1-4@0s:55%", "7.01@10s"], each(0..10))
+  gone = simulation.changes.flat_map(change => change.removed)
+  expect tower.describe(gone) == "floors 1-4, panel 7.01"
+}
+
 test "in any mix of faults on up to four floors, the dead leave and the sound stay" {
   seed = each(0..100)
   var rng = random.new(seed)

@@ -7,5 +7,20 @@ import ./tally { Thresholds }
 pub fn find_suspects(board: Board, thresholds: Thresholds) -> Set<PanelId> {
   // While most of the ring works, some failed panel has a majority of working observers, but maybe
   // none has more. If that weren't enough, no stand-in would ever begin to look for the rest.
-  board.reported_by(min(thresholds.low, thresholds.observers / 2 + 1))
+  enough = min(thresholds.low, thresholds.observers / 2 + 1)
+  var suspects = board.reported_by(enough)
+
+  // Many flaky panels can cast suspicion on most of the sound ones, and leave too few to observe.
+  // Then a report counts only if its author is no more reported than its subject.
+  trusted = board.membership.ring.size - suspects.size
+  if trusted <= max(suspects.size, thresholds.high) {
+    suspects.retain(panel => credible_accusers(board, panel) >= enough)
+  }
+
+  suspects
+}
+
+fn credible_accusers(board: Board, subject: PanelId) -> Int {
+  accusers = board.accusers.get(subject) else return 0
+  accusers.count(accuser => board.accuser_count(accuser) <= accusers.size)
 }

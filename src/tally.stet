@@ -19,7 +19,7 @@ pub type Tallies {
 pub fn tally(board: Board, thresholds: Thresholds, suspects: Set<PanelId>, position: Size) -> Int {
   require position < board.membership.ring.size
   claim result <= reporter_count(board, board.membership.ring[position])
-  claim result <= accuser_count(board, board.membership.ring[position])
+  claim result <= board.accuser_count(board.membership.ring[position])
 
   subject = board.membership.ring[position]
   observers = board.membership.observers(position, thresholds.observers, suspects)
@@ -29,17 +29,13 @@ pub fn tally(board: Board, thresholds: Thresholds, suspects: Set<PanelId>, posit
     id => id,
     board.membership.ring.filter(member => reports_on(board, member, subject)),
   )
-  prove counted.size <= accuser_count(board, subject) by {
+  prove counted.size <= board.accuser_count(subject) by {
     if board.accusers.get(subject) is some(accusers) {
       pigeonhole(counted, id => id, accusers.keys())
     }
   }
 
   observers.count(observer => board.has_reported(observer, subject))
-}
-
-spec fn accuser_count(board: Board, subject: PanelId) -> Int {
-  if board.accusers.get(subject) is some(accusers) { accusers.size } else { 0 }
 }
 
 spec fn reports_on(board: Board, member: PanelId, subject: PanelId) -> Bool {
@@ -79,7 +75,7 @@ pub fn Tallies.of(board: Board, thresholds: Thresholds) -> Tallies {
         == (thresholds.low <= tally(board, thresholds, suspects, at) < thresholds.high)
     }
 
-    if not suspects.has(panel) { continue }  // Too few report it to reach the low threshold.
+    if board.accuser_count(panel) < thresholds.low { continue }  // Its tally is no higher.
 
     count = tally(board, thresholds, suspects, position)
     if count >= thresholds.high {

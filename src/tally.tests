@@ -30,6 +30,12 @@ fn sort_out(pairs: [(Position, Position)]) -> (List<Int>, List<Int>) {
   )
 }
 
+fn suspected(pairs: [(Position, Position)]) -> List<Int> {
+  board = board_with(pairs)
+  suspects = Tallies.of(board, limits).suspects
+  List.filled_by(10, at => Int(at)).filter(at => suspects.has(board.membership.ring[at]))
+}
+
 test "a tally is noise below the low threshold, and a failure from the high one" {
   expect sort_out([(1, 0)]) == ([], [])
   expect sort_out([(1, 0), (2, 0)]) == ([], [0])
@@ -45,16 +51,49 @@ test "a suspect's report doesn't count, and its stand-in's does" {
   expect sort_out([(2, 1), (3, 1), (5, 0), (2, 0), (3, 0)]) == ([0], [1])
 }
 
-test "matches a slow count" (pairs: List<(Position, Position)>) {
-  var failed = List<Int>(), unsettled = List<Int>()
+test "when half are suspects, those that only worse ones report are trusted after all" {
+  pairs: List<(Position, Position)> = [
+    (5, 3),
+    (6, 3),
+    (7, 3),
+    (5, 4),
+    (6, 4),
+    (7, 4),
+    (3, 1),
+    (4, 1),
+    (3, 2),
+    (4, 2),
+  ]
+  expect suspected(pairs) == [1, 2, 3, 4]
+  expect suspected(pairs + [(3, 0), (4, 0)]) == [3, 4]
+}
+
+fn expect_slow_count(pairs: [(Position, Position)]) {
   everyone = List.filled_by(10, at => Position(at))
+  accusers = everyone.map(panel => everyone.filter(other => pairs.has((other, panel))))
+  var suspects = everyone.filter(panel => accusers[panel].size >= 2)
+  if suspects.size >= 5 {
+    suspects.retain(
+      panel => accusers[panel].count(other => accusers[other].size <= accusers[panel].size) >= 2
+    )
+  }
+
+  var failed = List<Int>(), unsettled = List<Int>()
   for subject in everyone {
     others = everyone[1..].map(step => Position((subject + step) % 10))
-    trusted = others.filter(panel => everyone.count(other => pairs.has((other, panel))) < 2)
+    trusted = others.filter(panel => not suspects.has(panel))
     count = trusted.first_items(4).count(observer => pairs.has((observer, subject)))
     if count >= 3 { failed.push(subject) }
     if count == 2 { unsettled.push(subject) }
   }
 
   expect sort_out(pairs) == (failed, unsettled)
+}
+
+test "matches a slow count" (pairs: List<(Position, Position)>) { expect_slow_count(pairs) }
+
+test "matches a slow count on a crowded board" {
+  var rng = random.new(each(0..200))
+  count = rng.between(10, 60)
+  expect_slow_count(List.filled_by(count, _ => (Position(rng.below(10)), Position(rng.below(10)))))
 }

@@ -23,6 +23,10 @@ expect_line 'end: 1 change removed 60 panels, and 240 of 240 members have member
 "$PROGRAM" --outage 1-8@10s --observers 3 --low 2 --high 2 > out
 expect_line 'end: 1 change removed 96 panels, and 204 of 204 members have membership 2'
 
+# So many flaky floors that nearly every panel is reported.
+"$PROGRAM" --flaky 1-11@0s:55% --outage 20@10s --duration 2m > out
+expect_line 'membership 2: 156 panels, removed 144 (floors 1-11, floor 20)'
+
 # A thousand panels.
 "$PROGRAM" --floors 50 --per-floor 20 --outage 21-25@10s --loss 1 > out
 expect_line 'end: 1 change removed 100 panels, and 900 of 900 members have membership 2'
