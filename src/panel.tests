@@ -71,6 +71,20 @@ test "a half-reachable panel stays, until it holds up a removal" {
   expect bench.has_removed([shaky, dead], 2)
 }
 
+// Its hold-ups were once added together, so that it went with a failure which it had barely
+// delayed.
+test "a half-reachable panel isn't blamed for removals that were called off" {
+  var bench = Bench()
+  ring = bench.ring()
+  (shaky, blind, dead) = (ring[1], ring[2..4], ring[7])
+  for _ in 0..3 {
+    bench.run(20, (from, to) => not (from == shaky and blind.has(to)))
+    bench.run(20, (from, to) => not (from == shaky and blind.has(to)) and from != dead)
+  }
+
+  expect bench.has_removed([], 1)
+}
+
 test "a panel that comes back catches up, learns that it was removed, and falls silent" {
   var bench = Bench()
   bench.run(20, (from, to) => from != 5 and to != 5)

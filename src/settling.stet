@@ -21,6 +21,8 @@ pub type Settling {
   needed_ticks: Size,
   group: Cut = [],
   unchanged_ticks: Size = 0,
+  // The last removal that was waiting, and for how many ticks each panel has held it up.
+  waiting: Cut = [],
   held_up_ticks: Map<PanelId, Int> = Map(),
 }
 
@@ -40,8 +42,12 @@ pub fn Settling.review(edit self, tallies: Tallies) -> Cut? {
 
   @unchanged_ticks = if tallies.failed == @group { @unchanged_ticks + 1 } else { 0 }
   @group = tallies.failed
+  is_called_off =
+    not @waiting.any(panel => tallies.failed.has(panel) or tallies.unsettled.has(panel))
+  if is_called_off { @held_up_ticks = Map() }
   if not @has_removal(tallies) { return none }
 
+  @waiting = tallies.failed
   for panel in tallies.unsettled { @held_up_ticks.increment(panel) }
 
   if tallies.unsettled.is_empty() and @unchanged_ticks >= @needed_ticks { @group } else { none }

@@ -69,3 +69,15 @@ test "a panel becomes a straggler only by holding up a removal" {
   _ = settling.review_for(1, blocking)
   expect settling.stragglers(blocking, _ => false) == [7]
 }
+
+test "a hold-up is forgotten once the group has recovered, but not while it only wavers" {
+  var settling = Settling(20, limits)
+  blocking = tallies([4], [7])
+  _ = settling.review_for(30, blocking)
+  _ = settling.review_for(5, tallies([], [4, 7]))
+  expect settling.stragglers(blocking, _ => false) == [7]
+
+  _ = settling.review_for(1, tallies([], [7]))
+  _ = settling.review_for(29, blocking)
+  expect settling.stragglers(blocking, _ => false) == []
+}
