@@ -1,6 +1,7 @@
 import ./ballots { fast_ballot }
 import ./faults { Trouble, parse_fault, parse_flaky }
 import ./layout { Layout, Place }
+import ./tally { Tallies }
 
 const tower = Layout { floors: 10, per_floor: 6 }
 const usual = Thresholds { observers: 10, low: 3, high: 9 }
@@ -197,4 +198,105 @@ test "a group leaves in one change, whatever the thresholds" {
   most = largest_group(building)
   dead = if rng.chance(0.5) { most } else { rng.between(1, most) }
   expect_one_change(building, if rng.chance(0.5) { :outage } else { :split }, dead)
+}
+
+// The cut-off side once proposed the sound panels that it had missed, and won after the mend.
+test "a fault that's mended at any moment costs no sound panel, whatever the thresholds" {
+  var rng = random.new(each(0..300))
+  building = draw_building(edit rng)
+  place = Place { first: 0, last: rng.below(largest_group(building)) }
+  trouble: Trouble = if rng.chance(0.5) { :outage } else { :split }
+  end = 1ms * rng.between(4000, 30_000)
+  var simulation =
+    Simulation(Scenario { ..building, faults: [Fault { trouble, place, start: 3s, end }] })
+  simulation.run_until(end + 40s)
+  expect simulation.changes.size <= 1
+  expect simulation.changes.all(change => change.removed.all(id => place.has(id)))
+}
+
+// The hold-ups that one panel has seen, counted apart from its own count.
+type HoldUps { removal: Cut = [], seconds: Map<PanelId, Int> = Map() }
+
+// Call this at each of the panel's ticks. Returns those that have held up a removal for 30 s.
+fn HoldUps.count(edit self, tallies: Tallies) -> List<PanelId> {
+  if not Set.of(@removal).has_any(Set.of(tallies.failed + tallies.unsettled)) { @seconds = Map() }
+  if tallies.failed.is_empty() { return [] }
+
+  @removal = tallies.failed
+  for id in tallies.unsettled { @seconds.increment(id) }
+  tallies.unsettled.filter(id => (@seconds.get(id) else 0) >= 30)
+}
+
+// The sound panels that a run removed, by whether rule 6's exception covers them.
+data SoundLosses { excused: List<PanelId>, unexcused: List<PanelId> }
+
+// Runs a scenario tick by tick, and expects that a sound panel reports another only after it has
+// itself seen that one hold up a removal for 30 s.
+fn audit(scenario: Scenario, end: Duration) -> SoundLosses {
+  var simulation = Simulation(scenario)
+  everyone = simulation.building.first.ring
+  sound = Set.of(everyone.filter(id => not scenario.faults.any(each => each.place.has(id))))
+  var hold_ups = Map<(PanelId, Size), HoldUps>(), excuses = Set<(PanelId, PanelId)>()
+
+  while simulation.ticks.first() is some((due, id)) and due <= end {
+    simulation.deliver_until(due)
+    if sound.has(id) {
+      panel = simulation.building.panels[id]
+      for subject in panel.board.latest.get(id)?.subjects else [] {
+        expect not sound.has(subject) or excuses.has((id, subject))
+      }
+
+      edit seen = hold_ups.get_or_insert((id, panel.number()), HoldUps {})
+      for subject in seen.count(Tallies.of(panel.board, scenario.thresholds)) {
+        excuses.add((id, subject))
+      }
+    }
+
+    simulation.run_until(due)
+  }
+
+  lost = simulation.changes.flat_map(change => change.removed).filter(id => sound.has(id))
+  excused = lost.filter(id => excuses.any(excuse => excuse.1 == id))
+  SoundLosses { excused, unexcused: lost.filter(id => not excused.has(id)) }
+}
+
+// These are runs of `--outage 7@10s --flaky 1-4@0s:25%` in which a panel has several flaky
+// observers.
+test "among 300 panels, a sound one goes only after it has held up a removal for 30 s" {
+  set_time_limit(300s)
+  high_rise = Layout { floors: 25, per_floor: 12 }
+  faults: List<Fault> = [
+    parse_fault("7@10s", :outage, high_rise) else panic("bad fault"),
+    parse_flaky("1-4@0s:25%", high_rise) else panic("bad fault"),
+  ]
+  (seed, lost) = each((3, "panel 9.11"), (6, "panel 14.02"), (18, "panel 11.03"))
+  losses = audit(Scenario { panel_count: 300, thresholds: usual, faults, seed }, 170s)
+  expect high_rise.describe(losses.excused) == lost and losses.unexcused == []
+}
+
+test "beside flaky floors, a sound panel goes only after it has held up a removal for 30 s" {
+  troubles = ["1-3@0s:{each(20, 25, 30, 50)}%", "7@10s..30s", "7@50s"]
+  faults = troubles.map(text => fault(text))
+  scenario = Scenario { panel_count: 60, thresholds: usual, faults, seed: each(0..10) }
+  expect audit(scenario, 150s).unexcused == []
+}
+
+test "whatever the thresholds, a sound panel reports another only after such a hold-up" {
+  var rng = random.new(each(0..150))
+  building = draw_building(edit rng)
+  dead = Place { first: 0, last: 0 }
+  flaky = Place { first: 1, last: rng.between(1, largest_group(building)) }
+  faults: List<Fault> = [
+    Fault { trouble: :outage, place: dead, start: 10s, end: none },
+    Fault { trouble: :flaky(rng.between(10, 50)), place: flaky, start: 0s, end: none },
+  ]
+  losses = audit(Scenario { ..building, faults }, 100s)
+  expect losses.unexcused == [] or flaky.panels().size >= building.thresholds.high
+}
+
+// This is an open question in NOTES.md.
+test "if one report is enough, one flaky observer can get a sound panel removed" {
+  thresholds = Thresholds { observers: 1, low: 1, high: 1 }
+  scenario = Scenario { panel_count: 60, thresholds, faults: [fault("1@0s:25%")] }
+  expect audit(scenario, 2m).unexcused != []
 }
