@@ -38,6 +38,10 @@ pub fn Membership.observers(
   suspects: Set<PanelId>,
 ) -> List<PanelId> {
   require position < @ring.size
+
+  spec others = @ring[position + 1..] + @ring[..position]
+  spec trusted = others.filter(panel => not suspects.has(panel))
+  claim result == trusted[..min(count, trusted.size)]
   claim result.size <= count and result.all_distinct(observer => observer)
   claim every observer in result {
     @ring.has(observer) and observer != @ring[position] and not suspects.has(observer)
@@ -45,6 +49,9 @@ pub fn Membership.observers(
 
   var observers = List<PanelId>()
   for step in 1..@ring.size {
+    invariant observers == others[..step - 1].filter(other => not suspects.has(other))
+
+    proof filter_join(others[..step - 1], others[step - 1..], other => not suspects.has(other))
     if observers.size == count { break }
     ahead = position + step
     panel = @ring[if ahead < @ring.size { ahead } else { ahead - @ring.size }]

@@ -3,9 +3,9 @@
 import ./election { Election, Message, is_reply }
 import ./membership { Cut, Membership, PanelId }
 import ./reports { Board, Report }
+import ./rules { justifies }
 import ./settling { Settling }
-import ./suspects { find_suspects }
-import ./tally { Tallies, Thresholds, reporter_count, tally }
+import ./tally { Tallies, Thresholds }
 import ./watch { Watch }
 
 pub const tick_period = 1s
@@ -96,17 +96,7 @@ pub fn Panel.tick(edit self) -> List<Outgoing> {
   // It proposes just the members whose tallies reach the high threshold, and only while no tally is
   // between the two.
   claim if @proposal(@number() - 1) is some(cut) and (old self).proposal(@number() - 1) is none {
-    every position, panel in @board.membership.ring {
-      count = tally(@board, @thresholds, find_suspects(@board, @thresholds), position)
-      if cut.has(panel) { count >= @thresholds.high } else { count < @thresholds.low }
-    }
-  }
-
-  // However tallies are kept, nobody is proposed unless that many other members report it.
-  claim if @proposal(@number() - 1) is some(cut) and (old self).proposal(@number() - 1) is none {
-    not cut.is_empty() and every panel in cut {
-      @board.membership.ring.has(panel) and reporter_count(@board, panel) >= @thresholds.high
-    }
+    justifies(@board, @thresholds, cut)
   }
 
   claim identical(@board, old @board) and @thresholds == old @thresholds and @follows(old self)

@@ -1,5 +1,6 @@
 // The failure reports that one panel has gathered under one membership.
 import ./membership { Membership, PanelId }
+import ./rules { accusations, accuses }
 
 // All the panels that one observer can't reach. A later version replaces an earlier one, so leaving
 // a panel out withdraws the report on it.
@@ -86,7 +87,35 @@ pub fn Board.has_reported(self, observer: PanelId, subject: PanelId) -> Bool {
 
 // How many members report `subject`, whether or not they observe it.
 pub fn Board.accuser_count(self, subject: PanelId) -> Size {
+  claim result == accusations(self, subject)
+
+  proof accusers_match(self, subject, _ => true)
   if @accusers.get(subject) is some(observers) { observers.size } else { 0 }
+}
+
+// It makes no difference whether a count is taken from `accusers` or from the reports.
+pub proof fn accusers_match(board: Board, subject: PanelId, counts: fn(PanelId) -> Bool) {
+  spec reporters =
+    board.membership.ring.filter(member => accuses(board, member, subject) and counts(member))
+  claim reporters.size
+    == if board.accusers.get(subject) is some(listed) { listed.keys().count(counts) } else { 0 }
+
+  listed = board.accusers.get(subject) else return
+  prove board.membership.ring.all_distinct(id => id)
+  prove every id: PanelId { listed.has(id) == accuses(board, id, subject) } by {
+    prove lists(board.accusers, subject, id) == names(board.latest, id, subject)
+  }
+
+  same_size(reporters, listed.keys().filter(counts))
+}
+
+proof fn same_size(one: [PanelId], other: [PanelId]) {
+  require one.all_distinct(id => id), other.all_distinct(id => id)
+  require every id: PanelId { one.has(id) == other.has(id) }
+  claim one.size == other.size
+
+  pigeonhole(one, id => id, other)
+  pigeonhole(other, id => id, one)
 }
 
 // The panels that at least `count` members report.
@@ -95,8 +124,11 @@ pub fn Board.reported_by(self, count: Size) -> Set<PanelId> {
     result.has(subject) == (@accusers.get(subject) is some(observers) and observers.size >= count)
   }
 
+  claim result.size == @accusers.keys().count(subject => accusations(self, subject) >= count)
+
   var subjects = Set<PanelId>()
   for subject, observers in @accusers {
+    proof accusers_match(self, subject, _ => true)
     if observers.size >= count { subjects.add(subject) }
   }
 

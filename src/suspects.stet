@@ -1,18 +1,25 @@
 // Which panels aren't trusted as observers. A panel with a bad link reports all of its subjects,
 // and a dead one reports nobody, so others stand in for them.
 import ./membership { PanelId }
-import ./reports { Board }
+import ./reports { Board, accusers_match }
+import ./rules { accusations, credible_accusations, is_suspect, is_suspicion_wide }
 import ./tally { Thresholds }
 
 pub fn find_suspects(board: Board, thresholds: Thresholds) -> Set<PanelId> {
+  claim every panel: PanelId { result.has(panel) == is_suspect(board, thresholds, panel) }
+
   // While most of the ring works, some failed panel has a majority of working observers, but maybe
   // none has more. If that weren't enough, no stand-in would ever begin to look for the rest.
   enough = min(thresholds.low, thresholds.observers / 2 + 1)
   var suspects = board.reported_by(enough)
+  prove every panel: PanelId { suspects.has(panel) == (accusations(board, panel) >= enough) } by {
+    accusers_match(board, panel, _ => true)
+  }
 
   // Many flaky panels can cast suspicion on most of the sound ones, and leave too few to observe.
   // Then a report counts only if its author is no more reported than its subject.
   trusted = board.membership.ring.size - suspects.size
+  prove is_suspicion_wide(board, thresholds) == (trusted <= max(suspects.size, thresholds.high))
   if trusted <= max(suspects.size, thresholds.high) {
     suspects.retain(panel => credible_accusers(board, panel) >= enough)
   }
@@ -21,6 +28,10 @@ pub fn find_suspects(board: Board, thresholds: Thresholds) -> Set<PanelId> {
 }
 
 fn credible_accusers(board: Board, subject: PanelId) -> Int {
+  claim result == credible_accusations(board, subject)
+
+  proof accusers_match(board, subject, _ => true)
+  proof accusers_match(board, subject, id => accusations(board, id) <= accusations(board, subject))
   accusers = board.accusers.get(subject) else return 0
   accusers.count(accuser => board.accuser_count(accuser) <= accusers.size)
 }

@@ -1,6 +1,7 @@
 // Counts the reports on each panel, and sorts the panels by the two thresholds.
 import ./membership { Cut, PanelId }
 import ./reports { Board }
+import ./rules { accusations, accuses, is_suspect, reporter_count, true_tally }
 import ./suspects { find_suspects }
 
 pub data Thresholds { observers: Size, low: Size, high: Size } where 1 <= low <= high <= observers
@@ -16,45 +17,46 @@ pub type Tallies {
 }
 
 // How many of its observers report the member at `position`.
-pub fn tally(board: Board, thresholds: Thresholds, suspects: Set<PanelId>, position: Size) -> Int {
+fn tally(board: Board, thresholds: Thresholds, suspects: Set<PanelId>, position: Size) -> Int {
   require position < board.membership.ring.size
-  claim result <= reporter_count(board, board.membership.ring[position])
-  claim result <= board.accuser_count(board.membership.ring[position])
+  proved require every id: PanelId { suspects.has(id) == is_suspect(board, thresholds, id) }
+  claim result == true_tally(board, thresholds, position)
 
   subject = board.membership.ring[position]
   observers = board.membership.observers(position, thresholds.observers, suspects)
-  spec counted = observers.filter(observer => board.has_reported(observer, subject))
-  proof pigeonhole(
-    counted,
-    id => id,
-    board.membership.ring.filter(member => reports_on(board, member, subject)),
-  )
-  prove counted.size <= board.accuser_count(subject) by {
-    if board.accusers.get(subject) is some(accusers) {
-      pigeonhole(counted, id => id, accusers.keys())
-    }
-  }
-
   observers.count(observer => board.has_reported(observer, subject))
 }
 
-spec fn reports_on(board: Board, member: PanelId, subject: PanelId) -> Bool {
-  member != subject and board.latest.get(member) is some(report) and report.subjects.has(subject)
-}
+// A tally counts different members, and never its own subject.
+proof fn tally_is_bounded(board: Board, thresholds: Thresholds, position: Size) {
+  require position < board.membership.ring.size
 
-// How many different members, other than `subject`, name it in their newest report.
-pub spec fn reporter_count(board: Board, subject: PanelId) -> Int {
-  board.membership.ring.count(member => reports_on(board, member, subject))
+  spec ring = board.membership.ring
+  spec subject = ring[position]
+  claim true_tally(board, thresholds, position) <= reporter_count(board, subject)
+  claim reporter_count(board, subject) <= accusations(board, subject)
+
+  others = ring[position + 1..] + ring[..position]
+  prove others.all_distinct(id => id) and not others.has(subject)
+  trusted = others.filter(panel => not is_suspect(board, thresholds, panel))
+  prove trusted.all_distinct(id => id)
+  observers = trusted[..min(thresholds.observers, trusted.size)]
+  prove observers.all_distinct(id => id)
+  pigeonhole(
+    observers.filter(observer => accuses(board, observer, subject)),
+    id => id,
+    ring.filter(member => member != subject and accuses(board, member, subject)),
+  )
 }
 
 pub fn Tallies.of(board: Board, thresholds: Thresholds) -> Tallies {
-  claim identical(result.suspects, find_suspects(board, thresholds))
+  claim every id: PanelId { result.suspects.has(id) == is_suspect(board, thresholds, id) }
   claim every panel in result.failed {
     board.membership.ring.has(panel) and reporter_count(board, panel) >= thresholds.high
   }
 
   claim every position, panel in board.membership.ring {
-    count = tally(board, thresholds, result.suspects, position)
+    count = true_tally(board, thresholds, position)
     result.failed.has(panel) == (count >= thresholds.high)
       and result.unsettled.has(panel) == (thresholds.low <= count < thresholds.high)
   }
@@ -67,14 +69,15 @@ pub fn Tallies.of(board: Board, thresholds: Thresholds) -> Tallies {
     invariant every id in failed { reporter_count(board, id) >= thresholds.high }
     invariant every at in 0..position {
       failed.has(board.membership.ring[at])
-        == (tally(board, thresholds, suspects, at) >= thresholds.high)
+        == (true_tally(board, thresholds, at) >= thresholds.high)
     }
 
     invariant every at in 0..position {
       unsettled.has(board.membership.ring[at])
-        == (thresholds.low <= tally(board, thresholds, suspects, at) < thresholds.high)
+        == (thresholds.low <= true_tally(board, thresholds, at) < thresholds.high)
     }
 
+    proof tally_is_bounded(board, thresholds, position)
     if board.accuser_count(panel) < thresholds.low { continue }  // Its tally is no higher.
 
     count = tally(board, thresholds, suspects, position)

@@ -1,0 +1,70 @@
+// What a tally is, and when it justifies a proposal, for the claims to use. It reads the reports
+// themselves, and has to call none of the code that runs, or it would share that code's mistakes.
+import ./membership { Cut, PanelId }
+import ./reports { Board }
+import ./tally { Thresholds }
+
+// The newest report from `member` names `subject`.
+pub spec fn accuses(board: Board, member: PanelId, subject: PanelId) -> Bool {
+  board.latest.get(member) is some(report) and report.subjects.has(subject)
+}
+
+pub spec fn accusations(board: Board, subject: PanelId) -> Int {
+  board.membership.ring.count(member => accuses(board, member, subject))
+}
+
+// The same, but only from members that are accused no more often than `subject` is.
+pub spec fn credible_accusations(board: Board, subject: PanelId) -> Int {
+  board.membership.ring.count(member => {
+    accuses(board, member, subject) and accusations(board, member) <= accusations(board, subject)
+  })
+}
+
+pub spec fn casts_suspicion(count: Int, thresholds: Thresholds) -> Bool {
+  count >= thresholds.low or 2 * count > thresholds.observers
+}
+
+// Half of the members would be suspects, or no more than `high` would be left to observe.
+pub spec fn is_suspicion_wide(board: Board, thresholds: Thresholds) -> Bool {
+  accused =
+    board.accusers.keys().count(panel => casts_suspicion(accusations(board, panel), thresholds))
+  members = board.membership.ring.size
+  2 * accused >= members or members - accused <= thresholds.high
+}
+
+pub spec fn is_suspect(board: Board, thresholds: Thresholds, panel: PanelId) -> Bool {
+  casts_suspicion(accusations(board, panel), thresholds)
+    and if is_suspicion_wide(board, thresholds) {
+      casts_suspicion(credible_accusations(board, panel), thresholds)
+    }
+}
+
+// How many report the member at `position`, among the first `observers` members after it on the
+// ring that aren't suspects.
+pub spec fn true_tally(board: Board, thresholds: Thresholds, position: Int) -> Int {
+  ring = board.membership.ring
+  subject = ring.get(position) else return 0
+  others = ring[position + 1..] + ring[..position]
+  trusted = others.filter(panel => not is_suspect(board, thresholds, panel))
+  trusted[..min(thresholds.observers, trusted.size)].count(panel => accuses(board, panel, subject))
+}
+
+// How many different members, other than `subject`, name it in their newest report.
+pub spec fn reporter_count(board: Board, subject: PanelId) -> Int {
+  board.membership.ring.count(member => member != subject and accuses(board, member, subject))
+}
+
+// `cut` is just the members whose tallies reach the high threshold, and no tally is between the
+// two. And whoever the observers are, that many other members report each panel in it.
+pub spec fn justifies(board: Board, thresholds: Thresholds, cut: Cut) -> Bool {
+  is_settled = every position, panel in board.membership.ring {
+    count = true_tally(board, thresholds, position)
+    if cut.has(panel) { count >= thresholds.high } else { count < thresholds.low }
+  }
+
+  is_reported = every panel in cut {
+    board.membership.ring.has(panel) and reporter_count(board, panel) >= thresholds.high
+  }
+
+  not cut.is_empty() and is_settled and is_reported
+}
