@@ -9,6 +9,7 @@ import ./tally { Thresholds }
 // repeated, clocks that run at any speed, and panels that stop.
 pub type Building {
   pub readonly first: Membership,
+  pub readonly thresholds: Thresholds,
   pub readonly panels: List<Panel>,
   pub readonly sent: ProofOnly<List<Packet>> = proof_only([]),
   pub readonly delivered: ProofOnly<List<Packet>> = proof_only([]),
@@ -16,6 +17,7 @@ pub type Building {
   claim every id, panel in @panels {
     panel.id == id and panel.elections[0].leader.members == @first.ring
   }
+  claim every panel in @panels { panel.thresholds == @thresholds }
   claim every packet in @sent {
     packet.from < @panels.size and @panels[packet.from].has_sent(packet)
   }
@@ -36,15 +38,15 @@ pub spec fn Building.has_no_forgery(self) -> Bool {
 
 pub fn Building.new(take first: Membership, thresholds: Thresholds) -> Building {
   require first.number == 1
-  claim result.delivered.is_empty()
+  claim result.thresholds == thresholds and result.delivered.is_empty()
 
   panels = List.filled_by(first.ring.size, id => Panel(id, first, thresholds))
-  Building { first, panels }
+  Building { first, thresholds, panels }
 }
 
 pub fn Building.tick(edit self, id: PanelId) -> List<Outgoing> {
   claim @sent == old @sent + result.map(outgoing => outgoing.packet)
-  claim @delivered == old @delivered
+  claim @delivered == old @delivered and @thresholds == old @thresholds
 
   out = @panels[id].tick()
   @sent = proof_only(@sent + out.map(outgoing => outgoing.packet))
@@ -53,7 +55,7 @@ pub fn Building.tick(edit self, id: PanelId) -> List<Outgoing> {
 
 pub fn Building.deliver(edit self, to: PanelId, packet: Packet) -> Outgoing? {
   claim @sent == if result is some(answer) { old @sent + [answer.packet] } else { old @sent }
-  claim @delivered == old @delivered + [packet]
+  claim @delivered == old @delivered + [packet] and @thresholds == old @thresholds
 
   out = @panels[to].receive(packet)
   @delivered = proof_only(@delivered + [packet])

@@ -39,6 +39,11 @@ fn read_fault(option: Literal, text: Str, trouble: Trouble, layout: Layout) -> F
 }
 
 fn Options.scenario(self, layout: Layout) -> Scenario {
+  claim if succeeds {
+    given = result.thresholds
+    given.observers == @observers and given.low == @low and given.high == @high
+  }
+
   panel_count = layout.panel_count() else fail invalid("that's too many panels to count")
   if panel_count <= @observers {
     fail invalid("there have to be more panels than --observers")

@@ -34,6 +34,14 @@ test "it says who is still cut off when time runs out" with scenarios {
   })
 }
 
+test "the thresholds that it's given decide whether four panels can remove three" with scenarios {
+  (high, outcome) = each((4, "1 change removed 3 panels"), (5, "0 changes removed 0 panels"))
+  with_tool(() => {
+    result = run_command("--floors 7 --per-floor 1 --outage 1-3@1s --observers 6 --high {high}")
+    expect result.stdout.contains(outcome)
+  })
+}
+
 test "a command line that makes no sense is refused" with scenarios {
   (arguments, complaint) = each(
     ("--outage 26@1s", "--outage \"26@1s\" isn't a place in the building"),

@@ -36,6 +36,8 @@ pub type Simulation {
 }
 
 pub fn Simulation.new(scenario: Scenario) -> Simulation {
+  claim result.building.thresholds == scenario.thresholds
+
   var rng = random.new(scenario.seed)
   first = Membership.first(scenario.panel_count, edit rng)
   var ticks = Deque<(Duration, PanelId)>()
@@ -56,6 +58,7 @@ pub fn Simulation.latest(self) -> read Membership {
 
 pub fn Simulation.run_until(edit self, end: Duration) {
   require end >= @now
+  claim @building.thresholds == old @building.thresholds
 
   while @ticks.first() is some((due, id)) and due <= end {
     @deliver_until(due)

@@ -6,6 +6,8 @@ import ./simulation { Change, Scenario, Simulation }
 
 // Runs the scenario until `end`, and passes `print` each line as it happens.
 pub fn narrate(scenario: Scenario, layout: Layout, end: Duration, print: fn(Str)) {
+  claim before Simulation.new(given) { given == scenario }
+
   var simulation = Simulation(scenario)
   print(line(0s, "membership 1: {scenario.panel_count.with_noun("panel", "panels")}"))
   for (at, notice) in fault_notices(scenario.faults, layout) {
