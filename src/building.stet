@@ -2,7 +2,8 @@
 import ./agreement { decisions_agree, is_honest }
 import ./election { Election }
 import ./membership { Membership, PanelId }
-import ./panel { Outgoing, Packet, Panel, carries }
+import ./panel { Outgoing, Packet, Panel, carries, carries_report }
+import ./reports { Board }
 import ./tally { Thresholds }
 
 // Its methods may be called in any order, so the proof covers packets that are lost, late or
@@ -22,6 +23,17 @@ pub type Building {
     packet.from < @panels.size and @panels[packet.from].has_sent(packet)
   }
   claim every panel in @panels { has_heard_only(panel, @delivered) }
+  claim every panel in @panels { holds_only(panel.board, @delivered) }
+  claim every panel in @panels {
+    every board in panel.grounds { holds_only(board, @delivered) }
+  }
+
+// Each report on the board came in one of these packets, from the observer that it's filed under.
+pub spec fn holds_only(board: Board, packets: [Packet]) -> Bool {
+  every observer, report in board.latest {
+    any packet in packets { carries_report(packet, observer, report) }
+  }
+}
 
 spec fn has_heard_only(panel: Panel, delivered: [Packet]) -> Bool {
   every at, election in panel.elections {
@@ -46,6 +58,7 @@ pub fn Building.new(take first: Membership, thresholds: Thresholds) -> Building 
 
 pub fn Building.tick(edit self, id: PanelId) -> List<Outgoing> {
   claim @sent == old @sent + result.map(outgoing => outgoing.packet)
+  claim every outgoing in result { outgoing.packet.from == id }
   claim @delivered == old @delivered and @thresholds == old @thresholds
 
   out = @panels[id].tick()
@@ -55,6 +68,7 @@ pub fn Building.tick(edit self, id: PanelId) -> List<Outgoing> {
 
 pub fn Building.deliver(edit self, to: PanelId, packet: Packet) -> Outgoing? {
   claim @sent == if result is some(answer) { old @sent + [answer.packet] } else { old @sent }
+  claim if result is some(answer) { answer.packet.from == to }
   claim @delivered == old @delivered + [packet] and @thresholds == old @thresholds
 
   out = @panels[to].receive(packet)

@@ -29,6 +29,8 @@ pub type Panel {
   pub readonly board: Board,
   // One for each membership so far. The decided ones answer panels that have fallen behind.
   pub readonly elections: List<Election>,
+  // The board as it stood at each of its proposals.
+  pub readonly grounds: ProofOnly<List<Board>> = proof_only([]),
   watch: Watch,
   settling: Settling,
   own_report: Report? = none,
@@ -41,6 +43,17 @@ pub type Panel {
   claim every election in @elections { election.leader.id == @id }
   // Each list is the one before it, without the panels that were voted out.
   claim every at in 1..@elections.size { leads_to(@elections[at - 1], @elections[at]) }
+  claim every at, election in @elections {
+    if election.proposal is some(cut) {
+      any board in @grounds {
+        is_about(board, at, election.leader.members) and justifies(board, @thresholds, cut)
+      }
+    }
+  }
+
+pub spec fn is_about(board: Board, index: Int, members: [PanelId]) -> Bool {
+  board.membership.number == index + 1 and board.membership.ring == members
+}
 
 pub spec fn leads_to(earlier: Election, later: Election) -> Bool {
   earlier.decision is some(decision)
@@ -74,11 +87,16 @@ pub spec fn carries(packet: Packet, index: Int, letter: (PanelId, Message)) -> B
   packet.number == index + 1 and packet.from == letter.0 and packet.body == :voting(letter.1)
 }
 
+pub spec fn carries_report(packet: Packet, observer: PanelId, report: Report) -> Bool {
+  packet.from == observer and packet.body == :report(report)
+}
+
 pub fn Panel.new(id: PanelId, first: Membership, thresholds: Thresholds) -> Panel {
   require first.number == 1
   claim result.id == id and result.thresholds == thresholds and result.elections.size == 1
   claim result.elections[0].leader.members == first.ring
   claim result.elections[0].heard.is_empty() and result.elections[0].proposal is none
+  claim result.board.latest.is_empty() and result.grounds.is_empty()
 
   Panel {
     id,
@@ -106,6 +124,7 @@ pub fn Panel.tick(edit self) -> List<Outgoing> {
   }
 
   claim every sent in result { @has_sent(sent.packet) }
+  claim identical(@grounds, old @grounds) or identical(@grounds, old @grounds + [@board])
 
   var out = List<Outgoing>()
   position = @board.membership.ring.find(@id) else return out  // It has been removed.
@@ -121,8 +140,10 @@ pub fn Panel.tick(edit self) -> List<Outgoing> {
   if @due_report() is some(report) { out.push(@outgoing(:all_members, :report(report))) }
 
   var messages = @elections[@number() - 1].tick()
-  if proposal is some(cut) and @elections[@number() - 1].propose(cut) is some(vote) {
-    messages.push(vote)
+  if proposal is some(cut) {
+    prove justifies(@board, @thresholds, cut)
+    @grounds = proof_only(@grounds + [@board])
+    if @elections[@number() - 1].propose(cut) is some(vote) { messages.push(vote) }
   }
 
   for message in messages { out.push(@outgoing(:all_members, :voting(message))) }
@@ -139,7 +160,13 @@ pub fn Panel.receive(edit self, packet: Packet) -> Outgoing? {
     }
   }
 
+  // It files a report only under the name of the packet's sender.
+  claim every observer, report in @board.latest {
+    (old @board).latest.get(observer) == report or carries_report(packet, observer, report)
+  }
+
   claim if result is some(sent) { @has_sent(sent.packet) }
+  claim identical(@grounds, old @grounds)
 
   if packet.body is :answer { @watch.note_answer(packet.from) }
   if packet.number < @number() { return @catch_up(packet) }

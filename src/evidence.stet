@@ -1,0 +1,84 @@
+// The proof that every removal rests on reports that members really sent. It has no code that runs.
+import ./building { Building, holds_only, one_list_for_each_number, only_proposals_are_decided }
+import ./membership { Cut, PanelId }
+import ./panel { is_about }
+import ./reports { Board }
+import ./rules { accuses, justifies, reporter_count }
+
+// `observer` has sent a report that names `subject`, under this membership number.
+spec fn has_reported(building: Building, number: Int, observer: PanelId, subject: PanelId) -> Bool {
+  any packet in building.sent {
+    packet.from == observer
+      and packet.body is :report(report)
+      and report.membership_number == number
+      and report.subjects.has(subject)
+  }
+}
+
+spec fn sender_count(building: Building, number: Int, members: [PanelId], subject: PanelId) -> Int {
+  members.count(member => member != subject and has_reported(building, number, member, subject))
+}
+
+// As many other members as the building's high threshold have reported each panel in `cut`.
+spec fn is_reported(building: Building, number: Int, members: [PanelId], cut: Cut) -> Bool {
+  every subject in cut {
+    sender_count(building, number, members, subject) >= building.thresholds.high
+  }
+}
+
+// A report that a panel holds under an observer's name is one that this observer sent.
+pub proof fn held_reports_were_sent(building: Building, id: PanelId) {
+  require building.has_no_forgery(), id < building.panels.size
+  claim holds_only(building.panels[id].board, building.sent)
+  claim every board in building.panels[id].grounds { holds_only(board, building.sent) }
+}
+
+pub proof fn proposals_rest_on_sent_reports(building: Building, id: PanelId, at: Size) {
+  require building.has_no_forgery(), id < building.panels.size
+  require at < building.panels[id].elections.size
+
+  spec election = building.panels[id].elections[at]
+  spec members = election.leader.members
+  claim if election.proposal is some(cut) { is_reported(building, at + 1, members, cut) }
+
+  cut = election.proposal else return
+  held_reports_were_sent(building, id)
+  board = building.panels[id].grounds.first_where(
+    board => is_about(board, at, members) and justifies(board, building.thresholds, cut)
+  ) else return
+  prove every subject in cut {
+    sender_count(building, at + 1, members, subject) >= building.thresholds.high
+  } by {
+    reporters_are_senders(building, board, subject)
+  }
+}
+
+proof fn reporters_are_senders(building: Building, board: Board, subject: PanelId) {
+  require holds_only(board, building.sent)
+
+  spec number = board.membership.number
+  claim reporter_count(board, subject)
+    <= sender_count(building, number, board.membership.ring, subject)
+
+  prove every member in board.membership.ring {
+    if accuses(board, member, subject) { has_reported(building, number, member, subject) }
+  }
+}
+
+// Nobody is ever removed on fewer reports, whichever panel proposed it.
+pub proof fn removals_rest_on_sent_reports(building: Building, id: PanelId, at: Size) {
+  require building.has_no_forgery(), id < building.panels.size
+  require at < building.panels[id].elections.size
+
+  spec election = building.panels[id].elections[at]
+  claim if election.decision is some(decision) {
+    is_reported(building, at + 1, election.leader.members, decision.vote.cut)
+  }
+
+  decision = election.decision else return
+  only_proposals_are_decided(building, id, at)
+  proposer =
+    building.panels.find_where(panel => panel.proposal(at) == decision.vote.cut) else return
+  one_list_for_each_number(building, id, proposer)
+  proposals_rest_on_sent_reports(building, proposer, at)
+}
