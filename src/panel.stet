@@ -3,7 +3,7 @@
 import ./election { Election, Message, is_reply }
 import ./membership { Cut, Membership, PanelId }
 import ./reports { Board, Report }
-import ./rules { justifies }
+import ./rules { holds_up_removal, justifies }
 import ./settling { Settling }
 import ./tally { Tallies, Thresholds }
 import ./watch { Watch }
@@ -31,8 +31,8 @@ pub type Panel {
   pub readonly elections: List<Election>,
   // The board as it stood at each of its proposals.
   pub readonly grounds: ProofOnly<List<Board>> = proof_only([]),
-  watch: Watch,
-  settling: Settling,
+  pub readonly watch: Watch,
+  pub readonly settling: Settling,
   own_report: Report? = none,
   report_age: Size = 0,
 }
@@ -117,6 +117,25 @@ pub fn Panel.tick(edit self) -> List<Outgoing> {
     justifies(@board, @thresholds, cut)
   }
 
+  // It reports only the panels that it counts as down. One that answered its last probe joins them
+  // only after it has held up a removal for 30 ticks.
+  claim every sent in result {
+    if sent.packet.body is :report(report) {
+      every subject in report.subjects { @watch.is_down(subject) }
+    }
+  }
+
+  claim every id: PanelId {
+    if @watch.is_down(id) and not (old @watch).is_down(id) {
+      (old @watch).is_awaiting(id) or @settling.held_up(id) >= 30
+    }
+  }
+
+  claim every id: PanelId {
+    @settling.held_up(id)
+      <= (old @settling).held_up(id) + Int(holds_up_removal(@board, @thresholds, id))
+  }
+
   claim identical(@board, old @board) and @thresholds == old @thresholds and @follows(old self)
   claim every at, election in @elections {
     election.heard == (old @elections)[at].heard
@@ -165,7 +184,18 @@ pub fn Panel.receive(edit self, packet: Packet) -> Outgoing? {
     (old @board).latest.get(observer) == report or carries_report(packet, observer, report)
   }
 
-  claim if result is some(sent) { @has_sent(sent.packet) }
+  // No packet can make it report a panel, and an answer always counts.
+  claim every id: PanelId {
+    @watch.is_down(id) == (old @watch).is_down(id)
+      and @settling.held_up(id) <= (old @settling).held_up(id)
+      and @watch.is_awaiting(id)
+        == ((old @watch).is_awaiting(id) and not (packet.body is :answer and packet.from == id))
+  }
+
+  claim if result is some(sent) {
+    @has_sent(sent.packet) and sent.packet.body is not :report(_)
+  }
+
   claim identical(@grounds, old @grounds)
 
   if packet.body is :answer { @watch.note_answer(packet.from) }

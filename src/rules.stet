@@ -68,3 +68,14 @@ pub spec fn justifies(board: Board, thresholds: Thresholds, cut: Cut) -> Bool {
 
   not cut.is_empty() and is_settled and is_reported
 }
+
+// Its tally is between the thresholds, while some other tally reaches the high one.
+pub spec fn holds_up_removal(board: Board, thresholds: Thresholds, panel: PanelId) -> Bool {
+  is_unsettled = any position, member in board.membership.ring {
+    member == panel and thresholds.low <= true_tally(board, thresholds, position) < thresholds.high
+  }
+
+  is_unsettled and any position in 0..board.membership.ring.size {
+    true_tally(board, thresholds, position) >= thresholds.high
+  }
+}

@@ -25,6 +25,7 @@ pub type Settling {
   waiting: Cut = [],
   held_up_ticks: Map<PanelId, Int> = Map(),
 }
+  claim every _, ticks in @held_up_ticks { ticks >= 0 }
 
 pub fn Settling.new(member_count: Size, thresholds: Thresholds) -> Settling {
   is_narrow = thresholds.high - thresholds.low <= 1
@@ -34,10 +35,17 @@ pub fn Settling.new(member_count: Size, thresholds: Thresholds) -> Settling {
   }
 }
 
+pub spec fn Settling.held_up(self, panel: PanelId) -> Int { @held_up_ticks.get(panel) else 0 }
+
 // Call this once a tick. Returns the removal to propose, if there is one.
 pub fn Settling.review(edit self, tallies: Tallies) -> Cut? {
   claim if result is some(cut) {
     cut == tallies.failed and not cut.is_empty() and tallies.unsettled.is_empty()
+  }
+
+  claim every id: PanelId {
+    @held_up(id)
+      <= (old self).held_up(id) + Int(tallies.unsettled.has(id) and not tallies.failed.is_empty())
   }
 
   @unchanged_ticks = if tallies.failed == @group { @unchanged_ticks + 1 } else { 0 }
@@ -48,9 +56,18 @@ pub fn Settling.review(edit self, tallies: Tallies) -> Cut? {
   if not @has_removal(tallies) { return none }
 
   @waiting = tallies.failed
-  for panel in tallies.unsettled { @held_up_ticks.increment(panel) }
+  count_each(edit @held_up_ticks, tallies.unsettled)
 
   if tallies.unsettled.is_empty() and @unchanged_ticks >= @needed_ticks { @group } else { none }
+}
+
+fn count_each(edit counts: Map<PanelId, Int>, panels: [PanelId]) {
+  proved require panels.all_distinct(id => id)
+  claim every id: PanelId {
+    (counts.get(id) else 0) == ((old counts).get(id) else 0) + Int(panels.has(id))
+  }
+
+  for panel in panels { counts.get_or_insert(panel, 0) += 1 }
 }
 
 // The unsettled panels that have held up a removal for too long. Once their observers all report
@@ -60,6 +77,8 @@ pub fn Settling.stragglers(
   tallies: Tallies,
   has_doubt: fn(PanelId) -> Bool,
 ) -> List<PanelId> {
+  claim every panel in result { has_doubt(panel) or @held_up(panel) >= 30 }
+
   if not @has_removal(tallies) { return [] }
 
   tallies.unsettled.filter(panel => {

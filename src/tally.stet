@@ -1,7 +1,7 @@
 // Counts the reports on each panel, and sorts the panels by the two thresholds.
 import ./membership { Cut, PanelId }
 import ./reports { Board }
-import ./rules { accusations, accuses, is_suspect, reporter_count, true_tally }
+import ./rules { accusations, accuses, holds_up_removal, is_suspect, reporter_count, true_tally }
 import ./suspects { find_suspects }
 
 pub data Thresholds { observers: Size, low: Size, high: Size } where 1 <= low <= high <= observers
@@ -15,6 +15,7 @@ pub type Tallies {
   // Between the thresholds.
   pub readonly unsettled: List<PanelId>,
 }
+  claim @unsettled.all_distinct(id => id)
 
 // How many of its observers report the member at `position`.
 fn tally(board: Board, thresholds: Thresholds, suspects: Set<PanelId>, position: Size) -> Int {
@@ -61,6 +62,10 @@ pub fn Tallies.of(board: Board, thresholds: Thresholds) -> Tallies {
       and result.unsettled.has(panel) == (thresholds.low <= count < thresholds.high)
   }
 
+  claim every panel in result.unsettled {
+    result.failed.is_empty() or holds_up_removal(board, thresholds, panel)
+  }
+
   suspects = find_suspects(board, thresholds)
   var failed = Cut(), unsettled = List<PanelId>()
   for position, panel in board.membership.ring {
@@ -86,6 +91,10 @@ pub fn Tallies.of(board: Board, thresholds: Thresholds) -> Tallies {
     } else if count >= thresholds.low {
       unsettled.push(panel)
     }
+  }
+
+  prove if failed.size > 0 {
+    board.membership.ring.has(failed[0]) and failed.has(failed[0])
   }
 
   Tallies { suspects, failed, unsettled }

@@ -19,12 +19,29 @@ type Link {
 
 pub type Watch { links: Map<PanelId, Link> }
 
+pub spec fn Watch.is_down(self, subject: PanelId) -> Bool {
+  @links.get(subject) is some(link) and link.is_down
+}
+
+// It has probed `subject` in this round, and has had no answer.
+pub spec fn Watch.is_awaiting(self, subject: PanelId) -> Bool {
+  @links.get(subject) is some(link) and not link.is_answered
+}
+
 pub fn Watch.new() -> Watch { Watch { links: Map() } }
 
 // Scores the last round of probes, and begins one for `subjects`. It forgets any other panel.
 pub fn Watch.begin_round(edit self, subjects: [PanelId]) {
+  claim every id: PanelId {
+    if @is_down(id) or @has_doubt(id) { (old self).is_down(id) or (old self).is_awaiting(id) }
+  }
+
   var links = Map<PanelId, Link>()
   for subject in subjects {
+    invariant every id, link in links {
+      if link.is_down or link.streak > 0 { @is_down(id) or @is_awaiting(id) }
+    }
+
     links[subject] = if @links.get(subject) is some(link) { link.scored() } else { Link {} }
   }
 
@@ -42,12 +59,16 @@ pub fn Watch.has_doubt(self, subject: PanelId) -> Bool {
 
 // Takes other observers' word that a subject is down.
 pub fn Watch.second(edit self, subject: PanelId) {
+  claim every id: PanelId { id == subject or @is_down(id) == (old self).is_down(id) }
+
   if edit @links.get(subject) is some(link) and not link.is_down {
     link = Link { is_down: true, is_seconded: true }
   }
 }
 
 pub fn Watch.down(self) -> List<PanelId> {
+  claim every subject in result { @is_down(subject) }
+
   @links.filter_map((subject, link) => if link.is_down { subject } else { none })
 }
 
