@@ -18,6 +18,11 @@ pub type Network {
   in_flight: Heap<Delivery>,
 }
 
+// Every packet in flight is one of these.
+pub spec fn Network.holds_only(self, packets: [Packet]) -> Bool {
+  every delivery in @in_flight.items() { packets.has(delivery.packet.value) }
+}
+
 pub fn Network.new(take faults: List<Fault>, loss: Percent, take rng: random.Rng) -> Network {
   Network { faults, loss, rng, in_flight: Heap() }
 }

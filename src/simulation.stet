@@ -34,6 +34,9 @@ pub type Simulation {
   // Each panel's next tick, soonest first. Their clocks aren't in step.
   ticks: Deque<(Duration, PanelId)>,
 }
+  // It delivers only what was sent, which is all that the proofs about a building assume.
+  claim @building.has_no_forgery()
+  claim @network.holds_only(@building.sent)
 
 pub fn Simulation.new(scenario: Scenario) -> Simulation {
   claim result.building.thresholds == scenario.thresholds
@@ -82,6 +85,9 @@ fn Simulation.deliver_until(edit self, end: Duration) {
 }
 
 fn Simulation.send(edit self, take outgoing: Outgoing) {
+  proved require @building.sent.has(outgoing.packet)
+  claim identical(@building, old @building)
+
   packet = Frozen.of(outgoing.packet)
   match outgoing.to {
     :panel(to) => @network.send(@now, to, packet)
@@ -96,7 +102,7 @@ fn Simulation.note_change(edit self, id: PanelId) {
   membership = panel.board.membership
   index = membership.number - 2
   if @changes.get(index) is some(known) {
-    // That's proved, given that this module delivers only what was sent, which isn't.
+    // The panels are proved to agree. This also covers the copy that the command prints.
     if known.membership != membership { panic("one membership number has two lists") }
     return
   }
