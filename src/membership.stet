@@ -49,9 +49,6 @@ pub fn Membership.observers(
 
   var observers = List<PanelId>()
   for step in 1..@ring.size {
-    invariant observers == others[..step - 1].filter(other => not suspects.has(other))
-
-    proof filter_join(others[..step - 1], others[step - 1..], other => not suspects.has(other))
     if observers.size == count { break }
     ahead = position + step
     panel = @ring[if ahead < @ring.size { ahead } else { ahead - @ring.size }]

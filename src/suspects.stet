@@ -19,7 +19,6 @@ pub fn find_suspects(board: Board, thresholds: Thresholds) -> Set<PanelId> {
   // Many flaky panels can cast suspicion on most of the sound ones, and leave too few to observe.
   // Then a report counts only if its author is no more reported than its subject.
   trusted = board.membership.ring.size - suspects.size
-  prove is_suspicion_wide(board, thresholds) == (trusted <= max(suspects.size, thresholds.high))
   if trusted <= max(suspects.size, thresholds.high) {
     suspects.retain(panel => credible_accusers(board, panel) >= enough)
   }

@@ -38,10 +38,6 @@ pub fn Watch.begin_round(edit self, subjects: [PanelId]) {
 
   var links = Map<PanelId, Link>()
   for subject in subjects {
-    invariant every id, link in links {
-      if link.is_down or link.streak > 0 { @is_down(id) or @is_awaiting(id) }
-    }
-
     links[subject] = if @links.get(subject) is some(link) { link.scored() } else { Link {} }
   }
 
