@@ -21,6 +21,10 @@ pub type Settling {
   needed_ticks: Size,
   group: Cut = [],
   unchanged_ticks: Size = 0,
+  // The panels that have dropped out of the group before, and the ticks since any other came or
+  // went.
+  waverers: Set<PanelId> = Set(),
+  steady_ticks: Size = 0,
   // The last removal that was waiting, and for how many ticks each panel has held it up.
   waiting: Cut = [],
   held_up_ticks: Map<PanelId, Int> = Map(),
@@ -48,8 +52,7 @@ pub fn Settling.review(edit self, tallies: Tallies) -> Cut? {
       <= (old self).held_up(id) + Int(tallies.unsettled.has(id) and not tallies.failed.is_empty())
   }
 
-  @unchanged_ticks = if tallies.failed == @group { @unchanged_ticks + 1 } else { 0 }
-  @group = tallies.failed
+  @follow(tallies.failed)
   is_called_off =
     not @waiting.any(panel => tallies.failed.has(panel) or tallies.unsettled.has(panel))
   if is_called_off { @held_up_ticks = Map() }
@@ -58,7 +61,23 @@ pub fn Settling.review(edit self, tallies: Tallies) -> Cut? {
   @waiting = tallies.failed
   count_each(edit @held_up_ticks, tallies.unsettled)
 
-  if tallies.unsettled.is_empty() and @unchanged_ticks >= @needed_ticks { @group } else { none }
+  is_steady = @unchanged_ticks >= settle_ticks and @steady_ticks >= @needed_ticks
+  if tallies.unsettled.is_empty() and is_steady { @group } else { none }
+}
+
+// A flaky panel may come and go forever, so it restarts the longer wait only the first time each
+// way.
+fn Settling.follow(edit self, failed: Cut) {
+  @unchanged_ticks += 1
+  @steady_ticks += 1
+  if failed == @group { return }
+
+  (earlier, later) = (Set.of(@group), Set.of(failed))
+  (joined, left) = (later.difference(earlier), earlier.difference(later))
+  if not @waverers.has_all(joined) or not @waverers.has_all(left) { @steady_ticks = 0 }
+  @waverers = if failed.is_empty() { Set() } else { @waverers.union(left) }
+  @unchanged_ticks = 0
+  @group = failed
 }
 
 fn count_each(edit counts: Map<PanelId, Int>, panels: [PanelId]) {

@@ -38,6 +38,17 @@ test "with close thresholds, a group has to stay the same for fourteen ticks" {
   expect settling.review_for(1, tallies([4, 7])) == [[4, 7]]
 }
 
+test "a panel that keeps coming and going restarts only the short wait" {
+  var settling = Settling(20, Thresholds { ..limits, low: 4 })
+  _ = settling.review_for(10, tallies([4, 7]))
+  expect settling.review_for(13, tallies([4])).all(cut => cut.is_empty())
+  expect settling.review_for(3, tallies([4, 7])) == [[], [], [4, 7]]
+
+  // Once they have all recovered, a new failure gets the whole wait.
+  _ = settling.review_for(20, tallies([]))
+  expect settling.review_for(14, tallies([7])).all(cut => cut.is_empty())
+}
+
 test "nothing is proposed while a panel is between the thresholds" {
   var settling = Settling(20, limits)
   expect settling.review_for(100, tallies([4], [7])).all(cut => cut.is_empty())

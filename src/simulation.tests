@@ -155,6 +155,16 @@ test "a group leaves in one change even with no room between the thresholds" {
   expect_one_change(Scenario { panel_count: 300, thresholds }, :outage, dead)
 }
 
+// Flaky panels cross close thresholds so often that the group is never the same for long.
+test "with close thresholds, flaky floors don't hold up a dead one for good" {
+  thresholds = Thresholds { observers: 10, low: 3, high: each(3, 4) }
+  faults: List<Fault> = [fault("1-2@0s:25%"), fault("7@10s")]
+  var simulation = Simulation(Scenario { panel_count: 60, thresholds, faults, seed: each(0..10) })
+  simulation.run_until(3m)
+  first = simulation.changes.first() else panic("nothing was removed")
+  expect first.removed.count(id => id / 6 + 1 == 7) == 6
+}
+
 // No dead panel here has `low` working observers, so none was suspected, and the group never left.
 test "a large group leaves even if the low threshold is nearly all of the observers" {
   (panel_count, thresholds, seed) = each(
