@@ -1,6 +1,6 @@
 // Counts the reports on each panel, and sorts the panels by the two thresholds.
 import ./membership { Cut, PanelId }
-import ./reports { Board }
+import ./reports { Board, accusers_match }
 import ./rules { accusations, accuses, holds_up_removal, is_suspect, reporter_count, true_tally }
 import ./suspects { find_suspects }
 
@@ -67,6 +67,7 @@ pub fn Tallies.of(board: Board, thresholds: Thresholds) -> Tallies {
   }
 
   suspects = find_suspects(board, thresholds)
+  reported = board.reported_by(thresholds.low)
   var failed = Cut(), unsettled = List<PanelId>()
   for position, panel in board.membership.ring {
     invariant every id in failed { board.membership.ring[..position].has(id) }
@@ -83,7 +84,8 @@ pub fn Tallies.of(board: Board, thresholds: Thresholds) -> Tallies {
     }
 
     proof tally_is_bounded(board, thresholds, position)
-    if board.accuser_count(panel) < thresholds.low { continue }  // Its tally is no higher.
+    proof accusers_match(board, panel, _ => true)
+    if not reported.has(panel) { continue }  // Too few report it to reach the low threshold.
 
     count = tally(board, thresholds, suspects, position)
     if count >= thresholds.high {
