@@ -36,24 +36,51 @@ size: an outage among 300 panels takes half a second, and among 1,000 about 4 s 
 4. **Vote** (src/election.stet). Three quarters proposing the same group decide at once, which is a
    fast vote. Otherwise a leader gets a majority for one proposal, which is a recovery vote.
 
+Three more rules keep a group together in harder cases:
+- If `--low` is more than a majority of `--observers`, a majority's reports are enough for a
+  stand-in (src/suspects.stet).
+- If half of the members would be suspects, or no more than `--high` would be left, a report casts
+  suspicion only if its author is no more reported than its subject.
+- If the thresholds are equal or one apart, the group has to stay the same for 14 seconds, apart
+  from panels that have dropped out of it before.
+
 src/panel.stet joins these into one node, which has no clock or network of its own. The design
 follows Rapid (Suresh and others, 2018), and the vote is Fast Paxos.
 
 ## What's proved
-For any size of building and any thresholds:
-- A panel is proposed for removal only if the proposer holds reports on it from at least `--high`
-  other members, all different, and all made under the current membership number.
-- A proposal is just the members whose tallies reach `--high`, and is made only while every other
-  tally is below `--low`. A tally counts at most `--observers` different members, but that those
-  are the right ones on the ring is only tested.
-- Each membership number identifies one list, on all panels and through every change.
-- Each list is the one before it, less a group that some panel proposed under that number.
+For any size of building and any thresholds, however packets are lost, delayed or repeated, and
+whichever panels stop. The numbers are those of the rules in NOTES.md.
+- Every panel uses the thresholds that its building was given, and never changes them.
+- **Rule 1.** A panel is proposed for removal, or removed, only if at least `--high` other members,
+  all different, have sent reports on it under that membership number. A report that's held under an
+  observer's name is one that this observer sent (src/evidence.stet), though it may have sent a
+  newer one since.
+- **Rule 2.** By the reports that its proposer holds, a proposal is just the members whose tallies
+  reach `--high`, and every other tally is below `--low`. A tally is exactly how many of the next
+  `--observers` unsuspected members on the ring report that panel. src/rules.stet defines that, and
+  who is a suspect, without calling the code that runs.
+- **Rule 3.** Each membership number identifies one list, on all panels and through every change.
+- **Rule 4.** Each list is the one before it, less a group that some panel proposed under that number.
+- **Part of rule 6.** An observer begins to report a panel only if its last probe went unanswered,
+  or after 30 ticks at which it saw that panel between the thresholds while another reached `--high`.
 
-The last two hold however packets are lost, delayed or repeated, and whichever panels stop. They
-assume that the network makes up no packets, and that no panel restarts and forgets its votes. That
-the simulator delivers only what was sent isn't proved, so it also compares the lists on every run.
+The proofs assume that no panel restarts and forgets its votes, and that the network makes up no
+packets. The simulated network is proved to make up none, but a real one would have to see to that.
 
 ## What's only tested
-The proofs say that nothing wrong is decided, and not that anything is. These are tested, on many
-seeds: that a failed group does leave, and in one change; that sound panels stay; that a panel which
-missed a change catches up; and the probing, the simulated network and the command.
+The proofs say that nothing wrong is decided, and not that anything is.
+- **Rule 5.** That a group which is cut off does leave, and in one change, is tested on every setting
+  of 3 to 10 panels, on 300 drawn settings of up to 60, and on a few of 300 and 1,000. Beside flaky
+  floors, it's tested only with the default thresholds and two close pairs.
+- **The rest of rule 6.** An audit follows each sound panel tick by tick, and checks that it reports
+  another only after a 30 s hold-up of one removal. With the default thresholds, on 60 panels and on
+  300, it also checks that no sound panel goes in any other way. The exception does happen:
+  `--flaky 1-4@0s:25% --outage 7@10s --duration 200s --seed 3` removes panel 9.11 under it.
+- That a panel which missed a change catches up; the lengths of the probing streaks and the waits;
+  the network's delays and losses; and that the command runs what it's asked to, and prints it.
+
+With some thresholds, flaky links can break rules 5 and 6. The top of NOTES.md says when.
+
+## What's checked at run time
+Each run compares every panel's new list with the one that it prints for that number, and panics if
+they differ. Indexes, sums and `require` lines that the compiler doesn't prove are checked as they run.
