@@ -101,6 +101,14 @@ test "four very flaky floors leave, and don't hold up a dead panel for good" {
   expect tower.describe(gone) == "floors 1-4, panel 7.01"
 }
 
+test "floors that falter before they die still leave" {
+  (troubles, seed, gone): (List<Str>, Int, Str) = each(
+    (["1-2@0s:81%", "1-2@12.7s"], 10, "floors 1-2"),
+    (["split 3@11.4s..17.4s", "4@12.5s..21.6s", "split 1-3@20.2s"], 454, "floors 1-3"),
+  )
+  expect run(troubles, seed).removals() == [gone]
+}
+
 test "in any mix of faults on up to four floors, the dead leave and the sound stay" {
   seed = each(0..100)
   var rng = random.new(seed)
