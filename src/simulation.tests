@@ -210,12 +210,16 @@ fn draw_building(edit rng: random.Rng) -> Scenario {
   Scenario { panel_count, thresholds, seed: rng.below(1_000_000) }
 }
 
+fn draw_cut_off(edit rng: random.Rng) -> Trouble {
+  if rng.chance(0.5) { :outage } else { :split }
+}
+
 test "a group leaves in one change, whatever the thresholds" {
   var rng = random.new(each(0..300))
   building = draw_building(edit rng)
   most = largest_group(building)
   dead = if rng.chance(0.5) { most } else { rng.between(1, most) }
-  expect_one_change(building, if rng.chance(0.5) { :outage } else { :split }, dead)
+  expect_one_change(building, draw_cut_off(edit rng), dead)
 }
 
 // The cut-off side once proposed the sound panels that it had missed, and won after the mend.
@@ -223,13 +227,40 @@ test "a fault that's mended at any moment costs no sound panel, whatever the thr
   var rng = random.new(each(0..300))
   building = draw_building(edit rng)
   place = Place { first: 0, last: rng.below(largest_group(building)) }
-  trouble: Trouble = if rng.chance(0.5) { :outage } else { :split }
+  trouble = draw_cut_off(edit rng)
   end = 1ms * rng.between(4000, 30_000)
   var simulation =
     Simulation(Scenario { ..building, faults: [Fault { trouble, place, start: 3s, end }] })
   simulation.run_until(end + 40s)
   expect simulation.changes.size <= 1
   expect simulation.changes.all(change => change.removed.all(id => place.has(id)))
+}
+
+test "a group that's cut off for good leaves, whatever its links did before" {
+  var rng = random.new(each(0..150))
+  place = Place { first: 0, last: rng.between(5, 28) }
+  death = 1ms * rng.between(7000, 15_000)
+  var faults: List<Fault> = [
+    Fault { trouble: draw_cut_off(edit rng), place, start: death, end: none },
+  ]
+  for _ in 0..rng.between(1, 2) {
+    trouble = if rng.chance(0.7) {
+      Trouble.flaky(rng.between(40, 90))
+    } else {
+      draw_cut_off(edit rng)
+    }
+
+    part = Place { first: rng.below(5), last: place.last }
+    faults.push(Fault { trouble, place: part, start: 0s, end: death - 1ms * rng.below(1000) })
+  }
+
+  var simulation =
+    Simulation(Scenario { panel_count: 60, thresholds: usual, faults, seed: rng.below(1_000_000) })
+  while simulation.latest().ring.any(id => place.has(id)) and simulation.now < death + 1m {
+    simulation.run_until(simulation.now + 1s)
+  }
+
+  expect simulation.changes.flat_map(change => change.removed).sorted() == place.panels()
 }
 
 // The hold-ups that one panel has seen, counted apart from its own count.
