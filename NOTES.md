@@ -41,6 +41,8 @@
 - With few observers, or `--low` close to `--observers`, stand-ins find a large group a few panels
   at a time. Its one change can then come after a run's default end.
 - An observer withdraws a report after 5 answered probes in a row, or 15 if it had only seconded it.
+- An observer repeats its report every 5 s, and a panel drops one that it hasn't heard for 25 s. So a
+  group that faltered before it died can take that much longer to leave.
 - A proposal can't be taken back, so a floor that returns during the vote is still removed.
 - By rule 2, flaky panels delay a removal until they settle. Several mildly flaky floors can delay
   one for a minute or two, or for several with close thresholds. If every link loses about 20%, some

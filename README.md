@@ -75,7 +75,7 @@ The proofs say that nothing wrong is decided, and not that anything is.
 - **The rest of rule 6.** An audit follows each sound panel tick by tick, and checks that it reports
   another only after a 30 s hold-up of one removal. With the default thresholds, on 60 panels and on
   300, it also checks that no sound panel goes in any other way. The exception does happen:
-  `--flaky 1-4@0s:25% --outage 7@10s --duration 200s --seed 3` removes panel 9.11 under it.
+  `--flaky 1-4@0s:25% --outage 7@10s --duration 200s --seed 6` removes panel 23.08 under it.
 - That a panel which missed a change catches up; the lengths of the probing streaks and the waits;
   the network's delays and losses; and that the command runs what it's asked to, and prints it.
 

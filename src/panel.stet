@@ -11,6 +11,7 @@ import ./watch { Watch }
 pub const tick_period = 1s
 
 // Packets get lost, so a new report is sent at each of its first few ticks, and now and then after.
+// The repeats also keep it from lapsing.
 const report_burst_ticks = 3
 const report_repeat_ticks = 5
 
@@ -136,7 +137,10 @@ pub fn Panel.tick(edit self) -> List<Outgoing> {
       <= (old @settling).held_up(id) + Int(holds_up_removal(@board, @thresholds, id))
   }
 
-  claim identical(@board, old @board) and @thresholds == old @thresholds and @follows(old self)
+  claim every observer, report in @board.latest { (old @board).latest.get(observer) == report }
+  claim @board.membership == (old @board).membership
+    and @thresholds == old @thresholds
+    and @follows(old self)
   claim every at, election in @elections {
     election.heard == (old @elections)[at].heard
       and (at == @number() - 1 or election.proposal == (old @elections)[at].proposal)
@@ -147,6 +151,7 @@ pub fn Panel.tick(edit self) -> List<Outgoing> {
 
   var out = List<Outgoing>()
   position = @board.membership.ring.find(@id) else return out  // It has been removed.
+  @board.age()
   tallies = Tallies.of(@board, @thresholds)
 
   subjects = @subjects(position, tallies.suspects)

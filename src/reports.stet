@@ -6,12 +6,20 @@ import ./rules { accusations, accuses }
 // a panel out withdraws the report on it.
 pub data Report { membership_number: Size, version: Size, subjects: List<PanelId> }
 
+// A report lapses unless its observer repeats it within this many ticks. Otherwise the last words
+// of a dying panel, which reached only some members, would make them disagree for good about who is
+// a suspect.
+const lapse_ticks = 25
+
 pub type Board {
   pub readonly membership: Membership,
   // Each observer's newest report.
   pub readonly latest: Map<PanelId, Report>,
   // The same, by subject.
   pub readonly accusers: Map<PanelId, Set<PanelId>>,
+  // Its age, and what that was when each observer's newest report last arrived.
+  ticks: Size = 0,
+  heard_at: Map<PanelId, Size> = Map(),
 }
   // Only the reports of current members are kept, and only those made under this membership.
   claim every observer, report in @latest {
@@ -31,6 +39,9 @@ spec fn names(latest: Map<PanelId, Report>, observer: PanelId, subject: PanelId)
   latest.get(observer) is some(report) and report.subjects.has(subject)
 }
 
+// The ticks since the report that it holds from `observer` last arrived.
+pub fn Board.silence(self, observer: PanelId) -> Int { @ticks - (@heard_at.get(observer) else 0) }
+
 pub fn Board.new(take membership: Membership) -> Board {
   claim result.latest.is_empty() and result.membership == old membership
 
@@ -46,14 +57,32 @@ pub fn Board.record(edit self, observer: PanelId, report: Report) {
   }
 
   if report.membership_number != @membership.number { return }
-  if @latest.get(observer) is some(earlier) and earlier.version >= report.version { return }
+  if @latest.get(observer) is some(earlier) and earlier.version >= report.version {
+    if earlier.version == report.version { @heard_at[observer] = @ticks }
+    return
+  }
+
   if not @membership.ring.has(observer) { return }
 
+  @heard_at[observer] = @ticks
   if @latest.put(observer, report) is some(earlier) {
     unlist(edit @accusers, observer, earlier.subjects)
   }
 
   list(edit @accusers, observer, report.subjects)
+}
+
+// Call this once a tick. Drops the reports that have lapsed.
+pub fn Board.age(edit self) {
+  claim @membership == old @membership
+  claim every observer, report in @latest { (old @latest).get(observer) == report }
+
+  @ticks += 1
+  for observer in @latest.keys() {
+    if @silence(observer) >= lapse_ticks and @latest.swap_remove(observer) is some(report) {
+      unlist(edit @accusers, observer, report.subjects)
+    }
+  }
 }
 
 fn list(edit accusers: Map<PanelId, Set<PanelId>>, observer: PanelId, subjects: [PanelId]) {

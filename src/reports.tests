@@ -39,3 +39,18 @@ test "reports from another membership, or from a removed panel, are ignored" {
   board.record(1, Report { membership_number: 2, version: 1, subjects: [0] })
   expect board.has_reported(1, 0)
 }
+
+test "a report lapses after 25 ticks, unless that same version is repeated" {
+  var board = board_of_five()
+  for observer in 1..=3 { board.record(observer, report(2, [0])) }
+  for _ in 0..24 { board.age() }
+  expect board.accuser_count(0) == 3
+
+  board.record(1, report(2, [0]))
+  board.record(2, report(1, [0]))
+  board.age()
+  expect board.accuser_count(0) == 1 and board.has_reported(1, 0)
+
+  board.record(3, report(2, [0]))
+  expect board.has_reported(3, 0)
+}

@@ -288,7 +288,7 @@ fn audit(scenario: Scenario, end: Duration) -> SoundLosses {
   var hold_ups = Map<(PanelId, Size), HoldUps>(), excuses = Set<(PanelId, PanelId)>()
 
   while simulation.ticks.first() is some((due, id)) and due <= end {
-    simulation.deliver_until(due)
+    simulation.run_until(due)
     if sound.has(id) {
       panel = simulation.building.panels[id]
       for subject in panel.board.latest.get(id)?.subjects else [] {
@@ -300,8 +300,6 @@ fn audit(scenario: Scenario, end: Duration) -> SoundLosses {
         excuses.add((id, subject))
       }
     }
-
-    simulation.run_until(due)
   }
 
   lost = simulation.changes.flat_map(change => change.removed).filter(id => sound.has(id))
@@ -318,7 +316,7 @@ test "among 300 panels, a sound one goes only after it has held up a removal for
     parse_fault("7@10s", :outage, high_rise) else panic("bad fault"),
     parse_flaky("1-4@0s:25%", high_rise) else panic("bad fault"),
   ]
-  (seed, lost) = each((3, "panel 9.11"), (6, "panel 14.02"), (18, "panel 11.03"))
+  (seed, lost) = each((3, ""), (6, "panel 23.08"), (18, ""))
   losses = audit(Scenario { panel_count: 300, thresholds: usual, faults, seed }, 170s)
   expect high_rise.describe(losses.excused) == lost and losses.unexcused == []
 }
