@@ -109,6 +109,15 @@ test "floors that falter before they die still leave" {
   expect run(troubles, seed).removals() == [gone]
 }
 
+test "floors that come back for a moment and fail again leave in one change" {
+  expect run(["split 1-2@5s..12.5s", "split 1-2@16s"], 125).removals() == ["floors 1-2"]
+}
+
+test "floors that come back as they're about to be proposed aren't removed in part" {
+  removals = run(["split 1@5s..16.5s"], 1307).removals()
+  expect removals == [] or removals == ["floor 1"]
+}
+
 test "in any mix of faults on up to four floors, the dead leave and the sound stay" {
   seed = each(0..100)
   var rng = random.new(seed)
