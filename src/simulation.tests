@@ -149,15 +149,16 @@ test "in any mix of faults on up to four floors, the dead leave and the sound st
   }
 }
 
+fn Simulation.run_to_first_change(edit self) {
+  while @changes.is_empty() and @now < 4m { @run_until(@now + 1s) }
+}
+
 // Fails the first `dead` panels together, and expects one change that removes just them.
 fn expect_one_change(building: Scenario, trouble: Trouble, dead: Size) {
   place = Place { first: 0, last: dead - 1 }
   failure = Fault { trouble, place, start: 3s, end: none }
   var simulation = Simulation(Scenario { ..building, faults: [failure] })
-  while simulation.changes.is_empty() and simulation.now < 4m {
-    simulation.run_until(simulation.now + 1s)
-  }
-
+  simulation.run_to_first_change()
   simulation.run_until(simulation.now + 30s)
   expect simulation.changes.map(change => change.removed.sorted()) == [place.panels()]
   expect simulation.is_in_step()
@@ -270,6 +271,26 @@ test "a group that's cut off for good leaves, whatever its links did before" {
   }
 
   expect simulation.changes.flat_map(change => change.removed).sorted() == place.panels()
+}
+
+// Cuts off the first `dead` of 60 panels, and brings them back for a moment as they're being found.
+fn expect_one_change_after_relapse(dead: Size, edit rng: random.Rng) {
+  place = Place { first: 0, last: dead - 1 }
+  back = 1ms * rng.between(8000, 13_000)
+  relapse = back + 1ms * rng.between(1000, 4500)
+  faults: List<Fault> = [
+    Fault { trouble: draw_cut_off(edit rng), place, start: 3s, end: back },
+    Fault { trouble: draw_cut_off(edit rng), place, start: relapse, end: none },
+  ]
+  var simulation =
+    Simulation(Scenario { panel_count: 60, thresholds: usual, faults, seed: rng.below(1_000_000) })
+  simulation.run_to_first_change()
+  expect simulation.changes.map(change => change.removed.sorted()) == [place.panels()]
+}
+
+test "a group that comes back for a moment still leaves in one change" {
+  var rng = random.new(each(0..150))
+  expect_one_change_after_relapse(rng.between(1, 29), edit rng)
 }
 
 // The hold-ups that one panel has seen, counted apart from its own count.
