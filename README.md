@@ -36,13 +36,15 @@ size: an outage among 300 panels takes half a second, and among 1,000 about 4 s 
 4. **Vote** (src/election.stet). Three quarters proposing the same group decide at once, which is a
    fast vote. Otherwise a leader gets a majority for one proposal, which is a recovery vote.
 
-Three more rules keep a group together in harder cases:
+More rules keep a group together in harder cases:
 - If `--low` is more than a majority of `--observers`, a majority's reports are enough for a
   stand-in (src/suspects.stet).
 - If half of the members would be suspects, or no more than `--high` would be left, a report casts
   suspicion only if its author is no more reported than its subject.
 - If the thresholds are equal or one apart, the group has to stay the same for 14 seconds, apart
   from panels that have dropped out of it before.
+- If a panel outside the group would still be a suspect once the group was gone, the group waits up
+  to 14 seconds for stand-ins to probe it.
 
 src/panel.stet joins these into one node, which has no clock or network of its own. The design
 follows Rapid (Suresh and others, 2018), and the vote is Fast Paxos.

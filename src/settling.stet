@@ -6,10 +6,10 @@ import ./tally { Tallies, Thresholds }
 // one which is recovering isn't removed.
 const settle_ticks = 2
 
-// With little or no room between the thresholds, no unsettled tally may show that stand-ins are
-// still finding more of a group. So it has to outlast their reports, which take up to seven ticks,
-// and then as many again, in case the fault was mended and the reports are being withdrawn.
-const narrow_settle_ticks = 14
+// No unsettled tally may show that stand-ins are still finding more of a group, if there's little
+// or no room between the thresholds or a panel is disputed. Then the group has to outlast their
+// reports, which take up to seven ticks, and as many again, in case the fault was mended meanwhile.
+const long_settle_ticks = 14
 
 // How long in all an unsettled panel may hold up a removal, before an observer seconds the reports
 // on it. One that has no doubt of its own waits far longer, since the panel may just be recovering.
@@ -28,15 +28,14 @@ pub type Settling {
   // The last removal that was waiting, and for how many ticks each panel has held it up.
   waiting: Cut = [],
   held_up_ticks: Map<PanelId, Int> = Map(),
+  // For how many of its ticks each panel has been disputed.
+  disputed_ticks: Map<PanelId, Int> = Map(),
 }
   claim every _, ticks in @held_up_ticks { ticks >= 0 }
 
 pub fn Settling.new(member_count: Size, thresholds: Thresholds) -> Settling {
   is_narrow = thresholds.high - thresholds.low <= 1
-  Settling {
-    member_count,
-    needed_ticks: if is_narrow { narrow_settle_ticks } else { settle_ticks },
-  }
+  Settling { member_count, needed_ticks: if is_narrow { long_settle_ticks } else { settle_ticks } }
 }
 
 pub spec fn Settling.held_up(self, panel: PanelId) -> Int { @held_up_ticks.get(panel) else 0 }
@@ -55,11 +54,17 @@ pub fn Settling.review(edit self, tallies: Tallies) -> Cut? {
   @follow(tallies.failed)
   is_called_off =
     not @waiting.any(panel => tallies.failed.has(panel) or tallies.unsettled.has(panel))
-  if is_called_off { @held_up_ticks = Map() }
+  if is_called_off {
+    @held_up_ticks = Map()
+    @disputed_ticks = Map()
+  }
+
   if not @has_removal(tallies) { return none }
 
   @waiting = tallies.failed
   count_each(edit @held_up_ticks, tallies.unsettled)
+  for panel in tallies.disputed { @disputed_ticks.increment(panel) }
+  if tallies.disputed.any(panel => @disputed_ticks[panel] <= long_settle_ticks) { return none }
 
   is_steady = @unchanged_ticks >= settle_ticks and @steady_ticks >= @needed_ticks
   if tallies.unsettled.is_empty() and is_steady { @group } else { none }

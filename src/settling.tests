@@ -55,6 +55,28 @@ test "nothing is proposed while a panel is between the thresholds" {
   expect settling.review_for(1, tallies([4])) == [[4]]
 }
 
+test "a disputed panel holds back a group for fourteen ticks, and no longer" {
+  // Panels 7 to 9 report each other, so they're all suspects, and none of those reports count.
+  var rng = random.new(1)
+  var board = Board(Membership.first(20, edit rng))
+  for observer in 10..20 {
+    board.record(observer, Report { membership_number: 1, version: 1, subjects: [4] })
+  }
+
+  for observer in [7, 8, 9] {
+    others = [7, 8, 9].filter(id => id != observer).map(id => PanelId(id))
+    board.record(observer, Report { membership_number: 1, version: 1, subjects: others })
+  }
+
+  seen = Tallies.of(board, limits)
+  expect seen.unsettled == [] and seen.disputed.sorted() == [7, 8, 9]
+
+  var settling = Settling(20, limits)
+  _ = settling.review_for(20, tallies([4], [7]))
+  expect settling.review_for(14, seen).all(cut => cut.is_empty())
+  expect settling.review_for(1, seen) == [[4]]
+}
+
 test "half of the members are never proposed" {
   var settling = Settling(20, limits)
   nine: List<PanelId> = [0, 1, 2, 3, 4, 5, 6, 7, 8]

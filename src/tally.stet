@@ -2,11 +2,11 @@
 import ./membership { Cut, PanelId }
 import ./reports { Board, accusers_match }
 import ./rules { accusations, accuses, holds_up_removal, is_suspect, reporter_count, true_tally }
-import ./suspects { find_suspects }
+import ./suspects { find_suspects, suspected_without }
 
 pub data Thresholds { observers: Size, low: Size, high: Size } where 1 <= low <= high <= observers
 
-// A panel that's in neither list is below the low threshold.
+// A panel that's neither failed nor unsettled is below the low threshold.
 pub type Tallies {
   // The panels whose own reports aren't counted.
   pub readonly suspects: Set<PanelId>,
@@ -14,6 +14,9 @@ pub type Tallies {
   pub readonly failed: Cut,
   // Between the thresholds.
   pub readonly unsettled: List<PanelId>,
+  // Below the low threshold, but reported by enough others below it to be suspected. So it may be
+  // dead, with observers that have come under suspicion and stand-ins that have only just begun.
+  pub readonly disputed: List<PanelId>,
 }
   claim @unsettled.all_distinct(id => id)
 
@@ -99,5 +102,6 @@ pub fn Tallies.of(board: Board, thresholds: Thresholds) -> Tallies {
     board.membership.ring.has(failed[0]) and failed.has(failed[0])
   }
 
-  Tallies { suspects, failed, unsettled }
+  disputed = suspected_without(board, thresholds, Set.of(failed + unsettled))
+  Tallies { suspects, failed, unsettled, disputed }
 }
