@@ -113,6 +113,11 @@ test "floors that come back for a moment and fail again leave in one change" {
   expect run(["split 1-2@5s..12.5s", "split 1-2@16s"], 125).removals() == ["floors 1-2"]
 }
 
+test "a large group that comes back for a moment waits for the last of it to be found" {
+  troubles = ["split 1-5.03@5s..12.7s", "1-5.03@14.3s"]
+  expect run(troubles, 1471).removals() == ["floors 1-4, panels 5.01 5.02 5.03"]
+}
+
 test "floors that come back as they're about to be proposed aren't removed in part" {
   removals = run(["split 1@5s..16.5s"], 1307).removals()
   expect removals == [] or removals == ["floor 1"]
