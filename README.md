@@ -43,8 +43,8 @@ More rules keep a group together in harder cases:
   suspicion only if its author is no more reported than its subject.
 - If the thresholds are equal or one apart, the group has to stay the same for 14 seconds, apart
   from panels that have dropped out of it before.
-- If a panel outside the group would still be a suspect once the group was gone, the group waits up
-  to 14 seconds for stand-ins to probe it.
+- If fewer than `--low` of a panel's usual observers are trusted, a group waits up to 14 seconds
+  for stand-ins to probe that panel too.
 
 src/panel.stet joins these into one node, which has no clock or network of its own. The design
 follows Rapid (Suresh and others, 2018), and the vote is Fast Paxos.

@@ -7,7 +7,7 @@ import ./tally { Tallies, Thresholds }
 const settle_ticks = 2
 
 // No unsettled tally may show that stand-ins are still finding more of a group, if there's little
-// or no room between the thresholds or a panel is disputed. Then the group has to outlast their
+// or no room between the thresholds or a panel is obscured. Then the group has to outlast their
 // reports, which take up to seven ticks, and as many again, in case the fault was mended meanwhile.
 const long_settle_ticks = 14
 
@@ -28,8 +28,8 @@ pub type Settling {
   // The last removal that was waiting, and for how many ticks each panel has held it up.
   waiting: Cut = [],
   held_up_ticks: Map<PanelId, Int> = Map(),
-  // For how many of its ticks each panel has been disputed.
-  disputed_ticks: Map<PanelId, Int> = Map(),
+  // For how many of its ticks each panel has been obscured.
+  obscured_ticks: Map<PanelId, Int> = Map(),
 }
   claim every _, ticks in @held_up_ticks { ticks >= 0 }
 
@@ -56,15 +56,15 @@ pub fn Settling.review(edit self, tallies: Tallies) -> Cut? {
     not @waiting.any(panel => tallies.failed.has(panel) or tallies.unsettled.has(panel))
   if is_called_off {
     @held_up_ticks = Map()
-    @disputed_ticks = Map()
+    @obscured_ticks = Map()
   }
 
   if not @has_removal(tallies) { return none }
 
   @waiting = tallies.failed
   count_each(edit @held_up_ticks, tallies.unsettled)
-  for panel in tallies.disputed { @disputed_ticks.increment(panel) }
-  if tallies.disputed.any(panel => @disputed_ticks[panel] <= long_settle_ticks) { return none }
+  for panel in tallies.obscured { @obscured_ticks.increment(panel) }
+  if tallies.obscured.any(panel => @obscured_ticks[panel] <= long_settle_ticks) { return none }
 
   is_steady = @unchanged_ticks >= settle_ticks and @steady_ticks >= @needed_ticks
   if tallies.unsettled.is_empty() and is_steady { @group } else { none }

@@ -55,26 +55,22 @@ test "nothing is proposed while a panel is between the thresholds" {
   expect settling.review_for(1, tallies([4])) == [[4]]
 }
 
-test "a disputed panel holds back a group for fourteen ticks, and no longer" {
-  // Panels 7 to 9 report each other, so they're all suspects, and none of those reports count.
+test "an obscured panel holds back a group for fourteen ticks, and no longer" {
+  // Three panels in a row have failed, so the two before them each have one usual observer left.
+  four_each = Thresholds { observers: 4, low: 2, high: 4 }
   var rng = random.new(1)
   var board = Board(Membership.first(20, edit rng))
-  for observer in 10..20 {
-    board.record(observer, Report { membership_number: 1, version: 1, subjects: [4] })
+  ring = copy board.membership.ring
+  for observer in ring[4..8] {
+    board.record(observer, Report { membership_number: 1, version: 1, subjects: ring[1..4] })
   }
 
-  for observer in [7, 8, 9] {
-    others = [7, 8, 9].filter(id => id != observer).map(id => PanelId(id))
-    board.record(observer, Report { membership_number: 1, version: 1, subjects: others })
-  }
+  seen = Tallies.of(board, four_each)
+  expect seen.unsettled == [] and seen.obscured == [ring[0], ring[19]]
 
-  seen = Tallies.of(board, limits)
-  expect seen.unsettled == [] and seen.disputed.sorted() == [7, 8, 9]
-
-  var settling = Settling(20, limits)
-  _ = settling.review_for(20, tallies([4], [7]))
+  var settling = Settling(20, four_each)
   expect settling.review_for(14, seen).all(cut => cut.is_empty())
-  expect settling.review_for(1, seen) == [[4]]
+  expect settling.review_for(1, seen) == [ring[1..4].sorted()]
 }
 
 test "half of the members are never proposed" {

@@ -83,8 +83,15 @@ test "a floor that comes back learns that it was removed" {
 
 // Seconded reports once kept each other alive, and removed panels long after they had recovered.
 test "nobody is removed long after a fault is mended" {
-  simulation = run([each("split 1-3@5s..14s", "split 1-4@5s..20s", "4-6@5s..14s")], each(0..50))
-  expect simulation.changes.all(change => change.at < 32s)
+  faults: List<Fault> = [fault(each("split 1-3@5s..14s", "split 1-4@5s..20s", "4-6@5s..14s"))]
+  var simulation =
+    Simulation(Scenario { panel_count: 60, thresholds: usual, faults, seed: each(0..50) })
+
+  // Reports are withdrawn within 7 s, but a proposal that was made by then can't be taken back.
+  simulation.run_until((faults[0].end else panic("it's mended")) + 7s)
+  proposed = simulation.building.panels.filter_map(panel => panel.elections[0].proposal)
+  simulation.run_until(2m)
+  expect simulation.changes.all(change => change.at < 32s or proposed.has(change.removed))
 }
 
 // Seconded reports once lapsed so soon that the flaky panels never all settled at once.

@@ -5,16 +5,12 @@ import ./reports { Board, accusers_match }
 import ./rules { accusations, credible_accusations, is_suspect, is_suspicion_wide }
 import ./tally { Thresholds }
 
-// While most of the ring works, some failed panel has a majority of working observers, but maybe
-// none has more. If that weren't enough, no stand-in would ever begin to look for the rest.
-fn enough_to_suspect(thresholds: Thresholds) -> Size {
-  min(thresholds.low, thresholds.observers / 2 + 1)
-}
-
 pub fn find_suspects(board: Board, thresholds: Thresholds) -> Set<PanelId> {
   claim every panel: PanelId { result.has(panel) == is_suspect(board, thresholds, panel) }
 
-  enough = enough_to_suspect(thresholds)
+  // While most of the ring works, some failed panel has a majority of working observers, but maybe
+  // none has more. If that weren't enough, no stand-in would ever begin to look for the rest.
+  enough = min(thresholds.low, thresholds.observers / 2 + 1)
   var suspects = board.reported_by(enough)
   prove every panel: PanelId { suspects.has(panel) == (accusations(board, panel) >= enough) } by {
     accusers_match(board, panel, _ => true)
@@ -28,22 +24,6 @@ pub fn find_suspects(board: Board, thresholds: Thresholds) -> Set<PanelId> {
   }
 
   suspects
-}
-
-// The panels that would still be suspected if those in `leaving` were gone, with all their reports.
-pub fn suspected_without(
-  board: Board,
-  thresholds: Thresholds,
-  leaving: Set<PanelId>,
-) -> List<PanelId> {
-  enough = enough_to_suspect(thresholds)
-  board.accusers.filter_map((panel, accusers) => {
-    if not leaving.has(panel) and accusers.count(id => not leaving.has(id)) >= enough {
-      panel
-    } else {
-      none
-    }
-  })
 }
 
 fn credible_accusers(board: Board, subject: PanelId) -> Int {

@@ -1,8 +1,8 @@
 // Counts the reports on each panel, and sorts the panels by the two thresholds.
-import ./membership { Cut, PanelId }
+import ./membership { Cut, Membership, PanelId }
 import ./reports { Board, accusers_match }
 import ./rules { accusations, accuses, holds_up_removal, is_suspect, reporter_count, true_tally }
-import ./suspects { find_suspects, suspected_without }
+import ./suspects { find_suspects }
 
 pub data Thresholds { observers: Size, low: Size, high: Size } where 1 <= low <= high <= observers
 
@@ -14,9 +14,9 @@ pub type Tallies {
   pub readonly failed: Cut,
   // Between the thresholds.
   pub readonly unsettled: List<PanelId>,
-  // Below the low threshold, but reported by enough others below it to be suspected. So it may be
-  // dead, with observers that have come under suspicion and stand-ins that have only just begun.
-  pub readonly disputed: List<PanelId>,
+  // Below the low threshold, but with too few of its usual observers trusted to get it there. It
+  // may be dead all the same, if its stand-ins haven't been probing it for long.
+  pub readonly obscured: List<PanelId>,
 }
   claim @unsettled.all_distinct(id => id)
 
@@ -102,6 +102,25 @@ pub fn Tallies.of(board: Board, thresholds: Thresholds) -> Tallies {
     board.membership.ring.has(failed[0]) and failed.has(failed[0])
   }
 
-  disputed = suspected_without(board, thresholds, Set.of(failed + unsettled))
-  Tallies { suspects, failed, unsettled, disputed }
+  obscured = left_to_stand_ins(board.membership, thresholds, suspects)
+    .filter(panel => not failed.has(panel) and not unsettled.has(panel))
+  Tallies { suspects, failed, unsettled, obscured }
+}
+
+// The members with fewer than `low` usual observers that aren't suspects.
+fn left_to_stand_ins(
+  membership: Membership,
+  thresholds: Thresholds,
+  suspects: Set<PanelId>,
+) -> List<PanelId> {
+  var members = List<PanelId>()
+  if suspects.is_empty() { return members }
+
+  nobody = Set<PanelId>()
+  for position, panel in membership.ring {
+    usual = membership.observers(position, thresholds.observers, nobody)
+    if usual.count(observer => not suspects.has(observer)) < thresholds.low { members.push(panel) }
+  }
+
+  members
 }

@@ -1,5 +1,4 @@
 import random
-import ./membership { Membership }
 import ./reports { Report }
 
 const limits = Thresholds { observers: 4, low: 2, high: 3 }
