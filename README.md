@@ -61,6 +61,8 @@ whichever panels stop. The numbers are those of the rules in NOTES.md.
   reach `--high`, and every other tally is below `--low`. A tally is exactly how many of the next
   `--observers` unsuspected members on the ring report that panel. src/rules.stet defines that, and
   who is a suspect, without calling the code that runs.
+- **The reports that a panel holds.** It keeps each member's newest report to reach it under the
+  current number, until that hasn't arrived for 25 ticks. So it can't meet rule 2 by ignoring one.
 - **Rule 3.** Each membership number identifies one list, on all panels and through every change.
 - **Rule 4.** Each list is the one before it, less a group that some panel proposed under that number.
 - **Part of rule 6.** An observer begins to report a panel only if its last probe went unanswered,

@@ -137,7 +137,14 @@ pub fn Panel.tick(edit self) -> List<Outgoing> {
       <= (old @settling).held_up(id) + Int(holds_up_removal(@board, @thresholds, id))
   }
 
+  // It drops a report only when that hasn't arrived for 25 ticks, and makes up none.
+  claim every observer, report in (old @board).latest {
+    @board.latest.get(observer) == report or @board.silence(observer) >= 25
+  }
+
+  claim every id: PanelId { @board.silence(id) <= (old @board).silence(id) + 1 }
   claim every observer, report in @board.latest { (old @board).latest.get(observer) == report }
+
   claim @board.membership == (old @board).membership
     and @thresholds == old @thresholds
     and @follows(old self)
@@ -187,6 +194,19 @@ pub fn Panel.receive(edit self, packet: Packet) -> Outgoing? {
   // It files a report only under the name of the packet's sender.
   claim every observer, report in @board.latest {
     (old @board).latest.get(observer) == report or carries_report(packet, observer, report)
+  }
+
+  // It keeps every new report, and until the membership changes, only a newer one replaces it.
+  claim if packet.body is :report(report)
+      and packet.number == report.membership_number
+      and (old @board).lacks(packet.from, report) {
+    @board.latest.get(packet.from) == report and @board.silence(packet.from) == 0
+  }
+
+  claim every observer, report in (old @board).latest {
+    @number() > (old self).number()
+      or (@board.latest.get(observer) is some(held)
+        and (held == report or held.version > report.version))
   }
 
   // No packet can make it report a panel, and an answer always counts.

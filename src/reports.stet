@@ -42,6 +42,13 @@ spec fn names(latest: Map<PanelId, Report>, observer: PanelId, subject: PanelId)
 // The ticks since the report that it holds from `observer` last arrived.
 pub fn Board.silence(self, observer: PanelId) -> Int { @ticks - (@heard_at.get(observer) else 0) }
 
+// It's a member's report under this membership, and newer than any that the board has from it.
+pub spec fn Board.lacks(self, observer: PanelId, report: Report) -> Bool {
+  @membership.ring.has(observer)
+    and report.membership_number == @membership.number
+    and if @latest.get(observer) is some(held) { held.version < report.version }
+}
+
 pub fn Board.new(take membership: Membership) -> Board {
   claim result.latest.is_empty() and result.membership == old membership
 
@@ -52,8 +59,20 @@ pub fn Board.new(take membership: Membership) -> Board {
 pub fn Board.record(edit self, observer: PanelId, report: Report) {
   claim @membership == old @membership
   claim every other: PanelId {
-    @latest.get(other) == (old @latest).get(other)
-      or (other == observer and @latest.get(other) == report)
+    @latest.get(other)
+      == if other == observer and (old self).lacks(observer, report) {
+        report
+      } else {
+        (old @latest).get(other)
+      }
+  }
+
+  claim if @latest.get(observer) == report and report.membership_number == @membership.number {
+    @silence(observer) == 0
+  }
+
+  claim every other: PanelId {
+    other == observer or @silence(other) == (old self).silence(other)
   }
 
   if report.membership_number != @membership.number { return }
@@ -75,11 +94,20 @@ pub fn Board.record(edit self, observer: PanelId, report: Report) {
 // Call this once a tick. Drops the reports that have lapsed.
 pub fn Board.age(edit self) {
   claim @membership == old @membership
-  claim every observer, report in @latest { (old @latest).get(observer) == report }
+  claim every observer: PanelId {
+    @silence(observer) == (old self).silence(observer) + 1
+      and @latest.get(observer)
+        == if @silence(observer) < 25 { (old @latest).get(observer) } else { none }
+  }
 
   @ticks += 1
-  for observer in @latest.keys() {
-    if @silence(observer) >= lapse_ticks and @latest.swap_remove(observer) is some(report) {
+  lapsed = @latest.keys().filter(observer => @silence(observer) >= lapse_ticks)
+  for at, observer in lapsed {
+    invariant every other: PanelId {
+      @latest.get(other) == if lapsed[..at].has(other) { none } else { (old @latest).get(other) }
+    }
+
+    if @latest.swap_remove(observer) is some(report) {
       unlist(edit @accusers, observer, report.subjects)
     }
   }
