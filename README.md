@@ -52,7 +52,7 @@ follows Rapid (Suresh and others, 2018), and the vote is Fast Paxos.
 ## What's proved
 For any size of building and any thresholds, however packets are lost, delayed or repeated, and
 whichever panels stop. The numbers are those of the rules in NOTES.md.
-- Every panel uses the thresholds that its building was given, and never changes them.
+- Every panel tallies by the thresholds that its building was given, and never changes them.
 - **Rule 1.** A panel is proposed for removal, or removed, only if at least `--high` other members,
   all different, have sent reports on it under that membership number. A report that's held under an
   observer's name is one that this observer sent (src/evidence.stet), though it may have sent a
@@ -67,6 +67,7 @@ whichever panels stop. The numbers are those of the rules in NOTES.md.
 - **Rule 4.** Each list is the one before it, less a group that some panel proposed under that number.
 - **Part of rule 6.** An observer begins to report a panel only if its last probe went unanswered,
   or after 30 ticks at which it saw that panel between the thresholds while another reached `--high`.
+  It did send that probe, and a panel answers every probe from one that isn't a change behind.
 
 The proofs assume that no panel restarts and forgets its votes, and that the network makes up no
 packets. The simulated network is proved to make up none, but a real one would have to see to that.
@@ -80,7 +81,8 @@ The proofs say that nothing wrong is decided, and not that anything is.
   another only after a 30 s hold-up of one removal. With the default thresholds, on 60 panels and on
   300, it also checks that no sound panel goes in any other way. The exception does happen:
   `--flaky 1-4@0s:25% --outage 7@10s --duration 200s --seed 6` removes panel 23.08 under it.
-- That a panel which missed a change catches up; the lengths of the probing streaks and the waits;
+- That a panel probes just those that count on its reports, and repeats them; that one which missed
+  a change catches up; the lengths of the probing streaks and the waits;
   the network's delays and losses; and that the command runs what it's asked to, and prints it.
 
 With some thresholds, flaky links can break rules 5 and 6. The top of NOTES.md says when.

@@ -132,6 +132,15 @@ pub fn Panel.tick(edit self) -> List<Outgoing> {
     }
   }
 
+  // A member awaits an answer only from a panel that it has just probed.
+  claim every id: PanelId {
+    if @board.membership.ring.has(@id) and @watch.is_awaiting(id) {
+      any sent in result {
+        sent.to == :panel(id) and sent.packet.body is :probe and sent.packet.number == @number()
+      }
+    }
+  }
+
   claim every id: PanelId {
     @settling.held_up(id)
       <= (old @settling).held_up(id) + Int(holds_up_removal(@board, @thresholds, id))
@@ -156,18 +165,25 @@ pub fn Panel.tick(edit self) -> List<Outgoing> {
   claim every sent in result { @has_sent(sent.packet) }
   claim identical(@grounds, old @grounds) or identical(@grounds, old @grounds + [@board])
 
-  var out = List<Outgoing>()
-  position = @board.membership.ring.find(@id) else return out  // It has been removed.
+  position = @board.membership.ring.find(@id) else return []  // It has been removed.
   @board.age()
   tallies = Tallies.of(@board, @thresholds)
 
   subjects = @subjects(position, tallies.suspects)
   @watch.begin_round(subjects)
-  for subject in subjects { out.push(@outgoing(:panel(subject), :probe)) }
+  probes = subjects.map(subject => @outgoing(:panel(subject), :probe))
 
   proposal = @settling.review(tallies)
   stragglers = @settling.stragglers(tallies, panel => @watch.has_doubt(panel))
-  for straggler in stragglers { @watch.second(straggler) }
+  for straggler in stragglers {
+    invariant every id: PanelId {
+      if @watch.is_awaiting(id) { subjects.has(id) }
+    }
+
+    @watch.second(straggler)
+  }
+
+  var out = List<Outgoing>()
   if @due_report() is some(report) { out.push(@outgoing(:all_members, :report(report))) }
 
   var messages = @elections[@number() - 1].tick()
@@ -178,7 +194,7 @@ pub fn Panel.tick(edit self) -> List<Outgoing> {
   }
 
   for message in messages { out.push(@outgoing(:all_members, :voting(message))) }
-  out
+  probes + out
 }
 
 // Returns the packet to send in turn, if there is one.
@@ -207,6 +223,11 @@ pub fn Panel.receive(edit self, packet: Packet) -> Outgoing? {
     @number() > (old self).number()
       or (@board.latest.get(observer) is some(held)
         and (held == report or held.version > report.version))
+  }
+
+  // It answers every probe, unless the sender has a change to catch up with first.
+  claim if packet.body is :probe and packet.number >= (old self).number() {
+    result is some(sent) and sent.to == :panel(packet.from) and sent.packet.body is :answer
   }
 
   // No packet can make it report a panel, and an answer always counts.

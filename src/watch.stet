@@ -36,6 +36,10 @@ pub fn Watch.begin_round(edit self, subjects: [PanelId]) {
     if @is_down(id) or @has_doubt(id) { (old self).is_down(id) or (old self).is_awaiting(id) }
   }
 
+  claim every id: PanelId {
+    if @is_awaiting(id) { subjects.has(id) }
+  }
+
   var links = Map<PanelId, Link>()
   for subject in subjects {
     links[subject] = if @links.get(subject) is some(link) { link.scored() } else { Link {} }
@@ -56,9 +60,10 @@ pub fn Watch.has_doubt(self, subject: PanelId) -> Bool {
 // Takes other observers' word that a subject is down.
 pub fn Watch.second(edit self, subject: PanelId) {
   claim every id: PanelId { id == subject or @is_down(id) == (old self).is_down(id) }
+  claim every id: PanelId { @is_awaiting(id) == (old self).is_awaiting(id) }
 
   if edit @links.get(subject) is some(link) and not link.is_down {
-    link = Link { is_down: true, is_seconded: true }
+    link = Link { is_down: true, is_seconded: true, is_answered: link.is_answered }
   }
 }
 
