@@ -116,10 +116,11 @@ fn left_to_stand_ins(
   var members = List<PanelId>()
   if suspects.is_empty() { return members }
 
-  nobody = Set<PanelId>()
+  trust = membership.ring.map(panel => not suspects.has(panel))
+  twice_around = trust + trust
   for position, panel in membership.ring {
-    usual = membership.observers(position, thresholds.observers, nobody)
-    if usual.count(observer => not suspects.has(observer)) < thresholds.low { members.push(panel) }
+    usual = twice_around[position + 1..position + trust.size].first_items(thresholds.observers)
+    if usual.count(is_trusted => is_trusted) < thresholds.low { members.push(panel) }
   }
 
   members
