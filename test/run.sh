@@ -27,6 +27,12 @@ expect_line 'end: 1 change removed 96 panels, and 204 of 204 members have member
 "$PROGRAM" --flaky 1-11@0s:55% --outage 20@10s --duration 2m > out
 expect_line 'membership 2: 156 panels, removed 144 (floors 1-11, floor 20)'
 
+# A switch that falters before it dies, and one that comes back for a moment.
+"$PROGRAM" --flaky 1-6@0s:61% --outage 1-6@10.2s --seed 8 > out
+expect_line 'end: 1 change removed 72 panels, and 228 of 228 members have membership 2'
+"$PROGRAM" --split 1-3@5s..14.7s --outage 1-3@17.9s --seed 28 > out
+expect_line 'end: 1 change removed 36 panels, and 264 of 264 members have membership 2'
+
 # A thousand panels.
 "$PROGRAM" --floors 50 --per-floor 20 --outage 21-25@10s --loss 1 > out
 expect_line 'end: 1 change removed 100 panels, and 900 of 900 members have membership 2'
