@@ -1,15 +1,29 @@
 # Notes
 
 ## Open questions about the spec
-- **Should the command refuse thresholds that can't keep rules 5 and 6 beside flaky links?** It
-  accepts them, since the spec sets no limits. Neither of these has been seen with the defaults.
-  - Rule 6 fails if `--high` unsuspected observers have bad links of their own, since their reports
-    are enough by rule 1. `--flaky 1@0s:25% --observers 1 --low 1 --high 1 --duration 5m` removes
-    sound panels.
-  - Rule 5 can fail if `--low` and `--high` are close. When flaky observers give way to stand-ins, a
-    dead panel's tally can dip below both, and it then leaves in a later change than its group.
+- **Should every group wait 5 s to settle, and not 2?** Rule 5 can still fail, even with the
+  defaults, if a switch is out for about 5 s, returns for about 4 s and then dies. Part of its group
+  is then seconded before the rest is reported, as in
+  `--outage 1-2@5s..9.5s --outage 1-2@13.7s --seed 41`. A 5 s wait mended each such run that was
+  found. But it adds 3 s to every removal, and about 25 s beside mildly flaky floors.
+- **May a sound panel be removed to unblock a dead group?** It is, by rule 6's exception, in about 1
+  run in 30 of `--flaky 1-4@0s:25% --outage 7@10s --duration 170s`. Its observers report it though it
+  answers them. Otherwise a half-reachable panel could block every removal for good.
+- **Should the command refuse thresholds that can't keep rules 5 and 6?** It accepts them, since the
+  spec sets no limits. Neither of these has been seen with the defaults.
+  - Rule 6 fails if `--high` unsuspected observers have bad links of their own, or have just had,
+    since their reports are enough by rule 1.
+    `--flaky 1@0s:25% --observers 1 --low 1 --high 1 --duration 5m` removes sound panels. With
+    `--high 1`, so can `--loss`, or floors that come back and fail again.
+  - Rule 5 can fail if `--low` and `--high` are close, beside flaky floors or when a group comes back
+    for a moment. A dead panel's tally can then stay below both for longer than its group waits.
+- **Should a vote be called off if its group comes back?** It isn't, since a proposal can't be taken
+  back, and one proposer is enough. So a floor can be removed some 15 s after it returned. If half of
+  the building is lost during the vote, the floor is removed once that's mended, however much later.
 - **Does rule 5 cover a group that comes back just as it's about to be proposed?** It's taken not to.
-  Rarely, some of the group are then removed, and the rest stay.
+  Some of the group could then be removed, while the rest stay.
+- **Should the command refuse a building that's too large for memory?** It doesn't, since the spec
+  sets no limit. It exits with 102 when memory runs out, unless the system kills it first.
 - **May a removed panel join again?** The spec only speaks of removal, so it may not. A floor that
   comes back learns that it was removed, and takes no further part.
 - **What if a panel's observers failed along with it?** It could never reach the high threshold,
@@ -43,10 +57,10 @@
 - An observer withdraws a report after 5 answered probes in a row, or 15 if it had only seconded it.
 - An observer repeats its report every 5 s, and a panel drops one that it hasn't heard for 25 s. So a
   group that faltered before it died can take that much longer to leave.
-- A proposal can't be taken back, so a floor that returns during the vote is still removed.
 - By rule 2, flaky panels delay a removal until they settle. Several mildly flaky floors can delay
-  one for a minute or two, or for several with close thresholds. If every link loses about 20%, some
-  tally is nearly always between the thresholds, and nothing is removed unless `--low` is raised.
+  one for a minute or two, or for several with close thresholds or `--low 1`. If every link loses
+  about 20%, or most floors are flaky, some tally is nearly always between the thresholds, and
+  nothing is removed unless `--low` is raised.
 - A run lasts until a minute after the last time that a fault names, unless `--duration` is given.
 - The command exits with 0 even if cut-off panels are still listed at the end, and names those in an
   outage. It exits with 2 for a bad option, or a building with no more panels than `--observers`.

@@ -23,7 +23,7 @@ network, and a command that prints each change.
 
 The first three can be repeated. `--help` has the building's size, the thresholds, the duration and
 the seed. The same options always give the same run. Time and memory grow with the square of the
-size: an outage among 300 panels takes half a second, and among 1,000 about 4 s and 200 MB.
+size: an outage among 300 panels takes half a second, and among 1,000 about 4 s and 230 MB.
 
 ## How it works
 1. **Probe** (src/watch.stet). The members stand in a shuffled ring, and each is probed once a
@@ -64,7 +64,8 @@ whichever panels stop. The numbers are those of the rules in NOTES.md.
 - **The reports that a panel holds.** It keeps each member's newest report to reach it under the
   current number, until that hasn't arrived for 25 ticks. So it can't meet rule 2 by ignoring one.
 - **Rule 3.** Each membership number identifies one list, on all panels and through every change.
-- **Rule 4.** Each list is the one before it, less a group that some panel proposed under that number.
+- **Rule 4.** Each list is the one before it, less a group that some panel proposed under that
+  number.
 - **Part of rule 6.** An observer begins to report a panel only if its last probe went unanswered,
   or after 30 ticks at which it saw that panel between the thresholds while another reached `--high`.
   It did send that probe, and a panel answers every probe from one that isn't a change behind.
@@ -76,7 +77,8 @@ packets. The simulated network is proved to make up none, but a real one would h
 The proofs say that nothing wrong is decided, and not that anything is.
 - **Rule 5.** That a group which is cut off does leave, and in one change, is tested on every setting
   of 3 to 10 panels, on 300 drawn settings of up to 60, and on a few of 300 and 1,000. Beside flaky
-  floors, it's tested only with the default thresholds and two close pairs.
+  floors, it's tested only with the default thresholds and two close pairs. Groups that falter before
+  they die, or come back for a moment, are each tested on 150 drawn runs with the defaults.
 - **The rest of rule 6.** An audit follows each sound panel tick by tick, and checks that it reports
   another only after a 30 s hold-up of one removal. With the default thresholds, on 60 panels and on
   300, it also checks that no sound panel goes in any other way. The exception does happen:
@@ -85,7 +87,8 @@ The proofs say that nothing wrong is decided, and not that anything is.
   a change catches up; the lengths of the probing streaks and the waits;
   the network's delays and losses; and that the command runs what it's asked to, and prints it.
 
-With some thresholds, flaky links can break rules 5 and 6. The top of NOTES.md says when.
+Rule 5 can still fail when a switch fails twice, and with some thresholds, flaky links can break
+rules 5 and 6. The top of NOTES.md says when.
 
 ## What's checked at run time
 Each run compares every panel's new list with the one that it prints for that number, and panics if
