@@ -216,7 +216,18 @@ pub fn Panel.receive(edit self, packet: Packet) -> Outgoing? {
   claim if packet.body is :report(report)
       and packet.number == report.membership_number
       and (old @board).lacks(packet.from, report) {
-    @board.latest.get(packet.from) == report and @board.silence(packet.from) == 0
+    @board.latest.get(packet.from) == report
+  }
+
+  // A report's silence ends whenever it arrives, and no packet makes one longer.
+  claim if packet.body is :report(report)
+      and packet.number == @number()
+      and @board.latest.get(packet.from) == report {
+    @board.silence(packet.from) == 0
+  }
+
+  claim every observer, _ in @board.latest {
+    @board.silence(observer) == 0 or @board.silence(observer) == (old @board).silence(observer)
   }
 
   claim every observer, report in (old @board).latest {

@@ -72,7 +72,7 @@ pub fn Board.record(edit self, observer: PanelId, report: Report) {
   }
 
   claim every other: PanelId {
-    other == observer or @silence(other) == (old self).silence(other)
+    @silence(other) == (old self).silence(other) or (other == observer and @silence(other) == 0)
   }
 
   if report.membership_number != @membership.number { return }
