@@ -383,7 +383,7 @@ test "whatever the thresholds, a sound panel reports another only after such a h
   expect losses.unexcused == [] or flaky.panels().size >= building.thresholds.high
 }
 
-// This is an open question in NOTES.md.
+// Rule 6 in NOTES.md names this limit.
 test "if one report is enough, one flaky observer can get a sound panel removed" {
   thresholds = Thresholds { observers: 1, low: 1, high: 1 }
   scenario = Scenario { panel_count: 60, thresholds, faults: [fault("1@0s:25%")] }
