@@ -34,6 +34,69 @@ test "it says who is still cut off when time runs out" with scenarios {
   })
 }
 
+test "a switch that has failed twice has lost nobody while some are still unreported"
+    with scenarios {
+  expected = [
+    "   0.0s  membership 1: 300 panels",
+    "   5.0s  outage on floors 1-2 begins",
+    "   9.5s  outage on floors 1-2 ends",
+    "  13.7s  outage on floors 1-2 begins",
+    "  19.0s  end: 0 changes removed 0 panels, and 300 of 300 members have membership 1",
+    "  19.0s  cut off, but still listed: floors 1-2",
+  ]
+  seed = each(41, 56)
+  with_tool(() => {
+    result = run_command("--outage 1-2@5s..9.5s --outage 1-2@13.7s --seed {seed} --duration 19s")
+    expect result == CommandResult { stdout: expected.join("\n") + "\n" }
+  })
+}
+
+// Expects no change by `too_soon`, and in a whole run just one, which removes what's `gone`.
+fn expect_one_change_after(arguments: Str, too_soon: Duration, gone: Str) {
+  expect run_command("{arguments} --duration {too_soon}").stdout.contains("end: 0 changes")
+  printed = run_command(arguments).stdout
+  expect printed.contains("removed {gone},") and printed.contains("end: 1 change removed")
+}
+
+test "floors whose switch restarts and then dies leave in one change" with scenarios {
+  (arguments, too_soon, gone) = each(
+    ("--outage 1-2@5s..9.5s --outage 1-2@13.7s --seed 41", 19s, "24 (floors 1-2)"),
+    ("--outage 1-2@5s..9.5s --outage 1-2@13.7s --seed 56", 19s, "24 (floors 1-2)"),
+    ("--outage 1-8@5s..9.9s --outage 1-8@13.6s --seed 760", 22.5s, "96 (floors 1-8)"),
+    (
+      "--floors 10 --per-floor 6 --outage 1@5s..9.5s --outage 1@13.7s --seed 205",
+      19s,
+      "6 (floor 1)",
+    ),
+  )
+  with_tool(() => expect_one_change_after(arguments, too_soon, gone))
+}
+
+test "a switch that only restarts loses nobody" with scenarios {
+  expected = [
+    "   0.0s  membership 1: 300 panels",
+    "   5.0s  outage on floors 1-2 begins",
+    "   9.5s  outage on floors 1-2 ends",
+    "  69.5s  end: 0 changes removed 0 panels, and 300 of 300 members have membership 1",
+  ]
+  with_tool(() => {
+    result = run_command("--outage 1-2@5s..9.5s --seed 41")
+    expect result == CommandResult { stdout: expected.join("\n") + "\n" }
+  })
+}
+
+test "a removal that nobody held up gets no longer wait" with scenarios {
+  expected = [
+    "   0.0s  membership 1: 300 panels",
+    "  10.0s  outage on floor 7 begins",
+    "  18.7s  membership 2: 288 panels, removed 12 (floor 7), proposed by 226, fast vote",
+    "  70.0s  end: 1 change removed 12 panels, and 288 of 288 members have membership 2",
+  ]
+  with_tool(() => {
+    expect run_command("--outage 7@10s") == CommandResult { stdout: expected.join("\n") + "\n" }
+  })
+}
+
 test "the thresholds that it's given decide whether four panels can remove three" with scenarios {
   (high, outcome) = each((4, "1 change removed 3 panels"), (5, "0 changes removed 0 panels"))
   with_tool(() => {
