@@ -305,6 +305,51 @@ test "a group that comes back for a moment still leaves in one change" {
   expect_one_change_after_relapse(rng.between(1, 29), edit rng)
 }
 
+// A switch that's out so briefly that only some observers report it, comes back, and then dies.
+fn draw_restart_and_death(place: Place, start: Duration, edit rng: random.Rng) -> List<Fault> {
+  // The group's tallies differ most if about half of the observers miss five probes.
+  back = start
+    + 1ms * if rng.chance(0.7) { rng.between(4450, 4650) } else { rng.between(4000, 5000) }
+  death = back + 1ms * rng.between(3000, 5000)
+  [
+    Fault { trouble: draw_cut_off(edit rng), place, start, end: back },
+    Fault { trouble: draw_cut_off(edit rng), place, start: death, end: none },
+  ]
+}
+
+// Expects that one change removes all of `place` from 60 panels, whoever else goes.
+fn expect_to_leave_together(place: Place, take faults: List<Fault>, seed: Int) {
+  var simulation = Simulation(Scenario { panel_count: 60, thresholds: usual, faults, seed })
+  var gone = List<PanelId>()
+  while gone.is_empty() and simulation.now < 5m {
+    simulation.run_until(simulation.now + 1s)
+    gone = place.panels().filter(id => not simulation.latest().ring.has(id))
+  }
+
+  expect gone == place.panels()
+}
+
+test "a group that only some observers had reported leaves in one change when it dies" {
+  var rng = random.new(each(0..400))
+  place = Place { first: 0, last: rng.between(5, rng.between(11, 28)) }
+  faults = draw_restart_and_death(place, 1s, edit rng)
+  expect_to_leave_together(place, faults, rng.below(1_000_000))
+}
+
+test "such a group leaves in one change even while another removal is waiting" {
+  var rng = random.new(each(0..150))
+  place = Place { first: 0, last: rng.between(5, 11) }
+  others: List<Fault> = if rng.chance(0.5) {
+    [fault("7-8@5s")]
+  } else {
+    [fault("7@5s"), fault("9@0s:{rng.between(20, 40)}%")]
+  }
+
+  start = 1ms * rng.between(1000, 15_000)
+  faults = others + draw_restart_and_death(place, start, edit rng)
+  expect_to_leave_together(place, faults, rng.below(1_000_000))
+}
+
 // The hold-ups that one panel has seen, counted apart from its own count.
 type HoldUps { removal: Cut = [], seconds: Map<PanelId, Int> = Map() }
 
