@@ -1,11 +1,7 @@
 # Notes
 
 ## Open questions about the spec
-- **Should every group wait 5 s to settle, and not 2?** Rule 5 can still fail, even with the
-  defaults, if a switch is out for about 5 s, returns for about 4 s and then dies. Part of its group
-  is then seconded before the rest is reported, as in
-  `--outage 1-2@5s..9.5s --outage 1-2@13.7s --seed 41`. A 5 s wait mended each such run that was
-  found. But it adds 3 s to every removal, and about 25 s beside mildly flaky floors.
+None.
 
 ## Rules that must always hold
 1. A panel is proposed for removal only when enough distinct observers, all in the current

@@ -97,6 +97,18 @@ test "a removal that nobody held up gets no longer wait" with scenarios {
   })
 }
 
+// A longer wait would let the second group come back first, and its vote would take far longer.
+test "nor does one that only waited for stand-ins, after a single outage" with scenarios {
+  (arguments, change) = each(
+    ("--outage 7-9@10s", " 22.9s  membership 2: 264 panels"),
+    (
+      "--floors 48 --per-floor 1 --outage 1-12@5s..15.21s --seed 901454",
+      " 18.8s  membership 2: 36 panels",
+    ),
+  )
+  with_tool(() => { expect run_command(arguments).stdout.contains(change) })
+}
+
 test "the thresholds that it's given decide whether four panels can remove three" with scenarios {
   (high, outcome) = each((4, "1 change removed 3 panels"), (5, "0 changes removed 0 panels"))
   with_tool(() => {

@@ -6,6 +6,11 @@ import ./tally { Tallies, Thresholds }
 // one which is recovering isn't removed.
 const settle_ticks = 2
 
+// A disputed panel may have come back. If its switch then dies, it's seconded at the first missed
+// probe, while the rest of its group takes five to be reported. So once a disputed panel has held
+// up a removal, the group has to stay the same for this long.
+const disputed_settle_ticks = 5
+
 // No unsettled tally may show that stand-ins are still finding more of a group, if there's little
 // or no room between the thresholds or a panel is obscured. Then the group has to outlast their
 // reports, which take up to seven ticks, and as many again, in case the fault was mended meanwhile.
@@ -28,6 +33,8 @@ pub type Settling {
   // The last removal that was waiting, and for how many ticks each panel has held it up.
   waiting: Cut = [],
   held_up_ticks: Map<PanelId, Int> = Map(),
+  // A disputed panel has held it up for longer than it would have waited anyway.
+  is_disputed: Bool = false,
   // For how many of its ticks each panel has been obscured.
   obscured_ticks: Map<PanelId, Int> = Map(),
 }
@@ -56,6 +63,7 @@ pub fn Settling.review(edit self, tallies: Tallies) -> Cut? {
     not @waiting.any(panel => tallies.failed.has(panel) or tallies.unsettled.has(panel))
   if is_called_off {
     @held_up_ticks = Map()
+    @is_disputed = false
     @obscured_ticks = Map()
   }
 
@@ -63,8 +71,10 @@ pub fn Settling.review(edit self, tallies: Tallies) -> Cut? {
 
   @waiting = tallies.failed
   count_each(edit @held_up_ticks, tallies.unsettled)
+  if tallies.disputed.any(panel => @held_up_ticks[panel] > settle_ticks) { @is_disputed = true }
   for panel in tallies.obscured { @obscured_ticks.increment(panel) }
   if tallies.obscured.any(panel => @obscured_ticks[panel] <= long_settle_ticks) { return none }
+  if @is_disputed and @steady_ticks < disputed_settle_ticks { return none }
 
   is_steady = @unchanged_ticks >= settle_ticks and @steady_ticks >= @needed_ticks
   if tallies.unsettled.is_empty() and is_steady { @group } else { none }

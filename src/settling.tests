@@ -55,6 +55,14 @@ test "nothing is proposed while a panel is between the thresholds" {
   expect settling.review_for(1, tallies([4])) == [[4]]
 }
 
+test "a group that a disputed panel has held up has to stay the same for five ticks" {
+  (held_up, wait) = each((1, 2), (2, 2), (3, 5), (100, 5))
+  var settling = Settling(20, limits)
+  _ = settling.review_for(held_up, tallies([4], [7]))
+  expect settling.review_for(wait, tallies([4, 7])).all(cut => cut.is_empty())
+  expect settling.review_for(1, tallies([4, 7])) == [[4, 7]]
+}
+
 test "an obscured panel holds back a group for fourteen ticks, and no longer" {
   // Three panels in a row have failed, so the two before them each have one usual observer left.
   four_each = Thresholds { observers: 4, low: 2, high: 4 }

@@ -96,9 +96,12 @@ test "nobody is removed long after a fault is mended" {
 
 // Seconded reports once lapsed so soon that the flaky panels never all settled at once.
 test "mildly flaky floors don't hold up a dead one for good" {
-  simulation = run(["1-3@0s:25%", "7@20s"], each(0..10))
+  faults: List<Fault> = [fault("1-3@0s:25%"), fault("7@20s")]
+  var simulation =
+    Simulation(Scenario { panel_count: 60, thresholds: usual, faults, seed: each(0..10) })
+  simulation.run_to_first_change()
   first = simulation.changes.first() else panic("nothing was removed")
-  expect first.removed.count(id => id / 6 + 1 == 7) == 6
+  expect first.removed.count(id => id / 6 + 1 == 7) == 6 and first.at < 3m
 }
 
 // Their reports once made suspects of nearly all the sound panels, which left too few observers.

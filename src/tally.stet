@@ -14,6 +14,8 @@ pub type Tallies {
   pub readonly failed: Cut,
   // Between the thresholds.
   pub readonly unsettled: List<PanelId>,
+  // Unsettled, and not just for want of stand-ins: a trusted usual observer doesn't report it.
+  pub readonly disputed: List<PanelId>,
   // Below the low threshold, but with too few of its usual observers trusted to get it there. It
   // may be dead all the same, if its stand-ins haven't been probing it for long.
   pub readonly obscured: List<PanelId>,
@@ -104,7 +106,20 @@ pub fn Tallies.of(board: Board, thresholds: Thresholds) -> Tallies {
 
   obscured = left_to_stand_ins(board.membership, thresholds, suspects)
     .filter(panel => not failed.has(panel) and not unsettled.has(panel))
-  Tallies { suspects, failed, unsettled, obscured }
+  disputed = unsettled.filter(panel => has_dissenter(board, thresholds, suspects, panel))
+  Tallies { suspects, failed, unsettled, disputed, obscured }
+}
+
+// True if one of the member's usual observers isn't a suspect, and doesn't report it.
+fn has_dissenter(
+  board: Board,
+  thresholds: Thresholds,
+  suspects: Set<PanelId>,
+  member: PanelId,
+) -> Bool {
+  position = board.membership.ring.find(member) else panic("only members are tallied")
+  usual = board.membership.observers(position, thresholds.observers, Set())
+  usual.any(observer => not suspects.has(observer) and not board.has_reported(observer, member))
 }
 
 // The members with fewer than `low` usual observers that aren't suspects.

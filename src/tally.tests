@@ -78,18 +78,25 @@ fn expect_slow_count(pairs: [(Position, Position)]) {
   }
 
   var failed = List<Int>(), unsettled = List<Int>(), obscured = List<Int>()
+  var disputed = List<Int>()
   for subject in everyone {
     others = everyone[1..].map(step => Position((subject + step) % 10))
     trusted = others.filter(panel => not suspects.has(panel))
     count = trusted.first_items(4).count(observer => pairs.has((observer, subject)))
     if count >= 3 { failed.push(subject) }
     if count == 2 { unsettled.push(subject) }
+    if count == 2
+        and others[..4].any(panel => trusted.has(panel) and not pairs.has((panel, subject))) {
+      disputed.push(subject)
+    }
+
     if count < 2 and others[..4].count(panel => suspects.has(panel)) >= 3 { obscured.push(subject) }
   }
 
   expect sort_out(pairs) == (failed, unsettled)
   board = board_with(pairs)
   expect Tallies.of(board, limits).obscured == obscured.map(at => board.membership.ring[at])
+  expect Tallies.of(board, limits).disputed == disputed.map(at => board.membership.ring[at])
 }
 
 test "matches a slow count" (pairs: List<(Position, Position)>) { expect_slow_count(pairs) }
