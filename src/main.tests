@@ -72,6 +72,12 @@ test "floors whose switch restarts and then dies leave in one change" with scena
   with_tool(() => expect_one_change_after(arguments, too_soon, gone))
 }
 
+test "short outages that removed nobody don't make a later failure leave in pieces" with scenarios {
+  arguments = "--floors 10 --per-floor 6 --seed 17 --outage 1-4@5s..14s --outage 1-4@45s..53s "
+    + "--outage 1-4@85s..92.2s --outage 1-4@94.5s"
+  with_tool(() => expect_one_change_after(arguments, 104s, "24 (floors 1-4)"))
+}
+
 test "a switch that only restarts loses nobody" with scenarios {
   expected = [
     "   0.0s  membership 1: 300 panels",

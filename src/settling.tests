@@ -49,6 +49,14 @@ test "a panel that keeps coming and going restarts only the short wait" {
   expect settling.review_for(14, tallies([7])).all(cut => cut.is_empty())
 }
 
+test "a removal that's called off just as another begins leaves it the whole wait" {
+  var settling = Settling(20, Thresholds { ..limits, low: 4 })
+  _ = settling.review_for(3, tallies([4]))
+  _ = settling.review_for(12, tallies([7]))
+  expect settling.review_for(14, tallies([4, 7])).all(cut => cut.is_empty())
+  expect settling.review_for(1, tallies([4, 7])) == [[4, 7]]
+}
+
 test "nothing is proposed while a panel is between the thresholds" {
   var settling = Settling(20, limits)
   expect settling.review_for(100, tallies([4], [7])).all(cut => cut.is_empty())
