@@ -126,3 +126,42 @@ test "a hold-up is forgotten once the group has recovered, but not while it only
   _ = settling.review_for(29, blocking)
   expect settling.stragglers(blocking, _ => false) == []
 }
+
+// Up to three panels in a row have failed, which can obscure those before them. Another may have
+// failed too, or be disputed.
+fn draw_tallies(edit rng: random.Rng) -> Tallies {
+  var shuffler = random.new(1)
+  var board = Board(Membership.first(20, edit shuffler))
+  ring = copy board.membership.ring
+  end = rng.between(3, 5)
+  row = ring[end - rng.between(0, 3)..end]
+  for observer in ring[end..end + 4] {
+    board.record(observer, Report { membership_number: 1, version: 1, subjects: row })
+  }
+
+  for observer in ring[13..13 + rng.between(0, 4)] {
+    board.record(observer, Report { membership_number: 1, version: 1, subjects: [ring[12]] })
+  }
+
+  Tallies.of(board, Thresholds { observers: 4, low: 2, high: 4 })
+}
+
+test "once a removal is called off, every later wait is as if it had never been" {
+  var rng = random.new(each(0..100))
+  thresholds = Thresholds { ..limits, low: each(2, 4) }
+  var settling = Settling(20, thresholds), newcomer = Settling(20, thresholds), removal = Cut()
+  for _ in 0..30 {
+    seen = draw_tallies(edit rng)
+    if not removal.any(id => (seen.failed + seen.unsettled).has(id)) {
+      newcomer = Settling(20, thresholds)
+    }
+
+    if not seen.failed.is_empty() { removal = seen.failed }
+    for _ in 0..rng.between(1, 20) {
+      expect settling.review(seen) == newcomer.review(seen)
+      for doubts in [false, true] {
+        expect settling.stragglers(seen, _ => doubts) == newcomer.stragglers(seen, _ => doubts)
+      }
+    }
+  }
+}
