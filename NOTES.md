@@ -43,8 +43,8 @@ None.
   further part.
 - A panel never proposes to remove half of the members or more. A building that has lost that many
   keeps its list, and is whole again once the fault is mended.
-- A hold-up's seconds needn't be in a row. They start again with each membership, and once the whole
-  group that was waiting is below the low threshold.
+- A hold-up's seconds needn't be in a row. They and every other wait start again with each
+  membership, and when a removal is called off, which is once its whole group is below `--low`.
 - With few observers, or `--low` close to `--observers`, stand-ins find a large group a few panels
   at a time. Its one change can then come after a run's default end.
 - An observer withdraws a report after 5 answered probes in a row, or 15 if it had only seconded it.

@@ -58,15 +58,14 @@ pub fn Settling.review(edit self, tallies: Tallies) -> Cut? {
       <= (old self).held_up(id) + Int(tallies.unsettled.has(id) and not tallies.failed.is_empty())
   }
 
-  @follow(tallies.failed)
-  is_called_off =
-    not @waiting.any(panel => tallies.failed.has(panel) or tallies.unsettled.has(panel))
+  // A removal that's called off leaves nothing behind, so that it uses up no later one's wait.
+  is_called_off = not @waiting.is_empty()
+    and not @waiting.any(panel => tallies.failed.has(panel) or tallies.unsettled.has(panel))
   if is_called_off {
-    @held_up_ticks = Map()
-    @is_disputed = false
-    @obscured_ticks = Map()
+    self = Settling { member_count: @member_count, needed_ticks: @needed_ticks }
   }
 
+  @follow(tallies.failed)
   if not @has_removal(tallies) { return none }
 
   @waiting = tallies.failed
