@@ -71,6 +71,23 @@ test "a group that a disputed panel has held up has to stay the same for five ti
   expect settling.review_for(1, tallies([4, 7])) == [[4, 7]]
 }
 
+test "a panel that had recovered gets those five ticks, whatever it did earlier in a hold-up" {
+  var rng = random.new(each(0..50))
+  var settling = Settling(20, limits)
+  for _ in 0..rng.below(8) {
+    troubled = rng.sample([PanelId(6), 7, 8], rng.below(4))
+    count = rng.between(0, troubled.size)
+    _ = settling.review_for(
+      rng.between(1, 20),
+      tallies(troubled[..count] + [4], troubled[count..] + [9]),
+    )
+  }
+
+  _ = settling.review_for(1, tallies([4], [9]))
+  _ = settling.review_for(3, tallies([4], [7]))
+  expect settling.review_for(6, tallies([4, 7])) == [[], [], [], [], [], [4, 7]]
+}
+
 test "an obscured panel holds back a group for fourteen ticks, and no longer" {
   // Three panels in a row have failed, so the two before them each have one usual observer left.
   four_each = Thresholds { observers: 4, low: 2, high: 4 }
