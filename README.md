@@ -47,8 +47,9 @@ More rules keep a group together in harder cases:
   for stand-ins to probe that panel too.
 - An unsettled panel is *disputed* if one of its usual observers is trusted and doesn't report it, as
   when its switch has come back. Once a disputed panel has held up a removal for 3 seconds, the
-  group has to stay the same for 5, apart from panels that have dropped out of it before. If the
-  switch has died again, that's time for the rest of its panels to be reported.
+  group has to stay the same for 5. If the switch has died again, that's time for the rest of its
+  panels to be reported. Panels that have dropped out of the group before don't restart this wait,
+  until one of them is below `--low`. A removal passes up at most 14 chances for it, one a second.
 
 src/panel.stet joins these into one node, which has no clock or network of its own. The design
 follows Rapid (Suresh and others, 2018), and the vote is Fast Paxos.

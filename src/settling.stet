@@ -11,6 +11,10 @@ const settle_ticks = 2
 // up a removal, the group has to stay the same for this long.
 const disputed_settle_ticks = 5
 
+// The most ticks at which that wait alone puts off one removal, since a switch that keeps failing
+// would restart it forever.
+const max_extra_ticks = 14
+
 // No unsettled tally may show that stand-ins are still finding more of a group, if there's little
 // or no room between the thresholds or a panel is obscured. Then the group has to outlast their
 // reports, which take up to seven ticks, and as many again, in case the fault was mended meanwhile.
@@ -33,8 +37,10 @@ pub type Settling {
   // The last removal that was waiting, and for how many ticks each panel has held it up.
   waiting: Cut = [],
   held_up_ticks: Map<PanelId, Int> = Map(),
-  // A disputed panel has held it up for longer than it would have waited anyway.
+  // Whether a disputed panel has held it up for longer than it would have waited anyway, and how
+  // many chances to propose it have been passed up for that reason.
   is_disputed: Bool = false,
+  extra_ticks: Size = 0,
   // For how many of its ticks each panel has been obscured.
   obscured_ticks: Map<PanelId, Int> = Map(),
 }
@@ -59,13 +65,13 @@ pub fn Settling.review(edit self, tallies: Tallies) -> Cut? {
   }
 
   // A removal that's called off leaves nothing behind, so that it uses up no later one's wait.
-  is_called_off = not @waiting.is_empty()
-    and not @waiting.any(panel => tallies.failed.has(panel) or tallies.unsettled.has(panel))
+  is_called_off = not @waiting.is_empty() and @waiting.all(panel => tallies.is_below_low(panel))
   if is_called_off {
     self = Settling { member_count: @member_count, needed_ticks: @needed_ticks }
   }
 
   @follow(tallies.failed)
+  @forgive_waverers(tallies)
   if not @has_removal(tallies) { return none }
 
   @waiting = tallies.failed
@@ -73,10 +79,16 @@ pub fn Settling.review(edit self, tallies: Tallies) -> Cut? {
   if tallies.disputed.any(panel => @held_up_ticks[panel] > settle_ticks) { @is_disputed = true }
   for panel in tallies.obscured { @obscured_ticks.increment(panel) }
   if tallies.obscured.any(panel => @obscured_ticks[panel] <= long_settle_ticks) { return none }
-  if @is_disputed and @steady_ticks < disputed_settle_ticks { return none }
 
   is_steady = @unchanged_ticks >= settle_ticks and @steady_ticks >= @needed_ticks
-  if tallies.unsettled.is_empty() and is_steady { @group } else { none }
+  if not tallies.unsettled.is_empty() or not is_steady { return none }
+
+  if @is_disputed and @steady_ticks < disputed_settle_ticks and @extra_ticks < max_extra_ticks {
+    @extra_ticks += 1
+    return none
+  }
+
+  @group
 }
 
 // A flaky panel may come and go forever, so it restarts the longer wait only the first time each
@@ -92,6 +104,13 @@ fn Settling.follow(edit self, failed: Cut) {
   @waverers = if failed.is_empty() { Set() } else { @waverers.union(left) }
   @unchanged_ticks = 0
   @group = failed
+}
+
+// If one waverer has recovered, the rest may have come back with it, and their next failure is a
+// new one. That can't be told with close thresholds, since flaky panels keep crossing both.
+fn Settling.forgive_waverers(edit self, tallies: Tallies) {
+  if @needed_ticks == long_settle_ticks { return }
+  if @waverers.any(panel => tallies.is_below_low(panel)) { @waverers = Set() }
 }
 
 fn count_each(edit counts: Map<PanelId, Int>, panels: [PanelId]) {

@@ -88,6 +88,20 @@ test "a panel that had recovered gets those five ticks, whatever it did earlier 
   expect settling.review_for(6, tallies([4, 7])) == [[], [], [], [], [], [4, 7]]
 }
 
+test "a panel that keeps failing and recovering costs each removal at most fourteen chances" {
+  var settling = Settling(20, limits)
+  for _ in 0..2 {
+    _ = settling.review_for(3, tallies([4], [7]))
+    for _ in 0..7 {
+      expect settling.review_for(3, tallies([4, 7])) == [[], [], []]
+      expect settling.review_for(3, tallies([4])) == [[], [], []]
+    }
+
+    expect settling.review_for(3, tallies([4, 7])) == [[], [], [4, 7]]
+    _ = settling.review_for(1, tallies([]))
+  }
+}
+
 test "an obscured panel holds back a group for fourteen ticks, and no longer" {
   // Three panels in a row have failed, so the two before them each have one usual observer left.
   four_each = Thresholds { observers: 4, low: 2, high: 4 }

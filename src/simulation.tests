@@ -354,8 +354,11 @@ test "such a group leaves in one change even while another removal is waiting" {
 }
 
 test "a short outage during another removal's hold-up doesn't use up a floor's later wait" {
-  troubles = ["1@10.91s..16.1s", "7@5s", "1@24.14s..28.7s", "1@33.67s", "9@0s:26%"]
-  expect_to_leave_together(Place { first: 0, last: 5 }, troubles.map(text => fault(text)), 267693)
+  (troubles, seed) = each(
+    (["1@10.91s..16.1s", "7@5s", "1@24.14s..28.7s", "1@33.67s", "9@0s:26%"], 267693),
+    (["1@7.09s..12.12s", "7@5s", "1@20.42s..25.44s", "1@29.82s", "9@0s:20%"], 443461),
+  )
+  expect_to_leave_together(Place { first: 0, last: 5 }, troubles.map(text => fault(text)), seed)
 }
 
 // The hold-ups that one panel has seen, counted apart from its own count.

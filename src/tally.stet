@@ -22,6 +22,10 @@ pub type Tallies {
 }
   claim @unsettled.all_distinct(id => id)
 
+pub fn Tallies.is_below_low(self, panel: PanelId) -> Bool {
+  not @failed.has(panel) and not @unsettled.has(panel)
+}
+
 // How many of its observers report the member at `position`.
 fn tally(board: Board, thresholds: Thresholds, suspects: Set<PanelId>, position: Size) -> Int {
   require position < board.membership.ring.size
