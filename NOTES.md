@@ -12,11 +12,14 @@ None.
 5. Panels that fail together leave together, in one change, if most of the building still works
    and at least `--high` panels are left to report them.
    - It covers a group that comes back for a few seconds and then dies, and one whose earlier short
-     outages removed nobody.
+     outages removed nobody. It stops where failing and returning can't be told from separate
+     failures, as README.md sets out.
    - It doesn't cover a group that comes back for good just as it's about to be proposed. Some of
      that group may be removed, while the rest stay.
    - It can fail if `--low` and `--high` are close, beside flaky floors or when a group comes back
      for a moment. A dead panel's tally can then stay below both for longer than its group waits.
+     After a first outage of 4 to 5 s, that has been seen with thresholds up to 5 apart: in about 1
+     run in 100 if they're 2 or 3 apart, and 1 in 1,000 if they're 4 or 5.
 6. A panel whose own links work isn't removed because of other panels' trouble.
    - The one exception is a panel that `--low` unsuspected observers report while it holds up a
      removal for 30 s, since a half-reachable panel mustn't block every removal for good.
@@ -45,13 +48,17 @@ None.
   keeps its list, and is whole again once the fault is mended.
 - A hold-up's seconds needn't be in a row. They and every other wait start again with each
   membership, and when a removal is called off, which is once its whole group is below `--low`.
+- A removal that no disputed panel held up gets no longer wait, and nor does one that only waited for
+  stand-ins after a single outage. The longer wait usually costs 3 s. Beside mildly flaky floors,
+  another panel may become unsettled in that time, so it costs about 6 s on average with one such
+  floor, and 17 s with three, but now and then two minutes.
 - With few observers, or `--low` close to `--observers`, stand-ins find a large group a few panels
   at a time. Its one change can then come after a run's default end.
 - An observer withdraws a report after 5 answered probes in a row, or 15 if it had only seconded it.
 - An observer repeats its report every 5 s, and a panel drops one that it hasn't heard for 25 s. So a
   group that faltered before it died can take that much longer to leave.
 - By rule 2, flaky panels delay a removal until they settle. Several mildly flaky floors can delay
-  one for a minute or two, or for several with close thresholds or `--low 1`. If every link loses
+  one for up to three minutes, or for more with close thresholds or `--low 1`. If every link loses
   about 20%, or most floors are flaky, some tally is nearly always between the thresholds, and
   nothing is removed unless `--low` is raised.
 - A run lasts until a minute after the last time that a fault names, unless `--duration` is given.

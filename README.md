@@ -11,7 +11,7 @@ network, and a command that prints each change.
       23.0s  membership 2: 264 panels, removed 36 (floors 7-9), proposed by 229, fast vote
       40.0s  60% loss on floor 3 begins
       50.0s  outage on floors 7-9 ends
-      54.6s  membership 3: 252 panels, removed 12 (floor 3), proposed by 202, fast vote
+      61.9s  membership 3: 252 panels, removed 12 (floor 3), proposed by 198, fast vote
      110.0s  end: 2 changes removed 48 panels, and 252 of 252 members have membership 3
 
 | Option | What happens |
@@ -83,7 +83,10 @@ The proofs say that nothing wrong is decided, and not that anything is.
 - **Rule 5.** That a group which is cut off does leave, and in one change, is tested on every setting
   of 3 to 10 panels, on 300 drawn settings of up to 60, and on a few of 300 and 1,000. Beside flaky
   floors, it's tested only with the default thresholds and two close pairs. Groups that falter before
-  they die, or come back for a moment, are each tested on 150 drawn runs with the defaults.
+  they die, or come back for a moment, are each tested on 150 drawn runs with the defaults. A switch
+  that restarts and then dies is tested on 400, and on 150 beside other dead or flaky floors.
+- That a removal which was called off uses up none of a later one's waits is tested on 200 drawn
+  histories, against a panel that never saw it.
 - **The rest of rule 6.** An audit follows each sound panel tick by tick, and checks that it reports
   another only after a 30 s hold-up of one removal. With the default thresholds, on 60 panels and on
   300, it also checks that no sound panel goes in any other way. The exception does happen:
@@ -92,8 +95,22 @@ The proofs say that nothing wrong is decided, and not that anything is.
   a change catches up; the lengths of the probing streaks and the waits;
   the network's delays and losses; and that the command runs what it's asked to, and prints it.
 
-Rule 5 can still fail when a switch fails twice, and with some thresholds, flaky links can break
-rules 5 and 6. The top of NOTES.md says when.
+## When a group can still be split
+A group waits only for panels that are reported before its wait is over. One that's reported later
+can't be told from a separate failure, and gets a change of its own. With the default thresholds,
+that has been seen in these cases, all rare:
+- **A switch fails three times or more,** each before the reports on the last are all withdrawn. An
+  outage in the middle can get some panels seconded, and be too short for the rest to be reported.
+  About 1 in 300 drawn runs of such a switch is split. With `--floors 10 --per-floor 6 --seed 7026`,
+  try `--outage 1-2@5s..9.63s --outage 1-2@14.1s..18.22s --outage 1-2@22.42s`.
+- **A very small group is out for about 4.5 s.** By chance, one panel can reach `--high` while all
+  the others stay below `--low`. Nothing holds it up, so it goes after the usual two seconds, as in
+  `--floors 10 --per-floor 4 --seed 837346 --outage 1@5s..9.46s --outage 1@13.86s`. That's about 1 in
+  20,000 such runs of two to four panels.
+- **A switch keeps failing while flaky floors hold up another removal.** Its panels may then not
+  restart the wait, or the removal may have no chances left to pass up.
+
+Rules 5 and 6 in NOTES.md say what else can go wrong with other thresholds.
 
 ## What's checked at run time
 Each run compares every panel's new list with the one that it prints for that number, and panics if
