@@ -58,7 +58,7 @@ None.
 - An observer repeats its report every 5 s, and a panel drops one that it hasn't heard for 25 s. So a
   group that faltered before it died can take that much longer to leave.
 - By rule 2, flaky panels delay a removal until they settle. Several mildly flaky floors can delay
-  one for up to three minutes, or for more with close thresholds or `--low 1`. If every link loses
+  one for a few minutes, or for longer with close thresholds or `--low 1`. If every link loses
   about 20%, or most floors are flaky, some tally is nearly always between the thresholds, and
   nothing is removed unless `--low` is raised.
 - A run lasts until a minute after the last time that a fault names, unless `--duration` is given.
