@@ -1,14 +1,16 @@
 # Notes
 
 ## Open questions about the spec
-None.
+- Is another floor's return "other trouble"? It's a change of membership, so it restarts every wait,
+  and a floor that was mended later, or has a longer wait, can take more than its wait plus 30 s.
+  Keeping a wait through a change would split floors, since some of their sponsors would be new.
 
 ## Rules that must always hold
 1. A panel is proposed for removal only when enough distinct observers, all in the current
    membership, report it under the current membership number.
-2. No proposal is made while any panel's tally is between the thresholds.
-3. Each membership number identifies exactly one list, on every panel.
-4. Only a removal that some member proposed is ever decided.
+2. No proposal is made while any panel's tally is between the thresholds, not even for a return.
+3. Each membership number identifies exactly one list, on every panel, returning ones included.
+4. Only a change that some member proposed is ever decided, and only current members vote on it.
 5. Panels that fail together leave together, in one change, if most of the building still works
    and at least `--high` panels are left to report them.
    - It covers a group that comes back for a few seconds and then dies, and one whose earlier short
@@ -28,6 +30,18 @@ None.
      `--flaky 1@0s:25% --observers 1 --low 1 --high 1 --duration 5m` removes sound panels. With
      `--high 1`, so can `--loss`, or floors that come back and fail again. It hasn't been seen to
      fail with the defaults.
+7. A panel is added only when `--high` different current members have themselves vouched for it under
+   the current number, each after its whole wait. The wait is `--rejoin` after its first removal, and
+   doubles with each further one, up to eight times that.
+8. Panels that are mended together, and have the same wait, come back in one change. With the default
+   thresholds and no other trouble, that's within their wait plus 30 s of the mend, or of their
+   removal if that's later.
+   - A panel with too few vouches holds up the others for 30 s at most, and is then left out.
+   - With the default thresholds and a `--rejoin` of 10s or more, `--loss 2` neither keeps a floor out
+     nor splits its return, and a floor that loses 25% stays out.
+9. A return harms no member. It holds up no removal, and gets nobody seconded or removed. Rules 5 and
+   6 hold when one is decided in the middle of a failure, and no report from before a panel's return
+   counts for or against it.
 
 ## Other rules
 - The command accepts any thresholds with 1 <= `--low` <= `--high` <= `--observers`, even those that
@@ -42,8 +56,12 @@ None.
 - A vote isn't called off when its group comes back, and one proposer is enough. So a floor can be
   removed some 15 s after it returned. If half of the building is lost during the vote, the floor is
   removed once that's mended, however much later.
-- A removed panel doesn't join again. If it comes back, it learns that it was removed, and takes no
-  further part.
+- Without `--rejoin`, a removed panel doesn't join again. If it comes back, it learns that it was
+  removed, and takes no further part. With it, a run is the same up to and including its first change.
+- An odd lost packet doesn't restart a returning panel's wait. Five misses in a row do, and withdraw
+  the vouch. So does every change of membership.
+- If a removal and a return are both ready, one change does both. A panel that fails again during the
+  vote on its return is added, and then removed as usual.
 - A panel never proposes to remove half of the members or more. A building that has lost that many
   keeps its list, and is whole again once the fault is mended.
 - A hold-up's seconds needn't be in a row. They and every other wait start again with each
@@ -61,7 +79,8 @@ None.
   one for a few minutes, or for longer with close thresholds or `--low 1`. If every link loses
   about 20%, or most floors are flaky, some tally is nearly always between the thresholds, and
   nothing is removed unless `--low` is raised.
-- A run lasts until a minute after the last time that a fault names, unless `--duration` is given.
+- A run lasts until a minute after the last time that a fault names, and eight times `--rejoin`
+  longer, unless `--duration` is given.
 - The command exits with 0 even if cut-off panels are still listed at the end, and names those in an
   outage. It exits with 2 for a bad option, or a building with no more panels than `--observers`.
 - There's no limit on a building's size. The command exits with 102 when memory runs out, unless the
