@@ -38,7 +38,7 @@ spec fn is_backed(elections: [Election?], members: [PanelId], motion: Motion) ->
     and (motion.strongest is not none or was_proposed(elections, motion.vote.cut))
 }
 
-// Any two panels that have decided remove the same panels, and some panel proposed just that.
+// Any two panels that have decided make the same change, and some panel proposed just that.
 pub proof fn decisions_agree(
   elections: [Election?],
   members: [PanelId],

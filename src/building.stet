@@ -94,7 +94,7 @@ pub proof fn one_list_for_each_number(building: Building, a: PanelId, b: PanelId
   }
 }
 
-// Whatever a panel has decided to remove, some panel proposed under the same membership number.
+// Whatever change a panel has decided, some panel proposed under the same membership number.
 pub proof fn only_proposals_are_decided(building: Building, id: PanelId, at: Size) {
   require building.has_no_forgery(),
     id < building.panels.size,

@@ -181,7 +181,7 @@ pub fn Election.tick(edit self) -> List<Message> {
 // each time, or a leader that can send but not hear would interrupt the others forever.
 fn Election.patience(self, proposal: Cut) -> Int {
   position = @leader.members.find(@leader.id) else panic("only a member proposes")
-  var ahead = @leader.members[..position].count(member => not proposal.has(member))
+  var ahead = @leader.members[..position].count(member => not proposal.removed.has(member))
   var turn = @attempts
   while ahead > 0 {
     turn += 1

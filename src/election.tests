@@ -14,7 +14,8 @@ fn Hall.broadcast(edit self, from: PanelId, message: Message) {
   for to in 0..@elections.size { @in_flight.push(Letter { from, to, message }) }
 }
 
-fn Hall.propose(edit self, id: PanelId, take cut: Cut) {
+fn Hall.propose(edit self, id: PanelId, take removed: List<PanelId>) {
+  cut = Cut { removed }
   if @elections[id].propose(cut) is some(message) { @broadcast(id, message) }
   @proposals.push(cut)
 }
@@ -52,14 +53,14 @@ test "three quarters decide in the fast ballot" {
 
   hall.propose(5, [7])
   hall.run(1, _ => true)
-  expect hall.decisions() == List.filled(8, Vote { ballot: fast_ballot, cut: [7] })
+  expect hall.decisions() == List.filled(8, Vote { ballot: fast_ballot, cut: Cut { removed: [7] } })
 }
 
 test "a bare majority decides in a recovery ballot" {
   var hall = Hall(7)
   for id in 3..7 { hall.propose(id, [0, 1, 2]) }
   hall.run(5, letter => letter.from >= 3 and letter.to >= 3)
-  expect hall.decisions() == List.filled(4, Vote { ballot: 3, cut: [0, 1, 2] })
+  expect hall.decisions() == List.filled(4, Vote { ballot: 3, cut: Cut { removed: [0, 1, 2] } })
 }
 
 test "two halves decide nothing until they meet" {
@@ -79,7 +80,7 @@ test "a leader that can't hear doesn't hold the others up for good" {
   var hall = Hall(5)
   for id in 0..3 { hall.propose(id, [4]) }
   hall.run(30, letter => letter.to != 0 or letter.from == 0)
-  expect hall.decisions().map(vote => vote.cut) == [[4], [4], [4], [4]]
+  expect hall.decisions().map(vote => vote.cut.removed) == [[4], [4], [4], [4]]
 }
 
 test "whatever the network does, all decide the same cut, and one that was proposed" (seed: u32) {

@@ -19,9 +19,10 @@ spec fn sender_count(building: Building, number: Int, members: [PanelId], subjec
   members.count(member => member != subject and has_reported(building, number, member, subject))
 }
 
-// As many other members as the building's high threshold have reported each panel in `cut`.
+// As many other members as the building's high threshold have reported each panel that `cut`
+// removes.
 spec fn is_reported(building: Building, number: Int, members: [PanelId], cut: Cut) -> Bool {
-  every subject in cut {
+  every subject in cut.removed {
     sender_count(building, number, members, subject) >= building.thresholds.high
   }
 }
@@ -46,7 +47,7 @@ pub proof fn proposals_rest_on_sent_reports(building: Building, id: PanelId, at:
   board = building.panels[id].grounds.first_where(
     board => is_about(board, at, members) and justifies(board, building.thresholds, cut)
   ) else return
-  prove every subject in cut {
+  prove every subject in cut.removed {
     sender_count(building, at + 1, members, subject) >= building.thresholds.high
   } by {
     reporters_are_senders(building, board, subject)

@@ -1,18 +1,19 @@
 const members: List<PanelId> = [10, 11, 12, 13, 14]
+const own = Cut { removed: [99] }
 
-// The cut that a leader moves, when three members promise with these last votes.
-fn motion_after(last_votes: [Vote?]) -> Cut? {
+// The removal that a leader moves, when three members promise with these last votes.
+fn motion_after(last_votes: [Vote?]) -> List<PanelId>? {
   var leader = Leader(12, members)
   leader.start(5)
   for at, last_vote in last_votes {
     expect leader.motion is none
-    _ = leader.add_promise(members[at], Promise { ballot: 7, last_vote }, [99])
+    _ = leader.add_promise(members[at], Promise { ballot: 7, last_vote }, own)
   }
 
-  leader.motion?.cut
+  leader.motion?.cut.removed
 }
 
-fn vote(ballot: Ballot, panel: PanelId) -> Vote? { Vote { ballot, cut: [panel] } }
+fn vote(ballot: Ballot, panel: PanelId) -> Vote? { Vote { ballot, cut: Cut { removed: [panel] } } }
 
 test "a leader moves its own proposal only if nobody has voted" {
   expect motion_after([none, none, none]) == [99]
@@ -35,8 +36,8 @@ test "repeated, stale and strangers' promises don't make a majority" {
   leader.start(0)
   promises: List<(PanelId, Ballot)> = [(10, 7), (10, 7), (11, 2), (50, 7), (13, 7)]
   for (from, ballot) in promises {
-    expect leader.add_promise(from, Promise { ballot, last_vote: none }, [99]) is none
+    expect leader.add_promise(from, Promise { ballot, last_vote: none }, own) is none
   }
 
-  expect leader.add_promise(14, Promise { ballot: 7, last_vote: none }, [99]) == vote(7, 99)
+  expect leader.add_promise(14, Promise { ballot: 7, last_vote: none }, own) == vote(7, 99)
 }

@@ -10,7 +10,14 @@ test "the first membership has every panel once" (count: Few, seed: u8) {
 }
 
 test "a change keeps the order of the rest" {
-  expect six.without([0, 4]) == Membership { number: 2, ring: [3, 5, 1, 2] }
+  expect six.after(Cut { removed: [0, 4] }, six.ring)
+    == Membership { number: 2, ring: [3, 5, 1, 2] }
+}
+
+test "a panel that comes back takes its old place" {
+  four = six.after(Cut { removed: [0, 4] }, six.ring)
+  expect four.after(Cut { removed: [1], added: [0] }, six.ring)
+    == Membership { number: 3, ring: [3, 0, 5, 2] }
 }
 
 test "observers follow their subject around the ring" {

@@ -1,7 +1,7 @@
 // The rules that each panel follows. A panel has no clock and no network of its own: its host ticks
 // it once a second, hands it the packets that arrive, and sends what it returns.
 import ./election { Election, Message, is_reply }
-import ./membership { Cut, Membership, PanelId }
+import ./membership { Cut, Membership, PanelId, is_listed_after }
 import ./reports { Board, Report }
 import ./rules { holds_up_removal, justifies }
 import ./settling { Settling }
@@ -42,8 +42,12 @@ pub type Panel {
   claim @elections[@elections.size - 1].leader.members == @board.membership.ring
   claim @elections[@elections.size - 1].decision is none
   claim every election in @elections { election.leader.id == @id }
-  // Each list is the one before it, without the panels that were voted out.
-  claim every at in 1..@elections.size { leads_to(@elections[at - 1], @elections[at]) }
+  // Each list is the one before it, without the panels that were voted out, and with those voted
+  // in.
+  claim @elections[0].leader.members.all_distinct(id => id)
+  claim every at in 1..@elections.size {
+    leads_to(@elections[at - 1], @elections[at], @elections[0].leader.members)
+  }
   claim every at, election in @elections {
     if election.proposal is some(cut) {
       any board in @grounds {
@@ -56,10 +60,10 @@ pub spec fn is_about(board: Board, index: Int, members: [PanelId]) -> Bool {
   board.membership.number == index + 1 and board.membership.ring == members
 }
 
-pub spec fn leads_to(earlier: Election, later: Election) -> Bool {
+pub spec fn leads_to(earlier: Election, later: Election, roster: [PanelId]) -> Bool {
   earlier.decision is some(decision)
     and later.leader.members
-      == earlier.leader.members.filter(panel => not decision.vote.cut.has(panel))
+      == roster.filter(panel => is_listed_after(earlier.leader.members, decision.vote.cut, panel))
 }
 
 // What it proposed for the change to the membership at this index, if it has.
@@ -110,6 +114,9 @@ pub fn Panel.new(id: PanelId, first: Membership, thresholds: Thresholds) -> Pane
 }
 
 pub fn Panel.number(self) -> Size { @board.membership.number }
+
+// Every panel in the building, in the order of the first ring.
+fn Panel.roster(self) -> [PanelId] { @elections[0].leader.members }
 
 pub fn Panel.tick(edit self) -> List<Outgoing> {
   // It proposes just the members whose tallies reach the high threshold, and only while no tally is
@@ -173,7 +180,7 @@ pub fn Panel.tick(edit self) -> List<Outgoing> {
   @watch.begin_round(subjects)
   probes = subjects.map(subject => @outgoing(:panel(subject), :probe))
 
-  proposal = @settling.review(tallies)
+  proposal = @settling.review(tallies).map(removed => Cut { removed })
   stragglers = @settling.stragglers(tallies, panel => @watch.has_doubt(panel))
   for straggler in stragglers {
     invariant every id: PanelId {
@@ -317,7 +324,7 @@ fn Panel.take_part(edit self, from: PanelId, message: Message) -> Outgoing? {
   current = @number() - 1
   answer = @elections[current].receive(from, message)
   if @elections[current].decision is some(decision) {
-    next = @board.membership.without(decision.vote.cut)
+    next = @board.membership.after(decision.vote.cut, @roster())
     @elections.push(Election(@id, next.ring))
     @settling = Settling(next.ring.size, @thresholds)
     @own_report = none

@@ -54,19 +54,20 @@ pub spec fn reporter_count(board: Board, subject: PanelId) -> Int {
   board.membership.ring.count(member => member != subject and accuses(board, member, subject))
 }
 
-// `cut` is just the members whose tallies reach the high threshold, and no tally is between the
-// two. And whoever the observers are, that many other members report each panel in it.
+// `cut` removes just the members whose tallies reach the high threshold, and no tally is between
+// the two. And whoever the observers are, that many other members report each panel that it
+// removes.
 pub spec fn justifies(board: Board, thresholds: Thresholds, cut: Cut) -> Bool {
   is_settled = every position, panel in board.membership.ring {
     count = true_tally(board, thresholds, position)
-    if cut.has(panel) { count >= thresholds.high } else { count < thresholds.low }
+    if cut.removed.has(panel) { count >= thresholds.high } else { count < thresholds.low }
   }
 
-  is_reported = every panel in cut {
+  is_reported = every panel in cut.removed {
     board.membership.ring.has(panel) and reporter_count(board, panel) >= thresholds.high
   }
 
-  not cut.is_empty() and is_settled and is_reported
+  cut != Cut {} and is_settled and is_reported
 }
 
 // Its tally is between the thresholds, while some other tally reaches the high one.

@@ -1,5 +1,5 @@
 // Watches the tallies from tick to tick, and says when a group of failed panels may be proposed.
-import ./membership { Cut, PanelId }
+import ./membership { Group, PanelId }
 import ./tally { Tallies, Thresholds }
 
 // A group has to stay the same for this long, so that one which is still forming isn't split, and
@@ -28,14 +28,14 @@ const patience_ticks = 30
 pub type Settling {
   member_count: Size,
   needed_ticks: Size,
-  group: Cut = [],
+  group: Group = [],
   unchanged_ticks: Size = 0,
   // The panels that have dropped out of the group before, and the ticks since any other came or
   // went.
   waverers: Set<PanelId> = Set(),
   steady_ticks: Size = 0,
   // The last removal that was waiting, and for how many ticks each panel has held it up.
-  waiting: Cut = [],
+  waiting: Group = [],
   held_up_ticks: Map<PanelId, Int> = Map(),
   // Whether a disputed panel has held it up for longer than it would have waited anyway, and how
   // many chances to propose it have been passed up for that reason.
@@ -54,9 +54,9 @@ pub fn Settling.new(member_count: Size, thresholds: Thresholds) -> Settling {
 pub spec fn Settling.held_up(self, panel: PanelId) -> Int { @held_up_ticks.get(panel) else 0 }
 
 // Call this once a tick. Returns the removal to propose, if there is one.
-pub fn Settling.review(edit self, tallies: Tallies) -> Cut? {
-  claim if result is some(cut) {
-    cut == tallies.failed and not cut.is_empty() and tallies.unsettled.is_empty()
+pub fn Settling.review(edit self, tallies: Tallies) -> Group? {
+  claim if result is some(group) {
+    group == tallies.failed and not group.is_empty() and tallies.unsettled.is_empty()
   }
 
   claim every id: PanelId {
@@ -93,7 +93,7 @@ pub fn Settling.review(edit self, tallies: Tallies) -> Cut? {
 
 // A flaky panel may come and go forever, so it restarts the longer wait only the first time each
 // way.
-fn Settling.follow(edit self, failed: Cut) {
+fn Settling.follow(edit self, failed: Group) {
   @unchanged_ticks += 1
   @steady_ticks += 1
   if failed == @group { return }

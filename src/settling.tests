@@ -180,7 +180,7 @@ fn draw_tallies(edit rng: random.Rng) -> Tallies {
 test "once a removal is called off, every later wait is as if it had never been" {
   var rng = random.new(each(0..100))
   thresholds = Thresholds { ..limits, low: each(2, 4) }
-  var settling = Settling(20, thresholds), newcomer = Settling(20, thresholds), removal = Cut()
+  var settling = Settling(20, thresholds), newcomer = Settling(20, thresholds), removal = Group()
   for _ in 0..30 {
     seen = draw_tallies(edit rng)
     if not removal.any(id => (seen.failed + seen.unsettled).has(id)) {

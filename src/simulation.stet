@@ -1,9 +1,9 @@
 // Runs a building's panels on the simulated network, and notes each change of membership.
 import random
-import ./ballots { Ballot }
+import ./ballots { Ballot, Vote }
 import ./building { Building }
 import ./faults { Fault, Percent }
-import ./membership { Cut, Membership, PanelId }
+import ./membership { Group, Membership, PanelId }
 import ./network { Network }
 import ./panel { Outgoing, tick_period }
 import ./tally { Thresholds }
@@ -20,9 +20,10 @@ pub data Scenario {
 pub data Change {
   at: Duration,
   membership: Membership,
-  removed: Cut,
+  removed: Group,
+  added: Group,
   ballot: Ballot,
-  // How many panels had proposed just this removal by then.
+  // How many panels had proposed just this change by then.
   proposers: Size,
 }
 
@@ -108,7 +109,14 @@ fn Simulation.note_change(edit self, id: PanelId) {
   }
 
   decision = panel.elections[index].decision else panic("a panel only moves on after a decision")
-  removed = decision.vote.cut
-  proposers = @building.panels.count(each => each.elections.get(index)?.proposal == removed)
-  @changes.push(Change { at: @now, membership, removed, ballot: decision.vote.ballot, proposers })
+  Vote { ballot, cut } = decision.vote
+  proposers = @building.panels.count(each => each.elections.get(index)?.proposal == cut)
+  @changes.push(Change {
+    at: @now,
+    membership,
+    removed: cut.removed,
+    added: cut.added,
+    ballot,
+    proposers,
+  })
 }

@@ -89,7 +89,7 @@ test "nobody is removed long after a fault is mended" {
 
   // Reports are withdrawn within 7 s, but a proposal that was made by then can't be taken back.
   simulation.run_until((faults[0].end else panic("it's mended")) + 7s)
-  proposed = simulation.building.panels.filter_map(panel => panel.elections[0].proposal)
+  proposed = simulation.building.panels.filter_map(panel => panel.elections[0].proposal?.removed)
   simulation.run_until(2m)
   expect simulation.changes.all(change => change.at < 32s or proposed.has(change.removed))
 }
@@ -362,7 +362,7 @@ test "a short outage during another removal's hold-up doesn't use up a floor's l
 }
 
 // The hold-ups that one panel has seen, counted apart from its own count.
-type HoldUps { removal: Cut = [], seconds: Map<PanelId, Int> = Map() }
+type HoldUps { removal: Group = [], seconds: Map<PanelId, Int> = Map() }
 
 // Call this at each of the panel's ticks. Returns those that have held up a removal for 30 s.
 fn HoldUps.count(edit self, tallies: Tallies) -> List<PanelId> {

@@ -1,5 +1,5 @@
 // Counts the reports on each panel, and sorts the panels by the two thresholds.
-import ./membership { Cut, Membership, PanelId }
+import ./membership { Group, Membership, PanelId }
 import ./reports { Board, accusers_match }
 import ./rules { accusations, accuses, holds_up_removal, is_suspect, reporter_count, true_tally }
 import ./suspects { find_suspects }
@@ -11,7 +11,7 @@ pub type Tallies {
   // The panels whose own reports aren't counted.
   pub readonly suspects: Set<PanelId>,
   // At or above the high threshold.
-  pub readonly failed: Cut,
+  pub readonly failed: Group,
   // Between the thresholds.
   pub readonly unsettled: List<PanelId>,
   // Unsettled, and not just for want of stand-ins: a trusted usual observer doesn't report it.
@@ -77,7 +77,7 @@ pub fn Tallies.of(board: Board, thresholds: Thresholds) -> Tallies {
 
   suspects = find_suspects(board, thresholds)
   reported = board.reported_by(thresholds.low)
-  var failed = Cut(), unsettled = List<PanelId>()
+  var failed = Group(), unsettled = List<PanelId>()
   for position, panel in board.membership.ring {
     invariant every id in failed { board.membership.ring[..position].has(id) }
     invariant every id in unsettled { board.membership.ring[..position].has(id) }
