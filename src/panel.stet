@@ -1,5 +1,6 @@
 // The rules that each panel follows. A panel has no clock and no network of its own: its host ticks
 // it once a second, hands it the packets that arrive, and sends what it returns.
+import ./bulletin { Bulletin }
 import ./election { Election, Message, is_reply }
 import ./membership { Cut, Membership, PanelId, is_listed_after }
 import ./reports { Board, Report }
@@ -9,11 +10,6 @@ import ./tally { Tallies, Thresholds }
 import ./watch { Watch }
 
 pub const tick_period = 1s
-
-// Packets get lost, so a new report is sent at each of its first few ticks, and now and then after.
-// The repeats also keep it from lapsing.
-const report_burst_ticks = 3
-const report_repeat_ticks = 5
 
 pub type Body = probe | answer | report(Report) | voting(Message)
 
@@ -34,8 +30,7 @@ pub type Panel {
   pub readonly grounds: ProofOnly<List<Board>> = proof_only([]),
   pub readonly watch: Watch,
   pub readonly settling: Settling,
-  own_report: Report? = none,
-  report_age: Size = 0,
+  bulletin: Bulletin,
 }
   // The last election is about the current membership, and is still open.
   claim @elections.size == @board.membership.number and @elections.size >= 1
@@ -109,6 +104,7 @@ pub fn Panel.new(id: PanelId, first: Membership, thresholds: Thresholds) -> Pane
     board: Board(first),
     elections: [Election(id, first.ring)],
     watch: Watch(),
+    bulletin: Bulletin(),
     settling: Settling(first.ring.size, thresholds),
   }
 }
@@ -191,7 +187,9 @@ pub fn Panel.tick(edit self) -> List<Outgoing> {
   }
 
   var out = List<Outgoing>()
-  if @due_report() is some(report) { out.push(@outgoing(:all_members, :report(report))) }
+  if @bulletin.due(@number(), @watch.down()) is some(report) {
+    out.push(@outgoing(:all_members, :report(report)))
+  }
 
   var messages = @elections[@number() - 1].tick()
   if proposal is some(cut) {
@@ -289,28 +287,6 @@ fn Panel.outgoing(self, to: Audience, take body: Body) -> Outgoing {
   Outgoing { to, packet: Packet { from: @id, number: @number(), body } }
 }
 
-// Brings its own report up to date, and returns it if it should be sent at this tick.
-fn Panel.due_report(edit self) -> Report? {
-  subjects = @watch.down()
-  is_news = if @own_report is some(last) {
-    last.subjects != subjects
-  } else {
-    not subjects.is_empty()
-  }
-
-  if is_news {
-    version = (@own_report?.version else 0) + 1
-    @own_report = Report { membership_number: @number(), version, subjects }
-  }
-
-  @report_age = if is_news { 0 } else { @report_age + 1 }
-  if @report_age < report_burst_ticks or @report_age % report_repeat_ticks == 0 {
-    @own_report
-  } else {
-    none
-  }
-}
-
 // Tells a panel that's behind how the membership that it's still in was changed.
 fn Panel.catch_up(self, packet: Packet) -> Outgoing? {
   if packet.body is :voting(:decided(_)) { return none }
@@ -327,7 +303,7 @@ fn Panel.take_part(edit self, from: PanelId, message: Message) -> Outgoing? {
     next = @board.membership.after(decision.vote.cut, @roster())
     @elections.push(Election(@id, next.ring))
     @settling = Settling(next.ring.size, @thresholds)
-    @own_report = none
+    @bulletin = Bulletin()
     @board = Board(next)
     return none
   }
