@@ -1,12 +1,15 @@
 import cli
 import ./faults { Fault, Percent, Trouble, parse_fault, parse_flaky }
 import ./layout { Count, Layout }
+import ./rejoin { max_wait_factor }
 import ./simulation { Scenario }
 import ./tally { Thresholds }
 import ./timeline
 
 // Long enough for the panels to deal with the last fault.
 const default_aftermath = 1m
+
+type Wait = Duration where it >= 1s, "has to be 1s or more"
 
 // Simulates the panels of a high-rise through floor outages and flaky links, and prints each change
 // of membership. A PLACE is a floor (7), a panel (7.03) or a range (7-9). A TIME is when the fault
@@ -21,14 +24,16 @@ data Options {
   observers: Count = 10,  // how many observers each panel has
   low: Count = 3,         // this many reports on a panel hold back every proposal
   high: Count = 9,        // this many reports on a panel get it proposed for removal
-  duration: Duration?,    // how long to simulate (default: 1m past the last TIME)
+  rejoin: Wait?,          // let a removed panel back in once it has answered for this long
+  duration: Duration?,    // how long to simulate (default: 1m + 8 x --rejoin past the last TIME)
   seed: Int = 1,          // picks the observers, the delays and the losses
 } where low <= high <= observers, "--low can't be above --high, nor --high above --observers"
 
 Options is cli.Cli {
   outages as "--outage PLACE@TIME",
   splits as "--split PLACE@TIME",
-  flaky as "--flaky PLACE@TIME:LOSS%"
+  flaky as "--flaky PLACE@TIME:LOSS%",
+  rejoin as "--rejoin TIME"
 }
 
 fn invalid(message: LogLine) -> cli.Error { cli.invalid("panels", message) }
@@ -61,7 +66,7 @@ fn Options.scenario(self, layout: Layout) -> Scenario {
   }
 
   thresholds = Thresholds { observers: @observers, low: @low, high: @high }
-  Scenario { panel_count, thresholds, faults, loss: @loss, seed: @seed }
+  Scenario { panel_count, thresholds, faults, loss: @loss, rejoin: @rejoin, seed: @seed }
 }
 
 fn run() {
@@ -69,7 +74,8 @@ fn run() {
   layout = Layout { floors: options.floors, per_floor: options.per_floor }
   scenario = options.scenario(layout)
   last_event = scenario.faults.map(fault => fault.end else fault.start).max() else 0s
-  end = options.duration else (last_event + default_aftermath)
+  longest_wait = (scenario.rejoin else 0s) * max_wait_factor
+  end = options.duration else (last_event + default_aftermath + longest_wait)
   if end <= 0s { fail invalid("--duration has to be above 0s") }
 
   timeline.narrate(scenario, layout, end, line => Console.print(line))

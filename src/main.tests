@@ -135,9 +135,107 @@ test "a command line that makes no sense is refused" with scenarios {
     ("--floors 1 --per-floor 10", "more panels than --observers"),
     ("--floors 9000000000 --per-floor 9000000000", "too many panels"),
     ("--duration 0s", "--duration"),
+    ("--outage 7@10s..40s --rejoin 0s", "--rejoin"),
+    ("--rejoin 999ms", "--rejoin"),
+    ("--rejoin -5s", "--rejoin"),
+    ("--rejoin 10", "--rejoin"),
+    ("--rejoin soon", "--rejoin"),
+    ("--rejoin", "--rejoin"),
   )
   with_tool(() => {
     result = run_command(arguments)
     expect result.exit_code == 2 and result.stdout == "" and result.stderr.contains(complaint)
   })
+}
+
+fn expect_lines(arguments: Str, lines: [Str]) {
+  with_tool(() => {
+    expect run_command(arguments) == CommandResult { stdout: lines.join("\n") + "\n" }
+  })
+}
+
+test "a mended floor is not listed until its wait is over" with scenarios {
+  expected = [
+    "   0.0s  membership 1: 300 panels",
+    "  10.0s  outage on floor 7 begins",
+    "  18.7s  membership 2: 288 panels, removed 12 (floor 7), proposed by 226, fast vote",
+    "  40.0s  outage on floor 7 ends",
+    "  49.0s  end: 1 change removed 12 panels and added 0, and 288 of 288 members have membership 2",
+    "  49.0s  not listed: floor 7",
+  ]
+  expect_lines("--outage 7@10s..40s --rejoin 10s --duration 49s", expected)
+}
+
+test "those that aren't listed are named last" with scenarios {
+  expected = [
+    "   0.0s  membership 1: 300 panels",
+    "  10.0s  outage on floor 7 begins",
+    "  18.7s  membership 2: 288 panels, removed 12 (floor 7), proposed by 226, fast vote",
+    "  40.0s  outage on floor 7 ends",
+    "  45.0s  outage on floor 3 begins",
+    "  48.0s  end: 1 change removed 12 panels and added 0, and 288 of 288 members have membership 2",
+    "  48.0s  cut off, but still listed: floor 3",
+    "  48.0s  not listed: floor 7",
+  ]
+  expect_lines("--outage 7@10s..40s --outage 3@45s --rejoin 10s --duration 48s", expected)
+}
+
+test "a floor that never works for a whole wait stays out" with scenarios {
+  expected = [
+    "   0.0s  membership 1: 300 panels",
+    "  10.0s  outage on floor 7 begins",
+    "  18.7s  membership 2: 288 panels, removed 12 (floor 7), proposed by 226, fast vote",
+    "  40.0s  outage on floor 7 ends",
+    "  46.0s  outage on floor 7 begins",
+    "  60.0s  outage on floor 7 ends",
+    "  66.0s  outage on floor 7 begins",
+    " 206.0s  end: 1 change removed 12 panels and added 0, and 288 of 288 members have membership 2",
+    " 206.0s  not listed: floor 7",
+  ]
+  expect_lines("--outage 7@10s..40s --outage 7@46s..60s --outage 7@66s --rejoin 10s", expected)
+}
+
+test "a floor that still loses a quarter of its packets stays out" with scenarios {
+  expected = [
+    "   0.0s  membership 1: 300 panels",
+    "  10.0s  outage on floor 7 begins",
+    "  18.7s  membership 2: 288 panels, removed 12 (floor 7), proposed by 226, fast vote",
+    "  30.0s  25% loss on floor 7 begins",
+    "  40.0s  outage on floor 7 ends",
+    " 180.0s  end: 1 change removed 12 panels and added 0, and 288 of 288 members have membership 2",
+    " 180.0s  not listed: floor 7",
+  ]
+  expect_lines("--outage 7@10s..40s --flaky 7@30s:25% --rejoin 10s", expected)
+}
+
+test "the side of a split that was removed stays out while it lasts" with scenarios {
+  expected = [
+    "   0.0s  membership 1: 60 panels",
+    "  10.0s  split on floors 1-6 begins",
+    "  39.7s  membership 2: 36 panels, removed 24 (floors 7-10), proposed by 36, recovery vote",
+    " 150.0s  end: 1 change removed 24 panels and added 0, and 36 of 36 members have membership 2",
+    " 150.0s  not listed: floors 7-10",
+  ]
+  expect_lines("--floors 10 --per-floor 6 --split 1-6@10s --rejoin 10s", expected)
+}
+
+test "a run with --rejoin lasts eight waits longer, and may change nothing" with scenarios {
+  expected = [
+    "   0.0s  membership 1: 300 panels",
+    "   5.0s  outage on floors 1-2 begins",
+    "   9.5s  outage on floors 1-2 ends",
+    " 149.5s  end: 0 changes removed 0 panels and added 0, and 300 of 300 members have membership 1",
+  ]
+  expect_lines("--outage 1-2@5s..9.5s --seed 41 --rejoin 10s", expected)
+}
+
+test "without --rejoin, a mended floor is gone for good" with scenarios {
+  expected = [
+    "   0.0s  membership 1: 300 panels",
+    "  10.0s  outage on floor 7 begins",
+    "  18.7s  membership 2: 288 panels, removed 12 (floor 7), proposed by 226, fast vote",
+    "  40.0s  outage on floor 7 ends",
+    " 100.0s  end: 1 change removed 12 panels, and 288 of 288 members have membership 2",
+  ]
+  expect_lines("--outage 7@10s..40s", expected)
 }

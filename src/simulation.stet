@@ -13,6 +13,8 @@ pub data Scenario {
   thresholds: Thresholds,
   faults: List<Fault> = [],
   loss: Percent = 0,
+  // The wait after a panel's first removal, or none if it's gone for good.
+  rejoin: Duration? = none,
   seed: Int = 1,
 }
 

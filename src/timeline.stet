@@ -17,7 +17,7 @@ pub fn narrate(scenario: Scenario, layout: Layout, end: Duration, print: fn(Str)
   }
 
   advance(edit simulation, layout, end, print)
-  for text in summary(simulation, scenario.faults, layout) { print(line(end, text)) }
+  for text in summary(simulation, scenario, layout) { print(line(end, text)) }
 }
 
 fn advance(edit simulation: Simulation, layout: Layout, end: Duration, print: fn(Str)) {
@@ -51,26 +51,34 @@ fn fault_notices(faults: [Fault], layout: Layout) -> List<(Duration, Text)> {
 
 fn describe(change: Change, layout: Layout) -> Text {
   left = change.membership.ring.size.with_noun("panel", "panels")
-  removed = "{change.removed.size.with_commas()} ({layout.describe(change.removed)})"
+  deeds = [("removed", change.removed), ("added", change.added)]
+    .filter(((_, group)) => not group.is_empty())
+    .map(((verb, group)) => "{verb} {group.size.with_commas()} ({layout.describe(group)})")
   vote = if change.ballot == fast_ballot { "fast" } else { "recovery" }
-  "membership {change.membership.number}: {left}, removed {removed}, "
+  "membership {change.membership.number}: {left}, {deeds.join(", ")}, "
     + "proposed by {change.proposers.with_commas()}, {vote} vote"
 }
 
-fn summary(simulation: Simulation, faults: [Fault], layout: Layout) -> List<Text> {
+fn summary(simulation: Simulation, scenario: Scenario, layout: Layout) -> List<Text> {
   latest = simulation.latest()
   changes = simulation.changes.size.with_noun("change", "changes")
-  removed = (simulation.building.panels.size - latest.ring.size).with_noun("panel", "panels")
+  removed = simulation.changes.sum(change => change.removed.size).with_noun("panel", "panels")
+  added = simulation.changes.sum(change => change.added.size).with_commas()
+  deeds = "removed {removed}" + if scenario.rejoin is none { "" } else { " and added {added}" }
   holders = latest.ring.count(id => simulation.building.panels[id].number() == latest.number)
   share = "{holders.with_commas()} of {latest.ring.size.with_commas()} members"
-  var lines: List<Text> = [
-    "end: {changes} removed {removed}, and {share} have membership {latest.number}",
-  ]
+  var lines: List<Text> = ["end: {changes} {deeds}, and {share} have membership {latest.number}"]
 
-  outages = faults.filter(fault => fault.trouble is :outage and fault.is_active(simulation.now))
+  outages =
+    scenario.faults.filter(fault => fault.trouble is :outage and fault.is_active(simulation.now))
   stranded = latest.ring.filter(id => outages.any(outage => outage.place.has(id)))
   if not stranded.is_empty() {
     lines.push("cut off, but still listed: {layout.describe(stranded)}")
+  }
+
+  absent = simulation.building.first.ring.filter(id => not latest.ring.has(id))
+  if scenario.rejoin is not none and not absent.is_empty() {
+    lines.push("not listed: {layout.describe(absent)}")
   }
 
   lines
