@@ -48,11 +48,15 @@ pub spec fn Building.has_no_forgery(self) -> Bool {
   every packet in @delivered { @sent.has(packet) }
 }
 
-pub fn Building.new(take first: Membership, thresholds: Thresholds) -> Building {
+pub fn Building.new(
+  take first: Membership,
+  thresholds: Thresholds,
+  first_wait: Duration? = none,
+) -> Building {
   require first.number == 1
   claim result.thresholds == thresholds and result.delivered.is_empty()
 
-  panels = List.filled_by(first.ring.size, id => Panel(id, first, thresholds))
+  panels = List.filled_by(first.ring.size, id => Panel(id, first, thresholds, first_wait))
   Building { first, thresholds, panels }
 }
 

@@ -3,6 +3,7 @@
 import ./bulletin { Bulletin }
 import ./election { Election, Message, is_reply }
 import ./membership { Cut, Membership, PanelId, is_listed_after }
+import ./rejoin { Rejoin }
 import ./reports { Board, Report }
 import ./rules { holds_up_removal, justifies }
 import ./settling { Settling }
@@ -11,7 +12,12 @@ import ./watch { Watch }
 
 pub const tick_period = 1s
 
-pub type Body = probe | answer | report(Report) | voting(Message)
+pub type Body =
+  | probe
+  | answer
+  | report(Report)
+  | voting(Message)
+  | roll_call  // Just gives the sender's number, so that whichever panel is behind catches up.
 
 // `number` is the membership that the packet is about.
 pub data Packet { from: PanelId, number: Size, body: Body }
@@ -31,6 +37,8 @@ pub type Panel {
   pub readonly watch: Watch,
   pub readonly settling: Settling,
   bulletin: Bulletin,
+  // This is none if removed panels are gone for good.
+  pub readonly rejoin: Rejoin?,
 }
   // The last election is about the current membership, and is still open.
   claim @elections.size == @board.membership.number and @elections.size >= 1
@@ -91,7 +99,12 @@ pub spec fn carries_report(packet: Packet, observer: PanelId, report: Report) ->
   packet.from == observer and packet.body == :report(report)
 }
 
-pub fn Panel.new(id: PanelId, first: Membership, thresholds: Thresholds) -> Panel {
+pub fn Panel.new(
+  id: PanelId,
+  first: Membership,
+  thresholds: Thresholds,
+  first_wait: Duration? = none,
+) -> Panel {
   require first.number == 1
   claim result.id == id and result.thresholds == thresholds and result.elections.size == 1
   claim result.elections[0].leader.members == first.ring
@@ -106,6 +119,7 @@ pub fn Panel.new(id: PanelId, first: Membership, thresholds: Thresholds) -> Pane
     watch: Watch(),
     bulletin: Bulletin(),
     settling: Settling(first.ring.size, thresholds),
+    rejoin: first_wait.map(wait => Rejoin(wait, first, first.ring)),
   }
 }
 
@@ -199,7 +213,13 @@ pub fn Panel.tick(edit self) -> List<Outgoing> {
   }
 
   for message in messages { out.push(@outgoing(:all_members, :voting(message))) }
-  probes + out
+  probes + out + @sponsor(position)
+}
+
+// What a member sends at each tick to bring removed panels back.
+fn Panel.sponsor(self, position: Size) -> List<Outgoing> {
+  rejoin = @rejoin else return []
+  rejoin.roll(position, @board.membership.ring.size).map(id => @outgoing(:panel(id), :roll_call))
 }
 
 // Returns the packet to send in turn, if there is one.
@@ -269,6 +289,7 @@ pub fn Panel.receive(edit self, packet: Packet) -> Outgoing? {
     :answer => {}
     :report(report) => @board.record(packet.from, report)
     :voting(message) => if packet.number == @number() { return @take_part(packet.from, message) }
+    :roll_call => if packet.number > @number() { return @outgoing(:panel(packet.from), :roll_call) }
   }
 
   none
@@ -304,7 +325,12 @@ fn Panel.take_part(edit self, from: PanelId, message: Message) -> Outgoing? {
     @elections.push(Election(@id, next.ring))
     @settling = Settling(next.ring.size, @thresholds)
     @bulletin = Bulletin()
+    @rejoin = @rejoin.map(rejoin => Rejoin(rejoin.first_wait, next, @roster()))
     @board = Board(next)
+
+    // It may have missed many more changes, and one a tick would make it late for its group's
+    // return.
+    if @rejoin is not none and message is :decided(_) { return @outgoing(:panel(from), :roll_call) }
     return none
   }
 

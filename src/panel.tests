@@ -3,11 +3,11 @@ import random
 // Twelve panels on a network with no delay.
 type Bench { panels: List<Panel> }
 
-fn Bench.new() -> Bench {
+fn Bench.new(first_wait: Duration? = none) -> Bench {
   var rng = random.new(1)
   first = Membership.first(12, edit rng)
   thresholds = Thresholds { observers: 4, low: 2, high: 4 }
-  Bench { panels: List.filled_by(12, id => Panel(id, first, thresholds)) }
+  Bench { panels: List.filled_by(12, id => Panel(id, first, thresholds, first_wait)) }
 }
 
 // Ticks every panel, and delivers each packet for which `passes(from, to)` is true.
@@ -94,4 +94,20 @@ test "a panel that comes back catches up, learns that it was removed, and falls 
   bench.run(20, (_, _) => true)
   expect bench.has_removed([5, 6], 3)
   expect not bench.panels[5].board.membership.ring.has(5) and bench.panels[5].tick() == []
+}
+
+test "a removed panel learns of every change that it missed, in one tick" {
+  var bench = Bench(first_wait: 1h)
+  for last in 0..5 { bench.run(30, (from, to) => from > last and to > last) }
+  expect bench.has_removed([0, 1, 2, 3, 4], 6) and bench.panels[0].number() == 1
+
+  bench.run(1, (_, _) => true)
+  expect bench.panels.all(panel => panel.number() == 6)
+}
+
+test "a removed panel learns of later changes, though it has nobody to probe" {
+  var bench = Bench(first_wait: 1h)
+  bench.run(20, (from, to) => from != 5 and to != 5)
+  bench.run(20, (from, _) => from != 6)
+  expect bench.has_removed([5, 6], 3) and bench.panels[5].number() == 3
 }

@@ -51,7 +51,7 @@ pub fn Simulation.new(scenario: Scenario) -> Simulation {
   for phase in phases.sorted() { ticks.push_back(phase) }
 
   Simulation {
-    building: Building(first, scenario.thresholds),
+    building: Building(first, scenario.thresholds, scenario.rejoin),
     network: Network(scenario.faults, scenario.loss, rng),
     ticks,
   }
