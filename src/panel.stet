@@ -18,6 +18,8 @@ pub type Body =
   | report(Report)
   | voting(Message)
   | roll_call  // Just gives the sender's number, so that whichever panel is behind catches up.
+  | request    // A removed panel asks a member to sponsor it.
+  | vouch(Report)
 
 // `number` is the membership that the packet is about.
 pub data Packet { from: PanelId, number: Size, body: Body }
@@ -119,7 +121,7 @@ pub fn Panel.new(
     watch: Watch(),
     bulletin: Bulletin(),
     settling: Settling(first.ring.size, thresholds),
-    rejoin: first_wait.map(wait => Rejoin(wait, first, first.ring)),
+    rejoin: first_wait.map(wait => Rejoin(id, wait, first, first.ring)),
   }
 }
 
@@ -182,7 +184,7 @@ pub fn Panel.tick(edit self) -> List<Outgoing> {
   claim every sent in result { @has_sent(sent.packet) }
   claim identical(@grounds, old @grounds) or identical(@grounds, old @grounds + [@board])
 
-  position = @board.membership.ring.find(@id) else return []  // It has been removed.
+  position = @board.membership.ring.find(@id) else return @requests()
   @board.age()
   tallies = Tallies.of(@board, @thresholds)
 
@@ -217,9 +219,21 @@ pub fn Panel.tick(edit self) -> List<Outgoing> {
 }
 
 // What a member sends at each tick to bring removed panels back.
-fn Panel.sponsor(self, position: Size) -> List<Outgoing> {
+fn Panel.sponsor(edit self, position: Size) -> List<Outgoing> {
+  edit rejoin = @rejoin else return []
+  roll = rejoin.roll(position)
+  (on_trial, due) = rejoin.tick(@elections)
+
+  var out = roll.map(id => @outgoing(:panel(id), :roll_call))
+  for id in on_trial { out.push(@outgoing(:panel(id), :probe)) }
+  if due is some(vouch) { out.push(@outgoing(:all_members, :vouch(vouch))) }
+  out
+}
+
+// All that a removed panel sends at each tick.
+fn Panel.requests(self) -> List<Outgoing> {
   rejoin = @rejoin else return []
-  rejoin.roll(position, @board.membership.ring.size).map(id => @outgoing(:panel(id), :roll_call))
+  rejoin.sponsors(@thresholds.observers).map(id => @outgoing(:panel(id), :request))
 }
 
 // Returns the packet to send in turn, if there is one.
@@ -280,7 +294,11 @@ pub fn Panel.receive(edit self, packet: Packet) -> Outgoing? {
 
   claim identical(@grounds, old @grounds)
 
-  if packet.body is :answer { @watch.note_answer(packet.from) }
+  if packet.body is :answer {
+    @watch.note_answer(packet.from)
+    if edit @rejoin is some(rejoin) { rejoin.note_answer(packet.from) }
+  }
+
   if packet.number < @number() { return @catch_up(packet) }
 
   match packet.body {
@@ -290,6 +308,10 @@ pub fn Panel.receive(edit self, packet: Packet) -> Outgoing? {
     :report(report) => @board.record(packet.from, report)
     :voting(message) => if packet.number == @number() { return @take_part(packet.from, message) }
     :roll_call => if packet.number > @number() { return @outgoing(:panel(packet.from), :roll_call) }
+    :request => if packet.number == @number() and edit @rejoin is some(rejoin) {
+      rejoin.note_request(packet.from)
+    }
+    :vouch(vouch) => if edit @rejoin is some(rejoin) { rejoin.note_vouch(packet.from, vouch) }
   }
 
   none
@@ -325,7 +347,7 @@ fn Panel.take_part(edit self, from: PanelId, message: Message) -> Outgoing? {
     @elections.push(Election(@id, next.ring))
     @settling = Settling(next.ring.size, @thresholds)
     @bulletin = Bulletin()
-    @rejoin = @rejoin.map(rejoin => Rejoin(rejoin.first_wait, next, @roster()))
+    @rejoin = @rejoin.map(rejoin => Rejoin(@id, rejoin.first_wait, next, @roster()))
     @board = Board(next)
 
     // It may have missed many more changes, and one a tick would make it late for its group's

@@ -111,3 +111,31 @@ test "a removed panel learns of later changes, though it has nobody to probe" {
   bench.run(20, (from, _) => from != 6)
   expect bench.has_removed([5, 6], 3) and bench.panels[5].number() == 3
 }
+
+// How many members vouch for `id`, by what panel 0 has heard.
+fn Bench.vouch_count(self, id: PanelId) -> Size {
+  (@panels[0].rejoin else panic("panels can't rejoin")).vouches.accuser_count(id)
+}
+
+test "four members vouch for a removed panel after its wait, and withdraw at five misses" {
+  var bench = Bench(first_wait: 1m)
+  bench.run(20, (from, to) => from != 5 and to != 5)
+
+  // It takes a tick to catch up, one to ask, and one to score the last probe.
+  bench.run(63, (_, _) => true)
+  expect bench.vouch_count(5) == 0
+  bench.run(1, (_, _) => true)
+  expect bench.vouch_count(5) == 4
+
+  bench.run(5, (from, to) => from != 5 and to != 5)
+  expect bench.vouch_count(5) == 4
+  bench.run(1, (from, to) => from != 5 and to != 5)
+  expect bench.vouch_count(5) == 0
+}
+
+test "a removed panel only asks, and doesn't probe, report or vote" {
+  var bench = Bench(first_wait: 1h)
+  bench.run(20, (from, to) => from != 5 and to != 5)
+  bench.run(5, (_, _) => true)
+  expect bench.panels[5].tick().map(sent => sent.packet.body) == List.filled(4, Body.request)
+}

@@ -1,24 +1,83 @@
 // One panel's part in bringing removed panels back, under one membership.
+import ./bulletin { Bulletin }
+import ./election { Election }
 import ./membership { Group, Membership, PanelId }
+import ./panel { tick_period }
+import ./reports { Board, Report }
+import ./trials { Trials }
 
 // A panel's wait doubles with each removal, up to this many times the first.
 pub const max_wait_factor = 8
 
 pub type Rejoin {
   pub readonly first_wait: Duration,
+  // A vouch travels and lapses as a report does, but names the panels that its sponsor can reach.
+  pub readonly vouches: Board,
+  pub readonly trials: Trials,
+  bulletin: Bulletin,
   // The panels that aren't members.
   absent: Group,
+  // If this panel is one of them, the members, beginning with its sponsors.
+  sponsor_queue: List<PanelId>,
 }
 
-pub fn Rejoin.new(first_wait: Duration, membership: Membership, roster: [PanelId]) -> Rejoin {
+pub fn Rejoin.new(
+  id: PanelId,
+  first_wait: Duration,
+  membership: Membership,
+  roster: [PanelId],
+) -> Rejoin {
   members = Set.of(membership.ring)
-  Rejoin { first_wait, absent: roster.filter(panel => not members.has(panel)) }
+  var sponsor_queue = List<PanelId>()
+  if not members.has(id) {
+    place = roster.find(id) else panic("every panel is on the first ring")
+    sponsor_queue = (roster[place..] + roster[..place]).filter(panel => members.has(panel))
+  }
+
+  Rejoin {
+    first_wait,
+    vouches: Board(membership),
+    trials: Trials(),
+    bulletin: Bulletin(),
+    absent: roster.filter(panel => not members.has(panel)),
+    sponsor_queue,
+  }
 }
+
+// The members that this panel asks to vouch for it, if it has been removed.
+pub fn Rejoin.sponsors(self, count: Size) -> [PanelId] { @sponsor_queue.first_items(count) }
 
 // The absent panels that the member at `position` calls at each tick. One that has missed changes
 // may know of nobody who still works, so the members share out the job of reaching them all.
-pub fn Rejoin.roll(self, position: Size, member_count: Size) -> List<PanelId> {
+pub fn Rejoin.roll(self, position: Size) -> List<PanelId> {
   var panels = List<PanelId>()
-  for at in position..@absent.size by member_count { panels.push(@absent[at]) }
+  for at in position..@absent.size by @vouches.membership.ring.size { panels.push(@absent[at]) }
   panels
+}
+
+pub fn Rejoin.note_request(edit self, from: PanelId) { @trials.note_request(from) }
+pub fn Rejoin.note_answer(edit self, from: PanelId) { @trials.note_answer(from) }
+pub fn Rejoin.note_vouch(edit self, from: PanelId, vouch: Report) { @vouches.record(from, vouch) }
+
+// A member calls this once a tick. Returns the panels to probe, and its vouch if that's due.
+pub fn Rejoin.tick(edit self, elections: [Election]) -> (List<PanelId>, Report?) {
+  @vouches.age()
+  on_trial = @trials.begin_round()
+  passed = on_trial.filter(
+    panel => tick_period * @trials.served(panel) >= @first_wait * wait_factor(elections, panel)
+  )
+  (on_trial, @bulletin.due(@vouches.membership.number, passed))
+}
+
+// How many times the first wait this panel's is, after these elections.
+fn wait_factor(elections: [Election], panel: PanelId) -> Int {
+  removals = elections.count(
+    election => election.decision is some(decision) and decision.vote.cut.removed.has(panel)
+  )
+  match removals {
+    0..=1 => 1
+    2 => 2
+    3 => 4
+    else => max_wait_factor
+  }
 }
