@@ -239,3 +239,34 @@ test "without --rejoin, a mended floor is gone for good" with scenarios {
   ]
   expect_lines("--outage 7@10s..40s", expected)
 }
+
+test "a mended floor comes back in one change" with scenarios {
+  expected = [
+    "   0.0s  membership 1: 300 panels",
+    "  10.0s  outage on floor 7 begins",
+    "  18.7s  membership 2: 288 panels, removed 12 (floor 7), proposed by 226, fast vote",
+    "  40.0s  outage on floor 7 ends",
+    "  58.6s  membership 3: 300 panels, added 12 (floor 7), proposed by 217, fast vote",
+    " 180.0s  end: 2 changes removed 12 panels and added 12, and 300 of 300 members have membership 3",
+  ]
+  expect_lines("--outage 7@10s..40s --rejoin 10s", expected)
+}
+
+test "if a removal and a return are both ready, one change does both" with scenarios {
+  with_tool(() => {
+    printed = run_command("--outage 7@10s..40s --outage 3@51s --rejoin 10s --duration 70s").stdout
+    expect printed.contains(
+      "membership 3: 288 panels, removed 12 (floor 3), added 12 (floor 7), proposed"
+    )
+    expect printed.ends_with("have membership 3\n  70.0s  not listed: floor 3\n")
+  })
+}
+
+test "the end line counts a panel each time that it leaves or comes back" with scenarios {
+  with_tool(() => {
+    printed = run_command("{small} --outage 2@5s..20s --outage 2@50s..70s --rejoin 1s").stdout
+    expect printed.ends_with(
+      "4 changes removed 8 panels and added 8, and 40 of 40 members have membership 5\n"
+    )
+  })
+}

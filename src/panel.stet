@@ -2,7 +2,7 @@
 // it once a second, hands it the packets that arrive, and sends what it returns.
 import ./bulletin { Bulletin }
 import ./election { Election, Message, is_reply }
-import ./membership { Cut, Membership, PanelId, is_listed_after }
+import ./membership { Cut, Group, Membership, PanelId, is_listed_after }
 import ./rejoin { Rejoin }
 import ./reports { Board, Report }
 import ./rules { holds_up_removal, justifies }
@@ -192,7 +192,7 @@ pub fn Panel.tick(edit self) -> List<Outgoing> {
   @watch.begin_round(subjects)
   probes = subjects.map(subject => @outgoing(:panel(subject), :probe))
 
-  proposal = @settling.review(tallies).map(removed => Cut { removed })
+  proposal = @review(tallies)
   stragglers = @settling.stragglers(tallies, panel => @watch.has_doubt(panel))
   for straggler in stragglers {
     invariant every id: PanelId {
@@ -216,6 +216,19 @@ pub fn Panel.tick(edit self) -> List<Outgoing> {
 
   for message in messages { out.push(@outgoing(:all_members, :voting(message))) }
   probes + out + @sponsor(position)
+}
+
+// The change to propose at this tick. A return waits for a removal, but never the other way round.
+fn Panel.review(edit self, tallies: Tallies) -> Cut? {
+  is_calm = tallies.failed.is_empty() and tallies.unsettled.is_empty()
+  added = if edit @rejoin is some(rejoin) {
+    rejoin.review(@thresholds.high, is_calm)
+  } else {
+    Group()
+  }
+
+  if @settling.review(tallies) is some(removed) { return Cut { removed, added } }
+  if is_calm and not added.is_empty() { Cut { added } } else { none }
 }
 
 // What a member sends at each tick to bring removed panels back.

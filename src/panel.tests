@@ -139,3 +139,15 @@ test "a removed panel only asks, and doesn't probe, report or vote" {
   bench.run(5, (_, _) => true)
   expect bench.panels[5].tick().map(sent => sent.packet.body) == List.filled(4, Body.request)
 }
+
+test "a half-reachable member holds back a return, and isn't seconded or removed for it" {
+  var bench = Bench(first_wait: 1s)
+  ring = bench.ring()
+  (shaky, blind, mended) = (ring[1], ring[2..4], ring[7])
+  bench.run(20, (from, to) => from != mended and to != mended)
+  bench.run(200, (from, to) => not (from == shaky and blind.has(to)))
+  expect bench.has_removed([mended], 2) and bench.vouch_count(mended) == 4
+
+  bench.run(10, (_, _) => true)
+  expect bench.has_removed([], 3)
+}

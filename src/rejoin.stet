@@ -1,6 +1,7 @@
 // One panel's part in bringing removed panels back, under one membership.
 import ./bulletin { Bulletin }
 import ./election { Election }
+import ./gathering { Gathering }
 import ./membership { Group, Membership, PanelId }
 import ./panel { tick_period }
 import ./reports { Board, Report }
@@ -15,6 +16,7 @@ pub type Rejoin {
   pub readonly vouches: Board,
   pub readonly trials: Trials,
   bulletin: Bulletin,
+  gathering: Gathering,
   // The panels that aren't members.
   absent: Group,
   // If this panel is one of them, the members, beginning with its sponsors.
@@ -39,6 +41,7 @@ pub fn Rejoin.new(
     vouches: Board(membership),
     trials: Trials(),
     bulletin: Bulletin(),
+    gathering: Gathering(),
     absent: roster.filter(panel => not members.has(panel)),
     sponsor_queue,
   }
@@ -59,9 +62,16 @@ pub fn Rejoin.note_request(edit self, from: PanelId) { @trials.note_request(from
 pub fn Rejoin.note_answer(edit self, from: PanelId) { @trials.note_answer(from) }
 pub fn Rejoin.note_vouch(edit self, from: PanelId, vouch: Report) { @vouches.record(from, vouch) }
 
-// A member calls this once a tick. Returns the panels to probe, and its vouch if that's due.
-pub fn Rejoin.tick(edit self, elections: [Election]) -> (List<PanelId>, Report?) {
+// A member calls this once a tick. Returns the panels whose return is ready, if there are any.
+pub fn Rejoin.review(edit self, high: Size, is_calm: Bool) -> Group {
   @vouches.age()
+  ready = @absent.filter(panel => @vouches.accuser_count(panel) >= high)
+  lagging = @absent.filter(panel => 0 < @vouches.accuser_count(panel) < high)
+  @gathering.review(ready, lagging, is_calm)
+}
+
+// And this too. Returns the panels to probe, and its vouch if that's due.
+pub fn Rejoin.tick(edit self, elections: [Election]) -> (List<PanelId>, Report?) {
   on_trial = @trials.begin_round()
   passed = on_trial.filter(
     panel => tick_period * @trials.served(panel) >= @first_wait * wait_factor(elections, panel)

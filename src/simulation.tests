@@ -445,3 +445,102 @@ test "if one report is enough, one flaky observer can get a sound panel removed"
   scenario = Scenario { panel_count: 60, thresholds, faults: [fault("1@0s:25%")] }
   expect audit(scenario, 2m).unexcused != []
 }
+
+// The tower, with panels that may come back.
+fn rejoining(troubles: [Str], seed: Int, wait: Duration = 10s, loss: Percent = 0) -> Simulation {
+  faults = troubles.map(text => fault(text))
+  Simulation(Scenario { panel_count: 60, thresholds: usual, faults, loss, rejoin: wait, seed })
+}
+
+// Runs until `end`, and describes each change, as in "-floor 3 +floor 7".
+fn Simulation.story_until(edit self, end: Duration) -> List<Text> {
+  @run_until(end)
+  @changes.map(change => {
+    var parts = List<Text>()
+    if not change.removed.is_empty() { parts.push("-{tower.describe(change.removed)}") }
+    if not change.added.is_empty() { parts.push("+{tower.describe(change.added)}") }
+    parts.join(" ")
+  })
+}
+
+test "floors that are mended together come back together, after their wait and within 30 s more" {
+  trouble = each("3-6@5s..50s", "split 3-6@5s..50s", "3-6@5s..50s:80%")
+  (wait, loss) = each((1s, 0), (10s, 0), (10s, 2), (90s, 2))
+  var simulation = rejoining([trouble], each(0..5), wait, loss)
+  expect simulation.story_until(50s + wait) == ["-floors 3-6"]
+  expect simulation.story_until(80s + wait) == ["-floors 3-6", "+floors 3-6"]
+  expect simulation.is_in_step() and simulation.latest().ring == simulation.building.first.ring
+}
+
+test "floors that left in different changes come back in one, though they outnumber the members" {
+  var simulation =
+    rejoining(["1-4@5s..2m", "split 5-6@45s..2m", "7@75s..2m", "8@95s..2m"], each(0..10), loss: 2)
+  expect simulation.story_until(160s)
+    == ["-floors 1-4", "-floors 5-6", "-floor 7", "-floor 8", "+floors 1-8"]
+  expect simulation.is_in_step()
+}
+
+test "a panel comes back even if every other member of its last list has gone" {
+  troubles = [
+    "1-4@5s..3m",
+    "5-6@45s..3m",
+    "7.01@80s..7m",
+    "7.02-8@4m",
+    "9-10@5m",
+  ]
+  var simulation = rejoining(troubles, each(0..5))
+  expect simulation.story_until(7m + 40s)[3..]
+    == ["+floors 1-6", "-floor 8, panels 7.02 7.03 7.04 7.05 7.06", "-floors 9-10", "+panel 7.01"]
+}
+
+test "the wait doubles with each removal of a panel, up to eight times the first" {
+  // Floor 2 is out for the first 30 s of every five minutes, and floor 9 just once, at the end.
+  troubles = List.filled_by(5, at => "2@{5 * at}m..{300 * at + 30}s") + ["9@25m..1530s"]
+  var simulation = rejoining(troubles.map(text => text[..]), 1, 30s)
+  simulation.run_until(27m)
+  returns = simulation.changes.filter(change => not change.added.is_empty())
+  expect returns.size == 6
+  for at, wait in [30s, 60s, 120s, 240s, 240s, 30s] {
+    expect wait < returns[at].at - (5m * at + 30s) < wait + 15s
+  }
+}
+
+test "a short blip doesn't restart the wait, but five misses do" {
+  (blip, start) = each(("4@60s..62s", 30s), ("4@60s..66s", 66s))
+  var simulation = rejoining(["4@5s..30s", blip], each(0..10), 1m)
+  expect simulation.story_until(start + 1m) == ["-floor 4"]
+  expect simulation.story_until(start + 75s) == ["-floor 4", "+floor 4"]
+}
+
+test "a floor that still loses a quarter stays out, and holds up another for 30 s at most" {
+  var simulation = rejoining(["3-4@5s..40s", "4@30s:25%"], each(0..20))
+  expect simulation.story_until(85s) == ["-floors 3-4", "+floor 3"]
+  expect simulation.story_until(10m) == ["-floors 3-4", "+floor 3"]
+}
+
+test "a floor whose loss is mended waits from then, and comes back together" {
+  var simulation = rejoining(["4@5s..30s", "4@20s..3m:25%"], each(0..20), 2m)
+  expect simulation.story_until(290s) == ["-floor 4"]
+  expect simulation.story_until(330s) == ["-floor 4", "+floor 4"]
+}
+
+test "floors that are mended one after another each come back whole" {
+  var rng = random.new(each(0..60))
+  var troubles = List<Text>(), mend = 50s
+  for floor in 1..=3 {
+    troubles.push("{floor}@5s..{mend.ms()}ms")
+    mend += 1ms * rng.below(18_000)
+  }
+
+  // A flaky floor makes the members' patience run out, at any moment in the others' arrival.
+  troubles.extend(["4@5s..50s", "4@40s:25%"])
+  var simulation = rejoining(troubles.map(text => text[..]), rng.below(1_000_000), loss: 2)
+  story = simulation.story_until(200s)
+  expect not story.any(line => line.contains("panel")) and simulation.latest().ring.size == 54
+}
+
+test "a removal doesn't wait for a panel with too few vouches, or for one that's still waiting" {
+  (trouble, wait) = each(("4@30s:25%", 10s), ("4@30s:15%", 20s), ("4@30s:0%", 1m))
+  var simulation = rejoining(["4@5s..40s", trouble, "8@55s"], each(0..10), wait)
+  expect simulation.story_until(71s) == ["-floor 4", "-floor 8"]
+}
