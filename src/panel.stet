@@ -74,6 +74,11 @@ pub spec fn leads_to(earlier: Election, later: Election, roster: [PanelId]) -> B
 // What it proposed for the change to the membership at this index, if it has.
 pub spec fn Panel.proposal(self, index: Int) -> Cut? { @elections.get(index)?.proposal }
 
+// The membership at this index has been changed, and panels were added.
+pub spec fn Panel.has_added(self, index: Int) -> Bool {
+  @elections.get(index)?.decision is some(decision) and not decision.vote.cut.added.is_empty()
+}
+
 // True of every vote, promise, motion and decision that it has ever sent.
 pub spec fn Panel.has_sent(self, packet: Packet) -> Bool {
   packet.from == @id
@@ -293,12 +298,16 @@ pub fn Panel.receive(edit self, packet: Packet) -> Outgoing? {
     result is some(sent) and sent.to == :panel(packet.from) and sent.packet.body is :answer
   }
 
-  // No packet can make it report a panel, and an answer always counts.
+  // No packet can make it report a panel, and an answer always counts. After a return, nothing from
+  // before does.
+  claim if @has_added((old self).number() - 1) { @board.latest.is_empty() }
   claim every id: PanelId {
-    @watch.is_down(id) == (old @watch).is_down(id)
+    is_afresh = @has_added((old self).number() - 1)
+    is_answer = packet.body is :answer and packet.from == id
+    @watch.is_down(id) == ((old @watch).is_down(id) and not is_afresh)
       and @settling.held_up(id) <= (old @settling).held_up(id)
       and @watch.is_awaiting(id)
-        == ((old @watch).is_awaiting(id) and not (packet.body is :answer and packet.from == id))
+        == ((old @watch).is_awaiting(id) and not is_answer and not is_afresh)
   }
 
   claim if result is some(sent) {
@@ -356,6 +365,11 @@ fn Panel.take_part(edit self, from: PanelId, message: Message) -> Outgoing? {
   current = @number() - 1
   answer = @elections[current].receive(from, message)
   if @elections[current].decision is some(decision) {
+    // Newcomers have yet to miss a probe. If the other observers kept their count, a failing group
+    // would be reported piecemeal, and a returning panel would report all that it had lost touch
+    // with.
+    if not decision.vote.cut.added.is_empty() { @watch = Watch() }
+
     next = @board.membership.after(decision.vote.cut, @roster())
     @elections.push(Election(@id, next.ring))
     @settling = Settling(next.ring.size, @thresholds)

@@ -544,3 +544,59 @@ test "a removal doesn't wait for a panel with too few vouches, or for one that's
   var simulation = rejoining(["4@5s..40s", trouble, "8@55s"], each(0..10), wait)
   expect simulation.story_until(71s) == ["-floor 4", "-floor 8"]
 }
+
+test "a returning panel reports nobody for what it missed while it was cut off" {
+  var simulation = rejoining(["1-4@5s..50s"], each(0..5))
+  while simulation.now < 90s {
+    simulation.run_until(simulation.now + 100ms)
+    for panel in simulation.building.panels {
+      expect panel.number() < 3 or panel.board.latest.is_empty()
+    }
+  }
+
+  expect simulation.story_until(90s) == ["-floors 1-4", "+floors 1-4"]
+}
+
+test "a group that fails just as a return is decided leaves in one change, and takes nobody else" {
+  var rng = random.new(each(0..300))
+  mended = Place { first: 0, last: rng.between(5, 27) }
+  dead = Place { first: 59 - rng.between(1, rng.between(1, 12)), last: 59 }
+  faults: List<Fault> = [
+    Fault { trouble: :outage, place: mended, start: 0s, end: 45s },
+    Fault {
+      trouble: draw_cut_off(edit rng),
+      place: dead,
+      start: 1ms * rng.between(55_000, 66_000),
+      end: none,
+    },
+  ]
+  var simulation = Simulation(Scenario {
+    panel_count: 60,
+    thresholds: usual,
+    faults,
+    rejoin: 10s,
+    seed: rng.below(1_000_000),
+  })
+
+  simulation.run_until(130s)
+  removals =
+    simulation.changes.map(change => change.removed.sorted()).filter(group => not group.is_empty())
+  returns =
+    simulation.changes.map(change => change.added.sorted()).filter(group => not group.is_empty())
+  expect removals == [mended.panels(), dead.panels()] and returns == [mended.panels()]
+}
+
+// If observers keep their count through the return, a panel with many new ones is left behind.
+test "a few panels whose observers are about to be replaced by newcomers leave together" {
+  (trouble, seed, gone) = each(
+    ("10.04-10@98.52s", 168, "-panels 10.04 10.05 10.06"),
+    ("10.05-10@98.6s", 1696, "-panels 10.05 10.06"),
+  )
+  var simulation = rejoining(["1-3@0s..85s", trouble], seed, loss: 2)
+  expect simulation.story_until(140s) == ["-floors 1-3", "+floors 1-3", gone]
+}
+
+test "a floor that fails again during the vote is added, and then removed as usual" {
+  var simulation = rejoining(["4@5s..40s", "4@57s"], each(0..10))
+  expect simulation.story_until(80s) == ["-floor 4", "+floor 4", "-floor 4"]
+}
