@@ -7,6 +7,10 @@ const settle_ticks = 5
 // How long in all the panels that have too few vouches may hold up the rest.
 const patience_ticks = 30
 
+// When patience runs out, a group that arrived less than this long ago is left out whole. One of
+// those that lag may be its own, and only making up for lost probes.
+const latecomer_ticks = 15
+
 pub type Gathering {
   // For how many ticks each panel has had any vouch.
   ages: Map<PanelId, Size> = Map(),
@@ -27,19 +31,18 @@ pub fn Gathering.review(edit self, ready: Group, lagging: Group, is_calm: Bool) 
   // A panel may lag because its sponsors are in trouble, so those ticks don't count against it.
   @held_up_ticks = min(@held_up_ticks + Int(is_calm), ages.last() else 0)
 
-  // Panels that are still arriving mustn't be split when patience with others runs out.
-  least_age = settled_age(ages)
-  settled = ready.filter(panel => @ages[panel] >= least_age)
-  is_whole = settled.size == ready.size and lagging.is_empty()
-  if is_whole or @held_up_ticks >= patience_ticks { settled } else { [] }
+  if lagging.is_empty() and ages.all(age => age >= settle_ticks) { return ready }
+  if @held_up_ticks < patience_ticks { return [] }
+
+  least_age = age_beyond_latecomers(ages)
+  ready.filter(panel => @ages[panel] >= least_age)
 }
 
-// The least age that's followed by a quiet spell, in which none of these panels arrived.
-fn settled_age(sorted_ages: [Size]) -> Size {
-  var least = settle_ticks
+// The least age of a panel that's no latecomer, and can't have been mended together with one.
+fn age_beyond_latecomers(sorted_ages: [Size]) -> Size {
+  var least = latecomer_ticks
   for age in sorted_ages {
-    if age >= least { break }
-    least = age + settle_ticks
+    if age < least { least = max(least, age + settle_ticks) }
   }
 
   least

@@ -39,9 +39,10 @@ test "a panel that keeps crossing the threshold gets no longer" {
 
 test "when patience runs out, a group that's still arriving is left out whole" {
   var gathering = Gathering()
-  _ = gathering.after(23, [1], [9])
-  _ = gathering.after(4, [1, 2], [9])
-  expect gathering.after(4, [1, 2, 3], [4, 9]) == [1]
+  _ = gathering.after(6, [1], [9])
+  _ = gathering.after(8, [1, 2], [9])
+  _ = gathering.after(4, [1, 2, 3], [9])
+  expect gathering.after(13, [1, 2, 3, 4], [5, 9]) == [1, 2]
 }
 
 test "no patience is used up while a tally is raised, or while nobody is ready" {

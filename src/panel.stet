@@ -19,6 +19,7 @@ pub type Body =
   | voting(Message)
   | roll_call  // Just gives the sender's number, so that whichever panel is behind catches up.
   | request    // A removed panel asks a member to sponsor it.
+  | refusal    // The member tells it to ask another.
   | vouch(Report)
 
 // `number` is the membership that the packet is about.
@@ -331,8 +332,9 @@ pub fn Panel.receive(edit self, packet: Packet) -> Outgoing? {
     :voting(message) => if packet.number == @number() { return @take_part(packet.from, message) }
     :roll_call => if packet.number > @number() { return @outgoing(:panel(packet.from), :roll_call) }
     :request => if packet.number == @number() and edit @rejoin is some(rejoin) {
-      rejoin.note_request(packet.from)
+      if not rejoin.admit(packet.from) { return @outgoing(:panel(packet.from), :refusal) }
     }
+    :refusal => if edit @rejoin is some(rejoin) { rejoin.note_refusal(packet.from) }
     :vouch(vouch) => if edit @rejoin is some(rejoin) { rejoin.note_vouch(packet.from, vouch) }
   }
 

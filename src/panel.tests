@@ -151,3 +151,24 @@ test "a half-reachable member holds back a return, and isn't seconded or removed
   bench.run(10, (_, _) => true)
   expect bench.has_removed([], 3)
 }
+
+test "a sponsor with a poor link is replaced, and no more than four probe a panel" {
+  var bench = Bench(first_wait: 10s)
+  ring = bench.ring()
+  (mended, deaf) = (ring[1], ring[2..4])
+  bench.run(20, (from, to) => from != mended and to != mended)
+
+  // They hear it at every other tick.
+  for tick in 0..60 {
+    bench.run(1, (from, to) => not (from == mended and deaf.has(to) and tick % 2 == 0))
+    if bench.has_removed([], 3) { break }
+    probers = bench.panels.count(panel => {
+      var twin = copy panel
+      twin.tick().any(sent => sent.to == :panel(mended) and sent.packet.body is :probe)
+    })
+
+    expect probers <= 4
+  }
+
+  expect bench.has_removed([], 3)
+}

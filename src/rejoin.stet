@@ -58,7 +58,13 @@ pub fn Rejoin.roll(self, position: Size) -> List<PanelId> {
   panels
 }
 
-pub fn Rejoin.note_request(edit self, from: PanelId) { @trials.note_request(from) }
+// The next member takes the place of a sponsor that refuses, or two with poor links could keep a
+// sound panel out for good.
+pub fn Rejoin.note_refusal(edit self, from: PanelId) {
+  if @sponsor_queue.find(from) is some(at) { @sponsor_queue.push(@sponsor_queue.remove(at)) }
+}
+
+pub fn Rejoin.admit(edit self, from: PanelId) -> Bool { @trials.admit(from) }
 pub fn Rejoin.note_answer(edit self, from: PanelId) { @trials.note_answer(from) }
 pub fn Rejoin.note_vouch(edit self, from: PanelId, vouch: Report) { @vouches.record(from, vouch) }
 

@@ -539,6 +539,12 @@ test "floors that are mended one after another each come back whole" {
   expect not story.any(line => line.contains("panel")) and simulation.latest().ring.size == 54
 }
 
+test "a floor with one slow panel isn't split when patience with a flaky floor runs out" {
+  troubles = ["1@5s..50s", "2@5s..58.71s", "3@5s..74.13s", "4@5s..50s", "4@40s:25%"]
+  var simulation = rejoining(troubles, 226, loss: 2)
+  expect simulation.story_until(150s) == ["-floors 1-4", "+floors 1-2", "+floor 3"]
+}
+
 test "a removal doesn't wait for a panel with too few vouches, or for one that's still waiting" {
   (trouble, wait) = each(("4@30s:25%", 10s), ("4@30s:15%", 20s), ("4@30s:0%", 1m))
   var simulation = rejoining(["4@5s..40s", trouble, "8@55s"], each(0..10), wait)
@@ -599,4 +605,19 @@ test "a few panels whose observers are about to be replaced by newcomers leave t
 test "a floor that fails again during the vote is added, and then removed as usual" {
   var simulation = rejoining(["4@5s..40s", "4@57s"], each(0..10))
   expect simulation.story_until(80s) == ["-floor 4", "+floor 4", "-floor 4"]
+}
+
+// A panel with two flaky sponsors has too few vouches until one of them is replaced.
+test "beside flaky members, a panel is left out only after a 30 s hold-up, and not for good" {
+  (trouble, wait) = each(("3@30s:15%", 10s), ("3@30s:15%", 2m), ("3@30s..4m:22%", 80s))
+  var simulation = rejoining(["7@0s..60s", trouble], each(0..10), wait)
+  simulation.run_until(60s + wait + 30s)
+  expect simulation.latest().ring.size == 54 or simulation.changes[1].added.size == 6
+
+  while simulation.latest().ring.size < 60 and simulation.now < 30m {
+    simulation.run_until(simulation.now + 1s)
+  }
+
+  expect simulation.latest().ring.size == 60
+    and simulation.changes[1..].all(change => change.removed.is_empty())
 }

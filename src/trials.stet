@@ -17,12 +17,22 @@ type Trial {
   served: Size = 0,
 }
 
-pub type Trials { asking: Set<PanelId>, running: Map<PanelId, Trial> }
+pub type Trials {
+  asking: Set<PanelId>,
+  running: Map<PanelId, Trial>,
+  // The panels whose trials have failed, and that haven't been refused yet.
+  failed: Set<PanelId>,
+}
 
-pub fn Trials.new() -> Trials { Trials { asking: Set(), running: Map() } }
+pub fn Trials.new() -> Trials { Trials { asking: Set(), running: Map(), failed: Set() } }
 
-// The panel's trial begins with the next round, unless it has one already.
-pub fn Trials.note_request(edit self, panel: PanelId) { @asking.add(panel) }
+// The panel's trial begins with the next round, unless it has one already. Returns false for its
+// first request after a failed one, since the fault may be in this sponsor's own links.
+pub fn Trials.admit(edit self, panel: PanelId) -> Bool {
+  if @failed.swap_remove(panel) { return false }
+  @asking.add(panel)
+  true
+}
 
 pub fn Trials.note_answer(edit self, panel: PanelId) {
   if edit @running.get(panel) is some(trial) { trial.is_answered = true }
@@ -32,11 +42,11 @@ pub fn Trials.note_answer(edit self, panel: PanelId) {
 pub fn Trials.begin_round(edit self) -> List<PanelId> {
   var running = Map<PanelId, Trial>()
   for panel, trial in @running {
-    if trial.scored() is some(scored) { running[panel] = scored }
+    if trial.scored() is some(scored) { running[panel] = scored } else { @failed.add(panel) }
   }
 
   for panel in @asking {
-    if not running.has(panel) { running[panel] = Trial {} }
+    if not @running.has(panel) { running[panel] = Trial {} }
   }
 
   @asking = Set()

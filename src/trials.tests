@@ -1,12 +1,14 @@
 // Each `+` is a probe of panel 7 that's answered, and each `-` is one that isn't. It keeps asking.
 fn served_after(history: Str) -> Size {
   var trials = Trials()
-  trials.note_request(7)
+  expect trials.admit(7)
   _ = trials.begin_round()
   for event in history.bytes {
     if event == '+' { trials.note_answer(7) }
-    trials.note_request(7)
-    expect trials.begin_round() == [7]
+    _ = trials.admit(7)
+    if trials.begin_round() == [] {
+      expect not trials.admit(7) and trials.admit(7) and trials.begin_round() == [7]
+    }
   }
 
   trials.served(7)
@@ -36,7 +38,7 @@ test "so do misses that come faster than they're made up for" {
 
 test "a panel that has gone silent is no longer probed" {
   var trials = Trials()
-  trials.note_request(7)
+  expect trials.admit(7)
   for _ in 0..5 { expect trials.begin_round() == [7] }
   expect trials.begin_round() == []
 }
