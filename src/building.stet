@@ -2,7 +2,7 @@
 import ./agreement { decisions_agree, is_honest }
 import ./election { Election }
 import ./membership { Membership, PanelId }
-import ./panel { Outgoing, Packet, Panel, carries, carries_report }
+import ./panel { Outgoing, Packet, Panel, carries, carries_report, carries_vouch }
 import ./reports { Board }
 import ./tally { Thresholds }
 
@@ -11,6 +11,7 @@ import ./tally { Thresholds }
 pub type Building {
   pub readonly first: Membership,
   pub readonly thresholds: Thresholds,
+  pub readonly first_wait: Duration?,
   pub readonly panels: List<Panel>,
   pub readonly sent: ProofOnly<List<Packet>> = proof_only([]),
   pub readonly delivered: ProofOnly<List<Packet>> = proof_only([]),
@@ -18,7 +19,9 @@ pub type Building {
   claim every id, panel in @panels {
     panel.id == id and panel.elections[0].leader.members == @first.ring
   }
-  claim every panel in @panels { panel.thresholds == @thresholds }
+  claim every panel in @panels {
+    panel.thresholds == @thresholds and panel.rejoin?.first_wait == @first_wait
+  }
   claim every packet in @sent {
     packet.from < @panels.size and @panels[packet.from].has_sent(packet)
   }
@@ -27,11 +30,23 @@ pub type Building {
   claim every panel in @panels {
     every board in panel.grounds { holds_only(board, @delivered) }
   }
+  claim every panel in @panels {
+    if panel.rejoin is some(rejoin) { holds_only_vouches(rejoin.vouches, @delivered) }
+  }
+  claim every panel in @panels {
+    every vouches in panel.vouch_grounds { holds_only_vouches(vouches, @delivered) }
+  }
 
 // Each report on the board came in one of these packets, from the observer that it's filed under.
 pub spec fn holds_only(board: Board, packets: [Packet]) -> Bool {
   every observer, report in board.latest {
     any packet in packets { carries_report(packet, observer, report) }
+  }
+}
+
+pub spec fn holds_only_vouches(vouches: Board, packets: [Packet]) -> Bool {
+  every sponsor, vouch in vouches.latest {
+    any packet in packets { carries_vouch(packet, sponsor, vouch) }
   }
 }
 
@@ -54,10 +69,12 @@ pub fn Building.new(
   first_wait: Duration? = none,
 ) -> Building {
   require first.number == 1
-  claim result.thresholds == thresholds and result.delivered.is_empty()
+  claim result.thresholds == thresholds
+    and result.first_wait == first_wait
+    and result.delivered.is_empty()
 
   panels = List.filled_by(first.ring.size, id => Panel(id, first, thresholds, first_wait))
-  Building { first, thresholds, panels }
+  Building { first, thresholds, first_wait, panels }
 }
 
 pub fn Building.tick(edit self, id: PanelId) -> List<Outgoing> {

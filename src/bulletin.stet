@@ -7,20 +7,19 @@ import ./reports { Report }
 const burst_ticks = 3
 const repeat_ticks = 5
 
-pub type Bulletin { last: Report? = none, age: Size = 0 }
+// `version` is 0 until it has had something to say.
+pub type Bulletin { subjects: List<PanelId> = [], version: Size = 0, age: Size = 0 }
 
 pub fn Bulletin.new() -> Bulletin { Bulletin {} }
 
-// Call this once a tick. Brings the report up to date, and returns it if it should be sent now.
-pub fn Bulletin.due(edit self, membership_number: Size, take subjects: List<PanelId>) -> Report? {
-  claim if result is some(report) { report.subjects == old subjects }
-
-  is_news = if @last is some(last) { last.subjects != subjects } else { not subjects.is_empty() }
-  if is_news {
-    version = (@last?.version else 0) + 1
-    @last = Report { membership_number, version, subjects }
+// Call this once a tick. Returns the report on `subjects`, if it should be sent now.
+pub fn Bulletin.due(edit self, membership_number: Size, subjects: [PanelId]) -> Report? {
+  claim if result is some(report) {
+    report.membership_number == membership_number and report.subjects == subjects
   }
 
-  @age = if is_news { 0 } else { @age + 1 }
-  if @age < burst_ticks or @age % repeat_ticks == 0 { @last } else { none }
+  @age += 1
+  if subjects != @subjects { self = Bulletin { subjects, version: @version + 1 } }
+  if @version == 0 or (@age >= burst_ticks and @age % repeat_ticks != 0) { return none }
+  Report { membership_number, version: @version, subjects }
 }

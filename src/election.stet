@@ -110,6 +110,10 @@ pub fn Election.new(id: PanelId, members: [PanelId]) -> Election {
   Election { voter: Voter(), leader: Leader(id, members) }
 }
 
+pub fn Election.outcome(self) -> Decision {
+  @decision else panic("a panel only moves on after a decision")
+}
+
 // A member proposes once. Returns its vote in the fast ballot, unless it's too late for that.
 pub fn Election.propose(edit self, cut: Cut) -> Message? {
   proved require @leader.members.has(@leader.id)

@@ -1,9 +1,12 @@
-// The proof that every removal rests on reports that members really sent. It has no code that runs.
-import ./building { Building, holds_only, one_list_for_each_number, only_proposals_are_decided }
+// The proof that every removal rests on reports that members really sent, and every return on
+// their vouches. It has no code that runs.
+import ./building {
+  Building, holds_only, holds_only_vouches, one_list_for_each_number, only_proposals_are_decided,
+}
 import ./membership { Cut, PanelId }
 import ./panel { is_about }
 import ./reports { Board }
-import ./rules { accuses, justifies, reporter_count }
+import ./rules { accusations, accuses, is_vouched_for, justifies, reporter_count }
 
 // `observer` has sent a report that names `subject`, under this membership number.
 spec fn has_reported(building: Building, number: Int, observer: PanelId, subject: PanelId) -> Bool {
@@ -82,4 +85,83 @@ pub proof fn removals_rest_on_sent_reports(building: Building, id: PanelId, at: 
     building.panels.find_where(panel => panel.proposal(at) == decision.vote.cut) else return
   one_list_for_each_number(building, id, proposer)
   proposals_rest_on_sent_reports(building, proposer, at)
+}
+
+// `sponsor` has sent a vouch that names `subject`, under this membership number.
+spec fn has_vouched(building: Building, number: Int, sponsor: PanelId, subject: PanelId) -> Bool {
+  any packet in building.sent {
+    packet.from == sponsor
+      and packet.body is :vouch(vouch)
+      and vouch.membership_number == number
+      and vouch.subjects.has(subject)
+  }
+}
+
+spec fn sponsor_count(
+  building: Building,
+  number: Int,
+  members: [PanelId],
+  subject: PanelId,
+) -> Int {
+  members.count(member => has_vouched(building, number, member, subject))
+}
+
+// `cut` adds no member, and as many members as the high threshold have vouched for each that it
+// adds.
+spec fn is_sponsored(building: Building, number: Int, members: [PanelId], cut: Cut) -> Bool {
+  every subject in cut.added {
+    not members.has(subject)
+      and sponsor_count(building, number, members, subject) >= building.thresholds.high
+  }
+}
+
+pub proof fn proposals_rest_on_sent_vouches(building: Building, id: PanelId, at: Size) {
+  require building.has_no_forgery(), id < building.panels.size
+  require at < building.panels[id].elections.size
+
+  spec election = building.panels[id].elections[at]
+  spec members = election.leader.members
+  claim if election.proposal is some(cut) { is_sponsored(building, at + 1, members, cut) }
+
+  cut = election.proposal else return
+  vouches = building.panels[id].vouch_grounds.first_where(
+    vouches => is_about(vouches, at, members)
+      and is_vouched_for(vouches, building.thresholds, cut.added)
+  ) else return
+  prove holds_only_vouches(vouches, building.sent)
+  prove every subject in cut.added {
+    sponsor_count(building, at + 1, members, subject) >= building.thresholds.high
+  } by {
+    vouchers_are_senders(building, vouches, subject)
+  }
+}
+
+proof fn vouchers_are_senders(building: Building, vouches: Board, subject: PanelId) {
+  require holds_only_vouches(vouches, building.sent)
+
+  spec number = vouches.membership.number
+  claim accusations(vouches, subject)
+    <= sponsor_count(building, number, vouches.membership.ring, subject)
+
+  prove every member in vouches.membership.ring {
+    if accuses(vouches, member, subject) { has_vouched(building, number, member, subject) }
+  }
+}
+
+// Nobody is ever added on fewer vouches, whichever panel proposed it.
+pub proof fn returns_rest_on_sent_vouches(building: Building, id: PanelId, at: Size) {
+  require building.has_no_forgery(), id < building.panels.size
+  require at < building.panels[id].elections.size
+
+  spec election = building.panels[id].elections[at]
+  claim if election.decision is some(decision) {
+    is_sponsored(building, at + 1, election.leader.members, decision.vote.cut)
+  }
+
+  decision = election.decision else return
+  only_proposals_are_decided(building, id, at)
+  proposer =
+    building.panels.find_where(panel => panel.proposal(at) == decision.vote.cut) else return
+  one_list_for_each_number(building, id, proposer)
+  proposals_rest_on_sent_vouches(building, proposer, at)
 }

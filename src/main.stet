@@ -46,7 +46,10 @@ fn read_fault(option: Literal, text: Str, trouble: Trouble, layout: Layout) -> F
 fn Options.scenario(self, layout: Layout) -> Scenario {
   claim if succeeds {
     given = result.thresholds
-    given.observers == @observers and given.low == @low and given.high == @high
+    given.observers == @observers
+      and given.low == @low
+      and given.high == @high
+      and result.rejoin == @rejoin
   }
 
   panel_count = layout.panel_count() else fail invalid("that's too many panels to count")

@@ -246,7 +246,7 @@ test "a mended floor comes back in one change" with scenarios {
     "  10.0s  outage on floor 7 begins",
     "  18.7s  membership 2: 288 panels, removed 12 (floor 7), proposed by 226, fast vote",
     "  40.0s  outage on floor 7 ends",
-    "  58.6s  membership 3: 300 panels, added 12 (floor 7), proposed by 217, fast vote",
+    "  58.5s  membership 3: 300 panels, added 12 (floor 7), proposed by 217, fast vote",
     " 180.0s  end: 2 changes removed 12 panels and added 12, and 300 of 300 members have membership 3",
   ]
   expect_lines("--outage 7@10s..40s --rejoin 10s", expected)

@@ -1,11 +1,11 @@
 // The rules that each panel follows. A panel has no clock and no network of its own: its host ticks
 // it once a second, hands it the packets that arrive, and sends what it returns.
 import ./bulletin { Bulletin }
-import ./election { Election, Message, is_reply }
+import ./election { Decision, Election, Message, is_reply }
 import ./membership { Cut, Group, Membership, PanelId, is_listed_after }
 import ./rejoin { Rejoin }
 import ./reports { Board, Report }
-import ./rules { holds_up_removal, justifies }
+import ./rules { holds_up_removal, is_vouched_for, justifies }
 import ./settling { Settling }
 import ./tally { Tallies, Thresholds }
 import ./watch { Watch }
@@ -21,6 +21,7 @@ pub type Body =
   | request    // A removed panel asks a member to sponsor it.
   | refusal    // The member tells it to ask another.
   | vouch(Report)
+  | history(List<Decision>)  // Every decision from the packet's number on.
 
 // `number` is the membership that the packet is about.
 pub data Packet { from: PanelId, number: Size, body: Body }
@@ -37,6 +38,8 @@ pub type Panel {
   pub readonly elections: List<Election>,
   // The board as it stood at each of its proposals.
   pub readonly grounds: ProofOnly<List<Board>> = proof_only([]),
+  // And the vouches.
+  pub readonly vouch_grounds: ProofOnly<List<Board>> = proof_only([]),
   pub readonly watch: Watch,
   pub readonly settling: Settling,
   bulletin: Bulletin,
@@ -61,6 +64,15 @@ pub type Panel {
       }
     }
   }
+  claim if @rejoin is some(rejoin) { rejoin.vouches.membership == @board.membership }
+  claim every at, election in @elections {
+    if election.proposal is some(cut) and not cut.added.is_empty() {
+      any vouches in @vouch_grounds {
+        is_about(vouches, at, election.leader.members)
+          and is_vouched_for(vouches, @thresholds, cut.added)
+      }
+    }
+  }
 
 pub spec fn is_about(board: Board, index: Int, members: [PanelId]) -> Bool {
   board.membership.number == index + 1 and board.membership.ring == members
@@ -75,17 +87,28 @@ pub spec fn leads_to(earlier: Election, later: Election, roster: [PanelId]) -> B
 // What it proposed for the change to the membership at this index, if it has.
 pub spec fn Panel.proposal(self, index: Int) -> Cut? { @elections.get(index)?.proposal }
 
-// The membership at this index has been changed, and panels were added.
-pub spec fn Panel.has_added(self, index: Int) -> Bool {
-  @elections.get(index)?.decision is some(decision) and not decision.vote.cut.added.is_empty()
+// Panels have been added since the membership with this number.
+pub spec fn Panel.has_added_since(self, number: Int) -> Bool {
+  any at, election in @elections {
+    at >= number - 1
+      and election.decision is some(decision)
+      and not decision.vote.cut.added.is_empty()
+  }
 }
 
 // True of every vote, promise, motion and decision that it has ever sent.
 pub spec fn Panel.has_sent(self, packet: Packet) -> Bool {
-  packet.from == @id
-    and if packet.body is :voting(message) {
-      1 <= packet.number <= @elections.size and @elections[packet.number - 1].has_said(message)
+  packet.from == @id and match packet.body {
+    :voting(message) => @has_said(packet.number - 1, message)
+    :history(decisions) => every at, decision in decisions {
+      @has_said(packet.number - 1 + at, :decided(decision))
     }
+    else => true
+  }
+}
+
+spec fn Panel.has_said(self, index: Int, message: Message) -> Bool {
+  0 <= index < @elections.size and @elections[index].has_said(message)
 }
 
 // It's the same panel as `earlier`, and has taken nothing back.
@@ -100,11 +123,49 @@ pub spec fn Panel.has_heard(self, index: Int, letter: (PanelId, Message)) -> Boo
 }
 
 pub spec fn carries(packet: Packet, index: Int, letter: (PanelId, Message)) -> Bool {
-  packet.number == index + 1 and packet.from == letter.0 and packet.body == :voting(letter.1)
+  match packet.body {
+    :voting(message) => packet.number == index + 1 and letter == (packet.from, message)
+    :history(decisions) => tells(packet.from, decisions, index + 1 - packet.number, letter)
+    else => false
+  }
+}
+
+spec fn tells(from: PanelId, decisions: [Decision], at: Int, letter: (PanelId, Message)) -> Bool {
+  letter.0 == from and letter.1 is :decided(told) and decisions.get(at) == told
 }
 
 pub spec fn carries_report(packet: Packet, observer: PanelId, report: Report) -> Bool {
   packet.from == observer and packet.body == :report(report)
+}
+
+pub spec fn carries_vouch(packet: Packet, sponsor: PanelId, vouch: Report) -> Bool {
+  packet.from == sponsor and packet.body == :vouch(vouch)
+}
+
+// The vouch is under the current number, and each panel in it has answered for its whole wait.
+pub spec fn Panel.may_vouch(self, vouch: Report) -> Bool {
+  @rejoin is some(rejoin)
+    and vouch.membership_number == @number()
+    and every panel in vouch.subjects { rejoin.has_passed(@elections, panel) }
+}
+
+// Its trials and vouches are as in `earlier`, but for what `packet` brought, unless a change has
+// cleared them.
+pub spec fn Panel.has_noted_only(self, earlier: Panel, packet: Packet) -> Bool {
+  rejoin = @rejoin else return earlier.rejoin is none
+  before = earlier.rejoin else return false
+  if rejoin.first_wait != before.first_wait { return false }
+  if @number() != earlier.number() { return rejoin.is_fresh() }
+
+  (every sponsor, vouch in rejoin.vouches.latest {
+    before.vouches.latest.get(sponsor) == vouch or carries_vouch(packet, sponsor, vouch)
+  })
+    and every id: PanelId {
+      rejoin.trials.answers(id) == before.trials.answers(id)
+        and if rejoin.trials.has_answer(id) {
+          before.trials.has_answer(id) or (packet.body is :answer and packet.from == id)
+        }
+    }
 }
 
 pub fn Panel.new(
@@ -118,6 +179,8 @@ pub fn Panel.new(
   claim result.elections[0].leader.members == first.ring
   claim result.elections[0].heard.is_empty() and result.elections[0].proposal is none
   claim result.board.latest.is_empty() and result.grounds.is_empty()
+  claim result.rejoin?.first_wait == first_wait and result.vouch_grounds.is_empty()
+  claim if result.rejoin is some(rejoin) { rejoin.is_fresh() }
 
   Panel {
     id,
@@ -132,9 +195,6 @@ pub fn Panel.new(
 }
 
 pub fn Panel.number(self) -> Size { @board.membership.number }
-
-// Every panel in the building, in the order of the first ring.
-fn Panel.roster(self) -> [PanelId] { @elections[0].leader.members }
 
 pub fn Panel.tick(edit self) -> List<Outgoing> {
   // It proposes just the members whose tallies reach the high threshold, and only while no tally is
@@ -190,6 +250,25 @@ pub fn Panel.tick(edit self) -> List<Outgoing> {
   claim every sent in result { @has_sent(sent.packet) }
   claim identical(@grounds, old @grounds) or identical(@grounds, old @grounds + [@board])
 
+  // A removed panel only asks. A member vouches only after a whole wait, which passes a probe a
+  // tick.
+  claim @board.membership.ring.has(@id) or every sent in result { sent.packet.body is :request }
+  claim every sent in result {
+    if sent.packet.body is :vouch(vouch) { @may_vouch(vouch) }
+  }
+
+  claim @rejoin?.first_wait == (old @rejoin)?.first_wait
+  claim if @rejoin is some(rejoin) and old @rejoin is some(before) {
+    (identical(rejoin.trials, before.trials) or rejoin.trials.is_round_after(before.trials))
+      and every sponsor, vouch in rejoin.vouches.latest {
+        before.vouches.latest.get(sponsor) == vouch
+      }
+  }
+
+  claim identical(@vouch_grounds, old @vouch_grounds)
+    or (@rejoin is some(rejoin)
+      and identical(@vouch_grounds, old @vouch_grounds + [rejoin.vouches]))
+
   position = @board.membership.ring.find(@id) else return @requests()
   @board.age()
   tallies = Tallies.of(@board, @thresholds)
@@ -217,6 +296,10 @@ pub fn Panel.tick(edit self) -> List<Outgoing> {
   if proposal is some(cut) {
     prove justifies(@board, @thresholds, cut)
     @grounds = proof_only(@grounds + [@board])
+    if @rejoin is some(rejoin) {
+      @vouch_grounds = proof_only(@vouch_grounds + [rejoin.vouches])
+    }
+
     if @elections[@number() - 1].propose(cut) is some(vote) { messages.push(vote) }
   }
 
@@ -227,11 +310,7 @@ pub fn Panel.tick(edit self) -> List<Outgoing> {
 // The change to propose at this tick. A return waits for a removal, but never the other way round.
 fn Panel.review(edit self, tallies: Tallies) -> Cut? {
   is_calm = tallies.failed.is_empty() and tallies.unsettled.is_empty()
-  added = if edit @rejoin is some(rejoin) {
-    rejoin.review(@thresholds.high, is_calm)
-  } else {
-    Group()
-  }
+  added = if edit @rejoin is some(rejoin) { rejoin.review(@thresholds, is_calm) } else { Group() }
 
   if @settling.review(tallies) is some(removed) { return Cut { removed, added } }
   if is_calm and not added.is_empty() { Cut { added } } else { none }
@@ -239,6 +318,18 @@ fn Panel.review(edit self, tallies: Tallies) -> Cut? {
 
 // What a member sends at each tick to bring removed panels back.
 fn Panel.sponsor(edit self, position: Size) -> List<Outgoing> {
+  claim identical(self, Panel { ..old self, rejoin: @rejoin })
+  claim @rejoin?.first_wait == (old @rejoin)?.first_wait
+  claim if @rejoin is some(rejoin) and old @rejoin is some(before) {
+    identical(rejoin.vouches, before.vouches) and rejoin.trials.is_round_after(before.trials)
+  }
+
+  claim every sent in result {
+    sent.packet.from == @id
+      and (sent.packet.body is :roll_call | :probe
+        or (sent.packet.body is :vouch(vouch) and @may_vouch(vouch)))
+  }
+
   edit rejoin = @rejoin else return []
   roll = rejoin.roll(position)
   (on_trial, due) = rejoin.tick(@elections)
@@ -301,9 +392,9 @@ pub fn Panel.receive(edit self, packet: Packet) -> Outgoing? {
 
   // No packet can make it report a panel, and an answer always counts. After a return, nothing from
   // before does.
-  claim if @has_added((old self).number() - 1) { @board.latest.is_empty() }
+  claim if @has_added_since((old self).number()) { @board.latest.is_empty() }
   claim every id: PanelId {
-    is_afresh = @has_added((old self).number() - 1)
+    is_afresh = @has_added_since((old self).number())
     is_answer = packet.body is :answer and packet.from == id
     @watch.is_down(id) == ((old @watch).is_down(id) and not is_afresh)
       and @settling.held_up(id) <= (old @settling).held_up(id)
@@ -312,10 +403,11 @@ pub fn Panel.receive(edit self, packet: Packet) -> Outgoing? {
   }
 
   claim if result is some(sent) {
-    @has_sent(sent.packet) and sent.packet.body is not :report(_)
+    @has_sent(sent.packet) and sent.packet.body is not :report(_) | :vouch(_)
   }
 
-  claim identical(@grounds, old @grounds)
+  claim @has_noted_only(old self, packet)
+  claim identical(@grounds, old @grounds) and identical(@vouch_grounds, old @vouch_grounds)
 
   if packet.body is :answer {
     @watch.note_answer(packet.from)
@@ -331,6 +423,7 @@ pub fn Panel.receive(edit self, packet: Packet) -> Outgoing? {
     :report(report) => @board.record(packet.from, report)
     :voting(message) => if packet.number == @number() { return @take_part(packet.from, message) }
     :roll_call => if packet.number > @number() { return @outgoing(:panel(packet.from), :roll_call) }
+    :history(decisions) => if packet.number == @number() { @learn(packet.from, decisions) }
     :request => if packet.number == @number() and edit @rejoin is some(rejoin) {
       if not rejoin.admit(packet.from) { return @outgoing(:panel(packet.from), :refusal) }
     }
@@ -356,14 +449,75 @@ fn Panel.outgoing(self, to: Audience, take body: Body) -> Outgoing {
 
 // Tells a panel that's behind how the membership that it's still in was changed.
 fn Panel.catch_up(self, packet: Packet) -> Outgoing? {
-  if packet.body is :voting(:decided(_)) { return none }
-  election = try @elections.get(packet.number - 1)
-  decision = election.decision else panic("a panel only moves on after a decision")
-  news = Packet { from: @id, number: packet.number, body: :voting(:decided(decision)) }
-  Outgoing { to: :panel(packet.from), packet: news }
+  if packet.body is :voting(:decided(_)) | :history(_) or packet.number == 0 { return none }
+
+  // A returning panel gets all that it missed at once, or it could be late for its group.
+  first = packet.number - 1
+  body: Body = if packet.body is :roll_call | :request {
+    :history(@elections[first..@number() - 1].map(election => election.outcome()))
+  } else {
+    :voting(:decided(@elections[first].outcome()))
+  }
+
+  Outgoing { to: :panel(packet.from), packet: Packet { from: @id, number: packet.number, body } }
+}
+
+// Nothing but its elections differs from `earlier`, apart from what a change clears.
+spec fn Panel.has_only_voted(self, earlier: Panel) -> Bool {
+  is_same = identical(self, Panel { ..earlier, elections: @elections })
+  is_cleared = @number() > earlier.number()
+    and @board.latest.is_empty()
+    and (every id: PanelId { @settling.held_up(id) == 0 })
+    and if @rejoin is some(rejoin) { rejoin.is_fresh() }
+  watches_rightly = if @has_added_since(earlier.number()) {
+    every id: PanelId { not @watch.is_down(id) and not @watch.is_awaiting(id) }
+  } else {
+    identical(@watch, earlier.watch)
+  }
+
+  (is_same or is_cleared)
+    and watches_rightly
+    and @follows(earlier)
+    and @thresholds == earlier.thresholds
+    and @rejoin?.first_wait == earlier.rejoin?.first_wait
+    and identical(@grounds, earlier.grounds)
+    and identical(@vouch_grounds, earlier.vouch_grounds)
+    and every index: Int { @proposal(index) == earlier.proposal(index) }
+}
+
+// Makes each of these changes in turn, beginning with the current membership's.
+fn Panel.learn(edit self, from: PanelId, decisions: [Decision]) {
+  spec first = (old self).number() - 1
+  claim @has_only_voted(old self)
+  claim every at, election in @elections {
+    every letter in election.heard {
+      (old self).has_heard(at, letter) or tells(from, decisions, at - first, letter)
+    }
+  }
+
+  for count, decision in decisions {
+    invariant @has_only_voted(old self) and @number() == first + 1 + count
+    invariant every at, election in @elections {
+      every letter in election.heard {
+        (old self).has_heard(at, letter) or tells(from, decisions, at - first, letter)
+      }
+    }
+
+    _ = @take_part(from, :decided(decision))
+  }
 }
 
 fn Panel.take_part(edit self, from: PanelId, message: Message) -> Outgoing? {
+  spec index = (old self).number() - 1
+  claim @has_only_voted(old self)
+  claim if message is :decided(_) { @number() == index + 2 }
+  claim if result is some(sent) { @has_sent(sent.packet) and sent.packet.body is :voting(_) }
+  claim every at, election in @elections {
+    every letter in election.heard {
+      (old self).has_heard(at, letter) or (at == index and letter == (from, message))
+    }
+  }
+
   current = @number() - 1
   answer = @elections[current].receive(from, message)
   if @elections[current].decision is some(decision) {
@@ -372,16 +526,15 @@ fn Panel.take_part(edit self, from: PanelId, message: Message) -> Outgoing? {
     // with.
     if not decision.vote.cut.added.is_empty() { @watch = Watch() }
 
-    next = @board.membership.after(decision.vote.cut, @roster())
+    next = @board.membership.after(decision.vote.cut, @elections[0].leader.members)
     @elections.push(Election(@id, next.ring))
     @settling = Settling(next.ring.size, @thresholds)
     @bulletin = Bulletin()
-    @rejoin = @rejoin.map(rejoin => Rejoin(@id, rejoin.first_wait, next, @roster()))
-    @board = Board(next)
+    if @rejoin is some(rejoin) {
+      @rejoin = Rejoin(@id, rejoin.first_wait, next, @elections[0].leader.members)
+    }
 
-    // It may have missed many more changes, and one a tick would make it late for its group's
-    // return.
-    if @rejoin is not none and message is :decided(_) { return @outgoing(:panel(from), :roll_call) }
+    @board = Board(next)
     return none
   }
 

@@ -5,6 +5,8 @@ import ./gathering { Gathering }
 import ./membership { Group, Membership, PanelId }
 import ./panel { tick_period }
 import ./reports { Board, Report }
+import ./rules { is_vouched_for, whole_wait }
+import ./tally { Thresholds }
 import ./trials { Trials }
 
 // A panel's wait doubles with each removal, up to this many times the first.
@@ -22,6 +24,19 @@ pub type Rejoin {
   // If this panel is one of them, the members, beginning with its sponsors.
   sponsor_queue: List<PanelId>,
 }
+  claim every panel in @absent { not @vouches.membership.ring.has(panel) }
+
+// `panel` has answered this sponsor for its whole wait.
+pub spec fn Rejoin.has_passed(self, elections: [Election], panel: PanelId) -> Bool {
+  1s * @trials.served(panel) >= whole_wait(@first_wait, elections, panel)
+}
+
+// It has heard no vouch, and has no trial.
+pub spec fn Rejoin.is_fresh(self) -> Bool {
+  @vouches.latest.is_empty() and every id: PanelId {
+    @trials.answers(id).is_empty() and not @trials.has_answer(id)
+  }
+}
 
 pub fn Rejoin.new(
   id: PanelId,
@@ -29,6 +44,9 @@ pub fn Rejoin.new(
   membership: Membership,
   roster: [PanelId],
 ) -> Rejoin {
+  claim result.first_wait == first_wait and result.vouches.membership == membership
+  claim result.is_fresh()
+
   members = Set.of(membership.ring)
   var sponsor_queue = List<PanelId>()
   if not members.has(id) {
@@ -69,15 +87,25 @@ pub fn Rejoin.note_answer(edit self, from: PanelId) { @trials.note_answer(from) 
 pub fn Rejoin.note_vouch(edit self, from: PanelId, vouch: Report) { @vouches.record(from, vouch) }
 
 // A member calls this once a tick. Returns the panels whose return is ready, if there are any.
-pub fn Rejoin.review(edit self, high: Size, is_calm: Bool) -> Group {
+pub fn Rejoin.review(edit self, thresholds: Thresholds, is_calm: Bool) -> Group {
+  claim is_vouched_for(@vouches, thresholds, result)
+  claim @vouches.membership == (old @vouches).membership
+  claim every member, vouch in @vouches.latest { (old @vouches).latest.get(member) == vouch }
+
   @vouches.age()
-  ready = @absent.filter(panel => @vouches.accuser_count(panel) >= high)
-  lagging = @absent.filter(panel => 0 < @vouches.accuser_count(panel) < high)
+  ready = @absent.filter(panel => @vouches.accuser_count(panel) >= thresholds.high)
+  lagging = @absent.filter(panel => 0 < @vouches.accuser_count(panel) < thresholds.high)
   @gathering.review(ready, lagging, is_calm)
 }
 
 // And this too. Returns the panels to probe, and its vouch if that's due.
 pub fn Rejoin.tick(edit self, elections: [Election]) -> (List<PanelId>, Report?) {
+  claim @trials.is_round_after(old @trials)
+  claim if result.1 is some(vouch) {
+    vouch.membership_number == @vouches.membership.number
+      and every panel in vouch.subjects { @has_passed(elections, panel) }
+  }
+
   on_trial = @trials.begin_round()
   passed = on_trial.filter(
     panel => tick_period * @trials.served(panel) >= @first_wait * wait_factor(elections, panel)

@@ -1,6 +1,8 @@
-// What a tally is, and when it justifies a proposal, for the claims to use. It reads the reports
-// themselves, and has to call none of the code that runs, or it would share that code's mistakes.
-import ./membership { Cut, PanelId }
+// What a tally is, and what justifies a proposal or a vouch, for the claims to use. It reads the
+// reports themselves, and has to call none of the code that runs, or it would share that code's
+// mistakes.
+import ./election { Election }
+import ./membership { Cut, Group, PanelId }
 import ./reports { Board }
 import ./tally { Thresholds }
 
@@ -78,5 +80,35 @@ pub spec fn holds_up_removal(board: Board, thresholds: Thresholds, panel: PanelI
 
   is_unsettled and any position in 0..board.membership.ring.size {
     true_tally(board, thresholds, position) >= thresholds.high
+  }
+}
+
+// None of `group` is a member, and `high` different members name each in their newest vouch.
+pub spec fn is_vouched_for(vouches: Board, thresholds: Thresholds, group: Group) -> Bool {
+  every panel in group {
+    not vouches.membership.ring.has(panel) and accusations(vouches, panel) >= thresholds.high
+  }
+}
+
+// The first wait, doubled for each further removal of `panel`, up to eight times.
+pub spec fn whole_wait(first_wait: Duration, elections: [Election], panel: PanelId) -> Duration {
+  removals = elections.count(
+    election => election.decision is some(decision) and decision.vote.cut.removed.has(panel)
+  )
+  first_wait
+    * if removals > 3 { 8 } else if removals > 2 { 4 } else if removals > 1 { 2 } else { 1 }
+}
+
+// `answers` has an item for each tick's probe. Two that are `ticks` apart were answered, and five
+// in a row have never been missed.
+pub spec fn has_answered_for(answers: [Bool], ticks: Int) -> Bool {
+  has_no_five_misses(answers) and any first in 0..answers.size - ticks {
+    ticks >= 0 and answers[first] and answers[first + ticks]
+  }
+}
+
+pub spec fn has_no_five_misses(answers: [Bool]) -> Bool {
+  every at in 4..answers.size {
+    answers[at - 4] or answers[at - 3] or answers[at - 2] or answers[at - 1] or answers[at]
   }
 }

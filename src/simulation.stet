@@ -43,6 +43,7 @@ pub type Simulation {
 
 pub fn Simulation.new(scenario: Scenario) -> Simulation {
   claim result.building.thresholds == scenario.thresholds
+  claim result.building.first_wait == scenario.rejoin
 
   var rng = random.new(scenario.seed)
   first = Membership.first(scenario.panel_count, edit rng)

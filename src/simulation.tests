@@ -540,8 +540,8 @@ test "floors that are mended one after another each come back whole" {
 }
 
 test "a floor with one slow panel isn't split when patience with a flaky floor runs out" {
-  troubles = ["1@5s..50s", "2@5s..58.71s", "3@5s..74.13s", "4@5s..50s", "4@40s:25%"]
-  var simulation = rejoining(troubles, 226, loss: 2)
+  troubles = ["1@5s..50s", "2@5s..56.67s", "3@5s..73.77s", "4@5s..50s", "4@40s:25%"]
+  var simulation = rejoining(troubles, 76, loss: 2)
   expect simulation.story_until(150s) == ["-floors 1-4", "+floors 1-2", "+floor 3"]
 }
 
@@ -594,12 +594,11 @@ test "a group that fails just as a return is decided leaves in one change, and t
 
 // If observers keep their count through the return, a panel with many new ones is left behind.
 test "a few panels whose observers are about to be replaced by newcomers leave together" {
-  (trouble, seed, gone) = each(
-    ("10.04-10@98.52s", 168, "-panels 10.04 10.05 10.06"),
-    ("10.05-10@98.6s", 1696, "-panels 10.05 10.06"),
-  )
-  var simulation = rejoining(["1-3@0s..85s", trouble], seed, loss: 2)
-  expect simulation.story_until(140s) == ["-floors 1-3", "+floors 1-3", gone]
+  (floors, trouble, seed) =
+    each(("1-3", "split 10.05-10@99.25s", 3637), ("1-4", "10.05-10@99.18s", 3888))
+  var simulation = rejoining(["{floors}@0s..85s", trouble], seed, loss: 2)
+  expect simulation.story_until(140s)
+    == ["-floors {floors}", "+floors {floors}", "-panels 10.05 10.06"]
 }
 
 test "a floor that fails again during the vote is added, and then removed as usual" {
@@ -620,4 +619,21 @@ test "beside flaky members, a panel is left out only after a 30 s hold-up, and n
 
   expect simulation.latest().ring.size == 60
     and simulation.changes[1..].all(change => change.removed.is_empty())
+}
+
+// Learning of them a round trip at a time once made the first panel too late for the second.
+test "panels come back together though one has missed hundreds of changes more" {
+  var faults: List<Fault> = [fault("1.01@0s..100m"), fault("1.02@99m..100m")]
+  for at in 0..140 { faults.push(fault("2.01@{40 * at + 15}s..{40 * at + 30}s")) }
+  var simulation = Simulation(Scenario {
+    panel_count: 14,
+    thresholds: usual,
+    faults,
+    loss: 2,
+    rejoin: 1s,
+    seed: each(0..2),
+  })
+
+  story = simulation.story_until(100m + 31s)
+  expect story.size > 250 and story[story.size - 1] == "+panels 1.01 1.02"
 }
