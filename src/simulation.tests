@@ -472,6 +472,30 @@ test "floors that are mended together come back together, after their wait and w
   expect simulation.is_in_step() and simulation.latest().ring == simulation.building.first.ring
 }
 
+test "a mended group comes back in one change, whatever the thresholds" {
+  var rng = random.new(each(0..150))
+  building = draw_building(edit rng)
+  place = Place { first: 0, last: rng.below(largest_group(building)) }
+  end = 1ms * rng.between(20_000, 90_000)
+  faults: List<Fault> = [Fault { trouble: draw_cut_off(edit rng), place, start: 0s, end }]
+  var simulation =
+    Simulation(Scenario { ..building, faults, rejoin: 1ms * rng.between(1000, 9000) })
+  simulation.run_until(end + 1m)
+  removed = simulation.changes.flat_map(change => change.removed)
+  expect simulation.changes.filter(change => change.added != []).map(change => change.added)
+    == if removed.is_empty() { [] } else { [removed] }
+}
+
+test "with --rejoin, a run is the same up to and including its first change" {
+  faults = ["4@10s..{each(15, 18, 40)}s", "7@5s:30%"].map(text => fault(text))
+  scenario = Scenario { panel_count: 60, thresholds: usual, faults, loss: 2, seed: each(0..5) }
+  var without = Simulation(scenario)
+  var rejoining_too = Simulation(Scenario { ..scenario, rejoin: 1s })
+  without.run_to_first_change()
+  rejoining_too.run_to_first_change()
+  expect without.changes == rejoining_too.changes
+}
+
 test "floors that left in different changes come back in one, though they outnumber the members" {
   var simulation =
     rejoining(["1-4@5s..2m", "split 5-6@45s..2m", "7@75s..2m", "8@95s..2m"], each(0..10), loss: 2)
