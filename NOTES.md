@@ -36,7 +36,8 @@
 8. Panels that are mended together, and have the same wait, come back in one change. With the default
    thresholds and no other trouble, that's within their wait plus 30 s of the mend, or of their
    removal if that's later.
-   - A panel with too few vouches holds up the others for 30 s at most, and is then left out.
+   - A panel with too few vouches holds up the others for 30 s at most, and is then left out. README.md
+     says when that can split a floor.
    - With the default thresholds and a `--rejoin` of 10s or more, `--loss 2` neither keeps a floor out
      nor splits its return, and a floor that loses 25% stays out.
 9. A return harms no member. It holds up no removal, and gets nobody seconded or removed. Rules 5 and
@@ -59,9 +60,17 @@
 - Without `--rejoin`, a removed panel doesn't join again. If it comes back, it learns that it was
   removed, and takes no further part. With it, a run is the same up to and including its first change.
 - An odd lost packet doesn't restart a returning panel's wait. Five misses in a row do, and withdraw
-  the vouch. So does every change of membership.
+  the vouch. So do misses that aren't made up for, as README.md says, and every change of membership.
+- Floors that are mended less than about 7 s apart come back in one change, so a long series of such
+  mends keeps the first floor waiting for the last.
+- The 30 s for which a panel may hold up a return count only while every tally is below `--low`. When
+  they run out, a group whose first vouches came in the last 15 s is left out too, whole.
+- A member that stays between the thresholds holds back every return for as long as it does.
+- A return starts every observer's count of misses again, so a floor that's failing at that moment
+  leaves as if it had failed just then.
 - If a removal and a return are both ready, one change does both. A panel that fails again during the
-  vote on its return is added, and then removed as usual.
+  vote on its return is added, and then removed as usual. So if those that fail again are half of the
+  new list, it's kept until they're mended.
 - A panel never proposes to remove half of the members or more. A building that has lost that many
   keeps its list, and is whole again once the fault is mended.
 - A hold-up's seconds needn't be in a row. They and every other wait start again with each

@@ -1,8 +1,8 @@
 # One Change for Many Failures
 
 When a switch fails in a high-rise, dozens of apartment panels vanish. Here the rest remove them all
-in one change of membership. This project has the rules that each panel follows, a simulated
-network, and a command that prints each change.
+in one change of membership, and can let them back in with another. This project has the rules that
+each panel follows, a simulated network, and a command that prints each change.
 
     $ stet build
     $ tmp/main --outage 7-9@10s..50s --flaky 3@40s:60% --loss 2
@@ -20,6 +20,7 @@ network, and a command that prints each change.
 | `--split 1-10@5s` | Floors 1 to 10 hear only each other |
 | `--flaky 3.05@5s..1m:60%` | The fifth panel on floor 3 loses 60% of its packets, from 5 s to 60 s |
 | `--loss 2` | Every link loses 2% |
+| `--rejoin 10s` | A removed panel comes back once it has answered for 10 s |
 
 The first three can be repeated. `--help` has the building's size, the thresholds, the duration and
 the seed. The same options always give the same run. Time and memory grow with the square of the
@@ -54,26 +55,68 @@ More rules keep a group together in harder cases:
 src/panel.stet joins these into one node, which has no clock or network of its own. The design
 follows Rapid (Suresh and others, 2018), and the vote is Fast Paxos.
 
+## Coming back
+    $ tmp/main --outage 7@10s..40s --rejoin 10s
+       0.0s  membership 1: 300 panels
+      10.0s  outage on floor 7 begins
+      18.7s  membership 2: 288 panels, removed 12 (floor 7), proposed by 226, fast vote
+      40.0s  outage on floor 7 ends
+      58.5s  membership 3: 300 panels, added 12 (floor 7), proposed by 217, fast vote
+     180.0s  end: 2 changes removed 12 panels and added 12, and 300 of 300 members have membership 3
+
+The end line sums over all changes. If any panels are off the final list, a last line names them.
+
+1. **Ask** (src/rejoin.stet). A member calls each removed panel once a second, and sends it all the
+   changes that it has missed. The panel then asks 10 members to be its *sponsors*.
+2. **Vouch** (src/trials.stet). Each sponsor probes it once a second, and vouches for it to everyone
+   once it has answered for a whole wait. That's `--rejoin` after its first removal, and doubles with
+   each further one, up to eight times as long.
+3. **Gather** (src/gathering.stet). A panel with 9 vouches is ready. A member proposes all that are
+   ready once each has had a vouch for 5 s, and no other has some but too few. It waits 30 s at most
+   for those. The vote is the same as for a removal, and one change can do both.
+
+**The rule for lossy links:** each missed probe has to be made up for by three answered ones. A
+sponsor begins to vouch only when nothing is owed. At five misses' worth, in a row or not, it
+withdraws its vouch, and the wait starts again with the next member in its place.
+
+So the limit is a quarter of the probes, which is a loss of 13% in each direction. With the default
+thresholds, this is what a floor of 12 did in 60 runs of a quarter of an hour:
+
+| Its loss | With `--rejoin 10s` | With `--rejoin 80s` |
+|-|-|-|
+| Up to 5% | Back in one change | The same, but for one run at 5% |
+| 8% to 12% | Mostly back in pieces | In pieces, or still out |
+| 15% to 17% | Some panels get in | Out |
+| 20% or more | Out | Out |
+
 ## What's proved
 For any size of building and any thresholds, however packets are lost, delayed or repeated, and
 whichever panels stop. The numbers are those of the rules in NOTES.md.
-- Every panel tallies by the thresholds that its building was given, and never changes them.
+- Every panel goes by the thresholds and the first wait that its building was given, and never
+  changes them.
 - **Rule 1.** A panel is proposed for removal, or removed, only if at least `--high` other members,
   all different, have sent reports on it under that membership number. A report that's held under an
   observer's name is one that this observer sent (src/evidence.stet), though it may have sent a
   newer one since.
-- **Rule 2.** By the reports that its proposer holds, a proposal is just the members whose tallies
-  reach `--high`, and every other tally is below `--low`. A tally is exactly how many of the next
-  `--observers` unsuspected members on the ring report that panel. src/rules.stet defines that, and
-  who is a suspect, without calling the code that runs.
+- **Rule 2.** By the reports that its proposer holds, a proposal removes just the members whose
+  tallies reach `--high`, and every other tally is below `--low`, even if it only adds panels. A tally
+  is exactly how many of the next `--observers` unsuspected members on the ring report that panel.
+  src/rules.stet defines that, and who is a suspect, without calling the code that runs.
 - **The reports that a panel holds.** It keeps each member's newest report to reach it under the
   current number, until that hasn't arrived for 25 ticks. So it can't meet rule 2 by ignoring one.
-- **Rule 3.** Each membership number identifies one list, on all panels and through every change.
-- **Rule 4.** Each list is the one before it, less a group that some panel proposed under that
-  number.
+- **Rule 3.** Each membership number identifies one list, on all panels, removed and returning ones
+  too, and through every change.
+- **Rule 4.** Each list is the one before it, with just the removals and additions that some panel
+  proposed under that number. Only members' votes count toward a decision.
 - **Part of rule 6.** An observer begins to report a panel only if its last probe went unanswered,
   or after 30 ticks at which it saw that panel between the thresholds while another reached `--high`.
   It did send that probe, and a panel answers every probe from one that isn't a change behind.
+- **Rule 7.** A panel is proposed for return, or added, only if it isn't a member, and at least
+  `--high` different members have sent vouches for it under that number. They may have withdrawn
+  them since. A member vouches only if, since the last change, the panel has answered it at two ticks
+  that are a whole wait apart, and hasn't been silent at five in a row since the first of them.
+- **Part of rule 9.** A panel that adds others, or learns that it was added, then holds no report and
+  counts nobody as down.
 
 The proofs assume that no panel restarts and forgets its votes, and that the network makes up no
 packets. The simulated network is proved to make up none, but a real one would have to see to that.
@@ -91,6 +134,12 @@ The proofs say that nothing wrong is decided, and not that anything is.
   another only after a 30 s hold-up of one removal. With the default thresholds, on 60 panels and on
   300, it also checks that no sound panel goes in any other way. The exception does happen:
   `--flaky 1-4@0s:25% --outage 7@10s --duration 200s --seed 6` removes panel 23.08 under it.
+- **Rule 8.** That a mended group does come back, and in one change, is tested on 150 drawn settings
+  of up to 60 panels, and on a few of 300 and 1,000. The time that it takes, the 30 s hold-up and the
+  rule for lossy links are tested with the default thresholds. So are floors that are mended one
+  after another, and a panel that missed over 250 changes.
+- **The rest of rule 9.** A failure just as a return is decided is tested on 300 drawn runs with the
+  defaults. That a return holds up no removal, and gets nobody seconded, is tested on a few.
 - That a panel probes just those that count on its reports, and repeats them; that one which missed
   a change catches up; the lengths of the probing streaks and the waits;
   the network's delays and losses; and that the command runs what it's asked to, and prints it.
@@ -111,6 +160,18 @@ that has been seen in these cases, all rare:
   restart the wait, or the removal may have no chances left to pass up.
 
 Rules 5 and 6 in NOTES.md say what else can go wrong with other thresholds.
+
+## When a return can still be split
+A panel that's left out comes back in a later change, after a new wait. With the default thresholds,
+that has been seen in these cases:
+- **Its own links lose more than about 5%,** as above.
+- **Two of its sponsors are flaky,** and aren't replaced in time. Beside a floor that loses 15%, about
+  1 return in 6 is split with `--floors 10 --per-floor 6 --rejoin 10s`, and more with a longer wait.
+- **Its floor drops out for 4 to 5 s during a wait of over 30 s.** Only some sponsors miss five
+  probes, so only some panels start again.
+
+With very few observers, another floor's outage can also silence all of a panel's sponsors. It then
+has no vouch at all, and nobody waits for it.
 
 ## What's checked at run time
 Each run compares every panel's new list with the one that it prints for that number, and panics if
