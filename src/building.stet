@@ -94,6 +94,9 @@ pub fn Building.deliver(edit self, to: PanelId, packet: Packet) -> Outgoing? {
 
   out = @panels[to].receive(packet)
   @delivered = proof_only(@delivered + [packet])
+
+  // The other panels haven't changed. Without this step, the proof takes far longer.
+  prove has_heard_only(@panels[to], @delivered)
   @sent = proof_only(if out is some(answer) { @sent + [answer.packet] } else { @sent })
   out
 }

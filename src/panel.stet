@@ -497,11 +497,6 @@ fn Panel.learn(edit self, from: PanelId, decisions: [Decision]) {
 
   for count, decision in decisions {
     invariant @has_only_voted(old self) and @number() == first + 1 + count
-    invariant every at, election in @elections {
-      every letter in election.heard {
-        (old self).has_heard(at, letter) or tells(from, decisions, at - first, letter)
-      }
-    }
 
     _ = @take_part(from, :decided(decision))
   }
