@@ -270,3 +270,90 @@ test "the end line counts a panel each time that it leaves or comes back" with s
     )
   })
 }
+
+// Expects that a run's changes, without their times and votes, are just these.
+fn expect_changes(arguments: Str, changes: [Str]) {
+  with_tool(() => {
+    printed = run_command(arguments).stdout
+    made = printed.lines().filter(line => line.contains("proposed by"))
+    expect made.size == changes.size
+    for at, line in made { expect line.contains("panels, {changes[at]}, proposed by") }
+  })
+}
+
+test "several badly flaky floors leave within 90 s, with the dead one beside them" with scenarios {
+  set_time_limit(120s)
+  (flaky, change) = each(
+    ("9-13@10s:80%", "removed 72 (floor 7, floors 9-13)"),
+    ("9-16@10s:90%", "removed 108 (floor 7, floors 9-16)"),
+    ("9-12@10s:65% --seed 3", "removed 60 (floor 7, floors 9-12)"),
+    ("9-11@10s:80%", "removed 48 (floor 7, floors 9-11)"),
+    ("9-15@10s:80%", "removed 96 (floor 7, floors 9-15)"),
+  )
+  expect_changes("--flaky {flaky} --outage 7@20s --duration 110s", [change])
+}
+
+test "they leave without a dead floor too" with scenarios {
+  set_time_limit(120s)
+  expect_changes("--flaky 9-13@10s:80% --duration 100s", ["removed 60 (floors 9-13)"])
+}
+
+test "they don't keep a mended floor out" with scenarios {
+  set_time_limit(120s)
+  expect_changes("--outage 7@10s..60s --flaky 9-13@30s:80% --rejoin 10s --duration 120s", [
+    "removed 12 (floor 7)",
+    "removed 60 (floors 9-13)",
+    "added 12 (floor 7)",
+  ])
+}
+
+test "flaky floors and a dead one are still listed before they can be reported" with scenarios {
+  expected = [
+    "   0.0s  membership 1: 300 panels",
+    "  10.0s  80% loss on floors 9-13 begins",
+    "  12.0s  outage on floor 7 begins",
+    "  15.0s  end: 0 changes removed 0 panels, and 300 of 300 members have membership 1",
+    "  15.0s  cut off, but still listed: floor 7",
+  ]
+  expect_lines("--flaky 9-13@10s:80% --outage 7@12s --duration 15s", expected)
+}
+
+test "three seconds of bad loss remove nobody" with scenarios {
+  expected = [
+    "   0.0s  membership 1: 300 panels",
+    "  10.0s  80% loss on floors 9-13 begins",
+    "  13.0s  80% loss on floors 9-13 ends",
+    "  73.0s  end: 0 changes removed 0 panels, and 300 of 300 members have membership 1",
+  ]
+  expect_lines("--flaky 9-13@10s..13s:80%", expected)
+}
+
+test "floors that lose a little stay" with scenarios {
+  expected = [
+    "   0.0s  membership 1: 300 panels",
+    "  10.0s  5% loss on floors 9-13 begins",
+    " 120.0s  end: 0 changes removed 0 panels, and 300 of 300 members have membership 1",
+  ]
+  expect_lines("--flaky 9-13@10s:5% --duration 2m", expected)
+}
+
+test "half of the floors stay, though they lose everything" with scenarios {
+  expected = [
+    "   0.0s  membership 1: 60 panels",
+    "  10.0s  100% loss on floors 1-5 begins",
+    " 120.0s  end: 0 changes removed 0 panels, and 60 of 60 members have membership 1",
+  ]
+  expect_lines("--floors 10 --per-floor 6 --flaky 1-5@10s:100% --duration 2m", expected)
+}
+
+test "a floor leaves as soon as ever if others turn flaky later" with scenarios {
+  expected = [
+    "   0.0s  membership 1: 300 panels",
+    "  10.0s  outage on floor 7 begins",
+    "  18.7s  membership 2: 288 panels, removed 12 (floor 7), proposed by 226, fast vote",
+    "  30.0s  80% loss on floors 9-13 begins",
+    "  35.0s  end: 1 change removed 12 panels and added 0, and 288 of 288 members have membership 2",
+    "  35.0s  not listed: floor 7",
+  ]
+  expect_lines("--outage 7@10s..60s --flaky 9-13@30s:80% --rejoin 10s --duration 35s", expected)
+}
