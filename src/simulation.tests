@@ -661,3 +661,59 @@ test "panels come back together though one has missed hundreds of changes more" 
   story = simulation.story_until(100m + 31s)
   expect story.size > 250 and story[story.size - 1] == "+panels 1.01 1.02"
 }
+
+// Expects that just the faults' panels leave, within 90 s of the last fault, and that those whose
+// faults began together leave in one change.
+fn expect_to_leave_in_time(scenario: Scenario) {
+  troubled = scenario.faults.flat_map(each => each.place.panels()).sorted()
+  deadline = (scenario.faults.map(each => each.start).max() else panic("no fault")) + 90s
+  var simulation = Simulation(scenario)
+  while simulation.now < deadline and troubled.any(id => simulation.latest().ring.has(id)) {
+    simulation.run_until(min(simulation.now + 1s, deadline))
+  }
+
+  expect simulation.changes.flat_map(change => change.removed).sorted() == troubled
+  for one in scenario.faults {
+    together = scenario.faults.filter(other => other.start == one.start)
+    group = Set.of(together.flat_map(other => other.place.panels()))
+    expect simulation.changes.count(change => change.removed.any(id => group.has(id))) == 1
+  }
+}
+
+// Up to a third of the floors lose 50% or more. Some may begin later, or lose another share, and
+// another floor may die.
+fn draw_bad_riser(layout: Layout, edit rng: random.Rng) -> Scenario {
+  panel_count = layout.floors * layout.per_floor
+  flaky = rng.between(rng.between(1, layout.floors / 3), layout.floors / 3)
+  early = if rng.chance(0.5) { flaky } else { rng.between(1, flaky) }
+  later = if rng.chance(0.5) { 10s } else { 1ms * rng.between(10_000, 50_000) }
+  var troubles: List<Text> = ["1-{early}@10s"]
+  if early < flaky { troubles.push("{early + 1}-{flaky}@{later.ms()}ms") }
+
+  var faults = List<Fault>()
+  for text in troubles {
+    percent = if rng.chance(0.2) { 50 } else { rng.between(50, 100) }
+    faults.push(parse_flaky("{text}:{percent}%", layout) else panic("bad fault"))
+  }
+
+  if rng.chance(0.7) {
+    death = "{layout.floors}@{rng.below(40_000)}ms"
+    faults.push(parse_fault(death, :outage, layout) else panic("bad fault"))
+  }
+
+  loss: Percent = if rng.chance(0.5) { 2 } else { 0 }
+  Scenario { panel_count, thresholds: usual, faults, loss, seed: rng.below(1_000_000) }
+}
+
+test "up to a third of the floors leave in time if they're badly flaky, and take nobody sound" {
+  layout = each(tower, Layout { floors: 15, per_floor: 4 }, Layout { floors: 7, per_floor: 9 })
+  var rng = random.new(each(0..60))
+  expect_to_leave_in_time(draw_bad_riser(layout, edit rng))
+}
+
+// A larger ring has more places where several flaky panels stand close together.
+test "badly flaky floors leave in time among 300 panels too" {
+  set_time_limit(120s)
+  var rng = random.new(each(0..20))
+  expect_to_leave_in_time(draw_bad_riser(Layout { floors: 25, per_floor: 12 }, edit rng))
+}

@@ -106,3 +106,33 @@ test "matches a slow count on a crowded board" {
   count = rng.between(10, 60)
   expect_slow_count(List.filled_by(count, _ => (Position(rng.below(10)), Position(rng.below(10)))))
 }
+
+// Each member holds a different share of the flaky panels' reports. If that decided whom it trusts,
+// it would count on observers that don't know it, and their subjects would never settle.
+test "once flaky panels are reported, a member's tallies don't depend on which of them it hears" {
+  var rng = random.new(each(0..100))
+  ring_size = rng.between(60, 300)
+  membership = Membership.first(ring_size, edit rng)
+  flaky = Set.of(rng.sample(membership.ring, rng.between(1, ring_size / 3)))
+  share_heard = rng.float()
+
+  var board = Board(membership)
+  for position, observer in membership.ring {
+    if flaky.has(observer) and rng.chance(share_heard) {
+      subjects = membership.subjects(position, 10, Set())
+      board.record(observer, Report { membership_number: 1, version: 1, subjects })
+    }
+  }
+
+  // Their repeats are lost, and the sound members' arrive.
+  for _ in 0..10 { board.age() }
+  for position, observer in membership.ring {
+    if flaky.has(observer) { continue }
+    subjects = membership.subjects(position, 10, flaky).filter(panel => flaky.has(panel))
+    board.record(observer, Report { membership_number: 1, version: 1, subjects })
+  }
+
+  tallies = Tallies.of(board, Thresholds { observers: 10, low: 3, high: 9 })
+  expect tallies.suspects == flaky
+  expect Set.of(tallies.failed) == flaky and tallies.unsettled == []
+}
