@@ -5,7 +5,7 @@ import ./reports { Report }
 // Packets get lost, so a new report is sent at each of its first few ticks, and now and then after.
 // The repeats also keep it from lapsing.
 const burst_ticks = 3
-const repeat_ticks = 5
+pub const repeat_ticks = 5
 
 // `version` is 0 until it has had something to say.
 pub type Bulletin { subjects: List<PanelId> = [], version: Size = 0, age: Size = 0 }

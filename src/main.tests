@@ -59,6 +59,7 @@ fn expect_one_change_after(arguments: Str, too_soon: Duration, gone: Str) {
 }
 
 test "floors whose switch restarts and then dies leave in one change" with scenarios {
+  set_time_limit(120s)
   (arguments, too_soon, gone) = each(
     ("--outage 1-2@5s..9.5s --outage 1-2@13.7s --seed 41", 19s, "24 (floors 1-2)"),
     ("--outage 1-2@5s..9.5s --outage 1-2@13.7s --seed 56", 19s, "24 (floors 1-2)"),

@@ -1,6 +1,6 @@
 // What a tally is, and what justifies a proposal or a vouch, for the claims to use. It reads the
 // reports themselves, and has to call none of the code that runs, or it would share that code's
-// mistakes.
+// mistakes. The one exception is `Board.silence`, which the board's own claims define.
 import ./election { Election }
 import ./membership { Cut, Group, PanelId }
 import ./reports { Board }
@@ -34,10 +34,19 @@ pub spec fn is_suspicion_wide(board: Board, thresholds: Thresholds) -> Bool {
   2 * accused >= members or members - accused <= thresholds.high
 }
 
+// It holds a report that hasn't arrived for over six ticks, from a member that's accused itself.
+pub spec fn has_overdue_report(board: Board, thresholds: Thresholds) -> Bool {
+  any member, _ in board.latest {
+    board.silence(member) > 6 and casts_suspicion(accusations(board, member), thresholds)
+  }
+}
+
 pub spec fn is_suspect(board: Board, thresholds: Thresholds, panel: PanelId) -> Bool {
   casts_suspicion(accusations(board, panel), thresholds)
     and if is_suspicion_wide(board, thresholds) {
       casts_suspicion(credible_accusations(board, panel), thresholds)
+    } else {
+      credible_accusations(board, panel) > 0 or not has_overdue_report(board, thresholds)
     }
 }
 

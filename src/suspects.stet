@@ -1,16 +1,17 @@
 // Which panels aren't trusted as observers. A panel with a bad link reports all of its subjects,
 // and a dead one reports nobody, so others stand in for them.
+import ./bulletin { repeat_ticks }
 import ./membership { PanelId }
 import ./reports { Board, accusers_match }
-import ./rules { accusations, credible_accusations, is_suspect, is_suspicion_wide }
+import ./rules {
+  accusations, credible_accusations, has_overdue_report, is_suspect, is_suspicion_wide,
+}
 import ./tally { Thresholds }
 
 pub fn find_suspects(board: Board, thresholds: Thresholds) -> Set<PanelId> {
   claim every panel: PanelId { result.has(panel) == is_suspect(board, thresholds, panel) }
 
-  // While most of the ring works, some failed panel has a majority of working observers, but maybe
-  // none has more. If that weren't enough, no stand-in would ever begin to look for the rest.
-  enough = min(thresholds.low, thresholds.observers / 2 + 1)
+  enough = enough_to_suspect(thresholds)
   var suspects = board.reported_by(enough)
   prove every panel: PanelId { suspects.has(panel) == (accusations(board, panel) >= enough) } by {
     accusers_match(board, panel, _ => true)
@@ -21,9 +22,31 @@ pub fn find_suspects(board: Board, thresholds: Thresholds) -> Set<PanelId> {
   trusted = board.membership.ring.size - suspects.size
   if trusted <= max(suspects.size, thresholds.high) {
     suspects.retain(panel => credible_accusers(board, panel) >= enough)
+  } else if is_hearing_patchy(board, thresholds) {
+    // Each member hears a different share of the flaky panels' reports. If those were enough, each
+    // would suspect different sound panels, and count on stand-ins that aren't probing. Asking for
+    // more than one credible report would leave mildly flaky observers trusted for too long.
+    suspects.retain(panel => credible_accusers(board, panel) >= 1)
   }
 
   suspects
+}
+
+// While most of the ring works, some failed panel has a majority of working observers, but maybe
+// none has more. If that weren't enough, no stand-in would ever begin to look for the rest.
+fn enough_to_suspect(thresholds: Thresholds) -> Size {
+  min(thresholds.low, thresholds.observers / 2 + 1)
+}
+
+// True if it has missed a repeat from a panel that's itself reported, so that other members may
+// hold different reports. It allows a tick for delays.
+fn is_hearing_patchy(board: Board, thresholds: Thresholds) -> Bool {
+  claim result == has_overdue_report(board, thresholds)
+
+  board.latest.any((observer, _) => {
+    board.silence(observer) > repeat_ticks + 1
+      and board.accuser_count(observer) >= enough_to_suspect(thresholds)
+  })
 }
 
 fn credible_accusers(board: Board, subject: PanelId) -> Int {

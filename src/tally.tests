@@ -5,22 +5,30 @@ const limits = Thresholds { observers: 4, low: 2, high: 3 }
 
 type Position = Int where 0 <= it < 10
 
-// Each pair is an observer and its subject, by their positions on a ring of ten.
-fn board_with(pairs: [(Position, Position)]) -> Board {
+// Each pair is an observer and its subject, by their positions on a ring of ten. The reports of
+// the `unheard` last arrived seven ticks ago, and the others' six.
+fn board_with(pairs: [(Position, Position)], unheard: [Position] = []) -> Board {
   var rng = random.new(1)
   var board = Board(Membership.first(10, edit rng))
   ring = copy board.membership.ring
-  for position, observer in ring {
+  reports = List.filled_by(10, position => {
     subjects = pairs.filter(pair => pair.0 == position).map(pair => ring[pair.1])
-    board.record(observer, Report { membership_number: 1, version: 1, subjects })
+    Report { membership_number: 1, version: 1, subjects }
+  })
+
+  for position in unheard { board.record(ring[position], reports[position]) }
+  board.age()
+  for position, observer in ring {
+    if not unheard.has(Position(position)) { board.record(observer, reports[position]) }
   }
 
+  for _ in 0..6 { board.age() }
   board
 }
 
 // The positions of the failed panels, and of the unsettled ones.
-fn sort_out(pairs: [(Position, Position)]) -> (List<Int>, List<Int>) {
-  board = board_with(pairs)
+fn sort_out(pairs: [(Position, Position)], unheard: [Position] = []) -> (List<Int>, List<Int>) {
+  board = board_with(pairs, unheard)
   tallies = Tallies.of(board, limits)
   ring = board.membership.ring
   (
@@ -29,8 +37,8 @@ fn sort_out(pairs: [(Position, Position)]) -> (List<Int>, List<Int>) {
   )
 }
 
-fn suspected(pairs: [(Position, Position)]) -> List<Int> {
-  board = board_with(pairs)
+fn suspected(pairs: [(Position, Position)], unheard: [Position] = []) -> List<Int> {
+  board = board_with(pairs, unheard)
   suspects = Tallies.of(board, limits).suspects
   List.filled_by(10, at => Int(at)).filter(at => suspects.has(board.membership.ring[at]))
 }
@@ -67,15 +75,31 @@ test "when half are suspects, those that only worse ones report are trusted afte
   expect suspected(pairs + [(3, 0), (4, 0)]) == [3, 4]
 }
 
-fn expect_slow_count(pairs: [(Position, Position)]) {
+test "once a reported panel's report is overdue, it takes a credible one to make a suspect" {
+  pairs: List<(Position, Position)> = [
+    (5, 3),
+    (6, 3),
+    (7, 3),
+    (5, 4),
+    (6, 4),
+    (7, 4),
+    (3, 2),
+    (4, 2),
+  ]
+  expect suspected(pairs) == [2, 3, 4] and suspected(pairs, unheard: [5]) == [2, 3, 4]
+  expect suspected(pairs, unheard: [3]) == [3, 4]
+  expect suspected([(5, 3), (6, 3), (7, 3), (3, 2), (4, 2)], unheard: [3]) == [2, 3]
+}
+
+fn expect_slow_count(pairs: [(Position, Position)], unheard: [Position]) {
   everyone = List.filled_by(10, at => Position(at))
   accusers = everyone.map(panel => everyone.filter(other => pairs.has((other, panel))))
   var suspects = everyone.filter(panel => accusers[panel].size >= 2)
-  if suspects.size >= 5 {
-    suspects.retain(
-      panel => accusers[panel].count(other => accusers[other].size <= accusers[panel].size) >= 2
-    )
-  }
+  is_patchy = suspects.any(panel => unheard.has(panel))
+  needed = if suspects.size >= 5 { 2 } else if is_patchy { 1 } else { 0 }
+  suspects.retain(
+    panel => accusers[panel].count(other => accusers[other].size <= accusers[panel].size) >= needed
+  )
 
   var failed = List<Int>(), unsettled = List<Int>(), obscured = List<Int>()
   var disputed = List<Int>()
@@ -93,18 +117,22 @@ fn expect_slow_count(pairs: [(Position, Position)]) {
     if count < 2 and others[..4].count(panel => suspects.has(panel)) >= 3 { obscured.push(subject) }
   }
 
-  expect sort_out(pairs) == (failed, unsettled)
-  board = board_with(pairs)
+  expect sort_out(pairs, unheard) == (failed, unsettled)
+  board = board_with(pairs, unheard)
   expect Tallies.of(board, limits).obscured == obscured.map(at => board.membership.ring[at])
   expect Tallies.of(board, limits).disputed == disputed.map(at => board.membership.ring[at])
 }
 
-test "matches a slow count" (pairs: List<(Position, Position)>) { expect_slow_count(pairs) }
+test "matches a slow count" (pairs: List<(Position, Position)>, unheard: List<Position>) {
+  expect_slow_count(pairs, unheard)
+}
 
 test "matches a slow count on a crowded board" {
   var rng = random.new(each(0..200))
   count = rng.between(10, 60)
-  expect_slow_count(List.filled_by(count, _ => (Position(rng.below(10)), Position(rng.below(10)))))
+  pairs = List.filled_by(count, _ => (Position(rng.below(10)), Position(rng.below(10))))
+  expect_slow_count(pairs, [])
+  expect_slow_count(pairs, List.filled_by(3, _ => Position(rng.below(10))))
 }
 
 // Each member holds a different share of the flaky panels' reports. If that decided whom it trusts,
