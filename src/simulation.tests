@@ -717,3 +717,15 @@ test "badly flaky floors leave in time among 300 panels too" {
   var rng = random.new(each(0..20))
   expect_to_leave_in_time(draw_bad_riser(Layout { floors: 25, per_floor: 12 }, edit rng))
 }
+
+// One panel's flaky observers had reported it, but its stand-ins had yet to miss five probes in a
+// row.
+test "a floor that turns flaky while others are being reported isn't split" {
+  (troubles, seed) = each(
+    (["1-2@0s:50%", "3@11s:50%"], 185),
+    (["1-2@0s:50%", "3@15s:50%"], 1592),
+    (["1-2@0s:50%", "3@19s:50%"], 1248),
+  )
+  faults = troubles.map(text => fault(text))
+  expect_to_leave_in_time(Scenario { panel_count: 60, thresholds: usual, faults, seed })
+}
