@@ -40,7 +40,7 @@ fn enough_to_suspect(thresholds: Thresholds) -> Size {
 
 // True if it has missed a repeat from a panel that's itself reported, so that other members may
 // hold different reports. It allows a tick for delays.
-fn is_hearing_patchy(board: Board, thresholds: Thresholds) -> Bool {
+pub fn is_hearing_patchy(board: Board, thresholds: Thresholds) -> Bool {
   claim result == has_overdue_report(board, thresholds)
 
   board.latest.any((observer, _) => {

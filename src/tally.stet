@@ -2,7 +2,7 @@
 import ./membership { Group, Membership, PanelId }
 import ./reports { Board, accusers_match }
 import ./rules { accusations, accuses, holds_up_removal, is_suspect, reporter_count, true_tally }
-import ./suspects { find_suspects }
+import ./suspects { find_suspects, is_hearing_patchy }
 
 pub data Thresholds { observers: Size, low: Size, high: Size } where 1 <= low <= high <= observers
 
@@ -16,8 +16,8 @@ pub type Tallies {
   pub readonly unsettled: List<PanelId>,
   // Unsettled, and not just for want of stand-ins: a trusted usual observer doesn't report it.
   pub readonly disputed: List<PanelId>,
-  // Below the low threshold, but with too few of its usual observers trusted to get it there. It
-  // may be dead all the same, if its stand-ins haven't been probing it for long.
+  // Below the low threshold, but perhaps only because too many of its observers are suspects. It
+  // may have failed all the same, if its stand-ins haven't been probing it for long.
   pub readonly obscured: List<PanelId>,
 }
   claim @unsettled.all_distinct(id => id)
@@ -108,7 +108,7 @@ pub fn Tallies.of(board: Board, thresholds: Thresholds) -> Tallies {
     board.membership.ring.has(failed[0]) and failed.has(failed[0])
   }
 
-  obscured = left_to_stand_ins(board.membership, thresholds, suspects)
+  obscured = left_to_stand_ins(board, thresholds, suspects)
     .filter(panel => not failed.has(panel) and not unsettled.has(panel))
   disputed = unsettled.filter(panel => has_dissenter(board, thresholds, suspects, panel))
   Tallies { suspects, failed, unsettled, disputed, obscured }
@@ -126,20 +126,30 @@ fn has_dissenter(
   usual.any(observer => not suspects.has(observer) and not board.has_reported(observer, member))
 }
 
-// The members with fewer than `low` usual observers that aren't suspects.
+// The members with fewer than `low` usual observers that aren't suspects. On a lossy link, a
+// stand-in may take long to miss five probes in a row. So while reports go missing, that's also the
+// members that `low` report, if any of those reports counts.
 fn left_to_stand_ins(
-  membership: Membership,
+  board: Board,
   thresholds: Thresholds,
   suspects: Set<PanelId>,
 ) -> List<PanelId> {
+  proved require every id: PanelId { suspects.has(id) == is_suspect(board, thresholds, id) }
+
   var members = List<PanelId>()
   if suspects.is_empty() { return members }
 
-  trust = membership.ring.map(panel => not suspects.has(panel))
+  is_patchy = is_hearing_patchy(board, thresholds)
+  trust = board.membership.ring.map(panel => not suspects.has(panel))
   twice_around = trust + trust
-  for position, panel in membership.ring {
+  for position, panel in board.membership.ring {
     usual = twice_around[position + 1..position + trust.size].first_items(thresholds.observers)
-    if usual.count(is_trusted => is_trusted) < thresholds.low { members.push(panel) }
+    is_partly_confirmed = is_patchy
+      and board.accuser_count(panel) >= thresholds.low
+      and tally(board, thresholds, suspects, position) > 0
+    if usual.count(is_trusted => is_trusted) < thresholds.low or is_partly_confirmed {
+      members.push(panel)
+    }
   }
 
   members

@@ -114,7 +114,10 @@ fn expect_slow_count(pairs: [(Position, Position)], unheard: [Position]) {
       disputed.push(subject)
     }
 
-    if count < 2 and others[..4].count(panel => suspects.has(panel)) >= 3 { obscured.push(subject) }
+    is_hidden = count < 2 and others[..4].count(panel => suspects.has(panel)) >= 3
+    if is_hidden or (is_patchy and count == 1 and accusers[subject].size >= 2) {
+      obscured.push(subject)
+    }
   }
 
   expect sort_out(pairs, unheard) == (failed, unsettled)
