@@ -358,3 +358,12 @@ test "a floor leaves as soon as ever if others turn flaky later" with scenarios 
   ]
   expect_lines("--outage 7@10s..60s --flaky 9-13@30s:80% --rejoin 10s --duration 35s", expected)
 }
+
+// Its own last reports go missing, as a flaky floor's do.
+test "a floor that dies as others come back gets no wait for lossy links" with scenarios {
+  with_tool(() => {
+    outages = "--outage 1-3@5s..13.9s --outage 10@15.3s"
+    printed = run_command("--floors 10 --per-floor 6 {outages} --seed 85").stdout
+    expect printed.contains(" 24.1s  membership 2: 54 panels, removed 6 (floor 10)")
+  })
+}

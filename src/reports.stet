@@ -1,4 +1,5 @@
 // The failure reports that one panel has gathered under one membership.
+import ./bulletin { repeat_ticks }
 import ./membership { Membership, PanelId }
 import ./rules { accusations, accuses }
 
@@ -41,6 +42,9 @@ spec fn names(latest: Map<PanelId, Report>, observer: PanelId, subject: PanelId)
 
 // The ticks since the report that it holds from `observer` last arrived.
 pub fn Board.silence(self, observer: PanelId) -> Int { @ticks - (@heard_at.get(observer) else 0) }
+
+// A repeat of that report has gone missing. This allows a tick for delays.
+pub fn Board.is_overdue(self, observer: PanelId) -> Bool { @silence(observer) > repeat_ticks + 1 }
 
 // It's a member's report under this membership, and newer than any that the board has from it.
 pub spec fn Board.lacks(self, observer: PanelId, report: Report) -> Bool {

@@ -1,6 +1,5 @@
 // Which panels aren't trusted as observers. A panel with a bad link reports all of its subjects,
 // and a dead one reports nobody, so others stand in for them.
-import ./bulletin { repeat_ticks }
 import ./membership { PanelId }
 import ./reports { Board, accusers_match }
 import ./rules {
@@ -39,14 +38,14 @@ fn enough_to_suspect(thresholds: Thresholds) -> Size {
 }
 
 // True if it has missed a repeat from a panel that's itself reported, so that other members may
-// hold different reports. It allows a tick for delays.
+// hold different reports.
 pub fn is_hearing_patchy(board: Board, thresholds: Thresholds) -> Bool {
   claim result == has_overdue_report(board, thresholds)
 
-  board.latest.any((observer, _) => {
-    board.silence(observer) > repeat_ticks + 1
-      and board.accuser_count(observer) >= enough_to_suspect(thresholds)
-  })
+  enough = enough_to_suspect(thresholds)
+  board.latest.any(
+    (observer, _) => board.is_overdue(observer) and board.accuser_count(observer) >= enough
+  )
 }
 
 fn credible_accusers(board: Board, subject: PanelId) -> Int {

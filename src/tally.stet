@@ -108,7 +108,10 @@ pub fn Tallies.of(board: Board, thresholds: Thresholds) -> Tallies {
     board.membership.ring.has(failed[0]) and failed.has(failed[0])
   }
 
-  obscured = left_to_stand_ins(board, thresholds, suspects)
+  // Dead panels' reports go missing too, but only a flaky one is still heard once it has failed.
+  is_lossy = failed.any(panel => board.latest.has(panel) and not board.is_overdue(panel))
+    and is_hearing_patchy(board, thresholds)
+  obscured = left_to_stand_ins(board, thresholds, suspects, is_lossy)
     .filter(panel => not failed.has(panel) and not unsettled.has(panel))
   disputed = unsettled.filter(panel => has_dissenter(board, thresholds, suspects, panel))
   Tallies { suspects, failed, unsettled, disputed, obscured }
@@ -126,25 +129,25 @@ fn has_dissenter(
   usual.any(observer => not suspects.has(observer) and not board.has_reported(observer, member))
 }
 
-// The members with fewer than `low` usual observers that aren't suspects. On a lossy link, a
-// stand-in may take long to miss five probes in a row. So while reports go missing, that's also the
-// members that `low` report, if any of those reports counts.
+// The members with fewer than `low` usual observers that aren't suspects. If links are lossy, a
+// stand-in may take long to miss five probes in a row, so it's also the members that `low` report,
+// if any of those reports counts.
 fn left_to_stand_ins(
   board: Board,
   thresholds: Thresholds,
   suspects: Set<PanelId>,
+  is_lossy: Bool,
 ) -> List<PanelId> {
   proved require every id: PanelId { suspects.has(id) == is_suspect(board, thresholds, id) }
 
   var members = List<PanelId>()
   if suspects.is_empty() { return members }
 
-  is_patchy = is_hearing_patchy(board, thresholds)
   trust = board.membership.ring.map(panel => not suspects.has(panel))
   twice_around = trust + trust
   for position, panel in board.membership.ring {
     usual = twice_around[position + 1..position + trust.size].first_items(thresholds.observers)
-    is_partly_confirmed = is_patchy
+    is_partly_confirmed = is_lossy
       and board.accuser_count(panel) >= thresholds.low
       and tally(board, thresholds, suspects, position) > 0
     if usual.count(is_trusted => is_trusted) < thresholds.low or is_partly_confirmed {

@@ -102,7 +102,7 @@ fn expect_slow_count(pairs: [(Position, Position)], unheard: [Position]) {
   )
 
   var failed = List<Int>(), unsettled = List<Int>(), obscured = List<Int>()
-  var disputed = List<Int>()
+  var disputed = List<Int>(), half_reported = List<Int>()
   for subject in everyone {
     others = everyone[1..].map(step => Position((subject + step) % 10))
     trusted = others.filter(panel => not suspects.has(panel))
@@ -114,10 +114,12 @@ fn expect_slow_count(pairs: [(Position, Position)], unheard: [Position]) {
       disputed.push(subject)
     }
 
-    is_hidden = count < 2 and others[..4].count(panel => suspects.has(panel)) >= 3
-    if is_hidden or (is_patchy and count == 1 and accusers[subject].size >= 2) {
-      obscured.push(subject)
-    }
+    if count < 2 and others[..4].count(panel => suspects.has(panel)) >= 3 { obscured.push(subject) }
+    if count == 1 and accusers[subject].size >= 2 { half_reported.push(subject) }
+  }
+
+  if is_patchy and failed.any(panel => not unheard.has(Position(panel))) {
+    obscured = Set.of(obscured + half_reported).keys().sorted()
   }
 
   expect sort_out(pairs, unheard) == (failed, unsettled)
