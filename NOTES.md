@@ -1,9 +1,7 @@
 # Notes
 
 ## Open questions about the spec
-- Is another floor's return "other trouble"? It's a change of membership, so it restarts every wait,
-  and a floor that was mended later, or has a longer wait, can take more than its wait plus 30 s.
-  Keeping a wait through a change would split floors, since some of their sponsors would be new.
+None.
 
 ## Rules that must always hold
 1. A panel is proposed for removal only when enough distinct observers, all in the current
@@ -36,6 +34,8 @@
 8. Panels that are mended together, and have the same wait, come back in one change. With the default
    thresholds and no other trouble, that's within their wait plus 30 s of the mend, or of their
    removal if that's later.
+   - Another floor's return counts as other trouble. Like every change of membership, it restarts
+     every wait.
    - A panel with too few vouches holds up the others for 30 s at most, and is then left out. README.md
      says when that can split a floor.
    - With the default thresholds and a `--rejoin` of 10s or more, `--loss 2` neither keeps a floor out

@@ -536,6 +536,14 @@ test "a short blip doesn't restart the wait, but five misses do" {
   expect simulation.story_until(start + 75s) == ["-floor 4", "+floor 4"]
 }
 
+test "another floor's return restarts a wait" {
+  var simulation = rejoining(["4@5s..40s", "5@5s..70s"], each(0..5), 1m)
+  expect simulation.story_until(115s) == ["-floors 4-5", "+floor 4"]
+  restart = simulation.changes[1].at
+  expect simulation.story_until(restart + 1m) == ["-floors 4-5", "+floor 4"]
+  expect simulation.story_until(restart + 90s) == ["-floors 4-5", "+floor 4", "+floor 5"]
+}
+
 test "a floor that still loses a quarter stays out, and holds up another for 30 s at most" {
   var simulation = rejoining(["3-4@5s..40s", "4@30s:25%"], each(0..20))
   expect simulation.story_until(85s) == ["-floors 3-4", "+floor 3"]
