@@ -1,7 +1,8 @@
 # Notes
 
 ## Open questions about the spec
-None.
+- Should a third of the floors and a dead one leave even if they're half of the members, as they can
+  be with 3, 4 or 6 floors? They stay, since a vote needs a majority to keep one list for each number.
 
 ## Rules that must always hold
 1. A panel is proposed for removal only when enough distinct observers, all in the current
@@ -43,6 +44,12 @@ None.
 9. A return harms no member. It holds up no removal, and gets nobody seconded or removed. Rules 5 and
    6 hold when one is decided in the middle of a failure, and no report from before a panel's return
    counts for or against it.
+10. With the default thresholds and 60 panels or more, when up to a third of the floors lose 50% or
+    more, they leave within 90 s of the last failure, and so does a floor that dies beside them. That
+    holds with `--loss 2` too. README.md says where it stops.
+    - Floors whose loss began together leave in one change.
+    - No panel whose own links work is removed with them, not even under rule 6's exception.
+    - Plain outages wait no longer for the sake of this rule.
 
 ## Other rules
 - The command accepts any thresholds with 1 <= `--low` <= `--high` <= `--observers`, even those that

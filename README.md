@@ -42,10 +42,14 @@ More rules keep a group together in harder cases:
   stand-in (src/suspects.stet).
 - If half of the members would be suspects, or no more than `--high` would be left, a report casts
   suspicion only if its author is no more reported than its subject.
+- Otherwise, while a reported panel's own report is overdue by a missed repeat, a suspect needs at
+  least one such report. Each member hears a different share of the flaky panels' reports, and
+  members that suspected different panels would count on different observers.
 - If the thresholds are equal or one apart, the group has to stay the same for 14 seconds, apart
   from panels that have dropped out of it before.
 - If fewer than `--low` of a panel's usual observers are trusted, a group waits up to 14 seconds
-  for stand-ins to probe that panel too.
+  for stand-ins to probe that panel too. If the group has lossy links, it waits as long for a panel
+  that `--low` members report, provided that one of those reports counts.
 - An unsettled panel is *disputed* if one of its usual observers is trusted and doesn't report it, as
   when its switch has come back. Once a disputed panel has held up a removal for 3 seconds, the
   group has to stay the same for 5. If the switch has died again, that's time for the rest of its
@@ -54,6 +58,29 @@ More rules keep a group together in harder cases:
 
 src/panel.stet joins these into one node, which has no clock or network of its own. The design
 follows Rapid (Suresh and others, 2018), and the vote is Fast Paxos.
+
+## Badly flaky floors
+With the default thresholds and 60 panels or more, up to a third of the floors can lose 50% or more,
+with or without `--loss 2`. They leave within 90 s of the last failure, as does a floor that dies
+beside them, and no sound panel goes with them. Floors whose loss began together leave in one change.
+
+In about 10,000 drawn runs of 60 to 300 panels, that usually took 20 to 30 s, and never over 50 s.
+With a third of the panels at 50%, it took up to about 50 s among 1,000 or 2,000. Where it stops:
+- **Half of the building.** If the flaky and dead floors together are half of the members, nobody is
+  removed. That's within the limits above only with 3, 4 or 6 floors, as in
+  `--floors 6 --per-floor 10 --flaky 1-2@10s:80% --outage 6@12s`. Between a third and a half, the
+  floors have left in the runs that were tried, but no time is promised.
+- **Less than 50% loss.** Panels then keep crossing the thresholds, and hold up every change while
+  they do. Eight floors of 25 took about 50 s at 40%, and 80 s at 35%. Lower still, it can take
+  minutes, floors leave in pieces, and rule 6's exception can take a sound panel.
+- **A panel that's reported late.** At 50% loss, an observer takes 13 s on average to miss five probes
+  in a row, and sometimes far longer. A panel that's still below `--low` when the rest are ready
+  leaves in a second change. That has been seen in about 1 in 3,000 runs where a floor at 50% joins a
+  removal that's already under way. It's far likelier if floors have just one panel and lose different
+  shares, as in `--floors 60 --per-floor 1 --flaky 1@10s:99% --flaky 2@10s:50% --loss 2 --seed 110649`.
+  Waiting for every such panel would slow plain outages.
+- **Other thresholds, more `--loss`, or over 2,000 panels.** No time is promised. The more panels
+  are flaky, the longer it takes until all of them are settled at once.
 
 ## Coming back
     $ tmp/main --outage 7@10s..40s --rejoin 10s
@@ -101,7 +128,7 @@ whichever panels stop. The numbers are those of the rules in NOTES.md.
 - **Rule 2.** By the reports that its proposer holds, a proposal removes just the members whose
   tallies reach `--high`, and every other tally is below `--low`, even if it only adds panels. A tally
   is exactly how many of the next `--observers` unsuspected members on the ring report that panel.
-  src/rules.stet defines that, and who is a suspect, without calling the code that runs.
+  src/rules.stet defines that, and who is a suspect, without calling the code that counts.
 - **The reports that a panel holds.** It keeps each member's newest report to reach it under the
   current number, until that hasn't arrived for 25 ticks. So it can't meet rule 2 by ignoring one.
 - **Rule 3.** Each membership number identifies one list, on all panels, removed and returning ones
@@ -128,6 +155,9 @@ The proofs say that nothing wrong is decided, and not that anything is.
   floors, it's tested only with the default thresholds and two close pairs. Groups that falter before
   they die, or come back for a moment, are each tested on 150 drawn runs with the defaults. A switch
   that restarts and then dies is tested on 400, and on 150 beside other dead or flaky floors.
+- **Rule 10.** That badly flaky floors leave in time, together and without a sound panel is tested on
+  180 drawn runs of about 60 panels and 20 of 300. slow/flaky.sh runs two of 1,000. That members agree
+  on the tallies, whichever flaky panels they hear, is tested on 100 drawn sets of reports.
 - That a removal which was called off uses up none of a later one's waits is tested on 200 drawn
   histories, against a panel that never saw it.
 - **The rest of rule 6.** An audit follows each sound panel tick by tick, and checks that it reports
