@@ -737,3 +737,20 @@ test "a floor that turns flaky while others are being reported isn't split" {
   faults = troubles.map(text => fault(text))
   expect_to_leave_in_time(Scenario { panel_count: 60, thresholds: usual, faults, seed })
 }
+
+// The vote once took up to a minute, since the flaky panels kept starting ballots of their own.
+test "floors that turn flaky during the vote on a dead one don't keep it listed" {
+  (troubles, loss, seed): (List<Str>, Percent, Int) = each(
+    (["12@1.8s", "1-4@10s:80%"], 2, 1862),
+    (["12@1.5s", "1-4@10s:95%"], 0, 1129),
+    (["12@0.6s", "1-4@10s:85%"], 0, 979),
+  )
+  layout = Layout { floors: 12, per_floor: 5 }
+  faults: List<Fault> = [
+    parse_fault(troubles[0], :outage, layout) else panic("bad fault"),
+    parse_flaky(troubles[1], layout) else panic("bad fault"),
+  ]
+  var simulation = Simulation(Scenario { panel_count: 60, thresholds: usual, faults, loss, seed })
+  simulation.run_until(40s)
+  expect simulation.changes.first().map(change => layout.describe(change.removed)) == "floor 12"
+}
