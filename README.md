@@ -45,6 +45,8 @@ More rules keep a group together in harder cases:
 - Otherwise, while a reported panel's own report is overdue by a missed repeat, a suspect needs at
   least one such report. Each member hears a different share of the flaky panels' reports, and
   members that suspected different panels would count on different observers.
+- While such a report is overdue, a member also ignores a call for a recovery vote from a panel whose
+  tally has reached `--high`, since a flaky leader would only interrupt the others.
 - If the thresholds are equal or one apart, the group has to stay the same for 14 seconds, apart
   from panels that have dropped out of it before.
 - If fewer than `--low` of a panel's usual observers are trusted, a group waits up to 14 seconds
@@ -64,7 +66,7 @@ With the default thresholds and 60 panels or more, up to a third of the floors c
 with or without `--loss 2`. They leave within 90 s of the last failure, as does a floor that dies
 beside them, and no sound panel goes with them. Floors whose loss began together leave in one change.
 
-In about 10,000 drawn runs of 60 to 300 panels, that usually took 20 to 30 s, and never over 50 s.
+In about 10,000 drawn runs of 60 to 300 panels, that usually took 20 to 30 s, and a minute at most.
 With a third of the panels at 50%, it took up to about 50 s among 1,000 or 2,000. Where it stops:
 - **Half of the building.** If the flaky and dead floors together are half of the members, nobody is
   removed. That's within the limits above only with 3, 4 or 6 floors, as in
@@ -77,8 +79,8 @@ With a third of the panels at 50%, it took up to about 50 s among 1,000 or 2,000
   in a row, and sometimes far longer. A panel that's still below `--low` when the rest are ready
   leaves in a second change. That has been seen in about 1 in 3,000 runs where a floor at 50% joins a
   removal that's already under way. It's far likelier if floors have just one panel and lose different
-  shares, as in `--floors 60 --per-floor 1 --flaky 1@10s:99% --flaky 2@10s:50% --loss 2 --seed 110649`.
-  Waiting for every such panel would slow plain outages.
+  shares. With `--floors 60 --per-floor 1 --loss 2 --seed 110649`, try
+  `--flaky 1@10s:99% --flaky 2@10s:50%`. Waiting for every such panel would slow plain outages.
 - **Other thresholds, more `--loss`, or over 2,000 panels.** No time is promised. The more panels
   are flaky, the longer it takes until all of them are settled at once.
 

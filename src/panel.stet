@@ -7,6 +7,7 @@ import ./rejoin { Rejoin }
 import ./reports { Board, Report }
 import ./rules { holds_up_removal, is_vouched_for, justifies }
 import ./settling { Settling }
+import ./suspects { is_hearing_patchy }
 import ./tally { Tallies, Thresholds }
 import ./watch { Watch }
 
@@ -421,6 +422,8 @@ pub fn Panel.receive(edit self, packet: Packet) -> Outgoing? {
     :probe => return @outgoing(:panel(packet.from), :answer)
     :answer => {}
     :report(report) => @board.record(packet.from, report)
+    // A flaky leader can't gather a majority, but would keep interrupting those that can.
+    :voting(:prepare(_)) if @counts_as_flaky(packet.from) => {}
     :voting(message) => if packet.number == @number() { return @take_part(packet.from, message) }
     :roll_call => if packet.number > @number() { return @outgoing(:panel(packet.from), :roll_call) }
     :history(decisions) => if packet.number == @number() { @learn(packet.from, decisions) }
@@ -432,6 +435,12 @@ pub fn Panel.receive(edit self, packet: Packet) -> Outgoing? {
   }
 
   none
+}
+
+// A member that's heard from though it has failed may just have come back, unless reports are going
+// missing too.
+fn Panel.counts_as_flaky(self, sender: PanelId) -> Bool {
+  @settling.has_failed(sender) and is_hearing_patchy(@board, @thresholds)
 }
 
 // A suspect stands in for nobody. Its false reports would make more suspects, and so on.

@@ -53,6 +53,9 @@ pub fn Settling.new(member_count: Size, thresholds: Thresholds) -> Settling {
 
 pub spec fn Settling.held_up(self, panel: PanelId) -> Int { @held_up_ticks.get(panel) else 0 }
 
+// True if the panel's tally reached the high threshold at the last tick.
+pub fn Settling.has_failed(self, panel: PanelId) -> Bool { @group.has(panel) }
+
 // Call this once a tick. Returns the removal to propose, if there is one.
 pub fn Settling.review(edit self, tallies: Tallies) -> Group? {
   claim if result is some(group) {
