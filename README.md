@@ -73,7 +73,7 @@ With a third of the panels at 50%, it took up to about 50 s among 1,000 or 2,000
   `--floors 6 --per-floor 10 --flaky 1-2@10s:80% --outage 6@12s`. Between a third and a half, the
   floors have left in the runs that were tried, but no time is promised.
 - **Less than 50% loss.** Panels then keep crossing the thresholds, and hold up every change while
-  they do. Eight floors of 25 took about 50 s at 40%, and 80 s at 35%. Lower still, it can take
+  they do. Eight floors of 25 took about 50 s at 40%, and 90 s at 35%. Lower still, it can take
   minutes, floors leave in pieces, and rule 6's exception can take a sound panel.
 - **A panel that's reported late.** At 50% loss, an observer takes 13 s on average to miss five probes
   in a row, and sometimes far longer. A panel that's still below `--low` when the rest are ready
