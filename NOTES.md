@@ -1,9 +1,5 @@
 # Notes
 
-## Open questions about the spec
-- Should a third of the floors and a dead one leave even if they're half of the members, as they can
-  be with 3, 4 or 6 floors? They stay, since a vote needs a majority to keep one list for each number.
-
 ## Rules that must always hold
 1. A panel is proposed for removal only when enough distinct observers, all in the current
    membership, report it under the current membership number.
@@ -50,6 +46,9 @@
     - Floors whose loss began together leave in one change.
     - No panel whose own links work is removed with them, not even under rule 6's exception.
     - Plain outages wait no longer for the sake of this rule.
+11. A change needs a majority of the members, and no panel proposes to remove half of them or more.
+    A building that has lost that many keeps its list, and is whole again once the fault is mended.
+    This outranks every time limit here, as when a third of 3, 4 or 6 floors are flaky and one is dead.
 
 ## Other rules
 - The command accepts any thresholds with 1 <= `--low` <= `--high` <= `--observers`, even those that
@@ -78,8 +77,6 @@
 - If a removal and a return are both ready, one change does both. A panel that fails again during the
   vote on its return is added, and then removed as usual. So if those that fail again are half of the
   new list, it's kept until they're mended.
-- A panel never proposes to remove half of the members or more. A building that has lost that many
-  keeps its list, and is whole again once the fault is mended.
 - A hold-up's seconds needn't be in a row. They and every other wait start again with each
   membership, and when a removal is called off, which is once its whole group is below `--low`.
 - A removal that no disputed panel held up gets no longer wait, and nor does one that only waited for

@@ -367,3 +367,17 @@ test "a floor that dies as others come back gets no wait for lossy links" with s
     expect printed.contains(" 24.1s  membership 2: 54 panels, removed 6 (floor 10)")
   })
 }
+
+test "a third of six floors and a dead one are half of the members, so they stay" with scenarios {
+  expected = [
+    "   0.0s  membership 1: 60 panels",
+    "  10.0s  outage on floor 6 begins",
+    "  10.0s  99% loss on floors 1-2 begins",
+    " 180.0s  end: 0 changes removed 0 panels, and 60 of 60 members have membership 1",
+    " 180.0s  cut off, but still listed: floor 6",
+  ]
+  expect_lines(
+    "--floors 6 --per-floor 10 --flaky 1-2@10s:99% --outage 6@10s --duration 3m",
+    expected,
+  )
+}
