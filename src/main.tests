@@ -381,3 +381,62 @@ test "a third of six floors and a dead one are half of the members, so they stay
     expected,
   )
 }
+
+test "a dead floor leaves alone, within 90 s of the end of other floors' loss" with scenarios {
+  set_time_limit(120s)
+  (arguments, change) = each(
+    ("--outage 20@10s --flaky 1-4@10s..40s:35%", "removed 12 (floor 20)"),
+    ("--outage 1@27s --flaky 2-6@10s..40s:25% --seed 180", "removed 12 (floor 1)"),
+  )
+  expect_changes("{arguments} --loss 2 --duration 130s", [change])
+}
+
+test "dead floors leave once others have recovered, though some stay flaky" with scenarios {
+  set_time_limit(120s)
+  faults = "--outage 17-18@16s --flaky 3-4@19s:27% --flaky 7-8@29s..52s:41% --split 14-15@22s..57s"
+  with_tool(() => {
+    printed = run_command("{faults} --loss 2 --seed 5040 --duration 147s").stdout
+    expect printed.contains("membership 2: ") and not printed.contains("still listed")
+  })
+}
+
+test "a dead floor is still listed just after others begin to lose packets" with scenarios {
+  expected = [
+    "   0.0s  membership 1: 300 panels",
+    "  10.0s  outage on floor 20 begins",
+    "  10.0s  35% loss on floors 1-4 begins",
+    "  14.0s  end: 0 changes removed 0 panels, and 300 of 300 members have membership 1",
+    "  14.0s  cut off, but still listed: floor 20",
+  ]
+  expect_lines("--outage 20@10s --flaky 1-4@10s..40s:35% --loss 2 --duration 14s", expected)
+}
+
+test "half a minute of slight loss removes nobody" with scenarios {
+  expected = [
+    "   0.0s  membership 1: 300 panels",
+    "  10.0s  10% loss on floors 1-4 begins",
+    "  40.0s  10% loss on floors 1-4 ends",
+    " 180.0s  end: 0 changes removed 0 panels, and 300 of 300 members have membership 1",
+  ]
+  expect_lines("--flaky 1-4@10s..40s:10% --loss 2 --duration 3m", expected)
+}
+
+test "nor do two seconds of worse loss on a third of the floors" with scenarios {
+  expected = [
+    "   0.0s  membership 1: 300 panels",
+    "  10.0s  35% loss on floors 1-8 begins",
+    "  12.0s  35% loss on floors 1-8 ends",
+    " 120.0s  end: 0 changes removed 0 panels, and 300 of 300 members have membership 1",
+  ]
+  expect_lines("--flaky 1-8@10s..12s:35% --loss 2 --duration 2m", expected)
+}
+
+test "a dead floor leaves as soon as ever when every link loses a little" with scenarios {
+  expected = [
+    "   0.0s  membership 1: 300 panels",
+    "  10.0s  outage on floor 20 begins",
+    "  19.3s  membership 2: 288 panels, removed 12 (floor 20), proposed by 225, fast vote",
+    "  70.0s  end: 1 change removed 12 panels, and 288 of 288 members have membership 2",
+  ]
+  expect_lines("--outage 20@10s --loss 2", expected)
+}
