@@ -754,3 +754,63 @@ test "floors that turn flaky during the vote on a dead one don't keep it listed"
   simulation.run_until(40s)
   expect simulation.changes.first().map(change => layout.describe(change.removed)) == "floor 12"
 }
+
+// Expects that the last fault's panels, which die, leave within 90 s of that or of the end of the
+// others' loss. A minute after that end, no member that works reports another, and none is removed.
+fn expect_loss_to_leave_no_trace(scenario: Scenario) {
+  death = scenario.faults.last() else panic("no fault")
+  end = scenario.faults.filter_map(each => each.end).max() else panic("no loss ends")
+  var simulation = Simulation(scenario)
+  simulation.run_until(end + 1m)
+  working = simulation.latest().ring.filter(id => not death.place.has(id))
+  for id in working {
+    expect simulation.building.panels[id].watch.down().all(subject => death.place.has(subject))
+  }
+
+  simulation.run_until(max(end, death.start) + 90s)
+  expect simulation.latest().ring == working
+  expect_no_late_removal(simulation, scenario.faults)
+}
+
+fn expect_no_late_removal(simulation: Simulation, faults: [Fault]) {
+  for change in simulation.changes {
+    mended = faults.filter(each => each.end is some(end) and end + 1m <= change.at)
+    expect not mended.any(each => change.removed.any(id => each.place.has(id)))
+  }
+}
+
+// Up to a third of the floors lose packets for a while, some at other times than the rest, and the
+// top floor dies. Most of the shares are those at which panels keep crossing the thresholds.
+fn draw_passing_loss(layout: Layout, edit rng: random.Rng) -> Scenario {
+  flaky = rng.between(rng.between(1, layout.floors / 3), layout.floors / 3)
+  early = if rng.chance(0.6) { flaky } else { rng.between(1, flaky) }
+  var places: List<Text> = ["1-{early}"]
+  if early < flaky { places.push("{early + 1}-{flaky}") }
+
+  var faults = List<Fault>()
+  for place in places {
+    start = rng.below(15_000)
+    times = "{start}ms..{start + rng.between(3000, 60_000)}ms"
+    percent = if rng.chance(0.7) { rng.between(20, 40) } else { rng.between(1, 100) }
+    faults.push(parse_flaky("{place}@{times}:{percent}%", layout) else panic("bad fault"))
+  }
+
+  death = "{layout.floors}@{rng.below(rng.between(1, 60_000))}ms"
+  faults.push(parse_fault(death, :outage, layout) else panic("bad fault"))
+  loss: Percent = if rng.chance(0.7) { 2 } else { rng.below(2) }
+  panel_count = layout.floors * layout.per_floor
+  Scenario { panel_count, thresholds: usual, faults, loss, seed: rng.below(1_000_000) }
+}
+
+test "loss that has ended keeps no dead floor listed, and is forgotten within a minute" {
+  layout = each(tower, Layout { floors: 15, per_floor: 4 }, Layout { floors: 6, per_floor: 10 })
+  var rng = random.new(each(0..60))
+  expect_loss_to_leave_no_trace(draw_passing_loss(layout, edit rng))
+}
+
+// The more panels have been unsettled, the less likely that all of them settle by chance.
+test "loss that has ended is forgotten among 300 panels too" {
+  set_time_limit(120s)
+  var rng = random.new(each(0..6))
+  expect_loss_to_leave_no_trace(draw_passing_loss(Layout { floors: 25, per_floor: 12 }, edit rng))
+}
