@@ -11,3 +11,11 @@ test "news is sent three times and then at every fifth tick, and so is a withdra
   expect bulletin.versions(11, [7]) == [1, 1, 1, 0, 0, 1, 0, 0, 0, 0, 1]
   expect bulletin.versions(6, []) == [2, 2, 2, 0, 0, 2]
 }
+
+test "a change in what's witnessed goes out with the next repeat, as a new version" {
+  var bulletin = Bulletin()
+  _ = bulletin.versions(4, [7])
+  expect bulletin.due(1, [7], [7]) is none
+  expect bulletin.due(1, [7], [7])
+    == Report { membership_number: 1, version: 2, subjects: [7], unwitnessed: [7] }
+}

@@ -5,7 +5,7 @@ import ./election { Decision, Election, Message, is_reply }
 import ./membership { Cut, Group, Membership, PanelId, is_listed_after }
 import ./rejoin { Rejoin }
 import ./reports { Board, Report }
-import ./rules { holds_up_removal, is_vouched_for, justifies }
+import ./rules { holds_up_removal, is_vouched_for, is_witnessed, justifies }
 import ./settling { Settling }
 import ./suspects { is_hearing_patchy }
 import ./tally { Tallies, Thresholds }
@@ -205,7 +205,7 @@ pub fn Panel.tick(edit self) -> List<Outgoing> {
   }
 
   // It reports only the panels that it counts as down. One that answered its last probe joins them
-  // only after it has held up a removal for 30 ticks.
+  // only after it has held up a removal for 30 ticks, and never on seconded reports alone.
   claim every sent in result {
     if sent.packet.body is :report(report) {
       every subject in report.subjects { @watch.is_down(subject) }
@@ -214,7 +214,8 @@ pub fn Panel.tick(edit self) -> List<Outgoing> {
 
   claim every id: PanelId {
     if @watch.is_down(id) and not (old @watch).is_down(id) {
-      (old @watch).is_awaiting(id) or @settling.held_up(id) >= 30
+      (old @watch).is_awaiting(id)
+        or (@settling.held_up(id) >= 30 and is_witnessed(@board, @thresholds, id))
     }
   }
 
@@ -288,8 +289,16 @@ pub fn Panel.tick(edit self) -> List<Outgoing> {
     @watch.second(straggler)
   }
 
+  for subject in subjects {
+    invariant every id: PanelId {
+      if @watch.is_awaiting(id) { subjects.has(id) }
+    }
+
+    if not @settling.is_in_question(subject) { @watch.withdraw(subject) }
+  }
+
   var out = List<Outgoing>()
-  if @bulletin.due(@number(), @watch.down()) is some(report) {
+  if @bulletin.due(@number(), @watch.down(), @watch.unwitnessed()) is some(report) {
     out.push(@outgoing(:all_members, :report(report)))
   }
 

@@ -5,7 +5,13 @@ import ./rules { accusations, accuses }
 
 // All the panels that one observer can't reach. A later version replaces an earlier one, so leaving
 // a panel out withdraws the report on it.
-pub data Report { membership_number: Size, version: Size, subjects: List<PanelId> }
+pub data Report {
+  membership_number: Size,
+  version: Size,
+  subjects: List<PanelId>,
+  // Those of them that it hasn't found to be down by its own probes.
+  unwitnessed: List<PanelId> = [],
+}
 
 // A report lapses unless its observer repeats it within this many ticks. Otherwise the last words
 // of a dying panel, which reached only some members, would make them disagree for good about who is
@@ -144,6 +150,12 @@ pub fn Board.has_reported(self, observer: PanelId, subject: PanelId) -> Bool {
   claim result == (@latest.get(observer) is some(report) and report.subjects.has(subject))
 
   @accusers.get(subject) is some(observers) and observers.has(observer)
+}
+
+pub fn Board.has_witnessed(self, observer: PanelId, subject: PanelId) -> Bool {
+  @latest.get(observer) is some(report)
+    and report.subjects.has(subject)
+    and not report.unwitnessed.has(subject)
 }
 
 // How many members report `subject`, whether or not they observe it.

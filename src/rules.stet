@@ -60,6 +60,25 @@ pub spec fn true_tally(board: Board, thresholds: Thresholds, position: Int) -> I
   trusted[..min(thresholds.observers, trusted.size)].count(panel => accuses(board, panel, subject))
 }
 
+// At least `low` of the reports in its tally rest on their observers' own probes.
+pub spec fn is_witnessed(board: Board, thresholds: Thresholds, subject: PanelId) -> Bool {
+  any position, member in board.membership.ring {
+    member == subject and witness_count(board, thresholds, position) >= thresholds.low
+  }
+}
+
+spec fn witness_count(board: Board, thresholds: Thresholds, position: Int) -> Int {
+  ring = board.membership.ring
+  subject = ring.get(position) else return 0
+  others = ring[position + 1..] + ring[..position]
+  trusted = others.filter(panel => not is_suspect(board, thresholds, panel))
+  trusted[..min(thresholds.observers, trusted.size)].count(panel => {
+    accuses(board, panel, subject)
+      and board.latest.get(panel) is some(report)
+      and not report.unwitnessed.has(subject)
+  })
+}
+
 // How many different members, other than `subject`, name it in their newest report.
 pub spec fn reporter_count(board: Board, subject: PanelId) -> Int {
   board.membership.ring.count(member => member != subject and accuses(board, member, subject))

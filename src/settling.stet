@@ -25,6 +25,11 @@ const long_settle_ticks = 14
 const doubting_patience_ticks = 5
 const patience_ticks = 30
 
+// Seconded reports would keep each other alive, so they stand only while a panel is in question.
+// That's while it's witnessed, and for this many ticks after. Those at which it has failed don't
+// count, or mildly flaky panels, which are seldom witnessed, would never all be settled at once.
+const question_ticks = 15
+
 pub type Settling {
   member_count: Size,
   needed_ticks: Size,
@@ -43,6 +48,8 @@ pub type Settling {
   extra_ticks: Size = 0,
   // For how many of its ticks each panel has been obscured.
   obscured_ticks: Map<PanelId, Int> = Map(),
+  // The panels that are in question, and for how many more ticks.
+  questions: Map<PanelId, Int> = Map(),
 }
   claim every _, ticks in @held_up_ticks { ticks >= 0 }
 
@@ -55,6 +62,8 @@ pub spec fn Settling.held_up(self, panel: PanelId) -> Int { @held_up_ticks.get(p
 
 // True if the panel's tally reached the high threshold at the last tick.
 pub fn Settling.has_failed(self, panel: PanelId) -> Bool { @group.has(panel) }
+
+pub fn Settling.is_in_question(self, panel: PanelId) -> Bool { @questions.has(panel) }
 
 // Call this once a tick. Returns the removal to propose, if there is one.
 pub fn Settling.review(edit self, tallies: Tallies) -> Group? {
@@ -73,6 +82,7 @@ pub fn Settling.review(edit self, tallies: Tallies) -> Group? {
     self = Settling { member_count: @member_count, needed_ticks: @needed_ticks }
   }
 
+  @review_questions(tallies)
   @follow(tallies.failed)
   @forgive_waverers(tallies)
   if not @has_removal(tallies) { return none }
@@ -92,6 +102,19 @@ pub fn Settling.review(edit self, tallies: Tallies) -> Group? {
   }
 
   @group
+}
+
+// A panel that's no longer in question has recovered, so its hold-up is forgotten.
+fn Settling.review_questions(edit self, tallies: Tallies) {
+  claim every id: PanelId { @held_up(id) <= (old self).held_up(id) }
+
+  for panel, edit ticks in @questions {
+    if not tallies.failed.has(panel) { ticks -= 1 }
+  }
+
+  for panel in tallies.witnessed { @questions[panel] = question_ticks }
+  @questions.retain((_, ticks) => ticks > 0)
+  @held_up_ticks.retain((panel, _) => @questions.has(panel))
 }
 
 // A flaky panel may come and go forever, so it restarts the longer wait only the first time each
@@ -125,20 +148,25 @@ fn count_each(edit counts: Map<PanelId, Int>, panels: [PanelId]) {
   for panel in panels { counts.get_or_insert(panel, 0) += 1 }
 }
 
-// The unsettled panels that have held up a removal for too long. Once their observers all report
-// them, they settle above the high threshold.
+// The panels that have held up a removal for too long. Once their observers all report them, they
+// settle above the high threshold. An observer with no doubt keeps one there just while it's
+// witnessed.
 pub fn Settling.stragglers(
   self,
   tallies: Tallies,
   has_doubt: fn(PanelId) -> Bool,
 ) -> List<PanelId> {
-  claim every panel in result { has_doubt(panel) or @held_up(panel) >= 30 }
+  claim every panel in result {
+    has_doubt(panel) or (@held_up(panel) >= 30 and tallies.witnessed.has(panel))
+  }
 
   if not @has_removal(tallies) { return [] }
 
-  tallies.unsettled.filter(panel => {
-    patience = if has_doubt(panel) { doubting_patience_ticks } else { patience_ticks }
-    (@held_up_ticks.get(panel) else 0) >= patience
+  @held_up_ticks.filter_map((panel, ticks) => {
+    is_doubted =
+      ticks >= doubting_patience_ticks and tallies.unsettled.has(panel) and has_doubt(panel)
+    is_overdue = ticks >= patience_ticks and tallies.witnessed.has(panel)
+    if is_doubted or is_overdue { panel } else { none }
   })
 }
 

@@ -5,14 +5,19 @@ import ./reports { Board, Report }
 const limits = Thresholds { observers: 19, low: 2, high: 4 }
 
 // The tallies of twenty panels, where all the others report the `failed`, and just two observers
-// report the `unsettled`.
-fn tallies(failed: List<PanelId>, unsettled: List<PanelId> = []) -> Tallies {
+// report the `unsettled`. Only one has witnessed the `seconded`.
+fn tallies(
+  failed: List<PanelId>,
+  unsettled: List<PanelId> = [],
+  seconded: List<PanelId> = [],
+) -> Tallies {
   var rng = random.new(1)
   var board = Board(Membership.first(20, edit rng))
   healthy = board.membership.ring.filter(panel => not (failed + unsettled).has(panel))
   for at, observer in healthy {
     subjects = if at < 2 { failed + unsettled } else { failed }
-    board.record(observer, Report { membership_number: 1, version: 1, subjects })
+    unwitnessed = subjects.filter(panel => at > 0 and seconded.has(panel))
+    board.record(observer, Report { membership_number: 1, version: 1, subjects, unwitnessed })
   }
 
   Tallies.of(board, limits)
@@ -156,6 +161,28 @@ test "a hold-up is forgotten once the group has recovered, but not while it only
   _ = settling.review_for(1, tallies([], [7]))
   _ = settling.review_for(29, blocking)
   expect settling.stragglers(blocking, _ => false) == []
+}
+
+test "an observer with no doubt seconds a straggler just while it's witnessed" {
+  var settling = Settling(20, limits)
+  _ = settling.review_for(30, tallies([4], [7]))
+  expect settling.stragglers(tallies([4, 7]), _ => false) == [7]
+  expect settling.stragglers(tallies([4, 7], seconded: [7]), _ => false) == []
+  expect settling.stragglers(tallies([4], [7], seconded: [7]), _ => false) == []
+  expect settling.stragglers(tallies([4], [7], seconded: [7]), _ => true) == [7]
+}
+
+test "a hold-up is forgotten after fifteen ticks at which a panel is neither witnessed nor failed" {
+  var settling = Settling(20, limits)
+  (blocking, seconded) = (tallies([4], [7]), tallies([4], [7], seconded: [7]))
+  _ = settling.review_for(30, blocking)
+  _ = settling.review_for(7, seconded)
+  _ = settling.review_for(100, tallies([4, 7], seconded: [7]))
+  _ = settling.review_for(7, each(seconded, tallies([4])))
+  expect settling.is_in_question(7) and settling.stragglers(blocking, _ => false) == [7]
+
+  _ = settling.review_for(1, tallies([4]))
+  expect not settling.is_in_question(7) and settling.stragglers(blocking, _ => true) == []
 }
 
 // Up to three panels in a row have failed, which can obscure those before them. Another may have

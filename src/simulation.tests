@@ -414,9 +414,9 @@ test "among 300 panels, a sound one goes only after it has held up a removal for
     parse_fault("7@10s", :outage, high_rise) else panic("bad fault"),
     parse_flaky("1-4@0s:25%", high_rise) else panic("bad fault"),
   ]
-  (seed, lost) = each((3, ""), (6, "panel 23.08"), (18, ""))
+  seed = each(3, 6, 18)
   losses = audit(Scenario { panel_count: 300, thresholds: usual, faults, seed }, 170s)
-  expect high_rise.describe(losses.excused) == lost and losses.unexcused == []
+  expect losses.excused == [] and losses.unexcused == []
 }
 
 test "beside flaky floors, a sound panel goes only after it has held up a removal for 30 s" {

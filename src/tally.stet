@@ -1,7 +1,9 @@
 // Counts the reports on each panel, and sorts the panels by the two thresholds.
 import ./membership { Group, Membership, PanelId }
 import ./reports { Board, accusers_match }
-import ./rules { accusations, accuses, holds_up_removal, is_suspect, reporter_count, true_tally }
+import ./rules {
+  accusations, accuses, holds_up_removal, is_suspect, is_witnessed, reporter_count, true_tally,
+}
 import ./suspects { find_suspects, is_hearing_patchy }
 
 pub data Thresholds { observers: Size, low: Size, high: Size } where 1 <= low <= high <= observers
@@ -14,6 +16,8 @@ pub type Tallies {
   pub readonly failed: Group,
   // Between the thresholds.
   pub readonly unsettled: List<PanelId>,
+  // Failed or unsettled, even by the witnessed reports alone.
+  pub readonly witnessed: Set<PanelId>,
   // Unsettled, and not just for want of stand-ins: a trusted usual observer doesn't report it.
   pub readonly disputed: List<PanelId>,
   // Below the low threshold, but perhaps only because too many of its observers are suspects. It
@@ -75,6 +79,8 @@ pub fn Tallies.of(board: Board, thresholds: Thresholds) -> Tallies {
     result.failed.is_empty() or holds_up_removal(board, thresholds, panel)
   }
 
+  claim every panel in result.witnessed { is_witnessed(board, thresholds, panel) }
+
   suspects = find_suspects(board, thresholds)
   reported = board.reported_by(thresholds.low)
   var failed = Group(), unsettled = List<PanelId>()
@@ -114,7 +120,32 @@ pub fn Tallies.of(board: Board, thresholds: Thresholds) -> Tallies {
   obscured = left_to_stand_ins(board, thresholds, suspects, is_lossy)
     .filter(panel => not failed.has(panel) and not unsettled.has(panel))
   disputed = unsettled.filter(panel => has_dissenter(board, thresholds, suspects, panel))
-  Tallies { suspects, failed, unsettled, disputed, obscured }
+  witnessed = find_witnessed(board, thresholds, suspects, reported)
+  Tallies { suspects, failed, unsettled, witnessed, disputed, obscured }
+}
+
+// Those of the `reported` members that `low` of their observers have witnessed.
+fn find_witnessed(
+  board: Board,
+  thresholds: Thresholds,
+  suspects: Set<PanelId>,
+  reported: Set<PanelId>,
+) -> Set<PanelId> {
+  proved require every id: PanelId { suspects.has(id) == is_suspect(board, thresholds, id) }
+  claim every panel in result { is_witnessed(board, thresholds, panel) }
+
+  var witnessed = Set<PanelId>()
+  for position, panel in board.membership.ring {
+    invariant every id in witnessed { is_witnessed(board, thresholds, id) }
+
+    if not reported.has(panel) { continue }
+    observers = board.membership.observers(position, thresholds.observers, suspects)
+    if observers.count(observer => board.has_witnessed(observer, panel)) >= thresholds.low {
+      witnessed.add(panel)
+    }
+  }
+
+  witnessed
 }
 
 // True if one of the member's usual observers isn't a suspect, and doesn't report it.

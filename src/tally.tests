@@ -124,6 +124,8 @@ fn expect_slow_count(pairs: [(Position, Position)], unheard: [Position]) {
 
   expect sort_out(pairs, unheard) == (failed, unsettled)
   board = board_with(pairs, unheard)
+  expect Tallies.of(board, limits).witnessed
+    == Set.of((failed + unsettled).map(at => board.membership.ring[at]))
   expect Tallies.of(board, limits).obscured == obscured.map(at => board.membership.ring[at])
   expect Tallies.of(board, limits).disputed == disputed.map(at => board.membership.ring[at])
 }

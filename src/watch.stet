@@ -5,16 +5,19 @@ import ./membership { PanelId }
 // a row are answered. So a link that drops the odd packet is left alone, and a bad one stays down.
 const streak_to_change = 5
 
-// A seconded report takes this many answers to withdraw, so that a link which is only somewhat
-// flaky stays down until the whole group has settled.
+// A seconded report stands until this many in a row are answered, so that a link which is only
+// somewhat flaky stays down until the whole group has settled.
 const streak_to_clear_seconded = 15
 
 type Link {
   is_down: Bool = false,
   is_seconded: Bool = false,
+  // It would be down by this observer's own probes, whether or not it was seconded.
+  is_witnessed: Bool = false,
   is_answered: Bool = false,
-  // How many probes in a row have contradicted `is_down`.
-  streak: Size = 0,
+  // How many probes in a row have been answered, or missed.
+  answers: Size = 0,
+  misses: Size = 0,
 }
 
 pub type Watch { links: Map<PanelId, Link> }
@@ -54,7 +57,7 @@ pub fn Watch.note_answer(edit self, subject: PanelId) {
 
 // True if the subject counts as up, but didn't answer the last probe.
 pub fn Watch.has_doubt(self, subject: PanelId) -> Bool {
-  @links.get(subject) is some(link) and not link.is_down and link.streak > 0
+  @links.get(subject) is some(link) and not link.is_down and link.misses > 0
 }
 
 // Takes other observers' word that a subject is down.
@@ -63,7 +66,21 @@ pub fn Watch.second(edit self, subject: PanelId) {
   claim every id: PanelId { @is_awaiting(id) == (old self).is_awaiting(id) }
 
   if edit @links.get(subject) is some(link) and not link.is_down {
-    link = Link { is_down: true, is_seconded: true, is_answered: link.is_answered }
+    link = Link { ..link, is_down: true, is_seconded: true }
+  }
+}
+
+// Takes back its report on a subject that answered the last probe, unless it has witnessed that one
+// itself.
+pub fn Watch.withdraw(edit self, subject: PanelId) {
+  claim every id: PanelId {
+    if @is_down(id) { (old self).is_down(id) }
+  }
+
+  claim every id: PanelId { @is_awaiting(id) == (old self).is_awaiting(id) }
+
+  if edit @links.get(subject) is some(link) and link.is_unwitnessed() and link.answers > 0 {
+    link = Link { ..link, is_down: false, is_seconded: false }
   }
 }
 
@@ -73,9 +90,17 @@ pub fn Watch.down(self) -> List<PanelId> {
   @links.filter_map((subject, link) => if link.is_down { subject } else { none })
 }
 
+pub fn Watch.unwitnessed(self) -> List<PanelId> {
+  @links.filter_map((subject, link) => if link.is_unwitnessed() { subject } else { none })
+}
+
+fn Link.is_unwitnessed(self) -> Bool { @is_down and not @is_witnessed }
+
 fn Link.scored(self) -> Link {
-  streak = if @is_answered == @is_down { @streak + 1 } else { 0 }
+  (answers, misses) = if @is_answered { (@answers + 1, 0) } else { (0, @misses + 1) }
+  is_lost = misses >= streak_to_change
+  is_witnessed = is_lost or (@is_witnessed and answers < streak_to_change)
   needed = if @is_seconded { streak_to_clear_seconded } else { streak_to_change }
-  if streak < needed { return Link { ..self, is_answered: false, streak } }
-  Link { is_down: not @is_down }
+  is_down = is_lost or (@is_down and answers < needed)
+  Link { is_down, is_seconded: @is_seconded and is_down, is_witnessed, answers, misses }
 }

@@ -1,20 +1,20 @@
-// Each `+` is a probe of panel 7 that's answered, each `-` is one that isn't, and at `!` the report
-// on it is seconded.
-fn is_down_after(history: Str) -> Bool {
+// Each `+` is a probe of panel 7 that's answered, and each `-` is one that isn't. At `!` the report
+// on it is seconded, and at `?` it's no longer in question.
+fn watch_after(history: Str) -> Watch {
   var watch = Watch()
   watch.begin_round([7])
   for event in history.bytes {
-    if event == '!' {
-      watch.second(7)
-      continue
-    }
-
+    if event == '!' { watch.second(7) }
+    if event == '?' { watch.withdraw(7) }
     if event == '+' { watch.note_answer(7) }
-    watch.begin_round([7])
+    if event is '+' | '-' { watch.begin_round([7]) }
   }
 
-  watch.down() == [7]
+  watch
 }
+
+fn is_down_after(history: Str) -> Bool { watch_after(history).down() == [7] }
+fn is_unwitnessed_after(history: Str) -> Bool { watch_after(history).unwitnessed() == [7] }
 
 test "five misses in a row make a report, and five answers withdraw it" {
   expect not is_down_after("----") and not is_down_after("----+----")
@@ -23,8 +23,18 @@ test "five misses in a row make a report, and five answers withdraw it" {
 }
 
 test "a seconded report takes fifteen answers to withdraw, unless it was its own already" {
-  expect is_down_after("+++!" + "+".repeat(14)) and not is_down_after("+++!" + "+".repeat(15))
+  expect is_down_after("++-!" + "+".repeat(14)) and not is_down_after("++-!" + "+".repeat(15))
+  expect is_down_after("+++!" + "+".repeat(11)) and not is_down_after("+++!" + "+".repeat(12))
   expect not is_down_after("-----!+++++")
+}
+
+test "a report is witnessed from five misses in a row to five answers, even if it's seconded" {
+  expect not is_unwitnessed_after("-----++++") and is_unwitnessed_after("-!---")
+  expect not is_unwitnessed_after("-!----++++") and is_unwitnessed_after("-!----+++++")
+}
+
+test "a panel that's not in question is cleared by one answer, unless the report is witnessed" {
+  expect not is_down_after("-!+?") and is_down_after("-!+-?") and is_down_after("-----+?")
 }
 
 test "one missed probe raises a doubt, and one answer ends it" {
