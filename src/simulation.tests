@@ -814,3 +814,21 @@ test "loss that has ended is forgotten among 300 panels too" {
   var rng = random.new(each(0..6))
   expect_loss_to_leave_no_trace(draw_passing_loss(Layout { floors: 25, per_floor: 12 }, edit rng))
 }
+
+// Their flaky observers had reported them during the loss, and had yet to get five answers in a
+// row.
+test "panels whose loss has ended aren't removed a minute later, beside floors that stay flaky" {
+  (layout, mended, flaky, dead, loss, seed): (Layout, Str, Str, Str, Percent, Int) = each(
+    (Layout { floors: 12, per_floor: 5 }, "1@10s..19.6s:48%", "2-4@0s:21%", "12@19s", 2, 857917),
+    (Layout { floors: 6, per_floor: 10 }, "1@10s..24.3s:46%", "2@6s:22%", "6@25s", 0, 426396),
+  )
+  faults: List<Fault> = [
+    parse_fault(dead, :outage, layout) else panic("bad fault"),
+    parse_flaky(mended, layout) else panic("bad fault"),
+    parse_flaky(flaky, layout) else panic("bad fault"),
+  ]
+  var simulation = Simulation(Scenario { panel_count: 60, thresholds: usual, faults, loss, seed })
+  simulation.run_until(3m)
+  expect_no_late_removal(simulation, faults)
+  expect not simulation.latest().ring.any(id => faults[0].place.has(id))
+}
