@@ -85,6 +85,39 @@ test "a half-reachable panel isn't blamed for removals that were called off" {
   expect bench.has_removed([], 1)
 }
 
+// Afterwards, its observers' links may stay poor, but never so poor that they'd report a sound
+// panel.
+test "a minute after a panel's loss has ended, nobody reports it, and it holds up no removal" {
+  var rng = random.new(each(0..200))
+  var bench = Bench()
+  ring = bench.ring()
+  (mended, observers, dead) = (ring[1], ring[2..6], ring[9])
+  (end, death) = (rng.between(5, 40), rng.below(120))
+  losses = observers.map(_ => (rng.float(), rng.float() * rng.float()))
+  var is_listed = true
+  for tick in 0..max(end + 60, death) + 10 {
+    var deaf = List<PanelId>()
+    for at, (during, after) in losses {
+      share = if tick < end { during } else if tick % 5 == 0 { 0.0 } else { after }
+      if rng.chance(share) { deaf.push(observers[at]) }
+    }
+
+    bench.run(
+      1,
+      (from, to) => not (from == mended and deaf.has(to)) and (from != dead or tick < death),
+    )
+    members = bench.panels[ring[0]].board.membership.ring
+    if tick < end + 60 {
+      is_listed = members.has(mended)
+    } else {
+      expect members.has(mended) == is_listed
+      expect not is_listed or observers.all(id => not bench.panels[id].watch.down().has(mended))
+    }
+  }
+
+  expect not bench.panels[ring[0]].board.membership.ring.has(dead)
+}
+
 test "a panel that comes back catches up, learns that it was removed, and falls silent" {
   var bench = Bench()
   bench.run(20, (from, to) => from != 5 and to != 5)

@@ -815,6 +815,21 @@ test "loss that has ended is forgotten among 300 panels too" {
   expect_loss_to_leave_no_trace(draw_passing_loss(Layout { floors: 25, per_floor: 12 }, edit rng))
 }
 
+test "in drawn runs, loss that has ended gets nobody removed late beside floors that stay flaky" {
+  var rng = random.new(each(0..60))
+  end = rng.between(15, 40)
+  faults = [
+    "1@10s..{end}s:{rng.between(25, 70)}%",
+    "2-3@0s:{rng.between(10, 30)}%",
+    "10@{rng.below(end)}s",
+  ].map(text => fault(text))
+  seed = rng.below(1_000_000)
+  var simulation =
+    Simulation(Scenario { panel_count: 60, thresholds: usual, faults, loss: 2, seed })
+  simulation.run_until(1s * end + 2m)
+  expect_no_late_removal(simulation, faults)
+}
+
 // Their flaky observers had reported them during the loss, and had yet to get five answers in a
 // row.
 test "panels whose loss has ended aren't removed a minute later, beside floors that stay flaky" {
