@@ -98,7 +98,8 @@ test "a minute after a panel's loss has ended, nobody reports it, and it holds u
   for tick in 0..max(end + 60, death) + 10 {
     var deaf = List<PanelId>()
     for at, (during, after) in losses {
-      share = if tick < end { during } else if tick % 5 == 0 { 0.0 } else { after }
+      // Two probes in five are answered, since a change of membership can cost one of them.
+      share = if tick < end { during } else if tick % 5 < 2 { 0.0 } else { after }
       if rng.chance(share) { deaf.push(observers[at]) }
     }
 

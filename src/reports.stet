@@ -9,7 +9,7 @@ pub data Report {
   membership_number: Size,
   version: Size,
   subjects: List<PanelId>,
-  // Those of them that it hasn't found to be down by its own probes.
+  // Those of them that it hasn't lately found to be down by its own probes.
   unwitnessed: List<PanelId> = [],
 }
 

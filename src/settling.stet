@@ -25,9 +25,10 @@ const long_settle_ticks = 14
 const doubting_patience_ticks = 5
 const patience_ticks = 30
 
-// Seconded reports would keep each other alive, so they stand only while a panel is in question.
-// That's while it's witnessed, and for this many ticks after. Those at which it has failed don't
-// count, or mildly flaky panels, which are seldom witnessed, would never all be settled at once.
+// Seconded reports would keep each other alive, so one that isn't witnessed stands only while its
+// panel is in question. That's while it's witnessed, and for this many ticks after. Those at which
+// it has failed don't count, or mildly flaky panels, which are seldom witnessed, would never all be
+// settled at once.
 const question_ticks = 15
 
 pub type Settling {

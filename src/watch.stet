@@ -9,11 +9,15 @@ const streak_to_change = 5
 // somewhat flaky stays down until the whole group has settled.
 const streak_to_clear_seconded = 15
 
+// Five misses in a row count as witnessed for this many probes at most. An observer with poor links
+// seldom gets five answers in a row, and would go on reporting a loss that ended minutes ago.
+const max_witnessed_ticks = 25
+
 type Link {
   is_down: Bool = false,
   is_seconded: Bool = false,
-  // It would be down by this observer's own probes, whether or not it was seconded.
-  is_witnessed: Bool = false,
+  // For how much longer this observer's own probes show it to be down, seconded or not.
+  witnessed_ticks: Size = 0,
   is_answered: Bool = false,
   // How many probes in a row have been answered, or missed.
   answers: Size = 0,
@@ -94,13 +98,21 @@ pub fn Watch.unwitnessed(self) -> List<PanelId> {
   @links.filter_map((subject, link) => if link.is_unwitnessed() { subject } else { none })
 }
 
-fn Link.is_unwitnessed(self) -> Bool { @is_down and not @is_witnessed }
+fn Link.is_unwitnessed(self) -> Bool { @is_down and @witnessed_ticks == 0 }
 
 fn Link.scored(self) -> Link {
   (answers, misses) = if @is_answered { (@answers + 1, 0) } else { (0, @misses + 1) }
   is_lost = misses >= streak_to_change
-  is_witnessed = is_lost or (@is_witnessed and answers < streak_to_change)
+  is_back = answers >= streak_to_change
+  witnessed_ticks = if is_lost {
+    max_witnessed_ticks
+  } else if is_back {
+    0
+  } else {
+    max(@witnessed_ticks - 1, 0)
+  }
+
   needed = if @is_seconded { streak_to_clear_seconded } else { streak_to_change }
   is_down = is_lost or (@is_down and answers < needed)
-  Link { is_down, is_seconded: @is_seconded and is_down, is_witnessed, answers, misses }
+  Link { is_down, is_seconded: @is_seconded and is_down, witnessed_ticks, answers, misses }
 }

@@ -33,6 +33,13 @@ test "a report is witnessed from five misses in a row to five answers, even if i
   expect not is_unwitnessed_after("-!----++++") and is_unwitnessed_after("-!----+++++")
 }
 
+test "five misses are witnessed for 25 probes at most, unless there are five more" {
+  patchy = "-----" + "+-".repeat(12)
+  expect not is_unwitnessed_after(patchy) and is_unwitnessed_after(patchy + "+")
+  expect is_down_after(patchy + "+") and not is_down_after(patchy + "+?")
+  expect is_down_after(patchy + "+-----+?")
+}
+
 test "a panel that's not in question is cleared by one answer, unless the report is witnessed" {
   expect not is_down_after("-!+?") and is_down_after("-!+-?") and is_down_after("-----+?")
 }
