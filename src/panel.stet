@@ -5,7 +5,7 @@ import ./election { Decision, Election, Message, is_reply }
 import ./membership { Cut, Group, Membership, PanelId, is_listed_after }
 import ./rejoin { Rejoin }
 import ./reports { Board, Report }
-import ./rules { holds_up_removal, is_vouched_for, is_witnessed, justifies }
+import ./rules { has_overdue_report, holds_up_removal, is_vouched_for, is_witnessed, justifies }
 import ./settling { Settling }
 import ./suspects { is_hearing_patchy }
 import ./tally { Tallies, Thresholds }
@@ -202,6 +202,15 @@ pub fn Panel.tick(edit self) -> List<Outgoing> {
   // between the two.
   claim if @proposal(@number() - 1) is some(cut) and (old self).proposal(@number() - 1) is none {
     justifies(@board, @thresholds, cut)
+  }
+
+  // It starts no vote that it couldn't see through. While reports go missing, the members ignore a
+  // failed panel's call for one, and its proposal would win whenever its links got better.
+  claim if @proposal(@number() - 1) is some(cut) and (old self).proposal(@number() - 1) is none {
+    not (cut.removed.has(@id) and has_overdue_report(@board, @thresholds))
+      or any letter in @elections[@number() - 1].heard {
+        letter.1 is :vote(vote) and vote.cut == cut
+      }
   }
 
   // It reports only the panels that it counts as down. One that answered its last probe joins them

@@ -847,3 +847,19 @@ test "panels whose loss has ended aren't removed a minute later, beside floors t
   expect_no_late_removal(simulation, faults)
   expect not simulation.latest().ring.any(id => faults[0].place.has(id))
 }
+
+// A panel may be proposed for up to 25 s after its loss, so a longer vote could remove it too late.
+test "beside flaky floors, a change is decided within 35 s of when it's first proposed" {
+  var rng = random.new(each(0..60))
+  faults = ["1-3@0s:{rng.between(20, 45)}%", "10@10s"].map(text => fault(text))
+  seed = rng.below(1_000_000)
+  var simulation =
+    Simulation(Scenario { panel_count: 60, thresholds: usual, faults, loss: 2, seed })
+  while simulation.building.panels.all(panel => panel.elections[0].proposal is none) {
+    expect simulation.now < 5m
+    simulation.run_until(simulation.now + 1s)
+  }
+
+  simulation.run_until(simulation.now + 34s)
+  expect not simulation.changes.is_empty()
+}
