@@ -67,7 +67,7 @@ pub spec fn is_witnessed(board: Board, thresholds: Thresholds, subject: PanelId)
   }
 }
 
-spec fn witness_count(board: Board, thresholds: Thresholds, position: Int) -> Int {
+pub spec fn witness_count(board: Board, thresholds: Thresholds, position: Int) -> Int {
   ring = board.membership.ring
   subject = ring.get(position) else return 0
   others = ring[position + 1..] + ring[..position]

@@ -3,6 +3,7 @@ import ./membership { Group, Membership, PanelId }
 import ./reports { Board, accusers_match }
 import ./rules {
   accusations, accuses, holds_up_removal, is_suspect, is_witnessed, reporter_count, true_tally,
+  witness_count,
 }
 import ./suspects { find_suspects, is_hearing_patchy }
 
@@ -39,6 +40,17 @@ fn tally(board: Board, thresholds: Thresholds, suspects: Set<PanelId>, position:
   subject = board.membership.ring[position]
   observers = board.membership.observers(position, thresholds.observers, suspects)
   observers.count(observer => board.has_reported(observer, subject))
+}
+
+// How many of those have witnessed it.
+fn witnesses(board: Board, thresholds: Thresholds, suspects: Set<PanelId>, position: Size) -> Int {
+  require position < board.membership.ring.size
+  proved require every id: PanelId { suspects.has(id) == is_suspect(board, thresholds, id) }
+  claim result == witness_count(board, thresholds, position)
+
+  subject = board.membership.ring[position]
+  observers = board.membership.observers(position, thresholds.observers, suspects)
+  observers.count(observer => board.has_witnessed(observer, subject))
 }
 
 // A tally counts different members, and never its own subject.
@@ -139,10 +151,7 @@ fn find_witnessed(
     invariant every id in witnessed { is_witnessed(board, thresholds, id) }
 
     if not reported.has(panel) { continue }
-    observers = board.membership.observers(position, thresholds.observers, suspects)
-    if observers.count(observer => board.has_witnessed(observer, panel)) >= thresholds.low {
-      witnessed.add(panel)
-    }
+    if witnesses(board, thresholds, suspects, position) >= thresholds.low { witnessed.add(panel) }
   }
 
   witnessed
