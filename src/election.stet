@@ -114,6 +114,15 @@ pub fn Election.outcome(self) -> Decision {
   @decision else panic("a panel only moves on after a decision")
 }
 
+// True if it has heard a vote for `cut` in the fast ballot.
+pub fn Election.has_support(self, cut: Cut) -> Bool {
+  claim if result {
+    any letter in @heard { letter.1 is :vote(vote) and vote.cut == cut }
+  }
+
+  @supporters.get(Vote { ballot: fast_ballot, cut }) is some(voters) and not voters.is_empty()
+}
+
 // A member proposes once. Returns its vote in the fast ballot, unless it's too late for that.
 pub fn Election.propose(edit self, cut: Cut) -> Message? {
   proved require @leader.members.has(@leader.id)

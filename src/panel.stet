@@ -312,7 +312,7 @@ pub fn Panel.tick(edit self) -> List<Outgoing> {
   }
 
   var messages = @elections[@number() - 1].tick()
-  if proposal is some(cut) {
+  if proposal is some(cut) and @may_propose(cut) {
     prove justifies(@board, @thresholds, cut)
     @grounds = proof_only(@grounds + [@board])
     if @rejoin is some(rejoin) {
@@ -459,6 +459,12 @@ pub fn Panel.receive(edit self, packet: Packet) -> Outgoing? {
 // missing too.
 fn Panel.counts_as_flaky(self, sender: PanelId) -> Bool {
   @settling.has_failed(sender) and is_hearing_patchy(@board, @thresholds)
+}
+
+// A flaky panel couldn't lead the vote on its own proposal, so it only joins in on another's.
+fn Panel.may_propose(self, cut: Cut) -> Bool {
+  is_flaky = cut.removed.has(@id) and is_hearing_patchy(@board, @thresholds)
+  not is_flaky or @elections[@number() - 1].has_support(cut)
 }
 
 // A suspect stands in for nobody. Its false reports would make more suspects, and so on.
