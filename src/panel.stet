@@ -298,7 +298,7 @@ pub fn Panel.tick(edit self) -> List<Outgoing> {
     @watch.second(straggler)
   }
 
-  for subject in subjects {
+  for subject in @watch.unwitnessed() {
     invariant every id: PanelId {
       if @watch.is_awaiting(id) { subjects.has(id) }
     }

@@ -158,6 +158,17 @@ pub fn Board.has_witnessed(self, observer: PanelId, subject: PanelId) -> Bool {
     and not report.unwitnessed.has(subject)
 }
 
+// The panels that some member reports without having witnessed them.
+pub fn Board.unwitnessed(self) -> Set<PanelId> {
+  claim every _, report in @latest {
+    every id in report.unwitnessed { result.has(id) }
+  }
+
+  var subjects = Set<PanelId>()
+  for _, report in @latest { subjects.extend(report.unwitnessed) }
+  subjects
+}
+
 // How many members report `subject`, whether or not they observe it.
 pub fn Board.accuser_count(self, subject: PanelId) -> Size {
   claim result == accusations(self, subject)

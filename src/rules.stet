@@ -72,11 +72,15 @@ pub spec fn witness_count(board: Board, thresholds: Thresholds, position: Int) -
   subject = ring.get(position) else return 0
   others = ring[position + 1..] + ring[..position]
   trusted = others.filter(panel => not is_suspect(board, thresholds, panel))
-  trusted[..min(thresholds.observers, trusted.size)].count(panel => {
-    accuses(board, panel, subject)
-      and board.latest.get(panel) is some(report)
-      and not report.unwitnessed.has(subject)
-  })
+  trusted[..min(thresholds.observers, trusted.size)].count(
+    panel => witnesses(board, panel, subject)
+  )
+}
+
+pub spec fn witnesses(board: Board, member: PanelId, subject: PanelId) -> Bool {
+  board.latest.get(member) is some(report)
+    and report.subjects.has(subject)
+    and not report.unwitnessed.has(subject)
 }
 
 // How many different members, other than `subject`, name it in their newest report.

@@ -3,7 +3,7 @@ import ./membership { Group, Membership, PanelId }
 import ./reports { Board, accusers_match }
 import ./rules {
   accusations, accuses, holds_up_removal, is_suspect, is_witnessed, reporter_count, true_tally,
-  witness_count,
+  witness_count, witnesses,
 }
 import ./suspects { find_suspects, is_hearing_patchy }
 
@@ -42,15 +42,35 @@ fn tally(board: Board, thresholds: Thresholds, suspects: Set<PanelId>, position:
   observers.count(observer => board.has_reported(observer, subject))
 }
 
-// How many of those have witnessed it.
-fn witnesses(board: Board, thresholds: Thresholds, suspects: Set<PanelId>, position: Size) -> Int {
+// True if `low` of the reports in a tally of `low` or more are witnessed. Mostly all are, and then
+// there's no need to count again.
+fn has_witnesses(
+  board: Board,
+  thresholds: Thresholds,
+  suspects: Set<PanelId>,
+  unwitnessed: Set<PanelId>,
+  position: Size,
+) -> Bool {
   require position < board.membership.ring.size
   proved require every id: PanelId { suspects.has(id) == is_suspect(board, thresholds, id) }
-  claim result == witness_count(board, thresholds, position)
+  proved require every _, report in board.latest {
+    every id in report.unwitnessed { unwitnessed.has(id) }
+  }
+
+  proved require true_tally(board, thresholds, position) >= thresholds.low
+  claim result == (witness_count(board, thresholds, position) >= thresholds.low)
 
   subject = board.membership.ring[position]
+  if not unwitnessed.has(subject) {
+    prove every id: PanelId { witnesses(board, id, subject) == accuses(board, id, subject) }
+    prove witness_count(board, thresholds, position) == true_tally(board, thresholds, position)
+    return true
+  }
+
   observers = board.membership.observers(position, thresholds.observers, suspects)
-  observers.count(observer => board.has_witnessed(observer, subject))
+  count = observers.count(observer => board.has_witnessed(observer, subject))
+  prove count == witness_count(board, thresholds, position)
+  count >= thresholds.low
 }
 
 // A tally counts different members, and never its own subject.
@@ -95,11 +115,13 @@ pub fn Tallies.of(board: Board, thresholds: Thresholds) -> Tallies {
 
   suspects = find_suspects(board, thresholds)
   reported = board.reported_by(thresholds.low)
-  var failed = Group(), unsettled = List<PanelId>()
+  unwitnessed = board.unwitnessed()
+  var failed = Group(), unsettled = List<PanelId>(), witnessed = Set<PanelId>()
   for position, panel in board.membership.ring {
     invariant every id in failed { board.membership.ring[..position].has(id) }
     invariant every id in unsettled { board.membership.ring[..position].has(id) }
     invariant every id in failed { reporter_count(board, id) >= thresholds.high }
+    invariant every id in witnessed { is_witnessed(board, thresholds, id) }
     invariant every at in 0..position {
       failed.has(board.membership.ring[at])
         == (true_tally(board, thresholds, at) >= thresholds.high)
@@ -120,6 +142,11 @@ pub fn Tallies.of(board: Board, thresholds: Thresholds) -> Tallies {
     } else if count >= thresholds.low {
       unsettled.push(panel)
     }
+
+    if count >= thresholds.low
+        and has_witnesses(board, thresholds, suspects, unwitnessed, position) {
+      witnessed.add(panel)
+    }
   }
 
   prove if failed.size > 0 {
@@ -132,29 +159,7 @@ pub fn Tallies.of(board: Board, thresholds: Thresholds) -> Tallies {
   obscured = left_to_stand_ins(board, thresholds, suspects, is_lossy)
     .filter(panel => not failed.has(panel) and not unsettled.has(panel))
   disputed = unsettled.filter(panel => has_dissenter(board, thresholds, suspects, panel))
-  witnessed = find_witnessed(board, thresholds, suspects, reported)
   Tallies { suspects, failed, unsettled, witnessed, disputed, obscured }
-}
-
-// Those of the `reported` members that `low` of their observers have witnessed.
-fn find_witnessed(
-  board: Board,
-  thresholds: Thresholds,
-  suspects: Set<PanelId>,
-  reported: Set<PanelId>,
-) -> Set<PanelId> {
-  proved require every id: PanelId { suspects.has(id) == is_suspect(board, thresholds, id) }
-  claim every panel in result { is_witnessed(board, thresholds, panel) }
-
-  var witnessed = Set<PanelId>()
-  for position, panel in board.membership.ring {
-    invariant every id in witnessed { is_witnessed(board, thresholds, id) }
-
-    if not reported.has(panel) { continue }
-    if witnesses(board, thresholds, suspects, position) >= thresholds.low { witnessed.add(panel) }
-  }
-
-  witnessed
 }
 
 // True if one of the member's usual observers isn't a suspect, and doesn't report it.
