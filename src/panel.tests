@@ -71,6 +71,26 @@ test "a half-reachable panel stays, until it holds up a removal" {
   expect bench.has_removed([shaky, dead], 2)
 }
 
+// Each of its observers hears it always, never or now and then, so it may be witnessed on and off.
+test "a panel that stays half reachable doesn't block a removal for good, whatever its links" {
+  var rng = random.new(each(0..200))
+  var bench = Bench()
+  ring = bench.ring()
+  (shaky, observers, dead) = (ring[1], ring[2..6], ring[9])
+  losses = observers.map(_ => if rng.chance(0.5) { F64(rng.below(2)) } else { rng.float() })
+  for tick in 0..90 {
+    var deaf = List<PanelId>()
+    for at, share in losses {
+      if rng.chance(share) { deaf.push(observers[at]) }
+    }
+
+    bench.run(1, (from, to) => not (from == shaky and deaf.has(to)) and (from != dead or tick < 30))
+  }
+
+  members = bench.panels[ring[0]].board.membership.ring
+  expect members.filter(id => id != shaky) == ring.filter(id => id != shaky and id != dead)
+}
+
 // Its hold-ups were once added together, so that it went with a failure which it had barely
 // delayed.
 test "a half-reachable panel isn't blamed for removals that were called off" {

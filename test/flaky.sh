@@ -20,9 +20,3 @@ for loss in 50 70 90 99; do
   expect_line 'floor 25)'
   expect_line 'removed 108 panels, and 192 of 192 members'
 done
-
-# Floors 1 and 2 are mended just after flaky panel 8.08 is the first to see a removal that has them.
-"$PROGRAM" --flaky 1-8@8s..277s:21% --flaky 3-8@277s..340s:21% --flaky 8.08@277s..335s:60% \
-  --outage 25@28s --loss 2 --seed 403196 --duration 430s > out
-if grep -F 'still listed' out; then exit 1; fi
-if awk '$1 + 0 >= 337' out | grep -E 'removed .*(floors? [12][,)-]| [12]\.[0-9][0-9])'; then exit 1; fi
