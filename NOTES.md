@@ -18,8 +18,9 @@
      After a first outage of 4 to 5 s, that has been seen with thresholds up to 5 apart: in about 1
      run in 100 if they're 2 or 3 apart, and 1 in 1,000 if they're 4 or 5.
 6. A panel whose own links work isn't removed because of other panels' trouble.
-   - The one exception is a panel that `--low` unsuspected observers report while it holds up a
-     removal for 30 s, since a half-reachable panel mustn't block every removal for good.
+   - The one exception is a panel that has held up a removal for 30 s, and that `--low` unsuspected
+     observers still find down by their own probes, since a half-reachable panel mustn't block
+     every removal for good.
    - It can fail if `--high` is so small that that many unsuspected observers have bad links of
      their own, or have just had, since their reports are enough by rule 1.
      `--flaky 1@0s:25% --observers 1 --low 1 --high 1 --duration 5m` removes sound panels. With
@@ -49,6 +50,13 @@
 11. A change needs a majority of the members, and no panel proposes to remove half of them or more.
     A building that has lost that many keeps its list, and is whole again once the fault is mended.
     This outranks every time limit here, as when a third of 3, 4 or 6 floors are flaky and one is dead.
+12. With the default thresholds, 60 panels or more and `--loss` up to 2, up to a third of the floors
+    may lose any share of packets for a while. A dead floor then leaves within 90 s of its death or of
+    the end of that loss, whichever is later. README.md says where this and rule 13 stop.
+13. A minute after its loss has ended, a panel neither holds up a change nor is removed because of
+    that loss. It's like any other sound one, even beside floors that stay flaky.
+    - Plain outages wait no longer for the sake of rules 12 and 13, and lasting flaky floors take
+      about as long.
 
 ## Other rules
 - The command accepts any thresholds with 1 <= `--low` <= `--high` <= `--observers`, even those that
@@ -58,8 +66,9 @@
 - The next panels on the ring stand in for suspected observers, and probe their subjects themselves.
   So a panel that failed along with its observers still reaches the high threshold, on real reports.
 - Once a panel between the thresholds has held up a removal for 5 s, an observer seconds the reports
-  at its first missed probe, and after 30 s it does so regardless. The panel then goes with the
-  group. While it holds nothing up, it stays.
+  at its first missed probe. After 30 s it does so regardless, for as long as `--low` observers find
+  the panel down by their own probes. The panel then goes with the group. While it holds nothing up,
+  it stays.
 - A vote isn't called off when its group comes back, and one proposer is enough. So a floor can be
   removed some 15 s after it returned. If half of the building is lost during the vote, the floor is
   removed once that's mended, however much later.
@@ -78,7 +87,8 @@
   vote on its return is added, and then removed as usual. So if those that fail again are half of the
   new list, it's kept until they're mended.
 - A hold-up's seconds needn't be in a row. They and every other wait start again with each
-  membership, and when a removal is called off, which is once its whole group is below `--low`.
+  membership, and when a removal is called off, which is once its whole group is below `--low`. One
+  panel's hold-up also starts again once that panel is no longer in question, as README.md defines it.
 - A removal that no disputed panel held up gets no longer wait, and nor does one that only waited for
   stand-ins after a single outage. The longer wait usually costs 3 s. Beside mildly flaky floors,
   another panel may become unsettled in that time, so it costs about 6 s on average with one such
@@ -86,6 +96,7 @@
 - With few observers, or `--low` close to `--observers`, stand-ins find a large group a few panels
   at a time. Its one change can then come after a run's default end.
 - An observer withdraws a report after 5 answered probes in a row, or 15 if it had only seconded it.
+  One answer is enough if the report isn't witnessed and the panel is no longer in question.
 - An observer repeats its report every 5 s, and a panel drops one that it hasn't heard for 25 s. So a
   group that faltered before it died can take that much longer to leave.
 - By rule 2, flaky panels delay a removal until they settle. Several mildly flaky floors can delay

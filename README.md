@@ -24,7 +24,7 @@ each panel follows, a simulated network, and a command that prints each change.
 
 The first three can be repeated. `--help` has the building's size, the thresholds, the duration and
 the seed. The same options always give the same run. Time and memory grow with the square of the
-size: an outage among 300 panels takes half a second, and among 1,000 about 4 s and 230 MB.
+size: an outage among 300 panels takes half a second, and among 1,000 about 4 s and 260 MB.
 
 ## How it works
 1. **Probe** (src/watch.stet). The members stand in a shuffled ring, and each is probed once a
@@ -46,7 +46,8 @@ More rules keep a group together in harder cases:
   least one such report. Each member hears a different share of the flaky panels' reports, and
   members that suspected different panels would count on different observers.
 - While such a report is overdue, a member also ignores a call for a recovery vote from a panel whose
-  tally has reached `--high`, since a flaky leader would only interrupt the others.
+  tally has reached `--high`, since a flaky leader would only interrupt the others. For the same
+  reason, such a panel proposes only what it has heard another vote for.
 - If the thresholds are equal or one apart, the group has to stay the same for 14 seconds, apart
   from panels that have dropped out of it before.
 - If fewer than `--low` of a panel's usual observers are trusted, a group waits up to 14 seconds
@@ -83,6 +84,39 @@ With a third of the panels at 50%, it took up to about 50 s among 1,000 or 2,000
   `--flaky 1@10s:99% --flaky 2@10s:50%`. Waiting for every such panel would slow plain outages.
 - **Other thresholds, more `--loss`, or over 2,000 panels.** No time is promised. The more panels
   are flaky, the longer it takes until all of them are settled at once.
+
+## When loss ends
+With the default thresholds, 60 panels or more and `--loss` up to 2, up to a third of the floors can
+lose any share of packets for a while. A dead floor leaves within 90 s of its death or of the end of
+that loss, whichever is later. A minute after its loss has ended, a floor is like any other sound
+one, even beside floors that stay flaky.
+
+An unsettled panel that holds up a removal gets *seconded*: its other observers report it too, so
+that it settles. Those reports mustn't keep each other alive, so each says what it rests on:
+- A report is **witnessed** if its observer has missed five probes in a row within the last 25, and
+  hasn't had five answers in a row since (src/watch.stet). A panel is witnessed if `--low` of the
+  reports in its tally are.
+- A panel is **in question** while it's witnessed, and for 15 s after, not counting any time at or
+  above `--high` (src/settling.stet). Then its hold-up is forgotten, and each report that isn't
+  witnessed is withdrawn at its next answer.
+- An observer whose last probe was answered seconds a panel only while that panel is witnessed.
+
+In about 3,600 drawn runs of 60 to 1,000 panels, a dead floor left at most about 30 s after the loss
+had ended. Beside floors that stayed flaky, the last mended panel in 3,000 runs left 50 s after its
+loss. Where it stops:
+- **Half of the building.** A change needs a majority. With 3 floors, one that was removed for its
+  loss leaves a dead one as half of the members, which then stays listed, as in
+  `--floors 3 --per-floor 20 --flaky 1@10s..40s:80% --outage 3@45s`.
+- **Floors that stay flaky.** While they lose less than 50%, they hold up a dead floor themselves,
+  for minutes if there are many, and no time is promised. Rule 6's exception can then take a mended
+  panel, as it can any sound one.
+- **The first minute.** A floor can still be removed for its loss in that time. Without `--rejoin`,
+  it's then gone for good.
+- **A vote that's held up.** A proposal is never taken back. If its only proposer turns flaky or is
+  cut off before the vote, and no other change is made meanwhile, it can win once that panel is
+  mended, however much later. So can one whose vote lost its majority. That hasn't been seen to
+  remove a mended panel late in the drawn runs.
+- **Other thresholds, more `--loss`, more than a third, or over 1,000 panels.** No time is promised.
 
 ## Coming back
     $ tmp/main --outage 7@10s..40s --rejoin 10s
@@ -139,13 +173,17 @@ whichever panels stop. The numbers are those of the rules in NOTES.md.
   proposed under that number. Only members' votes count toward a decision.
 - **Part of rule 6.** An observer begins to report a panel only if its last probe went unanswered,
   or after 30 ticks at which it saw that panel between the thresholds while another reached `--high`.
-  It did send that probe, and a panel answers every probe from one that isn't a change behind.
+  It did send that probe, and a panel answers every probe from one that isn't a change behind. If the
+  probe was answered, `--low` of the reports in that panel's tally also say that they're witnessed.
+  That they say so truly is only tested.
 - **Rule 7.** A panel is proposed for return, or added, only if it isn't a member, and at least
   `--high` different members have sent vouches for it under that number. They may have withdrawn
   them since. A member vouches only if, since the last change, the panel has answered it at two ticks
   that are a whole wait apart, and hasn't been silent at five in a row since the first of them.
 - **Part of rule 9.** A panel that adds others, or learns that it was added, then holds no report and
   counts nobody as down.
+- **Part of rule 13.** While a reported panel's report is overdue, a panel proposes its own removal
+  only if it has heard a vote for that same change.
 
 The proofs assume that no panel restarts and forgets its votes, and that the network makes up no
 packets. The simulated network is proved to make up none, but a real one would have to see to that.
@@ -164,8 +202,14 @@ The proofs say that nothing wrong is decided, and not that anything is.
   histories, against a panel that never saw it.
 - **The rest of rule 6.** An audit follows each sound panel tick by tick, and checks that it reports
   another only after a 30 s hold-up of one removal. With the default thresholds, on 60 panels and on
-  300, it also checks that no sound panel goes in any other way. The exception does happen:
-  `--flaky 1-4@0s:25% --outage 7@10s --duration 200s --seed 6` removes panel 23.08 under it.
+  300, it also checks that no sound panel goes in any other way. The exception is rare, but
+  does happen. With `--floors 9 --per-floor 8 --loss 2 --seed 181910`, panel 4.04 goes in
+  `--flaky 1@10s..27.1s:52% --flaky 2-3@15s:23% --outage 9@25s --duration 2m`. That a half-reachable
+  panel doesn't block a removal for good is tested on 200 drawn sets of links, among 12 panels.
+- **Rules 12 and 13.** That a dead floor leaves in time, and that ended loss leaves no report behind
+  and gets nobody removed late, is tested on 180 drawn runs of 60 panels and 6 of 300. slow/flaky.sh
+  runs one of 1,000. Beside links that stay flaky, 60 drawn runs test that nobody is removed late, and
+  200 among 12 panels that no report is left. Another 60 test that a vote takes 35 s at most.
 - **Rule 8.** That a mended group does come back, and in one change, is tested on 150 drawn settings
   of up to 60 panels, and on a few of 300 and 1,000. The time that it takes, the 30 s hold-up and the
   rule for lossy links are tested with the default thresholds. So are floors that are mended one
