@@ -83,7 +83,6 @@ proof fn tally_is_bounded(board: Board, thresholds: Thresholds, position: Size) 
   claim reporter_count(board, subject) <= accusations(board, subject)
 
   others = ring[position + 1..] + ring[..position]
-  prove others.all_distinct(id => id) and not others.has(subject)
   trusted = others.filter(panel => not is_suspect(board, thresholds, panel))
   prove trusted.all_distinct(id => id)
   observers = trusted[..min(thresholds.observers, trusted.size)]
@@ -136,6 +135,8 @@ pub fn Tallies.of(board: Board, thresholds: Thresholds) -> Tallies {
     proof accusers_match(board, panel, _ => true)
     if not reported.has(panel) { continue }  // Too few report it to reach the low threshold.
 
+    // Without this step, the proof takes far longer.
+    prove not failed.has(panel) and not unsettled.has(panel)
     count = tally(board, thresholds, suspects, position)
     if count >= thresholds.high {
       failed.push(panel)
