@@ -49,7 +49,8 @@
     - Plain outages wait no longer for the sake of this rule.
 11. A change needs a majority of the members, and no panel proposes to remove half of them or more.
     A building that has lost that many keeps its list, and is whole again once the fault is mended.
-    This outranks every time limit here, as when a third of 3, 4 or 6 floors are flaky and one is dead.
+    This outranks every time limit here, as when a third of 3, 4 or 6 floors are flaky and another
+    is dead.
 12. With the default thresholds, 60 panels or more and `--loss` up to 2, up to a third of the floors
     may lose any share of packets for a while. A dead floor then leaves within 90 s of its death or of
     the end of that loss, whichever is later. README.md says where this and rule 13 stop.

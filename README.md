@@ -101,9 +101,9 @@ that it settles. Those reports mustn't keep each other alive, so each says what 
   witnessed is withdrawn at its next answer.
 - An observer whose last probe was answered seconds a panel only while that panel is witnessed.
 
-In about 3,600 drawn runs of 60 to 1,000 panels, a dead floor left at most about 30 s after the loss
-had ended. Beside floors that stayed flaky, the last mended panel in 3,000 runs left 50 s after its
-loss. Where it stops:
+In about 3,600 drawn runs of 60 to 1,000 panels, a dead floor used at most about 30 of its 90 s. In
+1,500 more, beside floors that stayed flaky, no mended panel left later than 50 s after its loss.
+Where it stops:
 - **Half of the building.** A change needs a majority. With 3 floors, one that was removed for its
   loss leaves a dead one as half of the members, which then stays listed, as in
   `--floors 3 --per-floor 20 --flaky 1@10s..40s:80% --outage 3@45s`.
@@ -116,7 +116,8 @@ loss. Where it stops:
   cut off before the vote, and no other change is made meanwhile, it can win once that panel is
   mended, however much later. So can one whose vote lost its majority. That hasn't been seen to
   remove a mended panel late in the drawn runs.
-- **Other thresholds, more `--loss`, more than a third, or over 1,000 panels.** No time is promised.
+- **Other thresholds, more `--loss`, or more than a third.** No time is promised. Buildings of over
+  1,000 panels haven't been tried.
 
 ## Coming back
     $ tmp/main --outage 7@10s..40s --rejoin 10s
