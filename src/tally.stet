@@ -135,8 +135,6 @@ pub fn Tallies.of(board: Board, thresholds: Thresholds) -> Tallies {
     proof accusers_match(board, panel, _ => true)
     if not reported.has(panel) { continue }  // Too few report it to reach the low threshold.
 
-    // Without this step, the proof takes far longer.
-    prove not failed.has(panel) and not unsettled.has(panel)
     count = tally(board, thresholds, suspects, position)
     if count >= thresholds.high {
       failed.push(panel)
