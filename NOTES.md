@@ -1,5 +1,12 @@
 # Notes
 
+## Open question
+- **Has a panel's flash room for a little more than its list, that list's number and the changes so
+  far?** We assume so. It also keeps what it has proposed, promised, voted for and led in the vote
+  under way, since rule 3 fails if voters forget. And it counts the starts in which it has sent a
+  report or a vouch, so that the members can tell its new ones from those it has forgotten. These
+  are written a few times a vote, and once a start.
+
 ## Rules that must always hold
 1. A panel is proposed for removal only when enough distinct observers, all in the current
    membership, report it under the current membership number.
@@ -58,6 +65,14 @@
     that loss. It's like any other sound one, even beside floors that stay flaky.
     - Plain outages wait no longer for the sake of rules 12 and 13, and lasting flaky floors take
       about as long.
+14. A panel is off while any power cut covers it. It then sends nothing, hears nothing and counts no
+    time. When its power returns, it starts again with only what it keeps in flash, as README.md
+    lists it, and answers probes at once.
+    - With the default thresholds and no other trouble, a cut of up to 3 s removes nobody. After a
+      long one, its floors have left as in an outage, and with `--rejoin` they come back.
+15. Once power is back, even after a cut of the whole building, dead floors still leave and mended
+    ones still return. The time limits above count from then.
+16. A run is the same as one without power cuts, up to the first of them.
 
 ## Other rules
 - The command accepts any thresholds with 1 <= `--low` <= `--high` <= `--observers`, even those that
@@ -104,9 +119,15 @@
   one for a few minutes, or for longer with close thresholds or `--low 1`. If every link loses
   about 20%, or most floors are flaky, some tally is nearly always between the thresholds, and
   nothing is removed unless `--low` is raised.
+- Any cut restarts a panel, however short it is. Cuts that overlap or touch restart it once. What it
+  sent before a cut still arrives, and what arrives during one is lost.
+- A panel that starts again withdraws its earlier reports and vouches at its first tick. It counts
+  missed probes from nothing, and the waits of the panels that it sponsors start again.
+- A power cut doesn't call off a vote, or shorten a wait that has doubled.
 - A run lasts until a minute after the last time that a fault names, and eight times `--rejoin`
   longer, unless `--duration` is given.
 - The command exits with 0 even if cut-off panels are still listed at the end, and names those in an
-  outage. It exits with 2 for a bad option, or a building with no more panels than `--observers`.
+  outage or without power. It exits with 2 for a bad option, or a building with no more panels than
+  `--observers`.
 - There's no limit on a building's size. The command exits with 102 when memory runs out, unless the
   system kills it first.
