@@ -110,6 +110,22 @@ pub fn Election.new(id: PanelId, members: [PanelId]) -> Election {
   Election { voter: Voter(), leader: Leader(id, members) }
 }
 
+// What's left of it after a power cut. If voters forgot, a second change could win under the same
+// number. If proposers did, there might be nobody left to lead the vote to its end.
+pub fn Election.restarted(self) -> Election {
+  claim result.follows(self) and result.heard == @heard
+  claim result.proposal == @proposal and result.decision == @decision
+  claim result.supporters.is_empty() and result.leader.promises.is_empty()
+
+  Election {
+    proposal: @proposal,
+    decision: @decision,
+    voter: @voter,
+    leader: @leader.restarted(),
+    heard: @heard,
+  }
+}
+
 pub fn Election.outcome(self) -> Decision {
   @decision else panic("a panel only moves on after a decision")
 }

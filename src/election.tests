@@ -33,6 +33,8 @@ fn Hall.deliver(edit self, take letter: Letter) {
   }
 }
 
+fn Hall.restart(edit self, id: PanelId) { @elections[id] = @elections[id].restarted() }
+
 // Each tick, delivers all the letters that `passes` lets through.
 fn Hall.run(edit self, ticks: Size, passes: fn(Letter) -> Bool) {
   for _ in 0..ticks {
@@ -83,7 +85,37 @@ test "a leader that can't hear doesn't hold the others up for good" {
   expect hall.decisions().map(vote => vote.cut.removed) == [[4], [4], [4], [4]]
 }
 
-test "whatever the network does, all decide the same cut, and one that was proposed" (seed: u32) {
+test "a cut that has won still wins, though all who voted for it restart without knowing" {
+  var hall = Hall(4)
+  for id in 0..3 { hall.propose(id, [3]) }
+  hall.run(1, letter => letter.to == 0)
+  expect hall.decisions().map(vote => vote.cut.removed) == [[3]]
+
+  for id in 1..4 {
+    hall.restart(id)
+    hall.propose(id, [0])
+  }
+
+  hall.run(30, letter => letter.from != 0)
+  expect hall.decisions().map(vote => vote.cut.removed) == [[3], [3], [3], [3]]
+}
+
+test "a vote goes on after everyone has restarted, at whatever stage" {
+  (ticks, motions_pass) = (each(0..8), each(false, true))
+  var hall = Hall(5)
+  hall.propose(0, [4])
+  hall.run(
+    ticks,
+    letter => letter.message is :prepare(_) | :promise(_)
+      or (motions_pass and letter.message is :motion(_)),
+  )
+  for id in 0..5 { hall.restart(id) }
+  hall.run(10, _ => true)
+  expect hall.decisions().map(vote => vote.cut) == List.filled(5, Cut { removed: [4] })
+}
+
+// Expects that all decide the same cut, and one that was proposed, whatever the network does.
+fn expect_agreement(seed: Int, has_restarts: Bool) {
   var rng = random.new(seed)
   size = rng.between(2, 6)
   var hall = Hall(size)
@@ -96,6 +128,7 @@ test "whatever the network does, all decide the same cut, and one that was propo
         _ = hall.elections[id].tick()  // Its clock runs fast, and what it sent is lost.
       }
       3 => hall.tick(id)
+      4..=5 if has_restarts => hall.restart(id)
       else => if not hall.in_flight.is_empty() {
         letter = hall.in_flight.swap_remove(rng.below(hall.in_flight.size))
         if rng.chance(0.1) { hall.in_flight.push(letter) }
@@ -108,3 +141,9 @@ test "whatever the network does, all decide the same cut, and one that was propo
   cuts = hall.decisions().map(vote => vote.cut)
   expect cuts.size == size and cuts.all(cut => cut == cuts[0]) and hall.proposals.has(cuts[0])
 }
+
+test "whatever the network does, all decide the same cut, and one that was proposed" (seed: u32) {
+  expect_agreement(seed, has_restarts: false)
+}
+
+test "so they do if they keep restarting" (seed: u32) { expect_agreement(seed, has_restarts: true) }

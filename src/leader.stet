@@ -70,6 +70,12 @@ pub fn Leader.new(id: PanelId, members: [PanelId]) -> Leader {
   Leader { id, members }
 }
 
+// What's left of it after a power cut. It keeps its ballot and motion, or it could make a second
+// motion in the same ballot. The members repeat their promises when it asks again.
+pub fn Leader.restarted(self) -> Leader {
+  Leader { id: @id, members: @members, ballot: @ballot, motion: @motion, motions: @motions }
+}
+
 // Starts its first ballot above `highest`.
 pub fn Leader.start(edit self, highest: Ballot) {
   require @members.has(@id)

@@ -41,3 +41,20 @@ test "repeated, stale and strangers' promises don't make a majority" {
 
   expect leader.add_promise(14, Promise { ballot: 7, last_vote: none }, own) == vote(7, 99)
 }
+
+test "a leader that has restarted makes no second motion in its ballot" {
+  var leader = Leader(12, members)
+  leader.start(5)
+  for from in members[..3] {
+    _ = leader.add_promise(from, Promise { ballot: 7, last_vote: none }, own)
+  }
+
+  leader = leader.restarted()
+  for from in members[2..] {
+    expect leader.add_promise(from, Promise { ballot: 7, last_vote: vote(0, 1) }, own) is none
+  }
+
+  expect leader.motion == vote(7, 99)
+  leader.start(0)
+  expect leader.ballot == 12
+}
