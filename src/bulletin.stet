@@ -11,11 +11,17 @@ pub const repeat_ticks = 5
 pub type Bulletin {
   subjects: List<PanelId> = [],
   unwitnessed: List<PanelId> = [],
+  // In how many of the panel's earlier starts it had something to say.
+  series: Size = 0,
   version: Size = 0,
   age: Size = 0,
 }
 
 pub fn Bulletin.new() -> Bulletin { Bulletin {} }
+
+// What's left of it after a power cut. The members may still hold a report that it has forgotten,
+// and would take a new one for an old one, or for a repeat, if it weren't in a later series.
+pub fn Bulletin.restarted(self) -> Bulletin { Bulletin { series: @series + Int(@version > 0) } }
 
 // Call this once a tick. Returns the report on `subjects`, if it should be sent now.
 pub fn Bulletin.due(
@@ -31,13 +37,14 @@ pub fn Bulletin.due(
   }
 
   @age += 1
-  if subjects != @subjects {
-    self = Bulletin { subjects, unwitnessed, version: @version + 1 }
+  has_forgotten_report = @series > 0 and @version == 0
+  if subjects != @subjects or has_forgotten_report {
+    self = Bulletin { subjects, unwitnessed, series: @series, version: @version + 1 }
   } else if unwitnessed != @unwitnessed {
     // That changes no tally, so it can wait for the next repeat.
     self = Bulletin { ..self, unwitnessed, version: @version + 1 }
   }
 
   if @version == 0 or (@age >= burst_ticks and @age % repeat_ticks != 0) { return none }
-  Report { membership_number, version: @version, subjects, unwitnessed }
+  Report { membership_number, series: @series, version: @version, subjects, unwitnessed }
 }

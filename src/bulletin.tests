@@ -19,3 +19,32 @@ test "a change in what's witnessed goes out with the next repeat, as a new versi
   expect bulletin.due(1, [7], [7])
     == Report { membership_number: 1, version: 2, subjects: [7], unwitnessed: [7] }
 }
+
+test "after a restart, it withdraws what it had said, and is silent if it had said nothing" {
+  var bulletin = Bulletin()
+  _ = bulletin.versions(3, [])
+  bulletin = bulletin.restarted()
+  expect bulletin.versions(6, []) == [0, 0, 0, 0, 0, 0]
+
+  _ = bulletin.versions(3, [7])
+  for _ in 0..each(1, 2) { bulletin = bulletin.restarted() }
+  expect bulletin.due(1, []) == Report { membership_number: 1, series: 1, version: 1, subjects: [] }
+  expect bulletin.versions(5, []) == [1, 1, 0, 0, 1]
+}
+
+type Step = tick(is_down: Bool, is_witnessed: Bool) | restart
+
+test "each report is a repeat of the last or newer, however it restarts" (steps: List<Step>) {
+  var bulletin = Bulletin(), last: Report? = none
+  for step in steps {
+    :tick(is_down, is_witnessed) = step else {
+      bulletin = bulletin.restarted()
+      continue
+    }
+
+    subjects: List<PanelId> = if is_down { [7] } else { [] }
+    report = bulletin.due(1, subjects, subjects.filter(_ => not is_witnessed)) else continue
+    if last is some(earlier) { expect report == earlier or report.is_newer_than(earlier) }
+    last = report
+  }
+}

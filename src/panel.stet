@@ -401,7 +401,7 @@ pub fn Panel.receive(edit self, packet: Packet) -> Outgoing? {
   claim every observer, report in (old @board).latest {
     @number() > (old self).number()
       or (@board.latest.get(observer) is some(held)
-        and (held == report or held.version > report.version))
+        and (held == report or held.is_newer_than(report)))
   }
 
   // It answers every probe, unless the sender has a change to catch up with first.

@@ -7,10 +7,18 @@ import ./rules { accusations, accuses }
 // a panel out withdraws the report on it.
 pub data Report {
   membership_number: Size,
+  // An observer that restarts counts its versions afresh, in a later series.
+  series: Size = 0,
   version: Size,
   subjects: List<PanelId>,
   // Those of them that it hasn't lately found to be down by its own probes.
   unwitnessed: List<PanelId> = [],
+}
+
+pub fn Report.is_newer_than(self, other: Report) -> Bool {
+  claim result == (@series > other.series or (@series == other.series and @version > other.version))
+
+  (@series, @version) > (other.series, other.version)
 }
 
 // A report lapses unless its observer repeats it within this many ticks. Otherwise the last words
@@ -56,7 +64,7 @@ pub fn Board.is_overdue(self, observer: PanelId) -> Bool { @silence(observer) > 
 pub spec fn Board.lacks(self, observer: PanelId, report: Report) -> Bool {
   @membership.ring.has(observer)
     and report.membership_number == @membership.number
-    and if @latest.get(observer) is some(held) { held.version < report.version }
+    and if @latest.get(observer) is some(held) { report.is_newer_than(held) }
 }
 
 pub fn Board.new(take membership: Membership) -> Board {
@@ -86,8 +94,8 @@ pub fn Board.record(edit self, observer: PanelId, report: Report) {
   }
 
   if report.membership_number != @membership.number { return }
-  if @latest.get(observer) is some(earlier) and earlier.version >= report.version {
-    if earlier.version == report.version { @heard_at[observer] = @ticks }
+  if @latest.get(observer) is some(earlier) and not report.is_newer_than(earlier) {
+    if not earlier.is_newer_than(report) { @heard_at[observer] = @ticks }
     return
   }
 

@@ -56,3 +56,12 @@ test "a report lapses after 25 ticks, unless that same version is repeated" {
   board.record(3, report(2, [0]))
   expect board.has_reported(3, 0)
 }
+
+test "a report from after a restart replaces any from before, in whichever order they arrive" {
+  var board = board_of_five()
+  reports = [report(each(1, 2, 9), [0]), Report { ..report(2, [3]), series: 1 }]
+  first = each(0, 1)
+  board.record(1, reports[first])
+  board.record(1, reports[1 - first])
+  expect not board.has_reported(1, 0) and board.has_reported(1, 3)
+}
