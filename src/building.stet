@@ -7,12 +7,13 @@ import ./reports { Board }
 import ./tally { Thresholds }
 
 // Its methods may be called in any order, so the proof covers packets that are lost, late or
-// repeated, clocks that run at any speed, and panels that stop.
+// repeated, clocks that run at any speed, and panels that stop or lose power.
 pub type Building {
   pub readonly first: Membership,
   pub readonly thresholds: Thresholds,
   pub readonly first_wait: Duration?,
   pub readonly panels: List<Panel>,
+  pub readonly unpowered: Set<PanelId> = Set(),
   pub readonly sent: ProofOnly<List<Packet>> = proof_only([]),
   pub readonly delivered: ProofOnly<List<Packet>> = proof_only([]),
 }
@@ -77,10 +78,36 @@ pub fn Building.new(
   Building { first, thresholds, first_wait, panels }
 }
 
+// A panel starts again when its power returns.
+pub fn Building.set_power(edit self, id: PanelId, is_on: Bool) {
+  claim every other: PanelId {
+    @unpowered.has(other) == if other == id { not is_on } else { (old @unpowered).has(other) }
+  }
+
+  claim every at, panel in @panels {
+    before = (old @panels)[at]
+    is_back = at == id and is_on and (old @unpowered).has(id)
+    identical(panel, if is_back { before.restarted() } else { before })
+  }
+
+  claim @sent == old @sent and @delivered == old @delivered and @thresholds == old @thresholds
+
+  if not is_on {
+    @unpowered.add(id)
+  } else if @unpowered.swap_remove(id) {
+    @panels[id] = @panels[id].restarted()
+  }
+}
+
 pub fn Building.tick(edit self, id: PanelId) -> List<Outgoing> {
+  // A panel without power sends nothing, and counts no time.
+  claim if (old @unpowered).has(id) { result.is_empty() and identical(self, old self) }
+  claim identical(@unpowered, old @unpowered)
   claim @sent == old @sent + result.map(outgoing => outgoing.packet)
   claim every outgoing in result { outgoing.packet.from == id }
   claim @delivered == old @delivered and @thresholds == old @thresholds
+
+  if @unpowered.has(id) { return [] }
 
   out = @panels[id].tick()
   @sent = proof_only(@sent + out.map(outgoing => outgoing.packet))
@@ -88,9 +115,19 @@ pub fn Building.tick(edit self, id: PanelId) -> List<Outgoing> {
 }
 
 pub fn Building.deliver(edit self, to: PanelId, packet: Packet) -> Outgoing? {
+  // Nor does it hear anything.
+  claim if (old @unpowered).has(to) {
+    result is none and identical(self, old self)
+  } else {
+    @delivered == old @delivered + [packet]
+  }
+
+  claim identical(@unpowered, old @unpowered)
   claim @sent == if result is some(answer) { old @sent + [answer.packet] } else { old @sent }
   claim if result is some(answer) { answer.packet.from == to }
-  claim @delivered == old @delivered + [packet] and @thresholds == old @thresholds
+  claim @thresholds == old @thresholds
+
+  if @unpowered.has(to) { return none }
 
   out = @panels[to].receive(packet)
   @delivered = proof_only(@delivered + [packet])

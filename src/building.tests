@@ -1,7 +1,7 @@
 import random
 
 // Low thresholds and a dreadful network, so that panels often propose different cuts.
-fn act_at_once(seed: Int, first_wait: Duration?, steps: Size) -> Building {
+fn act_at_once(seed: Int, first_wait: Duration?, steps: Size, has_cuts: Bool = false) -> Building {
   var rng = random.new(seed)
   size = rng.between(4, 7)
   first = Membership.first(size, edit rng)
@@ -11,6 +11,7 @@ fn act_at_once(seed: Int, first_wait: Duration?, steps: Size) -> Building {
 
   for _ in 0..steps {
     if rng.chance(0.003) { mute = rng.below(size) }
+    if has_cuts and rng.chance(0.02) { building.set_power(rng.below(size), rng.chance(0.8)) }
     var actor = rng.below(size), out = List<Outgoing>()
     if in_flight.is_empty() or rng.chance(0.04) {
       out = building.tick(actor)
@@ -52,4 +53,25 @@ test "so do panels that keep leaving and coming back" {
   }
 
   expect returns >= 30
+}
+
+test "so do panels that keep losing power" {
+  var changes = 0
+  for seed in 0..60 {
+    changes += act_at_once(seed, 1s, 30_000, has_cuts: true).panels[0].number() - 1
+  }
+
+  expect changes >= 60
+}
+
+test "a panel without power is silent, and answers a probe as soon as it's back" {
+  var rng = random.new(1)
+  first = Membership.first(4, edit rng)
+  var building = Building(first, Thresholds { observers: 2, low: 1, high: 1 })
+  probe = Packet { from: 1, number: 1, body: :probe }
+  building.set_power(0, false)
+  expect building.tick(0) == [] and building.deliver(0, probe) is none
+
+  building.set_power(0, true)
+  expect building.deliver(0, probe)?.packet.body == :answer and building.tick(0).size == 2
 }

@@ -195,6 +195,39 @@ pub fn Panel.new(
   }
 }
 
+// The panel as it starts again after a power cut, with only what it keeps in flash.
+pub fn Panel.restarted(self) -> Panel {
+  // It keeps its list and the changes so far, and takes back nothing that it has said in a vote.
+  claim result.board.membership == @board.membership and result.elections.size == @elections.size
+  claim result.follows(self)
+  claim every at, election in result.elections {
+    election.proposal == @elections[at].proposal
+      and election.decision == @elections[at].decision
+      and election.heard == @elections[at].heard
+  }
+
+  // It has no reports, vouches, counts of probes or waits.
+  claim result.board.latest.is_empty() and identical(result.watch, Watch())
+  claim identical(result.settling, Settling(@board.membership.ring.size, @thresholds))
+  claim if result.rejoin is some(rejoin) { rejoin.is_fresh() }
+
+  claim result.thresholds == @thresholds and result.rejoin?.first_wait == @rejoin?.first_wait
+  claim identical(result.grounds, @grounds) and identical(result.vouch_grounds, @vouch_grounds)
+
+  Panel {
+    id: @id,
+    thresholds: @thresholds,
+    board: Board(@board.membership),
+    elections: @elections.map(election => election.restarted()),
+    grounds: @grounds,
+    vouch_grounds: @vouch_grounds,
+    watch: Watch(),
+    bulletin: @bulletin.restarted(),
+    settling: Settling(@board.membership.ring.size, @thresholds),
+    rejoin: @rejoin.map(rejoin => rejoin.restarted(@id, @elections[0].leader.members)),
+  }
+}
+
 pub fn Panel.number(self) -> Size { @board.membership.number }
 
 pub fn Panel.tick(edit self) -> List<Outgoing> {

@@ -226,3 +226,56 @@ test "a sponsor with a poor link is replaced, and no more than four probe a pane
 
   expect bench.has_removed([], 3)
 }
+
+fn Bench.restart(edit self, ids: [PanelId]) {
+  for id in ids { @panels[id] = @panels[id].restarted() }
+}
+
+test "panels that restart keep their list and its changes, and count missed probes afresh" {
+  var bench = Bench()
+  bench.run(20, (from, _) => from != 5)
+  bench.run(7, (from, _) => from != 5 and from != 6)
+  expect bench.panels[0].board.accuser_count(6) == 4
+
+  bench.restart(bench.ring())
+  bench.run(5, (from, _) => from != 5 and from != 6)
+  expect bench.has_removed([5], 2) and bench.panels[0].board.accuser_count(6) == 0
+
+  bench.run(10, (from, _) => from != 5 and from != 6)
+  expect bench.has_removed([5, 6], 3)
+}
+
+// Its first report after the restart has the same version as its last one before.
+test "an observer that restarts withdraws its report, and its next one counts" {
+  var bench = Bench()
+  ring = bench.ring()
+  (first, second, observer) = (ring[1], ring[2], ring[3])
+  bench.run(10, (from, to) => not (from == first and to == observer))
+  expect bench.panels[ring[8]].board.has_reported(observer, first)
+
+  bench.restart([observer])
+  bench.run(1, (from, to) => not (from == second and to == observer))
+  expect not bench.panels[ring[8]].board.has_reported(observer, first)
+
+  bench.run(5, (from, to) => not (from == second and to == observer))
+  expect bench.panels[ring[8]].board.has_reported(observer, second)
+}
+
+test "a sponsor that restarts withdraws its vouch, and gives it again after a whole wait" {
+  var bench = Bench(first_wait: 10s)
+  ring = bench.ring()
+  (mended, sponsor) = (ring[1], ring[2])
+  expect mended != 0 and sponsor != 0
+  bench.run(20, (from, to) => from != mended and to != mended)
+  bench.run(14, (_, _) => true)
+  expect bench.vouch_count(mended) == 4
+
+  bench.restart([sponsor])
+  for _ in 0..12 {
+    bench.run(1, (_, _) => true)
+    expect bench.vouch_count(mended) == 3
+  }
+
+  bench.run(2, (_, _) => true)
+  expect bench.has_removed([], 3)
+}

@@ -65,6 +65,15 @@ pub fn Rejoin.new(
   }
 }
 
+// What's left of it after a power cut.
+pub fn Rejoin.restarted(self, id: PanelId, roster: [PanelId]) -> Rejoin {
+  claim result.first_wait == @first_wait and result.vouches.membership == @vouches.membership
+  claim result.is_fresh()
+
+  fresh = Rejoin(id, @first_wait, @vouches.membership, roster)
+  Rejoin { ..fresh, bulletin: @bulletin.restarted() }
+}
+
 // The members that this panel asks to vouch for it, if it has been removed.
 pub fn Rejoin.sponsors(self, count: Size) -> [PanelId] { @sponsor_queue.first_items(count) }
 
