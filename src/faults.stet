@@ -1,4 +1,4 @@
-// What goes wrong with the simulated network, where and when.
+// What goes wrong with the simulated network or the power, where and when.
 import time
 import ./layout { Layout, Place }
 import ./membership { PanelId }
@@ -9,6 +9,7 @@ pub type Trouble =
   | outage          // The place's switch is dead, so its panels hear nobody. They keep running.
   | split           // The place is cut off from the rest, but its panels still hear each other.
   | flaky(Percent)  // Each of its panels' links loses this share of packets, in both directions.
+  | power_cut       // Its panels are off, and start again afterwards. The network isn't affected.
 
 pub data Fault { trouble: Trouble, place: Place, start: Duration, end: Duration? }
 
@@ -46,5 +47,6 @@ pub fn Fault.loss(self, from: PanelId, to: PanelId) -> Percent {
     :outage => if @place.has(from) or @place.has(to) { 100 } else { 0 }
     :split => if @place.has(from) != @place.has(to) { 100 } else { 0 }
     :flaky(percent) => if @place.has(from) or @place.has(to) { percent } else { 0 }
+    :power_cut => 0
   }
 }

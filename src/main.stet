@@ -11,28 +11,30 @@ const default_aftermath = 1m
 
 type Wait = Duration where it >= 1s, "has to be 1s or more"
 
-// Simulates the panels of a high-rise through floor outages and flaky links, and prints each change
-// of membership. A PLACE is a floor (7), a panel (7.03) or a range (7-9). A TIME is when the fault
-// starts (10s), or when it starts and ends (10s..1m).
+// Simulates the panels of a high-rise through floor outages, flaky links and power cuts, and prints
+// each change of membership. A PLACE is a floor (7), a panel (7.03) or a range (7-9). A TIME is
+// when the fault starts (10s), or when it starts and ends (10s..1m).
 data Options {
-  outages: List<Text>,    // fail a place's switch, as in 7-9@10s
-  splits: List<Text>,     // cut a place off from the rest, but not from itself
-  flaky: List<Text>,      // make a place's links lose packets, as in 3@5s..1m:60%
-  loss: Percent = 0,      // the percentage of packets that every link loses
-  floors: Count = 25,     // how many floors there are
-  per_floor: Count = 12,  // how many panels each floor has
-  observers: Count = 10,  // how many observers each panel has
-  low: Count = 3,         // this many reports on a panel hold back every proposal
-  high: Count = 9,        // this many reports on a panel get it proposed for removal
-  rejoin: Wait?,          // let a removed panel back in once it has answered for this long
-  duration: Duration?,    // how long to simulate (default: 1m + 8 x --rejoin past the last TIME)
-  seed: Int = 1,          // picks the observers, the delays and the losses
+  outages: List<Text>,     // fail a place's switch, as in 7-9@10s
+  splits: List<Text>,      // cut a place off from the rest, but not from itself
+  flaky: List<Text>,       // make a place's links lose packets, as in 3@5s..1m:60%
+  power_cuts: List<Text>,  // switch a place's panels off, as in 7-9@10s..12s
+  loss: Percent = 0,       // the percentage of packets that every link loses
+  floors: Count = 25,      // how many floors there are
+  per_floor: Count = 12,   // how many panels each floor has
+  observers: Count = 10,   // how many observers each panel has
+  low: Count = 3,          // this many reports on a panel hold back every proposal
+  high: Count = 9,         // this many reports on a panel get it proposed for removal
+  rejoin: Wait?,           // let a removed panel back in once it has answered for this long
+  duration: Duration?,     // how long to simulate (default: 1m + 8 x --rejoin past the last TIME)
+  seed: Int = 1,           // picks the observers, the delays and the losses
 } where low <= high <= observers, "--low can't be above --high, nor --high above --observers"
 
 Options is cli.Cli {
   outages as "--outage PLACE@TIME",
   splits as "--split PLACE@TIME",
   flaky as "--flaky PLACE@TIME:LOSS%",
+  power_cuts as "--power-cut PLACE@TIME",
   rejoin as "--rejoin TIME"
 }
 
@@ -66,6 +68,11 @@ fn Options.scenario(self, layout: Layout) -> Scenario {
         "--flaky {text} isn't a place in the building, a time and a loss, as in 3@5s:60%"
       )
     )
+  }
+
+  // These come last, so that their lines follow any other fault's at the same moment.
+  for text in @power_cuts {
+    faults.push(read_fault("--power-cut", text, :power_cut, layout))
   }
 
   thresholds = Thresholds { observers: @observers, low: @low, high: @high }

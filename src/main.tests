@@ -129,6 +129,9 @@ test "a command line that makes no sense is refused" with scenarios {
     ("--outage 26@1s", "--outage \"26@1s\" isn't a place in the building"),
     ("--split 3", "--split 3 isn't a place in the building"),
     ("--flaky 3@1s", "--flaky \"3@1s\" isn't a place in the building"),
+    ("--power-cut 26@10s", "--power-cut \"26@10s\" isn't a place in the building"),
+    ("--power-cut 7@12s..10s", "--power-cut"),
+    ("--power-cut 7@10s:50%", "--power-cut"),
     ("--low 10", "--low can't be above --high"),
     ("--high 11", "nor --high above --observers"),
     ("--low 0", "--low"),
@@ -439,4 +442,102 @@ test "a dead floor leaves as soon as ever when every link loses a little" with s
     "  70.0s  end: 1 change removed 12 panels, and 288 of 288 members have membership 2",
   ]
   expect_lines("--outage 20@10s --loss 2", expected)
+}
+
+test "a member that's off at the end is named as cut off" with scenarios {
+  expected = [
+    "   0.0s  membership 1: 300 panels",
+    "  10.0s  power cut on floor 7 begins",
+    "  15.0s  end: 0 changes removed 0 panels, and 300 of 300 members have membership 1",
+    "  15.0s  cut off, but still listed: floor 7",
+  ]
+  expect_lines("--power-cut 7@10s --duration 15s", expected)
+}
+
+test "two seconds without power remove nobody" with scenarios {
+  expected = [
+    "   0.0s  membership 1: 300 panels",
+    "  10.0s  power cut on floors 7-9 begins",
+    "  12.0s  power cut on floors 7-9 ends",
+    "  72.0s  end: 0 changes removed 0 panels, and 300 of 300 members have membership 1",
+  ]
+  expect_lines("--power-cut 7-9@10s..12s", expected)
+}
+
+test "the list outlasts a cut of the whole building" with scenarios {
+  expected = [
+    "   0.0s  membership 1: 300 panels",
+    "  10.0s  outage on floor 7 begins",
+    "  18.7s  membership 2: 288 panels, removed 12 (floor 7), proposed by 226, fast vote",
+    "  40.0s  power cut on floors 1-25 begins",
+    "  60.0s  power cut on floors 1-25 ends",
+    " 120.0s  end: 1 change removed 12 panels, and 288 of 288 members have membership 2",
+  ]
+  expect_lines("--outage 7@10s --power-cut 1-25@40s..60s", expected)
+}
+
+test "counts of missed probes don't outlast a cut" with scenarios {
+  expected = [
+    "   0.0s  membership 1: 300 panels",
+    "  10.0s  outage on floor 7 begins",
+    "  13.0s  power cut on floors 1-25 begins",
+    "  14.0s  power cut on floors 1-25 ends",
+    "  20.0s  end: 0 changes removed 0 panels, and 300 of 300 members have membership 1",
+    "  20.0s  cut off, but still listed: floor 7",
+  ]
+  expect_lines("--outage 7@10s --power-cut 1-25@13s..14s --duration 20s", expected)
+}
+
+test "nor does a mended floor's wait" with scenarios {
+  expected = [
+    "   0.0s  membership 1: 300 panels",
+    "  10.0s  outage on floor 7 begins",
+    "  18.7s  membership 2: 288 panels, removed 12 (floor 7), proposed by 226, fast vote",
+    "  40.0s  outage on floor 7 ends",
+    "  48.0s  power cut on floors 1-25 begins",
+    "  50.0s  power cut on floors 1-25 ends",
+    "  59.0s  end: 1 change removed 12 panels and added 0, and 288 of 288 members have membership 2",
+    "  59.0s  not listed: floor 7",
+  ]
+  expect_lines(
+    "--outage 7@10s..40s --power-cut 1-25@48s..50s --rejoin 10s --duration 59s",
+    expected,
+  )
+}
+
+test "a floor's wait doesn't begin while it's off" with scenarios {
+  expected = [
+    "   0.0s  membership 1: 300 panels",
+    "  10.0s  outage on floor 7 begins",
+    "  18.7s  membership 2: 288 panels, removed 12 (floor 7), proposed by 226, fast vote",
+    "  35.0s  power cut on floor 7 begins",
+    "  40.0s  outage on floor 7 ends",
+    "  70.0s  power cut on floor 7 ends",
+    "  79.0s  end: 1 change removed 12 panels and added 0, and 288 of 288 members have membership 2",
+    "  79.0s  not listed: floor 7",
+  ]
+  expect_lines("--outage 7@10s..40s --power-cut 7@35s..70s --rejoin 10s --duration 79s", expected)
+}
+
+test "a cut's lines follow any other fault's at the same moment" with scenarios {
+  expected = [
+    "   0.0s  membership 1: 300 panels",
+    "  10.0s  outage on floor 2 begins",
+    "  10.0s  10% loss on floor 3 begins",
+    "  10.0s  power cut on panel 7.03 begins",
+    "  11.0s  power cut on panel 7.03 begins",
+    "  12.0s  outage on floor 2 ends",
+    "  12.0s  10% loss on floor 3 ends",
+    "  12.0s  power cut on panel 7.03 ends",
+    "  14.0s  end: 0 changes removed 0 panels, and 300 of 300 members have membership 1",
+    "  14.0s  cut off, but still listed: panel 7.03",
+  ]
+  cuts_first = "--power-cut 7.03@10s..12s --power-cut 7.03@11s --flaky 3@10s..12s:10%"
+  expect_lines("{cuts_first} --outage 2@10s..12s --duration 14s", expected)
+}
+
+test "the help lists --power-cut" with scenarios {
+  with_tool(() => {
+    expect run_command("--help").stdout.contains("--power-cut PLACE@TIME")
+  })
 }

@@ -6,6 +6,7 @@ import ./faults { Fault, Percent }
 import ./membership { Group, Membership, PanelId }
 import ./network { Network }
 import ./panel { Outgoing, tick_period }
+import ./power { Switching }
 import ./tally { Thresholds }
 
 pub data Scenario {
@@ -36,6 +37,8 @@ pub type Simulation {
   network: Network,
   // Each panel's next tick, soonest first. Their clocks aren't in step.
   ticks: Deque<(Duration, PanelId)>,
+  // Those that are still to come.
+  switchings: Deque<Switching>,
 }
   // It delivers only what was sent, which is all that the proofs about a building assume.
   claim @building.has_no_forgery()
@@ -55,6 +58,7 @@ pub fn Simulation.new(scenario: Scenario) -> Simulation {
     building: Building(first, scenario.thresholds, scenario.rejoin),
     network: Network(scenario.faults, scenario.loss, rng),
     ticks,
+    switchings: Deque.of(power.schedule(scenario.faults)),
   }
 }
 
@@ -79,13 +83,23 @@ pub fn Simulation.run_until(edit self, end: Duration) {
 
 fn Simulation.deliver_until(edit self, end: Duration) {
   while @network.next_by(end) is some(delivery) {
-    @now = delivery.at
+    @move_clock(delivery.at)
     number = @building.panels[delivery.to].number()
     if @building.deliver(delivery.to, delivery.packet.value) is some(answer) { @send(answer) }
     if @building.panels[delivery.to].number() != number { @note_change(delivery.to) }
   }
 
-  @now = end
+  @move_clock(end)
+}
+
+// Power is switched before anything else that happens at the same moment.
+fn Simulation.move_clock(edit self, now: Duration) {
+  while @switchings.first() is some(next) and next.at <= now {
+    @building.set_power(next.panel, next.is_on)
+    _ = @switchings.pop_front()
+  }
+
+  @now = now
 }
 
 fn Simulation.send(edit self, take outgoing: Outgoing) {

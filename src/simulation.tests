@@ -6,10 +6,14 @@ import ./tally { Tallies }
 const tower = Layout { floors: 10, per_floor: 6 }
 const usual = Thresholds { observers: 10, low: 3, high: 9 }
 
-// A fault is an outage, unless it has a loss or begins with "split".
+// A fault is an outage, unless it has a loss or begins with "split" or "cut".
 fn fault(text: Str) -> Fault {
   if text.strip_prefix("split ") is some(rest) {
     return parse_fault(rest, :split, tower) else panic("bad split")
+  }
+
+  if text.strip_prefix("cut ") is some(rest) {
+    return parse_fault(rest, :power_cut, tower) else panic("bad power cut")
   }
 
   parse_fault(text, :outage, tower) else parse_flaky(text, tower) else panic("bad fault")
@@ -862,4 +866,54 @@ test "beside flaky floors, a change is decided within 35 s of when it's first pr
 
   simulation.run_until(simulation.now + 34s)
   expect not simulation.changes.is_empty()
+}
+
+// The cuts are on a coarse grid, so that they often overlap, touch or begin at the very start.
+test "a panel is off just while some cut covers it, and does nothing in that time" {
+  var rng = random.new(each(0..100))
+  var faults = List<Fault>()
+  for _ in 0..rng.between(1, 5) {
+    (first, start) = (rng.below(12), 500ms * rng.below(24))
+    end: Duration? = if rng.chance(0.8) { start + 500ms * rng.between(1, 16) } else { none }
+    place = Place { first, last: rng.between(first, 11) }
+    faults.push(Fault { trouble: :power_cut, place, start, end })
+  }
+
+  var simulation = Simulation(Scenario { panel_count: 12, thresholds: usual, faults })
+  for step in 0..80 {
+    before = copy simulation.building.panels
+    simulation.run_until(250ms * step)
+    for id, panel in simulation.building.panels {
+      is_off = faults.any(cut => cut.place.has(id) and cut.is_active(simulation.now))
+      expect simulation.building.unpowered.has(id) == is_off
+      if is_off and step % 2 == 1 {
+        expect panel.board.silence(id) == before[id].board.silence(id)
+      }
+
+      if is_off and step % 2 == 1 { expect panel.board.latest == before[id].board.latest }
+    }
+  }
+}
+
+test "a cut restarts a panel, however short it is" {
+  faults = [fault("1-5@0s"), fault("cut 9@20s..20.000001s")]
+  var simulation = Simulation(Scenario { panel_count: 60, thresholds: usual, faults })
+  simulation.run_until(19.999999s)
+  expect simulation.building.panels[48..54].all(panel => not panel.board.latest.is_empty())
+  simulation.run_until(20.000001s)
+  expect simulation.building.panels[48..54].all(panel => panel.board.latest.is_empty())
+}
+
+test "a run is the same up to its first power cut" {
+  troubles = ["4@5s..20s", "7@0s:30%", "split 9@30s"].map(text => fault(text))
+  scenario = Scenario { panel_count: 60, thresholds: usual, loss: 2, rejoin: 2s, seed: each(0..5) }
+  var without = Simulation(Scenario { ..scenario, faults: troubles })
+  var with_cut =
+    Simulation(Scenario { ..scenario, faults: troubles + [fault("cut 1-10@90s..95s")] })
+  without.run_until(89.999s)
+  with_cut.run_until(89.999s)
+  expect not without.changes.is_empty() and without.changes == with_cut.changes
+  for id, panel in without.building.panels {
+    expect panel.board.latest == with_cut.building.panels[id].board.latest
+  }
 }

@@ -39,6 +39,7 @@ fn fault_notices(faults: [Fault], layout: Layout) -> List<(Duration, Text)> {
       :outage => "outage"
       :split => "split"
       :flaky(percent) => "{percent}% loss"
+      :power_cut => "power cut"
     }
 
     subject = "{trouble} on {layout.describe(fault.place.panels())}"
@@ -71,7 +72,9 @@ fn summary(simulation: Simulation, scenario: Scenario, layout: Layout) -> List<T
 
   outages =
     scenario.faults.filter(fault => fault.trouble is :outage and fault.is_active(simulation.now))
-  stranded = latest.ring.filter(id => outages.any(outage => outage.place.has(id)))
+  stranded = latest.ring.filter(
+    id => simulation.building.unpowered.has(id) or outages.any(outage => outage.place.has(id))
+  )
   if not stranded.is_empty() {
     lines.push("cut off, but still listed: {layout.describe(stranded)}")
   }
