@@ -123,6 +123,8 @@
   sent before a cut still arrives, and what arrives during one is lost.
 - A panel that starts again withdraws its earlier reports and vouches at its first tick. It counts
   missed probes from nothing, and the waits of the panels that it sponsors start again.
+- For its first six ticks, a restarted panel proposes nothing, since it has yet to hear every report
+  that stands. It still votes as a leader asks, and goes on with a vote that it had begun.
 - A power cut doesn't call off a vote, or shorten a wait that has doubled.
 - A run lasts until a minute after the last time that a fault names, and eight times `--rejoin`
   longer, unless `--duration` is given.

@@ -1,6 +1,6 @@
 // The rules that each panel follows. A panel has no clock and no network of its own: its host ticks
 // it once a second, hands it the packets that arrive, and sends what it returns.
-import ./bulletin { Bulletin }
+import ./bulletin { Bulletin, repeat_ticks }
 import ./election { Decision, Election, Message, is_reply }
 import ./membership { Cut, Group, Membership, PanelId, is_listed_after }
 import ./rejoin { Rejoin }
@@ -12,6 +12,11 @@ import ./tally { Tallies, Thresholds }
 import ./watch { Watch }
 
 pub const tick_period = 1s
+
+// A panel that has restarted hears the standing reports one by one, as they're repeated. Until it
+// has heard them all, part of a group could look like the whole, and an unsettled panel like a
+// sound one. Its first tick may come at once, and one more allows for delays.
+const ticks_to_hear_all = 1 + repeat_ticks + 1
 
 pub type Body =
   | probe
@@ -46,6 +51,8 @@ pub type Panel {
   bulletin: Bulletin,
   // This is none if removed panels are gone for good.
   pub readonly rejoin: Rejoin?,
+  // How many more ticks it needs before it may propose anything.
+  listening_ticks: Size = 0,
 }
   // The last election is about the current membership, and is still open.
   claim @elections.size == @board.membership.number and @elections.size >= 1
@@ -206,7 +213,7 @@ pub fn Panel.restarted(self) -> Panel {
       and election.heard == @elections[at].heard
   }
 
-  // It has no reports, vouches, counts of probes or waits.
+  // It has no reports, vouches, counts of probes or waits from before.
   claim result.board.latest.is_empty() and identical(result.watch, Watch())
   claim identical(result.settling, Settling(@board.membership.ring.size, @thresholds))
   claim if result.rejoin is some(rejoin) { rejoin.is_fresh() }
@@ -225,6 +232,7 @@ pub fn Panel.restarted(self) -> Panel {
     bulletin: @bulletin.restarted(),
     settling: Settling(@board.membership.ring.size, @thresholds),
     rejoin: @rejoin.map(rejoin => rejoin.restarted(@id, @elections[0].leader.members)),
+    listening_ticks: ticks_to_hear_all,
   }
 }
 
@@ -313,6 +321,7 @@ pub fn Panel.tick(edit self) -> List<Outgoing> {
     or (@rejoin is some(rejoin)
       and identical(@vouch_grounds, old @vouch_grounds + [rejoin.vouches]))
 
+  if @listening_ticks > 0 { @listening_ticks -= 1 }
   position = @board.membership.ring.find(@id) else return @requests()
   @board.age()
   tallies = Tallies.of(@board, @thresholds)
@@ -345,7 +354,7 @@ pub fn Panel.tick(edit self) -> List<Outgoing> {
   }
 
   var messages = @elections[@number() - 1].tick()
-  if proposal is some(cut) and @may_propose(cut) {
+  if proposal is some(cut) and @listening_ticks == 0 and @may_propose(cut) {
     prove justifies(@board, @thresholds, cut)
     @grounds = proof_only(@grounds + [@board])
     if @rejoin is some(rejoin) {

@@ -279,3 +279,18 @@ test "a sponsor that restarts withdraws its vouch, and gives it again after a wh
   bench.run(2, (_, _) => true)
   expect bench.has_removed([], 3)
 }
+
+// The reports on the two panels are repeated at different ticks, so it hears of one of them first.
+test "a panel that has restarted proposes nothing on the first reports that it happens to hear" {
+  (death, restart) = (each(0..5), each(0..5))
+  var bench = Bench()
+  ring = bench.ring()
+  (shaky, blind, dead, bystander) = (ring[1], ring[2..4], ring[6], ring[11])
+  bench.run(10 + death, (from, to) => not (from == shaky and blind.has(to)))
+  for tick in 0..25 {
+    if tick == 10 + restart { bench.restart([bystander]) }
+    bench.run(1, (from, to) => not (from == shaky and blind.has(to)) and from != dead)
+  }
+
+  expect bench.panels[bystander].elections[0].proposal is none
+}
