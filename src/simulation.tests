@@ -917,3 +917,105 @@ test "a run is the same up to its first power cut" {
     expect panel.board.latest == with_cut.building.panels[id].board.latest
   }
 }
+
+// Cuts the power of the whole tower, or of any part of it.
+fn draw_power_cut(start: Duration, length: Duration, edit rng: random.Rng) -> Fault {
+  first = rng.below(60)
+  part = Place { first, last: rng.between(first, 59) }
+  place = if rng.chance(0.4) { Place { first: 0, last: 59 } } else { part }
+  Fault { trouble: :power_cut, place, start, end: start + length }
+}
+
+test "a power cut of up to 3 s gets nobody reported, let alone removed" {
+  var rng = random.new(each(0..150))
+  length = if rng.chance(0.5) { 3s } else { 1ms * rng.between(1, 3000) }
+  faults: List<Fault> = [draw_power_cut(1ms * rng.below(5000), length, edit rng)]
+  var simulation =
+    Simulation(Scenario { panel_count: 60, thresholds: usual, faults, seed: rng.below(1_000_000) })
+  simulation.run_until(20s)
+  expect simulation.changes == []
+  expect simulation.building.panels.all(panel => panel.board.latest.is_empty())
+}
+
+test "a group without power leaves in one change and comes back in one, whatever the thresholds" {
+  var rng = random.new(each(0..100))
+  building = draw_building(edit rng)
+  place = Place { first: 0, last: rng.below(largest_group(building)) }
+  faults: List<Fault> = [Fault { trouble: :power_cut, place, start: 3s, end: 4m }]
+  var simulation = Simulation(Scenario { ..building, faults, rejoin: 5s })
+  simulation.run_until(5m)
+  expect simulation.changes.map(change => (change.removed.sorted(), change.added.sorted()))
+    == [(place.panels(), []), ([], place.panels())]
+  expect simulation.is_in_step()
+}
+
+test "a building that's half without power waits, and is whole again once that's back" {
+  var rng = random.new(each(0..60))
+  place = Place { first: 0, last: rng.between(29, 59) }
+  end = 1ms * rng.between(8000, 45_000)
+  faults: List<Fault> = [Fault { trouble: :power_cut, place, start: 3s, end }]
+  var simulation =
+    Simulation(Scenario { panel_count: 60, thresholds: usual, faults, seed: rng.below(1_000_000) })
+  simulation.run_until(end + 40s)
+  expect simulation.changes == []
+}
+
+// A run is the same up to its first cut, so one without any shows when each vote ends. Half of the
+// cuts come within 30 ms of that, when some panels have decided and others haven't.
+test "a short cut at any stage of a removal or a return neither stops it nor splits it" {
+  var rng = random.new(each(0..200))
+  faults: List<Fault> = [fault(if rng.chance(0.5) { "10@3s..60s" } else { "7-10@3s..60s" })]
+  floors = tower.describe(faults[0].place.panels())
+  scenario = Scenario {
+    panel_count: 60,
+    thresholds: usual,
+    faults,
+    rejoin: 5s,
+    seed: rng.below(1_000_000),
+  }
+
+  var undisturbed = Simulation(scenario)
+  undisturbed.run_until(90s)
+
+  lead = 1ms * if rng.chance(0.5) { rng.between(-30, 30) } else { rng.below(8000) }
+  start = undisturbed.changes[rng.below(2)].at - lead
+  cut = draw_power_cut(start, 1ms * rng.between(1, 3000), edit rng)
+  var simulation = Simulation(Scenario { ..scenario, faults: faults + [cut] })
+  expect simulation.story_until(110s) == ["-{floors}", "+{floors}"] and simulation.is_in_step()
+}
+
+test "after any power cuts, the dead floor has left and everyone else is listed" {
+  var rng = random.new(each(0..100))
+  var faults: List<Fault> = [
+    fault("10@{rng.below(20)}s"),
+    fault("9@{rng.below(10)}s..{rng.between(25, 60)}s"),
+  ]
+  for _ in 0..rng.between(1, 5) {
+    length = 1ms * rng.between(1, if rng.chance(0.5) { 3000 } else { 30_000 })
+    faults.push(draw_power_cut(1ms * rng.below(80_000), length, edit rng))
+  }
+
+  var simulation = Simulation(Scenario {
+    panel_count: 60,
+    thresholds: usual,
+    faults,
+    loss: 2,
+    rejoin: 5s,
+    seed: rng.below(1_000_000),
+  })
+
+  simulation.run_until(4m)
+  expect tower.describe(simulation.latest().ring) == "floors 1-9" and simulation.is_in_step()
+}
+
+test "a wait that has doubled is still doubled after a cut of the whole building" {
+  var simulation = rejoining(["4@5s..30s", "4@70s..100s", "cut 1-10@110s..120s"], each(0..5), 20s)
+  expect simulation.story_until(160s) == ["-floor 4", "+floor 4", "-floor 4"]
+  expect simulation.story_until(175s) == ["-floor 4", "+floor 4", "-floor 4", "+floor 4"]
+}
+
+test "without --rejoin, a floor that was removed while it was off learns that, and stays out" {
+  simulation = run(["cut 4@10s..60s"], each(0..5))
+  expect simulation.removals() == ["floor 4"]
+  expect simulation.building.panels.all(panel => panel.number() == 2)
+}

@@ -1,0 +1,24 @@
+#!/bin/sh
+# Runs the built program, $PROGRAM, with power cuts, on buildings of full size.
+set -eu
+
+expect_line() {
+  grep -qF -- "$1" out || { echo "expected '$1', but got:"; cat out; exit 1; }
+}
+
+# Floors that are off for long leave together, and come back together.
+"$PROGRAM" --power-cut 7-9@10s..1m --rejoin 10s > out
+expect_line 'membership 2: 264 panels, removed 36 (floors 7-9)'
+expect_line 'membership 3: 300 panels, added 36 (floors 7-9)'
+expect_line 'and 300 of 300 members have membership 3'
+
+# The whole building goes dark during the vote, which would have ended at 18.7 s, and during a wait.
+for start in 18s 18.4s 18.7s; do
+  "$PROGRAM" --outage 7@10s..1m --power-cut "1-25@$start..30s" --power-cut 1-25@68s..80s \
+    --rejoin 10s --duration 2m > out
+  expect_line 'end: 2 changes removed 12 panels and added 12, and 300 of 300 members have membership 3'
+done
+
+# A thousand panels, with a generator test just after a floor has been reported.
+"$PROGRAM" --floors 50 --per-floor 20 --outage 21-25@10s --power-cut 1-50@17s..20s --loss 1 > out
+expect_line 'end: 1 change removed 100 panels, and 900 of 900 members have membership 2'
