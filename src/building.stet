@@ -13,10 +13,11 @@ pub type Building {
   pub readonly thresholds: Thresholds,
   pub readonly first_wait: Duration?,
   pub readonly panels: List<Panel>,
-  pub readonly unpowered: Set<PanelId> = Set(),
+  pub readonly has_power: List<Bool>,
   pub readonly sent: ProofOnly<List<Packet>> = proof_only([]),
   pub readonly delivered: ProofOnly<List<Packet>> = proof_only([]),
 }
+  claim @has_power.size == @panels.size
   claim every id, panel in @panels {
     panel.id == id and panel.elections[0].leader.members == @first.ring
   }
@@ -75,39 +76,36 @@ pub fn Building.new(
     and result.delivered.is_empty()
 
   panels = List.filled_by(first.ring.size, id => Panel(id, first, thresholds, first_wait))
-  Building { first, thresholds, first_wait, panels }
+  Building { first, thresholds, first_wait, panels, has_power: List.filled(panels.size, true) }
 }
 
 // A panel starts again when its power returns.
 pub fn Building.set_power(edit self, id: PanelId, is_on: Bool) {
-  claim every other: PanelId {
-    @unpowered.has(other) == if other == id { not is_on } else { (old @unpowered).has(other) }
+  claim every at, is_powered in @has_power {
+    is_powered == if at == id { is_on } else { (old @has_power)[at] }
   }
 
   claim every at, panel in @panels {
     before = (old @panels)[at]
-    is_back = at == id and is_on and (old @unpowered).has(id)
+    is_back = at == id and is_on and not (old @has_power)[id]
     identical(panel, if is_back { before.restarted() } else { before })
   }
 
   claim @sent == old @sent and @delivered == old @delivered and @thresholds == old @thresholds
 
-  if not is_on {
-    @unpowered.add(id)
-  } else if @unpowered.swap_remove(id) {
-    @panels[id] = @panels[id].restarted()
-  }
+  if is_on and not @has_power[id] { @panels[id] = @panels[id].restarted() }
+  @has_power[id] = is_on
 }
 
 pub fn Building.tick(edit self, id: PanelId) -> List<Outgoing> {
   // A panel without power sends nothing, and counts no time.
-  claim if (old @unpowered).has(id) { result.is_empty() and identical(self, old self) }
-  claim identical(@unpowered, old @unpowered)
+  claim if not (old @has_power)[id] { result.is_empty() and identical(self, old self) }
+  claim @has_power == old @has_power
   claim @sent == old @sent + result.map(outgoing => outgoing.packet)
   claim every outgoing in result { outgoing.packet.from == id }
   claim @delivered == old @delivered and @thresholds == old @thresholds
 
-  if @unpowered.has(id) { return [] }
+  if not @has_power[id] { return [] }
 
   out = @panels[id].tick()
   @sent = proof_only(@sent + out.map(outgoing => outgoing.packet))
@@ -116,18 +114,18 @@ pub fn Building.tick(edit self, id: PanelId) -> List<Outgoing> {
 
 pub fn Building.deliver(edit self, to: PanelId, packet: Packet) -> Outgoing? {
   // Nor does it hear anything.
-  claim if (old @unpowered).has(to) {
+  claim if not (old @has_power)[to] {
     result is none and identical(self, old self)
   } else {
     @delivered == old @delivered + [packet]
   }
 
-  claim identical(@unpowered, old @unpowered)
+  claim @has_power == old @has_power
   claim @sent == if result is some(answer) { old @sent + [answer.packet] } else { old @sent }
   claim if result is some(answer) { answer.packet.from == to }
   claim @thresholds == old @thresholds
 
-  if @unpowered.has(to) { return none }
+  if not @has_power[to] { return none }
 
   out = @panels[to].receive(packet)
   @delivered = proof_only(@delivered + [packet])

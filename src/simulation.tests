@@ -885,7 +885,7 @@ test "a panel is off just while some cut covers it, and does nothing in that tim
     simulation.run_until(250ms * step)
     for id, panel in simulation.building.panels {
       is_off = faults.any(cut => cut.place.has(id) and cut.is_active(simulation.now))
-      expect simulation.building.unpowered.has(id) == is_off
+      expect simulation.building.has_power[id] != is_off
       if is_off and step % 2 == 1 {
         expect panel.board.silence(id) == before[id].board.silence(id)
       }

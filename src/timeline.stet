@@ -73,7 +73,7 @@ fn summary(simulation: Simulation, scenario: Scenario, layout: Layout) -> List<T
   outages =
     scenario.faults.filter(fault => fault.trouble is :outage and fault.is_active(simulation.now))
   stranded = latest.ring.filter(
-    id => simulation.building.unpowered.has(id) or outages.any(outage => outage.place.has(id))
+    id => not simulation.building.has_power[id] or outages.any(outage => outage.place.has(id))
   )
   if not stranded.is_empty() {
     lines.push("cut off, but still listed: {layout.describe(stranded)}")
