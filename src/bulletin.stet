@@ -17,6 +17,9 @@ pub type Bulletin {
   age: Size = 0,
 }
 
+// In how many of the panel's starts it has had something to say.
+pub spec fn Bulletin.series_count(self) -> Int { @series + Int(@version > 0) }
+
 pub fn Bulletin.new() -> Bulletin { Bulletin {} }
 
 // What's left of it after a power cut. The members may still hold a report that it has forgotten,

@@ -176,6 +176,8 @@ pub spec fn Panel.has_noted_only(self, earlier: Panel, packet: Packet) -> Bool {
     }
 }
 
+pub spec fn Panel.series_count(self) -> Int { @bulletin.series_count() }
+
 pub fn Panel.new(
   id: PanelId,
   first: Membership,

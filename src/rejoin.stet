@@ -38,6 +38,8 @@ pub spec fn Rejoin.is_fresh(self) -> Bool {
   }
 }
 
+pub spec fn Rejoin.series_count(self) -> Int { @bulletin.series_count() }
+
 pub fn Rejoin.new(
   id: PanelId,
   first_wait: Duration,
