@@ -1019,3 +1019,14 @@ test "without --rejoin, a floor that was removed while it was off learns that, a
   expect simulation.removals() == ["floor 4"]
   expect simulation.building.panels.all(panel => panel.number() == 2)
 }
+
+// A panel with two sponsors that restart has too few vouches until they have waited again.
+test "when sponsors restart in a long wait, a panel is left out only after 30 s, and not for good" {
+  var simulation = rejoining(["10@5s..30s", "cut 1@76s..77s"], each(0..30), 1m)
+  simulation.run_until(120s)
+  expect simulation.changes[1..].all(change => change.added.size == 6)
+
+  simulation.run_until(210s)
+  expect simulation.latest().ring.size == 60
+    and simulation.changes[1..].all(change => change.removed.is_empty())
+}
