@@ -16,8 +16,8 @@
 5. Panels that fail together leave together, in one change, if most of the building still works
    and at least `--high` panels are left to report them.
    - It covers a group that comes back for a few seconds and then dies, and one whose earlier short
-     outages removed nobody. It stops where failing and returning can't be told from separate
-     failures, as README.md sets out.
+     outages removed nobody. It stops where failing and returning, or observers that restart, can't
+     be told from separate failures, as README.md sets out.
    - It doesn't cover a group that comes back for good just as it's about to be proposed. Some of
      that group may be removed, while the rest stay.
    - It can fail if `--low` and `--high` are close, beside flaky floors or when a group comes back
@@ -71,7 +71,8 @@
     - With the default thresholds and no other trouble, a cut of up to 3 s removes nobody. After a
       long one, its floors have left as in an outage, and with `--rejoin` they come back.
 15. Once power is back, even after a cut of the whole building, dead floors still leave and mended
-    ones still return. The time limits above count from then.
+    ones still return. A cut sets back whatever is under way, so the time limits above aren't promised
+    across one.
 16. A run is the same as one without power cuts, up to the first of them.
 
 ## Other rules

@@ -19,10 +19,11 @@ each panel follows, a simulated network, and a command that prints each change.
 | `--outage 7-9@10s` | Floors 7 to 9 hear nobody from 10 s on |
 | `--split 1-10@5s` | Floors 1 to 10 hear only each other |
 | `--flaky 3.05@5s..1m:60%` | The fifth panel on floor 3 loses 60% of its packets, from 5 s to 60 s |
+| `--power-cut 7-9@10s..12s` | Floors 7 to 9 are off for two seconds, and then start again |
 | `--loss 2` | Every link loses 2% |
 | `--rejoin 10s` | A removed panel comes back once it has answered for 10 s |
 
-The first three can be repeated. `--help` has the building's size, the thresholds, the duration and
+The first four can be repeated. `--help` has the building's size, the thresholds, the duration and
 the seed. The same options always give the same run. Time and memory grow with the square of the
 size: an outage among 300 panels takes half a second, and among 1,000 about 4 s and 260 MB.
 
@@ -153,9 +154,44 @@ thresholds, this is what a floor of 12 did in 60 runs of a quarter of an hour:
 | 15% to 17% | Some panels get in | Out |
 | 20% or more | Out | Out |
 
+## Power cuts
+    $ tmp/main --outage 7@10s --power-cut 1-25@16s..30s
+       0.0s  membership 1: 300 panels
+      10.0s  outage on floor 7 begins
+      16.0s  power cut on floors 1-25 begins
+      30.0s  power cut on floors 1-25 ends
+      38.7s  membership 2: 288 panels, removed 12 (floor 7), proposed by 226, fast vote
+      90.0s  end: 1 change removed 12 panels, and 288 of 288 members have membership 2
+
+A panel is off while any cut covers it, and then sends nothing, hears nothing and counts no time. To
+the others, that looks like an outage. With the default thresholds and no other trouble, a cut of up
+to 3 s removes nobody. A member that's off at the end is named in `cut off, but still listed`.
+
+**A panel keeps just this in flash** (src/flash.stet):
+- What it was installed with: its id, the first list, the thresholds and `--rejoin`.
+- Its list, that list's number, and the changes so far with the lists that they made. So a wait that
+  has doubled stays doubled.
+- Its own part in the vote on each change: its proposal, its last vote, the highest ballot that it has
+  promised, and the last ballot that it led, with its motion. If voters forgot, one number could get
+  two lists.
+- Two counts: in how many of its starts it has sent a report under this list, and in how many a vouch.
+  They let the members tell its new reports and vouches from those that it has forgotten.
+
+It starts again without anything else: no reports or vouches, its own or others', no counts of probes,
+no waits under way, and none of the votes and promises that it had gathered. It answers probes at
+once. At its first tick it withdraws whatever it had reported or vouched for. For six ticks it makes
+no new proposal, since it takes that long to hear every report that stands.
+
+Where it stops:
+- **A cut sets back what's under way.** A dead floor's observers count their misses again, and a
+  mended one's sponsors begin its wait again. If panels keep restarting, that can go on as long.
+- **A vote outlasts a cut.** Its floor is removed once power is back, even if it has been mended
+  meanwhile, as in `--outage 7@10s..25s --power-cut 1-25@18.3s..5m`.
+- **A cut of part of the building can split a group,** as the two sections on that say.
+
 ## What's proved
 For any size of building and any thresholds, however packets are lost, delayed or repeated, and
-whichever panels stop. The numbers are those of the rules in NOTES.md.
+whichever panels stop or lose power. The numbers are those of the rules in NOTES.md.
 - Every panel goes by the thresholds and the first wait that its building was given, and never
   changes them.
 - **Rule 1.** A panel is proposed for removal, or removed, only if at least `--high` other members,
@@ -167,16 +203,17 @@ whichever panels stop. The numbers are those of the rules in NOTES.md.
   is exactly how many of the next `--observers` unsuspected members on the ring report that panel.
   src/rules.stet defines that, and who is a suspect, without calling the code that counts.
 - **The reports that a panel holds.** It keeps each member's newest report to reach it under the
-  current number, until that hasn't arrived for 25 ticks. So it can't meet rule 2 by ignoring one.
+  current number, until that hasn't arrived for 25 ticks, or it restarts. So it can't meet rule 2 by
+  ignoring one.
 - **Rule 3.** Each membership number identifies one list, on all panels, removed and returning ones
   too, and through every change.
 - **Rule 4.** Each list is the one before it, with just the removals and additions that some panel
   proposed under that number. Only members' votes count toward a decision.
 - **Part of rule 6.** An observer begins to report a panel only if its last probe went unanswered,
   or after 30 ticks at which it saw that panel between the thresholds while another reached `--high`.
-  It did send that probe, and a panel answers every probe from one that isn't a change behind. If the
-  probe was answered, `--low` of the reports in that panel's tally also say that they're witnessed.
-  That they say so truly is only tested.
+  It did send that probe, and a panel with power answers every probe from one that isn't a change
+  behind. If the probe was answered, `--low` of the reports in that panel's tally also say that
+  they're witnessed. That they say so truly is only tested.
 - **Rule 7.** A panel is proposed for return, or added, only if it isn't a member, and at least
   `--high` different members have sent vouches for it under that number. They may have withdrawn
   them since. A member vouches only if, since the last change, the panel has answered it at two ticks
@@ -185,9 +222,14 @@ whichever panels stop. The numbers are those of the rules in NOTES.md.
   counts nobody as down.
 - **Part of rule 13.** While a reported panel's report is overdue, a panel proposes its own removal
   only if it has heard a vote for that same change.
+- **Part of rule 14.** While a panel's power is switched off, its ticks and the packets that reach it
+  change nothing, and it sends nothing. It starts again with its list, that list's number and the
+  changes so far, and with no report, vouch, count of probes or wait from before. Two panels with the
+  same flash start again exactly alike. That the power is switched at the times given is only tested.
 
-The proofs assume that no panel restarts and forgets its votes, and that the network makes up no
-packets. The simulated network is proved to make up none, but a real one would have to see to that.
+The proofs assume that a panel's flash is written before it sends anything that rests on it, and that
+the network makes up no packets. The simulated network is proved to make up none, but a real one
+would have to see to that.
 
 ## What's only tested
 The proofs say that nothing wrong is decided, and not that anything is.
@@ -217,6 +259,11 @@ The proofs say that nothing wrong is decided, and not that anything is.
   after another, and a panel that missed over 250 changes.
 - **The rest of rule 9.** A failure just as a return is decided is tested on 300 drawn runs with the
   defaults. That a return holds up no removal, and gets nobody seconded, is tested on a few.
+- **Rules 15 and 16, and the rest of 14.** These are drawn runs of up to 60 panels. 150 test that a
+  short cut removes nobody, and 100 that a long one's group leaves and returns together, whatever the
+  thresholds. 200 put a short cut in the middle of a removal or a return, and 100 check the final list
+  after several cuts of any length. test/power.sh runs a few of 300 and 1,000. A few runs test that
+  nothing differs before the first cut, and that a restarted panel withdraws its reports and listens.
 - That a panel probes just those that count on its reports, and repeats them; that one which missed
   a change catches up; the lengths of the probing streaks and the waits;
   the network's delays and losses; and that the command runs what it's asked to, and prints it.
@@ -235,6 +282,10 @@ that has been seen in these cases, all rare:
   20,000 such runs of two to four panels.
 - **A switch keeps failing while flaky floors hold up another removal.** Its panels may then not
   restart the wait, or the removal may have no chances left to pass up.
+- **About half of the building restarts while a very small group is being reported.** One panel can
+  keep `--high` of its observers, while the others lose nearly all of theirs. That was 1 in 12,000
+  such runs of two to four panels. With `--floors 10 --per-floor 6 --seed 7063`, try
+  `--outage 10.05-10.06@5s --power-cut 1-4.04@10.91s..12.19s`.
 
 Rules 5 and 6 in NOTES.md say what else can go wrong with other thresholds.
 
@@ -246,6 +297,9 @@ that has been seen in these cases:
   1 return in 6 is split with `--floors 10 --per-floor 6 --rejoin 10s`, and more with a longer wait.
 - **Its floor drops out for 4 to 5 s during a wait of over 30 s.** Only some sponsors miss five
   probes, so only some panels start again.
+- **Two of its sponsors restart late in a wait of about 30 s or more.** They wait again from the
+  start, for longer than the rest are held up. A short cut at a drawn time and place split about 1
+  return in 5 with `--rejoin 1m`, 1 in 16 with `30s`, and none of 2,000 with `20s`.
 
 With very few observers, another floor's outage can also silence all of a panel's sponsors. It then
 has no vouch at all, and nobody waits for it.
