@@ -35,6 +35,18 @@ fn Hall.deliver(edit self, take letter: Letter) {
 
 fn Hall.restart(edit self, id: PanelId) { @elections[id] = @elections[id].restarted() }
 
+// A member that has neither proposed nor voted sends nothing that could be answered. On a panel,
+// its probes get it told of a decision that it has missed.
+fn Hall.tell_the_silent(edit self) {
+  from = @elections.find_where(each => each.decision is not none) else return
+  message: Message = :decided(@elections[from].outcome())
+  for to in 0..@elections.size {
+    if @elections[to].proposal is none and @elections[to].voter.last_vote is none {
+      @deliver(Letter { from, to, message })
+    }
+  }
+}
+
 // Each tick, delivers all the letters that `passes` lets through.
 fn Hall.run(edit self, ticks: Size, passes: fn(Letter) -> Bool) {
   for _ in 0..ticks {
@@ -138,6 +150,7 @@ fn expect_agreement(seed: Int, has_restarts: Bool) {
   }
 
   hall.run(200, _ => true)
+  hall.tell_the_silent()
   cuts = hall.decisions().map(vote => vote.cut)
   expect cuts.size == size and cuts.all(cut => cut == cuts[0]) and hall.proposals.has(cuts[0])
 }
@@ -147,3 +160,5 @@ test "whatever the network does, all decide the same cut, and one that was propo
 }
 
 test "so they do if they keep restarting" (seed: u32) { expect_agreement(seed, has_restarts: true) }
+
+test "so does a member that missed the whole vote" { expect_agreement(131077, has_restarts: true) }
