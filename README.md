@@ -190,42 +190,46 @@ Where it stops:
 - **A cut of part of the building can split a group,** as the two sections on that say.
 
 ## What's proved
-For any size of building and any thresholds, however packets are lost, delayed or repeated, and
-whichever panels stop or lose power. The numbers are those of the rules in NOTES.md.
-- Every panel goes by the thresholds and the first wait that its building was given, and never
-  changes them.
-- **Rule 1.** A panel is proposed for removal, or removed, only if at least `--high` other members,
-  all different, have sent reports on it under that membership number. A report that's held under an
-  observer's name is one that this observer sent (src/evidence.stet), though it may have sent a
-  newer one since.
+These hold for any size of building and any thresholds, however packets are lost, delayed or
+repeated, and whichever panels stop or lose power. The numbers are those of the rules in NOTES.md,
+and a tick is a second on a panel's own clock.
+- Every panel goes by the thresholds and the `--rejoin` that its building was given.
+- **Rule 1.** A panel is proposed for removal, or removed, only if at least `--high` different other
+  members have sent reports on it under that membership number. A report that's held under an
+  observer's name is one that this observer sent (src/evidence.stet).
 - **Rule 2.** By the reports that its proposer holds, a proposal removes just the members whose
-  tallies reach `--high`, and every other tally is below `--low`, even if it only adds panels. A tally
+  tallies reach `--high`, and every other tally is below `--low`. That goes for a return too. A tally
   is exactly how many of the next `--observers` unsuspected members on the ring report that panel.
   src/rules.stet defines that, and who is a suspect, without calling the code that counts.
-- **The reports that a panel holds.** It keeps each member's newest report to reach it under the
-  current number, until that hasn't arrived for 25 ticks, or it restarts. So it can't meet rule 2 by
-  ignoring one.
+- **A panel ignores no report.** Of each member's reports under the current number, it keeps the
+  latest version to reach it, until that hasn't arrived for 25 ticks, or the panel restarts. Two
+  things here are only tested: that a newer report is marked as a later version, even after a
+  restart, and that a restarted panel listens for reports before it proposes.
 - **Rule 3.** Each membership number identifies one list, on all panels, removed and returning ones
   too, and through every change.
 - **Rule 4.** Each list is the one before it, with just the removals and additions that some panel
   proposed under that number. Only members' votes count toward a decision.
-- **Part of rule 6.** An observer begins to report a panel only if its last probe went unanswered,
-  or after 30 ticks at which it saw that panel between the thresholds while another reached `--high`.
-  It did send that probe, and a panel with power answers every probe from one that isn't a change
-  behind. If the probe was answered, `--low` of the reports in that panel's tally also say that
-  they're witnessed. That they say so truly is only tested.
+- **Part of rule 6.** An observer begins to report a panel in just two cases:
+  - The last probe that it sent there went unanswered. That it usually takes five misses is only
+    tested. A panel answers every probe that it's handed, unless the sender is a change behind.
+  - It has seen that panel hold up a removal for 30 ticks, and `--low` of the reports in the panel's
+    tally say that they're witnessed. That they say so truly is only tested.
 - **Rule 7.** A panel is proposed for return, or added, only if it isn't a member, and at least
-  `--high` different members have sent vouches for it under that number. They may have withdrawn
-  them since. A member vouches only if, since the last change, the panel has answered it at two ticks
-  that are a whole wait apart, and hasn't been silent at five in a row since the first of them.
+  `--high` different members have sent vouches for it under that number. A member vouches only if,
+  since the last change, the panel has answered two of its probes at least a whole wait apart, and
+  hasn't missed five in a row since the first of them.
 - **Part of rule 9.** A panel that adds others, or learns that it was added, then holds no report and
   counts nobody as down.
-- **Part of rule 13.** While a reported panel's report is overdue, a panel proposes its own removal
-  only if it has heard a vote for that same change.
+- **Part of rule 13.** While a panel holds a suspect's report whose repeat is overdue, it proposes
+  its own removal only if it has already heard a vote for that same change.
 - **Part of rule 14.** While a panel's power is switched off, its ticks and the packets that reach it
   change nothing, and it sends nothing. It starts again with its list, that list's number and the
   changes so far, and with no report, vouch, count of probes or wait from before. Two panels with the
   same flash start again exactly alike. That the power is switched at the times given is only tested.
+
+**It isn't proved that a removed panel is down, or that an added one is up.** A report or a vouch may
+be out of date when it's counted, and a vote may end long after its proposal. That reports and vouches
+are withdrawn when they no longer hold is only tested. REVIEWS.md has runs that remove working floors.
 
 The proofs assume that a panel's flash is written before it sends anything that rests on it, and that
 the network makes up no packets. The simulated network is proved to make up none, but a real one
@@ -265,8 +269,9 @@ The proofs say that nothing wrong is decided, and not that anything is.
   after several cuts of any length. test/power.sh runs a few of 300 and 1,000. A few runs test that
   nothing differs before the first cut, and that a restarted panel withdraws its reports and listens.
 - That a panel probes just those that count on its reports, and repeats them; that one which missed
-  a change catches up; the lengths of the probing streaks and the waits;
-  the network's delays and losses; and that the command runs what it's asked to, and prints it.
+  a change catches up; the lengths of the probing streaks and the waits; that a panel with power is
+  handed its ticks and packets; the network's delays and losses; and that the command runs what it's
+  asked to, and prints it.
 
 ## When a group can still be split
 A group waits only for panels that are reported before its wait is over. One that's reported later
