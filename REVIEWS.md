@@ -73,3 +73,67 @@ Each of these was seen, and could hurt a user.
   one-second cut elsewhere leaves three panels out for another 68 s, in
   `--outage 7@10s..40s --power-cut 1-2@90s..91s --rejoin 1m --duration 5m`. A floor that loses 10%
   comes back in three changes, in `--outage 7@10s..40s --flaky 7@30s:10% --rejoin 10s --duration 5m`.
+
+## 2027-01-08, at 7c71c97
+A second look, at what the review above left out. About 110,000 drawn runs of the built command,
+mostly of 60 panels and without power cuts, tried:
+- half of the building or more lost and then mended, at once or in stages, with and without `--loss`;
+- two-way and three-way splits, and a second failure during a removal or a return;
+- buildings that shrink step by step and then all return, buildings of 3 to 20 panels, and other
+  thresholds.
+
+Also tried by hand: odd places and times, runs of an hour, 299 observers, and returns among 1,000
+panels (20 s at most). None panicked. One more bug was found. The code is unchanged, so bugs 1 and 2
+are still open.
+
+### Bug 3: with mild loss on every link, working panels are removed a minute or two after a mend
+    tmp/main --power-cut 1-13@10s..40s --loss 10 --duration 3m --seed 17
+
+**Right answer:** no change. Over half of the building was off, and rule 11 says that such a building
+"keeps its list, and is whole again once the fault is mended". It sets no limit on `--loss`. From 40 s
+on, every panel has power and nothing is dead, and the removed panels' links are no worse than any
+other's. `--loss 10` alone removes nobody in 5 minutes, with seeds 1 to 20.
+
+**What it did:** it kept its list through the cut, and removed 12 working panels 110 s after power
+came back. Without `--rejoin`, that's for good. A run of the default length ends at 100 s, and so
+shows nothing wrong.
+
+      40.0s  power cut on floors 1-13 ends
+     150.2s  membership 2: 288 panels, removed 12 (panels 3.03 3.06 5.09 6.05 6.08 6.09 7.03 10.02 10.03 12.05 13.02 13.12), proposed by 4, recovery vote
+
+Panels are removed with 6 of seeds 1 to 20, with 5 of them if it's an `--outage`, and with 5 at
+`--loss 7`. With the default thresholds, it wasn't seen at `--loss 2`. Other forms of it:
+- **A larger building needs less loss.** It happens with 4 of seeds 1 to 8 in
+  `--floors 100 --per-floor 10 --power-cut 1-51@10s..30s --loss 5 --duration 150s`.
+- **Nearly half of the building can go.** 27 of 60 panels are removed, 47 s after the mend, in
+  `--floors 10 --per-floor 6 --outage 1-5@10s..50s --loss 15 --seed 2751`.
+- **A short outage of less than half does it too.** 8 panels are removed 105 s after the mend in
+  `--outage 1-12@10s..16s --loss 10 --duration 4m --seed 11`.
+- **Panels that were in no outage can go.** Panels 1.03, 4.09 and 8.10 are removed with most of floor
+  7, 85 s after its mend, in `--outage 7@10s..15s --loss 15 --duration 3m --seed 34`.
+- **With low thresholds, `--loss 2` is enough,** as in `--floors 9 --per-floor 8 --observers 8 --low 1
+  --high 2 --outage 1-8@10s..25.94s --loss 2 --seed 3093`. Rule 6 warns of such thresholds.
+
+Rule 12 stops at `--loss 2`, and README.md says of more loss only that "no time is promised". Rule 6's
+exception is there so that a panel doesn't block a removal for good, but here nobody needs removing.
+If the owner accepts this, rule 11 needs the limit, and README.md should say that working panels can go.
+
+### More on bug 2
+It also happens when 80% of the floors have been out, with a somewhat longer second fault. Floor 15
+is removed in
+`--floors 15 --per-floor 4 --outage 1-12@10s..55s --outage 15@56.25s..58.69s --seed 1028`.
+
+### More gaps that the documents name, for the owner to decide
+- **A return can stop every later change.** In
+  `--outage 1-12@10s..60s --outage 1-13@76s --rejoin 10s --duration 10m`, floors 1-12 are added 2.7 s
+  after they died again, and all 13 dead floors are still listed at the end. If floors 1-12 are never
+  mended, floor 13 leaves in 13 s. Rule 9 says that a return holds up no removal. NOTES.md allows this
+  when those that fail again are half of the new list, but here they're only half with floor 13.
+- **Two floors that keep restarting hold up the rest of the building.** With floors 1-2 off for one
+  second in every five, a dead floor is still listed after 290 s:
+  `--outage 20@10s --duration 5m $(for t in $(seq 8 5 298); do echo --power-cut 1-2@${t}s..$((t+1))s; done)`.
+  With `--outage 20@10s..40s --rejoin 10s` and `seq 45 9 298`, two mended panels are still out at the
+  end.
+- **The last lines don't show a split that has stopped all changes.**
+  `--floors 10 --per-floor 6 --split 1-5@10s` ends with "60 of 60 members have membership 1", just as a
+  sound building does, and names nobody as cut off.
