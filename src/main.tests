@@ -541,3 +541,26 @@ test "the help lists --power-cut" with scenarios {
     expect run_command("--help").stdout.contains("--power-cut PLACE@TIME")
   })
 }
+
+test "with mild loss, a building that lost half keeps its list long after the mend" with scenarios {
+  set_time_limit(120s)
+  (building, panels, floors, seed) = each(
+    ("--floors 25 --per-floor 12", 300, "1-13", 17),
+    ("--floors 14 --per-floor 10", 140, "1-7", 3),
+  )
+  expected = [
+    "   0.0s  membership 1: {panels} panels",
+    "  10.0s  power cut on floors {floors} begins",
+    "  40.0s  power cut on floors {floors} ends",
+    " 180.0s  end: 0 changes removed 0 panels, and {panels} of {panels} members have membership 1",
+  ]
+  expect_lines(
+    "{building} --power-cut {floors}@10s..40s --loss 10 --duration 3m --seed {seed}",
+    expected.map(line => line[..]),
+  )
+}
+
+test "with mild loss, a short outage gets nobody removed long after it" with scenarios {
+  set_time_limit(120s)
+  expect_changes("--outage 1-12@10s..16s --loss 10 --duration 4m --seed 11", [])
+}
