@@ -1030,3 +1030,42 @@ test "when sponsors restart in a long wait, a panel is left out only after 30 s,
   expect simulation.latest().ring.size == 60
     and simulation.changes[1..].all(change => change.removed.is_empty())
 }
+
+// Cuts off the first `count` panels for a while, with up to 10% loss on every link. Returns the
+// changes up to two minutes after the mend, and when that was.
+fn run_lossy_mend(
+  panel_count: Size,
+  count: Size,
+  edit rng: random.Rng,
+) -> (List<Change>, Duration) {
+  trouble = if rng.chance(0.5) { Trouble.outage } else { :power_cut }
+
+  // Most mends come while stand-ins are still finding the group.
+  end = 1ms * if rng.chance(0.7) { rng.between(9000, 15_000) } else { rng.between(4000, 45_000) }
+  place = Place { first: 0, last: count - 1 }
+  var simulation = Simulation(Scenario {
+    panel_count,
+    thresholds: usual,
+    faults: [Fault { trouble, place, start: 3s, end }],
+    loss: if rng.chance(0.8) { 10 } else { rng.below(10) },
+    seed: rng.below(1_000_000),
+  })
+
+  simulation.run_until(end + 2m)
+  (simulation.changes, end)
+}
+
+test "with up to 10% loss, a building that lost half or more keeps its list after the mend" {
+  var rng = random.new(each(0..150))
+  half = rng.between(30, 45)
+  count = if rng.chance(0.6) { half } else { rng.between(half, 2 * half) }
+  (changes, _) = run_lossy_mend(2 * half, count, edit rng)
+  expect changes == []
+}
+
+test "with up to 10% loss, a smaller outage costs only its own panels, within a minute of its end" {
+  var rng = random.new(each(0..150))
+  count = rng.between(rng.between(1, 29), 29)
+  (changes, end) = run_lossy_mend(60, count, edit rng)
+  expect changes.all(change => change.at <= end + 1m and change.removed.all(id => id < count))
+}
