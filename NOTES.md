@@ -74,6 +74,9 @@
     ones still return. A cut sets back whatever is under way, so the time limits above aren't promised
     across one.
 16. A run is the same as one without power cuts, up to the first of them.
+17. With the default thresholds, 60 to 1,000 panels, `--loss` up to 10 and no other trouble, a building
+    that lost half or more at once keeps its list after the mend. After a smaller outage or cut, nobody
+    is removed more than a minute after the mend. With more loss, working panels can go.
 
 ## Other rules
 - The command accepts any thresholds with 1 <= `--low` <= `--high` <= `--observers`, even those that
@@ -83,9 +86,9 @@
 - The next panels on the ring stand in for suspected observers, and probe their subjects themselves.
   So a panel that failed along with its observers still reaches the high threshold, on real reports.
 - Once a panel between the thresholds has held up a removal for 5 s, an observer seconds the reports
-  at its first missed probe. After 30 s it does so regardless, for as long as `--low` observers find
-  the panel down by their own probes. The panel then goes with the group. While it holds nothing up,
-  it stays.
+  at its first missed probe, provided that the group has a firm failure, as README.md defines it.
+  After 30 s it needs no missed probe, for as long as `--low` observers find the panel down by their
+  own probes. The panel then goes with the group. While it holds nothing up, it stays.
 - A vote isn't called off when its group comes back, and one proposer is enough. So a floor can be
   removed some 15 s after it returned. If half of the building is lost during the vote, the floor is
   removed once that's mended, however much later.
@@ -97,7 +100,8 @@
   mends keeps the first floor waiting for the last.
 - The 30 s for which a panel may hold up a return count only while every tally is below `--low`. When
   they run out, a group whose first vouches came in the last 15 s is left out too, whole.
-- A member that stays between the thresholds holds back every return for as long as it does.
+- A member that stays between the thresholds holds back every return for as long as it does. So does
+  one that stays at `--high` or above on weak reports.
 - A return starts every observer's count of misses again, so a floor that's failing at that moment
   leaves as if it had failed just then.
 - If a removal and a return are both ready, one change does both. A panel that fails again during the

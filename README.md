@@ -98,8 +98,8 @@ that it settles. Those reports mustn't keep each other alive, so each says what 
   hasn't had five answers in a row since (src/watch.stet). A panel is witnessed if `--low` of the
   reports in its tally are.
 - A panel is **in question** while it's witnessed, and for 15 s after, not counting any time at or
-  above `--high` (src/settling.stet). Then its hold-up is forgotten, and each report that isn't
-  witnessed is withdrawn at its next answer.
+  above `--high` in a group with a firm failure (src/settling.stet). Then its hold-up is forgotten,
+  and each report that isn't witnessed is withdrawn at its next answer.
 - An observer whose last probe was answered seconds a panel only while that panel is witnessed.
 
 In about 3,600 drawn runs of 60 to 1,000 panels, a dead floor used at most about 30 of its 90 s. In
@@ -119,6 +119,23 @@ Where it stops:
   remove a mended panel late in the drawn runs.
 - **Other thresholds, more `--loss`, or more than a third.** No time is promised. Buildings of over
   1,000 panels haven't been tried.
+
+## After a mend
+With the default thresholds, 60 to 1,000 panels, `--loss` up to 10 and no other trouble, a building
+that lost half or more at once keeps its list after the mend. After a smaller outage or cut, nobody is
+removed more than a minute after the mend.
+
+A report stands until five answers in a row, so on lossy links some outlast the mend by far. Those
+mustn't pass for a failure:
+- A report is **weak** while three of its observer's last five probes were answered (src/watch.stet).
+- A panel at or above `--high` is a **firm failure** unless most of the reports in its tally are weak
+  (src/tally.stet). A group with no firm failure isn't proposed, and gets nobody seconded.
+
+Where it stops:
+- **With more than 10% loss, working panels can go.** The lossier the links, the longer a mended
+  panel looks like a flaky one.
+- **A real failure beside the mend.** Mended panels that hold up a dead floor's removal can be
+  seconded, and go with it.
 
 ## Coming back
     $ tmp/main --outage 7@10s..40s --rejoin 10s
@@ -257,6 +274,9 @@ The proofs say that nothing wrong is decided, and not that anything is.
   and gets nobody removed late, is tested on 180 drawn runs of 60 panels and 6 of 300. slow/flaky.sh
   runs one of 1,000. Beside links that stay flaky, 60 drawn runs test that nobody is removed late, and
   200 among 12 panels that no report is left. Another 60 test that a vote takes 35 s at most.
+- **Rule 17.** That a mend under loss costs no panel late, and none at all after half were lost, is
+  tested on 300 drawn runs of 60 to 90 panels, and three of 140 and 300. slow/mend.sh runs three of
+  1,000.
 - **Rule 8.** That a mended group does come back, and in one change, is tested on 150 drawn settings
   of up to 60 panels, and on a few of 300 and 1,000. The time that it takes, the 30 s hold-up and the
   rule for lossy links are tested with the default thresholds. So are floors that are mended one

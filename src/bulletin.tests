@@ -20,6 +20,14 @@ test "a change in what's witnessed goes out with the next repeat, as a new versi
     == Report { membership_number: 1, version: 2, subjects: [7], unwitnessed: [7] }
 }
 
+test "so does a change in what's weak" {
+  var bulletin = Bulletin()
+  _ = bulletin.versions(4, [7])
+  expect bulletin.due(1, [7], weak: [7]) is none
+  expect bulletin.due(1, [7], weak: [7])
+    == Report { membership_number: 1, version: 2, subjects: [7], weak: [7] }
+}
+
 test "after a restart, it withdraws what it had said, and is silent if it had said nothing" {
   var bulletin = Bulletin()
   _ = bulletin.versions(3, [])

@@ -351,7 +351,7 @@ pub fn Panel.tick(edit self) -> List<Outgoing> {
   }
 
   var out = List<Outgoing>()
-  if @bulletin.due(@number(), @watch.down(), @watch.unwitnessed()) is some(report) {
+  if @bulletin.due(@number(), @watch.down(), @watch.unwitnessed(), @watch.weak()) is some(report) {
     out.push(@outgoing(:all_members, :report(report)))
   }
 

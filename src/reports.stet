@@ -13,6 +13,8 @@ pub data Report {
   subjects: List<PanelId>,
   // Those of them that it hasn't lately found to be down by its own probes.
   unwitnessed: List<PanelId> = [],
+  // Those of them that seem to be working again, though they have yet to show it.
+  weak: List<PanelId> = [],
 }
 
 pub fn Report.is_newer_than(self, other: Report) -> Bool {
@@ -164,6 +166,10 @@ pub fn Board.has_witnessed(self, observer: PanelId, subject: PanelId) -> Bool {
   @latest.get(observer) is some(report)
     and report.subjects.has(subject)
     and not report.unwitnessed.has(subject)
+}
+
+pub fn Board.has_weak_report(self, observer: PanelId, subject: PanelId) -> Bool {
+  @latest.get(observer) is some(report) and report.weak.has(subject)
 }
 
 // The panels that some member reports without having witnessed them.

@@ -27,8 +27,8 @@ const patience_ticks = 30
 
 // Seconded reports would keep each other alive, so one that isn't witnessed stands only while its
 // panel is in question. That's while it's witnessed, and for this many ticks after. Those at which
-// it has failed don't count, or mildly flaky panels, which are seldom witnessed, would never all be
-// settled at once.
+// it's in a group with a firm failure don't count, or mildly flaky panels, which are seldom
+// witnessed, would never all be settled at once.
 const question_ticks = 15
 
 pub type Settling {
@@ -69,7 +69,10 @@ pub fn Settling.is_in_question(self, panel: PanelId) -> Bool { @questions.has(pa
 // Call this once a tick. Returns the removal to propose, if there is one.
 pub fn Settling.review(edit self, tallies: Tallies) -> Group? {
   claim if result is some(group) {
-    group == tallies.failed and not group.is_empty() and tallies.unsettled.is_empty()
+    group == tallies.failed
+      and not group.is_empty()
+      and tallies.unsettled.is_empty()
+      and tallies.has_firm_failure
   }
 
   claim every id: PanelId {
@@ -95,7 +98,9 @@ pub fn Settling.review(edit self, tallies: Tallies) -> Group? {
   if tallies.obscured.any(panel => @obscured_ticks[panel] <= long_settle_ticks) { return none }
 
   is_steady = @unchanged_ticks >= settle_ticks and @steady_ticks >= @needed_ticks
-  if not tallies.unsettled.is_empty() or not is_steady { return none }
+  if not tallies.unsettled.is_empty() or not is_steady or not tallies.has_firm_failure {
+    return none
+  }
 
   if @is_disputed and @steady_ticks < disputed_settle_ticks and @extra_ticks < max_extra_ticks {
     @extra_ticks += 1
@@ -110,7 +115,7 @@ fn Settling.review_questions(edit self, tallies: Tallies) {
   claim every id: PanelId { @held_up(id) <= (old self).held_up(id) }
 
   for panel, edit ticks in @questions {
-    if not tallies.failed.has(panel) { ticks -= 1 }
+    if not (tallies.has_firm_failure and tallies.failed.has(panel)) { ticks -= 1 }
   }
 
   for panel in tallies.witnessed { @questions[panel] = question_ticks }
@@ -161,7 +166,8 @@ pub fn Settling.stragglers(
     has_doubt(panel) or (@held_up(panel) >= 30 and tallies.witnessed.has(panel))
   }
 
-  if not @has_removal(tallies) { return [] }
+  // After a mend, the panels that recover last would hold up each other's removal.
+  if not @has_removal(tallies) or not tallies.has_firm_failure { return [] }
 
   @held_up_ticks.filter_map((panel, ticks) => {
     is_doubted =

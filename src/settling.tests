@@ -5,11 +5,13 @@ import ./reports { Board, Report }
 const limits = Thresholds { observers: 19, low: 2, high: 4 }
 
 // The tallies of twenty panels, where all the others report the `failed`, and just two observers
-// report the `unsettled`. Only one has witnessed the `seconded`.
+// report the `unsettled`. Only one has witnessed the `seconded`, and every report on the `weak` is
+// weak.
 fn tallies(
   failed: List<PanelId>,
   unsettled: List<PanelId> = [],
   seconded: List<PanelId> = [],
+  weak: List<PanelId> = [],
 ) -> Tallies {
   var rng = random.new(1)
   var board = Board(Membership.first(20, edit rng))
@@ -17,7 +19,7 @@ fn tallies(
   for at, observer in healthy {
     subjects = if at < 2 { failed + unsettled } else { failed }
     unwitnessed = subjects.filter(panel => at > 0 and seconded.has(panel))
-    board.record(observer, Report { membership_number: 1, version: 1, subjects, unwitnessed })
+    board.record(observer, Report { membership_number: 1, version: 1, subjects, unwitnessed, weak })
   }
 
   Tallies.of(board, limits)
@@ -183,6 +185,24 @@ test "a hold-up is forgotten after fifteen ticks at which a panel is neither wit
 
   _ = settling.review_for(1, tallies([4]))
   expect not settling.is_in_question(7) and settling.stragglers(blocking, _ => true) == []
+}
+
+test "a group is proposed, and gets others seconded, only while one of it has firmly failed" {
+  var settling = Settling(20, limits)
+  (mending, blocked) = (tallies([4, 5], [7], weak: [4, 5]), tallies([4, 5], [7], weak: [4]))
+  _ = settling.review_for(30, mending)
+  expect settling.stragglers(mending, _ => true) == []
+  expect settling.stragglers(blocked, _ => true) == [7]
+
+  expect settling.review_for(30, tallies([4, 5], weak: [4, 5])).all(cut => cut.is_empty())
+  expect settling.review_for(1, tallies([4, 5], weak: [4])) == [[4, 5]]
+}
+
+test "with no firm failure, seconded reports keep no panel in question" {
+  var settling = Settling(20, limits)
+  _ = settling.review_for(1, tallies([7]))
+  _ = settling.review_for(15, tallies([7], seconded: [7], weak: [7]))
+  expect not settling.is_in_question(7)
 }
 
 // Up to three panels in a row have failed, which can obscure those before them. Another may have

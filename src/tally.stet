@@ -24,6 +24,8 @@ pub type Tallies {
   // Below the low threshold, but perhaps only because too many of its observers are suspects. It
   // may have failed all the same, if its stand-ins haven't been probing it for long.
   pub readonly obscured: List<PanelId>,
+  // Some failed panel shows no sign of working again. Otherwise the trouble may be over.
+  pub readonly has_firm_failure: Bool,
 }
   claim @unsettled.all_distinct(id => id)
 
@@ -158,7 +160,16 @@ pub fn Tallies.of(board: Board, thresholds: Thresholds) -> Tallies {
   obscured = left_to_stand_ins(board, thresholds, suspects, is_lossy)
     .filter(panel => not failed.has(panel) and not unsettled.has(panel))
   disputed = unsettled.filter(panel => has_dissenter(board, thresholds, suspects, panel))
-  Tallies { suspects, failed, unsettled, witnessed, disputed, obscured }
+  has_firm_failure = failed.any(panel => is_firm(board, thresholds, suspects, panel))
+  Tallies { suspects, failed, unsettled, witnessed, disputed, obscured, has_firm_failure }
+}
+
+// True unless most of the reports in the member's tally are weak.
+fn is_firm(board: Board, thresholds: Thresholds, suspects: Set<PanelId>, member: PanelId) -> Bool {
+  position = board.membership.ring.find(member) else panic("only members are tallied")
+  reporters = board.membership.observers(position, thresholds.observers, suspects)
+    .filter(observer => board.has_reported(observer, member))
+  2 * reporters.count(observer => board.has_weak_report(observer, member)) <= reporters.size
 }
 
 // True if one of the member's usual observers isn't a suspect, and doesn't report it.

@@ -91,6 +91,21 @@ test "once a reported panel's report is overdue, it takes a credible one to make
   expect suspected([(5, 3), (6, 3), (7, 3), (3, 2), (4, 2)], unheard: [3]) == [2, 3]
 }
 
+test "a failure is firm unless most of the reports in its tally are weak" {
+  weak_count = each(0..=4)
+  var rng = random.new(1)
+  var board = Board(Membership.first(10, edit rng))
+  ring = copy board.membership.ring
+
+  // The last five aren't its observers.
+  for at, observer in ring[1..] {
+    weak = ring[..Int(at < weak_count or at >= 4)]
+    board.record(observer, Report { membership_number: 1, version: 1, subjects: ring[..1], weak })
+  }
+
+  expect Tallies.of(board, limits).has_firm_failure == (weak_count <= 2)
+}
+
 fn expect_slow_count(pairs: [(Position, Position)], unheard: [Position]) {
   everyone = List.filled_by(10, at => Position(at))
   accusers = everyone.map(panel => everyone.filter(other => pairs.has((other, panel))))

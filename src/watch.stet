@@ -13,6 +13,10 @@ const streak_to_clear_seconded = 15
 // seldom gets five answers in a row, and would go on reporting a loss that ended minutes ago.
 const max_witnessed_ticks = 25
 
+// A report is weak while its subject has answered most of this many probes. That tells a mended
+// panel from a flaky one far sooner than a streak does, if every link loses the odd packet.
+const recent_probes = 5
+
 type Link {
   is_down: Bool = false,
   is_seconded: Bool = false,
@@ -22,6 +26,8 @@ type Link {
   // How many probes in a row have been answered, or missed.
   answers: Size = 0,
   misses: Size = 0,
+  // Which of the recent probes were missed, newest first.
+  recent_misses: [Bool; recent_probes] = [false; recent_probes],
 }
 
 pub type Watch { links: Map<PanelId, Link> }
@@ -98,7 +104,15 @@ pub fn Watch.unwitnessed(self) -> List<PanelId> {
   @links.filter_map((subject, link) => if link.is_unwitnessed() { subject } else { none })
 }
 
+pub fn Watch.weak(self) -> List<PanelId> {
+  @links.filter_map((subject, link) => if link.is_weak() { subject } else { none })
+}
+
 fn Link.is_unwitnessed(self) -> Bool { @is_down and @witnessed_ticks == 0 }
+
+fn Link.is_weak(self) -> Bool {
+  @is_down and 2 * @recent_misses.count(is_missed => is_missed) < recent_probes
+}
 
 fn Link.scored(self) -> Link {
   (answers, misses) = if @is_answered { (@answers + 1, 0) } else { (0, @misses + 1) }
@@ -114,5 +128,9 @@ fn Link.scored(self) -> Link {
 
   needed = if @is_seconded { streak_to_clear_seconded } else { streak_to_change }
   is_down = is_lost or (@is_down and answers < needed)
-  Link { is_down, is_seconded: @is_seconded and is_down, witnessed_ticks, answers, misses }
+  is_seconded = @is_seconded and is_down
+
+  var recent_misses = [not @is_answered; recent_probes]
+  for age in 1..recent_probes { recent_misses[age] = @recent_misses[age - 1] }
+  Link { is_down, is_seconded, witnessed_ticks, answers, misses, recent_misses }
 }

@@ -44,6 +44,16 @@ test "a panel that's not in question is cleared by one answer, unless the report
   expect not is_down_after("-!+?") and is_down_after("-!+-?") and is_down_after("-----+?")
 }
 
+test "a report is weak while three of the last five probes were answered" {
+  for history in ["-----+++", "-----+-+-+", "-----+++--", "+++-!"] {
+    expect watch_after(history).weak() == [7]
+  }
+
+  for history in ["-----", "-----++", "-----+++---", "+++", "-----+++++"] {
+    expect watch_after(history).weak() == []
+  }
+}
+
 test "one missed probe raises a doubt, and one answer ends it" {
   var watch = Watch()
   watch.begin_round([7])
