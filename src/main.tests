@@ -564,3 +564,33 @@ test "with mild loss, a short outage gets nobody removed long after it" with sce
   set_time_limit(120s)
   expect_changes("--outage 1-12@10s..16s --loss 10 --duration 4m --seed 11", [])
 }
+
+test "a second without power costs no floor its place just after the others are mended"
+    with scenarios {
+  expected = [
+    "   0.0s  membership 1: 300 panels",
+    "  10.0s  outage on floors 1-24 begins",
+    "  40.0s  outage on floors 1-24 ends",
+    "  43.0s  power cut on floor 25 begins",
+    "  44.0s  power cut on floor 25 ends",
+    " 104.0s  end: 0 changes removed 0 panels, and 300 of 300 members have membership 1",
+  ]
+  expect_lines("--outage 1-24@10s..40s --power-cut 25@43s..44s --seed 2", expected)
+}
+
+test "nor does a short outage" with scenarios {
+  expected = [
+    "   0.0s  membership 1: 60 panels",
+    "  10.0s  outage on floors 1-12 begins",
+    "  55.0s  outage on floors 1-12 ends",
+    "  56.3s  outage on floor 15 begins",
+    "  58.7s  outage on floor 15 ends",
+    " 118.7s  end: 0 changes removed 0 panels, and 60 of 60 members have membership 1",
+  ]
+  outages = "--outage 1-12@10s..55s --outage 15@56.25s..58.69s"
+  expect_lines("--floors 15 --per-floor 4 {outages} --seed 1028", expected)
+}
+
+test "nor do three seconds without power" with scenarios {
+  expect_changes("--outage 1-24@10s..40s --power-cut 25@43s..46s --seed 2", [])
+}
