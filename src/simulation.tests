@@ -1069,3 +1069,27 @@ test "with up to 10% loss, a smaller outage costs only its own panels, within a 
   (changes, end) = run_lossy_mend(60, count, edit rng)
   expect changes.all(change => change.at <= end + 1m and change.removed.all(id => id < count))
 }
+
+// The earlier trouble may be too short to be reported, and may end before the cut or during it.
+test "up to 3 s of a cut or an outage cost a floor nothing, whenever other floors were mended" {
+  var rng = random.new(each(0..400))
+  last = if rng.chance(0.7) { 53 } else { rng.between(5, 53) }
+  mend = 1ms * rng.between(7000, if rng.chance(0.5) { 12_000 } else { 40_000 })
+  earlier = match rng.below(6) {
+    0 => Trouble.power_cut
+    1 => :flaky(rng.between(60, 100))
+    else => :outage
+  }
+
+  start = mend + 1ms * rng.between(-7000, 7000)
+  end = start + if rng.chance(0.5) { 3s } else { 1ms * rng.between(1, 3000) }
+  trouble = if rng.chance(0.5) { Trouble.outage } else { :power_cut }
+  faults: List<Fault> = [
+    Fault { trouble: earlier, place: Place { first: 0, last }, start: 6s, end: mend },
+    Fault { trouble, place: Place { first: 54, last: 59 }, start, end },
+  ]
+  var simulation =
+    Simulation(Scenario { panel_count: 60, thresholds: usual, faults, seed: rng.below(1_000_000) })
+  simulation.run_until(mend + 45s)
+  expect simulation.changes.all(change => change.removed.all(id => id <= last))
+}
