@@ -77,6 +77,8 @@
 17. With the default thresholds, 60 to 1,000 panels, `--loss` up to 10 and no other trouble, a building
     that lost half or more at once keeps its list after the mend. After a smaller outage or cut, nobody
     is removed more than a minute after the mend. With more loss, working panels can go.
+18. With the same thresholds and sizes, a cut or an outage of up to 3 s doesn't remove a floor just
+    because other floors were lately mended. A floor that was itself in the earlier outage may still go.
 
 ## Other rules
 - The command accepts any thresholds with 1 <= `--low` <= `--high` <= `--observers`, even those that
@@ -117,7 +119,8 @@
 - With few observers, or `--low` close to `--observers`, stand-ins find a large group a few panels
   at a time. Its one change can then come after a run's default end.
 - An observer withdraws a report after 5 answered probes in a row, or 15 if it had only seconded it.
-  One answer is enough if the report isn't witnessed and the panel is no longer in question.
+  One answer is enough if the report isn't witnessed and the panel is no longer in question, or if
+  the observer was out of touch itself, as README.md says.
 - An observer repeats its report every 5 s, and a panel drops one that it hasn't heard for 25 s. So a
   group that faltered before it died can take that much longer to leave.
 - By rule 2, flaky panels delay a removal until they settle. Several mildly flaky floors can delay

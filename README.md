@@ -131,7 +131,16 @@ mustn't pass for a failure:
 - A panel at or above `--high` is a **firm failure** unless most of the reports in its tally are weak
   (src/tally.stet). A group with no firm failure isn't proposed, and gets nobody seconded.
 
+A cut or an outage of up to 3 s doesn't remove a floor just because other floors were lately mended,
+though their panels have been reporting all that they couldn't reach:
+- An observer is **out of touch** while fewer than a quarter of its usual subjects answer
+  (src/contact.stet). Once it's back, it begins no report for what it missed before. After five
+  probes, it withdraws its own reports on every subject that has answered any of them.
+- Until it has been out of touch or back for five probes, its reports are weak, unless they rest on
+  ten misses in a row.
+
 Where it stops:
+- **A floor that was itself in the outage** may still go for a short cut just after it.
 - **With more than 10% loss, working panels can go.** The lossier the links, the longer a mended
   panel looks like a flaky one.
 - **A real failure beside the mend.** Mended panels that hold up a dead floor's removal can be
@@ -277,6 +286,8 @@ The proofs say that nothing wrong is decided, and not that anything is.
 - **Rule 17.** That a mend under loss costs no panel late, and none at all after half were lost, is
   tested on 300 drawn runs of 60 to 90 panels, and three of 140 and 300. slow/mend.sh runs three of
   1,000.
+- **Rule 18.** That a short cut around other floors' mend removes nobody else is tested on 400 drawn
+  runs of 60 panels, and three of 60 and 300.
 - **Rule 8.** That a mended group does come back, and in one change, is tested on 150 drawn settings
   of up to 60 panels, and on a few of 300 and 1,000. The time that it takes, the 30 s hold-up and the
   rule for lossy links are tested with the default thresholds. So are floors that are mended one

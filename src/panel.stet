@@ -329,7 +329,7 @@ pub fn Panel.tick(edit self) -> List<Outgoing> {
   tallies = Tallies.of(@board, @thresholds)
 
   subjects = @subjects(position, tallies.suspects)
-  @watch.begin_round(subjects)
+  @watch.begin_round(subjects, @thresholds.observers)
   probes = subjects.map(subject => @outgoing(:panel(subject), :probe))
 
   proposal = @review(tallies)

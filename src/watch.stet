@@ -1,9 +1,10 @@
 // An observer's view of its subjects, from one probe of each at every tick.
+import ./contact { Contact }
 import ./membership { PanelId }
 
 // A subject is down after this many probes in a row go unanswered, and up again after this many in
 // a row are answered. So a link that drops the odd packet is left alone, and a bad one stays down.
-const streak_to_change = 5
+pub const streak_to_change = 5
 
 // A seconded report stands until this many in a row are answered, so that a link which is only
 // somewhat flaky stays down until the whole group has settled.
@@ -16,6 +17,10 @@ const max_witnessed_ticks = 25
 // A report is weak while its subject has answered most of this many probes. That tells a mended
 // panel from a flaky one far sooner than a streak does, if every link loses the odd packet.
 const recent_probes = 5
+
+// It's weak too if its observer has just lost touch or got back, until this many probes in a row
+// are missed. That's more than a short outage of each can add up to.
+const streak_to_be_sure = 2 * streak_to_change
 
 type Link {
   is_down: Bool = false,
@@ -30,7 +35,7 @@ type Link {
   recent_misses: [Bool; recent_probes] = [false; recent_probes],
 }
 
-pub type Watch { links: Map<PanelId, Link> }
+pub type Watch { links: Map<PanelId, Link>, contact: Contact }
 
 pub spec fn Watch.is_down(self, subject: PanelId) -> Bool {
   @links.get(subject) is some(link) and link.is_down
@@ -41,10 +46,11 @@ pub spec fn Watch.is_awaiting(self, subject: PanelId) -> Bool {
   @links.get(subject) is some(link) and not link.is_answered
 }
 
-pub fn Watch.new() -> Watch { Watch { links: Map() } }
+pub fn Watch.new() -> Watch { Watch { links: Map(), contact: Contact() } }
 
 // Scores the last round of probes, and begins one for `subjects`. It forgets any other panel.
-pub fn Watch.begin_round(edit self, subjects: [PanelId]) {
+// The first `usual_count` are its usual subjects, and for the rest it's a stand-in.
+pub fn Watch.begin_round(edit self, subjects: [PanelId], usual_count: Size) {
   claim every id: PanelId {
     if @is_down(id) or @has_doubt(id) { (old self).is_down(id) or (old self).is_awaiting(id) }
   }
@@ -53,9 +59,12 @@ pub fn Watch.begin_round(edit self, subjects: [PanelId]) {
     if @is_awaiting(id) { subjects.has(id) }
   }
 
+  answers = @links.map((_, link) => link.is_answered)
+  @contact.note_round(answers.first_items(usual_count))
+
   var links = Map<PanelId, Link>()
   for subject in subjects {
-    links[subject] = if @links.get(subject) is some(link) { link.scored() } else { Link {} }
+    links[subject] = if @links.get(subject) is some(link) { link.scored(@contact) } else { Link {} }
   }
 
   @links = links
@@ -105,19 +114,23 @@ pub fn Watch.unwitnessed(self) -> List<PanelId> {
 }
 
 pub fn Watch.weak(self) -> List<PanelId> {
-  @links.filter_map((subject, link) => if link.is_weak() { subject } else { none })
+  @links.filter_map((subject, link) => if link.is_weak(@contact) { subject } else { none })
 }
 
 fn Link.is_unwitnessed(self) -> Bool { @is_down and @witnessed_ticks == 0 }
 
-fn Link.is_weak(self) -> Bool {
-  @is_down and 2 * @recent_misses.count(is_missed => is_missed) < recent_probes
+fn Link.is_weak(self, contact: Contact) -> Bool {
+  is_answering = 2 * @recent_misses.count(is_missed => is_missed) < recent_probes
+  @is_down and (is_answering or (contact.has_just_changed() and @misses < streak_to_be_sure))
 }
 
-fn Link.scored(self) -> Link {
+fn Link.scored(self, contact: Contact) -> Link {
   (answers, misses) = if @is_answered { (@answers + 1, 0) } else { (0, @misses + 1) }
-  is_lost = misses >= streak_to_change
-  is_back = answers >= streak_to_change
+
+  // An observer that's back in touch goes only by what it has missed since. So it clears all of its
+  // working subjects at once, and a short gap leaves none of them reported alone.
+  is_lost = misses >= streak_to_change and not contact.is_recovering()
+  is_back = answers >= streak_to_change or contact.has_just_recovered()
   witnessed_ticks = if is_lost {
     max_witnessed_ticks
   } else if is_back {
@@ -126,8 +139,8 @@ fn Link.scored(self) -> Link {
     max(@witnessed_ticks - 1, 0)
   }
 
-  needed = if @is_seconded { streak_to_clear_seconded } else { streak_to_change }
-  is_down = is_lost or (@is_down and answers < needed)
+  is_cleared = if @is_seconded { answers >= streak_to_clear_seconded } else { is_back }
+  is_down = is_lost or (@is_down and not is_cleared)
   is_seconded = @is_seconded and is_down
 
   var recent_misses = [not @is_answered; recent_probes]

@@ -1,13 +1,15 @@
 // Each `+` is a probe of panel 7 that's answered, and each `-` is one that isn't. At `!` the report
-// on it is seconded, and at `?` it's no longer in question.
+// on it is seconded, and at `?` it's no longer in question. Panel 8 answers, except at `0`, when
+// neither does.
 fn watch_after(history: Str) -> Watch {
   var watch = Watch()
-  watch.begin_round([7])
+  watch.begin_round([7, 8], 2)
   for event in history.bytes {
     if event == '!' { watch.second(7) }
     if event == '?' { watch.withdraw(7) }
     if event == '+' { watch.note_answer(7) }
-    if event is '+' | '-' { watch.begin_round([7]) }
+    if event is '+' | '-' { watch.note_answer(8) }
+    if event is '+' | '-' | '0' { watch.begin_round([7, 8], 2) }
   }
 
   watch
@@ -54,21 +56,43 @@ test "a report is weak while three of the last five probes were answered" {
   }
 }
 
+test "five rounds after it's back in touch, an observer clears each subject that has answered" {
+  expect watch_after("00000++++").down() == [7, 8]
+  for since in ["+++++", "+---+", "----+", "+----"] {
+    expect watch_after("00000{since}").down() == []
+  }
+
+  expect is_down_after("00000-----")
+}
+
+test "misses from when it was out of touch begin no report once it's back" {
+  expect watch_after("0000----").down() == [] and is_down_after("0000-----")
+}
+
+test "a report that may rest on its observer's own short outage is weak" {
+  expect watch_after("+++++---000").weak() == [7] and watch_after("+++++00000").weak() == []
+}
+
+test "an observer that keeps losing touch still reports a dead subject firmly" {
+  watch = watch_after(each("0-", "000--", "0----").repeat(6))
+  expect watch.down() == [7] and watch.weak() == []
+}
+
 test "one missed probe raises a doubt, and one answer ends it" {
   var watch = Watch()
-  watch.begin_round([7])
+  watch.begin_round([7], 1)
   expect not watch.has_doubt(7)
-  watch.begin_round([7])
+  watch.begin_round([7], 1)
   expect watch.has_doubt(7)
   watch.note_answer(7)
-  watch.begin_round([7])
+  watch.begin_round([7], 1)
   expect not watch.has_doubt(7)
 }
 
 test "only its present subjects are reported" {
   var watch = Watch()
-  for _ in 0..6 { watch.begin_round([7, 8]) }
-  watch.begin_round([8, 9])
+  for _ in 0..6 { watch.begin_round([7, 8], 2) }
+  watch.begin_round([8, 9], 2)
   watch.second(7)
   expect watch.down() == [8]
 }
