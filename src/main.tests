@@ -594,3 +594,11 @@ test "nor does a short outage" with scenarios {
 test "nor do three seconds without power" with scenarios {
   expect_changes("--outage 1-24@10s..40s --power-cut 25@43s..46s --seed 2", [])
 }
+
+test "a floor that keeps restarting doesn't keep a dead one listed" with scenarios {
+  set_time_limit(120s)
+  cuts = List.filled_by(59, at => "--power-cut 1@{8 + 5 * at}s..{9 + 5 * at}s").join(" ")
+  expect_changes("--outage 20@10s --duration {each(100s, 5m)} --seed 2 {cuts}", [
+    "removed 12 (floor 20)",
+  ])
+}
