@@ -1093,3 +1093,35 @@ test "up to 3 s of a cut or an outage cost a floor nothing, whenever other floor
   simulation.run_until(mend + 45s)
   expect simulation.changes.all(change => change.removed.all(id => id <= last))
 }
+
+// Off for up to 3 s and on for 2 s or more, until `end`. The rhythm may be regular or not.
+fn draw_restarts(place: Place, end: Duration, edit rng: random.Rng) -> List<Fault> {
+  longest = rng.between(2000, if rng.chance(0.6) { 8000 } else { 45_000 })
+  shortest = if rng.chance(0.5) { longest } else { 2000 }
+  var cuts = List<Fault>(), start = 1ms * rng.below(10_000)
+  while start < end {
+    back = start + if rng.chance(0.5) { 3s } else { 1ms * rng.between(1, 3000) }
+    cuts.push(Fault { trouble: :power_cut, place, start, end: back })
+    start = back + 1ms * rng.between(shortest, longest)
+  }
+
+  cuts
+}
+
+test "while a tenth of the floors keep restarting, a dead one leaves whole and alone within 90 s" {
+  layout = each(tower, Layout { floors: 20, per_floor: 3 }, Layout { floors: 30, per_floor: 3 })
+  var rng = random.new(each(0..80))
+  death = 1ms * rng.below(40_000)
+  outage = parse_fault("{layout.floors}@{death.ms()}ms", :outage, layout) else panic("bad fault")
+  var faults: List<Fault> = [outage]
+  for floor in 1..=layout.floors / 10 {
+    place = layout.parse_place("{floor}") else panic("bad floor")
+    faults.append(draw_restarts(place, death + 90s, edit rng))
+  }
+
+  panel_count = layout.floors * layout.per_floor
+  var simulation =
+    Simulation(Scenario { panel_count, thresholds: usual, faults, seed: rng.below(1_000_000) })
+  simulation.run_until(death + 90s)
+  expect simulation.changes.map(change => change.removed.sorted()) == [outage.place.panels()]
+}
