@@ -1,12 +1,5 @@
 # Notes
 
-## Open question
-- **Has a panel's flash room for a little more than its list, that list's number and the changes so
-  far?** We assume so. It also keeps what it has proposed, promised, voted for and led in the vote
-  under way, since rule 3 fails if voters forget. And it counts the starts in which it has sent a
-  report or a vouch, so that the members can tell its new ones from those it has forgotten. These
-  are written a few times a vote, and once a start.
-
 ## Rules that must always hold
 1. A panel is proposed for removal only when enough distinct observers, all in the current
    membership, report it under the current membership number.
@@ -67,18 +60,22 @@
       about as long.
 14. A panel is off while any power cut covers it. It then sends nothing, hears nothing and counts no
     time. When its power returns, it starts again with only what it keeps in flash, as README.md
-    lists it, and answers probes at once.
+    lists it, and answers probes at once. Beside its lists, flash may hold its part in a vote and its
+    counts of starts.
     - With the default thresholds and no other trouble, a cut of up to 3 s removes nobody. After a
       long one, its floors have left as in an outage, and with `--rejoin` they come back.
 15. Once power is back, even after a cut of the whole building, dead floors still leave and mended
     ones still return. A cut sets back whatever is under way, so the time limits above aren't promised
-    across one.
+    across one. Rule 19's is.
 16. A run is the same as one without power cuts, up to the first of them.
 17. With the default thresholds, 60 to 1,000 panels, `--loss` up to 10 and no other trouble, a building
     that lost half or more at once keeps its list after the mend. After a smaller outage or cut, nobody
     is removed more than a minute after the mend. With more loss, working panels can go.
 18. With the same thresholds and sizes, a cut or an outage of up to 3 s doesn't remove a floor just
     because other floors were lately mended. A floor that was itself in the earlier outage may still go.
+19. With the same thresholds and sizes, up to a tenth of the floors may keep restarting, off for up to
+    3 s and on for 2 s or more each time. With no other trouble, a dead floor then leaves whole within
+    90 s, and no other panel with it. The restarting panels stay.
 
 ## Other rules
 - The command accepts any thresholds with 1 <= `--low` <= `--high` <= `--observers`, even those that

@@ -202,6 +202,7 @@ to 3 s removes nobody. A member that's off at the end is named in `cut off, but 
   two lists.
 - Two counts: in how many of its starts it has sent a report under this list, and in how many a vouch.
   They let the members tell its new reports and vouches from those that it has forgotten.
+- A third count: how often it has started since it last ran for 30 s.
 
 It starts again without anything else: no reports or vouches, its own or others', no counts of probes,
 no waits under way, and none of the votes and promises that it had gathered. It answers probes at
@@ -210,10 +211,26 @@ no new proposal, since it takes that long to hear every report that stands.
 
 Where it stops:
 - **A cut sets back what's under way.** A dead floor's observers count their misses again, and a
-  mended one's sponsors begin its wait again. If panels keep restarting, that can go on as long.
+  mended one's sponsors begin its wait again.
 - **A vote outlasts a cut.** Its floor is removed once power is back, even if it has been mended
   meanwhile, as in `--outage 7@10s..25s --power-cut 1-25@18.3s..5m`.
 - **A cut of part of the building can split a group,** as the two sections on that say.
+
+## Floors that keep restarting
+**Restarting panels stay, but stop counting as observers.** A panel that restarts a second time before
+it has run for 30 s is *unsteady*, until it has run for that long (src/uptime.stet). It says so in its
+reports, and the members treat it as a suspect, so the next panel on the ring stands in for it. It
+still answers probes, and votes.
+
+With the default thresholds, 60 to 1,000 panels and no other trouble, up to a tenth of the floors can
+keep restarting, off for up to 3 s and on for 2 s or more each time. A dead floor then leaves whole
+within 90 s, and no other panel goes with it. Where it stops:
+- **Too many.** If half of the members are unsteady, or fewer than `--high` others would be left, they
+  count as observers after all. If they're on for too short a time to report it, a dead floor stays.
+- **Longer cuts, or shorter times on.** A panel that misses five probes in a row is reported, and can
+  be removed like any other.
+- **Returns.** An unsteady panel is still asked to be a sponsor, and begins the wait again at each
+  start. Two such sponsors can keep a mended panel out for as long as they keep restarting.
 
 ## What's proved
 These hold for any size of building and any thresholds, however packets are lost, delayed or
@@ -226,7 +243,8 @@ and a tick is a second on a panel's own clock.
 - **Rule 2.** By the reports that its proposer holds, a proposal removes just the members whose
   tallies reach `--high`, and every other tally is below `--low`. That goes for a return too. A tally
   is exactly how many of the next `--observers` unsuspected members on the ring report that panel.
-  src/rules.stet defines that, and who is a suspect, without calling the code that counts.
+  src/rules.stet defines that, and who is a suspect, without calling the code that counts. Members
+  that say they're unsteady are among the suspects. That they say so truly is only tested.
 - **A panel ignores no report.** Of each member's reports under the current number, it keeps the
   latest version to reach it, until that hasn't arrived for 25 ticks, or the panel restarts. Two
   things here are only tested: that a newer report is marked as a later version, even after a
@@ -288,6 +306,8 @@ The proofs say that nothing wrong is decided, and not that anything is.
   1,000.
 - **Rule 18.** That a short cut around other floors' mend removes nobody else is tested on 400 drawn
   runs of 60 panels, and three of 60 and 300.
+- **Rule 19.** That a dead floor leaves beside floors that keep restarting is tested on 240 drawn runs
+  of 60 and 90 panels, and one of 300. test/power.sh runs one of 1,000.
 - **Rule 8.** That a mended group does come back, and in one change, is tested on 150 drawn settings
   of up to 60 panels, and on a few of 300 and 1,000. The time that it takes, the 30 s hold-up and the
   rule for lossy links are tested with the default thresholds. So are floors that are mended one

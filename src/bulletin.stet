@@ -12,6 +12,7 @@ pub type Bulletin {
   subjects: List<PanelId> = [],
   unwitnessed: List<PanelId> = [],
   weak: List<PanelId> = [],
+  is_unsteady: Bool = false,
   // In how many of the panel's earlier starts it had something to say.
   series: Size = 0,
   version: Size = 0,
@@ -34,23 +35,40 @@ pub fn Bulletin.due(
   subjects: [PanelId],
   unwitnessed: [PanelId] = [],
   weak: [PanelId] = [],
+  is_unsteady: Bool = false,
 ) -> Report? {
   claim if result is some(report) {
     report.membership_number == membership_number
       and report.subjects == subjects
       and report.unwitnessed == unwitnessed
       and report.weak == weak
+      and report.is_unsteady == is_unsteady
   }
 
   @age += 1
   has_forgotten_report = @series > 0 and @version == 0
-  if subjects != @subjects or has_forgotten_report {
-    self = Bulletin { subjects, unwitnessed, weak, series: @series, version: @version + 1 }
+  if subjects != @subjects or is_unsteady != @is_unsteady or has_forgotten_report {
+    self = Bulletin {
+      subjects,
+      unwitnessed,
+      weak,
+      is_unsteady,
+      series: @series,
+      version: @version + 1,
+    }
   } else if unwitnessed != @unwitnessed or weak != @weak {
     // That changes no tally, so it can wait for the next repeat.
     self = Bulletin { ..self, unwitnessed, weak, version: @version + 1 }
   }
 
   if @version == 0 or (@age >= burst_ticks and @age % repeat_ticks != 0) { return none }
-  Report { membership_number, series: @series, version: @version, subjects, unwitnessed, weak }
+  Report {
+    membership_number,
+    series: @series,
+    version: @version,
+    subjects,
+    unwitnessed,
+    weak,
+    is_unsteady,
+  }
 }

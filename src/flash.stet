@@ -15,6 +15,8 @@ spec fn have_same_flash(a: Panel, b: Panel) -> Bool {
     // In how many starts it has sent reports under this list, and vouches.
     and a.series_count() == b.series_count()
     and a.rejoin?.series_count() == b.rejoin?.series_count()
+    // And how often it has started since it last ran steadily.
+    and a.uptime.starts == b.uptime.starts
 }
 
 spec fn keep_the_same(a: Election, b: Election) -> Bool {

@@ -9,6 +9,7 @@ import ./rules { has_overdue_report, holds_up_removal, is_vouched_for, is_witnes
 import ./settling { Settling }
 import ./suspects { is_hearing_patchy }
 import ./tally { Tallies, Thresholds }
+import ./uptime { Uptime }
 import ./watch { Watch }
 
 pub const tick_period = 1s
@@ -51,6 +52,7 @@ pub type Panel {
   bulletin: Bulletin,
   // This is none if removed panels are gone for good.
   pub readonly rejoin: Rejoin?,
+  pub readonly uptime: Uptime,
   // How many more ticks it needs before it may propose anything.
   listening_ticks: Size = 0,
 }
@@ -201,6 +203,7 @@ pub fn Panel.new(
     bulletin: Bulletin(),
     settling: Settling(first.ring.size, thresholds),
     rejoin: first_wait.map(wait => Rejoin(id, wait, first, first.ring)),
+    uptime: Uptime(),
   }
 }
 
@@ -234,6 +237,7 @@ pub fn Panel.restarted(self) -> Panel {
     bulletin: @bulletin.restarted(),
     settling: Settling(@board.membership.ring.size, @thresholds),
     rejoin: @rejoin.map(rejoin => rejoin.restarted(@id, @elections[0].leader.members)),
+    uptime: @uptime.restarted(),
     listening_ticks: ticks_to_hear_all,
   }
 }
@@ -323,6 +327,7 @@ pub fn Panel.tick(edit self) -> List<Outgoing> {
     or (@rejoin is some(rejoin)
       and identical(@vouch_grounds, old @vouch_grounds + [rejoin.vouches]))
 
+  @uptime.tick()
   if @listening_ticks > 0 { @listening_ticks -= 1 }
   position = @board.membership.ring.find(@id) else return @requests()
   @board.age()
@@ -351,9 +356,14 @@ pub fn Panel.tick(edit self) -> List<Outgoing> {
   }
 
   var out = List<Outgoing>()
-  if @bulletin.due(@number(), @watch.down(), @watch.unwitnessed(), @watch.weak()) is some(report) {
-    out.push(@outgoing(:all_members, :report(report)))
-  }
+  due = @bulletin.due(
+    @number(),
+    @watch.down(),
+    @watch.unwitnessed(),
+    @watch.weak(),
+    @uptime.is_unsteady(),
+  )
+  if due is some(report) { out.push(@outgoing(:all_members, :report(report))) }
 
   var messages = @elections[@number() - 1].tick()
   if proposal is some(cut) and @listening_ticks == 0 and @may_propose(cut) {

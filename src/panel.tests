@@ -294,3 +294,25 @@ test "a panel that has restarted proposes nothing on the first reports that it h
 
   expect bench.panels[bystander].elections[0].proposal is none
 }
+
+// Panel 0's view of whether `id` says that it keeps restarting.
+fn Bench.is_unsteady(self, id: PanelId) -> Bool {
+  @panels[0].board.latest.get(id) is some(report) and report.is_unsteady
+}
+
+test "a panel is unsteady from a second restart within thirty ticks, until it has run for thirty" {
+  (gap, is_unsteady) = each((0, true), (30, true), (31, false))
+  var bench = Bench()
+  bench.restart([5])
+  bench.run(gap, (_, _) => true)
+  expect not bench.is_unsteady(5)
+
+  bench.restart([5])
+  for _ in 0..30 {
+    bench.run(1, (_, _) => true)
+    expect bench.is_unsteady(5) == is_unsteady
+  }
+
+  bench.run(1, (_, _) => true)
+  expect not bench.is_unsteady(5) and bench.has_removed([], 1)
+}

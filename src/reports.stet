@@ -15,6 +15,8 @@ pub data Report {
   unwitnessed: List<PanelId> = [],
   // Those of them that seem to be working again, though they have yet to show it.
   weak: List<PanelId> = [],
+  // The observer keeps restarting, so others should stand in for it.
+  is_unsteady: Bool = false,
 }
 
 pub fn Report.is_newer_than(self, other: Report) -> Bool {

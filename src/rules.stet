@@ -26,10 +26,13 @@ pub spec fn casts_suspicion(count: Int, thresholds: Thresholds) -> Bool {
   count >= thresholds.low or 2 * count > thresholds.observers
 }
 
+pub spec fn accused_count(board: Board, thresholds: Thresholds) -> Int {
+  board.accusers.keys().count(panel => casts_suspicion(accusations(board, panel), thresholds))
+}
+
 // Half of the members would be suspects, or no more than `high` would be left to observe.
 pub spec fn is_suspicion_wide(board: Board, thresholds: Thresholds) -> Bool {
-  accused =
-    board.accusers.keys().count(panel => casts_suspicion(accusations(board, panel), thresholds))
+  accused = accused_count(board, thresholds)
   members = board.membership.ring.size
   2 * accused >= members or members - accused <= thresholds.high
 }
@@ -42,6 +45,24 @@ pub spec fn has_overdue_report(board: Board, thresholds: Thresholds) -> Bool {
 }
 
 pub spec fn is_suspect(board: Board, thresholds: Thresholds, panel: PanelId) -> Bool {
+  is_under_suspicion(board, thresholds, panel) or steps_aside(board, thresholds, panel)
+}
+
+pub spec fn says_unsteady(board: Board, member: PanelId) -> Bool {
+  board.latest.get(member) is some(report) and report.is_unsteady
+}
+
+// It says that it keeps restarting. Fewer than half do, and `high` members are left even if the
+// accused are all others.
+pub spec fn steps_aside(board: Board, thresholds: Thresholds, panel: PanelId) -> Bool {
+  unsteady = board.latest.keys().count(member => says_unsteady(board, member))
+  members = board.membership.ring.size
+  says_unsteady(board, panel)
+    and 2 * unsteady < members
+    and members - accused_count(board, thresholds) - unsteady >= thresholds.high
+}
+
+pub spec fn is_under_suspicion(board: Board, thresholds: Thresholds, panel: PanelId) -> Bool {
   casts_suspicion(accusations(board, panel), thresholds)
     and if is_suspicion_wide(board, thresholds) {
       casts_suspicion(credible_accusations(board, panel), thresholds)

@@ -1125,3 +1125,8 @@ test "while a tenth of the floors keep restarting, a dead one leaves whole and a
   simulation.run_until(death + 90s)
   expect simulation.changes.map(change => change.removed.sorted()) == [outage.place.panels()]
 }
+
+test "a dead floor leaves though the whole building restarts every twenty seconds" {
+  cuts = List.filled_by(6, at => "cut 1-10@{20 * at}s..{20 * at + 1}s")
+  expect run((cuts + ["10@45s"]).map(text => text[..]), each(0..5)).removals() == ["floor 10"]
+}

@@ -1,5 +1,5 @@
 // Which panels aren't trusted as observers. A panel with a bad link reports all of its subjects,
-// and a dead one reports nobody, so others stand in for them.
+// and a dead one reports nobody, nor does one that keeps restarting. So others stand in for them.
 import ./membership { PanelId }
 import ./reports { Board, accusers_match }
 import ./rules {
@@ -26,6 +26,12 @@ pub fn find_suspects(board: Board, thresholds: Thresholds) -> Set<PanelId> {
     // would suspect different sound panels, and count on stand-ins that aren't probing. Asking for
     // more than one credible report would leave mildly flaky observers trusted for too long.
     suspects.retain(panel => credible_accusers(board, panel) >= 1)
+  }
+
+  // If too few would be left, the unsteady have to observe as well as they can.
+  unsteady = board.latest.keys().filter(member => board.latest[member].is_unsteady)
+  if 2 * unsteady.size < board.membership.ring.size and trusted - unsteady.size >= thresholds.high {
+    suspects.extend(unsteady)
   }
 
   suspects

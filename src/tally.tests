@@ -106,6 +106,24 @@ test "a failure is firm unless most of the reports in its tally are weak" {
   expect Tallies.of(board, limits).has_firm_failure == (weak_count <= 2)
 }
 
+test "unsteady members aren't counted as observers, unless they're half or too few would be left" {
+  (count, high, is_left_out) = each((4, 4, true), (5, 4, false), (3, 7, true), (4, 7, false))
+  var rng = random.new(1)
+  var board = Board(Membership.first(10, edit rng))
+  unsteady = copy board.membership.ring[..count]
+  for member in unsteady {
+    board.record(member, Report {
+      membership_number: 1,
+      version: 1,
+      subjects: [],
+      is_unsteady: true,
+    })
+  }
+
+  suspects = Tallies.of(board, Thresholds { observers: 8, low: 2, high }).suspects
+  expect suspects == Set.of(unsteady.filter(_ => is_left_out))
+}
+
 fn expect_slow_count(pairs: [(Position, Position)], unheard: [Position]) {
   everyone = List.filled_by(10, at => Position(at))
   accusers = everyone.map(panel => everyone.filter(other => pairs.has((other, panel))))

@@ -22,3 +22,9 @@ done
 # A thousand panels, with a generator test just after a floor has been reported.
 "$PROGRAM" --floors 50 --per-floor 20 --outage 21-25@10s --power-cut 1-50@17s..20s --loss 1 > out
 expect_line 'end: 1 change removed 100 panels, and 900 of 900 members have membership 2'
+
+# A tenth of a thousand panels keep restarting, and a dead floor still leaves within 90 s.
+cuts=$(for t in $(seq 8 5 98); do echo "--power-cut 1-5@${t}s..$((t + 3))s"; done)
+"$PROGRAM" --floors 50 --per-floor 20 --outage 40@10s $cuts --duration 100s > out
+expect_line 'membership 2: 980 panels, removed 20 (floor 40)'
+expect_line 'end: 1 change removed 20 panels'
