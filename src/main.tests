@@ -602,3 +602,63 @@ test "a floor that keeps restarting doesn't keep a dead one listed" with scenari
     "removed 12 (floor 20)",
   ])
 }
+
+test "a building that's split in half says that it has no majority" with scenarios {
+  expected = [
+    "   0.0s  membership 1: 60 panels",
+    "  10.0s  split on floors 1-5 begins",
+    "  70.0s  end: 0 changes removed 0 panels, and 60 of 60 members have membership 1",
+    "  70.0s  no majority: at most 30 of 60 members can reach each other",
+  ]
+  expect_lines("--floors 10 --per-floor 6 --split 1-5@10s", expected)
+}
+
+test "one more than half are a majority" with scenarios {
+  expected = [
+    "   0.0s  membership 1: 60 panels",
+    "  10.0s  split on floors 1-5, panel 6.01 begins",
+    "  12.0s  end: 0 changes removed 0 panels, and 60 of 60 members have membership 1",
+  ]
+  expect_lines("--floors 10 --per-floor 6 --split 1-6.01@10s --duration 12s", expected)
+}
+
+test "splits that overlap leave smaller groups, which don't count those in an outage"
+    with scenarios {
+  expected = [
+    "   0.0s  membership 1: 60 panels",
+    "  10.0s  outage on floor 10 begins",
+    "  10.0s  split on floors 1-6 begins",
+    "  10.0s  split on floors 4-10 begins",
+    "  70.0s  end: 0 changes removed 0 panels, and 60 of 60 members have membership 1",
+    "  70.0s  cut off, but still listed: floor 10",
+    "  70.0s  no majority: at most 18 of 60 members can reach each other",
+  ]
+  faults = "--split 1-6@10s --split 4-10@10s --outage 10@10s"
+  expect_lines("--floors 10 --per-floor 6 {faults}", expected)
+}
+
+test "only members count toward a majority, and its line comes last" with scenarios {
+  expected = [
+    "   0.0s  membership 1: 300 panels",
+    "  10.0s  outage on floor 7 begins",
+    "  18.7s  membership 2: 288 panels, removed 12 (floor 7), proposed by 226, fast vote",
+    "  25.0s  outage on floor 7 ends",
+    "  30.0s  power cut on floors 8-19 begins",
+    "  34.0s  end: 1 change removed 12 panels and added 0, and 288 of 288 members have membership 2",
+    "  34.0s  cut off, but still listed: floors 8-19",
+    "  34.0s  not listed: floor 7",
+    "  34.0s  no majority: at most 144 of 288 members can reach each other",
+  ]
+  expect_lines("--outage 7@10s..25s --power-cut 8-19@30s --rejoin 10s --duration 34s", expected)
+}
+
+test "in a building without power, nobody reaches anybody" with scenarios {
+  expected = [
+    "   0.0s  membership 1: 300 panels",
+    "  10.0s  power cut on floors 1-25 begins",
+    "  20.0s  end: 0 changes removed 0 panels, and 300 of 300 members have membership 1",
+    "  20.0s  cut off, but still listed: floors 1-25",
+    "  20.0s  no majority: at most 0 of 300 members can reach each other",
+  ]
+  expect_lines("--power-cut 1-25@10s --duration 20s", expected)
+}
