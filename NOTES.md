@@ -76,6 +76,8 @@
 19. With the same thresholds and sizes, up to a tenth of the floors may keep restarting, off for up to
     3 s and on for 2 s or more each time. With no other trouble, a dead floor then leaves whole within
     90 s, and no other panel with it. The restarting panels stay.
+20. A run ends with `no majority` exactly when half of its final list or less can reach each other, as
+    README.md defines that.
 
 ## Other rules
 - The command accepts any thresholds with 1 <= `--low` <= `--high` <= `--observers`, even those that

@@ -27,6 +27,18 @@ The first four can be repeated. `--help` has the building's size, the thresholds
 the seed. The same options always give the same run. Time and memory grow with the square of the
 size: an outage among 300 panels takes half a second, and among 1,000 about 4 s and 260 MB.
 
+A run whose final list has no majority says so, after all other lines. The exit code is still 0.
+
+    $ tmp/main --floors 10 --per-floor 6 --split 1-5@10s
+       0.0s  membership 1: 60 panels
+      10.0s  split on floors 1-5 begins
+      70.0s  end: 0 changes removed 0 panels, and 60 of 60 members have membership 1
+      70.0s  no majority: at most 30 of 60 members can reach each other
+
+That counts the members that have power and are in no outage at the end. Two of them reach each other
+unless a split that's then in force has just one of them inside. The line appears when the largest such
+group is half of the list or less. Packet loss doesn't count, even at 100%.
+
 ## How it works
 1. **Probe** (src/watch.stet). The members stand in a shuffled ring, and each is probed once a
    second by the 10 after it. An observer reports a panel to everyone after five misses in a row.
@@ -155,7 +167,7 @@ Where it stops:
       58.5s  membership 3: 300 panels, added 12 (floor 7), proposed by 217, fast vote
      180.0s  end: 2 changes removed 12 panels and added 12, and 300 of 300 members have membership 3
 
-The end line sums over all changes. If any panels are off the final list, a last line names them.
+The end line sums over all changes. If any panels are off the final list, a `not listed` line names them.
 
 1. **Ask** (src/rejoin.stet). A member calls each removed panel once a second, and sends it all the
    changes that it has missed. The panel then asks 10 members to be its *sponsors*.
@@ -308,6 +320,8 @@ The proofs say that nothing wrong is decided, and not that anything is.
   runs of 60 panels, and three of 60 and 300.
 - **Rule 19.** That a dead floor leaves beside floors that keep restarting is tested on 240 drawn runs
   of 60 and 90 panels, and one of 300. test/power.sh runs one of 1,000.
+- **Rule 20.** The `no majority` line is compared with a slow model on 500 drawn runs of up to 16
+  panels.
 - **Rule 8.** That a mended group does come back, and in one change, is tested on 150 drawn settings
   of up to 60 panels, and on a few of 300 and 1,000. The time that it takes, the 30 s hold-up and the
   rule for lossy links are tested with the default thresholds. So are floors that are mended one

@@ -1,7 +1,8 @@
 // The lines that the command prints.
-import ./ballots { fast_ballot }
+import ./ballots { fast_ballot, is_majority }
 import ./faults { Fault }
 import ./layout { Layout }
+import ./membership { PanelId }
 import ./simulation { Change, Scenario, Simulation }
 
 // Runs the scenario until `end`, and passes `print` each line as it happens.
@@ -70,8 +71,8 @@ fn summary(simulation: Simulation, scenario: Scenario, layout: Layout) -> List<T
   share = "{holders.with_commas()} of {latest.ring.size.with_commas()} members"
   var lines: List<Text> = ["end: {changes} {deeds}, and {share} have membership {latest.number}"]
 
-  outages =
-    scenario.faults.filter(fault => fault.trouble is :outage and fault.is_active(simulation.now))
+  active = scenario.faults.filter(fault => fault.is_active(simulation.now))
+  outages = active.filter(fault => fault.trouble is :outage)
   stranded = latest.ring.filter(
     id => not simulation.building.has_power[id] or outages.any(outage => outage.place.has(id))
   )
@@ -84,5 +85,19 @@ fn summary(simulation: Simulation, scenario: Scenario, layout: Layout) -> List<T
     lines.push("not listed: {layout.describe(absent)}")
   }
 
+  working = latest.ring.filter(id => not stranded.has(id))
+  largest = largest_group(working, active.filter(fault => fault.trouble is :split))
+  if not is_majority(largest, latest.ring.size) {
+    group = "{largest.with_commas()} of {latest.ring.size.with_commas()} members"
+    lines.push("no majority: at most {group} can reach each other")
+  }
+
   lines
+}
+
+// The most panels that are on the same side of every split.
+fn largest_group(panels: [PanelId], splits: [Fault]) -> Int {
+  var sizes = Map<List<Bool>, Int>()
+  for id in panels { sizes.increment(splits.map(split => split.place.has(id))) }
+  sizes.values().max() else 0
 }
