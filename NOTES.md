@@ -51,6 +51,8 @@
     A building that has lost that many keeps its list, and is whole again once the fault is mended.
     This outranks every time limit here, as when a third of 3, 4 or 6 floors are flaky and another
     is dead.
+    - It also outranks the promises of rules 9 and 15, even when a late removal or return is what lost
+      the majority. A vote isn't called off to prevent that.
 12. With the default thresholds, 60 panels or more and `--loss` up to 2, up to a third of the floors
     may lose any share of packets for a while. A dead floor then leaves within 90 s of its death or of
     the end of that loss, whichever is later. README.md says where this and rule 13 stop.
@@ -65,8 +67,8 @@
     - With the default thresholds and no other trouble, a cut of up to 3 s removes nobody. After a
       long one, its floors have left as in an outage, and with `--rejoin` they come back.
 15. Once power is back, even after a cut of the whole building, dead floors still leave and mended
-    ones still return. A cut sets back whatever is under way, so the time limits above aren't promised
-    across one. Rule 19's is.
+    ones still return, as long as the list has a majority. A cut sets back whatever is under way, so
+    the time limits above aren't promised across one. Rule 19's is.
 16. A run is the same as one without power cuts, up to the first of them.
 17. With the default thresholds, 60 to 1,000 panels, `--loss` up to 10 and no other trouble, a building
     that lost half or more at once keeps its list after the mend. After a smaller outage or cut, nobody
@@ -106,8 +108,8 @@
 - A return starts every observer's count of misses again, so a floor that's failing at that moment
   leaves as if it had failed just then.
 - If a removal and a return are both ready, one change does both. A panel that fails again during the
-  vote on its return is added, and then removed as usual. So if those that fail again are half of the
-  new list, it's kept until they're mended.
+  vote on its return is added, and then removed as usual. So if they and any other dead panels are half
+  of the new list, it's kept until enough of them are mended.
 - A hold-up's seconds needn't be in a row. They and every other wait start again with each
   membership, and when a removal is called off, which is once its whole group is below `--low`. One
   panel's hold-up also starts again once that panel is no longer in question, as README.md defines it.

@@ -227,6 +227,23 @@ Where it stops:
 - **A vote outlasts a cut.** Its floor is removed once power is back, even if it has been mended
   meanwhile, as in `--outage 7@10s..25s --power-cut 1-25@18.3s..5m`.
 - **A cut of part of the building can split a group,** as the two sections on that say.
+- **A late vote can lose the majority,** and then nothing changes until enough members are mended.
+  Below, floors 1-10 are proposed just before the cut, and go though they work again. Most of the new
+  list has died meanwhile, so the dead floors can't leave and the mended ones can't return. A return
+  of floors that have just died again can do the same.
+
+      $ tmp/main --outage 1-10@10s..50s --power-cut 1-25@36s..2m --outage 11-18@90s --rejoin 10s --duration 10m
+         0.0s  membership 1: 300 panels
+        10.0s  outage on floors 1-10 begins
+        36.0s  power cut on floors 1-25 begins
+        50.0s  outage on floors 1-10 ends
+        90.0s  outage on floors 11-18 begins
+       120.0s  power cut on floors 1-25 ends
+       124.0s  membership 2: 180 panels, removed 120 (floors 1-10), proposed by 180, recovery vote
+       600.0s  end: 1 change removed 120 panels and added 0, and 84 of 180 members have membership 2
+       600.0s  cut off, but still listed: floors 11-18
+       600.0s  not listed: floors 1-10
+       600.0s  no majority: at most 84 of 180 members can reach each other
 
 ## Floors that keep restarting
 **Restarting panels stay, but stop counting as observers.** A panel that restarts a second time before

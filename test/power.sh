@@ -28,3 +28,15 @@ cuts=$(for t in $(seq 8 5 98); do echo "--power-cut 1-5@${t}s..$((t + 3))s"; don
 "$PROGRAM" --floors 50 --per-floor 20 --outage 40@10s $cuts --duration 100s > out
 expect_line 'membership 2: 980 panels, removed 20 (floor 40)'
 expect_line 'end: 1 change removed 20 panels'
+
+# A vote that outlasts a cut removes mended floors, and most of those that are left have died since.
+"$PROGRAM" --outage 1-10@10s..50s --power-cut 1-25@36s..2m --outage 11-18@90s --rejoin 10s \
+  --duration 10m > out
+expect_line ' 124.0s  membership 2: 180 panels, removed 120 (floors 1-10)'
+expect_line 'end: 1 change removed 120 panels and added 0'
+expect_line ' 600.0s  no majority: at most 84 of 180 members can reach each other'
+
+# A return can lose the majority too, if its floors have just died again.
+"$PROGRAM" --outage 1-12@10s..60s --outage 1-13@76s --rejoin 10s --duration 3m > out
+expect_line 'membership 3: 300 panels, added 144 (floors 1-12)'
+expect_line ' 180.0s  no majority: at most 144 of 300 members can reach each other'
