@@ -3,7 +3,8 @@
 import ./membership { PanelId }
 import ./reports { Board, accusers_match }
 import ./rules {
-  accusations, credible_accusations, has_overdue_report, is_suspect, is_suspicion_wide,
+  accusations, accused_count, says_unsteady, steps_aside, credible_accusations, has_overdue_report,
+  is_suspect, is_suspicion_wide,
 }
 import ./tally { Thresholds }
 
@@ -28,13 +29,20 @@ pub fn find_suspects(board: Board, thresholds: Thresholds) -> Set<PanelId> {
     suspects.retain(panel => credible_accusers(board, panel) >= 1)
   }
 
-  // If too few would be left, the unsteady have to observe as well as they can.
-  unsteady = board.latest.keys().filter(member => board.latest[member].is_unsteady)
-  if 2 * unsteady.size < board.membership.ring.size and trusted - unsteady.size >= thresholds.high {
-    suspects.extend(unsteady)
-  }
-
+  suspects.extend(stepping_aside(board, thresholds, trusted))
   suspects
+}
+
+// The unsteady members. If too few of the `trusted` would be left, it's none of them, and they have
+// to observe as well as they can.
+fn stepping_aside(board: Board, thresholds: Thresholds, trusted: Int) -> List<PanelId> {
+  proved require trusted == board.membership.ring.size - accused_count(board, thresholds)
+  claim every panel: PanelId { result.has(panel) == steps_aside(board, thresholds, panel) }
+
+  unsteady = board.latest.keys().filter(member => board.latest[member].is_unsteady)
+  prove unsteady.size == board.latest.keys().count(member => says_unsteady(board, member))
+  is_few = 2 * unsteady.size < board.membership.ring.size
+  if is_few and trusted - unsteady.size >= thresholds.high { unsteady } else { [] }
 }
 
 // While most of the ring works, some failed panel has a majority of working observers, but maybe
