@@ -11,7 +11,7 @@ each panel follows, a simulated network, and a command that prints each change.
       23.0s  membership 2: 264 panels, removed 36 (floors 7-9), proposed by 229, fast vote
       40.0s  60% loss on floor 3 begins
       50.0s  outage on floors 7-9 ends
-      61.9s  membership 3: 252 panels, removed 12 (floor 3), proposed by 198, fast vote
+      58.3s  membership 3: 252 panels, removed 12 (floor 3), proposed by 199, fast vote
      110.0s  end: 2 changes removed 48 panels, and 252 of 252 members have membership 3
 
 | Option | What happens |
@@ -25,7 +25,7 @@ each panel follows, a simulated network, and a command that prints each change.
 
 The first four can be repeated. `--help` has the building's size, the thresholds, the duration and
 the seed. The same options always give the same run. Time and memory grow with the square of the
-size: an outage among 300 panels takes half a second, and among 1,000 about 4 s and 260 MB.
+size: an outage among 300 panels takes half a second, and among 1,000 about 4 s and 300 MB.
 
 A run whose final list has no majority says so, after all other lines. The exit code is still 0.
 
@@ -46,7 +46,7 @@ group is half of the list or less. Packet loss doesn't count, even at 100%.
    member. Below 3 is noise, 9 or more is a failure, and anything between is unsettled. An observer
    that 3 members report isn't counted, and the next panel on the ring stands in for it.
 3. **Settle** (src/settling.stet). When nobody is unsettled, and the failed group has been the same
-   for two seconds, a panel proposes to remove the whole group.
+   for two seconds, a panel proposes to remove the whole group, unless all of it seems to be mended.
 4. **Vote** (src/election.stet). Three quarters proposing the same group decide at once, which is a
    fast vote. Otherwise a leader gets a majority for one proposal, which is a recovery vote.
 
@@ -323,9 +323,9 @@ The proofs say that nothing wrong is decided, and not that anything is.
 - **The rest of rule 6.** An audit follows each sound panel tick by tick, and checks that it reports
   another only after a 30 s hold-up of one removal. With the default thresholds, on 60 panels and on
   300, it also checks that no sound panel goes in any other way. The exception is rare, but
-  does happen. With `--floors 9 --per-floor 8 --loss 2 --seed 181910`, panel 4.04 goes in
-  `--flaky 1@10s..27.1s:52% --flaky 2-3@15s:23% --outage 9@25s --duration 2m`. That a half-reachable
-  panel doesn't block a removal for good is tested on 200 drawn sets of links, among 12 panels.
+  does happen. With `--floors 9 --per-floor 8 --loss 2 --seed 51517`, panel 7.01 goes in
+  `--flaky 1-3@10s:23% --outage 9@25s --duration 2m`. That a half-reachable panel
+  doesn't block a removal for good is tested on 200 drawn sets of links, among 12 panels.
 - **Rules 12 and 13.** That a dead floor leaves in time, and that ended loss leaves no report behind
   and gets nobody removed late, is tested on 180 drawn runs of 60 panels and 6 of 300. slow/flaky.sh
   runs one of 1,000. Beside links that stay flaky, 60 drawn runs test that nobody is removed late, and
@@ -361,8 +361,8 @@ can't be told from a separate failure, and gets a change of its own. With the de
 that has been seen in these cases, all rare:
 - **A switch fails three times or more,** each before the reports on the last are all withdrawn. An
   outage in the middle can get some panels seconded, and be too short for the rest to be reported.
-  About 1 in 300 drawn runs of such a switch is split. With `--floors 10 --per-floor 6 --seed 7026`,
-  try `--outage 1-2@5s..9.63s --outage 1-2@14.1s..18.22s --outage 1-2@22.42s`.
+  About 1 in 300 drawn runs of such a switch is split. With `--floors 10 --per-floor 6 --seed 94808`,
+  try `--outage 1-3@5s..9.65s --outage 1-3@13.81s..17.79s --outage 1-3@21.63s`.
 - **A very small group is out for about 4.5 s.** By chance, one panel can reach `--high` while all
   the others stay below `--low`. Nothing holds it up, so it goes after the usual two seconds, as in
   `--floors 10 --per-floor 4 --seed 837346 --outage 1@5s..9.46s --outage 1@13.86s`. That's about 1 in
