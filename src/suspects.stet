@@ -3,8 +3,8 @@
 import ./membership { PanelId }
 import ./reports { Board, accusers_match }
 import ./rules {
-  accusations, accused_count, says_unsteady, steps_aside, credible_accusations, has_overdue_report,
-  is_suspect, is_suspicion_wide,
+  accusations, accused_count, credible_accusations, has_overdue_report, is_suspect,
+  is_suspicion_wide, says_unsteady, steps_aside,
 }
 import ./tally { Thresholds }
 
