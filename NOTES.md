@@ -46,39 +46,36 @@
     holds with `--loss 2` too. README.md says where it stops.
     - Floors whose loss began together leave in one change.
     - No panel whose own links work is removed with them, not even under rule 6's exception.
-    - Plain outages wait no longer for the sake of this rule.
 11. A change needs a majority of the members, and no panel proposes to remove half of them or more.
     A building that has lost that many keeps its list, and is whole again once the fault is mended.
     This outranks every time limit here, as when a third of 3, 4 or 6 floors are flaky and another
     is dead.
-    - It also outranks the promises of rules 9 and 15, even when a late removal or return is what lost
+    - It also outranks the promises of rules 9 and 13, even when a late removal or return is what lost
       the majority. A vote isn't called off to prevent that.
-12. With the default thresholds, 60 panels or more and `--loss` up to 2, up to a third of the floors
-    may lose any share of packets for a while. A dead floor then leaves within 90 s of its death or of
-    the end of that loss, whichever is later. README.md says where this and rule 13 stop.
-13. A minute after its loss has ended, a panel neither holds up a change nor is removed because of
-    that loss. It's like any other sound one, even beside floors that stay flaky.
-    - Plain outages wait no longer for the sake of rules 12 and 13, and lasting flaky floors take
-      about as long.
-14. A panel is off while any power cut covers it. It then sends nothing, hears nothing and counts no
-    time. When its power returns, it starts again with only what it keeps in flash, as README.md
-    lists it, and answers probes at once. Beside its lists, flash may hold its part in a vote and its
-    counts of starts.
-    - With the default thresholds and no other trouble, a cut of up to 3 s removes nobody. After a
-      long one, its floors have left as in an outage, and with `--rejoin` they come back.
-15. Once power is back, even after a cut of the whole building, dead floors still leave and mended
-    ones still return, as long as the list has a majority. A cut sets back whatever is under way, so
-    the time limits above aren't promised across one. Rule 19's is.
-16. A run is the same as one without power cuts, up to the first of them.
-17. With the default thresholds, 60 to 1,000 panels, `--loss` up to 10 and no other trouble, a building
-    that lost half or more at once keeps its list after the mend. After a smaller outage or cut, nobody
-    is removed more than a minute after the mend. With more loss, working panels can go.
-18. With the same thresholds and sizes, a cut or an outage of up to 3 s doesn't remove a floor just
-    because other floors were lately mended. A floor that was itself in the earlier outage may still go.
-19. With the same thresholds and sizes, up to a tenth of the floors may keep restarting, off for up to
-    3 s and on for 2 s or more each time. With no other trouble, a dead floor then leaves whole within
-    90 s, and no other panel with it. The restarting panels stay.
-20. A run ends with `no majority` exactly when half of its final list or less can reach each other, as
+12. Trouble that's over holds up no change and gets nobody removed late. This is promised with the
+    default thresholds and 60 panels or more, and README.md says where it stops.
+    - With `--loss` up to 2, up to a third of the floors may lose any share of packets for a while. A
+      dead floor then leaves within 90 s of its death or of the end of that loss, whichever is later.
+    - A minute after such loss has ended, a panel neither holds up a change nor is removed because of
+      it. It's like any other sound one, even beside floors that stay flaky.
+    - With up to 1,000 panels, `--loss` up to 10 and no other trouble, a building that lost half or
+      more at once keeps its list after the mend. After a smaller outage or power cut, nobody is
+      removed more than a minute after the mend.
+13. A panel is off while any power cut covers it, and then sends nothing, hears nothing and counts no
+    time. When its power returns, it answers probes at once, and starts again with only what it keeps
+    in flash: its lists, its part in each vote and its counts of starts, as README.md sets out.
+    - A power cut changes nothing in a run before it begins.
+    - After a long one, its floors have left as in an outage, and with `--rejoin` they come back.
+    - Once power is back, even after a cut of the whole building, dead floors still leave and mended
+      ones still return, as long as the list has a majority. A cut sets back whatever is under way, so
+      the other rules' time limits aren't promised across one.
+    - With the default thresholds and no other trouble, a cut of up to 3 s removes nobody.
+    - With those thresholds and 60 to 1,000 panels, a cut or an outage of up to 3 s doesn't remove a
+      floor just because other floors were lately mended, unless it was in the earlier outage itself.
+    - With the same thresholds and sizes, up to a tenth of the floors may keep restarting, off for up
+      to 3 s and on for 2 s or more each time. With no other trouble, a dead floor then leaves whole
+      within 90 s, and no other panel with it. The restarting panels stay.
+14. A run ends with `no majority` exactly when half of its final list or less can reach each other, as
     README.md defines that.
 
 ## Other rules

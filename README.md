@@ -293,9 +293,9 @@ and a tick is a second on a panel's own clock.
   hasn't missed five in a row since the first of them.
 - **Part of rule 9.** A panel that adds others, or learns that it was added, then holds no report and
   counts nobody as down.
-- **Part of rule 13.** While a panel holds a suspect's report whose repeat is overdue, it proposes
+- **Part of rule 12.** While a panel holds a suspect's report whose repeat is overdue, it proposes
   its own removal only if it has already heard a vote for that same change.
-- **Part of rule 14.** While a panel's power is switched off, its ticks and the packets that reach it
+- **Part of rule 13.** While a panel's power is switched off, its ticks and the packets that reach it
   change nothing, and it sends nothing. It starts again with its list, that list's number and the
   changes so far, and with no report, vouch, count of probes or wait from before. Two panels with the
   same flash start again exactly alike. That the power is switched at the times given is only tested.
@@ -326,18 +326,18 @@ The proofs say that nothing wrong is decided, and not that anything is.
   does happen. With `--floors 9 --per-floor 8 --loss 2 --seed 51517`, panel 7.01 goes in
   `--flaky 1-3@10s:23% --outage 9@25s --duration 2m`. That a half-reachable panel
   doesn't block a removal for good is tested on 200 drawn sets of links, among 12 panels.
-- **Rules 12 and 13.** That a dead floor leaves in time, and that ended loss leaves no report behind
+- **The rest of rule 12.** That a dead floor leaves in time, and that ended loss leaves no report behind
   and gets nobody removed late, is tested on 180 drawn runs of 60 panels and 6 of 300. slow/flaky.sh
   runs one of 1,000. Beside links that stay flaky, 60 drawn runs test that nobody is removed late, and
   200 among 12 panels that no report is left. Another 60 test that a vote takes 35 s at most.
-- **Rule 17.** That a mend under loss costs no panel late, and none at all after half were lost, is
+- **Rule 12, after a mend.** That a mend under loss costs no panel late, and none at all after half were lost, is
   tested on 300 drawn runs of 60 to 90 panels, and three of 140 and 300. slow/mend.sh runs three of
   1,000.
-- **Rule 18.** That a short cut around other floors' mend removes nobody else is tested on 400 drawn
+- **Rule 13, around a mend.** That a short cut around other floors' mend removes nobody else is tested on 400 drawn
   runs of 60 panels, and three of 60 and 300.
-- **Rule 19.** That a dead floor leaves beside floors that keep restarting is tested on 240 drawn runs
+- **Rule 13, with restarts.** That a dead floor leaves beside floors that keep restarting is tested on 240 drawn runs
   of 60 and 90 panels, and one of 300. test/power.sh runs one of 1,000.
-- **Rule 20.** The `no majority` line is compared with a slow model on 500 drawn runs of up to 16
+- **Rule 14.** The `no majority` line is compared with a slow model on 500 drawn runs of up to 16
   panels.
 - **Rule 8.** That a mended group does come back, and in one change, is tested on 150 drawn settings
   of up to 60 panels, and on a few of 300 and 1,000. The time that it takes, the 30 s hold-up and the
@@ -345,7 +345,7 @@ The proofs say that nothing wrong is decided, and not that anything is.
   after another, and a panel that missed over 250 changes.
 - **The rest of rule 9.** A failure just as a return is decided is tested on 300 drawn runs with the
   defaults. That a return holds up no removal, and gets nobody seconded, is tested on a few.
-- **Rules 15 and 16, and the rest of 14.** These are drawn runs of up to 60 panels. 150 test that a
+- **The rest of rule 13.** These are drawn runs of up to 60 panels. 150 test that a
   short cut removes nobody, and 100 that a long one's group leaves and returns together, whatever the
   thresholds. 200 put a short cut in the middle of a removal or a return, and 100 check the final list
   after several cuts of any length. test/power.sh runs a few of 300 and 1,000. A few runs test that
