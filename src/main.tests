@@ -2,6 +2,7 @@
 import server/scenarios { CommandResult, run_command }
 
 const small = "--floors 10 --per-floor 4"
+const tower = "--floors 10 --per-floor 6"
 
 fn with_tool(scene: fn()) { scenarios.run(main, autostart: false, scene) }
 
@@ -257,13 +258,16 @@ test "a mended floor comes back in one change" with scenarios {
 }
 
 test "if a removal and a return are both ready, one change does both" with scenarios {
-  with_tool(() => {
-    printed = run_command("--outage 7@10s..40s --outage 3@51s --rejoin 10s --duration 70s").stdout
-    expect printed.contains(
-      "membership 3: 288 panels, removed 12 (floor 3), added 12 (floor 7), proposed"
-    )
-    expect printed.ends_with("have membership 3\n  70.0s  not listed: floor 3\n")
-  })
+  expect_lines("--outage 7@10s..40s --outage 3@51s --rejoin 10s --duration 70s", [
+    "   0.0s  membership 1: 300 panels",
+    "  10.0s  outage on floor 7 begins",
+    "  18.7s  membership 2: 288 panels, removed 12 (floor 7), proposed by 226, fast vote",
+    "  40.0s  outage on floor 7 ends",
+    "  51.0s  outage on floor 3 begins",
+    "  59.8s  membership 3: 288 panels, removed 12 (floor 3), added 12 (floor 7), proposed by 219, fast vote",
+    "  70.0s  end: 2 changes removed 24 panels and added 12, and 288 of 288 members have membership 3",
+    "  70.0s  not listed: floor 3",
+  ])
 }
 
 test "the end line counts a panel each time that it leaves or comes back" with scenarios {
@@ -661,4 +665,91 @@ test "in a building without power, nobody reaches anybody" with scenarios {
     "  20.0s  no majority: at most 0 of 300 members can reach each other",
   ]
   expect_lines("--power-cut 1-25@10s --duration 20s", expected)
+}
+
+test "a floor that's removed a second time waits twice as long to come back" with scenarios {
+  expect_lines("{tower} --outage 4@5s..30s --outage 4@70s..100s --rejoin 20s --duration 160s", [
+    "   0.0s  membership 1: 60 panels",
+    "   5.0s  outage on floor 4 begins",
+    "  18.0s  membership 2: 54 panels, removed 6 (floor 4), proposed by 45, fast vote",
+    "  30.0s  outage on floor 4 ends",
+    "  58.1s  membership 3: 60 panels, added 6 (floor 4), proposed by 41, fast vote",
+    "  70.0s  outage on floor 4 begins",
+    "  83.0s  membership 4: 54 panels, removed 6 (floor 4), proposed by 45, fast vote",
+    " 100.0s  outage on floor 4 ends",
+    " 148.1s  membership 5: 60 panels, added 6 (floor 4), proposed by 41, fast vote",
+    " 160.0s  end: 4 changes removed 12 panels and added 12, and 60 of 60 members have membership 5",
+  ])
+}
+
+test "flaky floors and a dead one leave in one recovery vote" with scenarios {
+  expect_lines("--floors 15 --per-floor 4 --flaky 1-4@10s:60% --outage 15@20s --loss 2", [
+    "   0.0s  membership 1: 60 panels",
+    "  10.0s  60% loss on floors 1-4 begins",
+    "  20.0s  outage on floor 15 begins",
+    "  39.9s  membership 2: 40 panels, removed 20 (floors 1-4, floor 15), proposed by 40, recovery vote",
+    "  80.0s  end: 1 change removed 20 panels, and 40 of 40 members have membership 2",
+  ])
+}
+
+test "mildly flaky floors that hold up a dead one go with it" with scenarios {
+  expect_lines("{tower} --flaky 1-2@0s:30% --outage 7@10s --duration 3m", [
+    "   0.0s  membership 1: 60 panels",
+    "   0.0s  30% loss on floors 1-2 begins",
+    "  10.0s  outage on floor 7 begins",
+    "  72.8s  membership 2: 42 panels, removed 18 (floors 1-2, floor 7), proposed by 45, fast vote",
+    " 180.0s  end: 1 change removed 18 panels, and 42 of 42 members have membership 2",
+  ])
+}
+
+test "a dead floor leaves within fifteen seconds beside one that keeps restarting" with scenarios {
+  cuts = List.filled_by(6, at => "--power-cut 1@{8 + 5 * at}s..{9 + 5 * at}s").join(" ")
+  expect_lines("{tower} --outage 10@10s --duration 40s {cuts}", [
+    "   0.0s  membership 1: 60 panels",
+    "   8.0s  power cut on floor 1 begins",
+    "   9.0s  power cut on floor 1 ends",
+    "  10.0s  outage on floor 10 begins",
+    "  13.0s  power cut on floor 1 begins",
+    "  14.0s  power cut on floor 1 ends",
+    "  18.0s  power cut on floor 1 begins",
+    "  19.0s  power cut on floor 1 ends",
+    "  23.0s  power cut on floor 1 begins",
+    "  23.2s  membership 2: 54 panels, removed 6 (floor 10), proposed by 45, fast vote",
+    "  24.0s  power cut on floor 1 ends",
+    "  28.0s  power cut on floor 1 begins",
+    "  29.0s  power cut on floor 1 ends",
+    "  33.0s  power cut on floor 1 begins",
+    "  34.0s  power cut on floor 1 ends",
+    "  40.0s  end: 1 change removed 6 panels, and 54 of 54 members have membership 2",
+  ])
+}
+
+test "with equal thresholds, two floors wait longer, and leave in one change" with scenarios {
+  expect_lines("{tower} --outage 7-8@10s --low 9", [
+    "   0.0s  membership 1: 60 panels",
+    "  10.0s  outage on floors 7-8 begins",
+    "  36.7s  membership 2: 48 panels, removed 12 (floors 7-8), proposed by 45, fast vote",
+    "  70.0s  end: 1 change removed 12 panels, and 48 of 48 members have membership 2",
+  ])
+}
+
+test "a floor whose switch restarts and then dies leaves after the longer wait" with scenarios {
+  expect_lines("{tower} --outage 1@5s..9.5s --outage 1@13.7s --seed 205", [
+    "   0.0s  membership 1: 60 panels",
+    "   5.0s  outage on floor 1 begins",
+    "   9.5s  outage on floor 1 ends",
+    "  13.7s  outage on floor 1 begins",
+    "  25.5s  membership 2: 54 panels, removed 6 (floor 1), proposed by 45, fast vote",
+    "  73.7s  end: 1 change removed 6 panels, and 54 of 54 members have membership 2",
+  ])
+}
+
+test "among a thousand panels, a floor and part of another leave in one change" with scenarios {
+  set_time_limit(120s)
+  expect_lines("--floors 50 --per-floor 20 --outage 7.19-8@10s --duration 30s", [
+    "   0.0s  membership 1: 1,000 panels",
+    "  10.0s  outage on floor 8, panels 7.19 7.20 begins",
+    "  22.5s  membership 2: 978 panels, removed 22 (floor 8, panels 7.19 7.20), proposed by 760, fast vote",
+    "  30.0s  end: 1 change removed 22 panels, and 978 of 978 members have membership 2",
+  ])
 }
