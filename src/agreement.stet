@@ -5,7 +5,7 @@
 import ./ballots { Vote, fast_ballot, leader_of }
 import ./election { Decision, Election, Message, has_quorum }
 import ./leader { Motion, beats, is_safe, last_vote_was }
-import ./membership { Cut, PanelId }
+import ./membership { Change, PanelId }
 
 // All that's assumed: the panels vote among the same members, and whatever one has heard was said
 // by its sender. Messages may have been lost, repeated or reordered, and any panel may have
@@ -24,8 +24,8 @@ pub spec fn said(elections: [Election?], id: PanelId, message: Message) -> Bool 
   id < elections.size and elections[id] is some(election) and election.has_said(message)
 }
 
-pub spec fn was_proposed(elections: [Election?], cut: Cut) -> Bool {
-  any slot in elections { slot is some(election) and election.proposal == cut }
+pub spec fn was_proposed(elections: [Election?], change: Change) -> Bool {
+  any slot in elections { slot is some(election) and election.proposal == change }
 }
 
 spec fn has_won(elections: [Election?], members: [PanelId], vote: Vote) -> Bool {
@@ -35,7 +35,7 @@ spec fn has_won(elections: [Election?], members: [PanelId], vote: Vote) -> Bool 
 spec fn is_backed(elections: [Election?], members: [PanelId], motion: Motion) -> Bool {
   is_safe(motion, members)
     and (every member, promise in motion.promises { said(elections, member, :promise(promise)) })
-    and (motion.strongest is not none or was_proposed(elections, motion.vote.cut))
+    and (motion.strongest is not none or was_proposed(elections, motion.vote.change))
 }
 
 // Any two panels that have decided make the same change, and some panel proposed just that.
@@ -49,8 +49,8 @@ pub proof fn decisions_agree(
 ) {
   require is_honest(elections, members)
   require has_decided(elections, a, first), has_decided(elections, b, second)
-  claim first.cut == second.cut
-  claim was_proposed(elections, first.cut)
+  claim first.change == second.change
+  claim was_proposed(elections, first.change)
 
   if elections[a] is some(one) and one.decision is some(decision) {
     decision_has_won(elections, members, a, decision)
@@ -67,7 +67,7 @@ pub proof fn decisions_agree(
   }
 
   prove every member in members {
-    if said(elections, member, :vote(first)) { was_proposed(elections, first.cut) }
+    if said(elections, member, :vote(first)) { was_proposed(elections, first.change) }
   } by {
     vote_was_proposed(elections, members, member, first)
   }
@@ -112,7 +112,7 @@ proof fn decision_has_won(
 proof fn winners_agree(elections: [Election?], members: [PanelId], earlier: Vote, later: Vote) {
   require is_honest(elections, members), earlier.ballot <= later.ballot
   require has_won(elections, members, earlier), has_won(elections, members, later)
-  claim earlier.cut == later.cut
+  claim earlier.change == later.change
 
   // In one ballot, two quorums share a member, who voted only once.
   counts_overlap(
@@ -122,7 +122,7 @@ proof fn winners_agree(elections: [Election?], members: [PanelId], earlier: Vote
   )
   prove every member in members {
     if later.ballot > earlier.ballot and said(elections, member, :vote(later)) {
-      later.cut == earlier.cut
+      later.change == earlier.change
     }
   } by {
     later_votes_follow(elections, members, earlier, member, later)
@@ -135,7 +135,7 @@ proof fn vote_was_moved(elections: [Election?], members: [PanelId], id: PanelId,
   claim leader_of(vote.ballot, members) is some(leader) and said(elections, leader, :motion(vote))
 }
 
-// Once a vote has won, every vote in a later ballot is for the same cut.
+// Once a vote has won, every vote in a later ballot is for the same change.
 proof fn later_votes_follow(
   elections: [Election?],
   members: [PanelId],
@@ -145,7 +145,7 @@ proof fn later_votes_follow(
 ) {
   require is_honest(elections, members), has_won(elections, members, winner)
   require said(elections, id, :vote(vote)), vote.ballot > winner.ballot
-  claim vote.cut == winner.cut
+  claim vote.change == winner.change
   decreases vote.ballot
 
   vote_was_moved(elections, members, id, vote)
@@ -234,7 +234,7 @@ proof fn count_both(
 
 proof fn vote_was_proposed(elections: [Election?], members: [PanelId], id: PanelId, vote: Vote) {
   require is_honest(elections, members), said(elections, id, :vote(vote))
-  claim was_proposed(elections, vote.cut)
+  claim was_proposed(elections, vote.change)
   decreases vote.ballot
 
   if vote.ballot == fast_ballot { return }

@@ -1,10 +1,10 @@
 // The terms of the vote on one change, which is Fast Paxos. In ballot 0, the fast ballot, each
 // member votes for its own proposal. Each later ballot has a leader, who names the one choice.
-import ./membership { Cut, PanelId }
+import ./membership { Change, PanelId }
 
 pub type Ballot = Size
 
-pub data Vote { ballot: Ballot, cut: Cut }
+pub data Vote { ballot: Ballot, change: Change }
 
 // A member's word that it won't vote below `ballot` any more.
 pub data Promise { ballot: Ballot, last_vote: Vote? }

@@ -159,7 +159,7 @@ pub proof fn only_proposals_are_decided(building: Building, id: PanelId, at: Siz
     id < building.panels.size,
     at < building.panels[id].elections.size
   claim if building.panels[id].elections[at].decision is some(decision) {
-    any panel in building.panels { panel.proposal(at) == decision.vote.cut }
+    any panel in building.panels { panel.proposal(at) == decision.vote.change }
   }
 
   election = building.panels[id].elections[at]

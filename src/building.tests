@@ -1,7 +1,12 @@
 import random
 
-// Low thresholds and a dreadful network, so that panels often propose different cuts.
-fn act_at_once(seed: Int, first_wait: Duration?, steps: Size, has_cuts: Bool = false) -> Building {
+// Low thresholds and a dreadful network, so that panels often propose different changes.
+fn act_at_once(
+  seed: Int,
+  first_wait: Duration?,
+  steps: Size,
+  has_power_cuts: Bool = false,
+) -> Building {
   var rng = random.new(seed)
   size = rng.between(4, 7)
   first = Membership.first(size, edit rng)
@@ -11,7 +16,7 @@ fn act_at_once(seed: Int, first_wait: Duration?, steps: Size, has_cuts: Bool = f
 
   for _ in 0..steps {
     if rng.chance(0.003) { mute = rng.below(size) }
-    if has_cuts and rng.chance(0.02) { building.set_power(rng.below(size), rng.chance(0.8)) }
+    if has_power_cuts and rng.chance(0.02) { building.set_power(rng.below(size), rng.chance(0.8)) }
     var actor = rng.below(size), out = List<Outgoing>()
     if in_flight.is_empty() or rng.chance(0.04) {
       out = building.tick(actor)
@@ -49,7 +54,7 @@ test "so do panels that keep leaving and coming back" {
   var returns = 0
   for seed in 0..30 {
     elections = act_at_once(seed, 1s, 30_000).panels[0].elections
-    returns += elections.count(each => each.decision is some(made) and made.vote.cut.added != [])
+    returns += elections.count(each => each.decision is some(made) and made.vote.change.added != [])
   }
 
   expect returns >= 30
@@ -58,7 +63,7 @@ test "so do panels that keep leaving and coming back" {
 test "so do panels that keep losing power" {
   var changes = 0
   for seed in 0..60 {
-    changes += act_at_once(seed, 1s, 30_000, has_cuts: true).panels[0].number() - 1
+    changes += act_at_once(seed, 1s, 30_000, has_power_cuts: true).panels[0].number() - 1
   }
 
   expect changes >= 60

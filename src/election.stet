@@ -1,7 +1,7 @@
 // One panel's part in the vote on how one membership changes.
 import ./ballots { Ballot, Promise, Vote, fast_ballot, is_quorum, leader_of }
 import ./leader { Leader, Promises }
-import ./membership { Cut, PanelId }
+import ./membership { Change, PanelId }
 import ./voter { Voter }
 
 // `hops` is 0 on a panel that counted the votes itself, and one more for each that passed it on.
@@ -21,7 +21,7 @@ pub table is_reply(message: Message) -> Bool {
 }
 
 pub type Election {
-  pub readonly proposal: Cut? = none,
+  pub readonly proposal: Change? = none,
   pub readonly decision: Decision? = none,
   pub readonly voter: Voter,
   pub readonly leader: Leader,
@@ -40,7 +40,7 @@ pub type Election {
   claim has_heard_all(@heard, @leader.promises)
   claim every motion in @leader.motions {
     has_heard_all(@heard, motion.promises)
-      and (motion.strongest is not none or @proposal == motion.vote.cut)
+      and (motion.strongest is not none or @proposal == motion.vote.change)
   }
   // It decides only on a quorum of votes, or on another panel's decision.
   claim if @decision is some(decision) {
@@ -59,12 +59,12 @@ pub type Election {
 
 pub spec fn is_asked_for(
   vote: Vote,
-  proposal: Cut?,
+  proposal: Change?,
   heard: [(PanelId, Message)],
   members: [PanelId],
 ) -> Bool {
   if vote.ballot == fast_ballot {
-    proposal == vote.cut
+    proposal == vote.change
   } else {
     leader_of(vote.ballot, members) is some(id) and heard.has((id, :motion(vote)))
   }
@@ -130,26 +130,26 @@ pub fn Election.outcome(self) -> Decision {
   @decision else panic("a panel only moves on after a decision")
 }
 
-// True if it has heard a vote for `cut` in the fast ballot.
-pub fn Election.has_support(self, cut: Cut) -> Bool {
+// True if it has heard a vote for `change` in the fast ballot.
+pub fn Election.has_support(self, change: Change) -> Bool {
   claim if result {
-    any letter in @heard { letter.1 is :vote(vote) and vote.cut == cut }
+    any letter in @heard { letter.1 is :vote(vote) and vote.change == change }
   }
 
-  @supporters.get(Vote { ballot: fast_ballot, cut }) is some(voters) and not voters.is_empty()
+  @supporters.get(Vote { ballot: fast_ballot, change }) is some(voters) and not voters.is_empty()
 }
 
 // A member proposes once. Returns its vote in the fast ballot, unless it's too late for that.
-pub fn Election.propose(edit self, cut: Cut) -> Message? {
+pub fn Election.propose(edit self, change: Change) -> Message? {
   proved require @leader.members.has(@leader.id)
   claim @follows(old self) and @heard == old @heard and @decision == old @decision
-  claim @proposal == old @proposal or @proposal == cut
+  claim @proposal == old @proposal or @proposal == change
   claim if result is some(sent) { @has_said(sent) }
 
   if @proposal is not none or @decision is not none { return none }
-  @proposal = cut
+  @proposal = change
   @idle_ticks = 0
-  @cast(Vote { ballot: fast_ballot, cut })
+  @cast(Vote { ballot: fast_ballot, change })
 }
 
 // Messages may be lost, repeated or late. Returns the message to send in turn, if there is one.
@@ -208,7 +208,7 @@ pub fn Election.tick(edit self) -> List<Message> {
 // How many idle ticks it allows before it leads a ballot. The survivors step in by their order on
 // the ring: one at first, and twice as many at each turn after. One that keeps failing waits longer
 // each time, or a leader that can send but not hear would interrupt the others forever.
-fn Election.patience(self, proposal: Cut) -> Int {
+fn Election.patience(self, proposal: Change) -> Int {
   position = @leader.members.find(@leader.id) else panic("only a member proposes")
   var ahead = @leader.members[..position].count(member => not proposal.removed.has(member))
   var turn = @attempts

@@ -3,7 +3,7 @@ import random
 type Letter { from: PanelId, to: PanelId, message: Message }
 
 // Members that vote over a network which the test controls.
-type Hall { elections: List<Election>, in_flight: List<Letter> = [], proposals: List<Cut> = [] }
+type Hall { elections: List<Election>, in_flight: List<Letter> = [], proposals: List<Change> = [] }
 
 fn Hall.new(size: Size) -> Hall {
   members = List.filled_by(size, id => PanelId(id))
@@ -15,9 +15,9 @@ fn Hall.broadcast(edit self, from: PanelId, message: Message) {
 }
 
 fn Hall.propose(edit self, id: PanelId, take removed: List<PanelId>) {
-  cut = Cut { removed }
-  if @elections[id].propose(cut) is some(message) { @broadcast(id, message) }
-  @proposals.push(cut)
+  change = Change { removed }
+  if @elections[id].propose(change) is some(message) { @broadcast(id, message) }
+  @proposals.push(change)
 }
 
 fn Hall.tick(edit self, id: PanelId) {
@@ -67,14 +67,16 @@ test "three quarters decide in the fast ballot" {
 
   hall.propose(5, [7])
   hall.run(1, _ => true)
-  expect hall.decisions() == List.filled(8, Vote { ballot: fast_ballot, cut: Cut { removed: [7] } })
+  expect hall.decisions()
+    == List.filled(8, Vote { ballot: fast_ballot, change: Change { removed: [7] } })
 }
 
 test "a bare majority decides in a recovery ballot" {
   var hall = Hall(7)
   for id in 3..7 { hall.propose(id, [0, 1, 2]) }
   hall.run(5, letter => letter.from >= 3 and letter.to >= 3)
-  expect hall.decisions() == List.filled(4, Vote { ballot: 3, cut: Cut { removed: [0, 1, 2] } })
+  expect hall.decisions()
+    == List.filled(4, Vote { ballot: 3, change: Change { removed: [0, 1, 2] } })
 }
 
 test "two halves decide nothing until they meet" {
@@ -87,21 +89,21 @@ test "two halves decide nothing until they meet" {
   expect hall.decisions() == []
 
   hall.run(30, _ => true)
-  expect hall.decisions().size == 6 and Set.of(hall.decisions().map(vote => vote.cut)).size == 1
+  expect hall.decisions().size == 6 and Set.of(hall.decisions().map(vote => vote.change)).size == 1
 }
 
 test "a leader that can't hear doesn't hold the others up for good" {
   var hall = Hall(5)
   for id in 0..3 { hall.propose(id, [4]) }
   hall.run(30, letter => letter.to != 0 or letter.from == 0)
-  expect hall.decisions().map(vote => vote.cut.removed) == [[4], [4], [4], [4]]
+  expect hall.decisions().map(vote => vote.change.removed) == [[4], [4], [4], [4]]
 }
 
-test "a cut that has won still wins, though all who voted for it restart without knowing" {
+test "a change that has won still wins, though all who voted for it restart without knowing" {
   var hall = Hall(4)
   for id in 0..3 { hall.propose(id, [3]) }
   hall.run(1, letter => letter.to == 0)
-  expect hall.decisions().map(vote => vote.cut.removed) == [[3]]
+  expect hall.decisions().map(vote => vote.change.removed) == [[3]]
 
   for id in 1..4 {
     hall.restart(id)
@@ -109,7 +111,7 @@ test "a cut that has won still wins, though all who voted for it restart without
   }
 
   hall.run(30, letter => letter.from != 0)
-  expect hall.decisions().map(vote => vote.cut.removed) == [[3], [3], [3], [3]]
+  expect hall.decisions().map(vote => vote.change.removed) == [[3], [3], [3], [3]]
 }
 
 test "a vote goes on after everyone has restarted, at whatever stage" {
@@ -123,10 +125,10 @@ test "a vote goes on after everyone has restarted, at whatever stage" {
   )
   for id in 0..5 { hall.restart(id) }
   hall.run(10, _ => true)
-  expect hall.decisions().map(vote => vote.cut) == List.filled(5, Cut { removed: [4] })
+  expect hall.decisions().map(vote => vote.change) == List.filled(5, Change { removed: [4] })
 }
 
-// Expects that all decide the same cut, and one that was proposed, whatever the network does.
+// Expects that all decide the same change, and one that was proposed, whatever the network does.
 fn expect_agreement(seed: Int, has_restarts: Bool) {
   var rng = random.new(seed)
   size = rng.between(2, 6)
@@ -151,11 +153,15 @@ fn expect_agreement(seed: Int, has_restarts: Bool) {
 
   hall.run(200, _ => true)
   hall.tell_the_silent()
-  cuts = hall.decisions().map(vote => vote.cut)
-  expect cuts.size == size and cuts.all(cut => cut == cuts[0]) and hall.proposals.has(cuts[0])
+  changes = hall.decisions().map(vote => vote.change)
+  expect changes.size == size
+    and changes.all(change => change == changes[0])
+    and hall.proposals.has(changes[0])
 }
 
-test "whatever the network does, all decide the same cut, and one that was proposed" (seed: u32) {
+test "whatever the network does, all decide the same change, and one that was proposed" (
+  seed: u32,
+) {
   expect_agreement(seed, has_restarts: false)
 }
 

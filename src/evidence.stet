@@ -3,7 +3,7 @@
 import ./building {
   Building, holds_only, holds_only_vouches, one_list_for_each_number, only_proposals_are_decided,
 }
-import ./membership { Cut, PanelId }
+import ./membership { Change, PanelId }
 import ./panel { is_about }
 import ./reports { Board }
 import ./rules { accusations, accuses, is_vouched_for, justifies, reporter_count }
@@ -22,10 +22,10 @@ spec fn sender_count(building: Building, number: Int, members: [PanelId], subjec
   members.count(member => member != subject and has_reported(building, number, member, subject))
 }
 
-// As many other members as the building's high threshold have reported each panel that `cut`
+// As many other members as the building's high threshold have reported each panel that `change`
 // removes.
-spec fn is_reported(building: Building, number: Int, members: [PanelId], cut: Cut) -> Bool {
-  every subject in cut.removed {
+spec fn is_reported(building: Building, number: Int, members: [PanelId], change: Change) -> Bool {
+  every subject in change.removed {
     sender_count(building, number, members, subject) >= building.thresholds.high
   }
 }
@@ -43,14 +43,14 @@ pub proof fn proposals_rest_on_sent_reports(building: Building, id: PanelId, at:
 
   spec election = building.panels[id].elections[at]
   spec members = election.leader.members
-  claim if election.proposal is some(cut) { is_reported(building, at + 1, members, cut) }
+  claim if election.proposal is some(change) { is_reported(building, at + 1, members, change) }
 
-  cut = election.proposal else return
+  change = election.proposal else return
   held_reports_were_sent(building, id)
   board = building.panels[id].grounds.first_where(
-    board => is_about(board, at, members) and justifies(board, building.thresholds, cut)
+    board => is_about(board, at, members) and justifies(board, building.thresholds, change)
   ) else return
-  prove every subject in cut.removed {
+  prove every subject in change.removed {
     sender_count(building, at + 1, members, subject) >= building.thresholds.high
   } by {
     reporters_are_senders(building, board, subject)
@@ -76,13 +76,13 @@ pub proof fn removals_rest_on_sent_reports(building: Building, id: PanelId, at: 
 
   spec election = building.panels[id].elections[at]
   claim if election.decision is some(decision) {
-    is_reported(building, at + 1, election.leader.members, decision.vote.cut)
+    is_reported(building, at + 1, election.leader.members, decision.vote.change)
   }
 
   decision = election.decision else return
   only_proposals_are_decided(building, id, at)
   proposer =
-    building.panels.find_where(panel => panel.proposal(at) == decision.vote.cut) else return
+    building.panels.find_where(panel => panel.proposal(at) == decision.vote.change) else return
   one_list_for_each_number(building, id, proposer)
   proposals_rest_on_sent_reports(building, proposer, at)
 }
@@ -106,10 +106,10 @@ spec fn sponsor_count(
   members.count(member => has_vouched(building, number, member, subject))
 }
 
-// `cut` adds no member, and as many members as the high threshold have vouched for each that it
+// `change` adds no member, and as many members as the high threshold have vouched for each that it
 // adds.
-spec fn is_sponsored(building: Building, number: Int, members: [PanelId], cut: Cut) -> Bool {
-  every subject in cut.added {
+spec fn is_sponsored(building: Building, number: Int, members: [PanelId], change: Change) -> Bool {
+  every subject in change.added {
     not members.has(subject)
       and sponsor_count(building, number, members, subject) >= building.thresholds.high
   }
@@ -121,15 +121,15 @@ pub proof fn proposals_rest_on_sent_vouches(building: Building, id: PanelId, at:
 
   spec election = building.panels[id].elections[at]
   spec members = election.leader.members
-  claim if election.proposal is some(cut) { is_sponsored(building, at + 1, members, cut) }
+  claim if election.proposal is some(change) { is_sponsored(building, at + 1, members, change) }
 
-  cut = election.proposal else return
+  change = election.proposal else return
   vouches = building.panels[id].vouch_grounds.first_where(
     vouches => is_about(vouches, at, members)
-      and is_vouched_for(vouches, building.thresholds, cut.added)
+      and is_vouched_for(vouches, building.thresholds, change.added)
   ) else return
   prove holds_only_vouches(vouches, building.sent)
-  prove every subject in cut.added {
+  prove every subject in change.added {
     sponsor_count(building, at + 1, members, subject) >= building.thresholds.high
   } by {
     vouchers_are_senders(building, vouches, subject)
@@ -155,13 +155,13 @@ pub proof fn returns_rest_on_sent_vouches(building: Building, id: PanelId, at: S
 
   spec election = building.panels[id].elections[at]
   claim if election.decision is some(decision) {
-    is_sponsored(building, at + 1, election.leader.members, decision.vote.cut)
+    is_sponsored(building, at + 1, election.leader.members, decision.vote.change)
   }
 
   decision = election.decision else return
   only_proposals_are_decided(building, id, at)
   proposer =
-    building.panels.find_where(panel => panel.proposal(at) == decision.vote.cut) else return
+    building.panels.find_where(panel => panel.proposal(at) == decision.vote.change) else return
   one_list_for_each_number(building, id, proposer)
   proposals_rest_on_sent_vouches(building, proposer, at)
 }

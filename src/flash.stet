@@ -40,7 +40,7 @@ spec fn have_same_past(a: Panel, b: Panel) -> Bool {
 }
 
 // Whatever else two panels held when the power failed, they start again exactly alike.
-pub proof fn only_flash_outlasts_a_cut(a: Panel, b: Panel) {
+pub proof fn only_flash_outlasts_a_power_cut(a: Panel, b: Panel) {
   require a.elections.size == b.elections.size, have_same_flash(a, b), have_same_past(a, b)
   claim if a.restarted() returns one {
     if b.restarted() returns other { identical(one, other) }

@@ -1,6 +1,6 @@
 // Leading a recovery ballot, for when the fast ballot is split or too few members take part in it.
 import ./ballots { Ballot, Promise, Vote, fast_ballot, is_majority, leader_of }
-import ./membership { Cut, PanelId }
+import ./membership { Change, PanelId }
 
 pub type Promises = Map<PanelId, Promise>
 
@@ -39,7 +39,7 @@ pub spec fn is_safe(motion: Motion, members: [PanelId]) -> Bool {
     and 2 * members.count(member => motion.promises.has(member)) > members.size
     and (every _, promise in motion.promises { promise.ballot == motion.vote.ballot })
     and is_strongest(motion.strongest, motion.promises, members)
-    and if motion.strongest is some(vote) { vote.cut == motion.vote.cut }
+    and if motion.strongest is some(vote) { vote.change == motion.vote.change }
 }
 
 // The strongest vote is in the highest ballot, and has the most support in it.
@@ -91,7 +91,7 @@ pub fn Leader.start(edit self, highest: Ballot) {
 
 // Returns the motion when this promise makes a majority. The leader's own `proposal` is only used
 // if none of them has voted, since any earlier vote may have won without its knowing.
-pub fn Leader.add_promise(edit self, from: PanelId, promise: Promise, proposal: Cut) -> Vote? {
+pub fn Leader.add_promise(edit self, from: PanelId, promise: Promise, proposal: Change) -> Vote? {
   claim @id == old @id and @members == old @members
   claim every member, kept in @promises {
     (old @promises).get(member) == kept or (member == from and kept == promise)
@@ -105,7 +105,7 @@ pub fn Leader.add_promise(edit self, from: PanelId, promise: Promise, proposal: 
   claim every motion in @motions {
     (any kept in old @motions { identical(kept, motion) })
       or (identical(motion.promises, @promises)
-        and (motion.strongest is not none or motion.vote.cut == proposal))
+        and (motion.strongest is not none or motion.vote.change == proposal))
   }
 
   if @ballot == fast_ballot or promise.ballot != @ballot or @motion is not none { return none }
@@ -114,7 +114,11 @@ pub fn Leader.add_promise(edit self, from: PanelId, promise: Promise, proposal: 
   if not is_majority(@members.count(member => @promises.has(member)), @members.size) { return none }
 
   strongest = strongest_vote(@promises, @members)
-  vote = Vote { ballot: @ballot, cut: if strongest is some(best) { best.cut } else { proposal } }
+  vote = Vote {
+    ballot: @ballot,
+    change: if strongest is some(best) { best.change } else { proposal },
+  }
+
   @motion = vote
   @motions = proof_only(@motions + [Motion { vote, promises: @promises, strongest }])
   vote

@@ -1,5 +1,5 @@
 const members: List<PanelId> = [10, 11, 12, 13, 14]
-const own = Cut { removed: [99] }
+const own = Change { removed: [99] }
 
 // The removal that a leader moves, when three members promise with these last votes.
 fn motion_after(last_votes: [Vote?]) -> List<PanelId>? {
@@ -10,10 +10,12 @@ fn motion_after(last_votes: [Vote?]) -> List<PanelId>? {
     _ = leader.add_promise(members[at], Promise { ballot: 7, last_vote }, own)
   }
 
-  leader.motion?.cut.removed
+  leader.motion?.change.removed
 }
 
-fn vote(ballot: Ballot, panel: PanelId) -> Vote? { Vote { ballot, cut: Cut { removed: [panel] } } }
+fn vote(ballot: Ballot, panel: PanelId) -> Vote? {
+  Vote { ballot, change: Change { removed: [panel] } }
+}
 
 test "a leader moves its own proposal only if nobody has voted" {
   expect motion_after([none, none, none]) == [99]

@@ -6,8 +6,8 @@ pub type PanelId = Size
 // Some panels, in ring order.
 pub type Group = List<PanelId>
 
-// What one change does.
-pub data Cut { removed: Group = [], added: Group = [] }
+// One change of membership.
+pub data Change { removed: Group = [], added: Group = [] }
 
 // The members stand in a shuffled ring, so that a panel's observers are spread over the building.
 pub type Membership { pub readonly number: Size, pub readonly ring: List<PanelId> }
@@ -23,20 +23,20 @@ pub fn Membership.first(panel_count: Size, edit rng: random.Rng) -> Membership {
   Membership { number: 1, ring }
 }
 
-// The next membership, once `cut` has been decided. `roster` is the first ring. A panel that comes
-// back takes its old place, or its floor would stand in a row and observe only itself.
-pub fn Membership.after(self, cut: Cut, roster: [PanelId]) -> Membership {
+// The next membership, once `change` has been decided. `roster` is the first ring. A panel that
+// comes back takes its old place, or its floor would stand in a row and observe only itself.
+pub fn Membership.after(self, change: Change, roster: [PanelId]) -> Membership {
   proved require roster.all_distinct(id => id)
   claim result.number == @number + 1
-  claim result.ring == roster.filter(panel => is_listed_after(@ring, cut, panel))
+  claim result.ring == roster.filter(panel => is_listed_after(@ring, change, panel))
 
-  var listed = Set.of(@ring).difference(Set.of(cut.removed))
-  listed.extend(cut.added)
+  var listed = Set.of(@ring).difference(Set.of(change.removed))
+  listed.extend(change.added)
   Membership { number: @number + 1, ring: roster.filter(panel => listed.has(panel)) }
 }
 
-pub spec fn is_listed_after(members: [PanelId], cut: Cut, panel: PanelId) -> Bool {
-  cut.added.has(panel) or (members.has(panel) and not cut.removed.has(panel))
+pub spec fn is_listed_after(members: [PanelId], change: Change, panel: PanelId) -> Bool {
+  change.added.has(panel) or (members.has(panel) and not change.removed.has(panel))
 }
 
 // The observers of the member at `position`: the next `count` panels on the ring that aren't

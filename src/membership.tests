@@ -10,13 +10,13 @@ test "the first membership has every panel once" (count: Few, seed: u8) {
 }
 
 test "a change keeps the order of the rest" {
-  expect six.after(Cut { removed: [0, 4] }, six.ring)
+  expect six.after(Change { removed: [0, 4] }, six.ring)
     == Membership { number: 2, ring: [3, 5, 1, 2] }
 }
 
 test "a panel that comes back takes its old place" {
-  four = six.after(Cut { removed: [0, 4] }, six.ring)
-  expect four.after(Cut { removed: [1], added: [0] }, six.ring)
+  four = six.after(Change { removed: [0, 4] }, six.ring)
+  expect four.after(Change { removed: [1], added: [0] }, six.ring)
     == Membership { number: 3, ring: [3, 0, 5, 2] }
 }
 

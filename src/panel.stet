@@ -2,7 +2,7 @@
 // it once a second, hands it the packets that arrive, and sends what it returns.
 import ./bulletin { Bulletin, repeat_ticks }
 import ./election { Decision, Election, Message, is_reply }
-import ./membership { Cut, Group, Membership, PanelId, is_listed_after }
+import ./membership { Change, Group, Membership, PanelId, is_listed_after }
 import ./rejoin { Rejoin }
 import ./reports { Board, Report }
 import ./rules { has_overdue_report, holds_up_removal, is_vouched_for, is_witnessed, justifies }
@@ -68,18 +68,18 @@ pub type Panel {
     leads_to(@elections[at - 1], @elections[at], @elections[0].leader.members)
   }
   claim every at, election in @elections {
-    if election.proposal is some(cut) {
+    if election.proposal is some(change) {
       any board in @grounds {
-        is_about(board, at, election.leader.members) and justifies(board, @thresholds, cut)
+        is_about(board, at, election.leader.members) and justifies(board, @thresholds, change)
       }
     }
   }
   claim if @rejoin is some(rejoin) { rejoin.vouches.membership == @board.membership }
   claim every at, election in @elections {
-    if election.proposal is some(cut) and not cut.added.is_empty() {
+    if election.proposal is some(change) and not change.added.is_empty() {
       any vouches in @vouch_grounds {
         is_about(vouches, at, election.leader.members)
-          and is_vouched_for(vouches, @thresholds, cut.added)
+          and is_vouched_for(vouches, @thresholds, change.added)
       }
     }
   }
@@ -90,19 +90,20 @@ pub spec fn is_about(board: Board, index: Int, members: [PanelId]) -> Bool {
 
 pub spec fn leads_to(earlier: Election, later: Election, roster: [PanelId]) -> Bool {
   earlier.decision is some(decision)
-    and later.leader.members
-      == roster.filter(panel => is_listed_after(earlier.leader.members, decision.vote.cut, panel))
+    and later.leader.members == roster.filter(
+      panel => is_listed_after(earlier.leader.members, decision.vote.change, panel)
+    )
 }
 
 // What it proposed for the change to the membership at this index, if it has.
-pub spec fn Panel.proposal(self, index: Int) -> Cut? { @elections.get(index)?.proposal }
+pub spec fn Panel.proposal(self, index: Int) -> Change? { @elections.get(index)?.proposal }
 
 // Panels have been added since the membership with this number.
 pub spec fn Panel.has_added_since(self, number: Int) -> Bool {
   any at, election in @elections {
     at >= number - 1
       and election.decision is some(decision)
-      and not decision.vote.cut.added.is_empty()
+      and not decision.vote.change.added.is_empty()
   }
 }
 
@@ -247,16 +248,16 @@ pub fn Panel.number(self) -> Size { @board.membership.number }
 pub fn Panel.tick(edit self) -> List<Outgoing> {
   // It proposes just the members whose tallies reach the high threshold, and only while no tally is
   // between the two.
-  claim if @proposal(@number() - 1) is some(cut) and (old self).proposal(@number() - 1) is none {
-    justifies(@board, @thresholds, cut)
+  claim if @proposal(@number() - 1) is some(change) and (old self).proposal(@number() - 1) is none {
+    justifies(@board, @thresholds, change)
   }
 
   // It starts no vote that it couldn't see through. While reports go missing, the members ignore a
   // failed panel's call for one, and its proposal would win whenever its links got better.
-  claim if @proposal(@number() - 1) is some(cut) and (old self).proposal(@number() - 1) is none {
-    not (cut.removed.has(@id) and has_overdue_report(@board, @thresholds))
+  claim if @proposal(@number() - 1) is some(change) and (old self).proposal(@number() - 1) is none {
+    not (change.removed.has(@id) and has_overdue_report(@board, @thresholds))
       or any letter in @elections[@number() - 1].heard {
-        letter.1 is :vote(vote) and vote.cut == cut
+        letter.1 is :vote(vote) and vote.change == change
       }
   }
 
@@ -366,14 +367,14 @@ pub fn Panel.tick(edit self) -> List<Outgoing> {
   if due is some(report) { out.push(@outgoing(:all_members, :report(report))) }
 
   var messages = @elections[@number() - 1].tick()
-  if proposal is some(cut) and @listening_ticks == 0 and @may_propose(cut) {
-    prove justifies(@board, @thresholds, cut)
+  if proposal is some(change) and @listening_ticks == 0 and @may_propose(change) {
+    prove justifies(@board, @thresholds, change)
     @grounds = proof_only(@grounds + [@board])
     if @rejoin is some(rejoin) {
       @vouch_grounds = proof_only(@vouch_grounds + [rejoin.vouches])
     }
 
-    if @elections[@number() - 1].propose(cut) is some(vote) { messages.push(vote) }
+    if @elections[@number() - 1].propose(change) is some(vote) { messages.push(vote) }
   }
 
   for message in messages { out.push(@outgoing(:all_members, :voting(message))) }
@@ -381,12 +382,12 @@ pub fn Panel.tick(edit self) -> List<Outgoing> {
 }
 
 // The change to propose at this tick. A return waits for a removal, but never the other way round.
-fn Panel.review(edit self, tallies: Tallies) -> Cut? {
+fn Panel.review(edit self, tallies: Tallies) -> Change? {
   is_calm = tallies.failed.is_empty() and tallies.unsettled.is_empty()
   added = if edit @rejoin is some(rejoin) { rejoin.review(@thresholds, is_calm) } else { Group() }
 
-  if @settling.review(tallies) is some(removed) { return Cut { removed, added } }
-  if is_calm and not added.is_empty() { Cut { added } } else { none }
+  if @settling.review(tallies) is some(removed) { return Change { removed, added } }
+  if is_calm and not added.is_empty() { Change { added } } else { none }
 }
 
 // What a member sends at each tick to bring removed panels back.
@@ -516,9 +517,9 @@ fn Panel.counts_as_flaky(self, sender: PanelId) -> Bool {
 }
 
 // A flaky panel couldn't lead the vote on its own proposal, so it only joins in on another's.
-fn Panel.may_propose(self, cut: Cut) -> Bool {
-  is_flaky = cut.removed.has(@id) and is_hearing_patchy(@board, @thresholds)
-  not is_flaky or @elections[@number() - 1].has_support(cut)
+fn Panel.may_propose(self, change: Change) -> Bool {
+  is_flaky = change.removed.has(@id) and is_hearing_patchy(@board, @thresholds)
+  not is_flaky or @elections[@number() - 1].has_support(change)
 }
 
 // A suspect stands in for nobody. Its false reports would make more suspects, and so on.
@@ -606,9 +607,9 @@ fn Panel.take_part(edit self, from: PanelId, message: Message) -> Outgoing? {
     // Newcomers have yet to miss a probe. If the other observers kept their count, a failing group
     // would be reported piecemeal, and a returning panel would report all that it had lost touch
     // with.
-    if not decision.vote.cut.added.is_empty() { @watch = Watch() }
+    if not decision.vote.change.added.is_empty() { @watch = Watch() }
 
-    next = @board.membership.after(decision.vote.cut, @elections[0].leader.members)
+    next = @board.membership.after(decision.vote.change, @elections[0].leader.members)
     @elections.push(Election(@id, next.ring))
     @settling = Settling(next.ring.size, @thresholds)
     @bulletin = Bulletin()

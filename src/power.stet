@@ -4,7 +4,7 @@ import ./membership { PanelId }
 
 pub data Switching { at: Duration, panel: PanelId, is_on: Bool }
 
-// Soonest first. A panel stays off for as long as any cut covers it.
+// Soonest first. A panel stays off for as long as any power cut covers it.
 pub fn schedule(faults: [Fault]) -> List<Switching> {
   cuts = faults.filter(fault => fault.trouble is :power_cut)
   var switchings = List<Switching>()

@@ -127,7 +127,7 @@ pub fn Rejoin.tick(edit self, elections: [Election]) -> (List<PanelId>, Report?)
 // How many times the first wait this panel's is, after these elections.
 fn wait_factor(elections: [Election], panel: PanelId) -> Int {
   removals = elections.count(
-    election => election.decision is some(decision) and decision.vote.cut.removed.has(panel)
+    election => election.decision is some(decision) and decision.vote.change.removed.has(panel)
   )
   match removals {
     0..=1 => 1

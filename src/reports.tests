@@ -1,5 +1,5 @@
 import random
-import ./membership { Cut }
+import ./membership { Change }
 
 fn board_of_five() -> Board {
   var rng = random.new(1)
@@ -32,7 +32,7 @@ test "a newer report withdraws an older one, in whichever order they arrive" {
 
 test "reports from another membership, or from a removed panel, are ignored" {
   first = board_of_five().membership
-  var board = Board(first.after(Cut { removed: [4] }, first.ring))
+  var board = Board(first.after(Change { removed: [4] }, first.ring))
   board.record(1, Report { membership_number: 1, version: 1, subjects: [0] })
   board.record(2, Report { membership_number: 3, version: 1, subjects: [0] })
   board.record(4, Report { membership_number: 2, version: 1, subjects: [0] })

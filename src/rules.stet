@@ -2,7 +2,7 @@
 // reports themselves, and has to call none of the code that runs, or it would share that code's
 // mistakes. The one exception is `Board.silence`, which the board's own claims define.
 import ./election { Election }
-import ./membership { Cut, Group, PanelId }
+import ./membership { Change, Group, PanelId }
 import ./reports { Board }
 import ./tally { Thresholds }
 
@@ -109,20 +109,20 @@ pub spec fn reporter_count(board: Board, subject: PanelId) -> Int {
   board.membership.ring.count(member => member != subject and accuses(board, member, subject))
 }
 
-// `cut` removes just the members whose tallies reach the high threshold, and no tally is between
+// `change` removes just the members whose tallies reach the high threshold, and no tally is between
 // the two. And whoever the observers are, that many other members report each panel that it
 // removes.
-pub spec fn justifies(board: Board, thresholds: Thresholds, cut: Cut) -> Bool {
+pub spec fn justifies(board: Board, thresholds: Thresholds, change: Change) -> Bool {
   is_settled = every position, panel in board.membership.ring {
     count = true_tally(board, thresholds, position)
-    if cut.removed.has(panel) { count >= thresholds.high } else { count < thresholds.low }
+    if change.removed.has(panel) { count >= thresholds.high } else { count < thresholds.low }
   }
 
-  is_reported = every panel in cut.removed {
+  is_reported = every panel in change.removed {
     board.membership.ring.has(panel) and reporter_count(board, panel) >= thresholds.high
   }
 
-  cut != Cut {} and is_settled and is_reported
+  change != Change {} and is_settled and is_reported
 }
 
 // Its tally is between the thresholds, while some other tally reaches the high one.
@@ -146,7 +146,7 @@ pub spec fn is_vouched_for(vouches: Board, thresholds: Thresholds, group: Group)
 // The first wait, doubled for each further removal of `panel`, up to eight times.
 pub spec fn whole_wait(first_wait: Duration, elections: [Election], panel: PanelId) -> Duration {
   removals = elections.count(
-    election => election.decision is some(decision) and decision.vote.cut.removed.has(panel)
+    election => election.decision is some(decision) and decision.vote.change.removed.has(panel)
   )
   first_wait
     * if removals > 3 { 8 } else if removals > 2 { 4 } else if removals > 1 { 2 } else { 1 }

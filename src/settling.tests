@@ -40,33 +40,33 @@ test "a group is proposed once it has stopped changing" {
 
 test "with close thresholds, a group has to stay the same for fourteen ticks" {
   var settling = Settling(20, Thresholds { ..limits, low: each(3, 4) })
-  expect settling.review_for(14, tallies([4])).all(cut => cut.is_empty())
-  expect settling.review_for(14, tallies([4, 7])).all(cut => cut.is_empty())
+  expect settling.review_for(14, tallies([4])).all(group => group.is_empty())
+  expect settling.review_for(14, tallies([4, 7])).all(group => group.is_empty())
   expect settling.review_for(1, tallies([4, 7])) == [[4, 7]]
 }
 
 test "a panel that keeps coming and going restarts only the short wait" {
   var settling = Settling(20, Thresholds { ..limits, low: 4 })
   _ = settling.review_for(10, tallies([4, 7]))
-  expect settling.review_for(13, tallies([4])).all(cut => cut.is_empty())
+  expect settling.review_for(13, tallies([4])).all(group => group.is_empty())
   expect settling.review_for(3, tallies([4, 7])) == [[], [], [4, 7]]
 
   // Once they have all recovered, a new failure gets the whole wait.
   _ = settling.review_for(20, tallies([]))
-  expect settling.review_for(14, tallies([7])).all(cut => cut.is_empty())
+  expect settling.review_for(14, tallies([7])).all(group => group.is_empty())
 }
 
 test "a removal that's called off just as another begins leaves it the whole wait" {
   var settling = Settling(20, Thresholds { ..limits, low: 4 })
   _ = settling.review_for(3, tallies([4]))
   _ = settling.review_for(12, tallies([7]))
-  expect settling.review_for(14, tallies([4, 7])).all(cut => cut.is_empty())
+  expect settling.review_for(14, tallies([4, 7])).all(group => group.is_empty())
   expect settling.review_for(1, tallies([4, 7])) == [[4, 7]]
 }
 
 test "nothing is proposed while a panel is between the thresholds" {
   var settling = Settling(20, limits)
-  expect settling.review_for(100, tallies([4], [7])).all(cut => cut.is_empty())
+  expect settling.review_for(100, tallies([4], [7])).all(group => group.is_empty())
   expect settling.review_for(1, tallies([4])) == [[4]]
 }
 
@@ -74,7 +74,7 @@ test "a group that a disputed panel has held up has to stay the same for five ti
   (held_up, wait) = each((1, 2), (2, 2), (3, 5), (100, 5))
   var settling = Settling(20, limits)
   _ = settling.review_for(held_up, tallies([4], [7]))
-  expect settling.review_for(wait, tallies([4, 7])).all(cut => cut.is_empty())
+  expect settling.review_for(wait, tallies([4, 7])).all(group => group.is_empty())
   expect settling.review_for(1, tallies([4, 7])) == [[4, 7]]
 }
 
@@ -123,7 +123,7 @@ test "an obscured panel holds back a group for fourteen ticks, and no longer" {
   expect seen.unsettled == [] and seen.obscured == [ring[0], ring[19]]
 
   var settling = Settling(20, four_each)
-  expect settling.review_for(14, seen).all(cut => cut.is_empty())
+  expect settling.review_for(14, seen).all(group => group.is_empty())
   expect settling.review_for(1, seen) == [ring[1..4].sorted()]
 }
 
@@ -194,7 +194,7 @@ test "a group is proposed, and gets others seconded, only while one of it has fi
   expect settling.stragglers(mending, _ => true) == []
   expect settling.stragglers(blocked, _ => true) == [7]
 
-  expect settling.review_for(30, tallies([4, 5], weak: [4, 5])).all(cut => cut.is_empty())
+  expect settling.review_for(30, tallies([4, 5], weak: [4, 5])).all(group => group.is_empty())
   expect settling.review_for(1, tallies([4, 5], weak: [4])) == [[4, 5]]
 }
 

@@ -20,7 +20,7 @@ pub data Scenario {
 }
 
 // A change, as of when the first panel made it.
-pub data Change {
+pub data ChangeRecord {
   at: Duration,
   membership: Membership,
   removed: Group,
@@ -32,7 +32,7 @@ pub data Change {
 
 pub type Simulation {
   pub readonly building: Building,
-  pub readonly changes: List<Change> = [],
+  pub readonly changes: List<ChangeRecord> = [],
   pub readonly now: Duration = 0s,
   network: Network,
   // Each panel's next tick, soonest first. Their clocks aren't in step.
@@ -126,13 +126,13 @@ fn Simulation.note_change(edit self, id: PanelId) {
   }
 
   decision = panel.elections[index].decision else panic("a panel only moves on after a decision")
-  Vote { ballot, cut } = decision.vote
-  proposers = @building.panels.count(each => each.elections.get(index)?.proposal == cut)
-  @changes.push(Change {
+  Vote { ballot, change } = decision.vote
+  proposers = @building.panels.count(each => each.elections.get(index)?.proposal == change)
+  @changes.push(ChangeRecord {
     at: @now,
     membership,
-    removed: cut.removed,
-    added: cut.added,
+    removed: change.removed,
+    added: change.added,
     ballot,
     proposers,
   })

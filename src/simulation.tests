@@ -1037,7 +1037,7 @@ fn run_lossy_mend(
   panel_count: Size,
   count: Size,
   edit rng: random.Rng,
-) -> (List<Change>, Duration) {
+) -> (List<ChangeRecord>, Duration) {
   trouble = if rng.chance(0.5) { Trouble.outage } else { :power_cut }
 
   // Most mends come while stand-ins are still finding the group.

@@ -3,7 +3,7 @@ import ./ballots { fast_ballot, is_majority }
 import ./faults { Fault }
 import ./layout { Layout }
 import ./membership { PanelId }
-import ./simulation { Change, Scenario, Simulation }
+import ./simulation { ChangeRecord, Scenario, Simulation }
 
 // Runs the scenario until `end`, and passes `print` each line as it happens.
 pub fn narrate(scenario: Scenario, layout: Layout, end: Duration, print: fn(Str)) {
@@ -51,7 +51,7 @@ fn fault_notices(faults: [Fault], layout: Layout) -> List<(Duration, Text)> {
   notices.sorted_by(notice => notice.0)
 }
 
-fn describe(change: Change, layout: Layout) -> Text {
+fn describe(change: ChangeRecord, layout: Layout) -> Text {
   left = change.membership.ring.size.with_noun("panel", "panels")
   deeds = [("removed", change.removed), ("added", change.added)]
     .filter(((_, group)) => not group.is_empty())
