@@ -42,7 +42,7 @@ group is half of the list or less. Packet loss doesn't count, even at 100%.
 ## How it works
 1. **Probe** (src/watch.stet). The members stand in a shuffled ring, and each is probed once a
    second by the 10 after it. An observer reports a panel to everyone after five misses in a row.
-2. **Tally** (src/reports.stet, src/tally.stet). Every panel counts the observers that report each
+2. **Tally** (src/board.stet, src/tally.stet). Every panel counts the observers that report each
    member. Below 3 is noise, 9 or more is a failure, and anything between is unsettled. An observer
    that 3 members report isn't counted, and the next panel on the ring stands in for it.
 3. **Settle** (src/settling.stet). When nobody is unsettled, and the failed group has been the same

@@ -3,8 +3,9 @@ import ./agreement { decisions_agree, is_honest }
 import ./election { Election }
 import ./membership { Membership, PanelId }
 import ./panel { Outgoing, Packet, Panel, carries, carries_report, carries_vouch }
-import ./reports { Board }
+import ./reports { ReportBoard }
 import ./tally { Thresholds }
+import ./vouches { VouchBoard }
 
 // Its methods may be called in any order, so the proof covers packets that are lost, late or
 // repeated, clocks that run at any speed, and panels that stop or lose power.
@@ -40,13 +41,13 @@ pub type Building {
   }
 
 // Each report on the board came in one of these packets, from the observer that it's filed under.
-pub spec fn holds_only(board: Board, packets: [Packet]) -> Bool {
+pub spec fn holds_only(board: ReportBoard, packets: [Packet]) -> Bool {
   every observer, report in board.latest {
     any packet in packets { carries_report(packet, observer, report) }
   }
 }
 
-pub spec fn holds_only_vouches(vouches: Board, packets: [Packet]) -> Bool {
+pub spec fn holds_only_vouches(vouches: VouchBoard, packets: [Packet]) -> Bool {
   every sponsor, vouch in vouches.latest {
     any packet in packets { carries_vouch(packet, sponsor, vouch) }
   }

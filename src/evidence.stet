@@ -5,8 +5,9 @@ import ./building {
 }
 import ./membership { Change, PanelId }
 import ./panel { is_about }
-import ./reports { Board }
-import ./rules { accusations, accuses, is_vouched_for, justifies, reporter_count }
+import ./reports { ReportBoard }
+import ./rules { accuses, is_vouched_for, justifies, names, naming_count, reporter_count }
+import ./vouches { VouchBoard }
 
 // `observer` has sent a report that names `subject`, under this membership number.
 spec fn has_reported(building: Building, number: Int, observer: PanelId, subject: PanelId) -> Bool {
@@ -57,7 +58,7 @@ pub proof fn proposals_rest_on_sent_reports(building: Building, id: PanelId, at:
   }
 }
 
-proof fn reporters_are_senders(building: Building, board: Board, subject: PanelId) {
+proof fn reporters_are_senders(building: Building, board: ReportBoard, subject: PanelId) {
   require holds_only(board, building.sent)
 
   spec number = board.membership.number
@@ -136,15 +137,15 @@ pub proof fn proposals_rest_on_sent_vouches(building: Building, id: PanelId, at:
   }
 }
 
-proof fn vouchers_are_senders(building: Building, vouches: Board, subject: PanelId) {
+proof fn vouchers_are_senders(building: Building, vouches: VouchBoard, subject: PanelId) {
   require holds_only_vouches(vouches, building.sent)
 
   spec number = vouches.membership.number
-  claim accusations(vouches, subject)
+  claim naming_count(vouches, subject)
     <= sponsor_count(building, number, vouches.membership.ring, subject)
 
   prove every member in vouches.membership.ring {
-    if accuses(vouches, member, subject) { has_vouched(building, number, member, subject) }
+    if names(vouches, member, subject) { has_vouched(building, number, member, subject) }
   }
 }
 

@@ -1,15 +1,18 @@
 // The rules that each panel follows. A panel has no clock and no network of its own: its host ticks
 // it once a second, hands it the packets that arrive, and sends what it returns.
+import ./board { Board }
 import ./bulletin { Bulletin, repeat_ticks }
 import ./election { Decision, Election, Message, is_reply }
 import ./membership { Change, Group, Membership, PanelId, is_listed_after }
 import ./rejoin { Rejoin }
-import ./reports { Board, Report }
+import ./notice { Remarks }
+import ./reports { Caveats, Report, ReportBoard }
 import ./rules { has_overdue_report, holds_up_removal, is_vouched_for, is_witnessed, justifies }
 import ./settling { Settling }
 import ./suspects { is_hearing_patchy }
 import ./tally { Tallies, Thresholds }
 import ./uptime { Uptime }
+import ./vouches { Vouch, VouchBoard }
 import ./watch { Watch }
 
 pub const tick_period = 1s
@@ -27,7 +30,7 @@ pub type Body =
   | roll_call  // Just gives the sender's number, so that whichever panel is behind catches up.
   | request    // A removed panel asks a member to sponsor it.
   | refusal    // The member tells it to ask another.
-  | vouch(Report)
+  | vouch(Vouch)
   | history(List<Decision>)  // Every decision from the packet's number on.
 
 // `number` is the membership that the packet is about.
@@ -40,16 +43,16 @@ pub type Panel {
   pub readonly id: PanelId,
   pub readonly thresholds: Thresholds,
   // It holds the current membership.
-  pub readonly board: Board,
+  pub readonly board: ReportBoard,
   // One for each membership so far. The decided ones answer panels that have fallen behind.
   pub readonly elections: List<Election>,
   // The board as it stood at each of its proposals.
-  pub readonly grounds: ProofOnly<List<Board>> = proof_only([]),
+  pub readonly grounds: ProofOnly<List<ReportBoard>> = proof_only([]),
   // And the vouches.
-  pub readonly vouch_grounds: ProofOnly<List<Board>> = proof_only([]),
+  pub readonly vouch_grounds: ProofOnly<List<VouchBoard>> = proof_only([]),
   pub readonly watch: Watch,
   pub readonly settling: Settling,
-  bulletin: Bulletin,
+  bulletin: Bulletin<Caveats>,
   // This is none if removed panels are gone for good.
   pub readonly rejoin: Rejoin?,
   pub readonly uptime: Uptime,
@@ -74,6 +77,7 @@ pub type Panel {
       }
     }
   }
+  claim @bulletin.notice.membership_number == @board.membership.number
   claim if @rejoin is some(rejoin) { rejoin.vouches.membership == @board.membership }
   claim every at, election in @elections {
     if election.proposal is some(change) and not change.added.is_empty() {
@@ -84,7 +88,7 @@ pub type Panel {
     }
   }
 
-pub spec fn is_about(board: Board, index: Int, members: [PanelId]) -> Bool {
+pub spec fn is_about<T: Remarks>(board: Board<T>, index: Int, members: [PanelId]) -> Bool {
   board.membership.number == index + 1 and board.membership.ring == members
 }
 
@@ -149,12 +153,12 @@ pub spec fn carries_report(packet: Packet, observer: PanelId, report: Report) ->
   packet.from == observer and packet.body == :report(report)
 }
 
-pub spec fn carries_vouch(packet: Packet, sponsor: PanelId, vouch: Report) -> Bool {
+pub spec fn carries_vouch(packet: Packet, sponsor: PanelId, vouch: Vouch) -> Bool {
   packet.from == sponsor and packet.body == :vouch(vouch)
 }
 
 // The vouch is under the current number, and each panel in it has answered for its whole wait.
-pub spec fn Panel.may_vouch(self, vouch: Report) -> Bool {
+pub spec fn Panel.may_vouch(self, vouch: Vouch) -> Bool {
   @rejoin is some(rejoin)
     and vouch.membership_number == @number()
     and every panel in vouch.subjects { rejoin.has_passed(@elections, panel) }
@@ -198,10 +202,10 @@ pub fn Panel.new(
   Panel {
     id,
     thresholds,
-    board: Board(first),
+    board: ReportBoard(first),
     elections: [Election(id, first.ring)],
     watch: Watch(),
-    bulletin: Bulletin(),
+    bulletin: Bulletin(first.number),
     settling: Settling(first.ring.size, thresholds),
     rejoin: first_wait.map(wait => Rejoin(id, wait, first, first.ring)),
     uptime: Uptime(),
@@ -230,7 +234,7 @@ pub fn Panel.restarted(self) -> Panel {
   Panel {
     id: @id,
     thresholds: @thresholds,
-    board: Board(@board.membership),
+    board: ReportBoard(@board.membership),
     elections: @elections.map(election => election.restarted()),
     grounds: @grounds,
     vouch_grounds: @vouch_grounds,
@@ -357,13 +361,13 @@ pub fn Panel.tick(edit self) -> List<Outgoing> {
   }
 
   var out = List<Outgoing>()
-  due = @bulletin.due(
-    @number(),
-    @watch.down(),
-    @watch.unwitnessed(),
-    @watch.weak(),
-    @uptime.is_unsteady(),
-  )
+  caveats = Caveats {
+    unwitnessed: @watch.unwitnessed(),
+    weak: @watch.weak(),
+    is_unsteady: @uptime.is_unsteady(),
+  }
+
+  due = @bulletin.due(@watch.down(), caveats)
   if due is some(report) { out.push(@outgoing(:all_members, :report(report))) }
 
   var messages = @elections[@number() - 1].tick()
@@ -612,12 +616,12 @@ fn Panel.take_part(edit self, from: PanelId, message: Message) -> Outgoing? {
     next = @board.membership.after(decision.vote.change, @elections[0].leader.members)
     @elections.push(Election(@id, next.ring))
     @settling = Settling(next.ring.size, @thresholds)
-    @bulletin = Bulletin()
+    @bulletin = Bulletin(next.number)
     if @rejoin is some(rejoin) {
       @rejoin = Rejoin(@id, rejoin.first_wait, next, @elections[0].leader.members)
     }
 
-    @board = Board(next)
+    @board = ReportBoard(next)
     return none
   }
 

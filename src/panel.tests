@@ -168,7 +168,7 @@ test "a removed panel learns of later changes, though it has nobody to probe" {
 
 // How many members vouch for `id`, by what panel 0 has heard.
 fn Bench.vouch_count(self, id: PanelId) -> Size {
-  (@panels[0].rejoin else panic("panels can't rejoin")).vouches.accuser_count(id)
+  (@panels[0].rejoin else panic("panels can't rejoin")).sponsor_count(id)
 }
 
 test "four members vouch for a removed panel after its wait, and withdraw at five misses" {
@@ -235,11 +235,11 @@ test "panels that restart keep their list and its changes, and count missed prob
   var bench = Bench()
   bench.run(20, (from, _) => from != 5)
   bench.run(7, (from, _) => from != 5 and from != 6)
-  expect bench.panels[0].board.accuser_count(6) == 4
+  expect bench.panels[0].board.author_count(6) == 4
 
   bench.restart(bench.ring())
   bench.run(5, (from, _) => from != 5 and from != 6)
-  expect bench.has_removed([5], 2) and bench.panels[0].board.accuser_count(6) == 0
+  expect bench.has_removed([5], 2) and bench.panels[0].board.author_count(6) == 0
 
   bench.run(10, (from, _) => from != 5 and from != 6)
   expect bench.has_removed([5, 6], 3)
@@ -251,14 +251,14 @@ test "an observer that restarts withdraws its report, and its next one counts" {
   ring = bench.ring()
   (first, second, observer) = (ring[1], ring[2], ring[3])
   bench.run(10, (from, to) => not (from == first and to == observer))
-  expect bench.panels[ring[8]].board.has_reported(observer, first)
+  expect bench.panels[ring[8]].board.has_named(observer, first)
 
   bench.restart([observer])
   bench.run(1, (from, to) => not (from == second and to == observer))
-  expect not bench.panels[ring[8]].board.has_reported(observer, first)
+  expect not bench.panels[ring[8]].board.has_named(observer, first)
 
   bench.run(5, (from, to) => not (from == second and to == observer))
-  expect bench.panels[ring[8]].board.has_reported(observer, second)
+  expect bench.panels[ring[8]].board.has_named(observer, second)
 }
 
 test "a sponsor that restarts withdraws its vouch, and gives it again after a whole wait" {
@@ -297,7 +297,7 @@ test "a panel that has restarted proposes nothing on the first reports that it h
 
 // Panel 0's view of whether `id` says that it keeps restarting.
 fn Bench.is_unsteady(self, id: PanelId) -> Bool {
-  @panels[0].board.latest.get(id) is some(report) and report.is_unsteady
+  @panels[0].board.latest.get(id) is some(report) and report.remarks.is_unsteady
 }
 
 test "a panel is unsteady from a second restart within thirty ticks, until it has run for thirty" {

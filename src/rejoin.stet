@@ -4,20 +4,19 @@ import ./election { Election }
 import ./gathering { Gathering }
 import ./membership { Group, Membership, PanelId }
 import ./panel { tick_period }
-import ./reports { Board, Report }
 import ./rules { is_vouched_for, whole_wait }
 import ./tally { Thresholds }
 import ./trials { Trials }
+import ./vouches { NoRemarks, Vouch, VouchBoard }
 
 // A panel's wait doubles with each removal, up to this many times the first.
 pub const max_wait_factor = 8
 
 pub type Rejoin {
   pub readonly first_wait: Duration,
-  // A vouch travels and lapses as a report does, but names the panels that its sponsor can reach.
-  pub readonly vouches: Board,
+  pub readonly vouches: VouchBoard,
   pub readonly trials: Trials,
-  bulletin: Bulletin,
+  bulletin: Bulletin<NoRemarks>,
   gathering: Gathering,
   // The panels that aren't members.
   absent: Group,
@@ -25,6 +24,7 @@ pub type Rejoin {
   sponsor_queue: List<PanelId>,
 }
   claim every panel in @absent { not @vouches.membership.ring.has(panel) }
+  claim @bulletin.notice.membership_number == @vouches.membership.number
 
 // `panel` has answered this sponsor for its whole wait.
 pub spec fn Rejoin.has_passed(self, elections: [Election], panel: PanelId) -> Bool {
@@ -58,9 +58,9 @@ pub fn Rejoin.new(
 
   Rejoin {
     first_wait,
-    vouches: Board(membership),
+    vouches: VouchBoard(membership),
     trials: Trials(),
-    bulletin: Bulletin(),
+    bulletin: Bulletin(membership.number),
     gathering: Gathering(),
     absent: roster.filter(panel => not members.has(panel)),
     sponsor_queue,
@@ -95,7 +95,10 @@ pub fn Rejoin.note_refusal(edit self, from: PanelId) {
 
 pub fn Rejoin.admit(edit self, from: PanelId) -> Bool { @trials.admit(from) }
 pub fn Rejoin.note_answer(edit self, from: PanelId) { @trials.note_answer(from) }
-pub fn Rejoin.note_vouch(edit self, from: PanelId, vouch: Report) { @vouches.record(from, vouch) }
+pub fn Rejoin.note_vouch(edit self, from: PanelId, vouch: Vouch) { @vouches.record(from, vouch) }
+
+// How many members vouch for `panel`.
+pub fn Rejoin.sponsor_count(self, panel: PanelId) -> Size { @vouches.author_count(panel) }
 
 // A member calls this once a tick. Returns the panels whose return is ready, if there are any.
 pub fn Rejoin.review(edit self, thresholds: Thresholds, is_calm: Bool) -> Group {
@@ -104,13 +107,13 @@ pub fn Rejoin.review(edit self, thresholds: Thresholds, is_calm: Bool) -> Group 
   claim every member, vouch in @vouches.latest { (old @vouches).latest.get(member) == vouch }
 
   @vouches.age()
-  ready = @absent.filter(panel => @vouches.accuser_count(panel) >= thresholds.high)
-  lagging = @absent.filter(panel => 0 < @vouches.accuser_count(panel) < thresholds.high)
+  ready = @absent.filter(panel => @sponsor_count(panel) >= thresholds.high)
+  lagging = @absent.filter(panel => 0 < @sponsor_count(panel) < thresholds.high)
   @gathering.review(ready, lagging, is_calm)
 }
 
 // And this too. Returns the panels to probe, and its vouch if that's due.
-pub fn Rejoin.tick(edit self, elections: [Election]) -> (List<PanelId>, Report?) {
+pub fn Rejoin.tick(edit self, elections: [Election]) -> (List<PanelId>, Vouch?) {
   claim @trials.is_round_after(old @trials)
   claim if result.1 is some(vouch) {
     vouch.membership_number == @vouches.membership.number
@@ -121,7 +124,7 @@ pub fn Rejoin.tick(edit self, elections: [Election]) -> (List<PanelId>, Report?)
   passed = on_trial.filter(
     panel => tick_period * @trials.served(panel) >= @first_wait * wait_factor(elections, panel)
   )
-  (on_trial, @bulletin.due(@vouches.membership.number, passed))
+  (on_trial, @bulletin.due(passed))
 }
 
 // How many times the first wait this panel's is, after these elections.

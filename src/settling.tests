@@ -1,6 +1,6 @@
 import random
 import ./membership { Membership }
-import ./reports { Board, Report }
+import ./reports { Caveats, Report, ReportBoard }
 
 const limits = Thresholds { observers: 19, low: 2, high: 4 }
 
@@ -14,12 +14,13 @@ fn tallies(
   weak: List<PanelId> = [],
 ) -> Tallies {
   var rng = random.new(1)
-  var board = Board(Membership.first(20, edit rng))
+  var board = ReportBoard(Membership.first(20, edit rng))
   healthy = board.membership.ring.filter(panel => not (failed + unsettled).has(panel))
   for at, observer in healthy {
     subjects = if at < 2 { failed + unsettled } else { failed }
     unwitnessed = subjects.filter(panel => at > 0 and seconded.has(panel))
-    board.record(observer, Report { membership_number: 1, version: 1, subjects, unwitnessed, weak })
+    remarks = Caveats { unwitnessed, weak }
+    board.record(observer, Report { membership_number: 1, version: 1, subjects, remarks })
   }
 
   Tallies.of(board, limits)
@@ -113,7 +114,7 @@ test "an obscured panel holds back a group for fourteen ticks, and no longer" {
   // Three panels in a row have failed, so the two before them each have one usual observer left.
   four_each = Thresholds { observers: 4, low: 2, high: 4 }
   var rng = random.new(1)
-  var board = Board(Membership.first(20, edit rng))
+  var board = ReportBoard(Membership.first(20, edit rng))
   ring = copy board.membership.ring
   for observer in ring[4..8] {
     board.record(observer, Report { membership_number: 1, version: 1, subjects: ring[1..4] })
@@ -209,7 +210,7 @@ test "with no firm failure, seconded reports keep no panel in question" {
 // failed too, or be disputed.
 fn draw_tallies(edit rng: random.Rng) -> Tallies {
   var shuffler = random.new(1)
-  var board = Board(Membership.first(20, edit shuffler))
+  var board = ReportBoard(Membership.first(20, edit shuffler))
   ring = copy board.membership.ring
   end = rng.between(3, 5)
   row = ring[end - rng.between(0, 3)..end]

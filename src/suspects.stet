@@ -1,20 +1,21 @@
 // Which panels aren't trusted as observers. A panel with a bad link reports all of its subjects,
 // and a dead one reports nobody, nor does one that keeps restarting. So others stand in for them.
+import ./board { authors_match }
 import ./membership { PanelId }
-import ./reports { Board, accusers_match }
+import ./reports { ReportBoard }
 import ./rules {
   accusations, accused_count, credible_accusations, has_overdue_report, is_suspect,
   is_suspicion_wide, says_unsteady, steps_aside,
 }
 import ./tally { Thresholds }
 
-pub fn find_suspects(board: Board, thresholds: Thresholds) -> Set<PanelId> {
+pub fn find_suspects(board: ReportBoard, thresholds: Thresholds) -> Set<PanelId> {
   claim every panel: PanelId { result.has(panel) == is_suspect(board, thresholds, panel) }
 
   enough = enough_to_suspect(thresholds)
-  var suspects = board.reported_by(enough)
+  var suspects = board.named_by(enough)
   prove every panel: PanelId { suspects.has(panel) == (accusations(board, panel) >= enough) } by {
-    accusers_match(board, panel, _ => true)
+    authors_match(board, panel, _ => true)
   }
 
   // Many flaky panels can cast suspicion on most of the sound ones, and leave too few to observe.
@@ -35,11 +36,11 @@ pub fn find_suspects(board: Board, thresholds: Thresholds) -> Set<PanelId> {
 
 // The unsteady members. If too few of the `trusted` would be left, it's none of them, and they have
 // to observe as well as they can.
-fn stepping_aside(board: Board, thresholds: Thresholds, trusted: Int) -> List<PanelId> {
+fn stepping_aside(board: ReportBoard, thresholds: Thresholds, trusted: Int) -> List<PanelId> {
   proved require trusted == board.membership.ring.size - accused_count(board, thresholds)
   claim every panel: PanelId { result.has(panel) == steps_aside(board, thresholds, panel) }
 
-  unsteady = board.latest.keys().filter(member => board.latest[member].is_unsteady)
+  unsteady = board.latest.keys().filter(member => board.latest[member].remarks.is_unsteady)
   prove unsteady.size == board.latest.keys().count(member => says_unsteady(board, member))
   is_few = 2 * unsteady.size < board.membership.ring.size
   if is_few and trusted - unsteady.size >= thresholds.high { unsteady } else { [] }
@@ -53,20 +54,20 @@ fn enough_to_suspect(thresholds: Thresholds) -> Size {
 
 // True if it has missed a repeat from a panel that's itself reported, so that other members may
 // hold different reports.
-pub fn is_hearing_patchy(board: Board, thresholds: Thresholds) -> Bool {
+pub fn is_hearing_patchy(board: ReportBoard, thresholds: Thresholds) -> Bool {
   claim result == has_overdue_report(board, thresholds)
 
   enough = enough_to_suspect(thresholds)
   board.latest.any(
-    (observer, _) => board.is_overdue(observer) and board.accuser_count(observer) >= enough
+    (observer, _) => board.is_overdue(observer) and board.author_count(observer) >= enough
   )
 }
 
-fn credible_accusers(board: Board, subject: PanelId) -> Int {
+fn credible_accusers(board: ReportBoard, subject: PanelId) -> Int {
   claim result == credible_accusations(board, subject)
 
-  proof accusers_match(board, subject, _ => true)
-  proof accusers_match(board, subject, id => accusations(board, id) <= accusations(board, subject))
-  accusers = board.accusers.get(subject) else return 0
-  accusers.count(accuser => board.accuser_count(accuser) <= accusers.size)
+  proof authors_match(board, subject, _ => true)
+  proof authors_match(board, subject, id => accusations(board, id) <= accusations(board, subject))
+  accusers = board.authors.get(subject) else return 0
+  accusers.count(accuser => board.author_count(accuser) <= accusers.size)
 }

@@ -1,6 +1,7 @@
 // Counts the reports on each panel, and sorts the panels by the two thresholds.
+import ./board { authors_match }
 import ./membership { Group, Membership, PanelId }
-import ./reports { Board, accusers_match }
+import ./reports { ReportBoard, find_unwitnessed, has_weak_report, has_witnessed }
 import ./rules {
   accusations, accuses, holds_up_removal, is_suspect, is_witnessed, reporter_count, true_tally,
   witness_count, witnesses,
@@ -34,20 +35,25 @@ pub fn Tallies.is_below_low(self, panel: PanelId) -> Bool {
 }
 
 // How many of its observers report the member at `position`.
-fn tally(board: Board, thresholds: Thresholds, suspects: Set<PanelId>, position: Size) -> Int {
+fn tally(
+  board: ReportBoard,
+  thresholds: Thresholds,
+  suspects: Set<PanelId>,
+  position: Size,
+) -> Int {
   require position < board.membership.ring.size
   proved require every id: PanelId { suspects.has(id) == is_suspect(board, thresholds, id) }
   claim result == true_tally(board, thresholds, position)
 
   subject = board.membership.ring[position]
   observers = board.membership.observers(position, thresholds.observers, suspects)
-  observers.count(observer => board.has_reported(observer, subject))
+  observers.count(observer => board.has_named(observer, subject))
 }
 
 // True if `low` of the reports in a tally of `low` or more are witnessed. Mostly all are, and then
 // there's no need to count again.
 fn has_witnesses(
-  board: Board,
+  board: ReportBoard,
   thresholds: Thresholds,
   suspects: Set<PanelId>,
   unwitnessed: Set<PanelId>,
@@ -56,7 +62,7 @@ fn has_witnesses(
   require position < board.membership.ring.size
   proved require every id: PanelId { suspects.has(id) == is_suspect(board, thresholds, id) }
   proved require every _, report in board.latest {
-    every id in report.unwitnessed { unwitnessed.has(id) }
+    every id in report.remarks.unwitnessed { unwitnessed.has(id) }
   }
 
   proved require true_tally(board, thresholds, position) >= thresholds.low
@@ -70,13 +76,13 @@ fn has_witnesses(
   }
 
   observers = board.membership.observers(position, thresholds.observers, suspects)
-  count = observers.count(observer => board.has_witnessed(observer, subject))
+  count = observers.count(observer => has_witnessed(board, observer, subject))
   prove count == witness_count(board, thresholds, position)
   count >= thresholds.low
 }
 
 // A tally counts different members, and never its own subject.
-proof fn tally_is_bounded(board: Board, thresholds: Thresholds, position: Size) {
+proof fn tally_is_bounded(board: ReportBoard, thresholds: Thresholds, position: Size) {
   require position < board.membership.ring.size
 
   spec ring = board.membership.ring
@@ -96,7 +102,7 @@ proof fn tally_is_bounded(board: Board, thresholds: Thresholds, position: Size) 
   )
 }
 
-pub fn Tallies.of(board: Board, thresholds: Thresholds) -> Tallies {
+pub fn Tallies.of(board: ReportBoard, thresholds: Thresholds) -> Tallies {
   claim every id: PanelId { result.suspects.has(id) == is_suspect(board, thresholds, id) }
   claim every panel in result.failed {
     board.membership.ring.has(panel) and reporter_count(board, panel) >= thresholds.high
@@ -115,8 +121,8 @@ pub fn Tallies.of(board: Board, thresholds: Thresholds) -> Tallies {
   claim every panel in result.witnessed { is_witnessed(board, thresholds, panel) }
 
   suspects = find_suspects(board, thresholds)
-  reported = board.reported_by(thresholds.low)
-  unwitnessed = board.unwitnessed()
+  reported = board.named_by(thresholds.low)
+  unwitnessed = find_unwitnessed(board)
   var failed = Group(), unsettled = List<PanelId>(), witnessed = Set<PanelId>()
   for position, panel in board.membership.ring {
     invariant every id in failed { board.membership.ring[..position].has(id) }
@@ -134,7 +140,7 @@ pub fn Tallies.of(board: Board, thresholds: Thresholds) -> Tallies {
     }
 
     proof tally_is_bounded(board, thresholds, position)
-    proof accusers_match(board, panel, _ => true)
+    proof authors_match(board, panel, _ => true)
     if not reported.has(panel) { continue }  // Too few report it to reach the low threshold.
 
     count = tally(board, thresholds, suspects, position)
@@ -165,30 +171,35 @@ pub fn Tallies.of(board: Board, thresholds: Thresholds) -> Tallies {
 }
 
 // True unless most of the reports in the member's tally are weak.
-fn is_firm(board: Board, thresholds: Thresholds, suspects: Set<PanelId>, member: PanelId) -> Bool {
+fn is_firm(
+  board: ReportBoard,
+  thresholds: Thresholds,
+  suspects: Set<PanelId>,
+  member: PanelId,
+) -> Bool {
   position = board.membership.ring.find(member) else panic("only members are tallied")
   reporters = board.membership.observers(position, thresholds.observers, suspects)
-    .filter(observer => board.has_reported(observer, member))
-  2 * reporters.count(observer => board.has_weak_report(observer, member)) <= reporters.size
+    .filter(observer => board.has_named(observer, member))
+  2 * reporters.count(observer => has_weak_report(board, observer, member)) <= reporters.size
 }
 
 // True if one of the member's usual observers isn't a suspect, and doesn't report it.
 fn has_dissenter(
-  board: Board,
+  board: ReportBoard,
   thresholds: Thresholds,
   suspects: Set<PanelId>,
   member: PanelId,
 ) -> Bool {
   position = board.membership.ring.find(member) else panic("only members are tallied")
   usual = board.membership.observers(position, thresholds.observers, Set())
-  usual.any(observer => not suspects.has(observer) and not board.has_reported(observer, member))
+  usual.any(observer => not suspects.has(observer) and not board.has_named(observer, member))
 }
 
 // The members with fewer than `low` usual observers that aren't suspects. If links are lossy, a
 // stand-in may take long to miss five probes in a row, so it's also the members that `low` report,
 // if any of those reports counts.
 fn left_to_stand_ins(
-  board: Board,
+  board: ReportBoard,
   thresholds: Thresholds,
   suspects: Set<PanelId>,
   is_lossy: Bool,
@@ -203,7 +214,7 @@ fn left_to_stand_ins(
   for position, panel in board.membership.ring {
     usual = twice_around[position + 1..position + trust.size].first_items(thresholds.observers)
     is_partly_confirmed = is_lossy
-      and board.accuser_count(panel) >= thresholds.low
+      and board.author_count(panel) >= thresholds.low
       and tally(board, thresholds, suspects, position) > 0
     if usual.count(is_trusted => is_trusted) < thresholds.low or is_partly_confirmed {
       members.push(panel)

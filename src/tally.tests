@@ -1,5 +1,5 @@
 import random
-import ./reports { Report }
+import ./reports { Caveats, Report }
 
 const limits = Thresholds { observers: 4, low: 2, high: 3 }
 
@@ -7,9 +7,9 @@ type Position = Int where 0 <= it < 10
 
 // Each pair is an observer and its subject, by their positions on a ring of ten. The reports of
 // the `unheard` last arrived seven ticks ago, and the others' six.
-fn board_with(pairs: [(Position, Position)], unheard: [Position] = []) -> Board {
+fn board_with(pairs: [(Position, Position)], unheard: [Position] = []) -> ReportBoard {
   var rng = random.new(1)
-  var board = Board(Membership.first(10, edit rng))
+  var board = ReportBoard(Membership.first(10, edit rng))
   ring = copy board.membership.ring
   reports = List.filled_by(10, position => {
     subjects = pairs.filter(pair => pair.0 == position).map(pair => ring[pair.1])
@@ -94,13 +94,18 @@ test "once a reported panel's report is overdue, it takes a credible one to make
 test "a failure is firm unless most of the reports in its tally are weak" {
   weak_count = each(0..=4)
   var rng = random.new(1)
-  var board = Board(Membership.first(10, edit rng))
+  var board = ReportBoard(Membership.first(10, edit rng))
   ring = copy board.membership.ring
 
   // The last five aren't its observers.
   for at, observer in ring[1..] {
-    weak = ring[..Int(at < weak_count or at >= 4)]
-    board.record(observer, Report { membership_number: 1, version: 1, subjects: ring[..1], weak })
+    remarks = Caveats { weak: ring[..Int(at < weak_count or at >= 4)] }
+    board.record(observer, Report {
+      membership_number: 1,
+      version: 1,
+      subjects: ring[..1],
+      remarks,
+    })
   }
 
   expect Tallies.of(board, limits).has_firm_failure == (weak_count <= 2)
@@ -109,14 +114,14 @@ test "a failure is firm unless most of the reports in its tally are weak" {
 test "unsteady members aren't counted as observers, unless they're half or too few would be left" {
   (count, high, is_left_out) = each((4, 4, true), (5, 4, false), (3, 7, true), (4, 7, false))
   var rng = random.new(1)
-  var board = Board(Membership.first(10, edit rng))
+  var board = ReportBoard(Membership.first(10, edit rng))
   unsteady = copy board.membership.ring[..count]
   for member in unsteady {
     board.record(member, Report {
       membership_number: 1,
       version: 1,
       subjects: [],
-      is_unsteady: true,
+      remarks: Caveats { is_unsteady: true },
     })
   }
 
@@ -184,7 +189,7 @@ test "once flaky panels are reported, a member's tallies don't depend on which o
   flaky = Set.of(rng.sample(membership.ring, rng.between(1, ring_size / 3)))
   share_heard = rng.float()
 
-  var board = Board(membership)
+  var board = ReportBoard(membership)
   for position, observer in membership.ring {
     if flaky.has(observer) and rng.chance(share_heard) {
       subjects = membership.subjects(position, 10, Set())

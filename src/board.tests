@@ -1,9 +1,10 @@
 import random
 import ./membership { Change }
+import ./reports { Report, ReportBoard }
 
-fn board_of_five() -> Board {
+fn board_of_five() -> ReportBoard {
   var rng = random.new(1)
-  Board(Membership.first(5, edit rng))
+  ReportBoard(Membership.first(5, edit rng))
 }
 
 fn report(version: Size, take subjects: List<PanelId>) -> Report {
@@ -15,10 +16,10 @@ test "an observer counts once, however often it reports" {
   board.record(1, report(1, [0, 0]))
   board.record(1, report(1, [0, 0]))
   board.record(1, report(2, [0]))
-  expect board.reported_by(1).keys() == [0] and board.reported_by(2).is_empty()
+  expect board.named_by(1).keys() == [0] and board.named_by(2).is_empty()
 
   board.record(2, report(1, [0, 3]))
-  expect board.reported_by(2).keys() == [0]
+  expect board.named_by(2).keys() == [0]
 }
 
 test "a newer report withdraws an older one, in whichever order they arrive" {
@@ -27,34 +28,34 @@ test "a newer report withdraws an older one, in whichever order they arrive" {
   first = each(0, 1)
   board.record(1, versions[first])
   board.record(1, versions[1 - first])
-  expect not board.has_reported(1, 0) and board.has_reported(1, 3) and board.has_reported(1, 4)
+  expect not board.has_named(1, 0) and board.has_named(1, 3) and board.has_named(1, 4)
 }
 
 test "reports from another membership, or from a removed panel, are ignored" {
   first = board_of_five().membership
-  var board = Board(first.after(Change { removed: [4] }, first.ring))
+  var board = ReportBoard(first.after(Change { removed: [4] }, first.ring))
   board.record(1, Report { membership_number: 1, version: 1, subjects: [0] })
   board.record(2, Report { membership_number: 3, version: 1, subjects: [0] })
   board.record(4, Report { membership_number: 2, version: 1, subjects: [0] })
-  expect board.reported_by(1).is_empty()
+  expect board.named_by(1).is_empty()
 
   board.record(1, Report { membership_number: 2, version: 1, subjects: [0] })
-  expect board.has_reported(1, 0)
+  expect board.has_named(1, 0)
 }
 
 test "a report lapses after 25 ticks, unless that same version is repeated" {
   var board = board_of_five()
   for observer in 1..=3 { board.record(observer, report(2, [0])) }
   for _ in 0..24 { board.age() }
-  expect board.accuser_count(0) == 3
+  expect board.author_count(0) == 3
 
   board.record(1, report(2, [0]))
   board.record(2, report(1, [0]))
   board.age()
-  expect board.accuser_count(0) == 1 and board.has_reported(1, 0)
+  expect board.author_count(0) == 1 and board.has_named(1, 0)
 
   board.record(3, report(2, [0]))
-  expect board.has_reported(3, 0)
+  expect board.has_named(3, 0)
 }
 
 test "a report from after a restart replaces any from before, in whichever order they arrive" {
@@ -63,5 +64,5 @@ test "a report from after a restart replaces any from before, in whichever order
   first = each(0, 1)
   board.record(1, reports[first])
   board.record(1, reports[1 - first])
-  expect not board.has_reported(1, 0) and board.has_reported(1, 3)
+  expect not board.has_named(1, 0) and board.has_named(1, 3)
 }
