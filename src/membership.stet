@@ -69,6 +69,19 @@ pub fn Membership.observers(
   observers
 }
 
+// A member's usual observers are the next `count` panels on the ring. This gives how many of them
+// aren't suspects, for each member in ring order.
+pub fn Membership.trusted_usual_counts(self, count: Size, suspects: Set<PanelId>) -> List<Size> {
+  // Every panel needs this at every tick, so it looks each member up just once. With the ring laid
+  // out twice, the usual observers are one slice even where they wrap around.
+  trust = @ring.map(panel => not suspects.has(panel))
+  twice_around = trust + trust
+  List.filled_by(@ring.size, position => {
+    others = twice_around[position + 1..position + @ring.size]
+    others.first_items(count).count(is_trusted => is_trusted)
+  })
+}
+
 // The panels that the member at `position` observes, provided that it isn't a suspect itself.
 pub fn Membership.subjects(
   self,

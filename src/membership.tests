@@ -41,3 +41,14 @@ test "a panel probes just those that count on its reports" (count: Few, suspecte
     }
   }
 }
+
+test "a member's trusted usual observers are the first of its observers" (
+  count: Few,
+  suspected: List<Few>,
+) {
+  suspects = Set.of(suspected.map(id => PanelId(id)))
+  for position, trusted_count in six.trusted_usual_counts(count, suspects) {
+    expect six.observers(position, count, suspects)[..trusted_count]
+      == six.observers(position, count, Set()).filter(id => not suspects.has(id))
+  }
+}

@@ -15,91 +15,25 @@ pub type Tallies {
   // The panels whose own reports aren't counted.
   pub readonly suspects: Set<PanelId>,
   // At or above the high threshold.
-  pub readonly failed: Group,
+  pub readonly failed: Group = [],
   // Between the thresholds.
-  pub readonly unsettled: List<PanelId>,
+  pub readonly unsettled: List<PanelId> = [],
   // Failed or unsettled, even by the witnessed reports alone.
-  pub readonly witnessed: Set<PanelId>,
+  pub readonly witnessed: Set<PanelId> = Set(),
   // Unsettled, and not just for want of stand-ins: a trusted usual observer doesn't report it.
-  pub readonly disputed: List<PanelId>,
-  // Below the low threshold, but perhaps only because too many of its observers are suspects. It
-  // may have failed all the same, if its stand-ins haven't been probing it for long.
-  pub readonly obscured: List<PanelId>,
+  pub readonly disputed: List<PanelId> = [],
+  // Below the low threshold, but perhaps only because its stand-ins have yet to report it. Either
+  // fewer than `low` of its usual observers are trusted, or the failed group has lossy links and
+  // `low` members report it, one of whom counts. On such links, a stand-in may take long to miss
+  // five probes in a row. While there are no suspects, there are no stand-ins to wait for.
+  pub readonly obscured: List<PanelId> = [],
   // Some failed panel shows no sign of working again. Otherwise the trouble may be over.
-  pub readonly has_firm_failure: Bool,
+  pub readonly has_firm_failure: Bool = false,
 }
   claim @unsettled.all_distinct(id => id)
 
 pub fn Tallies.is_below_low(self, panel: PanelId) -> Bool {
   not @failed.has(panel) and not @unsettled.has(panel)
-}
-
-// How many of its observers report the member at `position`.
-fn tally(
-  board: ReportBoard,
-  thresholds: Thresholds,
-  suspects: Set<PanelId>,
-  position: Size,
-) -> Int {
-  require position < board.membership.ring.size
-  proved require every id: PanelId { suspects.has(id) == is_suspect(board, thresholds, id) }
-  claim result == true_tally(board, thresholds, position)
-
-  subject = board.membership.ring[position]
-  observers = board.membership.observers(position, thresholds.observers, suspects)
-  observers.count(observer => board.has_named(observer, subject))
-}
-
-// True if `low` of the reports in a tally of `low` or more are witnessed. Mostly all are, and then
-// there's no need to count again.
-fn has_witnesses(
-  board: ReportBoard,
-  thresholds: Thresholds,
-  suspects: Set<PanelId>,
-  unwitnessed: Set<PanelId>,
-  position: Size,
-) -> Bool {
-  require position < board.membership.ring.size
-  proved require every id: PanelId { suspects.has(id) == is_suspect(board, thresholds, id) }
-  proved require every _, report in board.latest {
-    every id in report.remarks.unwitnessed { unwitnessed.has(id) }
-  }
-
-  proved require true_tally(board, thresholds, position) >= thresholds.low
-  claim result == (witness_count(board, thresholds, position) >= thresholds.low)
-
-  subject = board.membership.ring[position]
-  if not unwitnessed.has(subject) {
-    prove every id: PanelId { witnesses(board, id, subject) == accuses(board, id, subject) }
-    prove witness_count(board, thresholds, position) == true_tally(board, thresholds, position)
-    return true
-  }
-
-  observers = board.membership.observers(position, thresholds.observers, suspects)
-  count = observers.count(observer => has_witnessed(board, observer, subject))
-  prove count == witness_count(board, thresholds, position)
-  count >= thresholds.low
-}
-
-// A tally counts different members, and never its own subject.
-proof fn tally_is_bounded(board: ReportBoard, thresholds: Thresholds, position: Size) {
-  require position < board.membership.ring.size
-
-  spec ring = board.membership.ring
-  spec subject = ring[position]
-  claim true_tally(board, thresholds, position) <= reporter_count(board, subject)
-  claim reporter_count(board, subject) <= accusations(board, subject)
-
-  others = ring[position + 1..] + ring[..position]
-  trusted = others.filter(panel => not is_suspect(board, thresholds, panel))
-  prove trusted.all_distinct(id => id)
-  observers = trusted[..min(thresholds.observers, trusted.size)]
-  prove observers.all_distinct(id => id)
-  pigeonhole(
-    observers.filter(observer => accuses(board, observer, subject)),
-    id => id,
-    ring.filter(member => member != subject and accuses(board, member, subject)),
-  )
 }
 
 pub fn Tallies.of(board: ReportBoard, thresholds: Thresholds) -> Tallies {
@@ -121,105 +55,196 @@ pub fn Tallies.of(board: ReportBoard, thresholds: Thresholds) -> Tallies {
   claim every panel in result.witnessed { is_witnessed(board, thresholds, panel) }
 
   suspects = find_suspects(board, thresholds)
-  reported = board.named_by(thresholds.low)
-  unwitnessed = find_unwitnessed(board)
-  var failed = Group(), unsettled = List<PanelId>(), witnessed = Set<PanelId>()
-  for position, panel in board.membership.ring {
-    invariant every id in failed { board.membership.ring[..position].has(id) }
-    invariant every id in unsettled { board.membership.ring[..position].has(id) }
-    invariant every id in failed { reporter_count(board, id) >= thresholds.high }
-    invariant every id in witnessed { is_witnessed(board, thresholds, id) }
-    invariant every at in 0..position {
-      failed.has(board.membership.ring[at])
-        == (true_tally(board, thresholds, at) >= thresholds.high)
-    }
+  counted = count_reported(board, thresholds, suspects)
+  if counted.is_empty() and suspects.is_empty() { return Tallies { suspects } }
 
-    invariant every at in 0..position {
-      unsettled.has(board.membership.ring[at])
-        == (thresholds.low <= true_tally(board, thresholds, at) < thresholds.high)
-    }
+  failed = subjects_where(counted, tally => tally.level is :failed)
+  unsettled = subjects_where(counted, tally => tally.level is :unsettled)
+  has_firm_failure = counted.any(tally => tally.level is :failed and tally.is_firm(board))
+  witnessed = find_witnessed(board, thresholds, counted)
 
-    proof tally_is_bounded(board, thresholds, position)
-    proof authors_match(board, panel, _ => true)
-    if not reported.has(panel) { continue }  // Too few report it to reach the low threshold.
-
-    count = tally(board, thresholds, suspects, position)
-    if count >= thresholds.high {
-      failed.push(panel)
-    } else if count >= thresholds.low {
-      unsettled.push(panel)
-    }
-
-    if count >= thresholds.low
-        and has_witnesses(board, thresholds, suspects, unwitnessed, position) {
-      witnessed.add(panel)
-    }
+  usual_counts = board.membership.trusted_usual_counts(thresholds.observers, suspects)
+  disputed = subjects_where(
+    counted,
+    tally => tally.level is :unsettled and tally.has_dissenter(board, usual_counts[tally.position]),
+  )
+  obscured: List<PanelId> = if suspects.is_empty() {
+    []
+  } else {
+    is_lossy = has_lossy_links(board, thresholds, failed)
+    find_obscured(board.membership, thresholds, counted, usual_counts, is_lossy)
   }
 
-  prove if failed.size > 0 {
-    board.membership.ring.has(failed[0]) and failed.has(failed[0])
-  }
-
-  // Dead panels' reports go missing too, but only a flaky one is still heard once it has failed.
-  is_lossy = failed.any(panel => board.latest.has(panel) and not board.is_overdue(panel))
-    and is_hearing_patchy(board, thresholds)
-  obscured = left_to_stand_ins(board, thresholds, suspects, is_lossy)
-    .filter(panel => not failed.has(panel) and not unsettled.has(panel))
-  disputed = unsettled.filter(panel => has_dissenter(board, thresholds, suspects, panel))
-  has_firm_failure = failed.any(panel => is_firm(board, thresholds, suspects, panel))
   Tallies { suspects, failed, unsettled, witnessed, disputed, obscured, has_firm_failure }
 }
 
-// True unless most of the reports in the member's tally are weak.
-fn is_firm(
-  board: ReportBoard,
-  thresholds: Thresholds,
-  suspects: Set<PanelId>,
-  member: PanelId,
-) -> Bool {
-  position = board.membership.ring.find(member) else panic("only members are tallied")
-  reporters = board.membership.observers(position, thresholds.observers, suspects)
-    .filter(observer => board.has_named(observer, member))
-  2 * reporters.count(observer => has_weak_report(board, observer, member)) <= reporters.size
+type Level = noise | unsettled | failed
+
+// One member's tally, with the observers that it's taken from.
+type Tally {
+  subject: PanelId,
+  position: Size,
+  // In ring order, so its trusted usual observers come before any stand-ins.
+  observers: List<PanelId>,
+  // How many of them report it.
+  count: Int,
+  level: Level,
 }
 
-// True if one of the member's usual observers isn't a suspect, and doesn't report it.
-fn has_dissenter(
-  board: ReportBoard,
-  thresholds: Thresholds,
-  suspects: Set<PanelId>,
-  member: PanelId,
-) -> Bool {
-  position = board.membership.ring.find(member) else panic("only members are tallied")
-  usual = board.membership.observers(position, thresholds.observers, Set())
-  usual.any(observer => not suspects.has(observer) and not board.has_named(observer, member))
+spec fn Tally.is_true(self, board: ReportBoard, thresholds: Thresholds) -> Bool {
+  board.membership.ring.get(@position) == @subject
+    and @count == true_tally(board, thresholds, @position)
+    and @count == @observers.count(observer => accuses(board, observer, @subject))
+    and @observers.count(observer => witnesses(board, observer, @subject))
+      == witness_count(board, thresholds, @position)
+    and (@level is :failed) == (@count >= thresholds.high)
+    and (@level is :noise) == (@count < thresholds.low)
 }
 
-// The members with fewer than `low` usual observers that aren't suspects. If links are lossy, a
-// stand-in may take long to miss five probes in a row, so it's also the members that `low` report,
-// if any of those reports counts.
-fn left_to_stand_ins(
+fn Tally.of(
   board: ReportBoard,
   thresholds: Thresholds,
   suspects: Set<PanelId>,
-  is_lossy: Bool,
-) -> List<PanelId> {
+  position: Size,
+) -> Tally {
+  require position < board.membership.ring.size
   proved require every id: PanelId { suspects.has(id) == is_suspect(board, thresholds, id) }
+  claim result.position == position and result.is_true(board, thresholds)
 
-  var members = List<PanelId>()
-  if suspects.is_empty() { return members }
+  subject = board.membership.ring[position]
+  observers = board.membership.observers(position, thresholds.observers, suspects)
+  count = observers.count(observer => board.has_named(observer, subject))
+  level: Level = if count >= thresholds.high {
+    :failed
+  } else if count >= thresholds.low {
+    :unsettled
+  } else {
+    :noise
+  }
 
-  trust = board.membership.ring.map(panel => not suspects.has(panel))
-  twice_around = trust + trust
+  Tally { subject, position, observers, count, level }
+}
+
+// True unless most of its reports are weak.
+fn Tally.is_firm(self, board: ReportBoard) -> Bool {
+  weak_count = @observers.count(
+    observer => board.has_named(observer, @subject) and has_weak_report(board, observer, @subject)
+  )
+  2 * weak_count <= @count
+}
+
+// True if one of its trusted usual observers, of which there are `usual_count`, doesn't report it.
+fn Tally.has_dissenter(self, board: ReportBoard, usual_count: Size) -> Bool {
+  @observers[..usual_count].any(observer => not board.has_named(observer, @subject))
+}
+
+// The tallies of those that `low` members report, in ring order. No other can reach that threshold.
+fn count_reported(
+  board: ReportBoard,
+  thresholds: Thresholds,
+  suspects: Set<PanelId>,
+) -> List<Tally> {
+  proved require every id: PanelId { suspects.has(id) == is_suspect(board, thresholds, id) }
+  claim every tally in result { tally.is_true(board, thresholds) }
+  claim result.all_distinct(tally => tally.subject)
+  claim every position in 0..board.membership.ring.size {
+    true_tally(board, thresholds, position) < thresholds.low
+      or any tally in result { tally.position == position }
+  }
+
+  reported = board.named_by(thresholds.low)
+  var counted = List<Tally>()
   for position, panel in board.membership.ring {
-    usual = twice_around[position + 1..position + trust.size].first_items(thresholds.observers)
-    is_partly_confirmed = is_lossy
-      and board.author_count(panel) >= thresholds.low
-      and tally(board, thresholds, suspects, position) > 0
-    if usual.count(is_trusted => is_trusted) < thresholds.low or is_partly_confirmed {
-      members.push(panel)
+    proof tally_is_bounded(board, thresholds, position)
+    proof authors_match(board, panel, _ => true)
+    if reported.has(panel) {
+      counted.push(Tally.of(board, thresholds, suspects, position))
     }
   }
 
-  members
+  counted
+}
+
+fn subjects_where(counted: [Tally], is_wanted: fn(Tally) -> Bool) -> List<PanelId> {
+  counted.filter_map(tally => if is_wanted(tally) { tally.subject } else { none })
+}
+
+// The members with `low` witnessed reports in their tallies.
+fn find_witnessed(board: ReportBoard, thresholds: Thresholds, counted: [Tally]) -> Set<PanelId> {
+  proved require every tally in counted { tally.is_true(board, thresholds) }
+  claim every panel in result { is_witnessed(board, thresholds, panel) }
+  claim every tally in counted {
+    if tally.level is not :noise {
+      result.has(tally.subject)
+        == (witness_count(board, thresholds, tally.position) >= thresholds.low)
+    }
+  }
+
+  // Mostly every report on a member is witnessed, and then there's no need to count again.
+  to_recount = find_unwitnessed(board)
+  var witnessed = Set<PanelId>()
+  for tally in counted {
+    if tally.level is :noise { continue }
+    count = if to_recount.has(tally.subject) {
+      tally.observers.count(observer => has_witnessed(board, observer, tally.subject))
+    } else {
+      tally.count
+    }
+
+    if count >= thresholds.low { witnessed.add(tally.subject) }
+  }
+
+  witnessed
+}
+
+// Dead panels' reports go missing too, but only a flaky one is still heard once it has failed.
+fn has_lossy_links(board: ReportBoard, thresholds: Thresholds, failed: Group) -> Bool {
+  failed.any(panel => board.latest.has(panel) and not board.is_overdue(panel))
+    and is_hearing_patchy(board, thresholds)
+}
+
+// The members that `Tallies.obscured` describes. One that nobody reports may be among them.
+fn find_obscured(
+  membership: Membership,
+  thresholds: Thresholds,
+  counted: [Tally],
+  usual_counts: [Size],
+  is_lossy: Bool,
+) -> List<PanelId> {
+  var is_obscured = usual_counts.map(count => count < thresholds.low)
+  for tally in counted {
+    if tally.level is not :noise {
+      is_obscured[tally.position] = false
+    } else if is_lossy and tally.count > 0 {
+      is_obscured[tally.position] = true
+    }
+  }
+
+  var obscured = List<PanelId>()
+  for position, panel in membership.ring {
+    if is_obscured[position] { obscured.push(panel) }
+  }
+
+  obscured
+}
+
+// A tally counts different members, and never its own subject.
+proof fn tally_is_bounded(board: ReportBoard, thresholds: Thresholds, position: Size) {
+  require position < board.membership.ring.size
+
+  spec ring = board.membership.ring
+  spec subject = ring[position]
+  claim true_tally(board, thresholds, position) <= reporter_count(board, subject)
+  claim reporter_count(board, subject) <= accusations(board, subject)
+
+  others = ring[position + 1..] + ring[..position]
+  trusted = others.filter(panel => not is_suspect(board, thresholds, panel))
+  prove trusted.all_distinct(id => id)
+  observers = trusted[..min(thresholds.observers, trusted.size)]
+  prove observers.all_distinct(id => id)
+  pigeonhole(
+    observers.filter(observer => accuses(board, observer, subject)),
+    id => id,
+    ring.filter(member => member != subject and accuses(board, member, subject)),
+  )
 }
