@@ -1,70 +1,40 @@
 // Watches the tallies from tick to tick, and says when a group of failed panels may be proposed.
+import ./hold_ups { HoldUps }
 import ./membership { Group, PanelId }
+import ./stillness { Stillness }
 import ./tally { Tallies, Thresholds }
 
 // A group has to stay the same for this long, so that one which is still forming isn't split, and
 // one which is recovering isn't removed.
 const settle_ticks = 2
 
-// A disputed panel may have come back. If its switch then dies, it's seconded at the first missed
-// probe, while the rest of its group takes five to be reported. So once a disputed panel has held
-// up a removal, the group has to stay the same for this long.
-const disputed_settle_ticks = 5
-
-// The most ticks at which that wait alone puts off one removal, since a switch that keeps failing
-// would restart it forever.
-const max_extra_ticks = 14
-
-// No unsettled tally may show that stand-ins are still finding more of a group, if there's little
-// or no room between the thresholds or a panel is obscured. Then the group has to outlast their
-// reports, which take up to seven ticks, and as many again, in case the fault was mended meanwhile.
-const long_settle_ticks = 14
-
-// How long in all an unsettled panel may hold up a removal, before an observer seconds the reports
-// on it. One that has no doubt of its own waits far longer, since the panel may just be recovering.
-const doubting_patience_ticks = 5
-const patience_ticks = 30
-
-// Seconded reports would keep each other alive, so one that isn't witnessed stands only while its
-// panel is in question. That's while it's witnessed, and for this many ticks after. Those at which
-// it's in a group with a firm failure don't count, or mildly flaky panels, which are seldom
-// witnessed, would never all be settled at once.
-const question_ticks = 15
+// No unsettled tally may show that stand-ins are still finding more of a group, if the thresholds
+// are close or a panel is obscured. Then the group has to outlast their reports, which take up to
+// seven ticks, and as many again, in case the fault was mended meanwhile.
+const stand_in_ticks = 14
 
 pub type Settling {
   member_count: Size,
-  needed_ticks: Size,
-  group: Group = [],
-  unchanged_ticks: Size = 0,
-  // The panels that have dropped out of the group before, and the ticks since any other came or
-  // went.
-  waverers: Set<PanelId> = Set(),
-  steady_ticks: Size = 0,
-  // The last removal that was waiting, and for how many ticks each panel has held it up.
-  waiting: Group = [],
-  held_up_ticks: Map<PanelId, Int> = Map(),
-  // Whether a disputed panel has held it up for longer than it would have waited anyway, and how
-  // many chances to propose it have been passed up for that reason.
-  is_disputed: Bool = false,
-  extra_ticks: Size = 0,
-  // For how many of its ticks each panel has been obscured.
-  obscured_ticks: Map<PanelId, Int> = Map(),
-  // The panels that are in question, and for how many more ticks.
-  questions: Map<PanelId, Int> = Map(),
+  // They're equal or one apart.
+  has_close_thresholds: Bool,
+  // The last removal that was waiting. All the waits below start again if it's called off.
+  removal: Group = [],
+  stillness: Stillness = Stillness(),
+  hold_ups: HoldUps = HoldUps(),
+  obscured_wait: ObscuredWait = ObscuredWait {},
+  dispute_wait: DisputeWait = DisputeWait {},
 }
-  claim every _, ticks in @held_up_ticks { ticks >= 0 }
 
 pub fn Settling.new(member_count: Size, thresholds: Thresholds) -> Settling {
-  is_narrow = thresholds.high - thresholds.low <= 1
-  Settling { member_count, needed_ticks: if is_narrow { long_settle_ticks } else { settle_ticks } }
+  Settling { member_count, has_close_thresholds: thresholds.high - thresholds.low <= 1 }
 }
 
-pub spec fn Settling.held_up(self, panel: PanelId) -> Int { @held_up_ticks.get(panel) else 0 }
+pub spec fn Settling.held_up(self, panel: PanelId) -> Int { @hold_ups.ticks_of(panel) }
 
 // True if the panel's tally reached the high threshold at the last tick.
-pub fn Settling.has_failed(self, panel: PanelId) -> Bool { @group.has(panel) }
+pub fn Settling.has_failed(self, panel: PanelId) -> Bool { @stillness.group.has(panel) }
 
-pub fn Settling.is_in_question(self, panel: PanelId) -> Bool { @questions.has(panel) }
+pub fn Settling.is_in_question(self, panel: PanelId) -> Bool { @hold_ups.is_in_question(panel) }
 
 // Call this once a tick. Returns the removal to propose, if there is one.
 pub fn Settling.review(edit self, tallies: Tallies) -> Group? {
@@ -80,83 +50,22 @@ pub fn Settling.review(edit self, tallies: Tallies) -> Group? {
       <= (old self).held_up(id) + Int(tallies.unsettled.has(id) and not tallies.failed.is_empty())
   }
 
-  // A removal that's called off leaves nothing behind, so that it uses up no later one's wait.
-  is_called_off = not @waiting.is_empty() and @waiting.all(panel => tallies.is_below_low(panel))
-  if is_called_off {
-    self = Settling { member_count: @member_count, needed_ticks: @needed_ticks }
-  }
+  @follow(tallies)
+  if tallies.failed.is_empty() or @has_lost_half(tallies) { return none }
 
-  @review_questions(tallies)
-  @follow(tallies.failed)
-  @forgive_waverers(tallies)
-  if not @has_removal(tallies) { return none }
+  @count_waiting_tick(tallies)
+  is_ready = tallies.unsettled.is_empty()
+    and tallies.has_firm_failure
+    and @has_stayed_the_same()
+    and @obscured_wait.is_over(tallies.obscured)
 
-  @waiting = tallies.failed
-  count_each(edit @held_up_ticks, tallies.unsettled)
-  if tallies.disputed.any(panel => @held_up_ticks[panel] > settle_ticks) { @is_disputed = true }
-  for panel in tallies.obscured { @obscured_ticks.increment(panel) }
-  if tallies.obscured.any(panel => @obscured_ticks[panel] <= long_settle_ticks) { return none }
-
-  is_steady = @unchanged_ticks >= settle_ticks and @steady_ticks >= @needed_ticks
-  if not tallies.unsettled.is_empty() or not is_steady or not tallies.has_firm_failure {
-    return none
-  }
-
-  if @is_disputed and @steady_ticks < disputed_settle_ticks and @extra_ticks < max_extra_ticks {
-    @extra_ticks += 1
-    return none
-  }
-
-  @group
+  // The dispute comes last, since it counts the chances that nothing else stood in the way of.
+  if not is_ready or @dispute_wait.passes_up_chance(@stillness) { return none }
+  tallies.failed
 }
 
-// A panel that's no longer in question has recovered, so its hold-up is forgotten.
-fn Settling.review_questions(edit self, tallies: Tallies) {
-  claim every id: PanelId { @held_up(id) <= (old self).held_up(id) }
-
-  for panel, edit ticks in @questions {
-    if not (tallies.has_firm_failure and tallies.failed.has(panel)) { ticks -= 1 }
-  }
-
-  for panel in tallies.witnessed { @questions[panel] = question_ticks }
-  @questions.retain((_, ticks) => ticks > 0)
-  @held_up_ticks.retain((panel, _) => @questions.has(panel))
-}
-
-// A flaky panel may come and go forever, so it restarts the longer wait only the first time each
-// way.
-fn Settling.follow(edit self, failed: Group) {
-  @unchanged_ticks += 1
-  @steady_ticks += 1
-  if failed == @group { return }
-
-  (earlier, later) = (Set.of(@group), Set.of(failed))
-  (joined, left) = (later.difference(earlier), earlier.difference(later))
-  if not @waverers.has_all(joined) or not @waverers.has_all(left) { @steady_ticks = 0 }
-  @waverers = if failed.is_empty() { Set() } else { @waverers.union(left) }
-  @unchanged_ticks = 0
-  @group = failed
-}
-
-// If one waverer has recovered, the rest may have come back with it, and their next failure is a
-// new one. That can't be told with close thresholds, since flaky panels keep crossing both.
-fn Settling.forgive_waverers(edit self, tallies: Tallies) {
-  if @needed_ticks == long_settle_ticks { return }
-  if @waverers.any(panel => tallies.is_below_low(panel)) { @waverers = Set() }
-}
-
-fn count_each(edit counts: Map<PanelId, Int>, panels: [PanelId]) {
-  proved require panels.all_distinct(id => id)
-  claim every id: PanelId {
-    (counts.get(id) else 0) == ((old counts).get(id) else 0) + Int(panels.has(id))
-  }
-
-  for panel in panels { counts.get_or_insert(panel, 0) += 1 }
-}
-
-// The panels that have held up a removal for too long. Once their observers all report them, they
-// settle above the high threshold. An observer with no doubt keeps one there just while it's
-// witnessed.
+// The panels whose reports an observer should second. It has a doubt about those that didn't answer
+// its last probe.
 pub fn Settling.stragglers(
   self,
   tallies: Tallies,
@@ -167,19 +76,76 @@ pub fn Settling.stragglers(
   }
 
   // After a mend, the panels that recover last would hold up each other's removal.
-  if not @has_removal(tallies) or not tallies.has_firm_failure { return [] }
-
-  @held_up_ticks.filter_map((panel, ticks) => {
-    is_doubted =
-      ticks >= doubting_patience_ticks and tallies.unsettled.has(panel) and has_doubt(panel)
-    is_overdue = ticks >= patience_ticks and tallies.witnessed.has(panel)
-    if is_doubted or is_overdue { panel } else { none }
-  })
+  if not tallies.has_firm_failure or @has_lost_half(tallies) { return [] }
+  @hold_ups.stragglers(tallies, has_doubt)
 }
 
-// A panel that has lost half of the building or more is itself on the wrong side of the fault. If
-// it proposed, its removal could be decided once the fault was mended.
-fn Settling.has_removal(self, tallies: Tallies) -> Bool {
-  not tallies.failed.is_empty()
-    and 2 * (tallies.failed.size + tallies.unsettled.size) < @member_count
+// What it keeps track of at every tick, whether or not a removal is waiting.
+fn Settling.follow(edit self, tallies: Tallies) {
+  // A removal that's called off leaves nothing behind, so that it uses up no later one's wait.
+  is_called_off = not @removal.is_empty() and @removal.all(panel => tallies.is_below_low(panel))
+  if is_called_off {
+    self = Settling { member_count: @member_count, has_close_thresholds: @has_close_thresholds }
+  }
+
+  @hold_ups.review_questions(tallies)
+  @stillness.follow(tallies.failed)
+
+  // Flaky panels keep crossing close thresholds, so there a drop below both shows no recovery.
+  if not @has_close_thresholds { @stillness.forgive_waverers(tallies) }
+}
+
+fn Settling.count_waiting_tick(edit self, tallies: Tallies) {
+  @removal = tallies.failed
+  @hold_ups.count(tallies.unsettled)
+  @obscured_wait.count(tallies.obscured)
+  @dispute_wait.note(tallies.disputed, @hold_ups)
+}
+
+// Nobody proposes to remove half of the members or more. A panel that has lost that many is itself
+// on the wrong side of the fault, and its removal could be decided once the fault was mended.
+fn Settling.has_lost_half(self, tallies: Tallies) -> Bool {
+  2 * (tallies.failed.size + tallies.unsettled.size) >= @member_count
+}
+
+fn Settling.has_stayed_the_same(self) -> Bool {
+  @stillness.ticks >= settle_ticks
+    and (not @has_close_thresholds or @stillness.ticks_apart_from_waverers >= stand_in_ticks)
+}
+
+// The wait for stand-ins to probe the obscured panels. It has for how many ticks each has been so.
+type ObscuredWait { ticks: Map<PanelId, Int> = Map() }
+
+fn ObscuredWait.count(edit self, obscured: [PanelId]) {
+  for panel in obscured { @ticks.increment(panel) }
+}
+
+fn ObscuredWait.is_over(self, obscured: [PanelId]) -> Bool {
+  obscured.all(panel => @ticks[panel] > stand_in_ticks)
+}
+
+// A disputed panel may have come back. If its switch then dies, it's seconded at the first missed
+// probe, while the rest of its group takes five to be reported. So once a disputed panel has held
+// up a removal, the group has to stay the same for this long.
+const disputed_settle_ticks = 5
+
+// A switch that keeps failing would restart that wait forever, so it costs a removal at most this
+// many chances to be proposed.
+const max_chances_passed_up = 14
+
+type DisputeWait { has_begun: Bool = false, chances_passed_up: Size = 0 }
+
+// The wait begins once a disputed panel has held the removal up for longer than it would have
+// waited anyway.
+fn DisputeWait.note(edit self, disputed: [PanelId], hold_ups: HoldUps) {
+  if disputed.any(panel => hold_ups.ticks_of(panel) > settle_ticks) { @has_begun = true }
+}
+
+// Call this when the removal is otherwise ready. Returns true if it has to wait all the same.
+fn DisputeWait.passes_up_chance(edit self, stillness: Stillness) -> Bool {
+  is_waiting = @has_begun
+    and stillness.ticks_apart_from_waverers < disputed_settle_ticks
+    and @chances_passed_up < max_chances_passed_up
+  if is_waiting { @chances_passed_up += 1 }
+  is_waiting
 }

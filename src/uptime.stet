@@ -1,7 +1,7 @@
 // Whether a panel stays on for long enough to be of use as an observer.
 
 // Long enough to hear the standing reports, find a dead subject, and see its removal through.
-const steady_ticks = 30
+const ticks_to_be_steady = 30
 
 pub type Uptime {
   // How often it has started again since it last ran for that long. This is kept in flash.
@@ -16,7 +16,7 @@ pub fn Uptime.restarted(self) -> Uptime { Uptime { starts: @starts + 1 } }
 // Call this once a tick.
 pub fn Uptime.tick(edit self) {
   @ticks += 1
-  if @ticks > steady_ticks { @starts = 0 }
+  if @ticks > ticks_to_be_steady { @starts = 0 }
 }
 
 // A single restart only sets an observer back by a few ticks.
