@@ -2,7 +2,8 @@
 import ./agreement { decisions_agree, is_honest }
 import ./election { Election }
 import ./membership { Membership, PanelId }
-import ./panel { Outgoing, Packet, Panel, carries, carries_report, carries_vouch }
+import ./packets { Outgoing, Packet, carries, carries_report, carries_vouch }
+import ./panel { Panel }
 import ./reports { ReportBoard }
 import ./tally { Thresholds }
 import ./vouches { VouchBoard }
@@ -19,9 +20,7 @@ pub type Building {
   pub readonly delivered: ProofOnly<List<Packet>> = proof_only([]),
 }
   claim @has_power.size == @panels.size
-  claim every id, panel in @panels {
-    panel.id == id and panel.elections[0].leader.members == @first.ring
-  }
+  claim every id, panel in @panels { panel.id == id and panel.roster() == @first.ring }
   claim every panel in @panels {
     panel.thresholds == @thresholds and panel.rejoin?.first_wait == @first_wait
   }

@@ -2,7 +2,7 @@
 import random
 import ./faults { Fault, Percent }
 import ./membership { PanelId }
-import ./panel { Packet }
+import ./packets { Packet }
 
 const min_delay = 1ms
 const max_delay = 30ms

@@ -4,9 +4,10 @@ import ./board { Board }
 import ./bulletin { Bulletin, repeat_ticks }
 import ./election { Decision, Election, Message, is_reply }
 import ./membership { Change, Group, Membership, PanelId, is_listed_after }
-import ./rejoin { Rejoin }
 import ./notice { Remarks }
-import ./reports { Caveats, Report, ReportBoard }
+import ./packets { Audience, Body, Outgoing, Packet, carries, carries_report, carries_vouch, tells }
+import ./rejoin { Rejoin }
+import ./reports { Caveats, ReportBoard }
 import ./rules { has_overdue_report, holds_up_removal, is_vouched_for, is_witnessed, justifies }
 import ./settling { Settling }
 import ./suspects { is_hearing_patchy }
@@ -21,23 +22,6 @@ pub const tick_period = 1s
 // has heard them all, part of a group could look like the whole, and an unsettled panel like a
 // sound one. Its first tick may come at once, and one more allows for delays.
 const ticks_to_hear_all = 1 + repeat_ticks + 1
-
-pub type Body =
-  | probe
-  | answer
-  | report(Report)
-  | voting(Message)
-  | roll_call  // Just gives the sender's number, so that whichever panel is behind catches up.
-  | request    // A removed panel asks a member to sponsor it.
-  | refusal    // The member tells it to ask another.
-  | vouch(Vouch)
-  | history(List<Decision>)  // Every decision from the packet's number on.
-
-// `number` is the membership that the packet is about.
-pub data Packet { from: PanelId, number: Size, body: Body }
-
-pub type Audience = panel(PanelId) | all_members
-pub data Outgoing { to: Audience, packet: Packet }
 
 pub type Panel {
   pub readonly id: PanelId,
@@ -61,15 +45,13 @@ pub type Panel {
 }
   // The last election is about the current membership, and is still open.
   claim @elections.size == @board.membership.number and @elections.size >= 1
-  claim @elections[@elections.size - 1].leader.members == @board.membership.ring
-  claim @elections[@elections.size - 1].decision is none
+  claim @election().leader.members == @board.membership.ring
+  claim @election().decision is none
   claim every election in @elections { election.leader.id == @id }
   // Each list is the one before it, without the panels that were voted out, and with those voted
   // in.
-  claim @elections[0].leader.members.all_distinct(id => id)
-  claim every at in 1..@elections.size {
-    leads_to(@elections[at - 1], @elections[at], @elections[0].leader.members)
-  }
+  claim @roster().all_distinct(id => id)
+  claim every at in 1..@elections.size { leads_to(@elections[at - 1], @elections[at], @roster()) }
   claim every at, election in @elections {
     if election.proposal is some(change) {
       any board in @grounds {
@@ -137,26 +119,6 @@ pub spec fn Panel.has_heard(self, index: Int, letter: (PanelId, Message)) -> Boo
   0 <= index < @elections.size and @elections[index].heard.has(letter)
 }
 
-pub spec fn carries(packet: Packet, index: Int, letter: (PanelId, Message)) -> Bool {
-  match packet.body {
-    :voting(message) => packet.number == index + 1 and letter == (packet.from, message)
-    :history(decisions) => tells(packet.from, decisions, index + 1 - packet.number, letter)
-    else => false
-  }
-}
-
-spec fn tells(from: PanelId, decisions: [Decision], at: Int, letter: (PanelId, Message)) -> Bool {
-  letter.0 == from and letter.1 is :decided(told) and decisions.get(at) == told
-}
-
-pub spec fn carries_report(packet: Packet, observer: PanelId, report: Report) -> Bool {
-  packet.from == observer and packet.body == :report(report)
-}
-
-pub spec fn carries_vouch(packet: Packet, sponsor: PanelId, vouch: Vouch) -> Bool {
-  packet.from == sponsor and packet.body == :vouch(vouch)
-}
-
 // The vouch is under the current number, and each panel in it has answered for its whole wait.
 pub spec fn Panel.may_vouch(self, vouch: Vouch) -> Bool {
   @rejoin is some(rejoin)
@@ -193,7 +155,7 @@ pub fn Panel.new(
 ) -> Panel {
   require first.number == 1
   claim result.id == id and result.thresholds == thresholds and result.elections.size == 1
-  claim result.elections[0].leader.members == first.ring
+  claim result.roster() == first.ring
   claim result.elections[0].heard.is_empty() and result.elections[0].proposal is none
   claim result.board.latest.is_empty() and result.grounds.is_empty()
   claim result.rejoin?.first_wait == first_wait and result.vouch_grounds.is_empty()
@@ -241,13 +203,19 @@ pub fn Panel.restarted(self) -> Panel {
     watch: Watch(),
     bulletin: @bulletin.restarted(),
     settling: Settling(@board.membership.ring.size, @thresholds),
-    rejoin: @rejoin.map(rejoin => rejoin.restarted(@id, @elections[0].leader.members)),
+    rejoin: @rejoin.map(rejoin => rejoin.restarted(@id, @roster())),
     uptime: @uptime.restarted(),
     listening_ticks: ticks_to_hear_all,
   }
 }
 
 pub fn Panel.number(self) -> Size { @board.membership.number }
+
+// The first ring, which lists every panel of the building.
+pub fn Panel.roster(self) -> [PanelId] { @elections[0].leader.members }
+
+// The open election, which is about the current membership.
+fn Panel.election(self) -> edit Election { @elections[@number() - 1] }
 
 pub fn Panel.tick(edit self) -> List<Outgoing> {
   // It proposes just the members whose tallies reach the high threshold, and only while no tally is
@@ -260,9 +228,7 @@ pub fn Panel.tick(edit self) -> List<Outgoing> {
   // failed panel's call for one, and its proposal would win whenever its links got better.
   claim if @proposal(@number() - 1) is some(change) and (old self).proposal(@number() - 1) is none {
     not (change.removed.has(@id) and has_overdue_report(@board, @thresholds))
-      or any letter in @elections[@number() - 1].heard {
-        letter.1 is :vote(vote) and vote.change == change
-      }
+      or any letter in @election().heard { letter.1 is :vote(vote) and vote.change == change }
   }
 
   // It reports only the panels that it counts as down. One that answered its last probe joins them
@@ -370,7 +336,7 @@ pub fn Panel.tick(edit self) -> List<Outgoing> {
   due = @bulletin.due(@watch.down(), caveats)
   if due is some(report) { out.push(@outgoing(:all_members, :report(report))) }
 
-  var messages = @elections[@number() - 1].tick()
+  var messages = @election().tick()
   if proposal is some(change) and @listening_ticks == 0 and @may_propose(change) {
     prove justifies(@board, @thresholds, change)
     @grounds = proof_only(@grounds + [@board])
@@ -378,7 +344,7 @@ pub fn Panel.tick(edit self) -> List<Outgoing> {
       @vouch_grounds = proof_only(@vouch_grounds + [rejoin.vouches])
     }
 
-    if @elections[@number() - 1].propose(change) is some(vote) { messages.push(vote) }
+    if @election().propose(change) is some(vote) { messages.push(vote) }
   }
 
   for message in messages { out.push(@outgoing(:all_members, :voting(message))) }
@@ -523,7 +489,7 @@ fn Panel.counts_as_flaky(self, sender: PanelId) -> Bool {
 // A flaky panel couldn't lead the vote on its own proposal, so it only joins in on another's.
 fn Panel.may_propose(self, change: Change) -> Bool {
   is_flaky = change.removed.has(@id) and is_hearing_patchy(@board, @thresholds)
-  not is_flaky or @elections[@number() - 1].has_support(change)
+  not is_flaky or @election().has_support(change)
 }
 
 // A suspect stands in for nobody. Its false reports would make more suspects, and so on.
@@ -605,21 +571,18 @@ fn Panel.take_part(edit self, from: PanelId, message: Message) -> Outgoing? {
     }
   }
 
-  current = @number() - 1
-  answer = @elections[current].receive(from, message)
-  if @elections[current].decision is some(decision) {
+  answer = @election().receive(from, message)
+  if @election().decision is some(decision) {
     // Newcomers have yet to miss a probe. If the other observers kept their count, a failing group
     // would be reported piecemeal, and a returning panel would report all that it had lost touch
     // with.
     if not decision.vote.change.added.is_empty() { @watch = Watch() }
 
-    next = @board.membership.after(decision.vote.change, @elections[0].leader.members)
+    next = @board.membership.after(decision.vote.change, @roster())
     @elections.push(Election(@id, next.ring))
     @settling = Settling(next.ring.size, @thresholds)
     @bulletin = Bulletin(next.number)
-    if @rejoin is some(rejoin) {
-      @rejoin = Rejoin(@id, rejoin.first_wait, next, @elections[0].leader.members)
-    }
+    if @rejoin is some(rejoin) { @rejoin = Rejoin(@id, rejoin.first_wait, next, @roster()) }
 
     @board = ReportBoard(next)
     return none

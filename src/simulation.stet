@@ -5,7 +5,8 @@ import ./building { Building }
 import ./faults { Fault, Percent }
 import ./membership { Group, Membership, PanelId }
 import ./network { Network }
-import ./panel { Outgoing, tick_period }
+import ./packets { Outgoing }
+import ./panel { tick_period }
 import ./power { Switching }
 import ./tally { Thresholds }
 
