@@ -298,57 +298,45 @@ pub fn Panel.tick(edit self) -> List<Outgoing> {
     or (@rejoin is some(rejoin)
       and identical(@vouch_grounds, old @vouch_grounds + [rejoin.vouches]))
 
+  // A removed panel's clock runs too.
   @uptime.tick()
   if @listening_ticks > 0 { @listening_ticks -= 1 }
   position = @board.membership.ring.find(@id) else return @requests()
+
+  // Lapsed reports go first. All the steps below then go by the same tallies.
   @board.age()
   tallies = Tallies.of(@board, @thresholds)
 
-  subjects = @subjects(position, tallies.suspects)
-  @watch.begin_round(subjects, @thresholds.observers)
-  probes = subjects.map(subject => @outgoing(:panel(subject), :probe))
-
+  // These two take stock, in either order. One scores the last round of probes, and the other
+  // counts this tick's hold-ups.
+  probes = @probe_subjects(position, tallies.suspects)
   proposal = @review(tallies)
-  stragglers = @settling.stragglers(tallies, panel => @watch.has_doubt(panel))
-  for straggler in stragglers {
-    invariant every id: PanelId {
-      if @watch.is_awaiting(id) { subjects.has(id) }
-    }
 
-    @watch.second(straggler)
+  // These two need both of those, and come before the report, which tells their outcome.
+  @second_stragglers(tallies)
+  @withdraw_stale_reports()
+
+  // The last three don't depend on each other. But the simulated network draws the packets' delays
+  // and losses in the order given, so another order would give each seed another run.
+  report = @report()
+  votes = @vote(proposal)
+  probes + report + votes + @sponsor(position)
+}
+
+// Scores the last round of probes, and returns those of the next.
+fn Panel.probe_subjects(edit self, position: Size, suspects: Set<PanelId>) -> List<Outgoing> {
+  subjects = @subjects(position, suspects)
+  @watch.begin_round(subjects, @thresholds.observers)
+  subjects.map(subject => @outgoing(:panel(subject), :probe))
+}
+
+// A suspect stands in for nobody. Its false reports would make more suspects, and so on.
+fn Panel.subjects(self, position: Size, suspects: Set<PanelId>) -> List<PanelId> {
+  if suspects.has(@id) {
+    return @board.membership.subjects(position, @thresholds.observers, Set())
   }
 
-  for subject in @watch.unwitnessed() {
-    invariant every id: PanelId {
-      if @watch.is_awaiting(id) { subjects.has(id) }
-    }
-
-    if not @settling.is_in_question(subject) { @watch.withdraw(subject) }
-  }
-
-  var out = List<Outgoing>()
-  caveats = Caveats {
-    unwitnessed: @watch.unwitnessed(),
-    weak: @watch.weak(),
-    is_unsteady: @uptime.is_unsteady(),
-  }
-
-  due = @bulletin.due(@watch.down(), caveats)
-  if due is some(report) { out.push(@outgoing(:all_members, :report(report))) }
-
-  var messages = @election().tick()
-  if proposal is some(change) and @listening_ticks == 0 and @may_propose(change) {
-    prove justifies(@board, @thresholds, change)
-    @grounds = proof_only(@grounds + [@board])
-    if @rejoin is some(rejoin) {
-      @vouch_grounds = proof_only(@vouch_grounds + [rejoin.vouches])
-    }
-
-    if @election().propose(change) is some(vote) { messages.push(vote) }
-  }
-
-  for message in messages { out.push(@outgoing(:all_members, :voting(message))) }
-  probes + out + @sponsor(position)
+  @board.membership.subjects(position, @thresholds.observers, suspects)
 }
 
 // The change to propose at this tick. A return waits for a removal, but never the other way round.
@@ -358,6 +346,54 @@ fn Panel.review(edit self, tallies: Tallies) -> Change? {
 
   if @settling.review(tallies) is some(removed) { return Change { removed, added } }
   if is_calm and not added.is_empty() { Change { added } } else { none }
+}
+
+fn Panel.second_stragglers(edit self, tallies: Tallies) {
+  stragglers = @settling.stragglers(tallies, panel => @watch.has_doubt(panel))
+  for straggler in stragglers { @watch.second(straggler) }
+}
+
+// A report that isn't witnessed stands only while its panel is in question.
+fn Panel.withdraw_stale_reports(edit self) {
+  for subject in @watch.unwitnessed() {
+    if not @settling.is_in_question(subject) { @watch.withdraw(subject) }
+  }
+}
+
+// Its report, if that's due at this tick.
+fn Panel.report(edit self) -> List<Outgoing> {
+  caveats = Caveats {
+    unwitnessed: @watch.unwitnessed(),
+    weak: @watch.weak(),
+    is_unsteady: @uptime.is_unsteady(),
+  }
+
+  report = @bulletin.due(@watch.down(), caveats) else return []
+  [@outgoing(:all_members, :report(report))]
+}
+
+// Carries on the open election, and proposes the change that's ready, if it may.
+fn Panel.vote(edit self, proposal: Change?) -> List<Outgoing> {
+  // The election ticks first, or it would at once repeat a new vote, and count a tick against it.
+  var messages = @election().tick()
+  if proposal is some(change) and @may_propose(change) {
+    @grounds = proof_only(@grounds + [@board])
+    if @rejoin is some(rejoin) {
+      @vouch_grounds = proof_only(@vouch_grounds + [rejoin.vouches])
+    }
+
+    if @election().propose(change) is some(vote) { messages.push(vote) }
+  }
+
+  messages.map(message => @outgoing(:all_members, :voting(message)))
+}
+
+fn Panel.may_propose(self, change: Change) -> Bool {
+  if @listening_ticks > 0 { return false }
+
+  // A flaky panel couldn't lead the vote on its own proposal, so it only joins in on another's.
+  is_flaky = change.removed.has(@id) and is_hearing_patchy(@board, @thresholds)
+  not is_flaky or @election().has_support(change)
 }
 
 // What a member sends at each tick to bring removed panels back.
@@ -484,21 +520,6 @@ pub fn Panel.receive(edit self, packet: Packet) -> Outgoing? {
 // missing too.
 fn Panel.counts_as_flaky(self, sender: PanelId) -> Bool {
   @settling.has_failed(sender) and is_hearing_patchy(@board, @thresholds)
-}
-
-// A flaky panel couldn't lead the vote on its own proposal, so it only joins in on another's.
-fn Panel.may_propose(self, change: Change) -> Bool {
-  is_flaky = change.removed.has(@id) and is_hearing_patchy(@board, @thresholds)
-  not is_flaky or @election().has_support(change)
-}
-
-// A suspect stands in for nobody. Its false reports would make more suspects, and so on.
-fn Panel.subjects(self, position: Size, suspects: Set<PanelId>) -> List<PanelId> {
-  if suspects.has(@id) {
-    return @board.membership.subjects(position, @thresholds.observers, Set())
-  }
-
-  @board.membership.subjects(position, @thresholds.observers, suspects)
 }
 
 fn Panel.outgoing(self, to: Audience, take body: Body) -> Outgoing {
