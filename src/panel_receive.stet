@@ -163,18 +163,22 @@ fn Panel.take_part(edit self, from: PanelId, message: Message) -> Outgoing? {
     }
   }
 
-  answer = @election().receive(from, message)
-  if @election().decision is some(decision) {
+  edit election = @election()
+  answer = election.receive(from, message)
+  if election.decision is some(decision) {
+    // Until the next election is open, the panel's claims don't hold, so it can't call `roster`.
+    roster = @elections[0].leader.members
+
     // Newcomers have yet to miss a probe. If the other observers kept their count, a failing group
     // would be reported piecemeal, and a returning panel would report all that it had lost touch
     // with.
     if not decision.vote.change.added.is_empty() { @watch = Watch() }
 
-    next = @board.membership.after(decision.vote.change, @roster())
+    next = @board.membership.after(decision.vote.change, roster)
     @elections.push(Election(@id, next.ring))
     @settling = Settling(next.ring.size, @thresholds)
     @bulletin = Bulletin(next.number)
-    if @rejoin is some(rejoin) { @rejoin = Rejoin(@id, rejoin.first_wait, next, @roster()) }
+    if @rejoin is some(rejoin) { @rejoin = Rejoin(@id, rejoin.first_wait, next, roster) }
 
     @board = ReportBoard(next)
     return none

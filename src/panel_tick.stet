@@ -133,12 +133,24 @@ fn Panel.review(edit self, tallies: Tallies) -> Change? {
 }
 
 fn Panel.second_stragglers(edit self, tallies: Tallies) {
+  claim every id: PanelId { @watch.is_awaiting(id) == (old @watch).is_awaiting(id) }
+  claim every id: PanelId {
+    if @watch.is_down(id) and not (old @watch).is_down(id) {
+      (old @watch).has_doubt(id) or (@settling.held_up(id) >= 30 and tallies.witnessed.has(id))
+    }
+  }
+
   stragglers = @settling.stragglers(tallies, panel => @watch.has_doubt(panel))
   for straggler in stragglers { @watch.second(straggler) }
 }
 
 // A report that isn't witnessed stands only while its panel is in question.
 fn Panel.withdraw_stale_reports(edit self) {
+  claim every id: PanelId { @watch.is_awaiting(id) == (old @watch).is_awaiting(id) }
+  claim every id: PanelId {
+    if @watch.is_down(id) { (old @watch).is_down(id) }
+  }
+
   for subject in @watch.unwitnessed() {
     if not @settling.is_in_question(subject) { @watch.withdraw(subject) }
   }
@@ -158,6 +170,13 @@ fn Panel.report(edit self) -> List<Outgoing> {
 
 // Carries on the open election, and proposes the change that's ready, if it may.
 fn Panel.vote(edit self, proposal: Change?) -> List<Outgoing> {
+  proved require @board.membership.ring.has(@id)
+  proved require if proposal is some(change) {
+    justifies(@board, @thresholds, change)
+      and (change.added.is_empty()
+        or (@rejoin is some(rejoin) and is_vouched_for(rejoin.vouches, @thresholds, change.added)))
+  }
+
   // The election ticks first, or it would at once repeat a new vote, and count a tick against it.
   var messages = @election().tick()
   if proposal is some(change) and @may_propose(change) {

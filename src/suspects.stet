@@ -5,7 +5,7 @@ import ./membership { PanelId }
 import ./reports { ReportBoard }
 import ./rules {
   accusations, accused_count, credible_accusations, has_overdue_report, is_suspect,
-  is_suspicion_wide, says_unsteady, steps_aside,
+  is_suspicion_wide, names, says_unsteady, steps_aside,
 }
 import ./tally { Thresholds }
 
@@ -68,6 +68,10 @@ fn credible_accusers(board: ReportBoard, subject: PanelId) -> Int {
 
   proof authors_match(board, subject, _ => true)
   proof authors_match(board, subject, id => accusations(board, id) <= accusations(board, subject))
+  prove credible_accusations(board, subject)
+    == board.membership.ring.filter(
+      id => names(board, id, subject) and accusations(board, id) <= accusations(board, subject)
+    ).size
   accusers = board.authors.get(subject) else return 0
   accusers.count(accuser => board.author_count(accuser) <= accusers.size)
 }

@@ -60,8 +60,19 @@ pub fn Tallies.of(board: ReportBoard, thresholds: Thresholds) -> Tallies {
 
   failed = subjects_where(counted, tally => tally.level is :failed)
   unsettled = subjects_where(counted, tally => tally.level is :unsettled)
+  prove if failed.size > 0 {
+    board.membership.ring.has(failed[0]) and failed.has(failed[0])
+  }
+
   has_firm_failure = counted.any(tally => tally.level is :failed and tally.is_firm(board))
-  witnessed = find_witnessed(board, thresholds, counted)
+  unwitnessed = find_unwitnessed(board)
+  witnessed = Set.of(
+    subjects_where(
+      counted,
+      tally => tally.level is not :noise
+        and tally.witness_count(board, unwitnessed) >= thresholds.low,
+    )
+  )
 
   usual_counts = board.membership.trusted_usual_counts(thresholds.observers, suspects)
   disputed = subjects_where(
@@ -125,6 +136,26 @@ fn Tally.of(
   Tally { subject, position, observers, count, level }
 }
 
+// How many of its reports are witnessed. Mostly all are, and then there's no need to count again.
+fn Tally.witness_count(self, board: ReportBoard, unwitnessed: Set<PanelId>) -> Int {
+  proved require @count == @observers.count(observer => accuses(board, observer, @subject))
+  proved require every _, report in board.latest {
+    every id in report.remarks.unwitnessed { unwitnessed.has(id) }
+  }
+
+  claim result == @observers.count(observer => witnesses(board, observer, @subject))
+
+  if not unwitnessed.has(@subject) {
+    prove every id: PanelId {
+      witnesses(board, id, @subject) == accuses(board, id, @subject)
+    }
+
+    return @count
+  }
+
+  @observers.count(observer => has_witnessed(board, observer, @subject))
+}
+
 // True unless most of its reports are weak.
 fn Tally.is_firm(self, board: ReportBoard) -> Bool {
   weak_count = @observers.count(
@@ -146,6 +177,7 @@ fn count_reported(
 ) -> List<Tally> {
   proved require every id: PanelId { suspects.has(id) == is_suspect(board, thresholds, id) }
   claim every tally in result { tally.is_true(board, thresholds) }
+  claim every tally in result { tally.count <= reporter_count(board, tally.subject) }
   claim result.all_distinct(tally => tally.subject)
   claim every position in 0..board.membership.ring.size {
     true_tally(board, thresholds, position) < thresholds.low
@@ -155,6 +187,17 @@ fn count_reported(
   reported = board.named_by(thresholds.low)
   var counted = List<Tally>()
   for position, panel in board.membership.ring {
+    invariant every tally in counted {
+      tally.position < position and tally.is_true(board, thresholds)
+    }
+
+    invariant every tally in counted { tally.count <= reporter_count(board, tally.subject) }
+    invariant counted.all_distinct(tally => tally.subject)
+    invariant every at in 0..position {
+      true_tally(board, thresholds, at) < thresholds.low
+        or any tally in counted { tally.position == at }
+    }
+
     proof tally_is_bounded(board, thresholds, position)
     proof authors_match(board, panel, _ => true)
     if reported.has(panel) {
@@ -167,34 +210,6 @@ fn count_reported(
 
 fn subjects_where(counted: [Tally], is_wanted: fn(Tally) -> Bool) -> List<PanelId> {
   counted.filter_map(tally => if is_wanted(tally) { tally.subject } else { none })
-}
-
-// The members with `low` witnessed reports in their tallies.
-fn find_witnessed(board: ReportBoard, thresholds: Thresholds, counted: [Tally]) -> Set<PanelId> {
-  proved require every tally in counted { tally.is_true(board, thresholds) }
-  claim every panel in result { is_witnessed(board, thresholds, panel) }
-  claim every tally in counted {
-    if tally.level is not :noise {
-      result.has(tally.subject)
-        == (witness_count(board, thresholds, tally.position) >= thresholds.low)
-    }
-  }
-
-  // Mostly every report on a member is witnessed, and then there's no need to count again.
-  to_recount = find_unwitnessed(board)
-  var witnessed = Set<PanelId>()
-  for tally in counted {
-    if tally.level is :noise { continue }
-    count = if to_recount.has(tally.subject) {
-      tally.observers.count(observer => has_witnessed(board, observer, tally.subject))
-    } else {
-      tally.count
-    }
-
-    if count >= thresholds.low { witnessed.add(tally.subject) }
-  }
-
-  witnessed
 }
 
 // Dead panels' reports go missing too, but only a flaky one is still heard once it has failed.
