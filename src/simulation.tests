@@ -4,92 +4,127 @@ import ./layout { Layout, Place }
 import ./tally { Tallies }
 
 const tower = Layout { floors: 10, per_floor: 6 }
+const high_rise = Layout { floors: 25, per_floor: 12 }
 const usual = Thresholds { observers: 10, low: 3, high: 9 }
 
 // A fault is an outage, unless it has a loss or begins with "split" or "cut".
-fn fault(text: Str) -> Fault {
-  if text.strip_prefix("split ") is some(rest) {
-    return parse_fault(rest, :split, tower) else panic("bad split")
+fn fault(text: Str, layout: Layout = tower) -> Fault {
+  parsed = match text.cut(' ') {
+    ("split", some(rest)) => parse_fault(rest, :split, layout)
+    ("cut", some(rest)) => parse_fault(rest, :power_cut, layout)
+    else => parse_fault(text, :outage, layout) else parse_flaky(text, layout)
   }
 
-  if text.strip_prefix("cut ") is some(rest) {
-    return parse_fault(rest, :power_cut, tower) else panic("bad power cut")
-  }
-
-  parse_fault(text, :outage, tower) else parse_flaky(text, tower) else panic("bad fault")
+  parsed else panic("bad fault")
 }
 
-// Runs the tower for two minutes.
-fn run(troubles: [Str], seed: Int, loss: Percent = 0) -> Simulation {
-  faults = troubles.map(text => fault(text))
-  var simulation = Simulation(Scenario { panel_count: 60, thresholds: usual, faults, loss, seed })
-  simulation.run_until(2m)
-  simulation
+fn read_faults(troubles: [Text], layout: Layout = tower) -> List<Fault> {
+  troubles.map(text => fault(text, layout))
 }
 
-fn Simulation.removals(self) -> List<Text> {
-  @changes.map(change => tower.describe(change.removed))
+// A building with the default thresholds.
+fn usual_scenario(
+  take faults: List<Fault>,
+  seed: Int = 1,
+  loss: Percent = 0,
+  rejoin: Duration? = none,
+  layout: Layout = tower,
+) -> Scenario {
+  panel_count = layout.floors * layout.per_floor
+  Scenario { panel_count, thresholds: usual, faults, loss, rejoin, seed }
 }
+
+// The tower at 0 s, with these troubles to come.
+fn tower_with(
+  troubles: [Text],
+  seed: Int = 1,
+  loss: Percent = 0,
+  rejoin: Duration? = none,
+) -> Simulation {
+  Simulation(usual_scenario(read_faults(troubles), seed, loss, rejoin))
+}
+
+fn draw_seed(edit rng: random.Rng) -> Int { rng.below(1_000_000) }
+
+// Runs until `end`, and describes each change by the tower's floors, as in "-floor 3 +floor 7".
+fn Simulation.story_until(edit self, end: Duration) -> List<Text> {
+  @run_until(end)
+  @changes.map(change => {
+    var parts = List<Text>()
+    if not change.removed.is_empty() { parts.push("-{tower.describe(change.removed)}") }
+    if not change.added.is_empty() { parts.push("+{tower.describe(change.added)}") }
+    parts.join(" ")
+  })
+}
+
+// Runs a second at a time until something has happened, but no further than `deadline`.
+fn Simulation.wait_for(edit self, deadline: Duration, has_happened: fn(Simulation) -> Bool) {
+  while not has_happened(self) and @now < deadline { @run_until(min(@now + 1s, deadline)) }
+}
+
+fn Simulation.run_to_first_change(edit self) { @wait_for(4m, run => not run.changes.is_empty()) }
+
+fn Simulation.lists(self, id: PanelId) -> Bool { @latest().ring.has(id) }
 
 fn Simulation.is_in_step(self) -> Bool {
   @latest().ring.all(id => @building.panels[id].board.membership == @latest())
 }
 
 test "a floor leaves in one fast vote, within twenty seconds" {
-  simulation = run(["4@10s"], each(0..10))
-  expect simulation.removals() == ["floor 4"] and simulation.is_in_step()
+  var simulation = tower_with(["4@10s"], each(0..10))
+  expect simulation.story_until(2m) == ["-floor 4"] and simulation.is_in_step()
   expect simulation.changes[0].ballot == fast_ballot and simulation.changes[0].at < 30s
 }
 
 test "four floors in ten leave in one recovery vote" {
-  simulation = run([each("4-7@10s", "split 4-7@10s")], each(0..10))
-  expect simulation.removals() == ["floors 4-7"] and simulation.is_in_step()
+  var simulation = tower_with([each("4-7@10s", "split 4-7@10s")], each(0..10))
+  expect simulation.story_until(2m) == ["-floors 4-7"] and simulation.is_in_step()
   expect simulation.changes[0].ballot != fast_ballot
 }
 
 test "outages that overlap are one change, and a later one is another" {
-  simulation = run(["2@10s", "9@12s", "5@60s"], each(0..10), loss: 3)
-  expect simulation.removals() == ["floor 2, floor 9", "floor 5"] and simulation.is_in_step()
+  var simulation = tower_with(["2@10s", "9@12s", "5@60s"], each(0..10), loss: 3)
+  expect simulation.story_until(2m) == ["-floor 2, floor 9", "-floor 5"] and simulation.is_in_step()
 }
 
 test "a very flaky floor leaves in one change, without the panels that it reports" {
-  simulation = run(["4@10s:70%"], each(0..10))
-  expect simulation.removals() == ["floor 4"] and simulation.is_in_step()
+  var simulation = tower_with(["4@10s:70%"], each(0..10))
+  expect simulation.story_until(2m) == ["-floor 4"] and simulation.is_in_step()
 }
 
 test "a blip, or a slightly lossy link, removes nobody" {
-  expect run([each("4@10s..14s", "4@0s:10%")], each(0..10), loss: 2).removals() == []
+  expect tower_with([each("4@10s..14s", "4@0s:10%")], each(0..10), loss: 2).story_until(2m) == []
 }
 
 test "a building that has lost half waits, and is whole again once it's mended" {
-  simulation = run([each("split 1-5@10s..60s", "1-5@10s..60s"), "9@90s"], each(0..10))
-  expect simulation.removals() == ["floor 9"] and simulation.is_in_step()
+  var simulation = tower_with([each("split 1-5@10s..60s", "1-5@10s..60s"), "9@90s"], each(0..10))
+  expect simulation.story_until(2m) == ["-floor 9"] and simulation.is_in_step()
 }
 
 test "the smaller side of a split removes nobody" {
-  simulation = run(["split 1-6@10s"], each(0..5))
-  expect simulation.removals() == ["floors 7-10"]
+  var simulation = tower_with(["split 1-6@10s"], each(0..5))
+  expect simulation.story_until(2m) == ["-floors 7-10"]
   expect simulation.building.panels[36..].all(panel => panel.number() == 1)
 }
 
 test "a floor that's partly flaky doesn't block a dead one, or take sound panels with it" {
-  simulation = run(["2@0s:{each(20, 30, 40)}%", "7@30s"], each(0..5))
+  var simulation = tower_with(["2@0s:{each(20, 30, 40)}%", "7@30s"], each(0..5))
+  simulation.run_until(2m)
   ring = simulation.latest().ring
   expect ring.count(id => id / 6 + 1 == 7) == 0
   expect ring.count(id => id / 6 + 1 != 2) == 48
 }
 
 test "a floor that comes back learns that it was removed" {
-  simulation = run(["4@10s..60s"], each(0..5))
-  expect simulation.removals() == ["floor 4"]
+  var simulation = tower_with(["4@10s..60s"], each(0..5))
+  expect simulation.story_until(2m) == ["-floor 4"]
   expect simulation.building.panels.all(panel => panel.number() == 2)
 }
 
 // Seconded reports once kept each other alive, and removed panels long after they had recovered.
 test "nobody is removed long after a fault is mended" {
   faults: List<Fault> = [fault(each("split 1-3@5s..14s", "split 1-4@5s..20s", "4-6@5s..14s"))]
-  var simulation =
-    Simulation(Scenario { panel_count: 60, thresholds: usual, faults, seed: each(0..50) })
+  var simulation = Simulation(usual_scenario(faults, each(0..50)))
 
   // Reports are withdrawn within 7 s, but a proposal that was made by then can't be taken back.
   simulation.run_until((faults[0].end else panic("it's mended")) + 7s)
@@ -100,9 +135,7 @@ test "nobody is removed long after a fault is mended" {
 
 // Seconded reports once lapsed so soon that the flaky panels never all settled at once.
 test "mildly flaky floors don't hold up a dead one for good" {
-  faults: List<Fault> = [fault("1-3@0s:25%"), fault("7@20s")]
-  var simulation =
-    Simulation(Scenario { panel_count: 60, thresholds: usual, faults, seed: each(0..10) })
+  var simulation = tower_with(["1-3@0s:25%", "7@20s"], each(0..10))
   simulation.run_to_first_change()
   first = simulation.changes.first() else panic("nothing was removed")
   expect first.removed.count(id => id / 6 + 1 == 7) == 6 and first.at < 3m
@@ -110,31 +143,33 @@ test "mildly flaky floors don't hold up a dead one for good" {
 
 // Their reports once made suspects of nearly all the sound panels, which left too few observers.
 test "four very flaky floors leave, and don't hold up a dead panel for good" {
-  simulation = run(["1-4@0s:55%", "7.01@10s"], each(0..10))
+  var simulation = tower_with(["1-4@0s:55%", "7.01@10s"], each(0..10))
+  simulation.run_until(2m)
   gone = simulation.changes.flat_map(change => change.removed)
   expect tower.describe(gone) == "floors 1-4, panel 7.01"
 }
 
 test "floors that falter before they die still leave" {
-  (troubles, seed, gone): (List<Str>, Int, Str) = each(
+  (troubles, seed, gone): (List<Text>, Int, Str) = each(
     (["1-2@0s:81%", "1-2@12.7s"], 10, "floors 1-2"),
     (["split 3@11.4s..17.4s", "4@12.5s..21.6s", "split 1-3@20.2s"], 454, "floors 1-3"),
   )
-  expect run(troubles, seed).removals() == [gone]
+  expect tower_with(troubles, seed).story_until(2m) == ["-{gone}"]
 }
 
 test "floors that come back for a moment and fail again leave in one change" {
-  expect run(["split 1-2@5s..12.5s", "split 1-2@16s"], 125).removals() == ["floors 1-2"]
+  expect tower_with(["split 1-2@5s..12.5s", "split 1-2@16s"], 125).story_until(2m)
+    == ["-floors 1-2"]
 }
 
 test "a large group that comes back for a moment waits for the last of it to be found" {
-  troubles = ["split 1-5.03@5s..12.7s", "1-5.03@14.3s"]
-  expect run(troubles, 1471).removals() == ["floors 1-4, panels 5.01 5.02 5.03"]
+  troubles: List<Text> = ["split 1-5.03@5s..12.7s", "1-5.03@14.3s"]
+  expect tower_with(troubles, 1471).story_until(2m) == ["-floors 1-4, panels 5.01 5.02 5.03"]
 }
 
 test "floors that come back as they're about to be proposed aren't removed in part" {
-  removals = run(["split 1@5s..16.5s"], 1307).removals()
-  expect removals == [] or removals == ["floor 1"]
+  story = tower_with(["split 1@5s..16.5s"], 1307).story_until(2m)
+  expect story == [] or story == ["-floor 1"]
 }
 
 test "in any mix of faults on up to four floors, the dead leave and the sound stay" {
@@ -160,16 +195,13 @@ test "in any mix of faults on up to four floors, the dead leave and the sound st
     if not is_flaky and end == "" { dead.push(floor) }
   }
 
-  simulation = run(troubles.map(text => text[..]), seed)
+  var simulation = tower_with(troubles, seed)
+  simulation.run_until(2m)
   for id in 0..60 {
     floor = id / 6 + 1
-    if dead.has(floor) { expect not simulation.latest().ring.has(id) }
-    if not troubled.has(floor) { expect simulation.latest().ring.has(id) }
+    if dead.has(floor) { expect not simulation.lists(id) }
+    if not troubled.has(floor) { expect simulation.lists(id) }
   }
-}
-
-fn Simulation.run_to_first_change(edit self) {
-  while @changes.is_empty() and @now < 4m { @run_until(@now + 1s) }
 }
 
 // Fails the first `dead` panels together, and expects one change that removes just them.
@@ -195,8 +227,8 @@ test "a group leaves in one change even with no room between the thresholds" {
 // Flaky panels cross close thresholds so often that the group is never the same for long.
 test "with close thresholds, flaky floors don't hold up a dead one for good" {
   thresholds = Thresholds { observers: 10, low: 3, high: each(3, 4) }
-  faults: List<Fault> = [fault("1-2@0s:25%"), fault("7@10s")]
-  var simulation = Simulation(Scenario { panel_count: 60, thresholds, faults, seed: each(0..10) })
+  scenario = usual_scenario(read_faults(["1-2@0s:25%", "7@10s"]), each(0..10))
+  var simulation = Simulation(Scenario { ..scenario, thresholds })
   simulation.run_until(3m)
   first = simulation.changes.first() else panic("nothing was removed")
   expect first.removed.count(id => id / 6 + 1 == 7) == 6
@@ -236,7 +268,7 @@ fn draw_building(edit rng: random.Rng) -> Scenario {
   observers = rng.between(1, rng.between(1, panel_count - 1))
   high = rng.between(1, observers)
   thresholds = Thresholds { observers, low: rng.between(1, high), high }
-  Scenario { panel_count, thresholds, seed: rng.below(1_000_000) }
+  Scenario { panel_count, thresholds, seed: draw_seed(edit rng) }
 }
 
 fn draw_cut_off(edit rng: random.Rng) -> Trouble {
@@ -283,12 +315,8 @@ test "a group that's cut off for good leaves, whatever its links did before" {
     faults.push(Fault { trouble, place: part, start: 0s, end: death - 1ms * rng.below(1000) })
   }
 
-  var simulation =
-    Simulation(Scenario { panel_count: 60, thresholds: usual, faults, seed: rng.below(1_000_000) })
-  while simulation.latest().ring.any(id => place.has(id)) and simulation.now < death + 1m {
-    simulation.run_until(simulation.now + 1s)
-  }
-
+  var simulation = Simulation(usual_scenario(faults, draw_seed(edit rng)))
+  simulation.wait_for(death + 1m, run => not run.latest().ring.any(id => place.has(id)))
   expect simulation.changes.flat_map(change => change.removed).sorted() == place.panels()
 }
 
@@ -301,8 +329,7 @@ fn expect_one_change_after_relapse(dead: Size, edit rng: random.Rng) {
     Fault { trouble: draw_cut_off(edit rng), place, start: 3s, end: back },
     Fault { trouble: draw_cut_off(edit rng), place, start: relapse, end: none },
   ]
-  var simulation =
-    Simulation(Scenario { panel_count: 60, thresholds: usual, faults, seed: rng.below(1_000_000) })
+  var simulation = Simulation(usual_scenario(faults, draw_seed(edit rng)))
   simulation.run_to_first_change()
   expect simulation.changes.map(change => change.removed.sorted()) == [place.panels()]
 }
@@ -326,21 +353,16 @@ fn draw_restart_and_death(place: Place, start: Duration, edit rng: random.Rng) -
 
 // Expects that one change removes all of `place` from 60 panels, whoever else goes.
 fn expect_to_leave_together(place: Place, take faults: List<Fault>, seed: Int) {
-  var simulation = Simulation(Scenario { panel_count: 60, thresholds: usual, faults, seed })
-  var gone = List<PanelId>()
-  while gone.is_empty() and simulation.now < 5m {
-    simulation.run_until(simulation.now + 1s)
-    gone = place.panels().filter(id => not simulation.latest().ring.has(id))
-  }
-
-  expect gone == place.panels()
+  var simulation = Simulation(usual_scenario(faults, seed))
+  simulation.wait_for(5m, run => not place.panels().all(id => run.lists(id)))
+  expect not place.panels().any(id => simulation.lists(id))
 }
 
 test "a group that only some observers had reported leaves in one change when it dies" {
   var rng = random.new(each(0..400))
   place = Place { first: 0, last: rng.between(5, rng.between(11, 28)) }
   faults = draw_restart_and_death(place, 1s, edit rng)
-  expect_to_leave_together(place, faults, rng.below(1_000_000))
+  expect_to_leave_together(place, faults, draw_seed(edit rng))
 }
 
 test "such a group leaves in one change even while another removal is waiting" {
@@ -354,22 +376,22 @@ test "such a group leaves in one change even while another removal is waiting" {
 
   start = 1ms * rng.between(1000, 15_000)
   faults = others + draw_restart_and_death(place, start, edit rng)
-  expect_to_leave_together(place, faults, rng.below(1_000_000))
+  expect_to_leave_together(place, faults, draw_seed(edit rng))
 }
 
 test "a short outage during another removal's hold-up doesn't use up a floor's later wait" {
-  (troubles, seed) = each(
+  (troubles, seed): (List<Text>, Int) = each(
     (["1@10.91s..16.1s", "7@5s", "1@24.14s..28.7s", "1@33.67s", "9@0s:26%"], 267693),
     (["1@7.09s..12.12s", "7@5s", "1@20.42s..25.44s", "1@29.82s", "9@0s:20%"], 443461),
   )
-  expect_to_leave_together(Place { first: 0, last: 5 }, troubles.map(text => fault(text)), seed)
+  expect_to_leave_together(Place { first: 0, last: 5 }, read_faults(troubles), seed)
 }
 
 // The hold-ups that one panel has seen, counted apart from its own count.
-type HoldUps { removal: Group = [], seconds: Map<PanelId, Int> = Map() }
+type SeenHoldUps { removal: Group = [], seconds: Map<PanelId, Int> = Map() }
 
 // Call this at each of the panel's ticks. Returns those that have held up a removal for 30 s.
-fn HoldUps.count(edit self, tallies: Tallies) -> List<PanelId> {
+fn SeenHoldUps.count(edit self, tallies: Tallies) -> List<PanelId> {
   if not Set.of(@removal).has_any(Set.of(tallies.failed + tallies.unsettled)) { @seconds = Map() }
   if tallies.failed.is_empty() { return [] }
 
@@ -387,7 +409,7 @@ fn audit(scenario: Scenario, end: Duration) -> SoundLosses {
   var simulation = Simulation(scenario)
   everyone = simulation.building.first.ring
   sound = Set.of(everyone.filter(id => not scenario.faults.any(each => each.place.has(id))))
-  var hold_ups = Map<(PanelId, Size), HoldUps>(), excuses = Set<(PanelId, PanelId)>()
+  var hold_ups = Map<(PanelId, Size), SeenHoldUps>(), excuses = Set<(PanelId, PanelId)>()
 
   while simulation.ticks.first() is some((due, id)) and due <= end {
     simulation.run_until(due)
@@ -397,7 +419,7 @@ fn audit(scenario: Scenario, end: Duration) -> SoundLosses {
         expect not sound.has(subject) or excuses.has((id, subject))
       }
 
-      edit seen = hold_ups.get_or_insert((id, panel.number()), HoldUps {})
+      edit seen = hold_ups.get_or_insert((id, panel.number()), SeenHoldUps {})
       for subject in seen.count(Tallies.of(panel.board, scenario.thresholds)) {
         excuses.add((id, subject))
       }
@@ -413,20 +435,15 @@ fn audit(scenario: Scenario, end: Duration) -> SoundLosses {
 // observers.
 test "among 300 panels, a sound one goes only after it has held up a removal for 30 s" {
   set_time_limit(300s)
-  high_rise = Layout { floors: 25, per_floor: 12 }
-  faults: List<Fault> = [
-    parse_fault("7@10s", :outage, high_rise) else panic("bad fault"),
-    parse_flaky("1-4@0s:25%", high_rise) else panic("bad fault"),
-  ]
-  seed = each(3, 6, 18)
-  losses = audit(Scenario { panel_count: 300, thresholds: usual, faults, seed }, 170s)
+  faults = read_faults(["7@10s", "1-4@0s:25%"], high_rise)
+  losses = audit(usual_scenario(faults, each(3, 6, 18), layout: high_rise), 170s)
   expect losses.excused == [] and losses.unexcused == []
 }
 
 test "beside flaky floors, a sound panel goes only after it has held up a removal for 30 s" {
-  troubles = ["1-3@0s:{each(20, 25, 30, 50)}%", "7@10s..30s", "7@50s"]
-  faults = troubles.map(text => fault(text))
-  scenario = Scenario { panel_count: 60, thresholds: usual, faults, seed: each(0..10) }
+  troubles: List<Text> = ["1-3@0s:{each(20, 25, 30, 50)}%", "7@10s..30s", "7@50s"]
+  faults = read_faults(troubles)
+  scenario = usual_scenario(faults, each(0..10))
   expect audit(scenario, 150s).unexcused == []
 }
 
@@ -446,31 +463,14 @@ test "whatever the thresholds, a sound panel reports another only after such a h
 // Rule 6 in NOTES.md names this limit.
 test "if one report is enough, one flaky observer can get a sound panel removed" {
   thresholds = Thresholds { observers: 1, low: 1, high: 1 }
-  scenario = Scenario { panel_count: 60, thresholds, faults: [fault("1@0s:25%")] }
+  scenario = Scenario { ..usual_scenario([fault("1@0s:25%")]), thresholds }
   expect audit(scenario, 2m).unexcused != []
-}
-
-// The tower, with panels that may come back.
-fn rejoining(troubles: [Str], seed: Int, wait: Duration = 10s, loss: Percent = 0) -> Simulation {
-  faults = troubles.map(text => fault(text))
-  Simulation(Scenario { panel_count: 60, thresholds: usual, faults, loss, rejoin: wait, seed })
-}
-
-// Runs until `end`, and describes each change, as in "-floor 3 +floor 7".
-fn Simulation.story_until(edit self, end: Duration) -> List<Text> {
-  @run_until(end)
-  @changes.map(change => {
-    var parts = List<Text>()
-    if not change.removed.is_empty() { parts.push("-{tower.describe(change.removed)}") }
-    if not change.added.is_empty() { parts.push("+{tower.describe(change.added)}") }
-    parts.join(" ")
-  })
 }
 
 test "floors that are mended together come back together, after their wait and within 30 s more" {
   trouble = each("3-6@5s..50s", "split 3-6@5s..50s", "3-6@5s..50s:80%")
   (wait, loss) = each((1s, 0), (10s, 0), (10s, 2), (90s, 2))
-  var simulation = rejoining([trouble], each(0..5), wait, loss)
+  var simulation = tower_with([trouble], each(0..5), loss, rejoin: wait)
   expect simulation.story_until(50s + wait) == ["-floors 3-6"]
   expect simulation.story_until(80s + wait) == ["-floors 3-6", "+floors 3-6"]
   expect simulation.is_in_step() and simulation.latest().ring == simulation.building.first.ring
@@ -491,8 +491,8 @@ test "a mended group comes back in one change, whatever the thresholds" {
 }
 
 test "with --rejoin, a run is the same up to and including its first change" {
-  faults = ["4@10s..{each(15, 18, 40)}s", "7@5s:30%"].map(text => fault(text))
-  scenario = Scenario { panel_count: 60, thresholds: usual, faults, loss: 2, seed: each(0..5) }
+  faults = read_faults(["4@10s..{each(15, 18, 40)}s", "7@5s:30%"])
+  scenario = usual_scenario(faults, each(0..5), loss: 2)
   var without = Simulation(scenario)
   var rejoining_too = Simulation(Scenario { ..scenario, rejoin: 1s })
   without.run_to_first_change()
@@ -501,22 +501,26 @@ test "with --rejoin, a run is the same up to and including its first change" {
 }
 
 test "floors that left in different changes come back in one, though they outnumber the members" {
-  var simulation =
-    rejoining(["1-4@5s..2m", "split 5-6@45s..2m", "7@75s..2m", "8@95s..2m"], each(0..10), loss: 2)
+  var simulation = tower_with(
+    ["1-4@5s..2m", "split 5-6@45s..2m", "7@75s..2m", "8@95s..2m"],
+    each(0..10),
+    loss: 2,
+    rejoin: 10s,
+  )
   expect simulation.story_until(160s)
     == ["-floors 1-4", "-floors 5-6", "-floor 7", "-floor 8", "+floors 1-8"]
   expect simulation.is_in_step()
 }
 
 test "a panel comes back even if every other member of its last list has gone" {
-  troubles = [
+  troubles: List<Text> = [
     "1-4@5s..3m",
     "5-6@45s..3m",
     "7.01@80s..7m",
     "7.02-8@4m",
     "9-10@5m",
   ]
-  var simulation = rejoining(troubles, each(0..5))
+  var simulation = tower_with(troubles, each(0..5), rejoin: 10s)
   expect simulation.story_until(7m + 40s)[3..]
     == ["+floors 1-6", "-floor 8, panels 7.02 7.03 7.04 7.05 7.06", "-floors 9-10", "+panel 7.01"]
 }
@@ -524,7 +528,7 @@ test "a panel comes back even if every other member of its last list has gone" {
 test "the wait doubles with each removal of a panel, up to eight times the first" {
   // Floor 2 is out for the first 30 s of every five minutes, and floor 9 just once, at the end.
   troubles = List.filled_by(5, at => "2@{5 * at}m..{300 * at + 30}s") + ["9@25m..1530s"]
-  var simulation = rejoining(troubles.map(text => text[..]), 1, 30s)
+  var simulation = tower_with(troubles, 1, rejoin: 30s)
   simulation.run_until(27m)
   returns = simulation.changes.filter(change => not change.added.is_empty())
   expect returns.size == 6
@@ -535,13 +539,13 @@ test "the wait doubles with each removal of a panel, up to eight times the first
 
 test "a short blip doesn't restart the wait, but five misses do" {
   (blip, start) = each(("4@60s..62s", 30s), ("4@60s..66s", 66s))
-  var simulation = rejoining(["4@5s..30s", blip], each(0..10), 1m)
+  var simulation = tower_with(["4@5s..30s", blip], each(0..10), rejoin: 1m)
   expect simulation.story_until(start + 1m) == ["-floor 4"]
   expect simulation.story_until(start + 75s) == ["-floor 4", "+floor 4"]
 }
 
 test "another floor's return restarts a wait" {
-  var simulation = rejoining(["4@5s..40s", "5@5s..70s"], each(0..5), 1m)
+  var simulation = tower_with(["4@5s..40s", "5@5s..70s"], each(0..5), rejoin: 1m)
   expect simulation.story_until(115s) == ["-floors 4-5", "+floor 4"]
   restart = simulation.changes[1].at
   expect simulation.story_until(restart + 1m) == ["-floors 4-5", "+floor 4"]
@@ -549,13 +553,13 @@ test "another floor's return restarts a wait" {
 }
 
 test "a floor that still loses a quarter stays out, and holds up another for 30 s at most" {
-  var simulation = rejoining(["3-4@5s..40s", "4@30s:25%"], each(0..20))
+  var simulation = tower_with(["3-4@5s..40s", "4@30s:25%"], each(0..20), rejoin: 10s)
   expect simulation.story_until(85s) == ["-floors 3-4", "+floor 3"]
   expect simulation.story_until(10m) == ["-floors 3-4", "+floor 3"]
 }
 
 test "a floor whose loss is mended waits from then, and comes back together" {
-  var simulation = rejoining(["4@5s..30s", "4@20s..3m:25%"], each(0..20), 2m)
+  var simulation = tower_with(["4@5s..30s", "4@20s..3m:25%"], each(0..20), rejoin: 2m)
   expect simulation.story_until(290s) == ["-floor 4"]
   expect simulation.story_until(330s) == ["-floor 4", "+floor 4"]
 }
@@ -570,25 +574,25 @@ test "floors that are mended one after another each come back whole" {
 
   // A flaky floor makes the members' patience run out, at any moment in the others' arrival.
   troubles.extend(["4@5s..50s", "4@40s:25%"])
-  var simulation = rejoining(troubles.map(text => text[..]), rng.below(1_000_000), loss: 2)
+  var simulation = tower_with(troubles, draw_seed(edit rng), loss: 2, rejoin: 10s)
   story = simulation.story_until(200s)
   expect not story.any(line => line.contains("panel")) and simulation.latest().ring.size == 54
 }
 
 test "a floor with one slow panel isn't split when patience with a flaky floor runs out" {
-  troubles = ["1@5s..50s", "2@5s..56.67s", "3@5s..73.77s", "4@5s..50s", "4@40s:25%"]
-  var simulation = rejoining(troubles, 76, loss: 2)
+  troubles: List<Text> = ["1@5s..50s", "2@5s..56.67s", "3@5s..73.77s", "4@5s..50s", "4@40s:25%"]
+  var simulation = tower_with(troubles, 76, loss: 2, rejoin: 10s)
   expect simulation.story_until(150s) == ["-floors 1-4", "+floors 1-2", "+floor 3"]
 }
 
 test "a removal doesn't wait for a panel with too few vouches, or for one that's still waiting" {
   (trouble, wait) = each(("4@30s:25%", 10s), ("4@30s:15%", 20s), ("4@30s:0%", 1m))
-  var simulation = rejoining(["4@5s..40s", trouble, "8@55s"], each(0..10), wait)
+  var simulation = tower_with(["4@5s..40s", trouble, "8@55s"], each(0..10), rejoin: wait)
   expect simulation.story_until(71s) == ["-floor 4", "-floor 8"]
 }
 
 test "a returning panel reports nobody for what it missed while it was cut off" {
-  var simulation = rejoining(["1-4@5s..50s"], each(0..5))
+  var simulation = tower_with(["1-4@5s..50s"], each(0..5), rejoin: 10s)
   while simulation.now < 90s {
     simulation.run_until(simulation.now + 100ms)
     for panel in simulation.building.panels {
@@ -612,13 +616,7 @@ test "a group that fails just as a return is decided leaves in one change, and t
       end: none,
     },
   ]
-  var simulation = Simulation(Scenario {
-    panel_count: 60,
-    thresholds: usual,
-    faults,
-    rejoin: 10s,
-    seed: rng.below(1_000_000),
-  })
+  var simulation = Simulation(usual_scenario(faults, draw_seed(edit rng), rejoin: 10s))
 
   simulation.run_until(130s)
   removals =
@@ -632,27 +630,24 @@ test "a group that fails just as a return is decided leaves in one change, and t
 test "a few panels whose observers are about to be replaced by newcomers leave together" {
   (floors, trouble, seed) =
     each(("1-3", "split 10.05-10@99.25s", 3637), ("1-4", "10.05-10@99.18s", 3888))
-  var simulation = rejoining(["{floors}@0s..85s", trouble], seed, loss: 2)
+  var simulation = tower_with(["{floors}@0s..85s", trouble], seed, loss: 2, rejoin: 10s)
   expect simulation.story_until(140s)
     == ["-floors {floors}", "+floors {floors}", "-panels 10.05 10.06"]
 }
 
 test "a floor that fails again during the vote is added, and then removed as usual" {
-  var simulation = rejoining(["4@5s..40s", "4@57s"], each(0..10))
+  var simulation = tower_with(["4@5s..40s", "4@57s"], each(0..10), rejoin: 10s)
   expect simulation.story_until(80s) == ["-floor 4", "+floor 4", "-floor 4"]
 }
 
 // A panel with two flaky sponsors has too few vouches until one of them is replaced.
 test "beside flaky members, a panel is left out only after a 30 s hold-up, and not for good" {
   (trouble, wait) = each(("3@30s:15%", 10s), ("3@30s:15%", 2m), ("3@30s..4m:22%", 80s))
-  var simulation = rejoining(["7@0s..60s", trouble], each(0..10), wait)
+  var simulation = tower_with(["7@0s..60s", trouble], each(0..10), rejoin: wait)
   simulation.run_until(60s + wait + 30s)
   expect simulation.latest().ring.size == 54 or simulation.changes[1].added.size == 6
 
-  while simulation.latest().ring.size < 60 and simulation.now < 30m {
-    simulation.run_until(simulation.now + 1s)
-  }
-
+  simulation.wait_for(30m, run => run.latest().ring.size == 60)
   expect simulation.latest().ring.size == 60
     and simulation.changes[1..].all(change => change.removed.is_empty())
 }
@@ -680,9 +675,7 @@ fn expect_to_leave_in_time(scenario: Scenario) {
   troubled = scenario.faults.flat_map(each => each.place.panels()).sorted()
   deadline = (scenario.faults.map(each => each.start).max() else panic("no fault")) + 90s
   var simulation = Simulation(scenario)
-  while simulation.now < deadline and troubled.any(id => simulation.latest().ring.has(id)) {
-    simulation.run_until(min(simulation.now + 1s, deadline))
-  }
+  simulation.wait_for(deadline, run => not troubled.any(id => run.lists(id)))
 
   expect simulation.changes.flat_map(change => change.removed).sorted() == troubled
   for one in scenario.faults {
@@ -695,7 +688,6 @@ fn expect_to_leave_in_time(scenario: Scenario) {
 // Up to a third of the floors lose 50% or more. Some may begin later, or lose another share, and
 // another floor may die.
 fn draw_bad_riser(layout: Layout, edit rng: random.Rng) -> Scenario {
-  panel_count = layout.floors * layout.per_floor
   flaky = rng.between(rng.between(1, layout.floors / 3), layout.floors / 3)
   early = if rng.chance(0.5) { flaky } else { rng.between(1, flaky) }
   later = if rng.chance(0.5) { 10s } else { 1ms * rng.between(10_000, 50_000) }
@@ -705,16 +697,16 @@ fn draw_bad_riser(layout: Layout, edit rng: random.Rng) -> Scenario {
   var faults = List<Fault>()
   for text in troubles {
     percent = if rng.chance(0.2) { 50 } else { rng.between(50, 100) }
-    faults.push(parse_flaky("{text}:{percent}%", layout) else panic("bad fault"))
+    faults.push(fault("{text}:{percent}%", layout))
   }
 
   if rng.chance(0.7) {
     death = "{layout.floors}@{rng.below(40_000)}ms"
-    faults.push(parse_fault(death, :outage, layout) else panic("bad fault"))
+    faults.push(fault(death, layout))
   }
 
   loss: Percent = if rng.chance(0.5) { 2 } else { 0 }
-  Scenario { panel_count, thresholds: usual, faults, loss, seed: rng.below(1_000_000) }
+  usual_scenario(faults, draw_seed(edit rng), loss, layout: layout)
 }
 
 test "up to a third of the floors leave in time if they're badly flaky, and take nobody sound" {
@@ -727,34 +719,31 @@ test "up to a third of the floors leave in time if they're badly flaky, and take
 test "badly flaky floors leave in time among 300 panels too" {
   set_time_limit(120s)
   var rng = random.new(each(0..20))
-  expect_to_leave_in_time(draw_bad_riser(Layout { floors: 25, per_floor: 12 }, edit rng))
+  expect_to_leave_in_time(draw_bad_riser(high_rise, edit rng))
 }
 
 // One panel's flaky observers had reported it, but its stand-ins had yet to miss five probes in a
 // row.
 test "a floor that turns flaky while others are being reported isn't split" {
-  (troubles, seed) = each(
+  (troubles, seed): (List<Text>, Int) = each(
     (["1-2@0s:50%", "3@11s:50%"], 185),
     (["1-2@0s:50%", "3@15s:50%"], 1592),
     (["1-2@0s:50%", "3@19s:50%"], 1248),
   )
-  faults = troubles.map(text => fault(text))
-  expect_to_leave_in_time(Scenario { panel_count: 60, thresholds: usual, faults, seed })
+  faults = read_faults(troubles)
+  expect_to_leave_in_time(usual_scenario(faults, seed))
 }
 
 // The vote once took up to a minute, since the flaky panels kept starting ballots of their own.
 test "floors that turn flaky during the vote on a dead one don't keep it listed" {
-  (troubles, loss, seed): (List<Str>, Percent, Int) = each(
+  (troubles, loss, seed): (List<Text>, Percent, Int) = each(
     (["12@1.8s", "1-4@10s:80%"], 2, 1862),
     (["12@1.5s", "1-4@10s:95%"], 0, 1129),
     (["12@0.6s", "1-4@10s:85%"], 0, 979),
   )
   layout = Layout { floors: 12, per_floor: 5 }
-  faults: List<Fault> = [
-    parse_fault(troubles[0], :outage, layout) else panic("bad fault"),
-    parse_flaky(troubles[1], layout) else panic("bad fault"),
-  ]
-  var simulation = Simulation(Scenario { panel_count: 60, thresholds: usual, faults, loss, seed })
+  var simulation =
+    Simulation(usual_scenario(read_faults(troubles, layout), seed, loss, layout: layout))
   simulation.run_until(40s)
   expect simulation.changes.first().map(change => layout.describe(change.removed)) == "floor 12"
 }
@@ -796,14 +785,13 @@ fn draw_passing_loss(layout: Layout, edit rng: random.Rng) -> Scenario {
     start = rng.below(15_000)
     times = "{start}ms..{start + rng.between(3000, 60_000)}ms"
     percent = if rng.chance(0.7) { rng.between(20, 40) } else { rng.between(1, 100) }
-    faults.push(parse_flaky("{place}@{times}:{percent}%", layout) else panic("bad fault"))
+    faults.push(fault("{place}@{times}:{percent}%", layout))
   }
 
   death = "{layout.floors}@{rng.below(rng.between(1, 60_000))}ms"
-  faults.push(parse_fault(death, :outage, layout) else panic("bad fault"))
+  faults.push(fault(death, layout))
   loss: Percent = if rng.chance(0.7) { 2 } else { rng.below(2) }
-  panel_count = layout.floors * layout.per_floor
-  Scenario { panel_count, thresholds: usual, faults, loss, seed: rng.below(1_000_000) }
+  usual_scenario(faults, draw_seed(edit rng), loss, layout: layout)
 }
 
 test "loss that has ended keeps no dead floor listed, and is forgotten within a minute" {
@@ -816,20 +804,18 @@ test "loss that has ended keeps no dead floor listed, and is forgotten within a 
 test "loss that has ended is forgotten among 300 panels too" {
   set_time_limit(120s)
   var rng = random.new(each(0..6))
-  expect_loss_to_leave_no_trace(draw_passing_loss(Layout { floors: 25, per_floor: 12 }, edit rng))
+  expect_loss_to_leave_no_trace(draw_passing_loss(high_rise, edit rng))
 }
 
 test "in drawn runs, loss that has ended gets nobody removed late beside floors that stay flaky" {
   var rng = random.new(each(0..60))
   end = rng.between(15, 40)
-  faults = [
+  faults = read_faults([
     "1@10s..{end}s:{rng.between(25, 70)}%",
     "2-3@0s:{rng.between(10, 30)}%",
     "10@{rng.below(end)}s",
-  ].map(text => fault(text))
-  seed = rng.below(1_000_000)
-  var simulation =
-    Simulation(Scenario { panel_count: 60, thresholds: usual, faults, loss: 2, seed })
+  ])
+  var simulation = Simulation(usual_scenario(faults, draw_seed(edit rng), loss: 2))
   simulation.run_until(1s * end + 2m)
   expect_no_late_removal(simulation, faults)
 }
@@ -841,28 +827,24 @@ test "panels whose loss has ended aren't removed a minute later, beside floors t
     (Layout { floors: 12, per_floor: 5 }, "1@10s..19.6s:48%", "2-4@0s:21%", "12@19s", 2, 857917),
     (Layout { floors: 6, per_floor: 10 }, "1@10s..24.3s:46%", "2@6s:22%", "6@25s", 0, 426396),
   )
-  faults: List<Fault> = [
-    parse_fault(dead, :outage, layout) else panic("bad fault"),
-    parse_flaky(mended, layout) else panic("bad fault"),
-    parse_flaky(flaky, layout) else panic("bad fault"),
-  ]
-  var simulation = Simulation(Scenario { panel_count: 60, thresholds: usual, faults, loss, seed })
+  faults = read_faults([dead, mended, flaky], layout)
+  var simulation = Simulation(usual_scenario(faults, seed, loss, layout: layout))
   simulation.run_until(3m)
   expect_no_late_removal(simulation, faults)
   expect not simulation.latest().ring.any(id => faults[0].place.has(id))
 }
 
+fn Simulation.has_proposal(self) -> Bool {
+  @building.panels.any(panel => panel.elections[0].proposal is not none)
+}
+
 // A panel may be proposed for up to 25 s after its loss, so a longer vote could remove it too late.
 test "beside flaky floors, a change is decided within 35 s of when it's first proposed" {
   var rng = random.new(each(0..60))
-  faults = ["1-3@0s:{rng.between(20, 45)}%", "10@10s"].map(text => fault(text))
-  seed = rng.below(1_000_000)
-  var simulation =
-    Simulation(Scenario { panel_count: 60, thresholds: usual, faults, loss: 2, seed })
-  while simulation.building.panels.all(panel => panel.elections[0].proposal is none) {
-    expect simulation.now < 5m
-    simulation.run_until(simulation.now + 1s)
-  }
+  troubles: List<Text> = ["1-3@0s:{rng.between(20, 45)}%", "10@10s"]
+  var simulation = tower_with(troubles, draw_seed(edit rng), loss: 2)
+  simulation.wait_for(5m, run => run.has_proposal())
+  expect simulation.has_proposal()
 
   simulation.run_until(simulation.now + 34s)
   expect not simulation.changes.is_empty()
@@ -896,8 +878,7 @@ test "a panel is off just while some cut covers it, and does nothing in that tim
 }
 
 test "a cut restarts a panel, however short it is" {
-  faults = [fault("1-5@0s"), fault("cut 9@20s..20.000001s")]
-  var simulation = Simulation(Scenario { panel_count: 60, thresholds: usual, faults })
+  var simulation = tower_with(["1-5@0s", "cut 9@20s..20.000001s"])
   simulation.run_until(19.999999s)
   expect simulation.building.panels[48..54].all(panel => not panel.board.latest.is_empty())
   simulation.run_until(20.000001s)
@@ -905,11 +886,10 @@ test "a cut restarts a panel, however short it is" {
 }
 
 test "a run is the same up to its first power cut" {
-  troubles = ["4@5s..20s", "7@0s:30%", "split 9@30s"].map(text => fault(text))
-  scenario = Scenario { panel_count: 60, thresholds: usual, loss: 2, rejoin: 2s, seed: each(0..5) }
-  var without = Simulation(Scenario { ..scenario, faults: troubles })
-  var with_cut =
-    Simulation(Scenario { ..scenario, faults: troubles + [fault("cut 1-10@90s..95s")] })
+  troubles: List<Text> = ["4@5s..20s", "7@0s:30%", "split 9@30s"]
+  seed = each(0..5)
+  var without = tower_with(troubles, seed, loss: 2, rejoin: 2s)
+  var with_cut = tower_with(troubles + ["cut 1-10@90s..95s"], seed, loss: 2, rejoin: 2s)
   without.run_until(89.999s)
   with_cut.run_until(89.999s)
   expect not without.changes.is_empty() and without.changes == with_cut.changes
@@ -930,8 +910,7 @@ test "a power cut of up to 3 s gets nobody reported, let alone removed" {
   var rng = random.new(each(0..150))
   length = if rng.chance(0.5) { 3s } else { 1ms * rng.between(1, 3000) }
   faults: List<Fault> = [draw_power_cut(1ms * rng.below(5000), length, edit rng)]
-  var simulation =
-    Simulation(Scenario { panel_count: 60, thresholds: usual, faults, seed: rng.below(1_000_000) })
+  var simulation = Simulation(usual_scenario(faults, draw_seed(edit rng)))
   simulation.run_until(20s)
   expect simulation.changes == []
   expect simulation.building.panels.all(panel => panel.board.latest.is_empty())
@@ -954,8 +933,7 @@ test "a building that's half without power waits, and is whole again once that's
   place = Place { first: 0, last: rng.between(29, 59) }
   end = 1ms * rng.between(8000, 45_000)
   faults: List<Fault> = [Fault { trouble: :power_cut, place, start: 3s, end }]
-  var simulation =
-    Simulation(Scenario { panel_count: 60, thresholds: usual, faults, seed: rng.below(1_000_000) })
+  var simulation = Simulation(usual_scenario(faults, draw_seed(edit rng)))
   simulation.run_until(end + 40s)
   expect simulation.changes == []
 }
@@ -966,13 +944,7 @@ test "a short cut at any stage of a removal or a return neither stops it nor spl
   var rng = random.new(each(0..200))
   faults: List<Fault> = [fault(if rng.chance(0.5) { "10@3s..60s" } else { "7-10@3s..60s" })]
   floors = tower.describe(faults[0].place.panels())
-  scenario = Scenario {
-    panel_count: 60,
-    thresholds: usual,
-    faults,
-    rejoin: 5s,
-    seed: rng.below(1_000_000),
-  }
+  scenario = usual_scenario(faults, draw_seed(edit rng), rejoin: 5s)
 
   var undisturbed = Simulation(scenario)
   undisturbed.run_until(90s)
@@ -995,34 +967,28 @@ test "after any power cuts, the dead floor has left and everyone else is listed"
     faults.push(draw_power_cut(1ms * rng.below(80_000), length, edit rng))
   }
 
-  var simulation = Simulation(Scenario {
-    panel_count: 60,
-    thresholds: usual,
-    faults,
-    loss: 2,
-    rejoin: 5s,
-    seed: rng.below(1_000_000),
-  })
+  var simulation = Simulation(usual_scenario(faults, draw_seed(edit rng), loss: 2, rejoin: 5s))
 
   simulation.run_until(4m)
   expect tower.describe(simulation.latest().ring) == "floors 1-9" and simulation.is_in_step()
 }
 
 test "a wait that has doubled is still doubled after a cut of the whole building" {
-  var simulation = rejoining(["4@5s..30s", "4@70s..100s", "cut 1-10@110s..120s"], each(0..5), 20s)
+  var simulation =
+    tower_with(["4@5s..30s", "4@70s..100s", "cut 1-10@110s..120s"], each(0..5), rejoin: 20s)
   expect simulation.story_until(160s) == ["-floor 4", "+floor 4", "-floor 4"]
   expect simulation.story_until(175s) == ["-floor 4", "+floor 4", "-floor 4", "+floor 4"]
 }
 
 test "without --rejoin, a floor that was removed while it was off learns that, and stays out" {
-  simulation = run(["cut 4@10s..60s"], each(0..5))
-  expect simulation.removals() == ["floor 4"]
+  var simulation = tower_with(["cut 4@10s..60s"], each(0..5))
+  expect simulation.story_until(2m) == ["-floor 4"]
   expect simulation.building.panels.all(panel => panel.number() == 2)
 }
 
 // A panel with two sponsors that restart has too few vouches until they have waited again.
 test "when sponsors restart in a long wait, a panel is left out only after 30 s, and not for good" {
-  var simulation = rejoining(["10@5s..30s", "cut 1@76s..77s"], each(0..30), 1m)
+  var simulation = tower_with(["10@5s..30s", "cut 1@76s..77s"], each(0..30), rejoin: 1m)
   simulation.run_until(120s)
   expect simulation.changes[1..].all(change => change.added.size == 6)
 
@@ -1048,7 +1014,7 @@ fn run_lossy_mend(
     thresholds: usual,
     faults: [Fault { trouble, place, start: 3s, end }],
     loss: if rng.chance(0.8) { 10 } else { rng.below(10) },
-    seed: rng.below(1_000_000),
+    seed: draw_seed(edit rng),
   })
 
   simulation.run_until(end + 2m)
@@ -1088,8 +1054,7 @@ test "up to 3 s of a cut or an outage cost a floor nothing, whenever other floor
     Fault { trouble: earlier, place: Place { first: 0, last }, start: 6s, end: mend },
     Fault { trouble, place: Place { first: 54, last: 59 }, start, end },
   ]
-  var simulation =
-    Simulation(Scenario { panel_count: 60, thresholds: usual, faults, seed: rng.below(1_000_000) })
+  var simulation = Simulation(usual_scenario(faults, draw_seed(edit rng)))
   simulation.run_until(mend + 45s)
   expect simulation.changes.all(change => change.removed.all(id => id <= last))
 }
@@ -1112,21 +1077,19 @@ test "while a tenth of the floors keep restarting, a dead one leaves whole and a
   layout = each(tower, Layout { floors: 20, per_floor: 3 }, Layout { floors: 30, per_floor: 3 })
   var rng = random.new(each(0..80))
   death = 1ms * rng.below(40_000)
-  outage = parse_fault("{layout.floors}@{death.ms()}ms", :outage, layout) else panic("bad fault")
+  outage = fault("{layout.floors}@{death.ms()}ms", layout)
   var faults: List<Fault> = [outage]
   for floor in 1..=layout.floors / 10 {
     place = layout.parse_place("{floor}") else panic("bad floor")
     faults.append(draw_restarts(place, death + 90s, edit rng))
   }
 
-  panel_count = layout.floors * layout.per_floor
-  var simulation =
-    Simulation(Scenario { panel_count, thresholds: usual, faults, seed: rng.below(1_000_000) })
+  var simulation = Simulation(usual_scenario(faults, draw_seed(edit rng), layout: layout))
   simulation.run_until(death + 90s)
   expect simulation.changes.map(change => change.removed.sorted()) == [outage.place.panels()]
 }
 
 test "a dead floor leaves though the whole building restarts every twenty seconds" {
   cuts = List.filled_by(6, at => "cut 1-10@{20 * at}s..{20 * at + 1}s")
-  expect run((cuts + ["10@45s"]).map(text => text[..]), each(0..5)).removals() == ["floor 10"]
+  expect tower_with(cuts + ["10@45s"], each(0..5)).story_until(2m) == ["-floor 10"]
 }
