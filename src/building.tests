@@ -50,7 +50,7 @@ test "panels that all act at once, in any order, agree on every list" (seed: u32
   _ = act_at_once(seed, none, 3000)
 }
 
-test "so do panels that keep leaving and coming back" {
+test "panels that keep leaving and coming back agree on every list" {
   var returns = 0
   for seed in 0..30 {
     elections = act_at_once(seed, 1s, 30_000).panels[0].elections
@@ -60,7 +60,7 @@ test "so do panels that keep leaving and coming back" {
   expect returns >= 30
 }
 
-test "so do panels that keep losing power" {
+test "panels that keep losing power agree on every list" {
   var changes = 0
   for seed in 0..60 {
     changes += act_at_once(seed, 1s, 30_000, has_power_cuts: true).panels[0].number() - 1

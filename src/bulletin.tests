@@ -32,7 +32,7 @@ test "a change in what's weak goes out with the next repeat, as a new version" {
     == Report { membership_number: 1, version: 2, subjects: [7], remarks }
 }
 
-test "after a restart, it withdraws what it had said, and is silent if it had said nothing" {
+test "after a restart, a bulletin withdraws what it had said, or is silent if it had said nothing" {
   var bulletin = Bulletin<Caveats>(1)
   _ = bulletin.versions(3, [])
   bulletin = bulletin.restarted()
@@ -46,7 +46,9 @@ test "after a restart, it withdraws what it had said, and is silent if it had sa
 
 type Step = tick(is_down: Bool, is_witnessed: Bool) | restart
 
-test "each report is a repeat of the last or newer, however it restarts" (steps: List<Step>) {
+test "each report is a repeat of the last or newer, however its observer restarts" (
+  steps: List<Step>,
+) {
   var bulletin = Bulletin<Caveats>(1), last: Report? = none
   for step in steps {
     :tick(is_down, is_witnessed) = step else {

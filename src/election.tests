@@ -165,6 +165,12 @@ test "whatever the network does, all decide the same change, and one that was pr
   expect_agreement(seed, has_restarts: false)
 }
 
-test "so they do if they keep restarting" (seed: u32) { expect_agreement(seed, has_restarts: true) }
+test "members that keep restarting all decide the same change, and one that was proposed" (
+  seed: u32,
+) {
+  expect_agreement(seed, has_restarts: true)
+}
 
-test "so does a member that missed the whole vote" { expect_agreement(131077, has_restarts: true) }
+test "a member that missed the whole vote decides the same change as the rest" {
+  expect_agreement(131077, has_restarts: true)
+}

@@ -22,13 +22,13 @@ test "a panel with too few vouches is waited for" {
   expect gathering.after(1, [1, 2]) == [1, 2]
 }
 
-test "but for thirty ticks at most, however many take turns at it" {
+test "panels with too few vouches are waited for thirty ticks at most, however many take turns" {
   var gathering = Gathering()
   for other in 2..12 { expect gathering.after(3, [1], [other]) == [] }
   expect gathering.after(1, [1], [12]) == [1]
 }
 
-test "a panel that keeps crossing the threshold gets no longer" {
+test "a panel whose vouches keep crossing the threshold is waited for thirty ticks at most" {
   var gathering = Gathering()
   for _ in 0..15 {
     expect gathering.after(1, [1], [2, 3]) == [] and gathering.after(1, [1, 2], [3]) == []

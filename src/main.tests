@@ -6,8 +6,8 @@ const tower = "--floors 10 --per-floor 6"
 
 fn with_tool(scene: fn()) { scenarios.run(main, autostart: false, scene) }
 
-test "it prints each fault and each change, in order" with scenarios {
-  expected = [
+test "the command prints each fault and each change, in order" with scenarios {
+  expect_lines("{small} --outage 2-3@10s..40s --flaky 7.02@30s:80%", [
     "   0.0s  membership 1: 40 panels",
     "  10.0s  outage on floors 2-3 begins",
     "  23.8s  membership 2: 32 panels, removed 8 (floors 2-3), proposed by 30, fast vote",
@@ -15,98 +15,78 @@ test "it prints each fault and each change, in order" with scenarios {
     "  38.9s  membership 3: 31 panels, removed 1 (panel 7.02), proposed by 24, fast vote",
     "  40.0s  outage on floors 2-3 ends",
     " 100.0s  end: 2 changes removed 9 panels, and 31 of 31 members have membership 3",
-  ]
-  with_tool(() => {
-    result = run_command("{small} --outage 2-3@10s..40s --flaky 7.02@30s:80%")
-    expect result == CommandResult { stdout: expected.join("\n") + "\n" }
-  })
+  ])
 }
 
-test "it says who is still cut off when time runs out" with scenarios {
-  expected = [
+test "the last lines say who is still cut off when time runs out" with scenarios {
+  expect_lines("{small} --outage 2@10s..40s --outage 5@20s --duration 12s", [
     "   0.0s  membership 1: 40 panels",
     "  10.0s  outage on floor 2 begins",
     "  12.0s  end: 0 changes removed 0 panels, and 40 of 40 members have membership 1",
     "  12.0s  cut off, but still listed: floor 2",
-  ]
-  with_tool(() => {
-    result = run_command("{small} --outage 2@10s..40s --outage 5@20s --duration 12s")
-    expect result == CommandResult { stdout: expected.join("\n") + "\n" }
-  })
+  ])
 }
 
 test "a switch that has failed twice has lost nobody while some are still unreported"
     with scenarios {
-  expected = [
+  seed = each(41, 56)
+  expect_lines("--outage 1-2@5s..9.5s --outage 1-2@13.7s --seed {seed} --duration 19s", [
     "   0.0s  membership 1: 300 panels",
     "   5.0s  outage on floors 1-2 begins",
     "   9.5s  outage on floors 1-2 ends",
     "  13.7s  outage on floors 1-2 begins",
     "  19.0s  end: 0 changes removed 0 panels, and 300 of 300 members have membership 1",
     "  19.0s  cut off, but still listed: floors 1-2",
-  ]
-  seed = each(41, 56)
-  with_tool(() => {
-    result = run_command("--outage 1-2@5s..9.5s --outage 1-2@13.7s --seed {seed} --duration 19s")
-    expect result == CommandResult { stdout: expected.join("\n") + "\n" }
-  })
+  ])
 }
 
 // Expects no change by `too_soon`, and in a whole run just one, which removes what's `gone`.
 fn expect_one_change_after(arguments: Str, too_soon: Duration, gone: Str) {
-  expect run_command("{arguments} --duration {too_soon}").stdout.contains("end: 0 changes")
-  printed = run_command(arguments).stdout
-  expect printed.contains("removed {gone},") and printed.contains("end: 1 change removed")
+  with_tool(() => {
+    expect run_command("{arguments} --duration {too_soon}").stdout.contains("end: 0 changes")
+    printed = run_command(arguments).stdout
+    expect printed.contains("removed {gone},") and printed.contains("end: 1 change removed")
+  })
 }
 
 test "floors whose switch restarts and then dies leave in one change" with scenarios {
   set_time_limit(120s)
-  (arguments, too_soon, gone) = each(
+  (arguments, too_soon, gone): (Text, Duration, Str) = each(
     ("--outage 1-2@5s..9.5s --outage 1-2@13.7s --seed 41", 19s, "24 (floors 1-2)"),
     ("--outage 1-2@5s..9.5s --outage 1-2@13.7s --seed 56", 19s, "24 (floors 1-2)"),
     ("--outage 1-8@5s..9.9s --outage 1-8@13.6s --seed 760", 22.5s, "96 (floors 1-8)"),
-    (
-      "--floors 10 --per-floor 6 --outage 1@5s..9.5s --outage 1@13.7s --seed 205",
-      19s,
-      "6 (floor 1)",
-    ),
+    ("{tower} --outage 1@5s..9.5s --outage 1@13.7s --seed 205", 19s, "6 (floor 1)"),
   )
-  with_tool(() => expect_one_change_after(arguments, too_soon, gone))
+  expect_one_change_after(arguments, too_soon, gone)
 }
 
 test "short outages that removed nobody don't make a later failure leave in pieces" with scenarios {
-  arguments = "--floors 10 --per-floor 6 --seed 17 --outage 1-4@5s..14s --outage 1-4@45s..53s "
+  arguments = "{tower} --seed 17 --outage 1-4@5s..14s --outage 1-4@45s..53s "
     + "--outage 1-4@85s..92.2s --outage 1-4@94.5s"
-  with_tool(() => expect_one_change_after(arguments, 104s, "24 (floors 1-4)"))
+  expect_one_change_after(arguments, 104s, "24 (floors 1-4)")
 }
 
 test "a switch that only restarts loses nobody" with scenarios {
-  expected = [
+  expect_lines("--outage 1-2@5s..9.5s --seed 41", [
     "   0.0s  membership 1: 300 panels",
     "   5.0s  outage on floors 1-2 begins",
     "   9.5s  outage on floors 1-2 ends",
     "  69.5s  end: 0 changes removed 0 panels, and 300 of 300 members have membership 1",
-  ]
-  with_tool(() => {
-    result = run_command("--outage 1-2@5s..9.5s --seed 41")
-    expect result == CommandResult { stdout: expected.join("\n") + "\n" }
-  })
+  ])
 }
 
 test "a removal that nobody held up gets no longer wait" with scenarios {
-  expected = [
+  expect_lines("--outage 7@10s", [
     "   0.0s  membership 1: 300 panels",
     "  10.0s  outage on floor 7 begins",
     "  18.7s  membership 2: 288 panels, removed 12 (floor 7), proposed by 226, fast vote",
     "  70.0s  end: 1 change removed 12 panels, and 288 of 288 members have membership 2",
-  ]
-  with_tool(() => {
-    expect run_command("--outage 7@10s") == CommandResult { stdout: expected.join("\n") + "\n" }
-  })
+  ])
 }
 
 // A longer wait would let the second group come back first, and its vote would take far longer.
-test "nor does one that only waited for stand-ins, after a single outage" with scenarios {
+test "a removal that only waited for stand-ins, after a single outage, gets no longer wait"
+    with scenarios {
   (arguments, change) = each(
     ("--outage 7-9@10s", " 22.9s  membership 2: 264 panels"),
     (
@@ -117,7 +97,7 @@ test "nor does one that only waited for stand-ins, after a single outage" with s
   with_tool(() => { expect run_command(arguments).stdout.contains(change) })
 }
 
-test "the thresholds that it's given decide whether four panels can remove three" with scenarios {
+test "the thresholds given decide whether four panels can remove three" with scenarios {
   (high, outcome) = each((4, "1 change removed 3 panels"), (5, "0 changes removed 0 panels"))
   with_tool(() => {
     result = run_command("--floors 7 --per-floor 1 --outage 1-3@1s --observers 6 --high {high}")
@@ -153,26 +133,26 @@ test "a command line that makes no sense is refused" with scenarios {
   })
 }
 
-fn expect_lines(arguments: Str, lines: [Str]) {
+// Expects that a run prints just these lines, and exits with 0.
+fn expect_lines(arguments: Str, lines: [Text]) {
   with_tool(() => {
     expect run_command(arguments) == CommandResult { stdout: lines.join("\n") + "\n" }
   })
 }
 
 test "a mended floor is not listed until its wait is over" with scenarios {
-  expected = [
+  expect_lines("--outage 7@10s..40s --rejoin 10s --duration 49s", [
     "   0.0s  membership 1: 300 panels",
     "  10.0s  outage on floor 7 begins",
     "  18.7s  membership 2: 288 panels, removed 12 (floor 7), proposed by 226, fast vote",
     "  40.0s  outage on floor 7 ends",
     "  49.0s  end: 1 change removed 12 panels and added 0, and 288 of 288 members have membership 2",
     "  49.0s  not listed: floor 7",
-  ]
-  expect_lines("--outage 7@10s..40s --rejoin 10s --duration 49s", expected)
+  ])
 }
 
-test "those that aren't listed are named last" with scenarios {
-  expected = [
+test "the panels that aren't listed are named after those that are cut off" with scenarios {
+  expect_lines("--outage 7@10s..40s --outage 3@45s --rejoin 10s --duration 48s", [
     "   0.0s  membership 1: 300 panels",
     "  10.0s  outage on floor 7 begins",
     "  18.7s  membership 2: 288 panels, removed 12 (floor 7), proposed by 226, fast vote",
@@ -181,12 +161,11 @@ test "those that aren't listed are named last" with scenarios {
     "  48.0s  end: 1 change removed 12 panels and added 0, and 288 of 288 members have membership 2",
     "  48.0s  cut off, but still listed: floor 3",
     "  48.0s  not listed: floor 7",
-  ]
-  expect_lines("--outage 7@10s..40s --outage 3@45s --rejoin 10s --duration 48s", expected)
+  ])
 }
 
 test "a floor that never works for a whole wait stays out" with scenarios {
-  expected = [
+  expect_lines("--outage 7@10s..40s --outage 7@46s..60s --outage 7@66s --rejoin 10s", [
     "   0.0s  membership 1: 300 panels",
     "  10.0s  outage on floor 7 begins",
     "  18.7s  membership 2: 288 panels, removed 12 (floor 7), proposed by 226, fast vote",
@@ -196,12 +175,11 @@ test "a floor that never works for a whole wait stays out" with scenarios {
     "  66.0s  outage on floor 7 begins",
     " 206.0s  end: 1 change removed 12 panels and added 0, and 288 of 288 members have membership 2",
     " 206.0s  not listed: floor 7",
-  ]
-  expect_lines("--outage 7@10s..40s --outage 7@46s..60s --outage 7@66s --rejoin 10s", expected)
+  ])
 }
 
 test "a floor that still loses a quarter of its packets stays out" with scenarios {
-  expected = [
+  expect_lines("--outage 7@10s..40s --flaky 7@30s:25% --rejoin 10s", [
     "   0.0s  membership 1: 300 panels",
     "  10.0s  outage on floor 7 begins",
     "  18.7s  membership 2: 288 panels, removed 12 (floor 7), proposed by 226, fast vote",
@@ -209,52 +187,47 @@ test "a floor that still loses a quarter of its packets stays out" with scenario
     "  40.0s  outage on floor 7 ends",
     " 180.0s  end: 1 change removed 12 panels and added 0, and 288 of 288 members have membership 2",
     " 180.0s  not listed: floor 7",
-  ]
-  expect_lines("--outage 7@10s..40s --flaky 7@30s:25% --rejoin 10s", expected)
+  ])
 }
 
 test "the side of a split that was removed stays out while it lasts" with scenarios {
-  expected = [
+  expect_lines("{tower} --split 1-6@10s --rejoin 10s", [
     "   0.0s  membership 1: 60 panels",
     "  10.0s  split on floors 1-6 begins",
     "  39.7s  membership 2: 36 panels, removed 24 (floors 7-10), proposed by 36, recovery vote",
     " 150.0s  end: 1 change removed 24 panels and added 0, and 36 of 36 members have membership 2",
     " 150.0s  not listed: floors 7-10",
-  ]
-  expect_lines("--floors 10 --per-floor 6 --split 1-6@10s --rejoin 10s", expected)
+  ])
 }
 
 test "a run with --rejoin lasts eight waits longer, and may change nothing" with scenarios {
-  expected = [
+  expect_lines("--outage 1-2@5s..9.5s --seed 41 --rejoin 10s", [
     "   0.0s  membership 1: 300 panels",
     "   5.0s  outage on floors 1-2 begins",
     "   9.5s  outage on floors 1-2 ends",
     " 149.5s  end: 0 changes removed 0 panels and added 0, and 300 of 300 members have membership 1",
-  ]
-  expect_lines("--outage 1-2@5s..9.5s --seed 41 --rejoin 10s", expected)
+  ])
 }
 
 test "without --rejoin, a mended floor is gone for good" with scenarios {
-  expected = [
+  expect_lines("--outage 7@10s..40s", [
     "   0.0s  membership 1: 300 panels",
     "  10.0s  outage on floor 7 begins",
     "  18.7s  membership 2: 288 panels, removed 12 (floor 7), proposed by 226, fast vote",
     "  40.0s  outage on floor 7 ends",
     " 100.0s  end: 1 change removed 12 panels, and 288 of 288 members have membership 2",
-  ]
-  expect_lines("--outage 7@10s..40s", expected)
+  ])
 }
 
 test "a mended floor comes back in one change" with scenarios {
-  expected = [
+  expect_lines("--outage 7@10s..40s --rejoin 10s", [
     "   0.0s  membership 1: 300 panels",
     "  10.0s  outage on floor 7 begins",
     "  18.7s  membership 2: 288 panels, removed 12 (floor 7), proposed by 226, fast vote",
     "  40.0s  outage on floor 7 ends",
     "  58.5s  membership 3: 300 panels, added 12 (floor 7), proposed by 217, fast vote",
     " 180.0s  end: 2 changes removed 12 panels and added 12, and 300 of 300 members have membership 3",
-  ]
-  expect_lines("--outage 7@10s..40s --rejoin 10s", expected)
+  ])
 }
 
 test "if a removal and a return are both ready, one change does both" with scenarios {
@@ -301,12 +274,12 @@ test "several badly flaky floors leave within 90 s, with the dead one beside the
   expect_changes("--flaky {flaky} --outage 7@20s --duration 110s", [change])
 }
 
-test "they leave without a dead floor too" with scenarios {
+test "several badly flaky floors leave within 90 s, with no dead floor beside them" with scenarios {
   set_time_limit(120s)
   expect_changes("--flaky 9-13@10s:80% --duration 100s", ["removed 60 (floors 9-13)"])
 }
 
-test "they don't keep a mended floor out" with scenarios {
+test "badly flaky floors don't keep a mended floor out" with scenarios {
   set_time_limit(120s)
   expect_changes("--outage 7@10s..60s --flaky 9-13@30s:80% --rejoin 10s --duration 120s", [
     "removed 12 (floor 7)",
@@ -316,77 +289,68 @@ test "they don't keep a mended floor out" with scenarios {
 }
 
 test "flaky floors and a dead one are still listed before they can be reported" with scenarios {
-  expected = [
+  expect_lines("--flaky 9-13@10s:80% --outage 7@12s --duration 15s", [
     "   0.0s  membership 1: 300 panels",
     "  10.0s  80% loss on floors 9-13 begins",
     "  12.0s  outage on floor 7 begins",
     "  15.0s  end: 0 changes removed 0 panels, and 300 of 300 members have membership 1",
     "  15.0s  cut off, but still listed: floor 7",
-  ]
-  expect_lines("--flaky 9-13@10s:80% --outage 7@12s --duration 15s", expected)
+  ])
 }
 
 test "three seconds of bad loss remove nobody" with scenarios {
-  expected = [
+  expect_lines("--flaky 9-13@10s..13s:80%", [
     "   0.0s  membership 1: 300 panels",
     "  10.0s  80% loss on floors 9-13 begins",
     "  13.0s  80% loss on floors 9-13 ends",
     "  73.0s  end: 0 changes removed 0 panels, and 300 of 300 members have membership 1",
-  ]
-  expect_lines("--flaky 9-13@10s..13s:80%", expected)
+  ])
 }
 
 test "floors that lose a little stay" with scenarios {
-  expected = [
+  expect_lines("--flaky 9-13@10s:5% --duration 2m", [
     "   0.0s  membership 1: 300 panels",
     "  10.0s  5% loss on floors 9-13 begins",
     " 120.0s  end: 0 changes removed 0 panels, and 300 of 300 members have membership 1",
-  ]
-  expect_lines("--flaky 9-13@10s:5% --duration 2m", expected)
+  ])
 }
 
 test "half of the floors stay, though they lose everything" with scenarios {
-  expected = [
+  expect_lines("{tower} --flaky 1-5@10s:100% --duration 2m", [
     "   0.0s  membership 1: 60 panels",
     "  10.0s  100% loss on floors 1-5 begins",
     " 120.0s  end: 0 changes removed 0 panels, and 60 of 60 members have membership 1",
-  ]
-  expect_lines("--floors 10 --per-floor 6 --flaky 1-5@10s:100% --duration 2m", expected)
+  ])
 }
 
-test "a floor leaves as soon as ever if others turn flaky later" with scenarios {
-  expected = [
+test "a dead floor leaves within 9 s if others turn flaky only later" with scenarios {
+  expect_lines("--outage 7@10s..60s --flaky 9-13@30s:80% --rejoin 10s --duration 35s", [
     "   0.0s  membership 1: 300 panels",
     "  10.0s  outage on floor 7 begins",
     "  18.7s  membership 2: 288 panels, removed 12 (floor 7), proposed by 226, fast vote",
     "  30.0s  80% loss on floors 9-13 begins",
     "  35.0s  end: 1 change removed 12 panels and added 0, and 288 of 288 members have membership 2",
     "  35.0s  not listed: floor 7",
-  ]
-  expect_lines("--outage 7@10s..60s --flaky 9-13@30s:80% --rejoin 10s --duration 35s", expected)
+  ])
 }
 
 // Its own last reports go missing, as a flaky floor's do.
 test "a floor that dies as others come back gets no wait for lossy links" with scenarios {
   with_tool(() => {
     outages = "--outage 1-3@5s..13.9s --outage 10@15.3s"
-    printed = run_command("--floors 10 --per-floor 6 {outages} --seed 85").stdout
+    printed = run_command("{tower} {outages} --seed 85").stdout
     expect printed.contains(" 24.1s  membership 2: 54 panels, removed 6 (floor 10)")
   })
 }
 
 test "a third of six floors and a dead one are half of the members, so they stay" with scenarios {
-  expected = [
+  expect_lines("--floors 6 --per-floor 10 --flaky 1-2@10s:99% --outage 6@10s --duration 3m", [
     "   0.0s  membership 1: 60 panels",
     "  10.0s  outage on floor 6 begins",
     "  10.0s  99% loss on floors 1-2 begins",
     " 180.0s  end: 0 changes removed 0 panels, and 60 of 60 members have membership 1",
     " 180.0s  cut off, but still listed: floor 6",
-  ]
-  expect_lines(
-    "--floors 6 --per-floor 10 --flaky 1-2@10s:99% --outage 6@10s --duration 3m",
-    expected,
-  )
+  ])
 }
 
 test "a dead floor leaves alone, within 90 s of the end of other floors' loss" with scenarios {
@@ -408,92 +372,84 @@ test "dead floors leave once others have recovered, though some stay flaky" with
 }
 
 test "a dead floor is still listed just after others begin to lose packets" with scenarios {
-  expected = [
+  expect_lines("--outage 20@10s --flaky 1-4@10s..40s:35% --loss 2 --duration 14s", [
     "   0.0s  membership 1: 300 panels",
     "  10.0s  outage on floor 20 begins",
     "  10.0s  35% loss on floors 1-4 begins",
     "  14.0s  end: 0 changes removed 0 panels, and 300 of 300 members have membership 1",
     "  14.0s  cut off, but still listed: floor 20",
-  ]
-  expect_lines("--outage 20@10s --flaky 1-4@10s..40s:35% --loss 2 --duration 14s", expected)
+  ])
 }
 
 test "half a minute of slight loss removes nobody" with scenarios {
-  expected = [
+  expect_lines("--flaky 1-4@10s..40s:10% --loss 2 --duration 3m", [
     "   0.0s  membership 1: 300 panels",
     "  10.0s  10% loss on floors 1-4 begins",
     "  40.0s  10% loss on floors 1-4 ends",
     " 180.0s  end: 0 changes removed 0 panels, and 300 of 300 members have membership 1",
-  ]
-  expect_lines("--flaky 1-4@10s..40s:10% --loss 2 --duration 3m", expected)
+  ])
 }
 
-test "nor do two seconds of worse loss on a third of the floors" with scenarios {
-  expected = [
+test "two seconds of 35% loss on a third of the floors remove nobody" with scenarios {
+  expect_lines("--flaky 1-8@10s..12s:35% --loss 2 --duration 2m", [
     "   0.0s  membership 1: 300 panels",
     "  10.0s  35% loss on floors 1-8 begins",
     "  12.0s  35% loss on floors 1-8 ends",
     " 120.0s  end: 0 changes removed 0 panels, and 300 of 300 members have membership 1",
-  ]
-  expect_lines("--flaky 1-8@10s..12s:35% --loss 2 --duration 2m", expected)
+  ])
 }
 
-test "a dead floor leaves as soon as ever when every link loses a little" with scenarios {
-  expected = [
+test "a dead floor leaves within 10 s when every link loses a little" with scenarios {
+  expect_lines("--outage 20@10s --loss 2", [
     "   0.0s  membership 1: 300 panels",
     "  10.0s  outage on floor 20 begins",
     "  19.3s  membership 2: 288 panels, removed 12 (floor 20), proposed by 225, fast vote",
     "  70.0s  end: 1 change removed 12 panels, and 288 of 288 members have membership 2",
-  ]
-  expect_lines("--outage 20@10s --loss 2", expected)
+  ])
 }
 
 test "a member that's off at the end is named as cut off" with scenarios {
-  expected = [
+  expect_lines("--power-cut 7@10s --duration 15s", [
     "   0.0s  membership 1: 300 panels",
     "  10.0s  power cut on floor 7 begins",
     "  15.0s  end: 0 changes removed 0 panels, and 300 of 300 members have membership 1",
     "  15.0s  cut off, but still listed: floor 7",
-  ]
-  expect_lines("--power-cut 7@10s --duration 15s", expected)
+  ])
 }
 
 test "two seconds without power remove nobody" with scenarios {
-  expected = [
+  expect_lines("--power-cut 7-9@10s..12s", [
     "   0.0s  membership 1: 300 panels",
     "  10.0s  power cut on floors 7-9 begins",
     "  12.0s  power cut on floors 7-9 ends",
     "  72.0s  end: 0 changes removed 0 panels, and 300 of 300 members have membership 1",
-  ]
-  expect_lines("--power-cut 7-9@10s..12s", expected)
+  ])
 }
 
-test "the list outlasts a cut of the whole building" with scenarios {
-  expected = [
+test "the list outlasts a power cut of the whole building" with scenarios {
+  expect_lines("--outage 7@10s --power-cut 1-25@40s..60s", [
     "   0.0s  membership 1: 300 panels",
     "  10.0s  outage on floor 7 begins",
     "  18.7s  membership 2: 288 panels, removed 12 (floor 7), proposed by 226, fast vote",
     "  40.0s  power cut on floors 1-25 begins",
     "  60.0s  power cut on floors 1-25 ends",
     " 120.0s  end: 1 change removed 12 panels, and 288 of 288 members have membership 2",
-  ]
-  expect_lines("--outage 7@10s --power-cut 1-25@40s..60s", expected)
+  ])
 }
 
-test "counts of missed probes don't outlast a cut" with scenarios {
-  expected = [
+test "counts of missed probes don't outlast a power cut" with scenarios {
+  expect_lines("--outage 7@10s --power-cut 1-25@13s..14s --duration 20s", [
     "   0.0s  membership 1: 300 panels",
     "  10.0s  outage on floor 7 begins",
     "  13.0s  power cut on floors 1-25 begins",
     "  14.0s  power cut on floors 1-25 ends",
     "  20.0s  end: 0 changes removed 0 panels, and 300 of 300 members have membership 1",
     "  20.0s  cut off, but still listed: floor 7",
-  ]
-  expect_lines("--outage 7@10s --power-cut 1-25@13s..14s --duration 20s", expected)
+  ])
 }
 
-test "nor does a mended floor's wait" with scenarios {
-  expected = [
+test "a mended floor's wait doesn't outlast a power cut" with scenarios {
+  expect_lines("--outage 7@10s..40s --power-cut 1-25@48s..50s --rejoin 10s --duration 59s", [
     "   0.0s  membership 1: 300 panels",
     "  10.0s  outage on floor 7 begins",
     "  18.7s  membership 2: 288 panels, removed 12 (floor 7), proposed by 226, fast vote",
@@ -502,15 +458,11 @@ test "nor does a mended floor's wait" with scenarios {
     "  50.0s  power cut on floors 1-25 ends",
     "  59.0s  end: 1 change removed 12 panels and added 0, and 288 of 288 members have membership 2",
     "  59.0s  not listed: floor 7",
-  ]
-  expect_lines(
-    "--outage 7@10s..40s --power-cut 1-25@48s..50s --rejoin 10s --duration 59s",
-    expected,
-  )
+  ])
 }
 
 test "a floor's wait doesn't begin while it's off" with scenarios {
-  expected = [
+  expect_lines("--outage 7@10s..40s --power-cut 7@35s..70s --rejoin 10s --duration 79s", [
     "   0.0s  membership 1: 300 panels",
     "  10.0s  outage on floor 7 begins",
     "  18.7s  membership 2: 288 panels, removed 12 (floor 7), proposed by 226, fast vote",
@@ -519,12 +471,12 @@ test "a floor's wait doesn't begin while it's off" with scenarios {
     "  70.0s  power cut on floor 7 ends",
     "  79.0s  end: 1 change removed 12 panels and added 0, and 288 of 288 members have membership 2",
     "  79.0s  not listed: floor 7",
-  ]
-  expect_lines("--outage 7@10s..40s --power-cut 7@35s..70s --rejoin 10s --duration 79s", expected)
+  ])
 }
 
-test "a cut's lines follow any other fault's at the same moment" with scenarios {
-  expected = [
+test "a power cut's lines follow any other fault's at the same moment" with scenarios {
+  cuts_first = "--power-cut 7.03@10s..12s --power-cut 7.03@11s --flaky 3@10s..12s:10%"
+  expect_lines("{cuts_first} --outage 2@10s..12s --duration 14s", [
     "   0.0s  membership 1: 300 panels",
     "  10.0s  outage on floor 2 begins",
     "  10.0s  10% loss on floor 3 begins",
@@ -535,9 +487,7 @@ test "a cut's lines follow any other fault's at the same moment" with scenarios 
     "  12.0s  power cut on panel 7.03 ends",
     "  14.0s  end: 0 changes removed 0 panels, and 300 of 300 members have membership 1",
     "  14.0s  cut off, but still listed: panel 7.03",
-  ]
-  cuts_first = "--power-cut 7.03@10s..12s --power-cut 7.03@11s --flaky 3@10s..12s:10%"
-  expect_lines("{cuts_first} --outage 2@10s..12s --duration 14s", expected)
+  ])
 }
 
 test "the help lists --power-cut" with scenarios {
@@ -552,16 +502,12 @@ test "with mild loss, a building that lost half keeps its list long after the me
     ("--floors 25 --per-floor 12", 300, "1-13", 17),
     ("--floors 14 --per-floor 10", 140, "1-7", 3),
   )
-  expected = [
+  expect_lines("{building} --power-cut {floors}@10s..40s --loss 10 --duration 3m --seed {seed}", [
     "   0.0s  membership 1: {panels} panels",
     "  10.0s  power cut on floors {floors} begins",
     "  40.0s  power cut on floors {floors} ends",
     " 180.0s  end: 0 changes removed 0 panels, and {panels} of {panels} members have membership 1",
-  ]
-  expect_lines(
-    "{building} --power-cut {floors}@10s..40s --loss 10 --duration 3m --seed {seed}",
-    expected.map(line => line[..]),
-  )
+  ])
 }
 
 test "with mild loss, a short outage gets nobody removed long after it" with scenarios {
@@ -571,31 +517,30 @@ test "with mild loss, a short outage gets nobody removed long after it" with sce
 
 test "a second without power costs no floor its place just after the others are mended"
     with scenarios {
-  expected = [
+  expect_lines("--outage 1-24@10s..40s --power-cut 25@43s..44s --seed 2", [
     "   0.0s  membership 1: 300 panels",
     "  10.0s  outage on floors 1-24 begins",
     "  40.0s  outage on floors 1-24 ends",
     "  43.0s  power cut on floor 25 begins",
     "  44.0s  power cut on floor 25 ends",
     " 104.0s  end: 0 changes removed 0 panels, and 300 of 300 members have membership 1",
-  ]
-  expect_lines("--outage 1-24@10s..40s --power-cut 25@43s..44s --seed 2", expected)
+  ])
 }
 
-test "nor does a short outage" with scenarios {
-  expected = [
+test "a short outage costs no floor its place just after the others are mended" with scenarios {
+  outages = "--outage 1-12@10s..55s --outage 15@56.25s..58.69s"
+  expect_lines("--floors 15 --per-floor 4 {outages} --seed 1028", [
     "   0.0s  membership 1: 60 panels",
     "  10.0s  outage on floors 1-12 begins",
     "  55.0s  outage on floors 1-12 ends",
     "  56.3s  outage on floor 15 begins",
     "  58.7s  outage on floor 15 ends",
     " 118.7s  end: 0 changes removed 0 panels, and 60 of 60 members have membership 1",
-  ]
-  outages = "--outage 1-12@10s..55s --outage 15@56.25s..58.69s"
-  expect_lines("--floors 15 --per-floor 4 {outages} --seed 1028", expected)
+  ])
 }
 
-test "nor do three seconds without power" with scenarios {
+test "three seconds without power cost no floor its place just after the others are mended"
+    with scenarios {
   expect_changes("--outage 1-24@10s..40s --power-cut 25@43s..46s --seed 2", [])
 }
 
@@ -608,27 +553,26 @@ test "a floor that keeps restarting doesn't keep a dead one listed" with scenari
 }
 
 test "a building that's split in half says that it has no majority" with scenarios {
-  expected = [
+  expect_lines("{tower} --split 1-5@10s", [
     "   0.0s  membership 1: 60 panels",
     "  10.0s  split on floors 1-5 begins",
     "  70.0s  end: 0 changes removed 0 panels, and 60 of 60 members have membership 1",
     "  70.0s  no majority: at most 30 of 60 members can reach each other",
-  ]
-  expect_lines("--floors 10 --per-floor 6 --split 1-5@10s", expected)
+  ])
 }
 
 test "one more than half are a majority" with scenarios {
-  expected = [
+  expect_lines("{tower} --split 1-6.01@10s --duration 12s", [
     "   0.0s  membership 1: 60 panels",
     "  10.0s  split on floors 1-5, panel 6.01 begins",
     "  12.0s  end: 0 changes removed 0 panels, and 60 of 60 members have membership 1",
-  ]
-  expect_lines("--floors 10 --per-floor 6 --split 1-6.01@10s --duration 12s", expected)
+  ])
 }
 
 test "splits that overlap leave smaller groups, which don't count those in an outage"
     with scenarios {
-  expected = [
+  faults = "--split 1-6@10s --split 4-10@10s --outage 10@10s"
+  expect_lines("{tower} {faults}", [
     "   0.0s  membership 1: 60 panels",
     "  10.0s  outage on floor 10 begins",
     "  10.0s  split on floors 1-6 begins",
@@ -636,13 +580,11 @@ test "splits that overlap leave smaller groups, which don't count those in an ou
     "  70.0s  end: 0 changes removed 0 panels, and 60 of 60 members have membership 1",
     "  70.0s  cut off, but still listed: floor 10",
     "  70.0s  no majority: at most 18 of 60 members can reach each other",
-  ]
-  faults = "--split 1-6@10s --split 4-10@10s --outage 10@10s"
-  expect_lines("--floors 10 --per-floor 6 {faults}", expected)
+  ])
 }
 
 test "only members count toward a majority, and its line comes last" with scenarios {
-  expected = [
+  expect_lines("--outage 7@10s..25s --power-cut 8-19@30s --rejoin 10s --duration 34s", [
     "   0.0s  membership 1: 300 panels",
     "  10.0s  outage on floor 7 begins",
     "  18.7s  membership 2: 288 panels, removed 12 (floor 7), proposed by 226, fast vote",
@@ -652,19 +594,17 @@ test "only members count toward a majority, and its line comes last" with scenar
     "  34.0s  cut off, but still listed: floors 8-19",
     "  34.0s  not listed: floor 7",
     "  34.0s  no majority: at most 144 of 288 members can reach each other",
-  ]
-  expect_lines("--outage 7@10s..25s --power-cut 8-19@30s --rejoin 10s --duration 34s", expected)
+  ])
 }
 
 test "in a building without power, nobody reaches anybody" with scenarios {
-  expected = [
+  expect_lines("--power-cut 1-25@10s --duration 20s", [
     "   0.0s  membership 1: 300 panels",
     "  10.0s  power cut on floors 1-25 begins",
     "  20.0s  end: 0 changes removed 0 panels, and 300 of 300 members have membership 1",
     "  20.0s  cut off, but still listed: floors 1-25",
     "  20.0s  no majority: at most 0 of 300 members can reach each other",
-  ]
-  expect_lines("--power-cut 1-25@10s --duration 20s", expected)
+  ])
 }
 
 test "a floor that's removed a second time waits twice as long to come back" with scenarios {

@@ -79,7 +79,7 @@ test "a group that a disputed panel has held up has to stay the same for five ti
   expect settling.review_for(1, tallies([4, 7])) == [[4, 7]]
 }
 
-test "a panel that had recovered gets those five ticks, whatever it did earlier in a hold-up" {
+test "a panel that had recovered gets a dispute's five ticks, whatever it did earlier in a hold-up" {
   var rng = random.new(each(0..50))
   var settling = Settling(20, limits)
   for _ in 0..rng.below(8) {

@@ -168,11 +168,11 @@ fn expect_slow_count(pairs: [(Position, Position)], unheard: [Position]) {
   expect Tallies.of(board, limits).disputed == disputed.map(at => board.membership.ring[at])
 }
 
-test "matches a slow count" (pairs: List<(Position, Position)>, unheard: List<Position>) {
+test "the tallies match a slow count" (pairs: List<(Position, Position)>, unheard: List<Position>) {
   expect_slow_count(pairs, unheard)
 }
 
-test "matches a slow count on a crowded board" {
+test "the tallies of a crowded board match a slow count" {
   var rng = random.new(each(0..200))
   count = rng.between(10, 60)
   pairs = List.filled_by(count, _ => (Position(rng.below(10)), Position(rng.below(10))))

@@ -31,7 +31,7 @@ test "five misses in a row restart the wait, whatever came before" (before: List
   expect served_after(history + "-----" + "+".repeat(20)) == 19
 }
 
-test "so do misses that come faster than they're made up for" {
+test "misses that come faster than they're made up for restart the wait" {
   expect served_after("+++++" + "-+".repeat(6)) == 4
   expect served_after("+++++" + "-+".repeat(7)) == 0
 }

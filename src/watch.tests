@@ -65,7 +65,7 @@ test "five rounds after it's back in touch, an observer clears each subject that
   expect is_down_after("00000-----")
 }
 
-test "misses from when it was out of touch begin no report once it's back" {
+test "misses from when an observer was out of touch begin no report once it's back" {
   expect watch_after("0000----").down() == [] and is_down_after("0000-----")
 }
 
@@ -89,7 +89,7 @@ test "one missed probe raises a doubt, and one answer ends it" {
   expect not watch.has_doubt(7)
 }
 
-test "only its present subjects are reported" {
+test "an observer reports only its present subjects" {
   var watch = Watch()
   for _ in 0..6 { watch.begin_round([7, 8], 2) }
   watch.begin_round([8, 9], 2)
