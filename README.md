@@ -327,11 +327,11 @@ The proofs say that nothing wrong is decided, and not that anything is.
   `--flaky 1-3@10s:23% --outage 9@25s --duration 2m`. That a half-reachable panel
   doesn't block a removal for good is tested on 200 drawn sets of links, among 12 panels.
 - **The rest of rule 12.** That a dead floor leaves in time, and that ended loss leaves no report behind
-  and gets nobody removed late, is tested on 180 drawn runs of 60 panels and 6 of 300. slow/flaky.sh
+  and gets nobody removed late, is tested on 180 drawn runs of 60 panels and 6 of 300. slow/ended_loss.sh
   runs one of 1,000. Beside links that stay flaky, 60 drawn runs test that nobody is removed late, and
   200 among 12 panels that no report is left. Another 60 test that a vote takes 35 s at most.
 - **Rule 12, after a mend.** That a mend under loss costs no panel late, and none at all after half were lost, is
-  tested on 300 drawn runs of 60 to 90 panels, and three of 140 and 300. slow/mend.sh runs three of
+  tested on 300 drawn runs of 60 to 90 panels, and three of 140 and 300. slow/lossy_mend.sh runs three of
   1,000.
 - **Rule 13, around a mend.** That a short cut around other floors' mend removes nobody else is tested on 400 drawn
   runs of 60 panels, and three of 60 and 300.
