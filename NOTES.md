@@ -9,23 +9,15 @@
 5. Panels that fail together leave together, in one change, if most of the building still works
    and at least `--high` panels are left to report them.
    - It covers a group that comes back for a few seconds and then dies, and one whose earlier short
-     outages removed nobody. It stops where failing and returning, or observers that restart, can't
-     be told from separate failures, as README.md sets out.
-   - It doesn't cover a group that comes back for good just as it's about to be proposed. Some of
-     that group may be removed, while the rest stay.
-   - It can fail if `--low` and `--high` are close, beside flaky floors or when a group comes back
-     for a moment. A dead panel's tally can then stay below both for longer than its group waits.
-     After a first outage of 4 to 5 s, that has been seen with thresholds up to 5 apart: in about 1
-     run in 100 if they're 2 or 3 apart, and 1 in 1,000 if they're 4 or 5.
+     outages removed nobody.
+   - It doesn't cover a group that comes back for good just as it's about to be proposed. It can also
+     fail with close thresholds, and where one failure can't be told from several, as README.md says.
 6. A panel whose own links work isn't removed because of other panels' trouble.
    - The one exception is a panel that has held up a removal for 30 s, and that `--low` unsuspected
      observers still find down by their own probes, since a half-reachable panel mustn't block
      every removal for good.
    - It can fail if `--high` is so small that that many unsuspected observers have bad links of
      their own, or have just had, since their reports are enough by rule 1.
-     `--flaky 1@0s:25% --observers 1 --low 1 --high 1 --duration 5m` removes sound panels. With
-     `--high 1`, so can `--loss`, or floors that come back and fail again. It hasn't been seen to
-     fail with the defaults.
 7. A panel is added only when `--high` different current members have themselves vouched for it under
    the current number, each after its whole wait. The wait is `--rejoin` after its first removal, and
    doubles with each further one, up to eight times that.
@@ -79,63 +71,37 @@
     README.md defines that.
 
 ## Other rules
-- The command accepts any thresholds with 1 <= `--low` <= `--high` <= `--observers`, even those that
-  can't keep rules 5 and 6, since trying poor ones is a use of a simulator.
-- A tally that equals the low threshold is between the two. One that equals the high threshold is
-  enough for removal.
-- The next panels on the ring stand in for suspected observers, and probe their subjects themselves.
-  So a panel that failed along with its observers still reaches the high threshold, on real reports.
-- Once a panel between the thresholds has held up a removal for 5 s, an observer seconds the reports
-  at its first missed probe, provided that the group has a firm failure, as README.md defines it.
-  After 30 s it needs no missed probe, for as long as `--low` observers find the panel down by their
-  own probes. The panel then goes with the group. While it holds nothing up, it stays.
-- A vote isn't called off when its group comes back, and one proposer is enough. So a floor can be
-  removed some 15 s after it returned. If half of the building is lost during the vote, the floor is
-  removed once that's mended, however much later.
-- Without `--rejoin`, a removed panel doesn't join again. If it comes back, it learns that it was
-  removed, and takes no further part. With it, a run is the same up to and including its first change.
-- An odd lost packet doesn't restart a returning panel's wait. Five misses in a row do, and withdraw
-  the vouch. So do misses that aren't made up for, as README.md says, and every change of membership.
+### Removals
+- An observer repeats its report every 5 s, and a panel drops one that it hasn't heard for 25 s. So a
+  group that faltered before it died can take that much longer to leave.
+- A report that was only seconded takes 15 answers in a row to withdraw, while its panel is in question.
+- An unsettled panel stays for as long as it holds up no removal.
+- A hold-up's seconds needn't be in a row. They and every other wait start again with each
+  membership, and when a removal is called off, which is once its whole group is below `--low`.
+
+### Returns
+- Without `--rejoin`, a removed panel that comes back learns that it was removed, and takes no further
+  part. With it, a run is the same up to and including its first change.
 - Floors that are mended less than about 7 s apart come back in one change, so a long series of such
   mends keeps the first floor waiting for the last.
 - The 30 s for which a panel may hold up a return count only while every tally is below `--low`. When
   they run out, a group whose first vouches came in the last 15 s is left out too, whole.
-- A member that stays between the thresholds holds back every return for as long as it does. So does
-  one that stays at `--high` or above on weak reports.
+- Every change of membership withdraws all vouches, and starts their waits again.
 - A return starts every observer's count of misses again, so a floor that's failing at that moment
   leaves as if it had failed just then.
-- If a removal and a return are both ready, one change does both. A panel that fails again during the
-  vote on its return is added, and then removed as usual. So if they and any other dead panels are half
-  of the new list, it's kept until enough of them are mended.
-- A hold-up's seconds needn't be in a row. They and every other wait start again with each
-  membership, and when a removal is called off, which is once its whole group is below `--low`. One
-  panel's hold-up also starts again once that panel is no longer in question, as README.md defines it.
-- A removal that no disputed panel held up gets no longer wait, and nor does one that only waited for
-  stand-ins after a single outage. The longer wait usually costs 3 s. Beside mildly flaky floors,
-  another panel may become unsettled in that time, so it costs about 6 s on average with one such
-  floor, and 17 s with three, but now and then two minutes.
-- With few observers, or `--low` close to `--observers`, stand-ins find a large group a few panels
-  at a time. Its one change can then come after a run's default end.
-- An observer withdraws a report after 5 answered probes in a row, or 15 if it had only seconded it.
-  One answer is enough if the report isn't witnessed and the panel is no longer in question, or if
-  the observer was out of touch itself, as README.md says.
-- An observer repeats its report every 5 s, and a panel drops one that it hasn't heard for 25 s. So a
-  group that faltered before it died can take that much longer to leave.
-- By rule 2, flaky panels delay a removal until they settle. Several mildly flaky floors can delay
-  one for a few minutes, or for longer with close thresholds or `--low 1`. If every link loses
-  about 20%, or most floors are flaky, some tally is nearly always between the thresholds, and
-  nothing is removed unless `--low` is raised.
-- Any cut restarts a panel, however short it is. Cuts that overlap or touch restart it once. What it
-  sent before a cut still arrives, and what arrives during one is lost.
-- A panel that starts again withdraws its earlier reports and vouches at its first tick. It counts
-  missed probes from nothing, and the waits of the panels that it sponsors start again.
-- For its first six ticks, a restarted panel proposes nothing, since it has yet to hear every report
-  that stands. It still votes as a leader asks, and goes on with a vote that it had begun.
-- A power cut doesn't call off a vote, or shorten a wait that has doubled.
+- A panel that fails again during the vote on its return is added, and then removed as usual.
+
+### Power cuts
+- Any power cut restarts a panel, however short it is. Cuts that overlap or touch restart it once.
+  What it sent before a cut still arrives, and what arrives during one is lost.
+- While a restarted panel is still listening for reports, it votes as a leader asks, and goes on with a
+  vote that it had begun.
+
+### The command
+- It accepts any thresholds with 1 <= `--low` <= `--high` <= `--observers`, even those that can't keep
+  rules 5 and 6, since trying poor ones is a use of a simulator.
 - A run lasts until a minute after the last time that a fault names, and eight times `--rejoin`
   longer, unless `--duration` is given.
-- The command exits with 0 even if cut-off panels are still listed at the end, and names those in an
-  outage or without power. It exits with 2 for a bad option, or a building with no more panels than
-  `--observers`.
+- It exits with 2 for a bad option, or a building with no more panels than `--observers`.
 - There's no limit on a building's size. The command exits with 102 when memory runs out, unless the
   system kills it first.
