@@ -23,7 +23,10 @@ pub type HoldUps {
 pub fn HoldUps.new() -> HoldUps { HoldUps {} }
 
 // For how many ticks the panel has held up the removal.
-pub fn HoldUps.ticks_of(self, panel: PanelId) -> Int { @ticks.get(panel) else 0 }
+pub spec fn HoldUps.ticks_of(self, panel: PanelId) -> Int { @ticks.get(panel) else 0 }
+
+// The panel has to be one that was counted at this tick.
+pub fn HoldUps.is_longer_than(self, panel: PanelId, ticks: Int) -> Bool { @ticks[panel] > ticks }
 
 pub fn HoldUps.is_in_question(self, panel: PanelId) -> Bool { @questions.has(panel) }
 

@@ -138,7 +138,7 @@ type DisputeWait { has_begun: Bool = false, chances_passed_up: Size = 0 }
 // The wait begins once a disputed panel has held the removal up for longer than it would have
 // waited anyway.
 fn DisputeWait.note(edit self, disputed: [PanelId], hold_ups: HoldUps) {
-  if disputed.any(panel => hold_ups.ticks_of(panel) > settle_ticks) { @has_begun = true }
+  if disputed.any(panel => hold_ups.is_longer_than(panel, settle_ticks)) { @has_begun = true }
 }
 
 // Call this when the removal is otherwise ready. Returns true if it has to wait all the same.
